@@ -1,0 +1,42 @@
+test "elements and attributes keep their own lines" {
+  top = parse("""
+    <?xml version="1.0"?>
+    <!DOCTYPE robot>
+    <robot name='R&amp;D &#65;&#x42;'>
+      <!-- <link name="hidden"/> -->
+      text <![CDATA[ <joint> ]]>
+      <inertia ixx = "1"
+               iyy="2"></inertia >
+    </robot>
+    <!-- the end -->
+    """)
+  expect top.tag == "robot" and top.line == 3
+  expect top.attribute("name")?.value == "R&D AB"
+  expect top.children.map(child => child.line) == [6]
+  expect top.children[0].attributes.map(attribute => attribute.line) == [6, 7]
+}
+
+test "a byte-order mark and Windows line ends are accepted" {
+  expect parse("\u{feff}<a>\r\n<b/>\r\n</a>\r\n").children[0].line == 2
+}
+
+fn complaint(text: Str) -> Text {
+  _ = parse(text) catch e { return "{e.line}: {e.message}" }
+  "accepted"
+}
+
+test complaint {
+  ""                     => "1: expected an XML tag, such as <robot>"
+  "<a>\n<b>\n</a>"       => "3: expected </b>, to close the tag on line 2"
+  "<a>\n<b/>"            => "1: <a> is never closed"
+  "<a\n<b/>"             => "2: <a> on line 1 should end with > or />"
+  "<a/>\n<b/>"           => "2: nothing may follow </a>"
+  "<a>\n<!-- x\n</a>"    => "2: <!-- has no -->"
+  "<a x=1/>"             => "1: expected x=\"...\""
+  "<a x='1/>\n<b y='2'>" => "1: the value of x has no closing quote"
+  "<a x='1' x='2'/>"     => "1: <a> on line 1 has x twice"
+  "<a x='R&D'/>"         => "1: x has a stray &"
+  "<a>< /a>"             => "1: expected a name"
+}
+
+expect complaint("<a>".repeat(1000)) == "1: the tags are nested too deeply"
