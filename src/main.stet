@@ -2,7 +2,7 @@
 import cli
 import io
 import printf
-import ./elements
+import ./urdf
 
 // Checks a robot's URDF model for impossible mass properties, broken joint trees, limbs that don't
 // mirror each other and motors that can't hold their loads.
@@ -19,10 +19,12 @@ fn main() -> u8 {
   }
 
   // Older editors save comments in other encodings, which shouldn't stop the check.
-  _ = elements.parse(contents.utf8_lossy()) catch e {
-    Console.print(
-      printf.replace_control_chars("{options.file.text()}:{e.line}: error: {e.message}")
-    )
+  _ = urdf.read(contents.utf8_lossy()) catch e {
+    for problem in e.problems {
+      line = "{options.file.text()}:{problem.line}: error: {problem.message}"
+      Console.print(printf.replace_control_chars(line))
+    }
+
     return 2
   }
 

@@ -1,0 +1,53 @@
+// A robot as its file describes it, in meters, kilograms and radians. Nothing here has been
+// checked, so a mass may be negative and a joint may name a part that doesn't exist.
+import ./geometry { Frame, Matrix, Vector }
+
+pub data Robot { name: Text, line: Int, parts: List<Part>, joints: List<Joint> }
+
+pub data Part { name: Text, line: Int, inertial: Inertial?, visual: Shapes, collision: Shapes }
+
+// `center` is the center of mass, and `inertia` is about that point. Both use the part's own axes.
+pub data Inertial {
+  mass: F64,
+  center: Vector,
+  inertia: Matrix,
+  mass_line: Int,
+  center_line: Int,
+  inertia_line: Int,
+}
+
+// A mesh is in a file of its own, so its size isn't known.
+pub data Shapes { solids: List<Solid> = [], has_mesh: Bool = false }
+
+// A solid is centered on its frame, and a cylinder lies along that frame's z.
+pub data Solid { form: Form, frame: Frame, line: Int }
+pub type Form = box(size: Vector) | cylinder(radius: F64, length: F64) | sphere(radius: F64)
+
+pub table JointKind | has_axis: Bool | has_range: Bool {
+  revolute          | true           | true
+  continuous        | true           | false
+  prismatic         | true           | true
+  fixed             | false          | false
+  floating          | false          | false
+  planar            | false          | false
+}
+
+// `origin` is the child's frame within the parent's when the joint is at zero, and `axis` is in the
+// child's frame. `effort` is the most torque or force that the motor has.
+pub data Joint {
+  name: Text,
+  line: Int,
+  kind: JointKind,
+  parent: PartName,
+  child: PartName,
+  origin: Frame,
+  axis: Vector,
+  range: Range?,
+  effort: F64?,
+  origin_line: Int,
+  axis_line: Int,
+  limit_line: Int,
+}
+
+pub data PartName { name: Text, line: Int }
+pub data Range { lower: F64, upper: F64 }

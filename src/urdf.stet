@@ -1,0 +1,207 @@
+// Reads a URDF file into a Robot. It only refuses what it can't understand. Whether the values
+// make sense is for the checks to say.
+import vectors { vec3 }
+import ./elements { Attribute, Element }
+import ./geometry { Frame, Matrix, Vector }
+import ./model { Form, Inertial, Joint, JointKind, Part, PartName, Range, Robot, Shapes, Solid }
+
+pub data Problem { line: Int, message: Text }
+pub data Unreadable { problems: List<Problem> }
+
+// No robot comes near this, and below it none of the checks' products can overflow.
+const largest_number = 1e30
+
+// Fails with the first problem in each part and joint, so that one run shows most of them.
+pub fn read(text: Str) -> Robot {
+  top = elements.parse(text) catch e {
+    fail Unreadable { problems: [Problem { line: e.line, message: e.message }] }
+  }
+
+  if top.tag != "robot" {
+    message = "expected a URDF file, which starts with <robot> and not <{top.tag}>"
+    fail Unreadable { problems: [Problem { line: top.line, message }] }
+  }
+
+  name = top.attribute("name")?.value else "robot"
+  var robot = Robot { name, line: top.line, parts: [], joints: [] }, problems = List<Problem>()
+  for element in top.children {
+    add_element(edit robot, element) catch problem { problems.push(problem) }
+  }
+
+  if not problems.is_empty() { fail Unreadable { problems } }
+  robot
+}
+
+const xacro_advice = "expand the file with xacro first"
+
+fn add_element(edit robot: Robot, element: Element) {
+  if element.tag == "link" { robot.parts.push(read_part(element)) }
+  if element.tag == "joint" { robot.joints.push(read_joint(element)) }
+  if element.tag.starts_with("xacro:") {
+    fail Problem { line: element.line, message: "<{element.tag}> is a macro: {xacro_advice}" }
+  }
+}
+
+fn read_part(link: Element) -> Part {
+  Part {
+    name: attribute(link, "name").value,
+    line: link.line,
+    inertial: if optional_child(link, "inertial") is some(found) {
+      read_inertial(found)
+    } else {
+      none
+    },
+    visual: read_shapes(link, "visual"),
+    collision: read_shapes(link, "collision"),
+  }
+}
+
+fn read_inertial(inertial: Element) -> Inertial {
+  origin = read_origin(inertial)
+  mass = child(inertial, "mass")
+  inertia = child(inertial, "inertia")
+  (xx, yy, zz) = (number(inertia, "ixx"), number(inertia, "iyy"), number(inertia, "izz"))
+  (xy, xz, yz) = (number(inertia, "ixy"), number(inertia, "ixz"), number(inertia, "iyz"))
+  written = Matrix { x: vec3(xx, xy, xz), y: vec3(xy, yy, yz), z: vec3(xz, yz, zz) }
+  Inertial {
+    mass: number(mass, "value"),
+    center: origin.at,
+    inertia: geometry.turned_inertia(written, origin.linear),
+    mass_line: mass.line,
+    center_line: line_of(inertial, "origin"),
+    inertia_line: inertia.line,
+  }
+}
+
+fn read_shapes(link: Element, tag: Str) -> Shapes {
+  var shapes = Shapes {}
+  for element in link.children {
+    if element.tag != tag { continue }
+    frame = read_origin(element)
+    holder = child(element, "geometry")
+    [shape] = holder.children
+      else fail Problem { line: holder.line, message: "<geometry> should hold exactly one shape" }
+
+    if read_form(shape) is some(form) {
+      shapes.solids.push(Solid { form, frame, line: shape.line })
+    } else {
+      shapes.has_mesh = true
+    }
+  }
+
+  shapes
+}
+
+// Returns none for a mesh, and for a shape that only some simulators have.
+fn read_form(shape: Element) -> Form? {
+  match shape.tag {
+    "box" => :box(vector(attribute(shape, "size")))
+    "cylinder" => :cylinder(number(shape, "radius"), number(shape, "length"))
+    "sphere" => :sphere(number(shape, "radius"))
+    else => none
+  }
+}
+
+fn read_joint(joint: Element) -> Joint {
+  written_kind = attribute(joint, "type")
+  kind = JointKind.from_name(written_kind.value)
+    else fail bad_value(written_kind, "one of {JointKind.all.map(each => each.name).join(", ")}")
+
+  axis = if kind.has_axis { optional_child(joint, "axis") } else { none }
+  limit = if kind.has_axis { optional_child(joint, "limit") } else { none }
+  Joint {
+    name: attribute(joint, "name").value,
+    line: joint.line,
+    kind,
+    parent: read_part_name(child(joint, "parent")),
+    child: read_part_name(child(joint, "child")),
+    origin: read_origin(joint),
+    axis: if axis is some(found) { vector(attribute(found, "xyz")) } else { vec3(1.0, 0.0, 0.0) },
+    range: if kind.has_range { read_range(child(joint, "limit")) } else { none },
+    effort: if limit is some(found) { read_bound(found, "effort", 1.0) } else { none },
+    origin_line: line_of(joint, "origin"),
+    axis_line: line_of(joint, "axis"),
+    limit_line: line_of(joint, "limit"),
+  }
+}
+
+fn read_part_name(element: Element) -> PartName {
+  link = attribute(element, "link")
+  PartName { name: link.value, line: link.line }
+}
+
+fn read_range(limit: Element) -> Range {
+  Range {
+    lower: read_bound(limit, "lower", -1.0) else 0.0,
+    upper: read_bound(limit, "upper", 1.0) else 0.0,
+  }
+}
+
+// Exporters write a huge number for "no limit", so a bound may be any size in its `open_direction`.
+fn read_bound(limit: Element, name: Str, open_direction: F64) -> F64? {
+  written = try limit.attribute(name)
+  if written.value.trim().to_float() is some(bound) and bound * open_direction > largest_number {
+    return largest_number * open_direction
+  }
+
+  numbers(written, 1)[0]
+}
+
+fn read_origin(element: Element) -> Frame {
+  origin = optional_child(element, "origin") else return Frame.identity()
+  at = if origin.attribute("xyz") is some(xyz) { vector(xyz) } else { Vector.zero() }
+  angles = if origin.attribute("rpy") is some(rpy) { vector(rpy) } else { Vector.zero() }
+  Frame { linear: geometry.from_roll_pitch_yaw(angles), at }
+}
+
+fn number(element: Element, name: Str) -> F64 { numbers(attribute(element, name), 1)[0] }
+
+fn vector(written: Attribute) -> Vector {
+  values = numbers(written, 3)
+  vec3(values[0], values[1], values[2])
+}
+
+fn numbers(written: Attribute, count: Int) -> List<F64> {
+  words = written.value.words().list()
+  values = words.filter_map(word => word.to_float())
+  if words.size != count or values.size != count {
+    fail bad_value(written, if count == 1 { "a number" } else { "three numbers" })
+  }
+
+  if not values.all(value => value.abs() <= largest_number) {
+    fail bad_value(written, "between -1e30 and 1e30")
+  }
+
+  values
+}
+
+fn bad_value(written: Attribute, expected: Str) -> Problem {
+  var message = "{written.name}=\"{written.value}\" should be {expected}"
+  if written.value.has('$') { message += ": {xacro_advice}" }
+  if written.value.has(',') { message += ", with no commas" }
+  Problem { line: written.line, message }
+}
+
+fn attribute(element: Element, name: Str) -> read Attribute {
+  element.attribute(name)
+    else fail Problem { line: element.line, message: "<{element.tag}> needs {name}=\"...\"" }
+}
+
+fn child(element: Element, tag: Str) -> read Element {
+  optional_child(element, tag)
+    else fail Problem { line: element.line, message: "<{element.tag}> needs <{tag}>" }
+}
+
+fn optional_child(element: Element, tag: Str) -> read Element? {
+  at = try element.children.find_where(each => each.tag == tag)
+  if element.children[at + 1..].first_where(each => each.tag == tag) is some(second) {
+    fail Problem { line: second.line, message: "<{element.tag}> has a second <{tag}>" }
+  }
+
+  element.children[at]
+}
+
+// Returns the line of a child, or of the element itself if the child was left out.
+fn line_of(element: Element, tag: Str) -> Int {
+  element.children.first_where(each => each.tag == tag)?.line else element.line
+}
