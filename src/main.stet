@@ -1,7 +1,10 @@
 // robot-check FILE
+//
+// Exits with 0 if there are no findings, 1 if there are, and 2 if the model couldn't be read.
 import cli
 import io
-import printf
+import ./checker
+import ./output
 import ./urdf
 
 // Checks a robot's URDF model for impossible mass properties, broken joint trees, limbs that don't
@@ -19,14 +22,12 @@ fn main() -> u8 {
   }
 
   // Older editors save comments in other encodings, which shouldn't stop the check.
-  _ = urdf.read(contents.utf8_lossy()) catch e {
-    for problem in e.problems {
-      line = "{options.file.text()}:{problem.line}: error: {problem.message}"
-      Console.print(printf.replace_control_chars(line))
-    }
-
+  robot = urdf.read(contents.utf8_lossy()) catch e {
+    for line in output.problem_lines(options.file.text(), e.problems) { Console.print(line) }
     return 2
   }
 
-  0
+  report = checker.check(robot)
+  for line in output.report_lines(options.file.text(), robot, report) { Console.print(line) }
+  if report.findings.is_empty() { 0 } else { 1 }
 }

@@ -7,8 +7,23 @@ test "a file that can't be read exits with 2" with scenarios {
   with_tool(() => {
     expect run_command("x")
       == CommandResult { exit_code: 2, stderr: "robot-check: \"x\": no such file or folder\n" }
-    expect run_command("-", input: "\n<robot>")
-      == CommandResult { exit_code: 2, stdout: "-:2: error: <robot> is never closed\n" }
+    expect run_command("-", input: "\n<robot>") == CommandResult {
+      exit_code: 2,
+      stdout: "-:2: error: <robot> is never closed\nThe model couldn't be read, so nothing was checked.\n",
+    }
+
     expect run_command("--help").stdout.contains("usage")
+  })
+}
+
+test "a sound model exits with 0, and one with a finding with 1" with scenarios {
+  with_tool(() => {
+    expect run_command("-", input: `<robot name="rock"><link name="base"/></robot>`)
+      == CommandResult { stdout: "rock (1 part, 0 joints): no faults found\n" }
+
+    result = run_command("-", input: `<robot><link name="a"/><link name="b&#10;&#27;"/></robot>`)
+    expect result.exit_code == 1 and not result.stdout.contains("\u{1b}")
+    expect result.stdout.lines().size == 4
+    expect result.stdout.ends_with("robot (2 parts, 0 joints): 1 error, 0 warnings\n")
   })
 }

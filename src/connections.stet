@@ -1,0 +1,156 @@
+// Finds the parts that the joints name, and explains why they aren't one tree if they aren't.
+import graph
+import ./findings { Finding }
+import ./model { Robot }
+import ./tree { Edge, Tree }
+import ./typos
+
+// `edges` has the parent and the child of each of the robot's joints.
+pub data Skeleton { edges: List<Edge>, tree: Tree }
+pub data Broken { findings: List<Finding> }
+
+pub fn connect(robot: Robot) -> Skeleton {
+  claim if succeeds {
+    tree.is_tree(robot.parts.size, result.edges, result.tree.base, result.tree.depths)
+      and result.edges.size == robot.joints.size
+      and every at, edge in result.edges {
+        robot.parts[edge.parent].name == robot.joints[at].parent.name
+          and robot.parts[edge.child].name == robot.joints[at].child.name
+      }
+  }
+
+  misnamed = duplicate_names(robot) + unknown_parts(robot)
+  if not misnamed.is_empty() { fail Broken { findings: misnamed } }
+
+  edges = edges_of(robot)
+  built = tree.build(robot.parts.size, edges) else fail Broken { findings: explain(robot, edges) }
+  Skeleton { edges, tree: built }
+}
+
+fn edges_of(robot: Robot) -> List<Edge> {
+  var numbers = Map<Text, Size>()
+  for number, part in robot.parts {
+    invariant every name, at in numbers { at < robot.parts.size and robot.parts[at].name == name }
+
+    numbers[part.name] = number
+  }
+
+  var edges = List<Edge>()
+  for joint in robot.joints {
+    edges.push(Edge {
+      parent: numbers.get(joint.parent.name) else panic("the names have been checked"),
+      child: numbers.get(joint.child.name) else panic("the names have been checked"),
+    })
+  }
+
+  edges
+}
+
+fn duplicate_names(robot: Robot) -> List<Finding> {
+  duplicates("part", robot.parts.map(part => (part.name, part.line)))
+    + duplicates("joint", robot.joints.map(joint => (joint.name, joint.line)))
+}
+
+fn duplicates(noun: Str, names: [(Text, Int)]) -> List<Finding> {
+  var found = List<Finding>(), first_lines = Map<Text, Int>()
+  for (name, line) in names {
+    if first_lines.get(name) is some(first) {
+      message = "there is already a {noun} named '{name}', on line {first}"
+      found.push(Finding { check: :duplicate_name, line, message })
+    } else {
+      first_lines[name] = line
+    }
+  }
+
+  found
+}
+
+fn unknown_parts(robot: Robot) -> List<Finding> {
+  known = Set.of(robot.parts.map(part => part.name))
+  var found = List<Finding>()
+  for joint in robot.joints {
+    for named in [joint.parent, joint.child] {
+      if known.has(named.name) { continue }
+      meant = robot.parts.first_where(part => typos.is_near_miss(part.name, named.name))
+      found.push(Finding {
+        check: :unknown_part,
+        line: named.line,
+        message: "joint '{joint.name}' names '{named.name}', but there is no such part",
+        hint: meant.map(part => "did you mean '{part.name}', on line {part.line}?"),
+      })
+    }
+  }
+
+  found
+}
+
+fn explain(robot: Robot, edges: [Edge]) -> List<Finding> {
+  claim not result.is_empty()
+
+  if robot.parts.is_empty() {
+    return [Finding { check: :no_parts, line: robot.line, message: "the robot has no parts" }]
+  }
+
+  pairs: List<(Int, Int)> = edges.map(edge => (Int(edge.parent), Int(edge.child)))
+  downward = graph.Graph.from_edges(robot.parts.size, pairs) else panic("edges join known parts")
+  found = extra_parents(robot) + loose_parts(robot, downward) + loops(robot, edges, downward)
+  if found.is_empty() {
+    panic("a broken tree has an extra parent, a loose part or a loop")
+  }
+
+  found
+}
+
+fn extra_parents(robot: Robot) -> List<Finding> {
+  var found = List<Finding>(), first_joints = Map<Text, Size>()
+  for at, joint in robot.joints {
+    first_at = first_joints.get_or_insert(joint.child.name, at)
+    if first_at == at { continue }
+    first = robot.joints[first_at]
+    found.push(Finding {
+      check: :many_parents,
+      line: joint.child.line,
+      message: "'{joint.child.name}' has more than one parent: joint '{joint.name}' hangs it from "
+        + "'{joint.parent.name}', and joint '{first.name}' (line {first.line}) from '{first.parent.name}'",
+      hint: "a copied joint may still name its old child, or a parent and a child may be swapped",
+    })
+  }
+
+  found
+}
+
+// Of the parts that have no parent, the one that carries the most others is taken to be the base.
+fn loose_parts(robot: Robot, downward: graph.Graph) -> List<Finding> {
+  children = Set.of(robot.joints.map(joint => joint.child.name))
+  var roots = List<Int>()
+  for number, part in robot.parts {
+    if not children.has(part.name) { roots.push(number) }
+  }
+
+  base = roots.max_by(root => (downward.reachable([root]).size, -root)) else return []
+  roots.filter(root => root != base).map(root => Finding {
+    check: :no_parent,
+    line: robot.parts[root].line,
+    message: "'{robot.parts[root].name}' has no parent, so nothing joins it to the base, '{robot.parts[base].name}'",
+    hint: "every part except the base has to be the <child> of one joint",
+  })
+}
+
+// Reports each loop at the last of its joints in the file.
+fn loops(robot: Robot, edges: [Edge], downward: graph.Graph) -> List<Finding> {
+  components = downward.strongly_connected_components()
+  inside = List.filled_by(edges.size, at => at).filter(at => {
+    components.root_of(edges[at].parent) == components.root_of(edges[at].child)
+  })
+
+  inside.group_by(at => components.root_of(edges[at].child)).values().map(members => {
+    last = robot.joints[members[members.size - 1]]
+    names = findings.name_list(members.map(at => robot.joints[at].name))
+    Finding {
+      check: :joint_loop,
+      line: last.line,
+      message: "'{last.child.name}' hangs from itself, through {names}",
+      hint: "URDF can't describe a closed linkage, so one joint of a loop has to go",
+    }
+  })
+}

@@ -1,0 +1,34 @@
+// What the checks report.
+
+// An error can't be true of a real robot. A warning could be, but is much likelier to be a mistake.
+pub type Severity = error | warning
+
+pub table Check  | severity: Severity {
+  duplicate_name | :error
+  unknown_part   | :error
+  many_parents   | :error
+  no_parent      | :error
+  joint_loop     | :error
+  no_parts       | :error
+}
+
+pub data Finding { check: Check, line: Int, message: Text, hint: Text? = none }
+
+// Says what couldn't be tested, or what a test assumed. It isn't a fault.
+pub data Note { line: Int, message: Text }
+
+pub data Report { findings: List<Finding> = [], notes: List<Note> = [] }
+
+// Returns names as in "'a', 'b' and 'c'". A long list is cut short.
+pub fn name_list(names: [Text]) -> Text {
+  var items = names.first_items(5).map(name => "'{name}'")
+  if names.size > items.size { items.push("{names.size - items.size} more") }
+  last = items.pop() else return ""
+  if items.is_empty() { last } else { "{items.join(", ")} and {last}" }
+}
+
+test name_list {
+  ["a"]                               => "'a'"
+  ["a", "b", "c"]                     => "'a', 'b' and 'c'"
+  ["a", "b", "c", "d", "e", "f", "g"] => "'a', 'b', 'c', 'd', 'e' and 2 more"
+}

@@ -1,0 +1,22 @@
+// Builds models for the tests. Each part and each joint takes one line, and the first is line 1.
+import ./checker
+import ./findings { Report }
+import ./urdf
+
+pub fn robot_file(lines: [Text]) -> Text { "<robot>{lines.join("\n")}</robot>" }
+
+pub fn link(name: Str, inside: Str = "") -> Text { "<link name='{name}'>{inside}</link>" }
+
+// The joint is named after its child.
+pub fn joint(kind: Str, parent: Str, child: Str, inside: Str = "") -> Text {
+  "<joint name='to_{child}' type='{kind}'><parent link='{parent}'/><child link='{child}'/>{inside}</joint>"
+}
+
+pub fn report_on(file: Str) -> Report {
+  checker.check(urdf.read(file) catch e { panic("unreadable: {e.problems[0].message}") })
+}
+
+// Returns each finding's line and check, as in "2 no_parent, 5 joint_loop".
+pub fn verdict(lines: [Text]) -> Text {
+  report_on(robot_file(lines)).findings.map(each => "{each.line} {each.check.name}").join(", ")
+}
