@@ -3,13 +3,15 @@
 // An error can't be true of a real robot. A warning could be, but is much likelier to be a mistake.
 pub type Severity = error | warning
 
-pub table Check  | severity: Severity {
-  duplicate_name | :error
-  unknown_part   | :error
-  many_parents   | :error
-  no_parent      | :error
-  joint_loop     | :error
-  no_parts       | :error
+pub table Check      | severity: Severity {
+  duplicate_name     | :error
+  unknown_part       | :error
+  many_parents       | :error
+  no_parent          | :error
+  joint_loop         | :error
+  no_parts           | :error
+  impossible_mass    | :error
+  impossible_inertia | :error
 }
 
 pub data Finding { check: Check, line: Int, message: Text, hint: Text? = none }

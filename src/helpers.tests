@@ -20,3 +20,16 @@ pub fn report_on(file: Str) -> Report {
 pub fn verdict(lines: [Text]) -> Text {
   report_on(robot_file(lines)).findings.map(each => "{each.line} {each.check.name}").join(", ")
 }
+
+// `moments` has ixx, iyy and izz, and may go on with ixy, ixz and iyz.
+pub fn inertial(mass: Str, moments: Str, xyz: Str = "0 0 0", rpy: Str = "0 0 0") -> Text {
+  values = moments.words().list()
+  var written = ""
+  for at, name in ["ixx", "iyy", "izz", "ixy", "ixz", "iyz"] {
+    written.add(" {name}='{values.get(at) else "0"}'")
+  }
+
+  "<inertial>{origin(xyz, rpy)}<mass value='{mass}'/><inertia{written}/></inertial>"
+}
+
+pub fn origin(xyz: Str, rpy: Str = "0 0 0") -> Text { "<origin xyz='{xyz}' rpy='{rpy}'/>" }

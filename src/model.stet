@@ -6,6 +6,13 @@ pub data Robot { name: Text, line: Int, parts: List<Part>, joints: List<Joint> }
 
 pub data Part { name: Text, line: Int, inertial: Inertial?, visual: Shapes, collision: Shapes }
 
+// Returns none for a part that's only a frame of reference, which exporters write as all zeros.
+pub fn Part.matter(self) -> Inertial? {
+  inertial = try @inertial
+  if inertial.mass == 0.0 and inertial.inertia == Matrix.from_scale(Vector.zero()) { return none }
+  inertial
+}
+
 // `center` is the center of mass, and `inertia` is about that point. Both use the part's own axes.
 pub data Inertial {
   mass: F64,
