@@ -25,6 +25,32 @@ pub fn turned_inertia(inertia: Matrix, turn: Matrix) -> Matrix {
   turn.times(inertia).times(turn.transpose())
 }
 
+// Returns how far `point` is outside a convex shape, if that's over `margin`. The shape is given by
+// a point `inside` it, and by its `farthest` point in each direction. This is Gilbert's method. It
+// only answers with a gap that it has seen, so a point that's inside is never called outside.
+pub fn distance_from_hull(
+  point: Vector,
+  inside: Vector,
+  margin: F64,
+  farthest: fn(Vector) -> Vector,
+) -> F64? {
+  var nearest = inside, gap = 0.0
+  for _ in 0..2000 {
+    distance = (point - nearest).length()
+    if distance <= margin or distance <= gap * 1.0001 { break }
+
+    direction = (point - nearest) / distance
+    corner = farthest(direction)
+    gap = max(gap, (point - corner).dot(direction))
+    stride = corner - nearest
+    share = (point - nearest).dot(stride) / stride.length_squared()
+    if not share > 0.0 { break }
+    nearest += stride * min(share, 1.0)
+  }
+
+  if gap > margin { gap } else { none }
+}
+
 test "the roll comes first, and the yaw last" {
   quarter = 90.0.to_radians()
   turn = from_roll_pitch_yaw(vec3(quarter, 0.0, quarter))

@@ -1,0 +1,84 @@
+// Measures boxes, cylinders and spheres. No measure depends on the axes that they're given in.
+import math { pi }
+import vectors { vec3 }
+import ./geometry { Vector }
+import ./model { Solid }
+
+pub fn dimensions(solid: Solid) -> List<F64> {
+  match solid.form {
+    :box(size) => [size.x, size.y, size.z]
+    :cylinder(radius, length) => [radius, length]
+    :sphere(radius) => [radius]
+  }
+}
+
+pub fn volume(solid: Solid) -> F64 {
+  match solid.form {
+    :box(size) => size.x * size.y * size.z
+    :cylinder(radius, length) => pi * radius * radius * length
+    :sphere(radius) => 4.0 / 3.0 * pi * radius.powi(3)
+  }
+}
+
+// Returns the directions that a solid's edges run in.
+pub fn axes(solid: Solid) -> List<Vector> {
+  turn = solid.frame.linear
+  match solid.form {
+    :box(_) => [turn.x, turn.y, turn.z]
+    :cylinder(_, _) => [turn.z]
+    :sphere(_) => []
+  }
+}
+
+// Returns a point of the solid that lies as far as any in that direction.
+pub fn farthest_point(solid: Solid, direction: Vector) -> Vector {
+  local = solid.frame.linear.transpose().apply(direction)
+  solid.frame.transform_point(match solid.form {
+    :box(size) => size * local.map(part => 0.5.copysign(part))
+    :cylinder(radius, length) => {
+      Vector.of(local.xy().normalize_or_zero() * radius, length * 0.5.copysign(local.z))
+    }
+    :sphere(radius) => local.normalize_or_zero() * radius
+  })
+}
+
+pub fn farthest_point_of_all(solids: [Solid], direction: Vector) -> Vector {
+  solids.map(solid => farthest_point(solid, direction)).max_by(point => point.dot(direction))
+    else panic("there's at least one solid")
+}
+
+// Returns how far the solids extend from a point or a line, or a little more. `distance` measures
+// from that point or line.
+pub fn reach(solids: [Solid], distance: fn(Vector) -> F64) -> F64 {
+  var farthest = 0.0
+  for solid in solids {
+    (half, radius) = match solid.form {
+      :box(size) => (size * 0.5, 0.0)
+      :cylinder(radius, length) => (vec3(0.0, 0.0, length * 0.5), radius)
+      :sphere(radius) => (Vector.zero(), radius)
+    }
+
+    for corner in corners {
+      farthest = max(farthest, distance(solid.frame.transform_point(half * corner)) + radius)
+    }
+  }
+
+  farthest
+}
+
+const corners: List<Vector> =
+  List.filled_by(8, at => { vec3(F64(at % 2), F64(at / 2 % 2), F64(at / 4)) * 2.0 - 1.0 })
+
+// Returns roughly how far it is across the solids, or 0 if there are none.
+pub fn span(solids: [Solid]) -> F64 {
+  var middle = Vector.zero()
+  for solid in solids { middle += solid.frame.at / F64(solids.size) }
+  2.0 * reach(solids, point => (point - middle).length())
+}
+
+// Returns how far a point is from the solids and the space between them, if that's over `margin`.
+pub fn distance_outside(solids: [Solid], point: Vector, margin: F64) -> F64? {
+  geometry.distance_from_hull(point, solids[0].frame.at, margin, direction => {
+    farthest_point_of_all(solids, direction)
+  })
+}
