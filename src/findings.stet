@@ -12,6 +12,14 @@ pub table Check      | severity: Severity {
   no_parts           | :error
   impossible_mass    | :error
   impossible_inertia | :error
+  impossible_shape   | :error
+  too_dense          | :error
+  too_light          | :warning
+  center_outside     | :error
+  inertia_too_large  | :error
+  too_compact        | :error
+  inertia_too_small  | :warning
+  oversized          | :warning
 }
 
 pub data Finding { check: Check, line: Int, message: Text, hint: Text? = none }
@@ -20,6 +28,9 @@ pub data Finding { check: Check, line: Int, message: Text, hint: Text? = none }
 pub data Note { line: Int, message: Text }
 
 pub data Report { findings: List<Finding> = [], notes: List<Note> = [] }
+
+// Returns the findings of the tests that failed.
+pub fn present(outcomes: [Finding?]) -> List<Finding> { outcomes.filter_map(outcome => outcome) }
 
 // Returns names as in "'a', 'b' and 'c'". A long list is cut short.
 pub fn name_list(names: [Text]) -> Text {

@@ -33,3 +33,8 @@ pub fn inertial(mass: Str, moments: Str, xyz: Str = "0 0 0", rpy: Str = "0 0 0")
 }
 
 pub fn origin(xyz: Str, rpy: Str = "0 0 0") -> Text { "<origin xyz='{xyz}' rpy='{rpy}'/>" }
+
+// `form` is the inside of a tag, as in "sphere radius='1'".
+pub fn shape(form: Str, xyz: Str = "0 0 0", rpy: Str = "0 0 0") -> Text {
+  "<collision>{origin(xyz, rpy)}<geometry><{form}/></geometry></collision>"
+}

@@ -13,6 +13,17 @@ pub fn Part.matter(self) -> Inertial? {
   inertial
 }
 
+pub fn Part.solids(self) -> List<Solid> { @visual.solids + @collision.solids }
+
+// Returns the solids that show how big the part is. There are none if it has no shapes, or if a
+// mesh is among both its visual and its collision shapes.
+pub fn Part.outline(self) -> List<Solid> {
+  if @visual.is_known() or @collision.is_known() { @solids() } else { [] }
+}
+
+// By convention, a base named "world" isn't part of the robot, but what the robot is bolted to.
+pub fn Part.is_world(self) -> Bool { @name == "world" }
+
 // `center` is the center of mass, and `inertia` is about that point. Both use the part's own axes.
 pub data Inertial {
   mass: F64,
@@ -25,6 +36,8 @@ pub data Inertial {
 
 // A mesh is in a file of its own, so its size isn't known.
 pub data Shapes { solids: List<Solid> = [], has_mesh: Bool = false }
+
+pub fn Shapes.is_known(self) -> Bool { not @solids.is_empty() and not @has_mesh }
 
 // A solid is centered on its frame, and a cylinder lies along that frame's z.
 pub data Solid { form: Form, frame: Frame, line: Int }

@@ -1,12 +1,52 @@
 // Tests whether one part, taken alone, is physically plausible.
-import ./findings { Finding }
+import math { pi }
+import ./findings { Finding, present }
 import ./inertia { Moments }
-import ./model { Inertial, Part }
+import ./model { Inertial, Part, Solid }
 import ./quantities { rounded }
+import ./solids
 
+// No length in a club's robot is over this many meters.
+pub const longest_length = 5.0
+
+// In kg/m³. Osmium, the densest material, has 22,590.
+const highest_density = 25_000.0
+const density_of_air = 1.2
+
+// Shapes are only a sketch of a part, so they're given some leeway.
+const center_leeway = 0.05  // As a share of the distance across them.
+const radius_leeway = 1.25
+
+// A uniform solid's mass lies, on average, about a third of its span from an axis.
+const least_radius_per_span = 1.0 / 40.0
+
+// Values that are impossible by themselves aren't compared with the others.
 pub fn faults(part: Part) -> List<Finding> {
-  inertial = part.matter() else return []
-  if impossible_inertial(part.name, inertial) is some(found) { [found] } else { [] }
+  var found = part.solids().filter_map(solid => impossible_shape(part.name, solid))
+  inertial = part.matter()
+    else return if found.is_empty() { present([oversized(part)]) } else { found }
+  if impossible_inertial(part.name, inertial) is some(finding) { found.push(finding) }
+  if not found.is_empty() { return found }
+
+  outline = part.outline()
+  if outline.is_empty() {
+    return present([too_compact(part.name, inertial), oversized(part)])
+  }
+
+  present([
+    too_dense(part, inertial),
+    too_light(part, inertial),
+    center_outside(part.name, inertial, outline),
+    inertia_too_large(part.name, inertial, outline),
+    too_compact(part.name, inertial) else inertia_too_small(part.name, inertial, outline),
+    oversized(part),
+  ])
+}
+
+fn impossible_shape(name: Str, solid: Solid) -> Finding? {
+  size = try solids.dimensions(solid).first_where(size => size <= 0.0)
+  message = "'{name}' has a shape that measures {rounded(size)} m, but a real size is above zero"
+  Finding { check: :impossible_shape, line: solid.line, message }
 }
 
 fn impossible_inertial(name: Str, inertial: Inertial) -> Finding? {
@@ -39,4 +79,133 @@ fn impossible_inertial(name: Str, inertial: Inertial) -> Finding? {
 
 fn listed(moments: Moments) -> Text {
   "{rounded(moments.least)}, {rounded(moments.middle)} and {rounded(moments.greatest)} kg·m²"
+}
+
+// Shapes may overlap, so this takes the most room that they could have, and `too_light` the least.
+fn too_dense(part: Part, inertial: Inertial) -> Finding? {
+  volume = max(part.visual.solids.sum(solids.volume), part.collision.solids.sum(solids.volume))
+  if inertial.mass <= highest_density * volume { return none }
+  Finding {
+    check: :too_dense,
+    line: inertial.mass_line,
+    message: "'{part.name}' is denser than any material: {density(inertial.mass, volume)}",
+  }
+}
+
+fn too_light(part: Part, inertial: Inertial) -> Finding? {
+  largest = try part.solids().max_by(solids.volume)
+  volume = solids.volume(largest)
+  if inertial.mass >= density_of_air * volume { return none }
+  Finding {
+    check: :too_light,
+    line: inertial.mass_line,
+    message: "'{part.name}' is lighter than air: {density(inertial.mass, volume)}",
+  }
+}
+
+fn density(mass: F64, volume: F64) -> Text {
+  "{rounded(mass)} kg in {rounded(volume)} m³ is {rounded(mass / volume)} kg/m³"
+}
+
+fn center_outside(name: Str, inertial: Inertial, outline: [Solid]) -> Finding? {
+  gap = try solids.distance_outside(outline, inertial.center, solids.span(outline) * center_leeway)
+  Finding {
+    check: :center_outside,
+    line: inertial.center_line,
+    message: "'{name}' has its center of mass {rounded(gap)} m outside its shapes",
+    hint: "the <origin> in <inertial> should be near those of the shapes",
+  }
+}
+
+// Returns how far from an axis all the mass would be, to have that moment about it. That's known as
+// the radius of gyration.
+fn mass_radius(inertial: Inertial, moment: F64) -> F64 { (moment / inertial.mass).sqrt() }
+
+fn greatest_mass_radius(inertial: Inertial) -> F64 {
+  mass_radius(inertial, inertia.principal_moments(inertial.inertia).greatest)
+}
+
+// No mass can be farther from an axis than the part reaches. Trying each shape's own axes finds a
+// long part whose moments are in the wrong order.
+fn inertia_too_large(name: Str, inertial: Inertial, outline: [Solid]) -> Finding? {
+  reach = solids.reach(outline, point => (point - inertial.center).length())
+  radius = greatest_mass_radius(inertial)
+  if radius > reach * radius_leeway {
+    hint = "it may be a placeholder, or have been taken about the joint and not the center of mass"
+    return beyond_reach(name, inertial, radius, reach, hint)
+  }
+
+  for axis in outline.flat_map(solids.axes) {
+    axial_reach = solids.reach(outline, point => (point - inertial.center).cross(axis).length())
+    axial_radius = mass_radius(inertial, axis.dot(inertial.inertia.apply(axis)))
+    if axial_radius > axial_reach * radius_leeway {
+      hint =
+        "ixx, iyy and izz may be in the wrong order, or the shape turned without its <inertial>"
+      return beyond_reach(name, inertial, axial_radius, axial_reach, hint)
+    }
+  }
+
+  none
+}
+
+fn beyond_reach(name: Str, inertial: Inertial, radius: F64, reach: F64, hint: Str) -> Finding {
+  Finding {
+    check: :inertia_too_large,
+    line: inertial.inertia_line,
+    message: "'{name}' has too much inertia: its mass would have to be {rounded(radius)} m from an axis, "
+      + "but its shapes reach only {rounded(reach)} m",
+    hint: hint,
+  }
+}
+
+// Nothing of the same mass has less inertia than a ball of the densest material, whatever its
+// shape.
+fn too_compact(name: Str, inertial: Inertial) -> Finding? {
+  ball_radius = (inertial.mass / highest_density / (4.0 / 3.0 * pi)).cbrt()
+  least = 0.4 * inertial.mass * ball_radius * ball_radius
+  average = (inertial.inertia.x.x + inertial.inertia.y.y + inertial.inertia.z.z) / 3.0
+  if average >= least { return none }
+  Finding {
+    check: :too_compact,
+    line: inertial.inertia_line,
+    message: "'{name}' has too little inertia for {rounded(inertial.mass)} kg: its moments average "
+      + "{rounded(average)} kg·m², and even a ball of the densest material has {rounded(least)}",
+  }
+}
+
+fn inertia_too_small(name: Str, inertial: Inertial, outline: [Solid]) -> Finding? {
+  (radius, span) = (greatest_mass_radius(inertial), solids.span(outline))
+  if radius >= span * least_radius_per_span { return none }
+  Finding {
+    check: :inertia_too_small,
+    line: inertial.inertia_line,
+    message: "'{name}' is {rounded(span)} m across, but turns as if its mass were only "
+      + "{rounded(radius)} m from its center",
+  }
+}
+
+// This catches millimeters where there's nothing to compare them with, as in a part that's a mesh.
+fn oversized(part: Part) -> Finding? {
+  if part.is_world() { return none }
+  var lengths = List<(F64, Int, Str)>()
+  for solid in part.solids() {
+    for size in solids.dimensions(solid) {
+      lengths.push((size, solid.line, "a shape that measures"))
+    }
+
+    lengths.push((solid.frame.at.length(), solid.line, "a shape that's offset by"))
+  }
+
+  if part.matter() is some(inertial) {
+    lengths.push(
+      (inertial.center.length(), inertial.center_line, "a center of mass that's offset by")
+    )
+    radius = greatest_mass_radius(inertial)
+    lengths.push(
+      (radius, inertial.inertia_line, "an inertia that spreads its mass over a radius of")
+    )
+  }
+
+  (length, line, what) = try lengths.first_where(each => each.0 > longest_length)
+  Finding { check: :oversized, line, message: "'{part.name}' has {what} {rounded(length)} m" }
 }

@@ -1,4 +1,4 @@
-import ./helpers { inertial, link, verdict }
+import ./helpers { inertial, link, shape, verdict }
 
 // `moments` has ixx, iyy and izz, and may go on with ixy, ixz and iyz.
 fn bare(mass: Str, moments: Str) -> Text { verdict([link("a", inertial(mass, moments))]) }
@@ -21,4 +21,78 @@ test bare {
 test "parts are tested even if the tree is broken" {
   expect verdict([link("a"), link("b", inertial("-1", "1 1 1"))])
     == "2 impossible_mass, 2 no_parent"
+}
+
+test "a part with no shapes is still held to what matter can do" {
+  expect bare("1", "1e-6 1e-6 1e-6") == "1 too_compact"
+  expect bare("1", "2e-4 2e-4 2e-4") == ""
+  expect bare("1", "900 900 900") == "1 oversized"
+}
+
+// A bar that's 4 by 4 by 40 cm. At 1 kg, its true moments are 0.0135, 0.0135 and 0.00027.
+fn bar(mass: Str, moments: Str, center: Str) -> Text {
+  verdict([link("a", inertial(mass, moments, center) + shape("box size='0.04 0.04 0.4'"))])
+}
+
+test bar {
+  "1", "0.0135 0.0135 0.00027", "0 0 0"    => ""
+  "1", "0.0135 0.0135 0.00027", "0 0 0.21" => ""
+  "1", "0.0135 0.0135 0.00027", "0 0 0.23" => "1 center_outside"
+  "1", "0.0135 0.0135 0.00027", "0.1 0 0"  => "1 center_outside"
+  "1", "0.04 0.04 0.0008", "0 0 0"         => ""
+  "1", "0.00027 0.0135 0.0135", "0 0 0"    => "1 inertia_too_large"
+  "1", "1 1 1", "0 0 0"                    => "1 inertia_too_large"
+  "0.1", "9e-6 9e-6 9e-6", "0 0 0"         => "1 inertia_too_small"
+  "15", "0.2 0.2 0.004", "0 0 0"           => ""
+  "17", "0.2 0.2 0.004", "0 0 0"           => "1 too_dense"
+  "0.0008", "1e-5 1e-5 2e-7", "0 0 0"      => ""
+  "0.0007", "1e-5 1e-5 2e-7", "0 0 0"      => "1 too_light"
+}
+
+test "shapes are tested even without a mass" {
+  expect verdict([link("a", shape(each("sphere radius='0'", "box size='1 -1 1'")))])
+    == "1 impossible_shape"
+  expect verdict([link("a", shape("cylinder radius='0.1' length='300'"))]) == "1 oversized"
+  expect verdict([link("world", shape("box size='100 100 1'"))]) == ""
+}
+
+test "a solid beside a mesh isn't taken for the whole part" {
+  shapes = shape("sphere radius='0.01'", "0 0 0.3") + shape("mesh filename='a.stl'")
+  expect verdict([link("a", inertial("1", "0.01 0.01 0.01") + shapes)]) == ""
+}
+
+type Kind = box | cylinder | sphere
+
+test "a uniform solid with its true mass properties passes, however it's placed" (
+  kind: Kind,
+  sizes: [u8; 3],
+  density: u8,
+  place: [i8; 6],
+) {
+  [a, b, c] = [
+    0.001 + F64(sizes[0]) / 100.0,
+    0.001 + F64(sizes[1]) / 100.0,
+    0.001 + F64(sizes[2]) / 100.0,
+  ]
+  (form, volume, x, y, z) = match kind {
+    :box => (
+      "box size='{a} {b} {c}'",
+      a * b * c,
+      (b * b + c * c) / 12.0,
+      (a * a + c * c) / 12.0,
+      (a * a + b * b) / 12.0,
+    )
+    :cylinder => {
+      across = (3.0 * a * a + b * b) / 12.0
+      ("cylinder radius='{a}' length='{b}'", pi * a * a * b, across, across, a * a / 2.0)
+    }
+    :sphere =>
+      ("sphere radius='{a}'", 4.0 / 3.0 * pi * a * a * a, 0.4 * a * a, 0.4 * a * a, 0.4 * a * a)
+  }
+
+  mass = volume * (2.0 + F64(density) * 88.0)
+  xyz = place[..3].map(step => "{F64(step) / 100.0}").join(" ")
+  rpy = place[3..].map(step => "{F64(step) / 40.0}").join(" ")
+  properties = inertial("{mass}", "{mass * x} {mass * y} {mass * z}", xyz, rpy)
+  expect verdict([link("a", properties + shape(form, xyz, rpy))]) == ""
 }
