@@ -1,11 +1,13 @@
 // Runs every check on a robot.
 import ./connections
-import ./findings { Note, Report }
-import ./model { Robot }
+import ./findings { Finding, Note, Report }
+import ./model { Part, Robot }
 import ./parts
+import ./suggestions
+import ./units
 
 pub fn check(robot: Robot) -> Report {
-  var report = Report { findings: robot.parts.flat_map(part => parts.faults(part)) }
+  var report = Report { findings: robot.parts.flat_map(part => check_part(part)) }
   _ = connections.connect(robot) catch broken {
     report.findings.append(broken.findings)
     message = "the robot can't be posed until its joints form one tree, so its limbs and motors weren't tested"
@@ -14,4 +16,12 @@ pub fn check(robot: Robot) -> Report {
   }
 
   report
+}
+
+fn check_part(part: Part) -> List<Finding> {
+  found = parts.faults(part)
+  if found.is_empty() { return found }
+  suggestions.with_corrections(found, units.candidates(part.source), correction => {
+    parts.faults(units.corrected_part(part, correction))
+  })
 }

@@ -13,6 +13,19 @@ pub fn Element.attribute(self, name: Str) -> read Attribute? {
   @attributes.first_where(attribute => attribute.name == name)
 }
 
+// Returns a copy in which the attributes at these offsets have new values.
+pub fn Element.with_values(self, values: Map<Int, Text>) -> Element {
+  Element {
+    tag: @tag,
+    line: @line,
+    attributes: @attributes.map(each => Attribute {
+      ..each,
+      value: values.get(each.offset) else each.value,
+    }),
+    children: @children.map(child => child.with_values(values)),
+  }
+}
+
 const name_ends = ascii_set(" \t\r\n<>/=\"'&!?")
 const spaces = ascii_set(" \t\r\n")
 

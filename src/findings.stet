@@ -22,7 +22,18 @@ pub table Check      | severity: Severity {
   oversized          | :warning
 }
 
-pub data Finding { check: Check, line: Int, message: Text, hint: Text? = none }
+pub data Finding {
+  check: Check,
+  line: Int,
+  message: Text,
+  hint: Text? = none,
+  corrections: List<Correction> = [],
+}
+
+pub data Correction { cause: Text, edits: List<Edit> }
+
+// A new value for the attribute at `offset` in the file.
+pub data Edit { offset: Int, line: Int, tag: Text, name: Text, value: Text }
 
 // Says what couldn't be tested, or what a test assumed. It isn't a fault.
 pub data Note { line: Int, message: Text }

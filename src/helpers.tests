@@ -1,6 +1,6 @@
 // Builds models for the tests. Each part and each joint takes one line, and the first is line 1.
 import ./checker
-import ./findings { Report }
+import ./findings { Correction, Report }
 import ./urdf
 
 pub fn robot_file(lines: [Text]) -> Text { "<robot>{lines.join("\n")}</robot>" }
@@ -37,4 +37,36 @@ pub fn origin(xyz: Str, rpy: Str = "0 0 0") -> Text { "<origin xyz='{xyz}' rpy='
 // `form` is the inside of a tag, as in "sphere radius='1'".
 pub fn shape(form: Str, xyz: Str = "0 0 0", rpy: Str = "0 0 0") -> Text {
   "<collision>{origin(xyz, rpy)}<geometry><{form}/></geometry></collision>"
+}
+
+// Types a correction into the file, as its reader would.
+pub fn typed_in(file: Str, correction: Correction) -> Text {
+  var text: Text = file
+  for change in correction.edits.sorted_by(each => -each.offset) {
+    (before, after) = (text[..change.offset], text[change.offset..])
+    expect before.count("\n") + 1 == change.line
+      and before[..before.size - 2].ends_with(change.name)
+    text = "{before}{change.value}{after[after.bytes.skip(0, not_quotes)..]}"
+  }
+
+  text
+}
+
+const not_quotes = ascii_set_where(byte => byte != '"' and byte != '\'')
+
+// Returns each suggestion, as in "grams entered as kilograms: value=0.5", having checked that it
+// clears its finding when the whole file is checked again.
+pub fn suggestions_for(lines: [Text]) -> List<Text> {
+  file = robot_file(lines)
+  var suggested = List<Text>()
+  for finding in report_on(file).findings {
+    for correction in finding.corrections {
+      remaining = report_on(typed_in(file, correction)).findings
+      expect not remaining.any(each => each.check == finding.check and each.line == finding.line)
+      values = correction.edits.map(each => "{each.name}={each.value}").join(", ")
+      suggested.push("{correction.cause}: {values}")
+    }
+  }
+
+  suggested
 }

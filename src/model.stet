@@ -1,10 +1,19 @@
 // A robot as its file describes it, in meters, kilograms and radians. Nothing here has been
 // checked, so a mass may be negative and a joint may name a part that doesn't exist.
+import ./elements { Element }
 import ./geometry { Frame, Matrix, Vector }
 
 pub data Robot { name: Text, line: Int, parts: List<Part>, joints: List<Joint> }
 
-pub data Part { name: Text, line: Int, inertial: Inertial?, visual: Shapes, collision: Shapes }
+// `source` is kept so that the part can be read again with a correction.
+pub data Part {
+  name: Text,
+  line: Int,
+  source: Element,
+  inertial: Inertial?,
+  visual: Shapes,
+  collision: Shapes,
+}
 
 // Returns none for a part that's only a frame of reference, which exporters write as all zeros.
 pub fn Part.matter(self) -> Inertial? {

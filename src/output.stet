@@ -20,6 +20,16 @@ fn finding_lines(file: Str, finding: Finding) -> List<Text> {
   (severity, label) = (finding.check.severity.name, finding.check.name.replace("_", "-"))
   var lines: List<Text> = ["{file}:{finding.line}: {severity}: {finding.message} [{label}]"]
   if finding.hint is some(hint) { lines.push("  hint: {hint}") }
+  for at, correction in finding.corrections {
+    lines.push(
+      "  {if at == 0 { "possible cause" } else { "or" }}: {correction.cause}. The test passes with"
+    )
+    for (line, tag), edits in correction.edits.group_by(each => (each.line, each.tag)) {
+      values = edits.map(each => "{each.name}=\"{each.value}\"").join(" ")
+      lines.push("    line {line}: <{tag} {values}>")
+    }
+  }
+
   lines
 }
 

@@ -42,10 +42,11 @@ fn add_element(edit robot: Robot, element: Element) {
   }
 }
 
-fn read_part(link: Element) -> Part {
+pub fn read_part(link: Element) -> Part {
   Part {
     name: attribute(link, "name").value,
     line: link.line,
+    source: link,
     inertial: if optional_child(link, "inertial") is some(found) {
       read_inertial(found)
     } else {

@@ -1,0 +1,70 @@
+import ./helpers { inertial, link, shape, suggestions_for, verdict }
+
+fn brick(size: Str, mass: Str, moment: Str, center: Str) -> List<Text> {
+  [
+    link(
+      "a",
+      inertial(mass, "{moment} {moment} {moment}", center)
+        + shape("box size='{size} {size} {size}'"),
+    ),
+  ]
+}
+
+// In the right units, this is a 0.1 m cube of 0.6 kg, with moments of 0.001.
+fn advice(size: Str, mass: Str, moment: Str, center: Str) -> Text {
+  suggestions_for(brick(size, mass, moment, center)).join("; ")
+}
+
+test advice {
+  "0.1", "0.6", "0.001", "0 0 0"   => ""
+  "100", "0.6", "0.001", "0 0 0"   => "millimeters entered as meters: size=0.1 0.1 0.1"
+  "0.1", "0.6", "0.001", "0 0 -30" => "millimeters entered as meters: xyz=0 0 -0.03"
+  "0.1", "600", "0.001", "0 0 0"   => "grams entered as kilograms: value=0.6"
+  "0.1", "600", "1", "0 0 0"       => "grams entered as kilograms: value=0.6, ixx=0.001, iyy=0.001, izz=0.001"
+  "0.1", "0.6", "1e6", "0 0 0"     => "g·mm² entered as kg·m²: ixx=0.001, iyy=0.001, izz=0.001"
+  "100", "0.6", "1000", "0 0 30"   => "millimeters entered as meters: xyz=0 0 0.03, ixx=0.001, iyy=0.001, izz=0.001, size=0.1 0.1 0.1"
+}
+
+test "a second unit is offered if it fits as well" {
+  expect advice("10", "0.6", "0.001", "0 0 0")
+    == "centimeters entered as meters: size=0.1 0.1 0.1; inches entered as meters: size=0.254 0.254 0.254"
+  expect advice("0.1", "0.6", "1000", "0 0 0")
+    == "kg·mm² entered as kg·m²: ixx=0.001, iyy=0.001, izz=0.001; g·cm² entered as kg·m²: ixx=0.0001, iyy=0.0001, izz=0.0001"
+}
+
+test "a part in grams and millimeters gets one finding" {
+  expect advice("100", "600", "1e6", "0 0 30").starts_with("grams and millimeters entered as")
+  expect verdict(brick("100", "600", "1e6", "0 0 30")) == "1 too_light"
+}
+
+test "nothing is suggested if no unit clears the test, or if it would break another" {
+  for lines in [
+    brick("0.1", "-600", "0.001", "0 0 0"),
+    brick("0.1", "6e7", "1e5", "0 0 0"),
+    brick("0.1", "0.6", "0.001", "0 0 3000"),
+    brick("0.1", "0.6", "0.001", "0 0 0.5"),
+    brick("0.1", "0.6", "1e12", "0 0 0"),
+    brick("0.1", "0.0001", "1e-7", "0 0 0"),
+  ] {
+    expect helpers.report_on(helpers.robot_file(lines)).findings[0].corrections.is_empty()
+  }
+}
+
+test "a finding that the correction leaves is still reported" {
+  expect verdict(brick("0.1", "600", "0.001", "0 0 0.3")) == "1 too_dense, 1 center_outside"
+}
+
+type Power = Int where -4 <= it <= 9
+
+// `suggestions_for` does the checking.
+test "whatever is wrong, each suggestion clears its finding" (
+  size: Power,
+  mass: Power,
+  moment: Power,
+  center: Power,
+) {
+  scaled = [(0.1, size), (0.6, mass), (0.001, moment), (0.03, center)].map(
+    ((value, power)) => "{value * 10.0.powi(power)}"
+  )
+  _ = suggestions_for(brick(scaled[0], scaled[1], scaled[2], "0 0 {scaled[3]}"))
+}

@@ -1,0 +1,150 @@
+// Proposes corrections for numbers that were entered in the wrong unit. It doesn't judge them.
+import ./elements { Attribute, Element }
+import ./findings { Correction, Edit }
+import ./model { Part }
+import ./parts
+import ./quantities
+import ./urdf
+
+type Quantity = size | shape_offset | center | mass | inertia
+
+// A way to get units wrong. `factors` convert what was entered to URDF's units, in the attributes
+// that have a number larger than `above`.
+data Slip { cause: Text, factors: List<(Quantity, F64)>, above: F64 = 0.0 }
+
+table LengthUnit | meters: F64 {
+  millimeters    | 0.001
+  centimeters    | 0.01
+  inches         | 0.0254
+}
+
+table InertiaUnit     | symbol: Str | factor: F64 {
+  kilogram_millimeter | "kg·mm²"    | 1e-6
+  gram_millimeter     | "g·mm²"     | 1e-9
+  gram_centimeter     | "g·cm²"     | 1e-7
+  kilogram_centimeter | "kg·cm²"    | 1e-4
+  gram_meter          | "g·m²"      | 1e-3
+}
+
+// The likeliest come first.
+const slips: List<Slip> = inertia_slips()
+  + gram_slips()
+  + length_slips(:millimeters)
+  + cad_slips()
+  + length_slips(:centimeters)
+  + length_slips(:inches)
+
+const length_groups: List<List<Quantity>> = [
+  [:size],
+  [:shape_offset],
+  [:center],
+  [:size, :shape_offset],
+  [:shape_offset, :center],
+  [:size, :shape_offset, :center],
+]
+
+fn length_slips(unit: LengthUnit) -> List<Slip> {
+  cause = "{unit.name} entered as meters"
+  lengths = all_lengths(unit.meters)
+  length_groups.map(group => Slip { cause, factors: group.map(each => (each, unit.meters)) }) + [
+    Slip { cause, factors: lengths, above: parts.longest_length },
+    Slip { cause, factors: lengths + [(:inertia, unit.meters.powi(2))] },
+    Slip { cause, factors: [(:center, unit.meters), (:inertia, unit.meters.powi(2))] },
+  ]
+}
+
+fn all_lengths(factor: F64) -> List<(Quantity, F64)> {
+  [(:size, factor), (:shape_offset, factor), (:center, factor)]
+}
+
+fn inertia_slips() -> List<Slip> {
+  InertiaUnit.all.map(unit => Slip {
+    cause: "{unit.symbol} entered as kg·m²",
+    factors: [(:inertia, unit.factor)],
+  })
+}
+
+fn gram_slips() -> List<Slip> {
+  cause = "grams entered as kilograms"
+  [
+    Slip { cause, factors: [(:mass, 1e-3)] },
+    Slip { cause, factors: [(:mass, 1e-3), (:inertia, 1e-3)] },
+  ]
+}
+
+// CAD programs usually list mass properties in grams and millimeters.
+fn cad_slips() -> List<Slip> {
+  cause = "grams and millimeters entered as kilograms and meters"
+  factors: List<(Quantity, F64)> = [(:mass, 1e-3), (:inertia, 1e-9)]
+  [
+    Slip { cause, factors },
+    Slip { cause, factors: factors + [(:center, 1e-3)] },
+    Slip { cause, factors: factors + all_lengths(1e-3) },
+  ]
+}
+
+// Returns the corrections that are worth trying on a part's element, no two with the same edits.
+pub fn candidates(source: Element) -> List<Correction> {
+  fields = fields_in(source, "")
+  var found = List<Correction>()
+  for slip in slips {
+    correction = correction_for(slip, fields) else continue
+    if not found.any(each => each.edits == correction.edits) { found.push(correction) }
+  }
+
+  found
+}
+
+// An attribute that holds numbers. `largest` is the greatest of their magnitudes.
+data Field { quantity: Quantity, tag: Text, attribute: Attribute, numbers: List<F64>, largest: F64 }
+
+fn fields_in(element: Element, parent_tag: Str) -> List<Field> {
+  var fields = List<Field>()
+  for attribute in element.attributes {
+    quantity = quantity_of(parent_tag, element.tag, attribute.name) else continue
+    numbers = attribute.value.words().filter_map(word => word.to_float())
+    largest = numbers.map(number => number.abs()).max() else continue
+    fields.push(Field { quantity, tag: element.tag, attribute, numbers, largest })
+  }
+
+  fields + element.children.flat_map(child => fields_in(child, element.tag))
+}
+
+table quantity_of(parent_tag: Str, tag: Str, name: Str) -> Quantity? {
+  "geometry"              | "box" or "cylinder" or "sphere" | "size" or "radius" or "length" => :size
+  "visual" or "collision" | "origin"                        | "xyz"                          => :shape_offset
+  "inertial"              | "origin"                        | "xyz"                          => :center
+  "inertial"              | "mass"                          | "value"                        => :mass
+  "inertial"              | "inertia"                       | _                              => :inertia
+  _                       | _                               | _                              => none
+}
+
+fn correction_for(slip: Slip, fields: [Field]) -> Correction? {
+  // Someone who thinks in millimeters or grams writes at least one number that isn't a fraction.
+  var is_likely = slip.factors.all(each => each.0 == :inertia), edits = List<Edit>()
+  for field in fields {
+    (_, factor) = slip.factors.first_where(each => each.0 == field.quantity) else continue
+    if not field.largest > slip.above { continue }
+    if field.largest >= 1.0 and field.quantity != :inertia { is_likely = true }
+    edits.push(Edit {
+      offset: field.attribute.offset,
+      line: field.attribute.line,
+      tag: field.tag,
+      name: field.attribute.name,
+      value: field.numbers.map(number => quantities.to_digits(number * factor, 12)).join(" "),
+    })
+  }
+
+  if is_likely and not edits.is_empty() { Correction { cause: slip.cause, edits } } else { none }
+}
+
+// Returns the part as it would be read if the correction were typed into the file.
+pub fn corrected_part(part: Part, correction: Correction) -> Part {
+  urdf.read_part(edited(part.source, correction)) catch _ {
+    panic("a correction only scales numbers down")
+  }
+}
+
+fn edited(source: Element, correction: Correction) -> Element {
+  source.with_values(Map.of(correction.edits, each => (each.offset, each.value)))
+}
