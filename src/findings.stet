@@ -20,6 +20,11 @@ pub table Check      | severity: Severity {
   too_compact        | :error
   inertia_too_small  | :warning
   oversized          | :warning
+  over_a_turn        | :warning
+  zero_axis          | :error
+  impossible_limit   | :error
+  excessive_range    | :warning
+  far_from_parent    | :warning
 }
 
 pub data Finding {

@@ -39,6 +39,11 @@ pub fn shape(form: Str, xyz: Str = "0 0 0", rpy: Str = "0 0 0") -> Text {
   "<collision>{origin(xyz, rpy)}<geometry><{form}/></geometry></collision>"
 }
 
+// The inside of a sound part: a cube of 0.6 kg that's 0.1 m across.
+pub fn cube(xyz: Str = "0 0 0") -> Text {
+  inertial("0.6", "0.001 0.001 0.001", xyz) + shape("box size='0.1 0.1 0.1'", xyz)
+}
+
 // Types a correction into the file, as its reader would.
 pub fn typed_in(file: Str, correction: Correction) -> Text {
   var text: Text = file

@@ -13,6 +13,7 @@ pub data Part {
   inertial: Inertial?,
   visual: Shapes,
   collision: Shapes,
+  angles: List<Angle>,
 }
 
 // Returns none for a part that's only a frame of reference, which exporters write as all zeros.
@@ -66,10 +67,12 @@ pub table JointKind | has_axis: Bool | has_range: Bool {
 pub data Joint {
   name: Text,
   line: Int,
+  source: Element,
   kind: JointKind,
   parent: PartName,
   child: PartName,
   origin: Frame,
+  angles: List<Angle>,
   axis: Vector,
   range: Range?,
   effort: F64?,
@@ -77,6 +80,9 @@ pub data Joint {
   axis_line: Int,
   limit_line: Int,
 }
+
+// A roll, a pitch or a yaw, as it was written.
+pub data Angle { radians: F64, line: Int }
 
 pub data PartName { name: Text, line: Int }
 pub data Range { lower: F64, upper: F64 }

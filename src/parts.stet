@@ -2,12 +2,15 @@
 import math { pi }
 import ./findings { Finding, present }
 import ./inertia { Moments }
-import ./model { Inertial, Part, Solid }
+import ./model { Angle, Inertial, Part, Solid }
 import ./quantities { rounded }
 import ./solids
 
 // No length in a club's robot is over this many meters.
 pub const longest_length = 5.0
+
+// In radians, with room for 2π to be rounded up.
+pub const full_turn = 6.3
 
 // In kg/m³. Osmium, the densest material, has 22,590.
 const highest_density = 25_000.0
@@ -20,8 +23,12 @@ const radius_leeway = 1.25
 // A uniform solid's mass lies, on average, about a third of its span from an axis.
 const least_radius_per_span = 1.0 / 40.0
 
-// Values that are impossible by themselves aren't compared with the others.
 pub fn faults(part: Part) -> List<Finding> {
+  present([over_a_turn("'{part.name}'", part.angles)]) + physical_faults(part)
+}
+
+// Values that are impossible by themselves aren't compared with the others.
+fn physical_faults(part: Part) -> List<Finding> {
   var found = part.solids().filter_map(solid => impossible_shape(part.name, solid))
   inertial = part.matter()
     else return if found.is_empty() { present([oversized(part)]) } else { found }
@@ -41,6 +48,13 @@ pub fn faults(part: Part) -> List<Finding> {
     too_compact(part.name, inertial) else inertia_too_small(part.name, inertial, outline),
     oversized(part),
   ])
+}
+
+pub fn over_a_turn(subject: Str, angles: [Angle]) -> Finding? {
+  angle = try angles.first_where(each => each.radians.abs() > full_turn)
+  message =
+    "{subject} has an angle of {rounded(angle.radians)} radians, which is more than a full turn"
+  Finding { check: :over_a_turn, line: angle.line, message }
 }
 
 fn impossible_shape(name: Str, solid: Solid) -> Finding? {

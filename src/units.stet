@@ -1,12 +1,12 @@
 // Proposes corrections for numbers that were entered in the wrong unit. It doesn't judge them.
 import ./elements { Attribute, Element }
 import ./findings { Correction, Edit }
-import ./model { Part }
+import ./model { Joint, Part }
 import ./parts
 import ./quantities
 import ./urdf
 
-type Quantity = size | shape_offset | center | mass | inertia
+type Quantity = size | shape_offset | center | mass | inertia | joint_offset | slide | angle | turn
 
 // A way to get units wrong. `factors` convert what was entered to URDF's units, in the attributes
 // that have a number larger than `above`.
@@ -27,7 +27,8 @@ table InertiaUnit     | symbol: Str | factor: F64 {
 }
 
 // The likeliest come first.
-const slips: List<Slip> = inertia_slips()
+const slips: List<Slip> = degree_slips()
+  + inertia_slips()
   + gram_slips()
   + length_slips(:millimeters)
   + cad_slips()
@@ -41,6 +42,9 @@ const length_groups: List<List<Quantity>> = [
   [:size, :shape_offset],
   [:shape_offset, :center],
   [:size, :shape_offset, :center],
+  [:joint_offset],
+  [:slide],
+  [:joint_offset, :slide],
 ]
 
 fn length_slips(unit: LengthUnit) -> List<Slip> {
@@ -55,6 +59,16 @@ fn length_slips(unit: LengthUnit) -> List<Slip> {
 
 fn all_lengths(factor: F64) -> List<(Quantity, F64)> {
   [(:size, factor), (:shape_offset, factor), (:center, factor)]
+}
+
+fn degree_slips() -> List<Slip> {
+  (cause, factor) = ("degrees entered as radians", 1.0.to_radians())
+  [
+    Slip { cause, factors: [(:angle, factor)] },
+    Slip { cause, factors: [(:angle, factor)], above: parts.full_turn },
+    Slip { cause, factors: [(:turn, factor)] },
+    Slip { cause, factors: [(:angle, factor), (:turn, factor)] },
+  ]
 }
 
 fn inertia_slips() -> List<Slip> {
@@ -83,9 +97,9 @@ fn cad_slips() -> List<Slip> {
   ]
 }
 
-// Returns the corrections that are worth trying on a part's element, no two with the same edits.
+// Returns the corrections that are worth trying on a part or a joint, no two with the same edits.
 pub fn candidates(source: Element) -> List<Correction> {
-  fields = fields_in(source, "")
+  fields = fields_in(source, "", is_sliding: source.attribute("type")?.value == "prismatic")
   var found = List<Correction>()
   for slip in slips {
     correction = correction_for(slip, fields) else continue
@@ -98,29 +112,34 @@ pub fn candidates(source: Element) -> List<Correction> {
 // An attribute that holds numbers. `largest` is the greatest of their magnitudes.
 data Field { quantity: Quantity, tag: Text, attribute: Attribute, numbers: List<F64>, largest: F64 }
 
-fn fields_in(element: Element, parent_tag: Str) -> List<Field> {
+fn fields_in(element: Element, parent_tag: Str, is_sliding: Bool) -> List<Field> {
   var fields = List<Field>()
   for attribute in element.attributes {
-    quantity = quantity_of(parent_tag, element.tag, attribute.name) else continue
+    quantity = quantity_of(parent_tag, element.tag, attribute.name, is_sliding) else continue
     numbers = attribute.value.words().filter_map(word => word.to_float())
     largest = numbers.map(number => number.abs()).max() else continue
     fields.push(Field { quantity, tag: element.tag, attribute, numbers, largest })
   }
 
-  fields + element.children.flat_map(child => fields_in(child, element.tag))
+  fields + element.children.flat_map(child => fields_in(child, element.tag, is_sliding))
 }
 
-table quantity_of(parent_tag: Str, tag: Str, name: Str) -> Quantity? {
-  "geometry"              | "box" or "cylinder" or "sphere" | "size" or "radius" or "length" => :size
-  "visual" or "collision" | "origin"                        | "xyz"                          => :shape_offset
-  "inertial"              | "origin"                        | "xyz"                          => :center
-  "inertial"              | "mass"                          | "value"                        => :mass
-  "inertial"              | "inertia"                       | _                              => :inertia
-  _                       | _                               | _                              => none
+table quantity_of(parent_tag: Str, tag: Str, name: Str, is_sliding: Bool) -> Quantity? {
+  "geometry"              | _         | "size" or "radius" or "length" | _     => :size
+  "visual" or "collision" | "origin"  | "xyz"                          | _     => :shape_offset
+  "inertial"              | "origin"  | "xyz"                          | _     => :center
+  "inertial"              | "mass"    | "value"                        | _     => :mass
+  "inertial"              | "inertia" | _                              | _     => :inertia
+  "joint"                 | "origin"  | "xyz"                          | _     => :joint_offset
+  "joint"                 | "limit"   | "lower" or "upper"             | true  => :slide
+  "joint"                 | "limit"   | "lower" or "upper"             | false => :turn
+  _                       | "origin"  | "rpy"                          | _     => :angle
+  _                       | _         | _                              | _     => none
 }
 
 fn correction_for(slip: Slip, fields: [Field]) -> Correction? {
-  // Someone who thinks in millimeters or grams writes at least one number that isn't a fraction.
+  // Someone who thinks in millimeters, grams or degrees writes at least one number that isn't a
+  // fraction.
   var is_likely = slip.factors.all(each => each.0 == :inertia), edits = List<Edit>()
   for field in fields {
     (_, factor) = slip.factors.first_where(each => each.0 == field.quantity) else continue
@@ -141,6 +160,12 @@ fn correction_for(slip: Slip, fields: [Field]) -> Correction? {
 // Returns the part as it would be read if the correction were typed into the file.
 pub fn corrected_part(part: Part, correction: Correction) -> Part {
   urdf.read_part(edited(part.source, correction)) catch _ {
+    panic("a correction only scales numbers down")
+  }
+}
+
+pub fn corrected_joint(joint: Joint, correction: Correction) -> Joint {
+  urdf.read_joint(edited(joint.source, correction)) catch _ {
     panic("a correction only scales numbers down")
   }
 }

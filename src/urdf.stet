@@ -3,7 +3,9 @@
 import vectors { vec3 }
 import ./elements { Attribute, Element }
 import ./geometry { Frame, Matrix, Vector }
-import ./model { Form, Inertial, Joint, JointKind, Part, PartName, Range, Robot, Shapes, Solid }
+import ./model {
+  Angle, Form, Inertial, Joint, JointKind, Part, PartName, Range, Robot, Shapes, Solid,
+}
 
 pub data Problem { line: Int, message: Text }
 pub data Unreadable { problems: List<Problem> }
@@ -54,6 +56,7 @@ pub fn read_part(link: Element) -> Part {
     },
     visual: read_shapes(link, "visual"),
     collision: read_shapes(link, "collision"),
+    angles: read_part_angles(link),
   }
 }
 
@@ -103,7 +106,7 @@ fn read_form(shape: Element) -> Form? {
   }
 }
 
-fn read_joint(joint: Element) -> Joint {
+pub fn read_joint(joint: Element) -> Joint {
   written_kind = attribute(joint, "type")
   kind = JointKind.from_name(written_kind.value)
     else fail bad_value(written_kind, "one of {JointKind.all.map(each => each.name).join(", ")}")
@@ -113,10 +116,12 @@ fn read_joint(joint: Element) -> Joint {
   Joint {
     name: attribute(joint, "name").value,
     line: joint.line,
+    source: joint,
     kind,
     parent: read_part_name(child(joint, "parent")),
     child: read_part_name(child(joint, "child")),
     origin: read_origin(joint),
+    angles: read_angles(joint),
     axis: if axis is some(found) { vector(attribute(found, "xyz")) } else { vec3(1.0, 0.0, 0.0) },
     range: if kind.has_range { read_range(child(joint, "limit")) } else { none },
     effort: if limit is some(found) { read_bound(found, "effort", 1.0) } else { none },
@@ -153,6 +158,21 @@ fn read_origin(element: Element) -> Frame {
   at = if origin.attribute("xyz") is some(xyz) { vector(xyz) } else { Vector.zero() }
   angles = if origin.attribute("rpy") is some(rpy) { vector(rpy) } else { Vector.zero() }
   Frame { linear: geometry.from_roll_pitch_yaw(angles), at }
+}
+
+fn read_part_angles(link: Element) -> List<Angle> {
+  var angles = List<Angle>()
+  for element in link.children {
+    if element.tag is "inertial" | "visual" | "collision" { angles.append(read_angles(element)) }
+  }
+
+  angles
+}
+
+fn read_angles(element: Element) -> List<Angle> {
+  origin = optional_child(element, "origin") else return []
+  rpy = origin.attribute("rpy") else return []
+  numbers(rpy, 3).map(radians => Angle { radians, line: rpy.line })
 }
 
 fn number(element: Element, name: Str) -> F64 { numbers(attribute(element, name), 1)[0] }

@@ -1,0 +1,89 @@
+// Tests whether one joint is plausible.
+import ./findings { Finding, present }
+import ./model { Joint, Part }
+import ./parts { longest_length }
+import ./quantities { rounded }
+import ./solids
+
+// A limit beyond this stands for "no limit".
+const unlimited = 1e6
+
+// How far a joint may be from its parent's shapes, as a multiple of the larger part's span. Rods
+// and brackets often aren't drawn, so it's generous.
+const widest_gap_per_span = 3.0
+
+// `parent` and `child` are none if the file has no such part.
+pub fn faults(joint: Joint, parent: read Part?, child: read Part?) -> List<Finding> {
+  present([
+    zero_axis(joint),
+    impossible_limit(joint),
+    parts.over_a_turn("joint '{joint.name}'", joint.angles),
+    excessive_range(joint),
+    far_from_parent(joint, parent, child),
+  ])
+}
+
+fn zero_axis(joint: Joint) -> Finding? {
+  if joint.axis.normalize() is not none { return none }
+  message = "joint '{joint.name}' has an axis of zero length, so it has no direction to move in"
+  Finding { check: :zero_axis, line: joint.axis_line, message }
+}
+
+fn impossible_limit(joint: Joint) -> Finding? {
+  problem = if joint.range is some(range) and range.lower > range.upper {
+    "a lower limit of {rounded(range.lower)}, which is above its upper limit of {rounded(range.upper)}"
+  } else if joint.effort is some(effort) and effort < 0.0 {
+    "an effort limit of {rounded(effort)}, which is below zero"
+  } else {
+    return none
+  }
+
+  Finding {
+    check: :impossible_limit,
+    line: joint.limit_line,
+    message: "joint '{joint.name}' has {problem}",
+  }
+}
+
+fn excessive_range(joint: Joint) -> Finding? {
+  range = try joint.range
+  farthest = try [range.lower.abs(), range.upper.abs()].filter(limit => limit < unlimited).max()
+  (most, travel) = if joint.kind == :prismatic {
+    (longest_length, "slide {rounded(farthest)} m")
+  } else {
+    (parts.full_turn, "turn {rounded(farthest)} radians, which is more than a full turn")
+  }
+
+  if farthest <= most { return none }
+  Finding {
+    check: :excessive_range,
+    line: joint.limit_line,
+    message: "joint '{joint.name}' can {travel}",
+  }
+}
+
+// A robot may be put anywhere in the world.
+fn far_from_parent(joint: Joint, parent: read Part?, child: read Part?) -> Finding? {
+  if parent is some(part) and part.is_world() { return none }
+  offset = joint.origin.at.length()
+  place = if offset > longest_length {
+    "{rounded(offset)} m from"
+  } else {
+    "{rounded(try gap(joint, try parent, try child))} m outside the shapes of"
+  }
+
+  message =
+    "joint '{joint.name}' puts '{joint.child.name}' {place} its parent, '{joint.parent.name}'"
+  Finding { check: :far_from_parent, line: joint.origin_line, message }
+}
+
+// Returns how far a child floats from its parent, if that's too far. A child's frame may be
+// anywhere, so long as its matter is close, and a mere frame of reference may be anywhere at all.
+fn gap(joint: Joint, parent: Part, child: Part) -> F64? {
+  outline = parent.outline()
+  if outline.is_empty() { return none }
+  middle = child.solids().first()?.frame.at else (try child.matter()).center
+  margin = widest_gap_per_span * max(solids.span(outline), solids.span(child.solids()))
+  _ = try solids.distance_outside(outline, joint.origin.transform_point(middle), margin)
+  solids.distance_outside(outline, joint.origin.at, margin)
+}

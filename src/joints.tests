@@ -1,0 +1,46 @@
+import ./helpers { cube, joint, link, origin, suggestions_for, verdict }
+
+// Two cubes that are 0.1 m across, with the joint on line 3.
+fn pair(kind: Str, inside: Str) -> List<Text> {
+  [link("a", cube()), link("b", cube()), joint(kind, "a", "b", inside)]
+}
+
+fn outcome(kind: Str, inside: Str) -> Text {
+  ([verdict(pair(kind, inside))] + suggestions_for(pair(kind, inside))).join("; ")
+}
+
+test outcome {
+  "revolute", "<limit lower='-6.2832' upper='6.2832'/>" => ""
+  "revolute", "<limit lower='-1e16' upper='1e308'/>"    => ""
+  "revolute", "<limit lower='1' upper='-1'/>"           => "3 impossible_limit"
+  "revolute", "<limit upper='1' effort='-2'/>"          => "3 impossible_limit"
+  "revolute", "<limit lower='-5' upper='90'/>"          => "3 excessive_range; degrees entered as radians: lower=-0.0872664625997, upper=1.57079632679"
+  "revolute", "<limit upper='900'/>"                    => "3 excessive_range"
+  "prismatic", "<limit upper='250'/>"                   => "3 excessive_range; millimeters entered as meters: upper=0.25; centimeters entered as meters: upper=2.5"
+  "continuous", "<limit lower='1' upper='-100'/>"       => ""
+  "continuous", "<axis xyz='0 0 0'/>"                   => "3 zero_axis"
+  "fixed", "<axis xyz='0 0 0'/>"                        => ""
+  "fixed", "<origin rpy='0 0 -180'/>"                   => "3 over_a_turn; degrees entered as radians: rpy=0 0 -3.14159265359"
+  "fixed", "<origin xyz='0 0 0.5'/>"                    => ""
+  "fixed", "<origin xyz='0 0 0.7'/>"                    => "3 far_from_parent"
+  "fixed", "<origin xyz='0 0 120'/>"                    => "3 far_from_parent; millimeters entered as meters: xyz=0 0 0.12"
+  "fixed", "<origin xyz='0 0 4000'/>"                   => "3 far_from_parent"
+}
+
+test "a frame of reference, a far frame for a near part and a place in the world are all fine" {
+  expect verdict([link("a", cube()), link("b"), joint("fixed", "a", "b", origin("2 0 0"))]) == ""
+  expect verdict([
+    link("a", cube()),
+    link("b", cube("-2 0 0")),
+    joint("fixed", "a", "b", origin("2 0 0")),
+  ]) == ""
+  expect verdict([link("world"), link("b", cube()), joint("fixed", "world", "b", origin("20 0 0"))])
+    == ""
+}
+
+test "only the angles in a part that are over a turn are taken for degrees" {
+  shapes = helpers.shape("sphere radius='1'", rpy: "90 0 0")
+    + helpers.shape("sphere radius='1'", rpy: "1.57 0 0")
+  expect suggestions_for([link("a", shapes)])
+    == ["degrees entered as radians: rpy=1.57079632679 0 0"]
+}
