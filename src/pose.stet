@@ -1,0 +1,53 @@
+// Places every part in the resting pose, in the robot's overall coordinates. Those are the base's.
+import ./connections { Skeleton }
+import ./geometry { Frame, Vector }
+import ./model { Joint, Robot }
+
+// The joint that a part hangs from, and the part on its other side.
+pub data Mount { joint: Size, parent: Size }
+
+// `frames` and `mounts` have an item for each part. In `order`, parents come before their children.
+pub data Pose { base: Size, order: List<Size>, frames: List<Frame>, mounts: List<Mount?> }
+
+pub fn at_rest(robot: Robot, skeleton: Skeleton) -> Pose {
+  var mounts = List<Mount?>.filled(robot.parts.size, none)
+  for joint, edge in skeleton.edges { mounts[edge.child] = Mount { joint, parent: edge.parent } }
+
+  order = List<Size>
+    .filled_by(robot.parts.size, part => part)
+    .sorted_by(part => skeleton.tree.depths[part])
+  var frames = List<Frame>.filled(robot.parts.size, Frame.identity())
+  for part in order {
+    mount = mounts[part] else continue
+    frames[part] = child_frame(frames[mount.parent], robot.joints[mount.joint])
+  }
+
+  Pose { base: skeleton.tree.base, order, frames, mounts }
+}
+
+// Returns zero, or the nearer limit if the joint can't reach zero.
+pub fn rest_position(joint: Joint) -> F64 {
+  if joint.range is some(range) and range.lower <= range.upper {
+    0.0.clamp(range.lower, range.upper)
+  } else {
+    0.0
+  }
+}
+
+pub fn child_frame(parent: Frame, joint: Joint) -> Frame {
+  at_zero = parent.times(joint.origin)
+  axis = joint.axis.normalize() else return at_zero
+  position = rest_position(joint)
+  at_zero.times(
+    if joint.kind == :prismatic {
+      Frame { ..Frame.identity(), at: axis * position }
+    } else {
+      Frame { linear: geometry.rotation(axis, position), at: Vector.zero() }
+    }
+  )
+}
+
+// Returns the direction of a joint's axis in overall coordinates, or none if it doesn't have one.
+pub fn overall_axis(joint: Joint, child: Frame) -> Vector? {
+  if joint.kind.has_axis { child.transform_vector(try joint.axis.normalize()) } else { none }
+}
