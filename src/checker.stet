@@ -3,20 +3,24 @@ import ./connections
 import ./findings { Finding, Note, Report }
 import ./joints
 import ./model { Joint, Part, Robot }
+import ./motors
 import ./parts
+import ./pose
 import ./suggestions
 import ./units
 
 pub fn check(robot: Robot) -> Report {
   var report = Report { findings: robot.parts.flat_map(part => check_part(part)) }
   report.findings.append(check_joints(robot))
-  _ = connections.connect(robot) catch broken {
+  skeleton = connections.connect(robot) catch broken {
     report.findings.append(broken.findings)
     message = "the robot can't be posed until its joints form one tree, so its limbs and motors weren't tested"
     report.notes.push(Note { line: robot.line, message })
     return report
   }
 
+  resting = pose.at_rest(robot, skeleton)
+  report.add(motors.check(robot, resting))
   report
 }
 

@@ -25,6 +25,8 @@ pub table Check      | severity: Severity {
   impossible_limit   | :error
   excessive_range    | :warning
   far_from_parent    | :warning
+  massless_mover     | :warning
+  weak_motor         | :error
 }
 
 pub data Finding {
@@ -44,6 +46,11 @@ pub data Edit { offset: Int, line: Int, tag: Text, name: Text, value: Text }
 pub data Note { line: Int, message: Text }
 
 pub data Report { findings: List<Finding> = [], notes: List<Note> = [] }
+
+pub fn Report.add(edit self, other: Report) {
+  @findings.extend(other.findings)
+  @notes.extend(other.notes)
+}
 
 // Returns the findings of the tests that failed.
 pub fn present(outcomes: [Finding?]) -> List<Finding> { outcomes.filter_map(outcome => outcome) }

@@ -1,6 +1,7 @@
 // Builds models for the tests. Each part and each joint takes one line, and the first is line 1.
 import ./checker
 import ./findings { Correction, Report }
+import ./geometry { Vector }
 import ./urdf
 
 pub fn robot_file(lines: [Text]) -> Text { "<robot>{lines.join("\n")}</robot>" }
@@ -24,13 +25,15 @@ pub fn verdict(lines: [Text]) -> Text {
 // `moments` has ixx, iyy and izz, and may go on with ixy, ixz and iyz.
 pub fn inertial(mass: Str, moments: Str, xyz: Str = "0 0 0", rpy: Str = "0 0 0") -> Text {
   values = moments.words().list()
-  var written = ""
+  var attributes = ""
   for at, name in ["ixx", "iyy", "izz", "ixy", "ixz", "iyz"] {
-    written.add(" {name}='{values.get(at) else "0"}'")
+    attributes.add(" {name}='{values.get(at) else "0"}'")
   }
 
-  "<inertial>{origin(xyz, rpy)}<mass value='{mass}'/><inertia{written}/></inertial>"
+  "<inertial>{origin(xyz, rpy)}<mass value='{mass}'/><inertia{attributes}/></inertial>"
 }
+
+pub fn written(vector: Vector) -> Text { "{vector.x} {vector.y} {vector.z}" }
 
 pub fn origin(xyz: Str, rpy: Str = "0 0 0") -> Text { "<origin xyz='{xyz}' rpy='{rpy}'/>" }
 

@@ -1,0 +1,115 @@
+import extra/space { Quat }
+import ./helpers { cube, inertial, joint, link, origin, report_on, robot_file, verdict }
+
+// A cube of 0.6 kg, half a meter along x from the joint on line 3. It weighs 5.886 N.
+fn lever(kind: Str, axis: Str, effort: Str) -> Text {
+  inside = "<axis xyz='{axis}'/><limit lower='-1' upper='1' effort='{effort}'/>"
+  verdict([link("base"), link("arm", cube("0.5 0 0")), joint(kind, "base", "arm", inside)])
+}
+
+test lever {
+  "revolute", "0 1 0", "2.943"    => ""
+  "revolute", "0 1 0", "2.942"    => "3 weak_motor"
+  "continuous", "0 -7 0", "2.942" => "3 weak_motor"
+  "revolute", "0 0 1", "0"        => ""
+  "revolute", "1 0 0", "0"        => ""
+  "revolute", "0 1 0", "0"        => "3 weak_motor"
+  "revolute", "0 1 0", "-1"       => "3 impossible_limit"
+  "prismatic", "0 0 1", "5.886"   => ""
+  "prismatic", "0 0 -1", "5.885"  => "3 weak_motor"
+  "prismatic", "1 0 0", "0"       => ""
+}
+
+// The motor is on line 4, and a second cube is on the other side of it.
+fn seesaw(kind: Str) -> Text {
+  verdict([
+    link("base"),
+    link("arm", cube("0.2 0 0")),
+    link("weight", cube()),
+    joint("revolute", "base", "arm", "<axis xyz='0 1 0'/><limit effort='0.1'/>"),
+    joint(kind, "arm", "weight", origin("-0.2 0 0")),
+  ])
+}
+
+expect seesaw("fixed") == "" and seesaw("floating") == "4 weak_motor"
+
+test "a joint with no effort limit gets a note" {
+  report =
+    report_on(robot_file([link("a"), link("b", cube("0.5 0 0")), joint("continuous", "a", "b")]))
+  expect report.findings.is_empty() and report.notes.any(note => note.message.contains("'to_b'"))
+}
+
+test "a moving part needs a mass, or something with one that's fixed to it" {
+  start = [link("a"), link("b"), link("c", cube()), joint("continuous", "a", "b")]
+  expect verdict(start + [joint("fixed", "b", "c")]) == ""
+  expect verdict(start + [joint("continuous", "b", "c")]) == "2 massless_mover"
+}
+
+// One part of a generated robot, which hangs from an earlier one.
+data Piece {
+  parent: u8,
+  slides: Bool,
+  at: [i8; 3],
+  rpy: [i8; 3],
+  axis: [i8; 3],
+  center: [i8; 3],
+  mass: u8,
+  rest: i8,
+}
+
+type Pieces = List<Piece> where 1 <= it.size <= 6
+
+fn scaled(steps: [i8; 3]) -> Vector { vec3(F64(steps[0]), F64(steps[1]), F64(steps[2])) / 100.0 }
+fn Piece.direction(self) -> Vector { scaled(@axis) + 0.005 }
+fn Piece.kilograms(self) -> F64 { 0.1 + F64(@mass) / 50.0 }
+
+// The plain model: a joint's load is how fast the robot's potential energy changes as it moves.
+fn energy(pieces: [Piece], moved: Int, nudge: F64) -> F64 {
+  var places: List<space.Pose<F64>> = [space.Pose<F64>.identity()], total = 0.0
+  for at, piece in pieces {
+    axis = piece.direction() / piece.direction().length()
+    travel = axis * (F64(piece.rest) / 100.0 + if at == moved { nudge } else { 0.0 })
+    rpy = scaled(piece.rpy)
+    mounted = places[Int(piece.parent) % (at + 1)].times(space.Pose {
+      turn: Quat.from_euler(:zyx, rpy.z, rpy.y, rpy.x),
+      at: scaled(piece.at),
+    })
+
+    place = mounted.times(
+      if piece.slides {
+        space.Pose { turn: Quat<F64>.identity(), at: travel }
+      } else {
+        space.Pose { turn: Quat.from_rotation_vector(travel), at: Vector.zero() }
+      }
+    )
+
+    places.push(place)
+    total += piece.kilograms() * 9.81 * place.transform_point(scaled(piece.center)).z
+  }
+
+  total
+}
+
+test "a motor is reported exactly when its load is over its limit" (pieces: Pieces, weak: u8) {
+  var lines: List<Text> = [link("world")], expected = List<Text>()
+  for at, piece in pieces {
+    load = ((energy(pieces, at, 1e-5) - energy(pieces, at, -1e-5)) / 2e-5).abs()
+    is_weak = (Int(weak) >> at) % 2 == 1 and load > 0.001
+    (effort, rest) = (if is_weak { load - 0.001 } else { load + 0.001 }, F64(piece.rest) / 100.0)
+    parent = Int(piece.parent) % (at + 1)
+    inside = origin(helpers.written(scaled(piece.at)), helpers.written(scaled(piece.rpy)))
+      + "<axis xyz='{helpers.written(piece.direction())}'/><limit lower='{rest}' upper='{rest}' effort='{effort}'/>"
+    lines.push(
+      link(
+        "p{at + 1}",
+        inertial("{piece.kilograms()}", "0.1 0.1 0.1", helpers.written(scaled(piece.center))),
+      )
+    )
+    kind = if piece.slides { "prismatic" } else { "revolute" }
+    lines.push(joint(kind, if parent == 0 { "world" } else { "p{parent}" }, "p{at + 1}", inside))
+    if is_weak { expected.push("{lines.size} weak_motor") }
+  }
+
+  found = report_on(robot_file(lines)).findings.map(each => "{each.line} {each.check.name}")
+  expect found.sorted() == expected.sorted()
+}
