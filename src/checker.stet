@@ -2,6 +2,7 @@
 import ./connections
 import ./findings { Finding, Note, Report }
 import ./joints
+import ./mirror
 import ./model { Joint, Part, Robot }
 import ./motors
 import ./parts
@@ -20,6 +21,7 @@ pub fn check(robot: Robot) -> Report {
   }
 
   resting = pose.at_rest(robot, skeleton)
+  report.add(mirror.check(robot, resting))
   report.add(motors.check(robot, resting))
   report
 }

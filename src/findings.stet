@@ -1,6 +1,7 @@
 // What the checks report.
 
-// An error can't be true of a real robot. A warning could be, but is much likelier to be a mistake.
+// An error is something impossible, a limb that doesn't mirror its twin or a motor that gives way.
+// A warning could be right, but is much likelier to be a mistake.
 pub type Severity = error | warning
 
 pub table Check      | severity: Severity {
@@ -27,6 +28,8 @@ pub table Check      | severity: Severity {
   far_from_parent    | :warning
   massless_mover     | :warning
   weak_motor         | :error
+  no_twin            | :warning
+  mirror_parent      | :error
 }
 
 pub data Finding {

@@ -19,7 +19,10 @@ test "a file that can't be read exits with 2" with scenarios {
 test "a sound model exits with 0, and one with a finding with 1" with scenarios {
   with_tool(() => {
     expect run_command("-", input: `<robot name="rock"><link name="base"/></robot>`)
-      == CommandResult { stdout: "rock (1 part, 0 joints): no faults found\n" }
+      == CommandResult {
+        stdout: "-:1: note: no parts are named as left and right twins, so symmetry wasn't tested\n"
+          + "rock (1 part, 0 joints): no faults found\n",
+      }
 
     result = run_command("-", input: `<robot><link name="a"/><link name="b&#10;&#27;"/></robot>`)
     expect result.exit_code == 1 and not result.stdout.contains("\u{1b}")

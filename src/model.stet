@@ -47,6 +47,7 @@ pub data Inertial {
 // A mesh is in a file of its own, so its size isn't known.
 pub data Shapes { solids: List<Solid> = [], has_mesh: Bool = false }
 
+pub fn Shapes.is_empty(self) -> Bool { @solids.is_empty() and not @has_mesh }
 pub fn Shapes.is_known(self) -> Bool { not @solids.is_empty() and not @has_mesh }
 
 // A solid is centered on its frame, and a cylinder lies along that frame's z.

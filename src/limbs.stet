@@ -1,0 +1,128 @@
+// Matches the left and right limbs in the joint tree, before any of their numbers are compared.
+import ./findings { Finding, Note, Report }
+import ./model { Robot }
+import ./pose { Mount, Pose }
+import ./sides { Pair }
+
+// The nearest part above another that has a twin, and how many moving joints are between them.
+// Parts with no twin are passed over, since one side may have an extra frame of reference.
+data Anchor { part: Size? = none, moving_joints: Int = 0 }
+
+// `pairs` are those to compare, and each comes after the pairs that it hangs from.
+pub type Limbs {
+  pub readonly pairs: List<Pair>,
+  twins: List<Size?>,
+  anchors: List<Anchor>,
+  is_limb: List<Bool>,
+}
+
+pub fn find(robot: Robot, resting: Pose) -> Limbs {
+  var twins = List<Size?>.filled(robot.parts.size, none), pair_at = Map<Size, Pair>()
+  for pair in sides.pair_up(robot.parts.map(part => part.name)) {
+    twins[pair.left] = pair.right
+    twins[pair.right] = pair.left
+    pair_at[pair.left] = pair
+    pair_at[pair.right] = pair
+  }
+
+  var is_limb = substantial_parts(robot, resting)
+  var anchors = List.filled(robot.parts.size, Anchor {})
+  var is_reached = List.filled(robot.parts.size, false), pairs = List<Pair>()
+  for part in resting.order {
+    parent = (resting.mounts[part] else continue).parent
+    anchors[part] = if twins[parent] is not none {
+      Anchor { part: parent }
+    } else {
+      moves = resting.mounts[parent] is some(mount) and robot.joints[mount.joint].kind != :fixed
+      Anchor {
+        ..anchors[parent],
+        moving_joints: anchors[parent].moving_joints + if moves { 1 } else { 0 },
+      }
+    }
+
+    if anchors[part].part is some(above) and is_limb[above] { is_limb[part] = true }
+    is_reached[part] = true
+    if twins[part] is some(twin) and is_reached[twin] and (is_limb[part] or is_limb[twin]) {
+      pairs.push(pair_at[part])
+    }
+  }
+
+  Limbs { pairs, twins, anchors, is_limb }
+}
+
+// Marks the parts that move, have a mass or a shape, or carry one that does. The others are frames
+// of reference, such as a stereo camera's left and right eyes, which needn't mirror each other.
+fn substantial_parts(robot: Robot, resting: Pose) -> List<Bool> {
+  var marks = robot.parts.map(
+    part => part.matter() is not none or not part.visual.is_empty() or not part.collision.is_empty()
+  )
+  for part in reverse resting.order {
+    mount = resting.mounts[part] else continue
+    if robot.joints[mount.joint].kind != :fixed { marks[part] = true }
+    if marks[part] { marks[mount.parent] = true }
+  }
+
+  marks
+}
+
+// Returns the nearest part above this one that has a twin.
+pub fn Limbs.carrier(self, part: Size) -> Size? { @anchors[part].part }
+
+pub fn mount_of(resting: Pose, part: Size) -> Mount {
+  resting.mounts[part] else panic("the base is never in a pair that's compared")
+}
+
+// Twins have to hang from the same place, or from twins.
+pub fn Limbs.misattached(self, robot: Robot, resting: Pose, pair: Pair) -> Finding? {
+  (left, right) = (@anchors[pair.left], @anchors[pair.right])
+  counterpart = if left.part is some(above) { @twins[above] } else { none }
+  if counterpart == right.part and left.moving_joints == right.moving_joints { return none }
+
+  left_joint = robot.joints[mount_of(resting, pair.left).joint]
+  right_joint = robot.joints[mount_of(resting, pair.right).joint]
+  Finding {
+    check: :mirror_parent,
+    line: right_joint.parent.line,
+    message: "'{right_joint.child.name}' hangs from '{right_joint.parent.name}', which doesn't match "
+      + "'{left_joint.child.name}' hanging from '{left_joint.parent.name}' (line {left_joint.parent.line})",
+    hint: "a copied joint may still name a parent on the other side",
+  }
+}
+
+// Reports the top part of each limb that has no twin, and notes the other parts of limbs that can't
+// be compared.
+pub fn Limbs.unmatched(self, robot: Robot, resting: Pose) -> Report {
+  var report = Report {}, is_reported = List.filled(robot.parts.size, false), skipped = List<Size>()
+  for number in resting.order {
+    part = robot.parts[number]
+    mount = resting.mounts[number] else {
+      if @twins[number] is some(twin) { skipped.extend([number, twin]) }
+      continue
+    }
+
+    if @twins[number] is not none or not @is_limb[number] { continue }
+    if is_reported[mount.parent] {
+      is_reported[number] = true
+    } else if sides.is_plainly_sided(part.name) {
+      is_reported[number] = true
+      report.findings.push(Finding {
+        check: :no_twin,
+        line: part.line,
+        message: "'{part.name}' has no twin on the other side",
+        hint: "twins have the same name, apart from left and right",
+      })
+    } else if @carrier(number) is not none {
+      skipped.push(number)
+    }
+  }
+
+  if skipped.first() is some(first) {
+    names = findings.name_list(skipped.map(number => robot.parts[number].name))
+    report.notes.push(Note {
+      line: robot.parts[first].line,
+      message: "{names} couldn't be compared with a part on the other side",
+    })
+  }
+
+  report
+}
