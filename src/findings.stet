@@ -30,6 +30,14 @@ pub table Check      | severity: Severity {
   weak_motor         | :error
   no_twin            | :warning
   mirror_parent      | :error
+  mirror_joint       | :error
+  mirror_mass        | :error
+  mirror_place       | :error
+  mirror_axis        | :error
+  mirror_range       | :error
+  mirror_center      | :error
+  mirror_inertia     | :error
+  mirror_shape       | :error
 }
 
 pub data Finding {

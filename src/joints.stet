@@ -6,7 +6,7 @@ import ./quantities { rounded }
 import ./solids
 
 // A limit beyond this stands for "no limit".
-const unlimited = 1e6
+pub const unlimited = 1e6
 
 // How far a joint may be from its parent's shapes, as a multiple of the larger part's span. Rods
 // and brackets often aren't drawn, so it's generous.

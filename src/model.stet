@@ -39,6 +39,7 @@ pub data Inertial {
   mass: F64,
   center: Vector,
   inertia: Matrix,
+  axes: Matrix,  // The axes that the inertia was written in.
   mass_line: Int,
   center_line: Int,
   inertia_line: Int,

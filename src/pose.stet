@@ -6,12 +6,22 @@ import ./model { Joint, Robot }
 // The joint that a part hangs from, and the part on its other side.
 pub data Mount { joint: Size, parent: Size }
 
-// `frames` and `mounts` have an item for each part. In `order`, parents come before their children.
-pub data Pose { base: Size, order: List<Size>, frames: List<Frame>, mounts: List<Mount?> }
+// In `order`, parents come before their children. The other lists are indexed by part.
+pub data Pose {
+  base: Size,
+  order: List<Size>,
+  frames: List<Frame>,
+  mounts: List<Mount?>,
+  has_children: List<Bool>,
+}
 
 pub fn at_rest(robot: Robot, skeleton: Skeleton) -> Pose {
   var mounts = List<Mount?>.filled(robot.parts.size, none)
-  for joint, edge in skeleton.edges { mounts[edge.child] = Mount { joint, parent: edge.parent } }
+  var has_children = List.filled(robot.parts.size, false)
+  for joint, edge in skeleton.edges {
+    mounts[edge.child] = Mount { joint, parent: edge.parent }
+    has_children[edge.parent] = true
+  }
 
   order = List<Size>
     .filled_by(robot.parts.size, part => part)
@@ -22,7 +32,7 @@ pub fn at_rest(robot: Robot, skeleton: Skeleton) -> Pose {
     frames[part] = child_frame(frames[mount.parent], robot.joints[mount.joint])
   }
 
-  Pose { base: skeleton.tree.base, order, frames, mounts }
+  Pose { base: skeleton.tree.base, order, frames, mounts, has_children }
 }
 
 // Returns zero, or the nearer limit if the joint can't reach zero.

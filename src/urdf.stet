@@ -71,6 +71,7 @@ fn read_inertial(inertial: Element) -> Inertial {
     mass: number(mass, "value"),
     center: origin.at,
     inertia: geometry.turned_inertia(written, origin.linear),
+    axes: origin.linear,
     mass_line: mass.line,
     center_line: line_of(inertial, "origin"),
     inertia_line: inertia.line,

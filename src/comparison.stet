@@ -1,0 +1,247 @@
+// Compares a part and its joint with their twins. Only what a simulator could feel is compared, and
+// only in overall coordinates, so it makes no difference which local axes each side is written in.
+import vectors { vec3 }
+import ./findings { Check, Finding, present }
+import ./geometry { Frame, Matrix, Vector }
+import ./joints
+import ./model { Joint, Part, Shapes, Solid }
+import ./planes { Plane }
+import ./pose
+import ./quantities { point, rounded }
+import ./solids
+
+// Masses, inertias and efforts may differ by this share of the larger.
+const share_tolerance = 0.02
+
+pub data Side { part: read Part, joint: read Joint, frame: Frame, has_children: Bool }
+
+pub fn Side.center(self) -> Vector? { @frame.transform_point((try @part.matter()).center) }
+pub fn Side.axis(self) -> Vector? { pose.overall_axis(@joint, @frame) }
+
+pub data Comparison { left: Side, right: Side, plane: Plane }
+
+// The differences that don't depend on where the twins are.
+pub fn Comparison.faults_in_kind(self) -> List<Finding> {
+  present([@different_motion(), @different_mass()])
+}
+
+// If the twins aren't in mirrored places, then nothing else about their positions could match.
+pub fn Comparison.faults(self) -> List<Finding> {
+  if @misplaced() is some(found) { return [found] + @faults_in_kind() }
+  @faults_in_kind() + present([
+    @different_axis() else @different_range(),
+    @different_center(),
+    if @different_mass() is none { @different_inertia() } else { none },
+    @different_shapes("collision", @left.part.collision, @right.part.collision)
+      else @different_shapes("visual", @left.part.visual, @right.part.visual),
+  ])
+}
+
+// Either side could be the wrong one, so a finding is at the right side's line and names the
+// left's.
+fn Comparison.finding(
+  self,
+  check: Check,
+  left_line: Int,
+  right_line: Int,
+  detail: Str,
+  hint: Text? = none,
+) -> Finding {
+  message = "'{@right.part.name}' doesn't mirror '{@left.part.name}' (line {left_line}): {detail}"
+  Finding { check, line: right_line, message, hint }
+}
+
+fn is_close(a: F64, b: F64) -> Bool { (a - b).abs() <= share_tolerance * max(a.abs(), b.abs()) }
+
+fn Comparison.different_motion(self) -> Finding? {
+  (left, right) = (@left.joint, @right.joint)
+  if left.kind != right.kind {
+    return @finding(
+      :mirror_joint,
+      left.line,
+      right.line,
+      "its joint is {right.kind.name}, not {left.kind.name}",
+    )
+  }
+
+  if left.effort is none and right.effort is none { return none }
+  if left.effort is some(a) and right.effort is some(b) and is_close(a, b) { return none }
+  detail = "its effort limit is {right.effort.map(rounded) else "missing"}, not {left.effort.map(rounded) else "missing"}"
+  @finding(:mirror_joint, left.limit_line, right.limit_line, detail)
+}
+
+fn Side.mass(self) -> F64 { @part.matter()?.mass else 0.0 }
+fn Side.mass_line(self) -> Int { @part.inertial?.mass_line else @part.line }
+
+fn Comparison.different_mass(self) -> Finding? {
+  if is_close(@left.mass(), @right.mass()) { return none }
+  detail = "its mass is {rounded(@right.mass())} kg, not {rounded(@left.mass())}"
+  @finding(:mirror_mass, @left.mass_line(), @right.mass_line(), detail)
+}
+
+// A part's frame may be anywhere along its hinge, or anywhere at all if it has none. So frames that
+// don't mirror are only a fault if they move the hinge, or take the whole part with them.
+fn Comparison.misplaced(self) -> Finding? {
+  (left, right) = (@left.frame.at, @right.frame.at)
+  if @plane.mirrors(left, right) { return none }
+  offset = @plane.reflect(left) - right
+  is_hinge_moved = @right.joint.kind is :revolute | :continuous
+    and @right.axis() is some(axis)
+    and offset.cross(axis).length() > @plane.tolerance(left, right)
+  if not is_hinge_moved and not @is_wholly_moved() { return none }
+
+  detail = "its joint is at {point(right)}, not {point(@plane.reflect(left))}"
+  hint: Text? = if (left - right).length() <= @plane.tolerance(left, right) {
+    "both joints are in the same place, so a minus sign may be missing"
+  } else {
+    none
+  }
+
+  @finding(:mirror_place, @left.joint.origin_line, @right.joint.origin_line, detail, hint)
+}
+
+// With no mass or solids to go by, a part is judged by what hangs from it, or else by its frame.
+fn Comparison.is_wholly_moved(self) -> Bool {
+  var matches = List<Bool>()
+  if @left.center() is some(left) and @right.center() is some(right) {
+    matches.push(@plane.mirrors(left, right))
+  }
+
+  for (left, right) in [
+    (@left.part.collision, @right.part.collision),
+    (@left.part.visual, @right.part.visual),
+  ] {
+    if left.is_known() and right.is_known() {
+      matches.push(@outline_mismatch(left.solids, right.solids) is none)
+    }
+  }
+
+  if matches.is_empty() {
+    not @left.has_children or not @right.has_children
+  } else {
+    not matches.has(true)
+  }
+}
+
+fn Comparison.different_axis(self) -> Finding? {
+  (left, right) = (try @left.axis(), try @right.axis())
+  skew = @plane.skew(left, right)
+  if skew <= planes.angle_tolerance { return none }
+  detail = "its joint's axis is {point(right)}, which is {rounded(skew.to_degrees())}° from {point(@plane.reflect_direction(left))}"
+  @finding(:mirror_axis, @left.joint.axis_line, @right.joint.axis_line, detail, @turned_hint())
+}
+
+fn Comparison.turned_hint(self) -> Text {
+  "if that line is right, check the rpy of the joints on lines {@left.joint.origin_line} and {@right.joint.origin_line}"
+}
+
+// Returns how far a joint can move each way from rest.
+fn travel(joint: Joint) -> (F64, F64)? {
+  (range, rest) = (try joint.range, pose.rest_position(joint))
+  (max(range.lower - rest, -joints.unlimited), min(range.upper - rest, joints.unlimited))
+}
+
+// An axis may point either way, so long as its limits go with it. A mirror reverses a turn, but not
+// a slide.
+fn Comparison.different_range(self) -> Finding? {
+  if @left.joint.kind != @right.joint.kind { return none }
+  ((left_back, left_forward), (back, forward)) = (try travel(@left.joint), try travel(@right.joint))
+  slides = @right.joint.kind == :prismatic
+  is_aligned = @plane.reflect_direction(try @left.axis()).dot(try @right.axis()) > 0.0
+  (due_back, due_forward) = if is_aligned == slides {
+    (left_back, left_forward)
+  } else {
+    (-left_forward, -left_back)
+  }
+
+  tolerance = if slides { planes.length_tolerance } else { planes.angle_tolerance }
+  if max((back - due_back).abs(), (forward - due_forward).abs()) <= tolerance { return none }
+
+  detail = "from rest, its joint moves {rounded(back)} to {rounded(forward)}, not {rounded(due_back)} to {rounded(due_forward)}"
+  is_backward = max((back + due_forward).abs(), (forward + due_back).abs()) <= tolerance
+  hint: Text? = if is_backward {
+    "it moves the opposite way, so reverse either its axis or its limits"
+  } else {
+    none
+  }
+
+  @finding(:mirror_range, @left.joint.limit_line, @right.joint.limit_line, detail, hint)
+}
+
+fn Comparison.different_center(self) -> Finding? {
+  (left, right) = (try @left.center(), try @right.center())
+  if @plane.mirrors(left, right) { return none }
+  detail = "its center of mass is at {point(right)}, not {point(@plane.reflect(left))}"
+  (left_line, right_line) =
+    ((try @left.part.matter()).center_line, (try @right.part.matter()).center_line)
+  @finding(:mirror_center, left_line, right_line, detail, @turned_hint())
+}
+
+fn Comparison.different_inertia(self) -> Finding? {
+  (left, right) = (try @left.part.matter(), try @right.part.matter())
+  due = geometry.turned_inertia(left.inertia, @plane.reflection().times(@left.frame.linear))
+  actual = geometry.turned_inertia(right.inertia, @right.frame.linear)
+  (difference, scale) = (magnitude(due - actual), max(magnitude(due), magnitude(actual)))
+  if difference <= share_tolerance * scale { return none }
+
+  detail = "its inertia differs by {rounded((100.0 * difference / scale).round())}%"
+  local = geometry.turned_inertia(due, (@right.frame.linear.times(right.axes)).transpose())
+  hint = "the mirror image has ixx={term(local.x.x, scale)} iyy={term(local.y.y, scale)} izz={term(local.z.z, scale)} "
+    + "ixy={term(local.x.y, scale)} ixz={term(local.x.z, scale)} iyz={term(local.y.z, scale)}"
+  @finding(:mirror_inertia, left.inertia_line, right.inertia_line, detail, hint)
+}
+
+// This is the same in any axes.
+fn magnitude(inertia: Matrix) -> F64 {
+  vec3(inertia.x.length(), inertia.y.length(), inertia.z.length()).length()
+}
+
+fn term(value: F64, scale: F64) -> Text {
+  if value.abs() < scale * 1e-9 { "0" } else { rounded(value) }
+}
+
+fn Comparison.different_shapes(self, use: Str, left: Shapes, right: Shapes) -> Finding? {
+  if left.is_empty() != right.is_empty() {
+    return @finding(
+      :mirror_shape,
+      @left.part.line,
+      @right.part.line,
+      "only one of them has a {use} shape",
+    )
+  }
+
+  if not left.is_known() or not right.is_known() { return none }
+  detail =
+    "its {use} shapes are up to {rounded(try @outline_mismatch(left.solids, right.solids))} m out"
+  @finding(:mirror_shape, left.solids[0].line, right.solids[0].line, detail, @turned_hint())
+}
+
+// Toward the faces, edges and corners of a cube.
+const directions: List<Vector> = List
+  .filled_by(27, at => vec3(F64(at % 3), F64(at / 3 % 3), F64(at / 9)) - 1.0)
+  .filter_map(direction => direction.normalize())
+
+// Compares how far the solids extend in each direction, so their order and their own axes don't
+// matter. Returns the greatest difference, if it's out of tolerance.
+fn Comparison.outline_mismatch(self, left: [Solid], right: [Solid]) -> F64? {
+  reach = min(@left.reach(left, @plane.through), @right.reach(right, @plane.through))
+  worst = try directions
+    .map(direction => {
+      mirrored = @plane.reflect_direction(direction)
+      due = @left.extent(left, mirrored) - @plane.through.dot(mirrored)
+      actual = @right.extent(right, direction) - @plane.through.dot(direction)
+      (due - actual).abs()
+    })
+    .max()
+
+  if worst > planes.tolerance_at(reach) { worst } else { none }
+}
+
+fn Side.extent(self, shapes: [Solid], direction: Vector) -> F64 {
+  farthest = solids.farthest_point_of_all(shapes, @frame.linear.transpose().apply(direction))
+  @frame.transform_point(farthest).dot(direction)
+}
+
+fn Side.reach(self, shapes: [Solid], from: Vector) -> F64 {
+  solids.reach(shapes, corner => (@frame.transform_point(corner) - from).length())
+}

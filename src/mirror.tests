@@ -1,0 +1,93 @@
+import ./helpers { cube, inertial, joint, link, origin, report_on, robot_file, shape, verdict }
+
+// Lines 2 to 6 are the left leg, and 7 to 11 the right: the hip, the thigh, the knee, the shin and
+// a frame for the toe.
+fn leg(name: Str, y: Str) -> List<Text> {
+  (thigh, shin) = ("{name}_thigh", "{name}_shin")
+  [
+    joint(
+      "revolute",
+      "base",
+      thigh,
+      origin("0 {y}0.1 0") + "<axis xyz='0 1 0'/><limit lower='-0.5' upper='2' effort='30'/>",
+    ),
+    link(
+      thigh,
+      inertial("1", "0.004 0.004 0.001 0 0 {y}0.0002", "0 {y}0.01 -0.1")
+        + shape("box size='0.06 0.08 0.2'", "0 0 -0.1"),
+    ),
+    joint(
+      "prismatic",
+      thigh,
+      shin,
+      origin("0.0 0 -0.2") + "<axis xyz='0 {y}1 0'/><limit lower='0' upper='0.1' effort='90'/>",
+    ),
+    link(shin, cube("0 0 -0.05")),
+    joint("fixed", shin, "{name}_toe", origin("0.05 0 -0.1")) + link("{name}_toe"),
+  ]
+}
+
+// Returns a sound robot with an edit to its right leg.
+fn edited(before: Str, after: Str) -> List<Text> {
+  right = leg("right", "-")
+  expect right.any(line => line.contains(before))
+  [link("base", cube())] + leg("left", "") + right.map(line => line.replace(before, after))
+}
+
+fn faults(before: Str, after: Str) -> Text { verdict(edited(before, after)) }
+
+test faults {
+  "right", "right"                                        => ""
+  "0 -0.1 0", "0 -0.1009 0"                               => ""
+  "0 -0.1 0", "0 -0.103 0"                                => "7 mirror_place"
+  "0 -0.1 0", "0 0.1 0"                                   => "7 mirror_place"
+  "0 -0.1 0", "0.01 -0.1 0"                               => "7 mirror_place"
+  "0.0 0 -0.2", "0 0 -0.19"                               => "9 mirror_place"
+  "0.05 0 -0.1", "0.06 0 -0.1"                            => "11 mirror_place"
+  "'revolute'", "'continuous'"                            => "7 mirror_joint"
+  "effort='30'", "effort='20'"                            => "7 mirror_joint"
+  "effort='30'", ""                                       => "7 mirror_joint"
+  "xyz='0 1 0'", "xyz='0.1 1 0'"                          => "7 mirror_axis"
+  "xyz='0 1 0'", "xyz='0 -1 0'"                           => "7 mirror_range"
+  "lower='-0.5' upper='2'", "lower='-2' upper='0.5'"      => "7 mirror_range"
+  "0 1 0'/><limit lower='-0.5' upper='2'", "0 -1 0'/><limit lower='-2' upper='0.5'" => ""
+  "xyz='0 -1 0'", "xyz='0 1 0'"                           => "9 mirror_range"
+  "0 -1 0'/><limit lower='0' upper='0.1'", "0 1 0'/><limit lower='-0.1' upper='0'" => ""
+  "value='1'", "value='1.01'"                             => ""
+  "value='1'", "value='1.03'"                             => "8 mirror_mass"
+  "0 -0.01 -0.1", "0 0.01 -0.1"                           => "8 mirror_center"
+  "-0.0002", "0.0002"                                     => "8 mirror_inertia"
+  "0.06 0.08 0.2", "0.08 0.06 0.2"                        => "8 mirror_shape"
+  "box size='0.06 0.08 0.2'", "mesh filename='thigh.stl'" => ""
+  "collision>", "visual>"                                 => "8 mirror_shape, 10 mirror_shape"
+}
+
+test "below a misplaced joint, masses are still compared, and a note says what wasn't" {
+  lines = edited("0 -0.1 0", "0 0.1 0").map(line => if line.starts_with("<link name='right_shin") {
+    line.replace("0.6", "0.7")
+  } else {
+    line
+  })
+
+  expect verdict(lines) == "7 mirror_place, 10 mirror_mass"
+  report = report_on(robot_file(lines))
+  expect report.findings[0].message
+    == "'right_thigh' doesn't mirror 'left_thigh' (line 2): its joint is at (0, 0.1, 0), not (0, -0.1, 0)"
+  expect report.notes.any(note => note.message.contains("'right_shin' and 'right_toe'"))
+}
+
+test "an inertia that doesn't mirror is told what would" {
+  expect report_on(robot_file(edited("-0.0002", "0.0002"))).findings[0].hint
+    == "the mirror image has ixx=0.004 iyy=0.004 izz=0.001 ixy=0 ixz=0 iyz=-0.0002"
+}
+
+test "a wheel's frame may be anywhere along its axle" {
+  axis = "<axis xyz='0 1 0'/>"
+  left = link("l_wheel", cube()) + joint("continuous", "base", "l_wheel", origin("0 0.2 0") + axis)
+  along = link("r_wheel", cube("0 -0.05 0"))
+    + joint("continuous", "base", "r_wheel", origin("0 -0.15 0") + axis)
+  across = link("r_wheel", cube("0 0 0.05"))
+    + joint("continuous", "base", "r_wheel", origin("0 -0.2 -0.05") + axis)
+  expect verdict([link("base", cube()), left, along]) == ""
+  expect verdict([link("base", cube()), left, across]) == "3 mirror_place"
+}
