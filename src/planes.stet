@@ -1,5 +1,7 @@
 // The plane that a robot's limbs are mirrored in, and how closely they have to match.
-import ./geometry { Matrix, Vector }
+import vectors { vec3 }
+import ./geometry { Frame, Matrix, Vector }
+import ./quantities { point }
 
 // `normal` has a length of 1.
 pub data Plane { through: Vector, normal: Vector }
@@ -42,4 +44,54 @@ pub fn Plane.mirrors(self, left: Vector, right: Vector) -> Bool {
 pub fn Plane.skew(self, left: Vector, right: Vector) -> F64 {
   mirrored = @reflect_direction(left)
   mirrored.cross(right).length().atan2(mirrored.dot(right).abs())
+}
+
+pub fn Plane.description(self) -> Text {
+  axis = @normal.dominant_axis()
+  if @normal.component(axis).abs() < 0.999999 {
+    return "through {point(@through)} that faces {point(@normal)}"
+  }
+
+  "{["x", "y", "z"][axis]} = {@through.component(axis).round_to(4)}"
+}
+
+// A point on each of two twins, and their joints' axes if both have one.
+pub data Landmarks { left: Vector, right: Vector, axes: (Vector, Vector)? }
+
+// Twins that are in one place say nothing about the plane, since any plane through them would do.
+pub fn Plane.fits(self, pair: Landmarks) -> Bool {
+  (pair.left - pair.right).length() > @tolerance(pair.left, pair.right)
+    and @mirrors(pair.left, pair.right)
+    and (if pair.axes is some((left, right)) {
+      @skew(left, right) <= angle_tolerance
+    } else {
+      true
+    })
+}
+
+// Returns the upright planes that mirror some of the landmarks, with the base's own axes and origin
+// first. A plane has to pass through the base's origin or the middle of the trunk, or it could
+// slide sideways to excuse a limb that's too far out.
+pub fn candidates(pairs: [Landmarks], trunk: Frame, middles: [Vector]) -> List<Plane> {
+  crossings = pairs.filter_map(pair => (pair.left - pair.right).normalize())
+  usual = [
+    vec3(0.0, 1.0, 0.0),
+    vec3(1.0, 0.0, 0.0),
+    trunk.linear.y,
+    trunk.linear.x,
+    trunk.linear.z,
+  ].sorted_by(normal => -crossings.sum(crossing => crossing.dot(normal).abs()).round_to(6))
+  normals = (usual + crossings.first_items(3)).filter(normal => normal.z.abs() < 0.5)
+  var all = List<Plane>()
+  for normal in normals {
+    for through in [Vector.zero(), trunk.at] + middles {
+      all.push_unique(Plane { through, normal })
+    }
+  }
+
+  fitting = all.filter(plane => pairs.any(pair => plane.fits(pair)))
+  if not fitting.is_empty() { return fitting }
+
+  // If nothing fits, a plane that faces another way would be a guess that might hide the fault.
+  all.filter(plane => plane.normal.dot(normals[0]).abs() > 0.7)
 }

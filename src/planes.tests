@@ -1,0 +1,175 @@
+import extra/space { Quat }
+import ./helpers {
+  cube, inertial, joint, link, origin, report_on, robot_file, shape, verdict, written,
+}
+
+// Returns the verdict on a cart with a wheel at each of two places, and the plane that was used.
+fn cart(body: Str, left: Str, right: Str, axle: Str) -> Text {
+  lines = [link("base", cube(body))] + [("left", left), ("right", right)].map(((name, xyz)) => {
+    link(name, cube()) + joint("continuous", "base", name, origin(xyz) + "<axis xyz='{axle}'/>")
+  })
+
+  "{verdict(lines)}:{report_on(robot_file(lines)).notes[0].message.cut_text("plane").1 else ""}"
+}
+
+test cart {
+  "0 0 0", "0 0.2 0", "0 -0.2 0", "0 1 0"      => ": y = 0"
+  "0 0 0", "-0.2 0 0", "0.2 0 0", "1 0 0"      => ": x = 0"
+  "0 0.2 0", "0 0.4 0", "0 0 0", "0 1 0"       => ": y = 0.2"
+  "0 0 0", "0.2 0.2 0", "-0.2 -0.2 0", "1 1 0" => ": through (0, 0, 0) that faces (0.7071, 0.7071, 0)"
+  "0 0 0", "0 0.2 0", "0 -0.15 0", "0 1 0"     => "3 mirror_place: y = 0"
+  "0 0 0", "0 0.2 0", "0 0.2 0", "0 1 0"       => "3 mirror_place: y = 0"
+  "0 0 0", "-0.2 0 0", "0.15 0 0", "1 0 0"     => "3 mirror_place: x = 0"
+  "0 0 0", "0.1 0.2 0", "-0.1 -0.2 0", "0 1 0" => "3 mirror_place: y = 0"
+  "0 0 0", "0 0 0.2", "0 0 -0.2", "0 0 1"      => "3 mirror_place: y = 0"
+}
+
+// The rest of this file generates robots in overall coordinates, mirrors them by negating y, and
+// then writes every part in local axes of its own.
+type Triple = [i8; 3]
+type Place = space.Pose<F64>
+
+data Segment {
+  parent: u8,
+  kind: Motion,
+  hinge: Triple,
+  axis: Triple,
+  center: Triple,
+  tilt: Triple,
+  limits: [i8; 2],
+  local: [LocalAxes; 2],
+}
+
+type Motion = revolute | prismatic | fixed
+data LocalAxes { turn: Triple, is_axis_reversed: Bool, along_axis: i8 }
+type Limb = List<Segment> where 1 <= it.size <= 4
+type Mistake = heavier | shifted_center | wider_range | longer_shape
+
+fn meters(steps: Triple) -> Vector { vec3(F64(steps[0]), F64(steps[1]), F64(steps[2])) / 500.0 }
+fn turn(steps: Triple) -> Quat<F64> { Quat.from_rotation_vector(meters(steps) * 12.0) }
+
+fn relative(outer: Place, inner: Place) -> (Text, Text) {
+  place = outer.inverse().times(inner)
+  (yaw, pitch, roll) = place.turn.to_euler(:zyx)
+  (written(place.at), "{roll} {pitch} {yaw}")
+}
+
+// Returns a line for each segment. The last one has the mistake, if there is one.
+fn limb_lines(limb: [Segment], side: Int, trunk: Place, mistake: Mistake?) -> List<Text> {
+  flip = vec3(1.0, if side == 0 { 1.0 } else { -1.0 }, 1.0)
+  var places: List<Place> = [trunk], names: List<Text> = ["trunk"], lines = List<Text>()
+  for at, segment in limb {
+    wrong = if at == limb.size - 1 { mistake } else { none }
+    (local, parent) = (segment.local[side], Int(segment.parent) % (at + 1))
+    name = "{["left", "right"][side]}_{at}"
+
+    // The mirror image of a turn goes the other way about the mirrored axis.
+    slanted = (meters(segment.axis) + 0.001) * flip
+    axis = slanted / slanted.length() * if segment.kind == :revolute { flip.y } else { 1.0 }
+    hinge = (meters(segment.hinge) + vec3(0.0, 0.3, 0.0)) * flip
+    place = Place { turn: turn(local.turn), at: hinge + axis * (F64(local.along_axis) / 2000.0) }
+    body = Place {
+      turn: Quat.from_rotation_vector(meters(segment.tilt) * 12.0 * flip * flip.y),
+      at: hinge + meters(segment.center) * flip * 0.1,
+    }
+
+    lower = F64(min(segment.limits[0], segment.limits[1])) / 2000.0
+    upper = F64(max(segment.limits[0], segment.limits[1])) / 2000.0
+      + if wrong == :wider_range { 0.2 } else { 0.0 }
+    (sign, range) = if local.is_axis_reversed {
+      (-1.0, "lower='{-upper}' upper='{-lower}'")
+    } else {
+      (1.0, "lower='{lower}' upper='{upper}'")
+    }
+
+    kind = if wrong == :wider_range and segment.kind == :fixed {
+      "revolute"
+    } else {
+      segment.kind.name
+    }
+
+    (joint_xyz, joint_rpy) = relative(places[parent], place)
+    motion = "<axis xyz='{written(place.turn.inverse().rotate(axis * sign))}'/><limit {range} effort='1000'/>"
+
+    (xyz, rpy) = relative(place, body)
+    center = relative(place, Place {
+      ..body,
+      at: body.at + if wrong == :shifted_center { 0.015 } else { 0.0 },
+    }).0
+
+    matter = inertial(if wrong == :heavier { "1.1" } else { "1" }, "0.011 0.008 0.004", center, rpy)
+    box = shape("box size='0.1 0.2 {if wrong == :longer_shape { 0.35 } else { 0.3 }}'", xyz, rpy)
+    lines.push(
+      link(name, matter + box)
+        + joint(kind, names[parent], name, origin(joint_xyz, joint_rpy) + motion)
+    )
+    places.push(place)
+    names.push(name)
+  }
+
+  lines
+}
+
+// The whole robot is also moved and yawed in the world, and the trunk has local axes of its own.
+fn generated(limb: [Segment], trunk_axes: Triple, stance: Triple, mistake: Mistake?) -> List<Text> {
+  trunk = Place { turn: turn(trunk_axes), at: Vector.zero() }
+  world = Place { turn: turn([0, 0, stance[2]]), at: meters(stance) }
+  (xyz, rpy) = relative(world, trunk)
+  ball = inertial("10", "1 1 1") + shape("sphere radius='0.5'")
+  [link("world") + link("trunk", ball) + joint("fixed", "world", "trunk", origin(xyz, rpy))]
+    + limb_lines(limb, 0, trunk, none)
+    + limb_lines(limb, 1, trunk, mistake)
+}
+
+test "different local axes alone are never a fault" (
+  limb: Limb,
+  trunk_axes: Triple,
+  stance: Triple,
+) {
+  expect verdict(generated(limb, trunk_axes, stance, none)) == ""
+}
+
+test "a real difference is reported in any local axes" (
+  limb: Limb,
+  trunk_axes: Triple,
+  stance: Triple,
+  mistake: Mistake,
+) {
+  lines = generated(limb, trunk_axes, stance, mistake)
+  found = report_on(robot_file(lines)).findings
+  expect not found.is_empty() and found.all(finding => finding.check.name.starts_with("mirror_"))
+  if limb.size > 1 { expect found.all(finding => finding.line == lines.size) }
+}
+
+test "a plane that nearly fits doesn't win over one that does" {
+  local = LocalAxes { turn: [0, 0, 0], is_axis_reversed: false, along_axis: 0 }
+  segment = Segment {
+    parent: 0,
+    kind: :prismatic,
+    hinge: [-40, -119, -35],
+    axis: [0, 0, 0],
+    center: [0, 0, 0],
+    tilt: [0, 0, 0],
+    limits: [0, 0],
+    local: [local, local],
+  }
+
+  expect verdict(generated([segment], [-50, -50, -50], [0, 0, 1], none)) == ""
+
+  // These twins rest within a millimeter of each other, so no landmark shows where the plane is.
+  meeting = Segment {
+    ..segment,
+    hinge: [0, -124, 0],
+    axis: [0, -78, 0],
+    center: [0, -80, 0],
+    limits: [71, 71],
+  }
+
+  expect verdict(generated([meeting], [0, 0, 0], [0, -1, each(0, 20)], none)) == ""
+
+  // Tilting the plane would fit both of these centers, and put the blame on the wrong pair.
+  sound = Segment { ..segment, hinge: [0, 0, 0] }
+  moved =
+    generated([sound, Segment { ..sound, limits: [-6, -6] }], [0, 0, 0], [0, 0, 0], :wider_range)
+  expect report_on(robot_file(moved)).findings.all(finding => finding.line == 5)
+}
