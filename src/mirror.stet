@@ -1,11 +1,16 @@
 // Tests whether the left and right limbs mirror each other.
 import ./comparison { Comparison, Side }
-import ./findings { Note, Report }
+import ./findings { Correction, Finding, Note, Report, present }
+import ./geometry { Frame }
+import ./joints
 import ./limbs
-import ./model { Robot }
+import ./model { Joint, Part, Robot }
+import ./parts
 import ./planes { Landmarks, Plane }
 import ./pose { Pose }
 import ./sides { Pair }
+import ./suggestions
+import ./units
 
 pub fn check(robot: Robot, resting: Pose) -> Report {
   matched = limbs.find(robot, resting)
@@ -26,18 +31,11 @@ pub fn check(robot: Robot, resting: Pose) -> Report {
   // One misplaced joint moves all that hangs from it, and only the joint is worth reporting.
   var is_displaced = List.filled(robot.parts.size, false), unplaced = List<Size>()
   for pair in matched.pairs {
-    twins = compare(robot, resting, pair, plane)
     misattached = matched.misattached(robot, resting, pair)
     is_below_fault = matched.carrier(pair.right) is some(above) and is_displaced[above]
-    found = if misattached is some(finding) {
-      [finding] + twins.faults_in_kind()
-    } else if is_below_fault {
-      unplaced.push(pair.right)
-      twins.faults_in_kind()
-    } else {
-      twins.faults()
-    }
-
+    if is_below_fault and misattached is none { unplaced.push(pair.right) }
+    is_placed = misattached is none and not is_below_fault
+    found = present([misattached]) + check_pair(robot, resting, pair, plane, is_placed)
     if is_below_fault or found.any(finding => finding.check is :mirror_parent | :mirror_place) {
       is_displaced[pair.left] = true
       is_displaced[pair.right] = true
@@ -53,6 +51,62 @@ pub fn check(robot: Robot, resting: Pose) -> Report {
   }
 
   report
+}
+
+// Either twin may be the one in the wrong unit, so corrections are tried on both, and on their
+// joints.
+fn check_pair(
+  robot: Robot,
+  resting: Pose,
+  pair: Pair,
+  plane: Plane,
+  is_placed: Bool,
+) -> List<Finding> {
+  twins = compare(robot, resting, pair, plane)
+  found = differences(twins, is_placed)
+  if found.is_empty() { return found }
+
+  candidates = [twins.left, twins.right].flat_map(
+    each => units.candidates(each.part.source) + units.candidates(each.joint.source)
+  )
+  suggestions.with_corrections(found, candidates, correction => {
+    left = corrected(robot, resting, pair.left, correction)
+    right = corrected(robot, resting, pair.right, correction)
+    differences(Comparison { left: left.side(), right: right.side(), plane }, is_placed)
+      + left.new_faults
+      + right.new_faults
+  })
+}
+
+fn differences(twins: Comparison, is_placed: Bool) -> List<Finding> {
+  if is_placed { twins.faults() } else { twins.faults_in_kind() }
+}
+
+// One side after a correction. `new_faults` keeps a sound twin from being "corrected" to match a
+// bad one.
+data Corrected {
+  part: Part,
+  joint: Joint,
+  frame: Frame,
+  has_children: Bool,
+  new_faults: List<Finding>,
+}
+
+fn corrected(robot: Robot, resting: Pose, number: Size, correction: Correction) -> Corrected {
+  (before, above) = (side(robot, resting, number), limbs.mount_of(resting, number).parent)
+  part = units.corrected_part(before.part, correction)
+  joint = units.corrected_joint(before.joint, correction)
+  parent = robot.parts[above]
+  old_faults = parts.faults(before.part) + joints.faults(before.joint, parent, before.part)
+  new_faults = (parts.faults(part) + joints.faults(joint, parent, part)).filter(
+    fault => not old_faults.any(each => each.check == fault.check)
+  )
+  frame = pose.child_frame(resting.frames[above], joint)
+  Corrected { part, joint, frame, has_children: before.has_children, new_faults }
+}
+
+fn Corrected.side(self) -> Side {
+  Side { part: @part, joint: @joint, frame: @frame, has_children: @has_children }
 }
 
 // The trunk is the first part with a mass, since the base is often only a frame of reference.

@@ -91,3 +91,43 @@ test "a wheel's frame may be anywhere along its axle" {
   expect verdict([link("base", cube()), left, along]) == ""
   expect verdict([link("base", cube()), left, across]) == "3 mirror_place"
 }
+
+// Only the mirror finds these, since each value is plausible by itself.
+fn advice(before: Str, after: Str) -> Text {
+  helpers.suggestions_for(edited(before, after)).join("; ")
+}
+
+test advice {
+  "upper='0.1'", "upper='3.937'"   => "inches entered as meters: upper=0.0999998"
+  "upper='0.1'", "upper='3'"       => ""
+  "0.05 0 -0.1", "1.9685 0 -3.937" => "inches entered as meters: xyz=0.0499999 0 -0.0999998"
+  "0.05 0 -0.1", "2.5 0 -3.937"    => ""
+}
+
+fn paddles(left_rpy: Str, right_rpy: Str) -> List<Text> {
+  [link("base", cube())]
+    + [("left", "0.1", left_rpy), ("right", "-0.1", right_rpy)].map(((name, y, rpy)) => {
+      link(name, inertial("2", "0.01 0.01 0.01", "0.2 0 0"))
+        + joint("fixed", "base", name, origin("0 {y} 0", rpy))
+    })
+}
+
+test "the correction may be on either side" {
+  expect helpers.suggestions_for(paddles("0 5 0", "0 0.0873 0"))
+    == ["degrees entered as radians: rpy=0 0.0872664625997 0"]
+  expect helpers.suggestions_for(paddles("0 0.0873 0", "0 5 0"))
+    == ["degrees entered as radians: rpy=0 0.0872664625997 0"]
+}
+
+test "a sound part isn't corrected to match an implausible twin" {
+  lines = [link("base", cube())]
+    + [("left", "0.1", "1", "0.002"), ("right", "-0.1", "0.001", "2e-6")].map(
+      ((name, y, mass, moment)) => {
+        body = inertial(mass, "{moment} {moment} {moment}") + shape("box size='0.1 0.1 0.1'")
+        link(name, body) + joint("fixed", "base", name, origin("0 {y} 0"))
+      }
+    )
+
+  expect verdict(lines) == "3 too_light, 3 mirror_mass"
+    and helpers.suggestions_for(lines).is_empty()
+}
