@@ -14,6 +14,7 @@ pub type Limbs {
   twins: List<Size?>,
   anchors: List<Anchor>,
   is_limb: List<Bool>,
+  is_finger: List<Bool>,
 }
 
 pub fn find(robot: Robot, resting: Pose) -> Limbs {
@@ -47,7 +48,25 @@ pub fn find(robot: Robot, resting: Pose) -> Limbs {
     }
   }
 
-  Limbs { pairs, twins, anchors, is_limb }
+  is_finger = finger_parts(robot, resting, twins)
+  Limbs { pairs, twins, anchors, is_limb, is_finger }
+}
+
+// Marks the fingers of a lone gripper, and what hangs from them. If there's a gripper on each side,
+// its fingers' twins are on the other one, and they're limbs like any others.
+fn finger_parts(robot: Robot, resting: Pose, twins: [Size?]) -> List<Bool> {
+  var marks = List.filled(robot.parts.size, false)
+  for part in resting.order {
+    parent = (resting.mounts[part] else continue).parent
+    is_beside_twin = twins[part] is some(twin) and resting.mounts[twin]?.parent == parent
+    marks[part] = marks[parent] or is_beside_twin and sides.is_finger(robot.parts[part].name)
+  }
+
+  marks
+}
+
+pub fn Limbs.is_in_gripper(self, pair: Pair) -> Bool {
+  @is_finger[pair.left] and @is_finger[pair.right]
 }
 
 // Marks the parts that move, have a mass or a shape, or carry one that does. The others are frames

@@ -1,9 +1,9 @@
 // Tests whether the left and right limbs mirror each other.
 import ./comparison { Comparison, Side }
 import ./findings { Correction, Finding, Note, Report, present }
-import ./geometry { Frame }
+import ./geometry { Frame, Vector }
 import ./joints
-import ./limbs
+import ./limbs { Limbs }
 import ./model { Joint, Part, Robot }
 import ./parts
 import ./planes { Landmarks, Plane }
@@ -21,26 +21,50 @@ pub fn check(robot: Robot, resting: Pose) -> Report {
     return report
   }
 
-  plane = robot_plane(robot, resting, matched.pairs)
-  compared = matched.pairs.size.with_noun("pair of twins was", "pairs of twins were")
-  report.notes.push(Note {
-    line: robot.line,
-    message: "{compared} compared in the plane {plane.description()}",
-  })
+  outside_grippers = matched.pairs.filter(pair => not matched.is_in_gripper(pair))
+  plane = robot_plane(robot, resting, outside_grippers)
+  var message = "left and right were compared in the plane {plane.description()}"
+  if outside_grippers.size < matched.pairs.size {
+    message += ", or for a gripper's fingers, between them"
+  }
 
-  // One misplaced joint moves all that hangs from it, and only the joint is worth reporting.
-  var is_displaced = List.filled(robot.parts.size, false), unplaced = List<Size>()
+  report.notes.push(Note { line: robot.line, message })
+  report.add(check_pairs(robot, resting, matched, plane))
+  report
+}
+
+// How to compare a pair. `hand` is where a gripper's fingers hang from, since they may need a plane
+// of their own. Twins are displaced if they hang from a joint that's out of place, and then only
+// that joint is worth reporting.
+data Basis { plane: Plane, hand: Vector? = none, is_displaced: Bool = false }
+
+fn Basis.plane_for(self, left: Side, right: Side) -> Plane {
+  if @hand is some(hand) { @plane.for_fingers(landmarks(left, right), hand) } else { @plane }
+}
+
+fn check_pairs(robot: Robot, resting: Pose, matched: Limbs, plane: Plane) -> Report {
+  var report = Report {}, unplaced = List<Size>()
+  var bases_below = List.filled(robot.parts.size, Basis { plane })
   for pair in matched.pairs {
     misattached = matched.misattached(robot, resting, pair)
-    is_below_fault = matched.carrier(pair.right) is some(above) and is_displaced[above]
-    if is_below_fault and misattached is none { unplaced.push(pair.right) }
-    is_placed = misattached is none and not is_below_fault
-    found = present([misattached]) + check_pair(robot, resting, pair, plane, is_placed)
-    if is_below_fault or found.any(finding => finding.check is :mirror_parent | :mirror_place) {
-      is_displaced[pair.left] = true
-      is_displaced[pair.right] = true
+    basis = if misattached is not none {
+      Basis { plane, is_displaced: true }
+    } else if matched.carrier(pair.right) is some(above) {
+      bases_below[above]
+    } else if matched.is_in_gripper(pair) {
+      Basis { plane, hand: resting.frames[limbs.mount_of(resting, pair.right).parent].at }
+    } else {
+      Basis { plane }
     }
 
+    if basis.is_displaced and misattached is none { unplaced.push(pair.right) }
+    found = present([misattached]) + check_pair(robot, resting, pair, basis)
+    bases_below[pair.left] = Basis {
+      plane: basis.plane_for(side(robot, resting, pair.left), side(robot, resting, pair.right)),
+      is_displaced: basis.is_displaced or found.any(finding => finding.check == :mirror_place),
+    }
+
+    bases_below[pair.right] = bases_below[pair.left]
     report.findings.append(found)
   }
 
@@ -55,31 +79,24 @@ pub fn check(robot: Robot, resting: Pose) -> Report {
 
 // Either twin may be the one in the wrong unit, so corrections are tried on both, and on their
 // joints.
-fn check_pair(
-  robot: Robot,
-  resting: Pose,
-  pair: Pair,
-  plane: Plane,
-  is_placed: Bool,
-) -> List<Finding> {
-  twins = compare(robot, resting, pair, plane)
-  found = differences(twins, is_placed)
+fn check_pair(robot: Robot, resting: Pose, pair: Pair, basis: Basis) -> List<Finding> {
+  (left, right) = (side(robot, resting, pair.left), side(robot, resting, pair.right))
+  found = differences(left, right, basis)
   if found.is_empty() { return found }
 
-  candidates = [twins.left, twins.right].flat_map(
-    each => units.candidates(each.part.source) + units.candidates(each.joint.source)
-  )
-  suggestions.with_corrections(found, candidates, correction => {
-    left = corrected(robot, resting, pair.left, correction)
-    right = corrected(robot, resting, pair.right, correction)
-    differences(Comparison { left: left.side(), right: right.side(), plane }, is_placed)
-      + left.new_faults
-      + right.new_faults
+  sources = [left.part.source, left.joint.source, right.part.source, right.joint.source]
+  suggestions.with_corrections(found, sources.flat_map(units.candidates), correction => {
+    new_left = corrected(robot, resting, pair.left, correction)
+    new_right = corrected(robot, resting, pair.right, correction)
+    differences(new_left.side(), new_right.side(), basis)
+      + new_left.new_faults
+      + new_right.new_faults
   })
 }
 
-fn differences(twins: Comparison, is_placed: Bool) -> List<Finding> {
-  if is_placed { twins.faults() } else { twins.faults_in_kind() }
+fn differences(left: Side, right: Side, basis: Basis) -> List<Finding> {
+  twins = Comparison { left, right, plane: basis.plane_for(left, right) }
+  if basis.is_displaced { twins.faults_in_kind() } else { twins.faults() }
 }
 
 // One side after a correction. `new_faults` keeps a sound twin from being "corrected" to match a
@@ -124,7 +141,12 @@ fn robot_plane(robot: Robot, resting: Pose, pairs: [Pair]) -> Plane {
   planes.candidates(marks, frame, middles).min_by(plane => {
     var mirrored = 0, mirrored_across = 0
     for at, pair in pairs {
-      twins = compare(robot, resting, pair, plane)
+      twins = Comparison {
+        left: side(robot, resting, pair.left),
+        right: side(robot, resting, pair.right),
+        plane,
+      }
+
       if twins.faults().size > twins.faults_in_kind().size { continue }
       mirrored += 1
       if plane.fits(marks[at]) { mirrored_across += 1 }
@@ -136,19 +158,13 @@ fn robot_plane(robot: Robot, resting: Pose, pairs: [Pair]) -> Plane {
 
 fn landmarks(left: Side, right: Side) -> Landmarks {
   axes = if left.axis() is some(a) and right.axis() is some(b) { (a, b) } else { none }
-  if left.center() is some(a) and right.center() is some(b) {
-    return Landmarks { left: a, right: b, axes }
+  points = if left.center() is some(a) and right.center() is some(b) {
+    (a, b)
+  } else {
+    (left.frame.at, right.frame.at)
   }
 
-  Landmarks { left: left.frame.at, right: right.frame.at, axes }
-}
-
-fn compare(robot: Robot, resting: Pose, pair: Pair, plane: Plane) -> Comparison {
-  Comparison {
-    left: side(robot, resting, pair.left),
-    right: side(robot, resting, pair.right),
-    plane,
-  }
+  Landmarks { left: points.0, right: points.1, axes, is_sliding: left.joint.kind == :prismatic }
 }
 
 fn side(robot: Robot, resting: Pose, part: Size) -> Side {

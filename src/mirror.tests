@@ -131,3 +131,36 @@ test "a sound part isn't corrected to match an implausible twin" {
   expect verdict(lines) == "3 too_light, 3 mirror_mass"
     and helpers.suggestions_for(lines).is_empty()
 }
+
+// A cart with two wheels, and a hand whose fingers are on lines 5 and 6, with their tips on 7
+// and 8.
+fn gripper(hand: Str, left_y: Str, right_y: Str, right_axis: Str) -> Text {
+  verdict([
+    link("base", cube()),
+    link("l_wheel", cube()) + joint("fixed", "base", "l_wheel", origin("0 0.2 0")),
+    link("r_wheel", cube()) + joint("fixed", "base", "r_wheel", origin("0 -0.2 0")),
+    link("hand", cube()) + joint("fixed", "base", "hand", "<origin {hand}/>"),
+    finger("leftfinger", left_y, "0 1 0"),
+    finger("rightfinger", right_y, right_axis),
+    link("left_tip", cube()) + joint("fixed", "leftfinger", "left_tip", origin("0.1 0.01 0")),
+    link("right_tip", cube()) + joint("fixed", "rightfinger", "right_tip", origin("0.1 -0.01 0")),
+  ])
+}
+
+fn finger(name: Str, y: Str, axis: Str) -> Text {
+  link(name, cube()) + joint(
+    "prismatic",
+    "hand",
+    name,
+    origin("0.1 {y} 0") + "<axis xyz='{axis}'/><limit upper='0.04'/>",
+  )
+}
+
+test gripper {
+  "xyz='0.2 0 0'", "0.05", "-0.05", "0 -1 0"                  => ""
+  "xyz='0.2 0.1 0'", "0.05", "-0.05", "0 -1 0"                => ""
+  "xyz='0 0 0.2' rpy='0.7 0 1.57'", "0.05", "-0.05", "0 -1 0" => ""
+  "xyz='0 0 0.2' rpy='0.7 0 1.57'", "0", "0", "0 -1 0"        => ""
+  "xyz='0 0 0.2' rpy='0.7 0 1.57'", "0.05", "-0.05", "0 1 0"  => "6 mirror_range"
+  "xyz='0.2 0 0'", "0.05", "-0.06", "0 -1 0"                  => "6 mirror_place"
+}

@@ -56,7 +56,7 @@ pub fn Plane.description(self) -> Text {
 }
 
 // A point on each of two twins, and their joints' axes if both have one.
-pub data Landmarks { left: Vector, right: Vector, axes: (Vector, Vector)? }
+pub data Landmarks { left: Vector, right: Vector, axes: (Vector, Vector)?, is_sliding: Bool }
 
 // Twins that are in one place say nothing about the plane, since any plane through them would do.
 pub fn Plane.fits(self, pair: Landmarks) -> Bool {
@@ -94,4 +94,21 @@ pub fn candidates(pairs: [Landmarks], trunk: Frame, middles: [Vector]) -> List<P
 
   // If nothing fits, a plane that faces another way would be a guess that might hide the fault.
   all.filter(plane => plane.normal.dot(normals[0]).abs() > 0.7)
+}
+
+// A gripper may be off to one side of the robot, or rolled at the wrist. Then its fingers are
+// mirrored in the plane that's halfway between them.
+pub fn Plane.for_fingers(self, fingers: Landmarks, hand: Vector) -> Plane {
+  crossing = fingers.left - fingers.right
+  halfway = fingers.left.mix(fingers.right, 0.5)
+  normal = if crossing.length() > length_tolerance {
+    crossing / crossing.length()
+  } else if fingers.axes is some((slide, _)) and fingers.is_sliding {
+    slide
+  } else {
+    return Plane { through: halfway, normal: @normal }
+  }
+
+  is_in_line = @mirrors(hand, hand) and normal.cross(@normal).length() <= angle_tolerance
+  if is_in_line { self } else { Plane { through: halfway, normal } }
 }

@@ -47,6 +47,11 @@ pub fn is_plainly_sided(name: Str) -> Bool {
   words_of(name).any(word => word == "left" or word == "right")
 }
 
+pub fn is_finger(name: Str) -> Bool {
+  lowered = name.lower_ascii()
+  ["finger", "jaw", "claw", "grip", "pincer", "knuckle"].any(word => lowered.contains(word))
+}
+
 // A mirror swaps every side in a name, as in "left_hand_right_finger". Failing that, just one word
 // may be a side, as in "l_wrist_r", where r is for roll.
 fn twin_spellings(words: [Text]) -> List<List<Text>> {
