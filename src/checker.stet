@@ -7,6 +7,7 @@ import ./model { Joint, Part, Robot }
 import ./motors
 import ./parts
 import ./pose
+import ./stance
 import ./suggestions
 import ./units
 
@@ -23,6 +24,7 @@ pub fn check(robot: Robot) -> Report {
   resting = pose.at_rest(robot, skeleton)
   report.add(mirror.check(robot, resting))
   report.add(motors.check(robot, resting))
+  report.add(stance.check(robot, resting))
   report
 }
 

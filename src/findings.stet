@@ -38,6 +38,8 @@ pub table Check      | severity: Severity {
   mirror_center      | :error
   mirror_inertia     | :error
   mirror_shape       | :error
+  tips_over          | :warning
+  weak_leg           | :warning
 }
 
 pub data Finding {

@@ -37,9 +37,10 @@ pub fn written(vector: Vector) -> Text { "{vector.x} {vector.y} {vector.z}" }
 
 pub fn origin(xyz: Str, rpy: Str = "0 0 0") -> Text { "<origin xyz='{xyz}' rpy='{rpy}'/>" }
 
-// `form` is the inside of a tag, as in "sphere radius='1'".
+// `form` is the inside of a tag, as in "sphere radius='1'". The shape is only a visual one, so a
+// model needn't be able to stand.
 pub fn shape(form: Str, xyz: Str = "0 0 0", rpy: Str = "0 0 0") -> Text {
-  "<collision>{origin(xyz, rpy)}<geometry><{form}/></geometry></collision>"
+  "<visual>{origin(xyz, rpy)}<geometry><{form}/></geometry></visual>"
 }
 
 // The inside of a sound part: a cube of 0.6 kg that's 0.1 m across.

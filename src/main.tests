@@ -21,6 +21,7 @@ test "a sound model exits with 0, and one with a finding with 1" with scenarios 
     expect run_command("-", input: `<robot name="rock"><link name="base"/></robot>`)
       == CommandResult {
         stdout: "-:1: note: no parts are named as left and right twins, so symmetry wasn't tested\n"
+          + "-:1: note: standing wasn't tested, since that needs a mass and collision shapes, with no meshes or floating parts\n"
           + "rock (1 part, 0 joints): no faults found\n",
       }
 

@@ -59,7 +59,7 @@ test faults {
   "-0.0002", "0.0002"                                     => "8 mirror_inertia"
   "0.06 0.08 0.2", "0.08 0.06 0.2"                        => "8 mirror_shape"
   "box size='0.06 0.08 0.2'", "mesh filename='thigh.stl'" => ""
-  "collision>", "visual>"                                 => "8 mirror_shape, 10 mirror_shape"
+  "visual>", "collision>"                                 => "8 mirror_shape, 10 mirror_shape, 1 tips_over"
 }
 
 test "below a misplaced joint, masses are still compared, and a note says what wasn't" {

@@ -1,0 +1,143 @@
+// Stands the robot on level ground, to test whether it stays up and its legs can carry it.
+import vectors { vec3 }
+import ./findings { Finding, Note, Report }
+import ./geometry { Vector }
+import ./model { Robot, Solid }
+import ./motors { Load }
+import ./planes
+import ./pose { Pose }
+import ./quantities { point, rounded }
+import ./solids
+
+// A robot rocks a little as it settles, so shapes that are this near the ground count as touching
+// it. It's a share of the robot's span.
+const settling = 0.02
+
+// Has the points where each foot touches the ground. A foot is any set of parts that are fixed
+// together, and is keyed by the topmost of them.
+type Feet = Map<Size, List<Vector>>
+
+pub fn check(robot: Robot, resting: Pose) -> Report {
+  top = free_part(robot, resting) else return Report {}
+  carried = motors.loads(robot, resting)
+  feet = find_feet(robot, resting, top)
+  if feet.is_empty() or not carried[top].mass > 0.0 {
+    message = "standing wasn't tested, since that needs a mass and collision shapes, with no meshes or floating parts"
+    return Report { notes: [Note { line: robot.line, message }] }
+  }
+
+  var report = Report { findings: findings.present([tips_over(robot, top, carried[top], feet)]) }
+  if not feet.has(top) {
+    report.findings.append(weak_legs(robot, resting, carried, carried[top].mass, feet))
+  }
+
+  report
+}
+
+// Returns the topmost part of the robot itself, or none if it's bolted to the world.
+fn free_part(robot: Robot, resting: Pose) -> Size? {
+  if not robot.parts[resting.base].is_world() { return resting.base }
+  resting.order.first_where(part => {
+    resting.mounts[part] is some(mount)
+      and mount.parent == resting.base
+      and robot.joints[mount.joint].kind == :floating
+  })
+}
+
+// Finds no feet if it can't tell what touches the ground.
+fn find_feet(robot: Robot, resting: Pose, top: Size) -> Feet {
+  var bodies = List<Size?>.filled(robot.parts.size, none), placed = List<(Size, Solid)>()
+  bodies[top] = top
+  for part in resting.order {
+    if resting.mounts[part] is some(mount) and bodies[mount.parent] is some(above) {
+      kind = robot.joints[mount.joint].kind
+      if kind == :floating { return Map() }
+      bodies[part] = if kind == :fixed { above } else { part }
+    }
+
+    body = bodies[part] else continue
+    if robot.parts[part].collision.has_mesh { return Map() }
+    for solid in robot.parts[part].collision.solids {
+      placed.push((body, Solid { ..solid, frame: resting.frames[part].times(solid.frame) }))
+    }
+  }
+
+  touching(placed)
+}
+
+// Down, and slightly off it all around, which finds each corner of a face that lies flat.
+const downward: List<Vector> =
+  List.filled_by(9, at => { vec3(F64(at % 3 - 1) * 0.05, F64(at / 3 - 1) * 0.05, -1.0) })
+
+fn touching(placed: [(Size, Solid)]) -> Feet {
+  var feet = Feet()
+  if placed.is_empty() { return feet }
+  all = placed.map(each => each.1)
+  ceiling =
+    solids.farthest_point_of_all(all, vec3(0.0, 0.0, -1.0)).z + settling * solids.span(all).abs()
+  for (body, solid) in placed {
+    for direction in downward {
+      low = solids.farthest_point(solid, direction)
+      if low.z <= ceiling { feet.get_or_insert(body, []).push(Vector { ..low, z: 0.0 }) }
+    }
+  }
+
+  feet
+}
+
+fn tips_over(robot: Robot, top: Size, whole: Load, feet: Feet) -> Finding? {
+  center = whole.moment / whole.mass
+  support = feet.values().flat_map(points => points)
+  gap = try geometry.distance_from_hull(
+    Vector { ..center, z: 0.0 },
+    support[0],
+    planes.length_tolerance,
+    direction => {
+      support.max_by(each => each.dot(direction)) else panic("a foot has a point")
+    },
+  )
+
+  names = findings.name_list(feet.keys().map(foot => robot.parts[foot].name))
+  Finding {
+    check: :tips_over,
+    line: robot.parts[top].line,
+    message: "the robot tips over: it rests on {names}, and its center of mass at {point(center)} overhangs by {rounded(gap)} m",
+    hint: "if it's meant to be bolted down, fix its base to a part named 'world'",
+  }
+}
+
+// This is an estimate. Each foot takes an equal share of the weight, at whichever of its points is
+// easiest on the motor.
+fn weak_legs(robot: Robot, resting: Pose, carried: [Load], mass: F64, feet: Feet) -> List<Finding> {
+  var feet_below = List.filled(robot.parts.size, List<Size>())
+  for foot, _ in feet {
+    var part = foot
+    while resting.mounts[part] is some(mount) {
+      feet_below[part].push(foot)
+      part = mount.parent
+    }
+  }
+
+  lift = -mass / F64(feet.size)  // The ground pushes up, like a negative mass.
+  motors.all(robot, resting).filter_map(motor => {
+    load = carried[motor.child]
+    hanging = motor.strain(load.mass, load.moment)
+    if not motor.can_hold(hanging, load.mass) { return none }  // That has been reported.
+
+    var least = hanging, most = hanging
+    for foot in feet_below[motor.child] {
+      strains = feet[foot].map(at => motor.strain(lift, at * lift))
+      least += try strains.min()
+      most += try strains.max()
+    }
+
+    strain = max(max(least, -most), 0.0)
+    if motor.can_hold(strain, mass) { return none }
+    Finding {
+      check: :weak_leg,
+      line: motor.joint.limit_line,
+      message: "joint '{motor.joint.name}' can't hold the robot up on {feet.size.with_noun("foot", "feet")}: {motor.shortfall(strain)}",
+      hint: "the whole robot has a mass of {rounded(mass)} kg",
+    }
+  })
+}

@@ -1,0 +1,80 @@
+import ./helpers { inertial, joint, link, origin, report_on, robot_file, shape, verdict }
+
+fn collision(form: Str, xyz: Str = "0 0 0", rpy: Str = "0 0 0") -> Text {
+  shape(form, xyz, rpy).replace("visual>", "collision>")
+}
+
+// A post that's 1 m tall, on a plate of the given shape.
+fn post(plate: Str, center: Str) -> Text {
+  link(
+    "post",
+    inertial("1", "0.01 0.01 0.01", center)
+      + collision(plate)
+      + collision("box size='0.4 0.4 0.1'", "0 0 1"),
+  )
+}
+
+fn balance(plate: Str, center: Str) -> Text { verdict([post(plate, center)]) }
+
+test balance {
+  "box size='0.2 0.2 0.1'", "0.09 0.09 0.9"             => ""
+  "box size='0.2 0.2 0.1'", "0.11 0 0.9"                => "1 tips_over"
+  "cylinder radius='0.1' length='0.1'", "0.06 0.06 0.9" => ""
+  "cylinder radius='0.1' length='0.1'", "0.09 0.09 0.9" => "1 tips_over"
+  "sphere radius='0.1'", "0 0 0.9"                      => ""
+  "sphere radius='0.1'", "0.02 0 0.9"                   => "1 tips_over"
+}
+
+test "a robot that's bolted to the world can't tip over, but one that floats in it can" {
+  parts = [
+    link("world", collision("box size='9 9 1'", "0 0 -1")),
+    post("sphere radius='0.1'", "0.1 0 0.9"),
+  ]
+  expect verdict(parts + [joint("fixed", "world", "post")]) == ""
+  expect verdict(parts + [joint("floating", "world", "post")]) == "2 tips_over"
+}
+
+test "a mesh hides what touches the ground" {
+  report = report_on(robot_file([post("mesh filename='plate.stl'", "0.1 0 0.9")]))
+  expect report.findings.is_empty()
+  expect report.notes.any(note => note.message.starts_with("standing wasn't tested"))
+}
+
+// A body of 9 kg on two legs of 0.5 kg, whose knees are on lines 2 and 3 and 0.2 m ahead of the
+// middle of the feet. Each foot bears 49.05 N, and each leg's own mass is at its knee.
+fn crouch(foot_length: Str, effort: Str) -> Text {
+  verdict(
+    [
+      link(
+        "body",
+        inertial("9", "0.1 0.1 0.1", "-0.0222222 0 0") + collision("box size='0.3 0.3 0.2'"),
+      ),
+    ]
+      + [("left", "0.1"), ("right", "-0.1")].map(((name, y)) => {
+        shapes = collision("sphere radius='0.03'")
+          + collision("box size='{foot_length} 0.05 0.02'", "-0.2 0 -0.2")
+        link(name, inertial("0.5", "0.002 0.002 0.002") + shapes) + joint(
+          "revolute",
+          "body",
+          name,
+          origin("0.2 {y} -0.2") + "<axis xyz='0 1 0'/><limit effort='{effort}'/>",
+        )
+      })
+  )
+}
+
+test crouch {
+  "0.02", "9.33" => ""
+  "0.02", "9.31" => "2 weak_leg, 3 weak_leg"
+  "0.2", "4.91"  => ""
+  "0.2", "4.9"   => "2 weak_leg, 3 weak_leg"
+  "0.5", "0"     => ""
+}
+
+test "an arm that brushes the ground doesn't carry the base" {
+  block = inertial("20", "0.5 0.5 0.5") + collision("box size='0.5 0.5 0.1'")
+  hand = inertial("0.1", "1e-4 1e-4 1e-4", "0.3 0 0") + collision("sphere radius='0.05'", "0.3 0 0")
+  shoulder =
+    joint("revolute", "base", "arm", origin("0.25 0 0") + "<axis xyz='0 1 0'/><limit effort='1'/>")
+  expect verdict([link("base", block), link("arm", hand), shoulder]) == ""
+}
