@@ -6,6 +6,7 @@ import ./geometry { Frame, Matrix, Vector }
 import ./model {
   Angle, Form, Inertial, Joint, JointKind, Part, PartName, Range, Robot, Shapes, Solid,
 }
+import ./typos
 
 pub data Problem { line: Int, message: Text }
 pub data Unreadable { problems: List<Problem> }
@@ -37,10 +38,43 @@ pub fn read(text: Str) -> Robot {
 const xacro_advice = "expand the file with xacro first"
 
 fn add_element(edit robot: Robot, element: Element) {
+  refuse_typos(element, "robot")
   if element.tag == "link" { robot.parts.push(read_part(element)) }
   if element.tag == "joint" { robot.joints.push(read_joint(element)) }
   if element.tag.starts_with("xacro:") {
     fail Problem { line: element.line, message: "<{element.tag}> is a macro: {xacro_advice}" }
+  }
+}
+
+// The tags and attributes that can be left out of each tag without anyone noticing.
+table optional_names(tag: Str) -> Str {
+  "robot"                               => "link joint"
+  "link"                                => "inertial visual collision"
+  "inertial" or "visual" or "collision" => "origin"
+  "geometry"                            => "box cylinder sphere"
+  "joint"                               => "origin axis limit"
+  "origin"                              => "xyz rpy"
+  "limit"                               => "lower upper effort"
+  _                                     => ""
+}
+
+// Unknown names are ignored, since each simulator has its own. But a misspelled <origin> would then
+// quietly become zero, so a name that's one slip from a known one is refused.
+fn refuse_typos(element: Element, parent_tag: Str) {
+  refuse_typo(element.tag, element.line, parent_tag)
+  if not optional_names(parent_tag).words().has(element.tag) and element.tag != "geometry" {
+    return
+  }
+
+  for each in element.attributes { refuse_typo(each.name, each.line, element.tag) }
+  for each in element.children { refuse_typos(each, element.tag) }
+}
+
+fn refuse_typo(name: Str, line: Int, tag: Str) {
+  meant =
+    optional_names(tag).words().first_where(known => typos.is_near_miss(known, name)) else return
+  if meant != name {
+    fail Problem { line, message: "<{tag}> has no '{name}': did you mean '{meant}'?" }
   }
 }
 
