@@ -14,6 +14,7 @@ import ./units
 pub fn check(robot: Robot) -> Report {
   var report = Report { findings: robot.parts.flat_map(part => check_part(part)) }
   report.findings.append(check_joints(robot))
+  report.notes.append(parts.untested(robot.parts))
   skeleton = connections.connect(robot) catch broken {
     report.findings.append(broken.findings)
     message = "the robot can't be posed until its joints form one tree, so its limbs and motors weren't tested"

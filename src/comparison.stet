@@ -5,6 +5,7 @@ import ./findings { Check, Finding, present }
 import ./geometry { Frame, Matrix, Vector }
 import ./joints
 import ./model { Joint, Part, Shapes, Solid }
+import ./parts
 import ./planes { Plane }
 import ./pose
 import ./quantities { point, rounded }
@@ -188,7 +189,14 @@ fn Comparison.different_inertia(self) -> Finding? {
   local = geometry.turned_inertia(due, (@right.frame.linear.times(right.axes)).transpose())
   hint = "the mirror image has ixx={term(local.x.x, scale)} iyy={term(local.y.y, scale)} izz={term(local.z.z, scale)} "
     + "ixy={term(local.x.y, scale)} ixz={term(local.x.z, scale)} iyz={term(local.y.z, scale)}"
-  @finding(:mirror_inertia, left.inertia_line, right.inertia_line, detail, hint)
+  is_worth_copying = parts.faults(@left.part).is_empty()
+  @finding(
+    :mirror_inertia,
+    left.inertia_line,
+    right.inertia_line,
+    detail,
+    if is_worth_copying { hint } else { none },
+  )
 }
 
 // This is the same in any axes.
@@ -197,7 +205,7 @@ fn magnitude(inertia: Matrix) -> F64 {
 }
 
 fn term(value: F64, scale: F64) -> Text {
-  if value.abs() < scale * 1e-9 { "0" } else { rounded(value) }
+  if value.abs() < scale * 1e-4 { "0" } else { rounded(value) }
 }
 
 fn Comparison.different_shapes(self, use: Str, left: Shapes, right: Shapes) -> Finding? {

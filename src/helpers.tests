@@ -65,8 +65,9 @@ const not_quotes = ascii_set_where(byte => byte != '"' and byte != '\'')
 
 // Returns each suggestion, as in "grams entered as kilograms: value=0.5", having checked that it
 // clears its finding when the whole file is checked again.
-pub fn suggestions_for(lines: [Text]) -> List<Text> {
-  file = robot_file(lines)
+pub fn suggestions_for(lines: [Text]) -> List<Text> { suggestions_in(robot_file(lines)) }
+
+pub fn suggestions_in(file: Str) -> List<Text> {
   var suggested = List<Text>()
   for finding in report_on(file).findings {
     for correction in finding.corrections {

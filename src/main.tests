@@ -1,5 +1,5 @@
 // These tests run the real main on a simulated machine.
-import server/scenarios { CommandResult, run_command }
+import server/scenarios { CommandResult, run_command, write_file }
 
 fn with_tool(scene: fn()) { scenarios.run(main, autostart: false, scene) }
 
@@ -29,5 +29,19 @@ test "a sound model exits with 0, and one with a finding with 1" with scenarios 
     expect result.exit_code == 1 and not result.stdout.contains("\u{1b}")
     expect result.stdout.lines().size == 4
     expect result.stdout.ends_with("robot (2 parts, 0 joints): 1 error, 0 warnings\n")
+  })
+}
+
+const walker: [u8] = embed "../examples/walker.urdf"
+const wobbler: [u8] = embed "../examples/wobbler.urdf"
+const wobbler_report: [u8] = embed "../examples/wobbler.txt"
+
+test "the examples" with scenarios {
+  with_tool(() => {
+    write_file("walker.urdf", walker)
+    write_file("wobbler.urdf", wobbler)
+    expect run_command("walker.urdf").exit_code == 0
+    expect run_command("wobbler.urdf")
+      == CommandResult { exit_code: 1, stdout: wobbler_report.utf8_lossy() }
   })
 }

@@ -22,7 +22,7 @@ pub fn check(robot: Robot, resting: Pose) -> Report {
   }
 
   outside_grippers = matched.pairs.filter(pair => not matched.is_in_gripper(pair))
-  plane = robot_plane(robot, resting, outside_grippers)
+  plane = robot_plane(robot, resting, matched, outside_grippers)
   var message = "left and right were compared in the plane {plane.description()}"
   if outside_grippers.size < matched.pairs.size {
     message += ", or for a gripper's fingers, between them"
@@ -58,32 +58,47 @@ fn check_pairs(robot: Robot, resting: Pose, matched: Limbs, plane: Plane) -> Rep
     }
 
     if basis.is_displaced and misattached is none { unplaced.push(pair.right) }
-    found = present([misattached]) + check_pair(robot, resting, pair, basis)
+    (left, right) = (side(robot, resting, pair.left), side(robot, resting, pair.right))
+    found = differences(left, right, basis)
     bases_below[pair.left] = Basis {
-      plane: basis.plane_for(side(robot, resting, pair.left), side(robot, resting, pair.right)),
-      is_displaced: basis.is_displaced or found.any(finding => finding.check == :mirror_place),
+      plane: basis.plane_for(left, right),
+      is_displaced: basis.is_displaced or shows_displacement(found),
     }
 
     bases_below[pair.right] = bases_below[pair.left]
-    report.findings.append(found)
+    report.findings.append(
+      present([misattached]) + with_corrections(robot, resting, pair, basis, found)
+    )
   }
 
   if unplaced.first() is some(first) {
     names = findings.name_list(unplaced.map(part => robot.parts[part].name))
-    message = "only masses and motors were compared for {names}, below a joint that's out of place"
+    message = "only masses and motors were compared for {names}, below a part that's out of place"
     report.notes.push(Note { line: robot.parts[first].line, message })
   }
 
   report
 }
 
+// A part that's wrong in several ways at once has probably been turned by its joint.
+fn shows_displacement(found: [Finding]) -> Bool {
+  found.any(finding => finding.check == :mirror_place)
+    or found.count(
+      finding => finding.check is :mirror_axis | :mirror_center | :mirror_inertia | :mirror_shape
+    ) >= 2
+}
+
 // Either twin may be the one in the wrong unit, so corrections are tried on both, and on their
 // joints.
-fn check_pair(robot: Robot, resting: Pose, pair: Pair, basis: Basis) -> List<Finding> {
+fn with_corrections(
+  robot: Robot,
+  resting: Pose,
+  pair: Pair,
+  basis: Basis,
+  found: [Finding],
+) -> List<Finding> {
+  if found.is_empty() { return [] }
   (left, right) = (side(robot, resting, pair.left), side(robot, resting, pair.right))
-  found = differences(left, right, basis)
-  if found.is_empty() { return found }
-
   sources = [left.part.source, left.joint.source, right.part.source, right.joint.source]
   suggestions.with_corrections(found, sources.flat_map(units.candidates), correction => {
     new_left = corrected(robot, resting, pair.left, correction)
@@ -127,7 +142,7 @@ fn Corrected.side(self) -> Side {
 }
 
 // The trunk is the first part with a mass, since the base is often only a frame of reference.
-fn robot_plane(robot: Robot, resting: Pose, pairs: [Pair]) -> Plane {
+fn robot_plane(robot: Robot, resting: Pose, matched: Limbs, pairs: [Pair]) -> Plane {
   trunk =
     resting.order.first_where(part => robot.parts[part].matter() is not none) else resting.base
   (part, frame) = (robot.parts[trunk], resting.frames[trunk])
@@ -136,9 +151,13 @@ fn robot_plane(robot: Robot, resting: Pose, pairs: [Pair]) -> Plane {
   )
   marks =
     pairs.map(pair => landmarks(side(robot, resting, pair.left), side(robot, resting, pair.right)))
+  var tops = List<Landmarks>()
+  for at, pair in pairs {
+    if matched.carrier(pair.right) is none { tops.push(marks[at]) }
+  }
 
   // Landmarks can't tell apart planes that are nearly the same, so the whole comparison decides.
-  planes.candidates(marks, frame, middles).min_by(plane => {
+  planes.candidates(marks, tops, frame, middles).min_by(plane => {
     var mirrored = 0, mirrored_across = 0
     for at, pair in pairs {
       twins = Comparison {

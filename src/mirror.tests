@@ -164,3 +164,19 @@ test gripper {
   "xyz='0 0 0.2' rpy='0.7 0 1.57'", "0.05", "-0.05", "0 1 0"  => "6 mirror_range"
   "xyz='0.2 0 0'", "0.05", "-0.06", "0 -1 0"                  => "6 mirror_place"
 }
+
+test "a limb that's turned the wrong way is reported at its top part only" {
+  expect faults("0 -0.1 0' rpy='0 0 0", "0 -0.1 0' rpy='0 0.5 0")
+    == "8 mirror_center, 8 mirror_inertia, 8 mirror_shape"
+}
+
+test "an impossible inertia isn't offered for copying" {
+  lines = edited("right", "right").map(line => if line.starts_with("<link name='left_thigh") {
+    line.replace("ixx='0.004", "ixx='0.04")
+  } else {
+    line
+  })
+
+  expect verdict(lines) == "3 impossible_inertia, 8 mirror_inertia"
+  expect report_on(robot_file(lines)).findings[1].hint is none
+}

@@ -1,6 +1,6 @@
 // Tests whether one part, taken alone, is physically plausible.
 import math { pi }
-import ./findings { Finding, present }
+import ./findings { Finding, Note, present }
 import ./inertia { Moments }
 import ./model { Angle, Inertial, Part, Solid }
 import ./quantities { rounded }
@@ -48,6 +48,23 @@ fn physical_faults(part: Part) -> List<Finding> {
     too_compact(part.name, inertial) else inertia_too_small(part.name, inertial, outline),
     oversized(part),
   ])
+}
+
+// Says which parts had no solids to be compared with.
+pub fn untested(all: [Part]) -> List<Note> {
+  meshes = all.filter(part => part.visual.has_mesh or part.collision.has_mesh)
+  shapeless = all.filter(
+    part => part.matter() is not none and part.visual.is_empty() and part.collision.is_empty()
+  )
+  [
+    ("meshes aren't opened, so only boxes, cylinders and spheres were tested in", meshes),
+    ("there were no shapes to compare with the mass of", shapeless),
+  ].filter_map(((reason, group)) => {
+    Note {
+      line: (try group.first()).line,
+      message: "{reason} {findings.name_list(group.map(part => part.name))}",
+    }
+  })
 }
 
 pub fn over_a_turn(subject: Str, angles: [Angle]) -> Finding? {

@@ -96,3 +96,19 @@ test "a uniform solid with its true mass properties passes, however it's placed"
   properties = inertial("{mass}", "{mass * x} {mass * y} {mass * z}", xyz, rpy)
   expect verdict([link("a", properties + shape(form, xyz, rpy))]) == ""
 }
+
+test "meshes and missing shapes get notes" {
+  matter = inertial("1", "0.01 0.01 0.01")
+  file = helpers.robot_file([
+    link("a"),
+    link("b", matter),
+    link("c", matter + shape("mesh filename='c.stl'")),
+  ])
+  expect helpers.report_on(file).notes.first_items(2) == [
+    Note {
+      line: 3,
+      message: "meshes aren't opened, so only boxes, cylinders and spheres were tested in 'c'",
+    },
+    Note { line: 2, message: "there were no shapes to compare with the mass of 'b'" },
+  ]
+}

@@ -72,7 +72,12 @@ pub fn Plane.fits(self, pair: Landmarks) -> Bool {
 // Returns the upright planes that mirror some of the landmarks, with the base's own axes and origin
 // first. A plane has to pass through the base's origin or the middle of the trunk, or it could
 // slide sideways to excuse a limb that's too far out.
-pub fn candidates(pairs: [Landmarks], trunk: Frame, middles: [Vector]) -> List<Plane> {
+pub fn candidates(
+  pairs: [Landmarks],
+  tops: [Landmarks],
+  trunk: Frame,
+  middles: [Vector],
+) -> List<Plane> {
   crossings = pairs.filter_map(pair => (pair.left - pair.right).normalize())
   usual = [
     vec3(0.0, 1.0, 0.0),
@@ -81,7 +86,11 @@ pub fn candidates(pairs: [Landmarks], trunk: Frame, middles: [Vector]) -> List<P
     trunk.linear.x,
     trunk.linear.z,
   ].sorted_by(normal => -crossings.sum(crossing => crossing.dot(normal).abs()).round_to(6))
-  normals = (usual + crossings.first_items(3)).filter(normal => normal.z.abs() < 0.5)
+
+  // If no axis runs across the robot, the `tops` of its limbs show which way does. Parts further
+  // down can't be trusted to, since one turned joint swings them anywhere.
+  measured = tops.first_items(3).filter_map(pair => (pair.left - pair.right).normalize())
+  normals = (usual + measured).filter(normal => normal.z.abs() < 0.5)
   var all = List<Plane>()
   for normal in normals {
     for through in [Vector.zero(), trunk.at] + middles {
