@@ -127,6 +127,7 @@ fn loose_parts(robot: Robot, downward: graph.Graph) -> List<Finding> {
     if not children.has(part.name) { roots.push(number) }
   }
 
+  // allow(slow-guard): the guard only looks at the one root.
   base = roots.max_by(root => (downward.reachable([root]).size, -root)) else return []
   roots.filter(root => root != base).map(root => Finding {
     check: :no_parent,

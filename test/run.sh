@@ -22,6 +22,14 @@ echo '<robot name="cut short">' > broken.urdf
 expect_exit 2 "$PROGRAM" broken.urdf
 expect_text out 'broken.urdf:1: error: <robot> is never closed'
 
+echo '<robot><link name="base"/></robot>' > sound.urdf
+expect_exit 0 "$PROGRAM" sound.urdf
+expect_text out 'no faults found'
+
+printf '<robot>\n<link name="base"/>\n<link name="arm"/>\n</robot>\n' > loose.urdf
+expect_exit 1 "$PROGRAM" - < loose.urdf
+expect_text out "-:3: error: 'arm' has no parent"
+
 expect_exit 2 "$PROGRAM" missing
 expect_text err 'no such file or folder'
 

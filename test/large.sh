@@ -1,0 +1,34 @@
+#!/bin/sh
+# Runs the built program, $PROGRAM, on robots that are far larger than any real one.
+set -eu
+
+# Writes two arms with $1 parts each. The right one's boxes are $2 across, and its parts hang from
+# names that start with $3.
+two_arms() {
+  awk -v count="$1" -v right_size="$2" -v right_parent="$3" '
+    function arm(name, y, size, parent,   i) {
+      for (i = 0; i < count; i++) {
+        printf "<link name=\"%s%d\"><inertial><mass value=\"0.6\"/>", name, i
+        printf "<inertia ixx=\"0.001\" iyy=\"0.001\" izz=\"0.001\" ixy=\"0\" ixz=\"0\" iyz=\"0\"/></inertial>"
+        printf "<collision><geometry><box size=\"%s %s %s\"/></geometry></collision></link>\n", size, size, size
+        printf "<joint name=\"to_%s%d\" type=\"revolute\"><child link=\"%s%d\"/>", name, i, name, i
+        printf "<parent link=\"%s\"/><origin xyz=\"0 %s -0.1\"/>", i ? parent (i - 1) : "base", i ? 0 : y
+        printf "<axis xyz=\"0 1 0\"/><limit lower=\"-1\" upper=\"1\" effort=\"5\"/></joint>\n"
+      }
+    }
+    BEGIN {
+      print "<robot name=\"big\"><link name=\"base\"/>"
+      arm("left", 0.2, 0.1, "left")
+      arm("right", -0.2, right_size, right_parent)
+      print "</robot>"
+    }'
+}
+
+expect_summary() {
+  summary=$("$PROGRAM" - | tail -n 1)
+  [ "$summary" = "$1" ] || { echo "expected '$1', but got '$summary'"; exit 1; }
+}
+
+two_arms 25000 0.1 right | expect_summary 'big (50,001 parts, 50,000 joints): no faults found'
+two_arms 500 100 right | expect_summary 'big (1,001 parts, 1,000 joints): 500 errors, 500 warnings'
+two_arms 2000 0.1 rihgt | expect_summary 'big (4,001 parts, 4,000 joints): 1,999 errors, 0 warnings'
