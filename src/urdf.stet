@@ -38,12 +38,9 @@ pub fn read(text: Str) -> Robot {
 const xacro_advice = "expand the file with xacro first"
 
 fn add_element(edit robot: Robot, element: Element) {
-  refuse_typos(element, "robot")
+  refuse_strays(element, "robot")
   if element.tag == "link" { robot.parts.push(read_part(element)) }
   if element.tag == "joint" { robot.joints.push(read_joint(element)) }
-  if element.tag.starts_with("xacro:") {
-    fail Problem { line: element.line, message: "<{element.tag}> is a macro: {xacro_advice}" }
-  }
 }
 
 // The tags and attributes that can be left out of each tag without anyone noticing.
@@ -59,15 +56,20 @@ table optional_names(tag: Str) -> Str {
 }
 
 // Unknown names are ignored, since each simulator has its own. But a misspelled <origin> would then
-// quietly become zero, so a name that's one slip from a known one is refused.
-fn refuse_typos(element: Element, parent_tag: Str) {
+// quietly become zero, so a name that's one slip from a known one is refused. So is a macro, which
+// might stand for anything.
+fn refuse_strays(element: Element, parent_tag: Str) {
+  if element.tag.starts_with("xacro:") {
+    fail Problem { line: element.line, message: "<{element.tag}> is a macro: {xacro_advice}" }
+  }
+
   refuse_typo(element.tag, element.line, parent_tag)
   if not optional_names(parent_tag).words().has(element.tag) and element.tag != "geometry" {
     return
   }
 
   for each in element.attributes { refuse_typo(each.name, each.line, element.tag) }
-  for each in element.children { refuse_typos(each, element.tag) }
+  for each in element.children { refuse_strays(each, element.tag) }
 }
 
 fn refuse_typo(name: Str, line: Int, tag: Str) {

@@ -61,6 +61,7 @@ test problems {
   "<child", "<parent"       => "16: <joint> has a second <parent>"
   `<box size="1 2 3"/>`, "" => "11: <geometry> should hold exactly one shape"
   "<material", "<xacro:leg" => "2: <xacro:leg> is a macro: expand the file with xacro first"
+  "<origin", "<xacro:shift" => "6: <xacro:shift> is a macro: expand the file with xacro first"
   "<origin", "<orgin"       => "6: <inertial> has no 'orgin': did you mean 'origin'?"
   "rpy", "ryp"              => "6: <origin> has no 'ryp': did you mean 'rpy'?"
   "<box", "<Box"            => "11: <geometry> has no 'Box': did you mean 'box'?"
