@@ -87,6 +87,10 @@ fn substantial_parts(robot: Robot, resting: Pose) -> List<Bool> {
 // Returns the nearest part above this one that has a twin.
 pub fn Limbs.carrier(self, part: Size) -> Size? { @anchors[part].part }
 
+pub fn Limbs.is_central(self, part: Size) -> Bool {
+  @twins[part] is none and @carrier(part) is none
+}
+
 pub fn mount_of(resting: Pose, part: Size) -> Mount {
   resting.mounts[part] else panic("the base is never in a pair that's compared")
 }

@@ -141,10 +141,15 @@ fn Corrected.side(self) -> Side {
   Side { part: @part, joint: @joint, frame: @frame, has_children: @has_children }
 }
 
-// The trunk is the first part with a mass, since the base is often only a frame of reference.
+// The trunk is the first central part with a mass or a shape, since the base is often only a frame
+// of reference.
 fn robot_plane(robot: Robot, resting: Pose, matched: Limbs, pairs: [Pair]) -> Plane {
-  trunk =
-    resting.order.first_where(part => robot.parts[part].matter() is not none) else resting.base
+  trunk = resting.order.first_where(part => {
+    matched.is_central(part)
+      and not robot.parts[part].is_world()
+      and (robot.parts[part].matter() is not none or not robot.parts[part].solids().is_empty())
+  }) else resting.base
+
   (part, frame) = (robot.parts[trunk], resting.frames[trunk])
   middles = [part.solids().first()?.frame.at, part.matter()?.center].filter_map(
     middle => frame.transform_point(try middle)

@@ -173,3 +173,10 @@ test "a plane that nearly fits doesn't win over one that does" {
     generated([sound, Segment { ..sound, limits: [-6, -6] }], [0, 0, 0], [0, 0, 0], :wider_range)
   expect report_on(robot_file(moved)).findings.all(finding => finding.line == 5)
 }
+
+test "a limb is never taken for the trunk, even if the base has no mass" {
+  wheels = ["left", "right"].map(
+    name => link(name, cube()) + joint("fixed", "base", name, origin("0 0.2 0"))
+  )
+  expect verdict([link("base")] + wheels) == "3 mirror_place"
+}
