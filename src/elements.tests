@@ -40,3 +40,5 @@ test complaint {
 }
 
 expect complaint("<a>".repeat(1000)) == "1: the tags are nested too deeply"
+expect unescape("&lt;&gt;&quot;&apos;") == "<>\"'"
+expect unescape(each("&nope;", "&#xD800;", "&#99999999999;")) is none

@@ -112,3 +112,8 @@ test "meshes and missing shapes get notes" {
     Note { line: 2, message: "there were no shapes to compare with the mass of 'b'" },
   ]
 }
+
+test "a plate whose moments were rounded is told so" {
+  file = helpers.robot_file([link("a", inertial("1", "0.00833 0.00833 0.0167"))])
+  expect helpers.report_on(file).findings[0].hint is some(hint) and hint.contains("rounded")
+}
