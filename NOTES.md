@@ -3,11 +3,49 @@
 ## Open questions
 - **Which file format?** SPEC.md names none. The checker reads URDF, which ROS, Gazebo, PyBullet and MuJoCo all load.
 - **What is the resting pose?** A URDF file doesn't give one. Each joint rests at zero, or at its nearer limit if zero is out of its range.
+- **What is a motor's load?** The checker takes it to be the weight that hangs from the joint, with the base held still. For a robot on legs it also estimates the load of standing, which is only a warning.
+- **Is a gripper a pair of limbs?** A lone gripper is often off-center or rolled, so its fingers can't mirror in the robot's own plane. They're then compared in the plane halfway between them, which can't show that one is too far out.
+- **Should meshes be read?** SPEC.md speaks of one model file, so they aren't opened. A mesh that's drawn in millimeters goes unnoticed.
 
 ## Rules that must always hold
 1. A robot is accepted only if every part except the base has exactly one parent, with no loops. A robot that is built that way is never called broken.
 2. A mass or an inertia that no real object could have is always reported, and a solid part with its true mass properties never is.
 3. Different local axes alone are never a fault. Limbs that mirror each other in the robot's overall coordinates pass, and limbs that don't are reported.
 4. A unit correction is suggested only if typing it into the file clears the failed test.
-5. A motor is reported exactly when its load in the resting pose is more than its effort limit.
+5. A motor is reported as weak exactly when what hangs from it in the resting pose takes more than its effort limit.
 6. Every finding names the line to look at, and a test that couldn't be run is never passed in silence.
+
+## Other rules
+Reading
+- Unknown tags are ignored, but one that's a single typo from a tag that the checker reads is refused, as is an unexpanded xacro macro.
+- A number has to be within ±1e30, except that a limit may be larger to mean "no limit". Tags may nest 200 deep.
+- `<mimic>`, speeds, damping and friction are ignored, so a mimic joint rests like any other.
+
+The tree
+- If several parts have no parent, the base is the one that carries the most others, or the first in a tie.
+- Duplicate and unknown names are reported before extra parents, loose parts and loops are looked for.
+- A part named `world` is what the robot is bolted to. It may be any size, and the robot may be anywhere in it.
+
+Parts and joints
+- A part with no `<inertial>`, or one that's all zeros, is a frame of reference. It's a fault only if a joint moves it and nothing with a mass is fixed to it.
+- Density has to be between air's 1.2 kg/m³ and 25,000 kg/m³. No length may be over 5 m, and no angle over a full turn.
+- A center of mass may be outside the shapes by 5% of their span. The inertia may put the mass 25% farther out than they reach, and no nearer in than a 40th of their span.
+- A part is compared with its shapes if either its visual or its collision shapes are all boxes, cylinders and spheres. They're then taken to be the whole part.
+- A part and its joint may be up to three times the larger part's span from its parent's shapes.
+
+Unit corrections
+- A correction also has to break no other test of that part or joint. At most two causes are offered, the likelier first.
+- Lengths, masses and angles are only taken to be in another unit if one of the numbers is at least 1.
+- If one correction clears several findings on a part, a joint or a pair of twins, only the first is printed.
+
+Symmetry
+- Positions have to match to 1 mm plus 0.5% of their distance from the middle, angles to 1°, and masses, inertias and efforts to 2%.
+- The mirror plane is the upright one that fits the most twins, and passes through the base's origin or the trunk's origin, first shape or center of mass.
+- A finding is at the right twin's line and names the left's, though either may be the wrong one.
+- Below a part that's out of place, only masses and motors are compared.
+- A part is reported for having no twin only if its name says "left" or "right" in full. Twin frames of reference outside any limb, such as a camera's eyes, aren't compared.
+
+Motors and standing
+- Gravity is 9.81 m/s² down the base's z. A joint's end stop isn't counted as holding anything.
+- An effort of 0 is a motor with no strength. A joint with no effort isn't tested.
+- A robot that isn't bolted down stands on its lowest collision shapes, and those within 2% of its span above them. Its feet share its weight equally, and its legs aren't tested if the base touches the ground.
