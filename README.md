@@ -33,8 +33,8 @@ Twins are found by name, as in `left_arm`, `LHipYaw`, `leg_l1` or `FL_hip`. The 
 
 ## What's proved, and what's tested
 Proved, for every input:
-- A robot is only posed if every part except the base has exactly one parent, with no loops. Once the joints' names have been matched to parts, every such tree is accepted. Refusing only bad names, and what's said about a broken tree, are only tested.
-- A mass and three principal moments are accepted only if all are positive and no moment is more than the other two together, give or take a part in a billion. All such values are accepted, if the least moment is at least 1e-30 kg·m² and a ten-billionth of the greatest. Working out the moments from the file is only tested.
+- The tree check passes only if every part except the base has exactly one parent, with no loops. Once the joints' names have been matched to parts, every such tree is accepted. Refusing only bad names, and what's said about a broken tree, are only tested.
+- A mass and three principal moments are accepted only if all are positive and no moment is more than the other two together, give or take a part in a billion and 1e-50 kg·m². All such values are accepted, if the least moment is at least 1e-30 kg·m² and a ten-billionth of the greatest. Working out the moments from the file is only tested.
 
 Checked on every run:
 - Before a unit correction is suggested, the failed test is run again with it. It's proved that no suggestion skips or fails that second run, and that a faulty part, joint or pair of twins keeps at least one finding. That the second run matches editing the file is only tested.

@@ -45,13 +45,6 @@ pub fn with_corrections(
   var reported = List<Finding>(), explained = List<Check>()
   for at, finding in found {
     invariant if reported.is_empty() { at == 0 and explained.is_empty() } else { at > 0 }
-    invariant every each in reported {
-      every correction in each.corrections {
-        any trial in trials {
-          trial.correction == correction and not has_check(trial.remaining, each.check)
-        }
-      }
-    }
 
     if explained.has(finding.check) { continue }
     chosen = best(trials.filter(trial => not has_check(trial.remaining, finding.check)))

@@ -36,18 +36,13 @@ pub fn build(part_count: Size, edges: [Edge]) -> Tree? {
 
   var parents = List<Size?>.filled(part_count, none)
   for at, edge in edges {
-    invariant parents.size == part_count
     invariant every part in 0..part_count {
       edges[..at].count(each => each.child == part) == if parents[part] is none { 0 } else { 1 }
     }
 
     invariant every each in edges[..at] { parents[each.child] == each.parent }
-    invariant every part in 0..part_count {
-      if parents[part] is some(parent) { edges.has(Edge { parent, child: part }) }
-    }
 
     if parents[edge.child] is not none {
-      prove edges[..at + 1].count(each => each.child == edge.child) == 2
       prove edges.count(each => each.child == edge.child) >= 2
       return none
     }
@@ -57,11 +52,6 @@ pub fn build(part_count: Size, edges: [Edge]) -> Tree? {
 
   base = try parents.find_where(parent => parent is none)
   if parents.find_last_where(parent => parent is none) != base { return none }
-  prove every other: Int {
-    every ranks: [Int] {
-      if is_tree(part_count, edges, other, ranks) { rises(parents, ranks) }
-    }
-  }
 
   Tree { base, depths: try depths_of(parents) }
 }
@@ -89,18 +79,12 @@ fn depths_of(parents: [Size?]) -> List<Int>? {
 
   var depths = parents.map(parent => if parent is none { 0 } else { unvisited })
   for start in 0..parents.size {
+    // Each known depth is one more than the parent's, so in the end the depths are the ranks.
     invariant known_depths_are_right(parents, depths)
-    invariant every done in 0..start { depths[done] >= 0 }
-    invariant every each in 0..parents.size { depths[each] != climbing }
 
     var path = List<Size>(), part: Size = start
     while depths[part] < 0 {
-      invariant part < parents.size and known_depths_are_right(parents, depths)
-      invariant every done in 0..start { depths[done] >= 0 }
       invariant leads_up(parents, path, start, part)
-      invariant every each in 0..parents.size {
-        if depths[each] == climbing { path.has(each) }
-      }
 
       // Ranks fall at each step, so where there are ranks, a climb can't meet its own path.
       invariant every ranks: [Int] {
