@@ -10,6 +10,7 @@ import ./planes { Landmarks, Plane }
 import ./pose { Pose }
 import ./sides { Pair }
 import ./suggestions
+import ./trunks { Trunk }
 import ./units
 
 pub fn check(robot: Robot, resting: Pose) -> Report {
@@ -22,13 +23,22 @@ pub fn check(robot: Robot, resting: Pose) -> Report {
   }
 
   outside_grippers = matched.pairs.filter(pair => not matched.is_in_gripper(pair))
-  plane = robot_plane(robot, resting, matched, outside_grippers)
+  trunk = trunks.find(robot, resting, matched, outside_grippers)
+  plane = robot_plane(robot, resting, matched, outside_grippers, trunk)
   var message = "left and right were compared in the plane {plane.description()}"
   if outside_grippers.size < matched.pairs.size {
     message += ", or for a gripper's fingers, between them"
   }
 
   report.notes.push(Note { line: robot.line, message })
+  if plane.is_guessed(trunk) and not outside_grippers.is_empty() {
+    part = robot.parts[trunk.part]
+    report.notes.push(Note {
+      line: part.line,
+      message: "'{part.name}' has no shapes that show its middle, so that plane is a guess, which could hide a limb that's out of place",
+    })
+  }
+
   report.add(check_pairs(robot, resting, matched, plane))
   report
 }
@@ -141,19 +151,7 @@ fn Corrected.side(self) -> Side {
   Side { part: @part, joint: @joint, frame: @frame, has_children: @has_children }
 }
 
-// The trunk is the first central part with a mass or a shape, since the base is often only a frame
-// of reference.
-fn robot_plane(robot: Robot, resting: Pose, matched: Limbs, pairs: [Pair]) -> Plane {
-  trunk = resting.order.first_where(part => {
-    matched.is_central(part)
-      and not robot.parts[part].is_world()
-      and (robot.parts[part].matter() is not none or not robot.parts[part].solids().is_empty())
-  }) else resting.base
-
-  (part, frame) = (robot.parts[trunk], resting.frames[trunk])
-  middles = [part.solids().first()?.frame.at, part.matter()?.center].filter_map(
-    middle => frame.transform_point(try middle)
-  )
+fn robot_plane(robot: Robot, resting: Pose, matched: Limbs, pairs: [Pair], trunk: Trunk) -> Plane {
   marks =
     pairs.map(pair => landmarks(side(robot, resting, pair.left), side(robot, resting, pair.right)))
   var tops = List<Landmarks>()
@@ -162,7 +160,7 @@ fn robot_plane(robot: Robot, resting: Pose, matched: Limbs, pairs: [Pair]) -> Pl
   }
 
   // Landmarks can't tell apart planes that are nearly the same, so the whole comparison decides.
-  planes.candidates(marks, tops, frame, middles).min_by(plane => {
+  planes.candidates(marks, tops, trunk).min_by(plane => {
     var mirrored = 0, mirrored_across = 0
     for at, pair in pairs {
       twins = Comparison {

@@ -1,7 +1,8 @@
 // The plane that a robot's limbs are mirrored in, and how closely they have to match.
 import vectors { vec3 }
-import ./geometry { Frame, Matrix, Vector }
+import ./geometry { Matrix, Vector }
 import ./quantities { point }
+import ./trunks { Trunk }
 
 // `normal` has a length of 1.
 pub data Plane { through: Vector, normal: Vector }
@@ -70,21 +71,16 @@ pub fn Plane.fits(self, pair: Landmarks) -> Bool {
 }
 
 // Returns the upright planes that mirror some of the landmarks, with the base's own axes and origin
-// first. A plane has to pass through the base's origin or the middle of the trunk, or it could
-// slide sideways to excuse a limb that's too far out.
-pub fn candidates(
-  pairs: [Landmarks],
-  tops: [Landmarks],
-  trunk: Frame,
-  middles: [Vector],
-) -> List<Plane> {
+// first. A plane has to pass through the base's origin, or the trunk's origin or middle, or it
+// could slide sideways to excuse a limb that's too far out.
+pub fn candidates(pairs: [Landmarks], tops: [Landmarks], trunk: Trunk) -> List<Plane> {
   crossings = pairs.filter_map(pair => (pair.left - pair.right).normalize())
   usual = [
     vec3(0.0, 1.0, 0.0),
     vec3(1.0, 0.0, 0.0),
-    trunk.linear.y,
-    trunk.linear.x,
-    trunk.linear.z,
+    trunk.frame.linear.y,
+    trunk.frame.linear.x,
+    trunk.frame.linear.z,
   ].sorted_by(normal => -crossings.sum(crossing => crossing.dot(normal).abs()).round_to(6))
 
   // If no axis runs across the robot, the `tops` of its limbs show which way does. Parts further
@@ -93,7 +89,10 @@ pub fn candidates(
   normals = (usual + measured).filter(normal => normal.z.abs() < 0.5)
   var all = List<Plane>()
   for normal in normals {
-    for through in [Vector.zero(), trunk.at] + middles {
+    for anchor in [Vector.zero(), trunk.frame.at, trunk.middle] {
+      // The tolerance grows away from `through`, so that stays by the trunk however far an origin
+      // is.
+      through = trunk.middle + normal * (anchor - trunk.middle).dot(normal)
       all.push_unique(Plane { through, normal })
     }
   }
@@ -103,6 +102,14 @@ pub fn candidates(
 
   // If nothing fits, a plane that faces another way would be a guess that might hide the fault.
   all.filter(plane => plane.normal.dot(normals[0]).abs() > 0.7)
+}
+
+// Whether nothing vouches for the plane but the limbs that it's meant to test, and a center of
+// mass.
+pub fn Plane.is_guessed(self, trunk: Trunk) -> Bool {
+  trunk.body.is_empty() and not [Vector.zero(), trunk.frame.at].any(origin => {
+    (origin - @through).dot(@normal).abs() <= length_tolerance / 2.0
+  })
 }
 
 // A gripper may be off to one side of the robot, or rolled at the wrist. Then its fingers are

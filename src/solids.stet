@@ -1,8 +1,13 @@
 // Measures boxes, cylinders and spheres. No measure depends on the axes that they're given in.
 import math { pi }
 import vectors { vec3 }
-import ./geometry { Vector }
+import ./geometry { Frame, Vector }
 import ./model { Solid }
+
+// Returns a part's solid in the coordinates that the part's frame is given in.
+pub fn placed(solid: Solid, part: Frame) -> Solid {
+  Solid { ..solid, frame: part.times(solid.frame) }
+}
 
 pub fn dimensions(solid: Solid) -> List<F64> {
   match solid.form {
@@ -69,11 +74,17 @@ pub fn reach(solids: [Solid], distance: fn(Vector) -> F64) -> F64 {
 const corners: List<Vector> =
   List.filled_by(8, at => { vec3(F64(at % 2), F64(at / 2 % 2), F64(at / 4)) * 2.0 - 1.0 })
 
+// Returns the average of the solids' centers.
+pub fn middle(solids: [Solid]) -> Vector {
+  var average = Vector.zero()
+  for solid in solids { average += solid.frame.at / F64(solids.size) }
+  average
+}
+
 // Returns roughly how far it is across the solids, or 0 if there are none.
 pub fn span(solids: [Solid]) -> F64 {
-  var middle = Vector.zero()
-  for solid in solids { middle += solid.frame.at / F64(solids.size) }
-  2.0 * reach(solids, point => (point - middle).length())
+  center = middle(solids)
+  2.0 * reach(solids, point => (point - center).length())
 }
 
 // Returns how far a point is from the solids and the space between them, if that's over `margin`.

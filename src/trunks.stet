@@ -1,0 +1,55 @@
+// Finds the part that the limbs are arranged around, which shows where the robot's middle is.
+import ./geometry { Frame, Vector }
+import ./limbs { Limbs }
+import ./model { Part, Robot, Solid }
+import ./pose { Pose }
+import ./sides { Pair }
+import ./solids
+
+// All of this is in overall coordinates. `body` has the trunk's main shapes, and is empty if those
+// aren't known. Only then is `middle` the center of mass, which is usually a little to one side.
+pub data Trunk { part: Size, frame: Frame, body: List<Solid>, middle: Vector }
+
+pub fn find(robot: Robot, resting: Pose, matched: Limbs, pairs: [Pair]) -> Trunk {
+  number = trunk_part(robot, resting, matched, pairs)
+  (part, frame) = (robot.parts[number], resting.frames[number])
+  body = main_solids(part).map(solid => solids.placed(solid, frame))
+  middle = if body.is_empty() {
+    frame.transform_point(part.matter()?.center else Vector.zero())
+  } else {
+    solids.middle(body)
+  }
+
+  Trunk { part: number, frame, body, middle }
+}
+
+// The base is often only a frame of reference, so this is the first part with a mass or a shape
+// that has limbs below it. If the limbs hang from bare frames, it's the heaviest central part.
+fn trunk_part(robot: Robot, resting: Pose, matched: Limbs, pairs: [Pair]) -> Size {
+  var has_limb = List.filled(robot.parts.size, false)
+  for pair in pairs {
+    has_limb[pair.left] = true
+    has_limb[pair.right] = true
+  }
+
+  for part in reverse resting.order {
+    if has_limb[part] and resting.mounts[part] is some(mount) { has_limb[mount.parent] = true }
+  }
+
+  central = resting.order.filter(part => {
+    matched.is_central(part)
+      and not robot.parts[part].is_world()
+      and (robot.parts[part].matter() is not none or not robot.parts[part].solids().is_empty())
+  })
+
+  central.first_where(part => has_limb[part])
+    else central.max_by(part => robot.parts[part].matter()?.mass else 0.0)
+    else resting.base
+}
+
+// Returns the largest solids, such as a box or a pair of rails, and not a switch on one side.
+fn main_solids(part: Part) -> List<Solid> {
+  outline = if part.is_world() { [] } else { part.outline() }
+  largest = outline.map(solids.volume).max() else return []
+  outline.filter(solid => solids.volume(solid) >= largest * 0.98)
+}

@@ -1,0 +1,75 @@
+import ./helpers { cube, inertial, joint, link, origin, report_on, robot_file, shape, verdict }
+
+const walker_bytes: [u8] = embed "../examples/walker.urdf"
+
+test "a center of mass that's off the middle doesn't excuse a leg that's too far out" {
+  file = walker_bytes.utf8_lossy()
+    .replace("0 0.06 0", "0 0.07 0")
+    .replace("0 0 0.125\"/>\n      <mass", "0 0.005 0.125\"/>\n      <mass")
+  expect file.contains("0.005")
+  expect report_on(file).findings.map(each => (each.line, each.check)) == [(56, :mirror_place)]
+}
+
+// The right wheel is on the second line.
+fn wheels(parent: Str, left: Str, right: Str) -> List<Text> {
+  [("left", left), ("right", right)].map(((name, xyz)) => {
+    link(name, cube()) + joint("continuous", parent, name, origin(xyz) + "<axis xyz='0 1 0'/>")
+  })
+}
+
+fn chassis_mass(xyz: Str) -> Text { inertial("3", "0.01 0.01 0.01", xyz) }
+
+type Millimeters = Int where -40 <= it <= 40
+type Step = Int where -1 <= it <= 1
+type Mounting = as_base | in_world | beside_camera | under_frame
+
+// Everything that isn't the chassis's main shape is put halfway between the wheels, give or take
+// `miss`, to tempt the plane. Only the origins are kept away, since a plane may pass through those.
+test "nothing but the trunk's main shape moves the plane off its origin" (
+  excess: Millimeters,
+  miss: Millimeters,
+  mounting: Mounting,
+  origin_side: Step,
+  is_switch_first: Bool,
+) {
+  middle = F64(origin_side) * 0.1
+  lure = "0 {middle + F64(excess + miss / 20) / 2000.0} 0"
+  (box, switch) =
+    (shape("box size='0.3 0.3 0.1'", "0 {middle} 0"), shape("sphere radius='0.01'", lure))
+  chassis =
+    link("chassis", chassis_mass(lure) + if is_switch_first { switch + box } else { box + switch })
+  camera = link("base") + link("camera", cube()) + joint("fixed", "base", "camera", origin(lure))
+  (rest, parent): (Text, Str) = match mounting {
+    :as_base => ("", "chassis")
+    :in_world => (link("world") + joint("fixed", "world", "chassis", origin("20 0 0")), "chassis")
+    :beside_camera => (camera + joint("fixed", "base", "chassis"), "chassis")
+    :under_frame => (camera + joint("fixed", "base", "chassis"), "base")
+  }
+
+  left = "0 {middle + 0.2 + F64(excess) / 1000.0} 0"
+  found = verdict(wheels(parent, left, "0 {middle - 0.2} 0") + [rest, chassis])
+  if excess.abs() <= 1 { expect found == "" }
+  if excess.abs() >= 3 { expect found == "2 mirror_place" }
+}
+
+test "a trunk's middle is between its rails, wherever its origin is" {
+  rails = shape("box size='0.4 0.05 0.1'", "0 0 0") + shape("box size='0.4 0.05 0.1'", "0 0.2 0")
+  chassis = link("chassis", chassis_mass("0 0.105 0") + rails)
+  expect verdict(wheels("chassis", "0 0.3 0", "0 -0.1 0") + [chassis]) == ""
+  expect verdict(wheels("chassis", "0 0.31 0", "0 -0.1 0") + [chassis]) == "2 mirror_place"
+}
+
+// Returns the verdict on a cart whose chassis is a mesh, and says if the plane was a guess.
+fn meshed(center: Str, left: Str, right: Str) -> Text {
+  lines = wheels("chassis", left, right)
+    + [link("chassis", chassis_mass(center) + shape("mesh filename='chassis.stl'"))]
+  is_guess = report_on(robot_file(lines)).notes.any(note => note.message.contains("is a guess"))
+  "{verdict(lines)}{if is_guess { "guess" } else { "" }}"
+}
+
+test meshed {
+  "0 0.005 0", "0 0.2 0", "0 -0.2 0"  => ""
+  "0 0 0", "0 0.21 0", "0 -0.2 0"     => "2 mirror_place"
+  "0 0.005 0", "0 0.21 0", "0 -0.2 0" => "guess"
+  "0 0.2 0", "0 0.4 0", "0 0 0"       => "guess"
+}
