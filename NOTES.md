@@ -5,7 +5,7 @@
 - **What is the resting pose?** A URDF file doesn't give one. Each joint rests at zero, or at its nearer limit if zero is out of its range.
 - **What is a motor's load?** The checker takes it to be the weight that hangs from the joint, with the base held still. For a robot on legs it also estimates the load of standing, which is only a warning.
 - **Is a gripper a pair of limbs?** A lone gripper is often off-center or rolled, so its fingers can't mirror in the robot's own plane. They're then compared in the plane halfway between them, which can't show that one is too far out.
-- **Where is the middle of a trunk that's only a mesh?** If the limbs don't mirror about an origin but do about the trunk's center of mass, then either the origin is to one side or a limb is too far out, and the file can't say which. The robot passes, with a note that the plane is a guess.
+- **Where is the middle of a trunk that's only a mesh?** If the limbs don't mirror about an origin but do about the trunk's center of mass, then either the origin is to one side or a limb is too far out, and the file can't say which. The same goes for a plane that has to be turned to fit. The robot passes, with a note that the plane is a guess.
 - **Should meshes be read?** SPEC.md speaks of one model file, so they aren't opened. A mesh that's drawn in millimeters goes unnoticed.
 
 ## Rules that must always hold
@@ -41,7 +41,7 @@ Unit corrections
 
 Symmetry
 - Positions have to match to 1 mm plus 0.5% of their distance from the middle, angles to 1°, and masses, inertias and efforts to 2%.
-- The mirror plane is the upright one that fits the most twins, and passes through the base's origin, the trunk's origin or the middle of the trunk's largest shapes. The trunk is the first part with a mass or a shape that has limbs below it, or else the heaviest part outside the limbs.
+- The mirror plane is the upright one that fits the most twins, and passes through the base's origin, the trunk's origin or the middle of the trunk's largest shapes. It faces along an axis of the base, the trunk or those shapes, or any other way in which they mirror themselves. The trunk is the first part with a mass or a shape that has limbs below it, or else the heaviest part outside the limbs.
 - A finding is at the right twin's line and names the left's, though either may be the wrong one.
 - Below a part that's out of place, only masses and motors are compared.
 - A part is reported for having no twin only if its name says "left" or "right" in full. Twin frames of reference outside any limb, such as a camera's eyes, aren't compared.

@@ -224,32 +224,10 @@ fn Comparison.different_shapes(self, use: Str, left: Shapes, right: Shapes) -> F
   @finding(:mirror_shape, left.solids[0].line, right.solids[0].line, detail, @turned_hint())
 }
 
-// Toward the faces, edges and corners of a cube.
-const directions: List<Vector> = List
-  .filled_by(27, at => vec3(F64(at % 3), F64(at / 3 % 3), F64(at / 9)) - 1.0)
-  .filter_map(direction => direction.normalize())
-
-// Compares how far the solids extend in each direction, so their order and their own axes don't
-// matter. Returns the greatest difference, if it's out of tolerance.
 fn Comparison.outline_mismatch(self, left: [Solid], right: [Solid]) -> F64? {
-  reach = min(@left.reach(left, @plane.through), @right.reach(right, @plane.through))
-  worst = try directions
-    .map(direction => {
-      mirrored = @plane.reflect_direction(direction)
-      due = @left.extent(left, mirrored) - @plane.through.dot(mirrored)
-      actual = @right.extent(right, direction) - @plane.through.dot(direction)
-      (due - actual).abs()
-    })
-    .max()
-
-  if worst > planes.tolerance_at(reach) { worst } else { none }
+  @plane.mismatch(@left.placed(left), @right.placed(right))
 }
 
-fn Side.extent(self, shapes: [Solid], direction: Vector) -> F64 {
-  farthest = solids.farthest_point_of_all(shapes, @frame.linear.transpose().apply(direction))
-  @frame.transform_point(farthest).dot(direction)
-}
-
-fn Side.reach(self, shapes: [Solid], from: Vector) -> F64 {
-  solids.reach(shapes, corner => (@frame.transform_point(corner) - from).length())
+fn Side.placed(self, shapes: [Solid]) -> List<Solid> {
+  shapes.map(solid => solids.placed(solid, @frame))
 }

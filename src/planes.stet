@@ -1,7 +1,9 @@
 // The plane that a robot's limbs are mirrored in, and how closely they have to match.
 import vectors { vec3 }
 import ./geometry { Matrix, Vector }
+import ./model { Solid }
 import ./quantities { point }
+import ./solids
 import ./trunks { Trunk }
 
 // `normal` has a length of 1.
@@ -35,7 +37,7 @@ pub fn Plane.tolerance(self, left: Vector, right: Vector) -> F64 {
   tolerance_at(min((left - @through).length(), (right - @through).length()))
 }
 
-pub fn tolerance_at(distance: F64) -> F64 { length_tolerance + drift_per_meter * distance }
+fn tolerance_at(distance: F64) -> F64 { length_tolerance + drift_per_meter * distance }
 
 pub fn Plane.mirrors(self, left: Vector, right: Vector) -> Bool {
   (@reflect(left) - right).length() <= @tolerance(left, right)
@@ -45,6 +47,31 @@ pub fn Plane.mirrors(self, left: Vector, right: Vector) -> Bool {
 pub fn Plane.skew(self, left: Vector, right: Vector) -> F64 {
   mirrored = @reflect_direction(left)
   mirrored.cross(right).length().atan2(mirrored.dot(right).abs())
+}
+
+// Toward the faces, edges and corners of a cube.
+const directions: List<Vector> = List
+  .filled_by(27, at => vec3(F64(at % 3), F64(at / 3 % 3), F64(at / 9)) - 1.0)
+  .filter_map(direction => direction.normalize())
+
+// Compares how far the solids extend in each direction, so their order and their own axes don't
+// matter. Returns the greatest difference, if it's out of tolerance.
+pub fn Plane.mismatch(self, left: [Solid], right: [Solid]) -> F64? {
+  worst = try directions
+    .map(direction => {
+      (@extent(left, @reflect_direction(direction)) - @extent(right, direction)).abs()
+    })
+    .max()
+
+  if worst > tolerance_at(min(@reach(left), @reach(right))) { worst } else { none }
+}
+
+fn Plane.extent(self, shapes: [Solid], direction: Vector) -> F64 {
+  (solids.farthest_point_of_all(shapes, direction) - @through).dot(direction)
+}
+
+fn Plane.reach(self, shapes: [Solid]) -> F64 {
+  solids.reach(shapes, corner => (corner - @through).length())
 }
 
 pub fn Plane.description(self) -> Text {
@@ -75,17 +102,19 @@ pub fn Plane.fits(self, pair: Landmarks) -> Bool {
 // could slide sideways to excuse a limb that's too far out.
 pub fn candidates(pairs: [Landmarks], tops: [Landmarks], trunk: Trunk) -> List<Plane> {
   crossings = pairs.filter_map(pair => (pair.left - pair.right).normalize())
-  usual = [
-    vec3(0.0, 1.0, 0.0),
-    vec3(1.0, 0.0, 0.0),
-    trunk.frame.linear.y,
-    trunk.frame.linear.x,
-    trunk.frame.linear.z,
-  ].sorted_by(normal => -crossings.sum(crossing => crossing.dot(normal).abs()).round_to(6))
+  usual = trunk.axes()
+    .sorted_by(normal => -crossings.sum(crossing => crossing.dot(normal).abs()).round_to(6))
 
   // If no axis runs across the robot, the `tops` of its limbs show which way does. Parts further
-  // down can't be trusted to, since one turned joint swings them anywhere.
-  measured = tops.first_items(3).filter_map(pair => (pair.left - pair.right).normalize())
+  // down can't be trusted to, since one turned joint swings them anywhere. The trunk has to agree,
+  // or the plane could turn to excuse a limb that's too far forward.
+  measured = tops.first_items(3)
+    .filter_map(pair => (pair.left - pair.right).normalize())
+    .filter(normal => {
+      trunk.body.is_empty()
+        or Plane { through: trunk.middle, normal }.mismatch(trunk.body, trunk.body) is none
+    })
+
   normals = (usual + measured).filter(normal => normal.z.abs() < 0.5)
   var all = List<Plane>()
   for normal in normals {
@@ -107,9 +136,11 @@ pub fn candidates(pairs: [Landmarks], tops: [Landmarks], trunk: Trunk) -> List<P
 // Whether nothing vouches for the plane but the limbs that it's meant to test, and a center of
 // mass.
 pub fn Plane.is_guessed(self, trunk: Trunk) -> Bool {
-  trunk.body.is_empty() and not [Vector.zero(), trunk.frame.at].any(origin => {
+  is_through_origin = [Vector.zero(), trunk.frame.at].any(origin => {
     (origin - @through).dot(@normal).abs() <= length_tolerance / 2.0
   })
+
+  trunk.body.is_empty() and not (is_through_origin and trunk.axes().has(@normal))
 }
 
 // A gripper may be off to one side of the robot, or rolled at the wrist. Then its fingers are

@@ -1,4 +1,5 @@
 // Finds the part that the limbs are arranged around, which shows where the robot's middle is.
+import vectors { vec3 }
 import ./geometry { Frame, Vector }
 import ./limbs { Limbs }
 import ./model { Part, Robot, Solid }
@@ -9,6 +10,14 @@ import ./solids
 // All of this is in overall coordinates. `body` has the trunk's main shapes, and is empty if those
 // aren't known. Only then is `middle` the center of mass, which is usually a little to one side.
 pub data Trunk { part: Size, frame: Frame, body: List<Solid>, middle: Vector }
+
+// Returns the directions that may run across the robot: the base's level axes, the trunk's, and the
+// edges of its shapes.
+pub fn Trunk.axes(self) -> List<Vector> {
+  turn = @frame.linear
+  [vec3(0.0, 1.0, 0.0), vec3(1.0, 0.0, 0.0), turn.y, turn.x, turn.z]
+    + @body.first_items(3).flat_map(solids.axes)
+}
 
 pub fn find(robot: Robot, resting: Pose, matched: Limbs, pairs: [Pair]) -> Trunk {
   number = trunk_part(robot, resting, matched, pairs)

@@ -59,12 +59,15 @@ test "a trunk's middle is between its rails, wherever its origin is" {
   expect verdict(wheels("chassis", "0 0.31 0", "0 -0.1 0") + [chassis]) == "2 mirror_place"
 }
 
-// Returns the verdict on a cart whose chassis is a mesh, and says if the plane was a guess.
-fn meshed(center: Str, left: Str, right: Str) -> Text {
-  lines = wheels("chassis", left, right)
-    + [link("chassis", chassis_mass(center) + shape("mesh filename='chassis.stl'"))]
+// Returns the verdict, and says if the plane was a guess.
+fn outcome(lines: [Text]) -> Text {
   is_guess = report_on(robot_file(lines)).notes.any(note => note.message.contains("is a guess"))
   "{verdict(lines)}{if is_guess { "guess" } else { "" }}"
+}
+
+fn meshed(center: Str, left: Str, right: Str) -> Text {
+  chassis = link("chassis", chassis_mass(center) + shape("mesh filename='chassis.stl'"))
+  outcome(wheels("chassis", left, right) + [chassis])
 }
 
 test meshed {
@@ -72,4 +75,25 @@ test meshed {
   "0 0 0", "0 0.21 0", "0 -0.2 0"     => "2 mirror_place"
   "0 0.005 0", "0 0.21 0", "0 -0.2 0" => "guess"
   "0 0.2 0", "0 0.4 0", "0 0 0"       => "guess"
+}
+
+// Balls have no axes, so only the chassis can show that a plane between them is askew.
+fn casters(form: Str, yaw: Str, left: Str, right: Str) -> Text {
+  ball = inertial("0.1", "4e-5 4e-5 4e-5") + shape("sphere radius='0.03'")
+  outcome(
+    [("left", left), ("right", right)].map(((name, xyz)) => {
+      link(name, ball) + joint("fixed", "chassis", name, origin(xyz))
+    }) + [link("chassis", chassis_mass("0 0 0") + shape(form, rpy: "0 0 {yaw}"))]
+  )
+}
+
+test casters {
+  "box size='0.4 0.3 0.1'", "0", "0.1 0.15 0", "0.1 -0.15 0"              => ""
+  "box size='0.4 0.3 0.1'", "0", "0.1 0.15 0", "-0.1 -0.15 0"             => "2 mirror_place"
+  "box size='0.4 0.3 0.1'", "0", "0.01 0.15 0", "0 -0.15 0"               => "2 mirror_place"
+  "box size='0.4 0.3 0.1'", "0", "0 0.15 0.01", "0 -0.15 0"               => "2 mirror_place"
+  "box size='0.4 0.3 0.1'", "-0.588", "0.1 0.15 0", "-0.1 -0.15 0"        => ""
+  "cylinder radius='0.2' length='0.1'", "0", "0.1 0.15 0", "-0.1 -0.15 0" => ""
+  "cylinder radius='0.2' length='0.1'", "0", "0 0.15 0.01", "0 -0.15 0"   => "2 mirror_place"
+  "mesh filename='chassis.stl'", "0", "0.1 0.15 0", "-0.1 -0.15 0"        => "guess"
 }
