@@ -9,7 +9,7 @@
 ```
 examples/wobbler.urdf:6: warning: 'torso' is lighter than air: 3 kg in 6000000 m³ is 5e-7 kg/m³ [too-light]
   possible cause: millimeters entered as meters. The test passes with
-    line 11: <box size="0.12 0.2 0.25">
+    line 11: <box size="0.12 0.2 0.25"/>
 ...
 examples/wobbler.urdf:58: error: 'right_leg' doesn't mirror 'left_leg' (line 20): from rest, its joint moves -1.5 to 0.5, not -0.5 to 1.5 [mirror-range]
   hint: it moves the opposite way, so reverse either its axis or its limits

@@ -1,6 +1,6 @@
 wobbler.urdf:6: warning: 'torso' is lighter than air: 3 kg in 6000000 m³ is 5e-7 kg/m³ [too-light]
   possible cause: millimeters entered as meters. The test passes with
-    line 11: <box size="0.12 0.2 0.25">
+    line 11: <box size="0.12 0.2 0.25"/>
 wobbler.urdf:44: error: 'left_foot' has principal moments of 0.00008833, 0.0004083 and 0.003333 kg·m², but none can be more than the other two together [impossible-inertia]
   hint: look for a slipped decimal point in one of them
 wobbler.urdf:58: error: 'right_leg' doesn't mirror 'left_leg' (line 20): from rest, its joint moves -1.5 to 0.5, not -0.5 to 1.5 [mirror-range]

@@ -1,6 +1,5 @@
 // Plants one mistake at a time in a sound robot.
 import ./elements { Attribute, Element }
-import ./findings { Correction, Edit }
 import ./helpers { report_on, suggestions_in, typed_in }
 
 const walker_bytes: [u8] = embed "../examples/walker.urdf"
@@ -19,15 +18,7 @@ fn scaled(attribute: Attribute, factor: F64) -> Text {
   value = attribute.value.words()
     .map(word => "{(word.to_float() else panic("a number")) * factor}")
     .join(" ")
-  change = Edit {
-    offset: attribute.offset,
-    line: attribute.line,
-    tag: "",
-    name: attribute.name,
-    value,
-  }
-
-  typed_in(walker, Correction { cause: "", edits: [change] })
+  "{walker[..attribute.offset]}{value}{walker[attribute.end..]}"
 }
 
 test "any one value in millimeters, grams or degrees is found, and the first suggestion mends the robot" {
@@ -36,7 +27,8 @@ test "any one value in millimeters, grams or degrees is found, and the first sug
     for attribute in attributes_named(names, elements.parse(walker)) {
       file = scaled(attribute, factor)
       mends = report_on(file).findings.filter_map(finding => finding.corrections.first())
-      expect not mends.is_empty() and mends[0].edits.any(each => each.line == attribute.line)
+      expect not mends.is_empty()
+        and mends[0].edits.any(each => each.attribute.offset == attribute.offset)
       if factor == 1000.0 {
         expect report_on(typed_in(file, mends[0])).findings.is_empty()
       }

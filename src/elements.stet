@@ -2,10 +2,19 @@
 // attributes, so the text between tags is dropped.
 import scan
 
-// `offset` is where the value starts in the file, so it identifies the attribute.
-pub data Attribute { name: Text, value: Text, line: Int, offset: Int }
+// The value is written from `offset` to `end` in the file. `offset` identifies the attribute.
+pub data Attribute { name: Text, value: Text, line: Int, offset: Int, end: Int }
 
-pub data Element { tag: Text, line: Int, attributes: List<Attribute>, children: List<Element> }
+// Where an opening tag is written, from its < to just past its >.
+pub data Span { line: Int, start: Int, end: Int }
+
+pub data Element {
+  tag: Text,
+  line: Int,
+  opening: Span,
+  attributes: List<Attribute>,
+  children: List<Element>,
+}
 
 pub data SyntaxError { line: Int, message: Text }
 
@@ -18,6 +27,7 @@ pub fn Element.with_values(self, values: Map<Int, Text>) -> Element {
   Element {
     tag: @tag,
     line: @line,
+    opening: @opening,
     attributes: @attributes.map(each => Attribute {
       ..each,
       value: values.get(each.offset) else each.value,
@@ -33,8 +43,8 @@ type Parser { input: scan.Scanner, lines: scan.LineIndex }
 
 // Returns the document's top element.
 pub fn parse(text: Str) -> Element {
-  document = text.trim_prefix("\u{feff}")
-  var parser = Parser { input: scan.new(document), lines: scan.LineIndex.new(document) }
+  var parser = Parser { input: scan.new(text), lines: scan.LineIndex.new(text) }
+  _ = parser.input.eat("\u{feff}")
   parser.skip_prolog()
   if not parser.input.eat("<") { fail parser.error("expected an XML tag, such as <robot>") }
   top = parser.element() catch TooDeep(_) { fail parser.error("the tags are nested too deeply") }
@@ -76,15 +86,17 @@ fn Parser.name(edit self) -> Text {
 fn Parser.element(edit self) -> Element {
   max_depth 200
 
-  line = @line()
+  (line, start) = (@line(), @input.offset() - 1)
   tag = @name()
   attributes = @attributes(tag, line)
-  var children = List<Element>()
-  if @input.eat("/>") { return Element { tag, line, attributes, children } }
-  if not @input.eat(">") {
+  is_empty = @input.eat("/>")
+  if not is_empty and not @input.eat(">") {
     fail @error("<{tag}> on line {line} should end with > or />")
   }
 
+  opening = Span { line, start, end: @input.offset() }
+  var children = List<Element>()
+  if is_empty { return Element { tag, line, opening, attributes, children } }
   loop {
     _ = @input.eat_until('<')
     if @skip_remark() or @skip_section("<![CDATA[", "]]>") { continue }
@@ -100,7 +112,7 @@ fn Parser.element(edit self) -> Element {
     fail @error("expected </{tag}>, to close the tag on line {line}")
   }
 
-  Element { tag, line, attributes, children }
+  Element { tag, line, opening, attributes, children }
 }
 
 fn Parser.attributes(edit self, tag: Str, tag_line: Int) -> List<Attribute> {
@@ -124,7 +136,7 @@ fn Parser.attributes(edit self, tag: Str, tag_line: Int) -> List<Attribute> {
     }
 
     value = unescape(written) else fail SyntaxError { line, message: "{name} has a stray &" }
-    attributes.push(Attribute { name, value, line, offset })
+    attributes.push(Attribute { name, value, line, offset, end: offset + written.size })
   }
 
   attributes

@@ -1,4 +1,5 @@
 // What the checks report.
+import ./elements { Attribute, Span }
 
 // An error is something impossible, a limb that doesn't mirror its twin or a motor that gives way.
 // A warning could be right, but is much likelier to be a mistake.
@@ -52,8 +53,8 @@ pub data Finding {
 
 pub data Correction { cause: Text, edits: List<Edit> }
 
-// A new value for the attribute at `offset` in the file.
-pub data Edit { offset: Int, line: Int, tag: Text, name: Text, value: Text }
+// A new value for an attribute of the tag that's written at `tag`.
+pub data Edit { tag: Span, attribute: Attribute, value: Text }
 
 // Says what couldn't be tested, or what a test assumed. It isn't a fault.
 pub data Note { line: Int, message: Text }

@@ -1,7 +1,9 @@
 // Builds models for the tests. Each part and each joint takes one line, and the first is line 1.
 import ./checker
-import ./findings { Correction, Report }
+import ./findings { Correction, Finding, Report }
 import ./geometry { Vector }
+import ./model { Robot }
+import ./output
 import ./urdf
 
 pub fn robot_file(lines: [Text]) -> Text { "<robot>{lines.join("\n")}</robot>" }
@@ -48,20 +50,45 @@ pub fn cube(xyz: Str = "0 0 0") -> Text {
   inertial("0.6", "0.001 0.001 0.001", xyz) + shape("box size='0.1 0.1 0.1'", xyz)
 }
 
-// Types a correction into the file, as its reader would.
+// Returns the lines that the user is shown below a correction's cause.
+pub fn shown(file: Str, correction: Correction) -> List<Text> {
+  finding = Finding { check: :oversized, line: 1, message: "", corrections: [correction] }
+  robot = Robot { name: "", line: 1, parts: [], joints: [] }
+  lines = output.report_lines("", file, robot, Report { findings: [finding] })
+  lines[2..lines.size - 1].map(line => Text(line.trim()))
+}
+
+// Types a correction into the file as its reader would, going by nothing but the printed lines.
 pub fn typed_in(file: Str, correction: Correction) -> Text {
   var text: Text = file
-  for change in correction.edits.sorted_by(each => -each.offset) {
-    (before, after) = (text[..change.offset], text[change.offset..])
-    expect before.count("\n") + 1 == change.line
-      and before[..before.size - 2].ends_with(change.name)
-    text = "{before}{change.value}{after[after.bytes.skip(0, not_quotes)..]}"
+  for line in reverse shown(file, correction) {
+    (place, some(tag)) = line.cut_text(": ") else panic("a tag follows its place")
+    opener = tag.cut(' ').0
+    start = start_of(file, place, opener)
+    (old_tag, some(rest)) = text[start..].cut('>') else panic("a tag ends")
+
+    // A tag that took several lines still does, so that findings keep their line numbers.
+    breaks = "\n".repeat(old_tag.count("\n"))
+    text = "{text[..start]}{opener}{breaks}{tag[opener.size..]}{rest}"
   }
 
   text
 }
 
-const not_quotes = ascii_set_where(byte => byte != '"' and byte != '\'')
+// Finds a place such as "line 3" or "line 3, column 20", where a tag has to start with `opener`.
+fn start_of(file: Str, place: Str, opener: Str) -> Int {
+  numbers = place.replace(",", "").words().filter_map(word => word.to_int())
+  lines = file.split('\n').list()
+  (line, line_start) = (lines[numbers[0] - 1], lines[..numbers[0] - 1].sum(each => each.size + 1))
+  starts = List.filled_by(line.size, at => at).filter(at => {
+    line.bytes[at..].starts_with(opener)
+      and (line.get(at + opener.size) else ' ').is_space()
+      and (numbers.size == 1 or line[..at].trim_prefix("\u{feff}").char_count() + 1 == numbers[1])
+  })
+
+  [start] = starts else panic("{place} has {starts.size} tags that could be meant")
+  line_start + start
+}
 
 // Returns each suggestion, as in "grams entered as kilograms: value=0.5", having checked that it
 // clears its finding when the whole file is checked again.
@@ -73,7 +100,7 @@ pub fn suggestions_in(file: Str) -> List<Text> {
     for correction in finding.corrections {
       remaining = report_on(typed_in(file, correction)).findings
       expect not remaining.any(each => each.check == finding.check and each.line == finding.line)
-      values = correction.edits.map(each => "{each.name}={each.value}").join(", ")
+      values = correction.edits.map(each => "{each.attribute.name}={each.value}").join(", ")
       suggested.push("{correction.cause}: {values}")
     }
   }

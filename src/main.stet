@@ -22,12 +22,16 @@ fn main() -> u8 {
   }
 
   // Older editors save comments in other encodings, which shouldn't stop the check.
-  robot = urdf.read(contents.utf8_lossy()) catch e {
+  source = contents.utf8_lossy()
+  robot = urdf.read(source) catch e {
     for line in output.problem_lines(options.file.text(), e.problems) { Console.print(line) }
     return 2
   }
 
   report = checker.check(robot)
-  for line in output.report_lines(options.file.text(), robot, report) { Console.print(line) }
+  for line in output.report_lines(options.file.text(), source, robot, report) {
+    Console.print(line)
+  }
+
   if report.findings.is_empty() { 0 } else { 1 }
 }

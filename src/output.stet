@@ -1,11 +1,13 @@
 // Writes a report in the style of a compiler, so that an editor can jump to each line.
 import printf
-import ./findings { Finding, Report }
+import ./elements { Span }
+import ./findings { Edit, Finding, Report }
 import ./model { Robot }
 import ./urdf { Problem }
 
-pub fn report_lines(file: Str, robot: Robot, report: Report) -> List<Text> {
-  var lines = report.findings.flat_map(finding => finding_lines(file, finding))
+// `file` is the name of the model's file, and `source` is its text.
+pub fn report_lines(file: Str, source: Str, robot: Robot, report: Report) -> List<Text> {
+  var lines = report.findings.flat_map(finding => finding_lines(file, source, finding))
   for note in report.notes { lines.push("{file}:{note.line}: note: {note.message}") }
   lines.push(summary(robot, report.findings))
   made_safe(lines)
@@ -16,7 +18,7 @@ pub fn problem_lines(file: Str, problems: [Problem]) -> List<Text> {
   made_safe(lines + ["The model couldn't be read, so nothing was checked."])
 }
 
-fn finding_lines(file: Str, finding: Finding) -> List<Text> {
+fn finding_lines(file: Str, source: Str, finding: Finding) -> List<Text> {
   (severity, label) = (finding.check.severity.name, finding.check.name.replace("_", "-"))
   var lines: List<Text> = ["{file}:{finding.line}: {severity}: {finding.message} [{label}]"]
   if finding.hint is some(hint) { lines.push("  hint: {hint}") }
@@ -24,13 +26,34 @@ fn finding_lines(file: Str, finding: Finding) -> List<Text> {
     lines.push(
       "  {if at == 0 { "possible cause" } else { "or" }}: {correction.cause}. The test passes with"
     )
-    for (line, tag), edits in correction.edits.group_by(each => (each.line, each.tag)) {
-      values = edits.map(each => "{each.name}=\"{each.value}\"").join(" ")
-      lines.push("    line {line}: <{tag} {values}>")
+    for tag, edits in correction.edits.group_by(each => each.tag) {
+      lines.push("    {place_of(source, tag)}: {retyped(source, tag, edits)}")
     }
   }
 
   lines
+}
+
+// Gives the column too, if the line has another tag that could be taken for this one.
+fn place_of(source: Str, tag: Span) -> Text {
+  before = source[..tag.start].cut_last('\n').1 else source[..tag.start].trim_prefix("\u{feff}")
+  from_tag = source[tag.start..].cut('\n').0
+  opener = from_tag.words().first() else panic("a tag has a name")
+  if not before.contains(opener) and not from_tag[1..].contains(opener) { return "line {tag.line}" }
+  "line {tag.line}, column {before.char_count() + 1}"
+}
+
+// Returns the whole tag on one line, so that it can be typed over the old one. `edits` are in the
+// file's order.
+fn retyped(source: Str, tag: Span, edits: [Edit]) -> Text {
+  var text = "", at = tag.start
+  for change in edits {
+    text.add("{source[at..change.attribute.offset]}{change.value}")
+    at = change.attribute.end
+  }
+
+  text.add(source[at..tag.end])
+  text.words().list().join(" ")
 }
 
 fn summary(robot: Robot, found: [Finding]) -> Text {

@@ -1,5 +1,5 @@
 // Proposes corrections for numbers that were entered in the wrong unit. It doesn't judge them.
-import ./elements { Attribute, Element }
+import ./elements { Attribute, Element, Span }
 import ./findings { Correction, Edit }
 import ./model { Joint, Part }
 import ./parts
@@ -110,7 +110,7 @@ pub fn candidates(source: Element) -> List<Correction> {
 }
 
 // An attribute that holds numbers. `largest` is the greatest of their magnitudes.
-data Field { quantity: Quantity, tag: Text, attribute: Attribute, numbers: List<F64>, largest: F64 }
+data Field { quantity: Quantity, tag: Span, attribute: Attribute, numbers: List<F64>, largest: F64 }
 
 fn fields_in(element: Element, parent_tag: Str, is_sliding: Bool) -> List<Field> {
   var fields = List<Field>()
@@ -118,7 +118,7 @@ fn fields_in(element: Element, parent_tag: Str, is_sliding: Bool) -> List<Field>
     quantity = quantity_of(parent_tag, element.tag, attribute.name, is_sliding) else continue
     numbers = attribute.value.words().filter_map(word => word.to_float())
     largest = numbers.map(number => number.abs()).max() else continue
-    fields.push(Field { quantity, tag: element.tag, attribute, numbers, largest })
+    fields.push(Field { quantity, tag: element.opening, attribute, numbers, largest })
   }
 
   fields + element.children.flat_map(child => fields_in(child, element.tag, is_sliding))
@@ -146,10 +146,8 @@ fn correction_for(slip: Slip, fields: [Field]) -> Correction? {
     if not field.largest > slip.above { continue }
     if field.largest >= 1.0 and field.quantity != :inertia { is_likely = true }
     edits.push(Edit {
-      offset: field.attribute.offset,
-      line: field.attribute.line,
       tag: field.tag,
-      name: field.attribute.name,
+      attribute: field.attribute,
       value: field.numbers.map(number => quantities.to_digits(number * factor, 12)).join(" "),
     })
   }
@@ -171,5 +169,5 @@ pub fn corrected_joint(joint: Joint, correction: Correction) -> Joint {
 }
 
 fn edited(source: Element, correction: Correction) -> Element {
-  source.with_values(Map.of(correction.edits, each => (each.offset, each.value)))
+  source.with_values(Map.of(correction.edits, each => (each.attribute.offset, each.value)))
 }
