@@ -21,6 +21,7 @@ Reading
 - Unknown tags are ignored, but one that's a single typo from a tag that the checker reads is refused, as is an unexpanded xacro macro.
 - A number has to be within ±1e30, except that a limit may be larger to mean "no limit". Tags may nest 200 deep.
 - `<mimic>`, speeds, damping and friction are ignored, so a mimic joint rests like any other.
+- A finding is at the line of the attribute that it speaks of, or of the nearest tag if that was left out. One about an inertia is at the `<inertia>` tag, and one about a whole part or joint is at its name.
 
 The tree
 - If several parts have no parent, the base is the one that carries the most others, or the first in a tie.

@@ -59,8 +59,8 @@ fn Comparison.different_motion(self) -> Finding? {
   if left.kind != right.kind {
     return @finding(
       :mirror_joint,
-      left.line,
-      right.line,
+      left.lines.kind,
+      right.lines.kind,
       "its joint is {right.kind.name}, not {left.kind.name}",
     )
   }
@@ -68,7 +68,7 @@ fn Comparison.different_motion(self) -> Finding? {
   if left.effort is none and right.effort is none { return none }
   if left.effort is some(a) and right.effort is some(b) and is_close(a, b) { return none }
   detail = "its effort limit is {right.effort.map(rounded) else "missing"}, not {left.effort.map(rounded) else "missing"}"
-  @finding(:mirror_joint, left.limit_line, right.limit_line, detail)
+  @finding(:mirror_joint, left.lines.effort, right.lines.effort, detail)
 }
 
 fn Side.mass(self) -> F64 { @part.matter()?.mass else 0.0 }
@@ -98,7 +98,7 @@ fn Comparison.misplaced(self) -> Finding? {
     none
   }
 
-  @finding(:mirror_place, @left.joint.origin_line, @right.joint.origin_line, detail, hint)
+  @finding(:mirror_place, @left.joint.lines.xyz, @right.joint.lines.xyz, detail, hint)
 }
 
 // With no mass or solids to go by, a part is judged by what hangs from it, or else by its frame.
@@ -129,11 +129,11 @@ fn Comparison.different_axis(self) -> Finding? {
   skew = @plane.skew(left, right)
   if skew <= planes.angle_tolerance { return none }
   detail = "its joint's axis is {point(right)}, which is {rounded(skew.to_degrees())}° from {point(@plane.reflect_direction(left))}"
-  @finding(:mirror_axis, @left.joint.axis_line, @right.joint.axis_line, detail, @turned_hint())
+  @finding(:mirror_axis, @left.joint.lines.axis, @right.joint.lines.axis, detail, @turned_hint())
 }
 
 fn Comparison.turned_hint(self) -> Text {
-  "if that line is right, check the rpy of the joints on lines {@left.joint.origin_line} and {@right.joint.origin_line}"
+  "if that line is right, check the rpy of the joints on lines {@left.joint.lines.rpy} and {@right.joint.lines.rpy}"
 }
 
 // Returns how far a joint can move each way from rest.
@@ -149,7 +149,8 @@ fn Comparison.different_range(self) -> Finding? {
   ((left_back, left_forward), (back, forward)) = (try travel(@left.joint), try travel(@right.joint))
   slides = @right.joint.kind == :prismatic
   is_aligned = @plane.reflect_direction(try @left.axis()).dot(try @right.axis()) > 0.0
-  (due_back, due_forward) = if is_aligned == slides {
+  is_same_way = is_aligned == slides
+  (due_back, due_forward) = if is_same_way {
     (left_back, left_forward)
   } else {
     (-left_forward, -left_back)
@@ -166,7 +167,10 @@ fn Comparison.different_range(self) -> Finding? {
     none
   }
 
-  @finding(:mirror_range, @left.joint.limit_line, @right.joint.limit_line, detail, hint)
+  (left, right) = (@left.joint.lines, @right.joint.lines)
+  is_lower = (back - due_back).abs() > tolerance
+  left_line = if is_lower == is_same_way { left.lower } else { left.upper }
+  @finding(:mirror_range, left_line, if is_lower { right.lower } else { right.upper }, detail, hint)
 }
 
 fn Comparison.different_center(self) -> Finding? {
@@ -221,7 +225,37 @@ fn Comparison.different_shapes(self, use: Str, left: Shapes, right: Shapes) -> F
   if not left.is_known() or not right.is_known() { return none }
   detail =
     "its {use} shapes are up to {rounded(try @outline_mismatch(left.solids, right.solids))} m out"
-  @finding(:mirror_shape, left.solids[0].line, right.solids[0].line, detail, @turned_hint())
+  (left_solids, right_solids) = (@left.placed(left.solids), @right.placed(right.solids))
+  (left_line, right_line) =
+    @differing_lines(@odd_one(left_solids, right_solids), @odd_one(right_solids, left_solids))
+  @finding(:mirror_shape, left_line, right_line, detail, @turned_hint())
+}
+
+// Returns the first solid that has no mirror image among the `others`, or else just the first.
+fn Comparison.odd_one(self, shapes: [Solid], others: [Solid]) -> Solid {
+  shapes.first_where(solid => not others.any(other => {
+    @plane.mirrors(solid.frame.at, other.frame.at) and @plane.mismatch([solid], [other]) is none
+  })) else shapes[0]
+}
+
+// Returns the lines that say why two solids don't mirror: their places, their sizes, or else the
+// way that they're turned. A box's sides may be listed in any order.
+fn Comparison.differing_lines(self, left: Solid, right: Solid) -> (Int, Int) {
+  if not @plane.mirrors(left.frame.at, right.frame.at) { return (left.lines.xyz, right.lines.xyz) }
+  var due = solids.dimensions(left), actual = solids.dimensions(right)
+  if due.size != actual.size { return (left.lines.size, right.lines.size) }
+  if left.form is :box(_) {
+    due.sort_by(size => size.meters)
+    actual.sort_by(size => size.meters)
+  }
+
+  for at, size in due {
+    if (size.meters - actual[at].meters).abs() > planes.length_tolerance / 2.0 {
+      return (size.line, actual[at].line)
+    }
+  }
+
+  (left.lines.rpy, right.lines.rpy)
 }
 
 fn Comparison.outline_mismatch(self, left: [Solid], right: [Solid]) -> F64? {

@@ -26,28 +26,28 @@ pub fn faults(joint: Joint, parent: read Part?, child: read Part?) -> List<Findi
 fn zero_axis(joint: Joint) -> Finding? {
   if joint.axis.normalize() is not none { return none }
   message = "joint '{joint.name}' has an axis of zero length, so it has no direction to move in"
-  Finding { check: :zero_axis, line: joint.axis_line, message }
+  Finding { check: :zero_axis, line: joint.lines.axis, message }
 }
 
 fn impossible_limit(joint: Joint) -> Finding? {
-  problem = if joint.range is some(range) and range.lower > range.upper {
-    "a lower limit of {rounded(range.lower)}, which is above its upper limit of {rounded(range.upper)}"
+  (line, problem) = if joint.range is some(range) and range.lower > range.upper {
+    (
+      joint.lines.lower,
+      "a lower limit of {rounded(range.lower)}, which is above its upper limit of {rounded(range.upper)}",
+    )
   } else if joint.effort is some(effort) and effort < 0.0 {
-    "an effort limit of {rounded(effort)}, which is below zero"
+    (joint.lines.effort, "an effort limit of {rounded(effort)}, which is below zero")
   } else {
     return none
   }
 
-  Finding {
-    check: :impossible_limit,
-    line: joint.limit_line,
-    message: "joint '{joint.name}' has {problem}",
-  }
+  Finding { check: :impossible_limit, line, message: "joint '{joint.name}' has {problem}" }
 }
 
 fn excessive_range(joint: Joint) -> Finding? {
   range = try joint.range
-  farthest = try [range.lower.abs(), range.upper.abs()].filter(limit => limit < unlimited).max()
+  bounds = [(range.lower.abs(), joint.lines.lower), (range.upper.abs(), joint.lines.upper)]
+  (farthest, line) = try bounds.filter(bound => bound.0 < unlimited).max_by(bound => bound.0)
   (most, travel) = if joint.kind == :prismatic {
     (longest_length, "slide {rounded(farthest)} m")
   } else {
@@ -55,11 +55,7 @@ fn excessive_range(joint: Joint) -> Finding? {
   }
 
   if farthest <= most { return none }
-  Finding {
-    check: :excessive_range,
-    line: joint.limit_line,
-    message: "joint '{joint.name}' can {travel}",
-  }
+  Finding { check: :excessive_range, line, message: "joint '{joint.name}' can {travel}" }
 }
 
 // A robot may be put anywhere in the world.
@@ -74,7 +70,7 @@ fn far_from_parent(joint: Joint, parent: read Part?, child: read Part?) -> Findi
 
   message =
     "joint '{joint.name}' puts '{joint.child.name}' {place} its parent, '{joint.parent.name}'"
-  Finding { check: :far_from_parent, line: joint.origin_line, message }
+  Finding { check: :far_from_parent, line: joint.lines.xyz, message }
 }
 
 // Returns how far a child floats from its parent, if that's too far. A child's frame may be

@@ -44,3 +44,15 @@ test "only the angles in a part that are over a turn are taken for degrees" {
   expect suggestions_for([link("a", shapes)])
     == ["degrees entered as radians: rpy=1.57079632679 0 0"]
 }
+
+// CAD exporters put each attribute on a line of its own. These are on lines 4 to 6.
+fn spread(lower: Str, upper: Str, effort: Str) -> Text {
+  verdict(pair("revolute", "<limit\nlower='{lower}'\nupper='{upper}'\neffort='{effort}'/>"))
+}
+
+test spread {
+  "2", "1", "5"   => "4 impossible_limit"
+  "-90", "1", "5" => "4 excessive_range"
+  "-1", "90", "5" => "5 excessive_range"
+  "-1", "1", "-5" => "6 impossible_limit"
+}

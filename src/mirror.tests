@@ -180,3 +180,24 @@ test "an impossible inertia isn't offered for copying" {
   expect verdict(lines) == "3 impossible_inertia, 8 mirror_inertia"
   expect report_on(robot_file(lines)).findings[1].hint is none
 }
+
+// Each paddle has a blade and a knob. The right knob's xyz, rpy, radius and length are on lines 8
+// to 11.
+fn knob(before: Str, after: Str) -> Text {
+  verdict(
+    [link("base", cube())] + [("left", ""), ("right", "-")].map(((name, y)) => {
+      sound = "<visual><origin\nxyz='0.1 0 0'\nrpy='0 0 0'/><geometry><cylinder\nradius='0.02'\nlength='0.2'/></geometry></visual>"
+      link(name, cube() + if name == "right" { sound.replace(before, after) } else { sound })
+        + joint("fixed", "base", name, origin("0 {y}0.2 0"))
+    })
+  )
+}
+
+test knob {
+  "0.2", "0.2"          => ""
+  "0.1 0 0", "0.11 0 0" => "8 mirror_shape"
+  "0.1 0 0", "0.09 0 0" => "8 mirror_shape"
+  "rpy='0", "rpy='0.3"  => "9 mirror_shape"
+  "0.02", "0.03"        => "10 mirror_shape"
+  "0.2", "0.01"         => "11 mirror_shape"
+}

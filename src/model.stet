@@ -1,5 +1,6 @@
 // A robot as its file describes it, in meters, kilograms and radians. Nothing here has been
-// checked, so a mass may be negative and a joint may name a part that doesn't exist.
+// checked, so a mass may be negative and a joint may name a part that doesn't exist. A line is
+// that of the attribute that gives a value, or of the nearest tag if the attribute was left out.
 import ./elements { Element }
 import ./geometry { Frame, Matrix, Vector }
 
@@ -42,7 +43,7 @@ pub data Inertial {
   axes: Matrix,  // The axes that the inertia was written in.
   mass_line: Int,
   center_line: Int,
-  inertia_line: Int,
+  inertia_line: Int,  // That of the tag, since all six of its values count.
 }
 
 // A mesh is in a file of its own, so its size isn't known.
@@ -52,7 +53,11 @@ pub fn Shapes.is_empty(self) -> Bool { @solids.is_empty() and not @has_mesh }
 pub fn Shapes.is_known(self) -> Bool { not @solids.is_empty() and not @has_mesh }
 
 // A solid is centered on its frame, and a cylinder lies along that frame's z.
-pub data Solid { form: Form, frame: Frame, line: Int }
+pub data Solid { form: Form, frame: Frame, lines: SolidLines }
+
+// `size` is for a box's size or a radius, and `length` for a cylinder's length.
+pub data SolidLines { size: Int, length: Int, xyz: Int, rpy: Int }
+
 pub type Form = box(size: Vector) | cylinder(radius: F64, length: F64) | sphere(radius: F64)
 
 pub table JointKind | has_axis: Bool | has_range: Bool {
@@ -78,9 +83,17 @@ pub data Joint {
   axis: Vector,
   range: Range?,
   effort: F64?,
-  origin_line: Int,
-  axis_line: Int,
-  limit_line: Int,
+  lines: JointLines,
+}
+
+pub data JointLines {
+  kind: Int,
+  xyz: Int,
+  rpy: Int,
+  axis: Int,
+  lower: Int,
+  upper: Int,
+  effort: Int,
 }
 
 // A roll, a pitch or a yaw, as it was written.

@@ -83,7 +83,7 @@ pub fn check(robot: Robot, resting: Pose) -> Report {
     heaviest = robot.parts[load.heaviest_part]
     report.findings.push(Finding {
       check: :weak_motor,
-      line: motor.joint.limit_line,
+      line: motor.joint.lines.effort,
       message: "joint '{motor.joint.name}' can't hold up its load of {rounded(load.mass)} kg: {motor.shortfall(strain)}",
       hint: if motor.effort == 0.0 {
         "CAD exporters leave effort at 0 for you to fill in. A joint with no motor can leave it out"

@@ -75,9 +75,10 @@ pub fn over_a_turn(subject: Str, angles: [Angle]) -> Finding? {
 }
 
 fn impossible_shape(name: Str, solid: Solid) -> Finding? {
-  size = try solids.dimensions(solid).first_where(size => size <= 0.0)
-  message = "'{name}' has a shape that measures {rounded(size)} m, but a real size is above zero"
-  Finding { check: :impossible_shape, line: solid.line, message }
+  size = try solids.dimensions(solid).first_where(size => size.meters <= 0.0)
+  message =
+    "'{name}' has a shape that measures {rounded(size.meters)} m, but a real size is above zero"
+  Finding { check: :impossible_shape, line: size.line, message }
 }
 
 fn impossible_inertial(name: Str, inertial: Inertial) -> Finding? {
@@ -221,10 +222,10 @@ fn oversized(part: Part) -> Finding? {
   var lengths = List<(F64, Int, Str)>()
   for solid in part.solids() {
     for size in solids.dimensions(solid) {
-      lengths.push((size, solid.line, "a shape that measures"))
+      lengths.push((size.meters, size.line, "a shape that measures"))
     }
 
-    lengths.push((solid.frame.at.length(), solid.line, "a shape that's offset by"))
+    lengths.push((solid.frame.at.length(), solid.lines.xyz, "a shape that's offset by"))
   }
 
   if part.matter() is some(inertial) {

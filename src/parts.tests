@@ -117,3 +117,8 @@ test "a plate whose moments were rounded is told so" {
   file = helpers.robot_file([link("a", inertial("1", "0.00833 0.00833 0.0167"))])
   expect helpers.report_on(file).findings[0].hint is some(hint) and hint.contains("rounded")
 }
+
+test "a shape that's too far off is reported at its origin, and not at its size" {
+  far = shape("sphere radius='0.1'", "0 0 30").replace("<geometry>", "\n<geometry>")
+  expect verdict([link("a", far)]) == "1 oversized"
+}

@@ -9,11 +9,17 @@ pub fn placed(solid: Solid, part: Frame) -> Solid {
   Solid { ..solid, frame: part.times(solid.frame) }
 }
 
-pub fn dimensions(solid: Solid) -> List<F64> {
+pub data Dimension { meters: F64, line: Int }
+
+pub fn dimensions(solid: Solid) -> List<Dimension> {
+  line = solid.lines.size
   match solid.form {
-    :box(size) => [size.x, size.y, size.z]
-    :cylinder(radius, length) => [radius, length]
-    :sphere(radius) => [radius]
+    :box(size) => [size.x, size.y, size.z].map(meters => Dimension { meters, line })
+    :cylinder(radius, length) => [
+      Dimension { meters: radius, line },
+      Dimension { meters: length, line: solid.lines.length },
+    ]
+    :sphere(radius) => [Dimension { meters: radius, line }]
   }
 }
 

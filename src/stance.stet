@@ -135,7 +135,7 @@ fn weak_legs(robot: Robot, resting: Pose, carried: [Load], mass: F64, feet: Feet
     if motor.can_hold(strain, mass) { return none }
     Finding {
       check: :weak_leg,
-      line: motor.joint.limit_line,
+      line: motor.joint.lines.effort,
       message: "joint '{motor.joint.name}' can't hold the robot up on {feet.size.with_noun("foot", "feet")}: {motor.shortfall(strain)}",
       hint: "the whole robot has a mass of {rounded(mass)} kg",
     }

@@ -4,7 +4,8 @@ import vectors { vec3 }
 import ./elements { Attribute, Element }
 import ./geometry { Frame, Matrix, Vector }
 import ./model {
-  Angle, Form, Inertial, Joint, JointKind, Part, PartName, Range, Robot, Shapes, Solid,
+  Angle, Form, Inertial, Joint, JointKind, JointLines, Part, PartName, Range, Robot, Shapes, Solid,
+  SolidLines,
 }
 import ./typos
 
@@ -83,7 +84,7 @@ fn refuse_typo(name: Str, line: Int, tag: Str) {
 pub fn read_part(link: Element) -> Part {
   Part {
     name: attribute(link, "name").value,
-    line: link.line,
+    line: attribute_line(link, "name"),
     source: link,
     inertial: if optional_child(link, "inertial") is some(found) {
       read_inertial(found)
@@ -108,8 +109,8 @@ fn read_inertial(inertial: Element) -> Inertial {
     center: origin.at,
     inertia: geometry.turned_inertia(written, origin.linear),
     axes: origin.linear,
-    mass_line: mass.line,
-    center_line: line_of(inertial, "origin"),
+    mass_line: attribute_line(mass, "value"),
+    center_line: line_of(inertial, "origin", "xyz"),
     inertia_line: inertia.line,
   }
 }
@@ -124,7 +125,14 @@ fn read_shapes(link: Element, tag: Str) -> Shapes {
       else fail Problem { line: holder.line, message: "<geometry> should hold exactly one shape" }
 
     if read_form(shape) is some(form) {
-      shapes.solids.push(Solid { form, frame, line: shape.line })
+      lines = SolidLines {
+        size: attribute_line(shape, if form is :box(_) { "size" } else { "radius" }),
+        length: attribute_line(shape, "length"),
+        xyz: line_of(element, "origin", "xyz"),
+        rpy: line_of(element, "origin", "rpy"),
+      }
+
+      shapes.solids.push(Solid { form, frame, lines })
     } else {
       shapes.has_mesh = true
     }
@@ -152,7 +160,7 @@ pub fn read_joint(joint: Element) -> Joint {
   limit = if kind.has_axis { optional_child(joint, "limit") } else { none }
   Joint {
     name: attribute(joint, "name").value,
-    line: joint.line,
+    line: attribute_line(joint, "name"),
     source: joint,
     kind,
     parent: read_part_name(child(joint, "parent")),
@@ -162,9 +170,15 @@ pub fn read_joint(joint: Element) -> Joint {
     axis: if axis is some(found) { vector(attribute(found, "xyz")) } else { vec3(1.0, 0.0, 0.0) },
     range: if kind.has_range { read_range(child(joint, "limit")) } else { none },
     effort: if limit is some(found) { read_bound(found, "effort", 1.0) } else { none },
-    origin_line: line_of(joint, "origin"),
-    axis_line: line_of(joint, "axis"),
-    limit_line: line_of(joint, "limit"),
+    lines: JointLines {
+      kind: written_kind.line,
+      xyz: line_of(joint, "origin", "xyz"),
+      rpy: line_of(joint, "origin", "rpy"),
+      axis: line_of(joint, "axis", "xyz"),
+      lower: line_of(joint, "limit", "lower"),
+      upper: line_of(joint, "limit", "upper"),
+      effort: line_of(joint, "limit", "effort"),
+    },
   }
 }
 
@@ -259,7 +273,12 @@ fn optional_child(element: Element, tag: Str) -> read Element? {
   element.children[at]
 }
 
-// Returns the line of a child, or of the element itself if the child was left out.
-fn line_of(element: Element, tag: Str) -> Int {
-  element.children.first_where(each => each.tag == tag)?.line else element.line
+// Returns the line of a child's attribute, or of the nearest tag if it was left out.
+fn line_of(element: Element, tag: Str, name: Str) -> Int {
+  holder = element.children.first_where(each => each.tag == tag) else return element.line
+  attribute_line(holder, name)
+}
+
+fn attribute_line(element: Element, name: Str) -> Int {
+  element.attribute(name)?.line else element.line
 }
