@@ -1,6 +1,6 @@
 // Builds models for the tests. Each part and each joint takes one line, and the first is line 1.
 import ./checker
-import ./findings { Correction, Finding, Report }
+import ./findings { Check, Correction, Finding, Report }
 import ./geometry { Vector }
 import ./model { Robot }
 import ./output
@@ -63,13 +63,9 @@ pub fn typed_in(file: Str, correction: Correction) -> Text {
   var text: Text = file
   for line in reverse shown(file, correction) {
     (place, some(tag)) = line.cut_text(": ") else panic("a tag follows its place")
-    opener = tag.cut(' ').0
-    start = start_of(file, place, opener)
-    (old_tag, some(rest)) = text[start..].cut('>') else panic("a tag ends")
-
-    // A tag that took several lines still does, so that findings keep their line numbers.
-    breaks = "\n".repeat(old_tag.count("\n"))
-    text = "{text[..start]}{opener}{breaks}{tag[opener.size..]}{rest}"
+    start = start_of(file, place, tag.cut(' ').0)
+    rest = text[start..].cut('>').1 else panic("a tag ends")
+    text = "{text[..start]}{tag}{rest}"
   }
 
   text
@@ -90,16 +86,26 @@ fn start_of(file: Str, place: Str, opener: Str) -> Int {
   line_start + start
 }
 
+// Identifies a test by its check and the part or joint that it names first, since one line may hold
+// many parts, and retyping a tag may move the lines below it.
+fn test_of(finding: Finding) -> (Check, Text) {
+  (finding.check, finding.message.split('\'').get(1) else "")
+}
+
 // Returns each suggestion, as in "grams entered as kilograms: value=0.5", having checked that it
 // clears its finding when the whole file is checked again.
 pub fn suggestions_for(lines: [Text]) -> List<Text> { suggestions_in(robot_file(lines)) }
 
 pub fn suggestions_in(file: Str) -> List<Text> {
   var suggested = List<Text>()
-  for finding in report_on(file).findings {
+  found = report_on(file).findings
+  for finding in found {
     for correction in finding.corrections {
       remaining = report_on(typed_in(file, correction)).findings
-      expect not remaining.any(each => each.check == finding.check and each.line == finding.line)
+
+      // Only parts that share a name can fail the same test twice.
+      expect remaining.count(each => test_of(each) == test_of(finding))
+        < found.count(each => test_of(each) == test_of(finding))
       values = correction.edits.map(each => "{each.attribute.name}={each.value}").join(", ")
       suggested.push("{correction.cause}: {values}")
     }

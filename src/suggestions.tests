@@ -1,3 +1,5 @@
+import random
+import ./sketches
 import ./helpers { inertial, link, shape, suggestions_for, verdict }
 
 fn brick(size: Str, mass: Str, moment: Str, center: Str) -> List<Text> {
@@ -68,3 +70,24 @@ test "whatever is wrong, each suggestion clears its finding" (
   )
   _ = suggestions_for(brick(scaled[0], scaled[1], scaled[2], "0 0 {scaled[3]}"))
 }
+
+// Returns how many suggestions there were. `suggestions_in` does the checking.
+fn try_drawn(seed: u64) -> Int {
+  var rng = random.new(seed)
+  var rows = sketches.sound(edit rng)
+  if rng.chance(0.3) { rows = sketches.reshaped(edit rng, rows) }
+  for _ in 0..rng.between(1, 5) { _ = sketches.slip(edit rng, edit rows) }
+  helpers.suggestions_in(sketches.laid_out(edit rng, rows).file).size
+}
+
+test "in any robot and any layout, typing in the printed lines clears the finding" (seed: u64) {
+  _ = try_drawn(seed)
+}
+
+test "many of the drawn robots get a suggestion" {
+  set_time_limit(120s)
+  expect List.filled_by(1500, seed => try_drawn(u64(seed))).count(count => count > 0) > 300
+}
+
+// Two parts are named left_0 here, and both are too dense.
+expect try_drawn(31400) >= 2
