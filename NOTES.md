@@ -22,6 +22,7 @@ Reading
 - A number has to be within ±1e30, except that a limit may be larger to mean "no limit". Tags may nest 200 deep.
 - `<mimic>`, speeds, damping and friction are ignored, so a mimic joint rests like any other.
 - A finding is at the line of the attribute that it speaks of, or of the nearest tag if that was left out. One about an inertia is at the `<inertia>` tag, and one about a whole part or joint is at its name.
+- A test that's skipped gets a note, unless what stops it is an error that's reported on the same part, joint or pair of twins, such as a negative mass or a zero axis.
 
 The tree
 - If several parts have no parent, the base is the one that carries the most others, or the first in a tie.
@@ -46,9 +47,9 @@ Symmetry
 - The mirror plane is the upright one that fits the most twins, and passes through the base's origin, the trunk's origin or the middle of the trunk's largest shapes. It faces along an axis of the base, the trunk or those shapes, or any other way in which they mirror themselves. The trunk is the first part with a mass or a shape that has limbs below it, or else the heaviest part outside the limbs.
 - A finding is at the right twin's line and names the left's, though either may be the wrong one.
 - Below a part that's out of place, only masses and motors are compared.
-- A part is reported for having no twin only if its name says "left" or "right" in full. Twin frames of reference outside any limb, such as a camera's eyes, aren't compared.
+- A part is reported for having no twin only if its name says "left" or "right" in full. One with just a letter for its side gets a note. Twin frames of reference outside any limb, such as a camera's eyes, aren't compared.
 
 Motors and standing
 - Gravity is 9.81 m/s² down the base's z. A joint's end stop isn't counted as holding anything.
-- An effort of 0 is a motor with no strength. A joint with no effort isn't tested.
-- A robot that isn't bolted down stands on its lowest collision shapes, and those within 2% of its span above them. Its feet share its weight equally, and its legs aren't tested if the base touches the ground.
+- An effort of 0 is a motor with no strength. A joint with no effort isn't tested, and nor is a planar joint's axis or motor.
+- A robot that isn't bolted down stands on its lowest collision shapes, and those within 2% of its span above them. Its feet share its weight equally, and its legs aren't tested if the base touches the ground. Of the parts that float in a `world`, only the first is stood up.

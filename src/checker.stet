@@ -17,7 +17,7 @@ pub fn check(robot: Robot) -> Report {
   report.notes.append(parts.untested(robot.parts))
   skeleton = connections.connect(robot) catch broken {
     report.findings.append(broken.findings)
-    message = "the robot can't be posed until its joints form one tree, so its limbs and motors weren't tested"
+    message = "the robot can't be posed until its joints form one tree, so its limbs, motors and standing weren't tested"
     report.notes.push(Note { line: robot.line, message })
     return report
   }

@@ -1,6 +1,9 @@
 // Plants one mistake at a time in a sound robot.
+import random
 import ./elements { Attribute, Element }
-import ./helpers { report_on, suggestions_in, typed_in }
+import ./findings { Check }
+import ./sketches { Row }
+import ./helpers { cube, joint, link, report_on, suggestions_in, typed_in }
 
 const walker_bytes: [u8] = embed "../examples/walker.urdf"
 const walker: Text = walker_bytes.utf8_lossy()
@@ -54,4 +57,118 @@ table Factor  | times: F64 {
   centimeters | 100.0
   millimeters | 1000.0
   huge        | 1e29
+}
+
+// The rest of this file hides a fault in a drawn robot, behind things that stop tests from running.
+type Obstacle =
+  | mesh
+  | no_shapes
+  | no_effort
+  | planar
+  | bolted
+  | second_afloat
+  | loose_part
+  | misnamed
+  | unsided  // This comes last, since it stands for a robot with no twins by name at all.
+
+type Fault = dense | heavier_twin | shifted_twin | weak_neck | top_heavy
+
+fn changed(rows: [Row], name: Str, path: Str, change: fn(Row) -> Row) -> List<Row> {
+  element = sketches.element_of(rows, name)
+  rows.map(row => if row.element == element and "{row.within}/{row.path}" == path {
+    change(row)
+  } else {
+    row
+  })
+}
+
+fn with_fault(rows: [Row], fault: Fault) -> List<Row> {
+  (name, path, value) = match fault {
+    :dense => ("head", "inertial/mass value", "600")
+    :heavier_twin => ("right_0", "inertial/mass value", "0.7")
+    :shifted_twin => ("right_0", "inertial/origin xyz", "0.02 -0.01 -0.02")
+    :weak_neck => ("to_head", "joint/limit effort", "0.01")
+    :top_heavy => ("torso", "inertial/origin xyz", "2 0 0.1")
+  }
+
+  changed(rows, name, path, row => row.with_value(value))
+}
+
+fn with_obstacle(rows: [Row], obstacle: Obstacle, part: Str) -> List<Row> {
+  match obstacle {
+    :mesh => sketches.as_mesh(rows, part)
+    :no_shapes => sketches.without(sketches.without(rows, part, "visual"), part, "collision")
+    :no_effort => changed(rows, "to_head", "joint/limit effort", row => Row { ..row, text: "/>" })
+    :planar => changed(rows, "to_head", "robot/joint type", row => row.with_value("planar"))
+    :bolted => with_more(rows, link("world") + joint("fixed", "world", "torso"))
+    :second_afloat => {
+      buoy = link("buoy", cube()) + joint("floating", "world", "buoy")
+      with_more(rows, link("world") + buoy + joint("floating", "world", "torso"))
+    }
+    :loose_part => with_more(rows, link("spare"))
+    :unsided => renamed(renamed(rows, "left_", "port_"), "right_", "starboard_")
+    :misnamed => {
+      ears = ["left_ear", "right_ear"].map(ear => link(ear, cube()) + joint("fixed", "torso", ear))
+      with_more(renamed(renamed(rows, "left_", "l_"), "right_", "r_leg_"), ears.join(""))
+    }
+  }
+}
+
+fn with_more(rows: [Row], elements: Str) -> List<Row> {
+  added = sketches.rows_of(elements).map(row => Row { ..row, element: 0 })
+  rows[..1] + added + rows[1..]
+}
+
+fn renamed(rows: [Row], before: Str, after: Str) -> List<Row> {
+  rows.map(row => Row { ..row, text: row.text.replace(before, after) })
+}
+
+// The finding that shows a fault, and what a note might say in its place. A note has to have all
+// of the words between two bars.
+table signs(fault: Fault) -> (Check, Str) {
+  :dense        => (:too_dense, "meshes 'head'|no shapes 'head'")
+  :heavier_twin => (:mirror_mass, "limbs weren't tested|symmetry wasn't tested|'r_leg_0' couldn't compared")
+  :shifted_twin => (:mirror_center, "limbs weren't tested|symmetry wasn't tested|'r_leg_0' couldn't compared")
+  :weak_neck    => (:weak_motor, "motors weren't tested|motor tested 'to_head'")
+  :top_heavy    => (:tips_over, "standing weren't tested|standing wasn't tested")
+}
+
+fn expect_no_silence(seed: u64, fault: Fault, obstacles: [Obstacle]) {
+  var rng = random.new(seed)
+  var rows = with_fault(sketches.sound(edit rng), fault)
+  for obstacle in Obstacle.all {
+    if obstacles.has(obstacle) {
+      rows = with_obstacle(rows, obstacle, sketches.pick(edit rng, "head|torso|right_0"))
+    }
+  }
+
+  report = report_on(sketches.file_of(rows))
+  (check, excuses) = signs(fault)
+  is_found = report.findings.any(finding => finding.check == check)
+  is_excused = report.notes.any(note => {
+    excuses.split('|').any(excuse => excuse.words().all(word => note.message.contains(word)))
+  })
+
+  expect is_found or is_excused
+  expect report.notes.all(note => rows[note.line - 1].path is "robot" | "link name" | "joint name")
+
+  // Excusing everything won't do.
+  if obstacles.is_empty() { expect is_found and report.notes.size == 1 }
+}
+
+test "a fault is reported, or a note says that its test wasn't run" (
+  seed: u64,
+  fault: Fault,
+  obstacles: List<Obstacle>,
+) {
+  expect_no_silence(seed, fault, obstacles)
+}
+
+test "that holds for each fault behind each obstacle, and behind none" {
+  for seed in 0..6 {
+    for fault in Fault.all {
+      expect_no_silence(u64(seed), fault, [])
+      for obstacle in Obstacle.all { expect_no_silence(u64(seed), fault, [obstacle]) }
+    }
+  }
 }

@@ -134,7 +134,7 @@ pub fn Limbs.unmatched(self, robot: Robot, resting: Pose) -> Report {
         message: "'{part.name}' has no twin on the other side",
         hint: "twins have the same name, apart from left and right",
       })
-    } else if @carrier(number) is not none {
+    } else if @carrier(number) is not none or sides.may_be_sided(part.name) {
       skipped.push(number)
     }
   }

@@ -102,6 +102,15 @@ pub fn check(robot: Robot, resting: Pose) -> Report {
     })
   }
 
+  planar = robot.joints.filter(joint => joint.kind == :planar)
+  if planar.first() is some(first) {
+    names = findings.name_list(planar.map(joint => joint.name))
+    report.notes.push(Note {
+      line: first.line,
+      message: "no axis, limit or motor was tested at {names}, where the joint is planar",
+    })
+  }
+
   report
 }
 

@@ -58,7 +58,7 @@ pub fn untested(all: [Part]) -> List<Note> {
   )
   [
     ("meshes aren't opened, so only boxes, cylinders and spheres were tested in", meshes),
-    ("there were no shapes to compare with the mass of", shapeless),
+    ("there were no shapes to compare with the mass and joints of", shapeless),
   ].filter_map(((reason, group)) => {
     Note {
       line: (try group.first()).line,

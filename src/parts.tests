@@ -109,7 +109,7 @@ test "meshes and missing shapes get notes" {
       line: 3,
       message: "meshes aren't opened, so only boxes, cylinders and spheres were tested in 'c'",
     },
-    Note { line: 2, message: "there were no shapes to compare with the mass of 'b'" },
+    Note { line: 2, message: "there were no shapes to compare with the mass and joints of 'b'" },
   ]
 }
 

@@ -47,6 +47,13 @@ pub fn is_plainly_sided(name: Str) -> Bool {
   words_of(name).any(word => word == "left" or word == "right")
 }
 
+// Whether a name has anything that could mean a side, even a lone letter.
+pub fn may_be_sided(name: Str) -> Bool {
+  words_of(name)
+    .flat_map(split_off_side)
+    .any(word => (right_for(word) else left_for(word)) is not none)
+}
+
 pub fn is_finger(name: Str) -> Bool {
   lowered = name.lower_ascii()
   ["finger", "jaw", "claw", "grip", "pincer", "knuckle"].any(word => lowered.contains(word))

@@ -18,7 +18,35 @@ const settling = 0.02
 type Feet = Map<Size, List<Vector>>
 
 pub fn check(robot: Robot, resting: Pose) -> Report {
-  top = free_part(robot, resting) else return Report {}
+  if not robot.parts[resting.base].is_world() { return stand(robot, resting, resting.base) }
+
+  // Only a part that floats in the world has to stand, and only the first such part is tried.
+  mounted = resting.order.filter(part => resting.mounts[part]?.parent == resting.base)
+  free = mounted.first_where(part => {
+    resting.mounts[part] is some(mount) and robot.joints[mount.joint].kind == :floating
+  })
+
+  var report = if free is some(top) { stand(robot, resting, top) } else { Report {} }
+  others = mounted.filter(part => part != free)
+  if others.first() is some(first) {
+    names = findings.name_list(others.map(part => robot.parts[part].name))
+    reason = if free is none {
+      "what's joined to the world needn't stand"
+    } else {
+      "only one part that floats in the world is stood up"
+    }
+
+    report.notes.push(Note {
+      line: robot.parts[first].line,
+      message: "standing wasn't tested for {names}, since {reason}",
+    })
+  }
+
+  report
+}
+
+// `top` is the topmost part of the robot itself.
+fn stand(robot: Robot, resting: Pose, top: Size) -> Report {
   carried = motors.loads(robot, resting)
   feet = find_feet(robot, resting, top)
   if feet.is_empty() or not carried[top].mass > 0.0 {
@@ -29,19 +57,13 @@ pub fn check(robot: Robot, resting: Pose) -> Report {
   var report = Report { findings: findings.present([tips_over(robot, top, carried[top], feet)]) }
   if not feet.has(top) {
     report.findings.append(weak_legs(robot, resting, carried, carried[top].mass, feet))
+  } else if feet.size > 1 {
+    base = robot.parts[top]
+    message = "'{base.name}' touches the ground itself, so no legs were tested for carrying it"
+    report.notes.push(Note { line: base.line, message })
   }
 
   report
-}
-
-// Returns the topmost part of the robot itself, or none if it's bolted to the world.
-fn free_part(robot: Robot, resting: Pose) -> Size? {
-  if not robot.parts[resting.base].is_world() { return resting.base }
-  resting.order.first_where(part => {
-    resting.mounts[part] is some(mount)
-      and mount.parent == resting.base
-      and robot.joints[mount.joint].kind == :floating
-  })
 }
 
 // Finds no feet if it can't tell what touches the ground.

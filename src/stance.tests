@@ -76,5 +76,8 @@ test "an arm that brushes the ground doesn't carry the base" {
   hand = inertial("0.1", "1e-4 1e-4 1e-4", "0.3 0 0") + collision("sphere radius='0.05'", "0.3 0 0")
   shoulder =
     joint("revolute", "base", "arm", origin("0.25 0 0") + "<axis xyz='0 1 0'/><limit effort='1'/>")
-  expect verdict([link("base", block), link("arm", hand), shoulder]) == ""
+  lines = [link("base", block), link("arm", hand), shoulder]
+  expect verdict(lines) == ""
+  expect report_on(robot_file(lines)).notes
+    .any(note => note.message.contains("no legs were tested"))
 }
