@@ -1,6 +1,6 @@
 // Finds the parts that the joints name, and explains why they aren't one tree if they aren't.
 import graph
-import ./findings { Finding }
+import ./findings { Finding, is_about_tree }
 import ./model { Robot }
 import ./tree { Edge, Tree }
 import ./typos
@@ -9,14 +9,42 @@ import ./typos
 pub data Skeleton { edges: List<Edge>, tree: Tree }
 pub data Broken { findings: List<Finding> }
 
+// Whether the skeleton shows that the robot, as its file names things, is one tree.
+pub spec fn is_skeleton_of(robot: Robot, skeleton: Skeleton) -> Bool {
+  has_distinct_names(robot)
+    and are_edges_of(robot, skeleton.edges)
+    and tree.is_tree(robot.parts.size, skeleton.edges, skeleton.tree.base, skeleton.tree.depths)
+}
+
+spec fn has_distinct_names(robot: Robot) -> Bool {
+  (every a in 0..robot.parts.size {
+    every b in 0..a { robot.parts[a].name != robot.parts[b].name }
+  })
+    and every a in 0..robot.joints.size {
+      every b in 0..a { robot.joints[a].name != robot.joints[b].name }
+    }
+}
+
+spec fn are_edges_of(robot: Robot, edges: [Edge]) -> Bool {
+  edges.size == robot.joints.size and every at, edge in edges {
+    edge.parent < robot.parts.size
+      and edge.child < robot.parts.size
+      and robot.parts[edge.parent].name == robot.joints[at].parent.name
+      and robot.parts[edge.child].name == robot.joints[at].child.name
+  }
+}
+
 pub fn connect(robot: Robot) -> Skeleton {
-  claim if succeeds {
-    tree.is_tree(robot.parts.size, result.edges, result.tree.base, result.tree.depths)
-      and result.edges.size == robot.joints.size
-      and every at, edge in result.edges {
-        robot.parts[edge.parent].name == robot.joints[at].parent.name
-          and robot.parts[edge.child].name == robot.joints[at].child.name
-      }
+  // Only a tree is accepted, and every tree is.
+  claim if succeeds { is_skeleton_of(robot, result) }
+  claim every skeleton: Skeleton {
+    if is_skeleton_of(robot, skeleton) { succeeds }
+  }
+
+  // Anything else is explained.
+  claim if fails broken {
+    not broken.findings.is_empty()
+      and every finding in broken.findings { is_about_tree(finding.check) }
   }
 
   misnamed = duplicate_names(robot) + unknown_parts(robot)
@@ -28,6 +56,8 @@ pub fn connect(robot: Robot) -> Skeleton {
 }
 
 fn edges_of(robot: Robot) -> List<Edge> {
+  claim are_edges_of(robot, result)
+
   var numbers = Map<Text, Size>()
   for number, part in robot.parts {
     invariant every name, at in numbers { at < robot.parts.size and robot.parts[at].name == name }
@@ -47,13 +77,28 @@ fn edges_of(robot: Robot) -> List<Edge> {
 }
 
 fn duplicate_names(robot: Robot) -> List<Finding> {
+  claim result.is_empty() == has_distinct_names(robot)
+
   duplicates("part", robot.parts.map(part => (part.name, part.line)))
     + duplicates("joint", robot.joints.map(joint => (joint.name, joint.line)))
 }
 
 fn duplicates(noun: Str, names: [(Text, Int)]) -> List<Finding> {
+  claim result.is_empty() == every a in 0..names.size {
+    every b in 0..a { names[a].0 != names[b].0 }
+  }
+
   var found = List<Finding>(), first_lines = Map<Text, Int>()
-  for (name, line) in names {
+  for at, (name, line) in names {
+    invariant every a in 0..at { first_lines.has(names[a].0) }
+    invariant every seen, _ in first_lines {
+      any a in 0..at { names[a].0 == seen }
+    }
+
+    invariant found.is_empty() == every a in 0..at {
+      every b in 0..a { names[a].0 != names[b].0 }
+    }
+
     if first_lines.get(name) is some(first) {
       message = "there is already a {noun} named '{name}', on line {first}"
       found.push(Finding { check: :duplicate_name, line, message })
@@ -66,6 +111,10 @@ fn duplicates(noun: Str, names: [(Text, Int)]) -> List<Finding> {
 }
 
 fn unknown_parts(robot: Robot) -> List<Finding> {
+  claim every edges: [Edge] {
+    if are_edges_of(robot, edges) { result.is_empty() }
+  }
+
   known = Set.of(robot.parts.map(part => part.name))
   var found = List<Finding>()
   for joint in robot.joints {
@@ -85,7 +134,7 @@ fn unknown_parts(robot: Robot) -> List<Finding> {
 }
 
 fn explain(robot: Robot, edges: [Edge]) -> List<Finding> {
-  claim not result.is_empty()
+  claim not result.is_empty() and every finding in result { is_about_tree(finding.check) }
 
   if robot.parts.is_empty() {
     return [Finding { check: :no_parts, line: robot.line, message: "the robot has no parts" }]
@@ -102,6 +151,8 @@ fn explain(robot: Robot, edges: [Edge]) -> List<Finding> {
 }
 
 fn extra_parents(robot: Robot) -> List<Finding> {
+  claim every finding in result { finding.check == :many_parents }
+
   var found = List<Finding>(), first_joints = Map<Text, Size>()
   for at, joint in robot.joints {
     first_at = first_joints.get_or_insert(joint.child.name, at)
@@ -121,6 +172,8 @@ fn extra_parents(robot: Robot) -> List<Finding> {
 
 // Of the parts that have no parent, the one that carries the most others is taken to be the base.
 fn loose_parts(robot: Robot, downward: graph.Graph) -> List<Finding> {
+  claim every finding in result { finding.check == :no_parent }
+
   children = Set.of(robot.joints.map(joint => joint.child.name))
   var roots = List<Int>()
   for number, part in robot.parts {
@@ -139,6 +192,8 @@ fn loose_parts(robot: Robot, downward: graph.Graph) -> List<Finding> {
 
 // Reports each loop at the last of its joints in the file.
 fn loops(robot: Robot, edges: [Edge], downward: graph.Graph) -> List<Finding> {
+  claim every finding in result { finding.check == :joint_loop }
+
   components = downward.strongly_connected_components()
   inside = List.filled_by(edges.size, at => at).filter(at => {
     components.root_of(edges[at].parent) == components.root_of(edges[at].child)

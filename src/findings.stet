@@ -43,6 +43,10 @@ pub table Check      | severity: Severity {
   weak_leg           | :warning
 }
 
+pub spec fn is_about_tree(check: Check) -> Bool {
+  check is :duplicate_name | :unknown_part | :many_parents | :no_parent | :joint_loop | :no_parts
+}
+
 pub data Finding {
   check: Check,
   line: Int,
