@@ -1,6 +1,6 @@
 // Runs every check on a robot.
-import ./connections
-import ./findings { Finding, Note, Report }
+import ./connections { Skeleton }
+import ./findings { Finding, Note, Report, is_about_matter, is_about_tree }
 import ./joints
 import ./mirror
 import ./model { Joint, Part, Robot }
@@ -11,25 +11,61 @@ import ./stance
 import ./suggestions
 import ./units
 
+// Whether the findings call the tree broken exactly when it is.
+pub spec fn judges_tree(found: [Finding], robot: Robot) -> Bool {
+  (any finding in found { is_about_tree(finding.check) })
+    == not any skeleton: Skeleton { connections.is_skeleton_of(robot, skeleton) }
+}
+
+// Whether the findings have every impossible mass or inertia, and have none if all are real.
+pub spec fn judges_matter(found: [Finding], robot: Robot) -> Bool {
+  (every part in robot.parts { parts.reports_impossible_matter(found, part) })
+    and every finding in found {
+      if is_about_matter(finding.check) {
+        any part in robot.parts { parts.has_doubtful_matter(part) }
+      }
+    }
+}
+
 pub fn check(robot: Robot) -> Report {
-  var report = Report { findings: robot.parts.flat_map(part => check_part(part)) }
-  report.findings.append(check_joints(robot))
-  report.notes.append(parts.untested(robot.parts))
+  claim judges_tree(result.findings, robot)
+  claim judges_matter(result.findings, robot)
+
+  of_parts = check_parts(robot)
+  of_whole = check_whole(robot)
+  Report {
+    findings: of_parts + check_joints(robot) + of_whole.findings,
+    notes: parts.untested(robot.parts) + of_whole.notes,
+  }
+}
+
+fn check_whole(robot: Robot) -> Report {
+  claim judges_tree(result.findings, robot)
+  claim every finding in result.findings { not is_about_matter(finding.check) }
+
   skeleton = connections.connect(robot) catch broken {
-    report.findings.append(broken.findings)
     message = "the robot can't be posed until its joints form one tree, so its limbs, motors and standing weren't tested"
-    report.notes.push(Note { line: robot.line, message })
-    return report
+    prove is_about_tree(broken.findings[0].check)
+    return Report { findings: broken.findings, notes: [Note { line: robot.line, message }] }
   }
 
   resting = pose.at_rest(robot, skeleton)
-  report.add(mirror.check(robot, resting))
+  var report = mirror.check(robot, resting)
   report.add(motors.check(robot, resting))
   report.add(stance.check(robot, resting))
   report
 }
 
+fn check_parts(robot: Robot) -> List<Finding> {
+  claim judges_matter(result, robot)
+  claim every finding in result { not is_about_tree(finding.check) }
+
+  robot.parts.flat_map(part => check_part(part))
+}
+
 fn check_part(part: Part) -> List<Finding> {
+  claim parts.reports_impossible_matter(result, part) and parts.are_fair_to(result, part)
+
   found = parts.faults(part)
   if found.is_empty() { return found }
   suggestions.with_corrections(found, units.candidates(part.source), correction => {
@@ -38,6 +74,8 @@ fn check_part(part: Part) -> List<Finding> {
 }
 
 fn check_joints(robot: Robot) -> List<Finding> {
+  claim findings.are_of_other_kinds(result)
+
   named = Map.of(robot.parts, part => (part.name, part))
   robot.joints.flat_map(
     joint => check_joint(joint, named.get(joint.parent.name), named.get(joint.child.name))
@@ -45,6 +83,8 @@ fn check_joints(robot: Robot) -> List<Finding> {
 }
 
 fn check_joint(joint: Joint, parent: read Part?, child: read Part?) -> List<Finding> {
+  claim findings.are_of_other_kinds(result)
+
   found = joints.faults(joint, parent, child)
   if found.is_empty() { return found }
   suggestions.with_corrections(found, units.candidates(joint.source), correction => {

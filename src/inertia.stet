@@ -10,22 +10,24 @@ pub type Impossibility = mass_not_positive | moment_not_positive | breaks_triang
 // The share of the greatest moment that's put down to this program's own rounding.
 const rounding = 1e-12
 
+// Whether the moments are positive, and none is noticeably more than the other two together.
+pub spec fn may_be_real(moments: Moments) -> Bool {
+  moments.least > 0.0 and moments.greatest <= (moments.least + moments.middle) * 1.000000001 + 1e-50
+}
+
+// This takes in everything real, down to a rod that's 100,000 times as long as it's thick.
+pub spec fn is_surely_real(moments: Moments) -> Bool {
+  moments.least >= 1e-30
+    and moments.least >= moments.greatest * 1e-10
+    and moments.greatest <= moments.least + moments.middle
+}
+
 pub fn impossibility(mass: F64, moments: Moments) -> Impossibility? {
   require -1e40 <= moments.least <= moments.middle <= moments.greatest <= 1e40
 
-  // What's accepted is positive, and no moment is noticeably more than the other two together.
-  claim if result is none { mass > 0.0 and moments.least > 0.0 }
-  claim if result is none {
-    moments.greatest <= (moments.least + moments.middle) * 1.000000001 + 1e-50
-  }
-
-  // Everything real is accepted, down to a rod that's 100,000 times as long as it's thick.
-  claim if mass > 0.0
-      and moments.least >= 1e-30
-      and moments.least >= moments.greatest * 1e-10
-      and moments.greatest <= moments.least + moments.middle {
-    result is none
-  }
+  claim (result == :mass_not_positive) == not mass > 0.0
+  claim if result is none { mass > 0.0 and may_be_real(moments) }
+  claim if mass > 0.0 and is_surely_real(moments) { result is none }
 
   if not mass > 0.0 { return :mass_not_positive }
   slack = moments.greatest * rounding

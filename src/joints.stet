@@ -14,6 +14,8 @@ const widest_gap_per_span = 3.0
 
 // `parent` and `child` are none if the file has no such part.
 pub fn faults(joint: Joint, parent: read Part?, child: read Part?) -> List<Finding> {
+  claim findings.are_of_other_kinds(result)
+
   present([
     zero_axis(joint),
     impossible_limit(joint),

@@ -115,6 +115,8 @@ pub fn Limbs.misattached(self, robot: Robot, resting: Pose, pair: Pair) -> Findi
 // Reports the top part of each limb that has no twin, and notes the other parts of limbs that can't
 // be compared.
 pub fn Limbs.unmatched(self, robot: Robot, resting: Pose) -> Report {
+  claim findings.are_of_other_kinds(result.findings)
+
   var report = Report {}, is_reported = List.filled(robot.parts.size, false), skipped = List<Size>()
   for number in resting.order {
     part = robot.parts[number]

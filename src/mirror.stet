@@ -14,6 +14,8 @@ import ./trunks { Trunk }
 import ./units
 
 pub fn check(robot: Robot, resting: Pose) -> Report {
+  claim findings.are_of_other_kinds(result.findings)
+
   matched = limbs.find(robot, resting)
   var report = matched.unmatched(robot, resting)
   if matched.pairs.is_empty() {
@@ -53,6 +55,8 @@ fn Basis.plane_for(self, left: Side, right: Side) -> Plane {
 }
 
 fn check_pairs(robot: Robot, resting: Pose, matched: Limbs, plane: Plane) -> Report {
+  claim findings.are_of_other_kinds(result.findings)
+
   var report = Report {}, unplaced = List<Size>()
   var bases_below = List.filled(robot.parts.size, Basis { plane })
   for pair in matched.pairs {
@@ -107,6 +111,8 @@ fn with_corrections(
   basis: Basis,
   found: [Finding],
 ) -> List<Finding> {
+  claim if findings.are_of_other_kinds(found) { findings.are_of_other_kinds(result) }
+
   if found.is_empty() { return [] }
   (left, right) = (side(robot, resting, pair.left), side(robot, resting, pair.right))
   sources = [left.part.source, left.joint.source, right.part.source, right.joint.source]
@@ -120,6 +126,8 @@ fn with_corrections(
 }
 
 fn differences(left: Side, right: Side, basis: Basis) -> List<Finding> {
+  claim findings.are_of_other_kinds(result)
+
   twins = Comparison { left, right, plane: basis.plane_for(left, right) }
   if basis.is_displaced { twins.faults_in_kind() } else { twins.faults() }
 }

@@ -73,6 +73,8 @@ pub fn Motor.shortfall(self, strain: F64) -> Text {
 }
 
 pub fn check(robot: Robot, resting: Pose) -> Report {
+  claim findings.are_of_other_kinds(result.findings)
+
   var report = Report { findings: massless_movers(robot, resting) }
   carried = loads(robot, resting)
   for motor in all(robot, resting) {
@@ -116,6 +118,8 @@ pub fn check(robot: Robot, resting: Pose) -> Report {
 
 // A simulator treats parts that are fixed together as one body, and divides by that body's mass.
 fn massless_movers(robot: Robot, resting: Pose) -> List<Finding> {
+  claim findings.are_of_other_kinds(result)
+
   var has_mass = robot.parts.map(part => part.matter() is not none), found = List<Finding>()
   for part in reverse resting.order {
     mount = resting.mounts[part] else continue

@@ -1,6 +1,7 @@
 // Tests whether one part, taken alone, is physically plausible.
 import math { pi }
-import ./findings { Finding, Note, present }
+import ./findings { Finding, Note, is_about_matter, is_about_tree, present }
+import ./geometry { Matrix, Vector }
 import ./inertia { Moments }
 import ./model { Angle, Inertial, Part, Solid }
 import ./quantities { rounded }
@@ -23,12 +24,47 @@ const radius_leeway = 1.25
 // A uniform solid's mass lies, on average, about a third of its span from an axis.
 const least_radius_per_span = 1.0 / 40.0
 
+// Whether the findings include the part's mass or inertia, if no object could have it. A part whose
+// mass and inertia are all zeros is only a frame of reference.
+pub spec fn reports_impossible_matter(found: [Finding], part: Part) -> Bool {
+  inertial = part.inertial else return true
+  if inertial.mass == 0.0 and inertial.inertia == Matrix.from_scale(Vector.zero()) { return true }
+  if not inertial.mass > 0.0 {
+    return any finding in found {
+      finding.check == :impossible_mass and finding.line == inertial.mass_line
+    }
+  }
+
+  inertia.may_be_real(inertia.principal_moments(inertial.inertia)) or any finding in found {
+    finding.check == :impossible_inertia and finding.line == inertial.inertia_line
+  }
+}
+
+// Whether the part has a mass or an inertia that isn't plainly real.
+pub spec fn has_doubtful_matter(part: Part) -> Bool {
+  part.inertial is some(inertial)
+    and not (inertial.mass > 0.0
+      and inertia.is_surely_real(inertia.principal_moments(inertial.inertia)))
+}
+
+// Whether the findings leave the tree alone, and never call real matter impossible.
+pub spec fn are_fair_to(found: [Finding], part: Part) -> Bool {
+  every finding in found {
+    not is_about_tree(finding.check)
+      and if is_about_matter(finding.check) { has_doubtful_matter(part) }
+  }
+}
+
 pub fn faults(part: Part) -> List<Finding> {
+  claim reports_impossible_matter(result, part) and are_fair_to(result, part)
+
   present([over_a_turn("'{part.name}'", part.angles)]) + physical_faults(part)
 }
 
 // Values that are impossible by themselves aren't compared with the others.
 fn physical_faults(part: Part) -> List<Finding> {
+  claim reports_impossible_matter(result, part) and are_fair_to(result, part)
+
   var found = part.solids().filter_map(solid => impossible_shape(part.name, solid))
   inertial = part.matter()
     else return if found.is_empty() { present([oversized(part)]) } else { found }

@@ -18,6 +18,8 @@ const settling = 0.02
 type Feet = Map<Size, List<Vector>>
 
 pub fn check(robot: Robot, resting: Pose) -> Report {
+  claim findings.are_of_other_kinds(result.findings)
+
   if not robot.parts[resting.base].is_world() { return stand(robot, resting, resting.base) }
 
   // Only a part that floats in the world has to stand, and only the first such part is tried.
@@ -47,6 +49,8 @@ pub fn check(robot: Robot, resting: Pose) -> Report {
 
 // `top` is the topmost part of the robot itself.
 fn stand(robot: Robot, resting: Pose, top: Size) -> Report {
+  claim findings.are_of_other_kinds(result.findings)
+
   carried = motors.loads(robot, resting)
   feet = find_feet(robot, resting, top)
   if feet.is_empty() or not carried[top].mass > 0.0 {
@@ -131,6 +135,8 @@ fn tips_over(robot: Robot, top: Size, whole: Load, feet: Feet) -> Finding? {
 // This is an estimate. Each foot takes an equal share of the weight, at whichever of its points is
 // easiest on the motor.
 fn weak_legs(robot: Robot, resting: Pose, carried: [Load], mass: F64, feet: Feet) -> List<Finding> {
+  claim findings.are_of_other_kinds(result)
+
   var feet_below = List.filled(robot.parts.size, List<Size>())
   for foot, _ in feet {
     var part = foot

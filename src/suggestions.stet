@@ -1,5 +1,5 @@
 // Decides which unit corrections to suggest, by running the failed tests again with each of them.
-import ./findings { Check, Correction, Finding }
+import ./findings { Check, Correction, Finding, is_about_matter }
 
 const most_suggestions = 2
 
@@ -10,7 +10,7 @@ fn has_check(found: [Finding], check: Check) -> Bool { found.any(each => each.ch
 
 // Adds the best of the `candidates` to each finding. `retest` runs the tests that gave `found` on
 // the corrected text. A finding is left out if an earlier one's corrections clear it too, since one
-// slip often fails several tests.
+// slip often fails several tests. An impossible mass or inertia is never left out.
 pub fn with_corrections(
   found: [Finding],
   candidates: [Correction],
@@ -27,6 +27,21 @@ pub fn with_corrections(
 
   // A faulty part is never made to look sound.
   claim result.is_empty() == found.is_empty()
+
+  // No finding is made up or moved, and one about impossible matter is always kept.
+  claim every finding in result {
+    any before in found {
+      before.check == finding.check and before.line == finding.line
+    }
+  }
+
+  claim every before in found {
+    if is_about_matter(before.check) {
+      any finding in result {
+        before.check == finding.check and before.line == finding.line
+      }
+    }
+  }
 
   var trials = List<Trial>()
   for correction in candidates {
@@ -46,7 +61,7 @@ pub fn with_corrections(
   for at, finding in found {
     invariant if reported.is_empty() { at == 0 and explained.is_empty() } else { at > 0 }
 
-    if explained.has(finding.check) { continue }
+    if explained.has(finding.check) and not is_about_matter(finding.check) { continue }
     chosen = best(trials.filter(trial => not has_check(trial.remaining, finding.check)))
     reported.push(Finding { ..finding, corrections: chosen.map(trial => trial.correction) })
     if not chosen.is_empty() {
