@@ -47,7 +47,9 @@ pub spec fn is_about_tree(check: Check) -> Bool {
   check is :duplicate_name | :unknown_part | :many_parents | :no_parent | :joint_loop | :no_parts
 }
 
-pub fn is_about_matter(check: Check) -> Bool { check is :impossible_mass | :impossible_inertia }
+pub spec fn is_about_matter(check: Check) -> Bool {
+  check is :impossible_mass | :impossible_inertia
+}
 
 // Whether the findings leave the verdicts on the tree and on impossible matter to their own checks.
 pub spec fn are_of_other_kinds(found: [Finding]) -> Bool {

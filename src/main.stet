@@ -4,6 +4,8 @@
 import cli
 import io
 import ./checker
+import ./findings { Report }
+import ./model { Robot }
 import ./output
 import ./urdf
 
@@ -15,23 +17,61 @@ data Options {
 
 Options is cli.Cli { file as "FILE" }
 
+data Outcome { lines: List<Text>, exit_code: u8 }
+
+// Whether the outcome shows all of a report that's right about the robot's tree and its masses, and
+// exits with 0 just if that report has no findings.
+spec fn tells(outcome: Outcome, file: Str, robot: Robot, report: Report) -> Bool {
+  checker.judges_tree(report.findings, robot)
+    and checker.judges_matter(report.findings, robot)
+    and output.shows(outcome.lines, file, report)
+    and outcome.exit_code == if report.findings.is_empty() { 0 } else { 1 }
+}
+
+fn examine(file: Str, source: Str) -> Outcome {
+  claim if urdf.read(source) returns robot { tells(result, file, robot, checker.check(robot)) }
+  claim if urdf.read(source) fails { result.exit_code == 2 }
+
+  robot = urdf.read(source) catch e {
+    return Outcome { lines: output.problem_lines(file, e.problems), exit_code: 2 }
+  }
+
+  report = checker.check(robot)
+  Outcome {
+    lines: output.report_lines(file, source, robot, report),
+    exit_code: if report.findings.is_empty() { 0 } else { 1 },
+  }
+}
+
+spec fn listing(lines: [Text]) -> [u8] { lines.flat_map(line => "{line}\n".bytes) }
+
+fn print_lines(lines: [Text]) {
+  claim io.printed() == listing(lines)
+
+  for line in lines { Console.print(line) }
+}
+
 fn main() -> u8 {
+  // What's read is examined, and the outcome is just what's printed and returned.
+  claim after io.Reader.read_all(_, _) returned _ { examine returned _ }
+  claim before examine(_, source) {
+    any io.Reader.read_all returned contents { source == contents.utf8_lossy() }
+  }
+
+  claim every examine returned outcome {
+    io.printed() == listing(outcome.lines) and result == outcome.exit_code
+  }
+
+  // There's no other way to exit with 0, apart from an option such as --help.
+  claim if result == 0 { examine returned _ or cli.read failed _ }
+
   options = cli.read<Options>("robot-check") catch e { return cli.report(e) }
   contents = io.reader_or_stdin(options.file.path()).read_all() catch e {
     return io.report(2, "robot-check: {e}")
   }
 
   // Older editors save comments in other encodings, which shouldn't stop the check.
-  source = contents.utf8_lossy()
-  robot = urdf.read(source) catch e {
-    for line in output.problem_lines(options.file.text(), e.problems) { Console.print(line) }
-    return 2
-  }
-
-  report = checker.check(robot)
-  for line in output.report_lines(options.file.text(), source, robot, report) {
-    Console.print(line)
-  }
-
-  if report.findings.is_empty() { 0 } else { 1 }
+  outcome = examine(options.file.text(), contents.utf8_lossy())
+  print_lines(outcome.lines)
+  outcome.exit_code
 }

@@ -1,5 +1,8 @@
 // These tests run the real main on a simulated machine.
+import random
 import server/scenarios { CommandResult, run_command, write_file }
+import ./helpers
+import ./sketches
 
 fn with_tool(scene: fn()) { scenarios.run(main, autostart: false, scene) }
 
@@ -44,4 +47,18 @@ test "the examples" with scenarios {
     expect run_command("wobbler.urdf")
       == CommandResult { exit_code: 1, stdout: wobbler_report.utf8_lossy() }
   })
+}
+
+// The claims only say that some line stands for each finding and note.
+test "each finding and note is printed in order, with its line and its words" (seed: u64) {
+  var rng = random.new(seed)
+  var rows = sketches.sound(edit rng)
+  for _ in 0..3 { _ = sketches.slip(edit rng, edit rows) }
+  file = sketches.file_of(rows)
+  report = helpers.report_on(file)
+  due = report.findings.map(each => {
+    "a.urdf:{each.line}: {each.check.severity.name}: {each.message} [{each.check.name.replace("_", "-")}]"
+  }) + report.notes.map(each => "a.urdf:{each.line}: note: {each.message}")
+
+  expect examine("a.urdf", file).lines.filter(line => line.starts_with("a.urdf:")) == due
 }

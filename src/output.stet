@@ -1,16 +1,25 @@
 // Writes a report in the style of a compiler, so that an editor can jump to each line.
 import printf
 import ./elements { Span }
-import ./findings { Edit, Finding, Report }
+import ./findings { Edit, Finding, Note, Report }
 import ./model { Robot }
 import ./urdf { Problem }
 
 // `file` is the name of the model's file, and `source` is its text.
 pub fn report_lines(file: Str, source: Str, robot: Robot, report: Report) -> List<Text> {
-  var lines = report.findings.flat_map(finding => finding_lines(file, source, finding))
-  for note in report.notes { lines.push("{file}:{note.line}: note: {note.message}") }
-  lines.push(summary(robot, report.findings))
-  made_safe(lines)
+  claim shows(result, file, report)
+
+  report.findings.flat_map(
+    finding => [headline(file, finding)] + made_safe(advice_lines(source, finding))
+  )
+    + report.notes.map(note => note_line(file, note))
+    + made_safe([summary(robot, report.findings)])
+}
+
+// Whether no finding or note is left out of the lines.
+pub spec fn shows(lines: [Text], file: Str, report: Report) -> Bool {
+  (every finding in report.findings { lines.has(headline(file, finding)) })
+    and every note in report.notes { lines.has(note_line(file, note)) }
 }
 
 pub fn problem_lines(file: Str, problems: [Problem]) -> List<Text> {
@@ -18,9 +27,17 @@ pub fn problem_lines(file: Str, problems: [Problem]) -> List<Text> {
   made_safe(lines + ["The model couldn't be read, so nothing was checked."])
 }
 
-fn finding_lines(file: Str, source: Str, finding: Finding) -> List<Text> {
+fn headline(file: Str, finding: Finding) -> Text {
   (severity, label) = (finding.check.severity.name, finding.check.name.replace("_", "-"))
-  var lines: List<Text> = ["{file}:{finding.line}: {severity}: {finding.message} [{label}]"]
+  printf.replace_control_chars("{file}:{finding.line}: {severity}: {finding.message} [{label}]")
+}
+
+fn note_line(file: Str, note: Note) -> Text {
+  printf.replace_control_chars("{file}:{note.line}: note: {note.message}")
+}
+
+fn advice_lines(source: Str, finding: Finding) -> List<Text> {
+  var lines = List<Text>()
   if finding.hint is some(hint) { lines.push("  hint: {hint}") }
   for at, correction in finding.corrections {
     lines.push(

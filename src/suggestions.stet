@@ -61,7 +61,8 @@ pub fn with_corrections(
   for at, finding in found {
     invariant if reported.is_empty() { at == 0 and explained.is_empty() } else { at > 0 }
 
-    if explained.has(finding.check) and not is_about_matter(finding.check) { continue }
+    is_impossible = finding.check is :impossible_mass | :impossible_inertia
+    if explained.has(finding.check) and not is_impossible { continue }
     chosen = best(trials.filter(trial => not has_check(trial.remaining, finding.check)))
     reported.push(Finding { ..finding, corrections: chosen.map(trial => trial.correction) })
     if not chosen.is_empty() {
