@@ -118,7 +118,7 @@ pub fn candidates(pairs: [Landmarks], tops: [Landmarks], trunk: Trunk) -> List<P
   normals = (usual + measured).filter(normal => normal.z.abs() < 0.5)
   var all = List<Plane>()
   for normal in normals {
-    for anchor in [Vector.zero(), trunk.frame.at, trunk.middle] {
+    for anchor in anchors(trunk, normal) {
       // The tolerance grows away from `through`, so that stays by the trunk however far an origin
       // is.
       through = trunk.middle + normal * (anchor - trunk.middle).dot(normal)
@@ -131,6 +131,15 @@ pub fn candidates(pairs: [Landmarks], tops: [Landmarks], trunk: Trunk) -> List<P
 
   // If nothing fits, a plane that faces another way would be a guess that might hide the fault.
   all.filter(plane => plane.normal.dot(normals[0]).abs() > 0.7)
+}
+
+// A robot may be put anywhere in a world, so the world's origin doesn't count against a trunk whose
+// own origin and shapes agree on where its middle is.
+fn anchors(trunk: Trunk, normal: Vector) -> List<Vector> {
+  is_agreed = not trunk.body.is_empty()
+    and (trunk.frame.at - trunk.middle).dot(normal).abs() <= length_tolerance
+  if trunk.is_placed_in_world and is_agreed { return [trunk.frame.at, trunk.middle] }
+  [Vector.zero(), trunk.frame.at, trunk.middle]
 }
 
 // Whether nothing vouches for the plane but the limbs that it's meant to test, and a center of

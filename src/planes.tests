@@ -43,7 +43,18 @@ data Segment {
 type Motion = revolute | prismatic | fixed
 data LocalAxes { turn: Triple, is_axis_reversed: Bool, along_axis: i8 }
 type Limb = List<Segment> where 1 <= it.size <= 4
-type Mistake = heavier | shifted_center | wider_range | longer_shape
+
+type Mistake =
+  | heavier
+  | shifted_center
+  | wider_range
+  | longer_shape
+  | other_inertia
+  | weaker_motor
+  | tilted_axis
+  | farther_out
+  | farther_forward
+  | higher
 
 fn meters(steps: Triple) -> Vector { vec3(F64(steps[0]), F64(steps[1]), F64(steps[2])) / 500.0 }
 fn turn(steps: Triple) -> Quat<F64> { Quat.from_rotation_vector(meters(steps) * 12.0) }
@@ -52,6 +63,21 @@ fn relative(outer: Place, inner: Place) -> (Text, Text) {
   place = outer.inverse().times(inner)
   (yaw, pitch, roll) = place.turn.to_euler(:zyx)
   (written(place.at), "{roll} {pitch} {yaw}")
+}
+
+fn displacement(mistake: Mistake?) -> Vector {
+  match mistake {
+    some(:farther_out) => vec3(0.0, -0.03, 0.0)
+    some(:farther_forward) => vec3(0.03, 0.0, 0.0)
+    some(:higher) => vec3(0.0, 0.0, 0.03)
+    else => Vector.zero()
+  }
+}
+
+// Returns an axis that's about 6° off.
+fn tilted(axis: Vector) -> Vector {
+  across = axis.cross(if axis.x.abs() < 0.7 { vec3(1.0, 0.0, 0.0) } else { vec3(0.0, 1.0, 0.0) })
+  axis + across * (0.1 / across.length())
 }
 
 // Returns a line for each segment. The last one has the mistake, if there is one.
@@ -66,7 +92,7 @@ fn limb_lines(limb: [Segment], side: Int, trunk: Place, mistake: Mistake?) -> Li
     // The mirror image of a turn goes the other way about the mirrored axis.
     slanted = (meters(segment.axis) + 0.001) * flip
     axis = slanted / slanted.length() * if segment.kind == :revolute { flip.y } else { 1.0 }
-    hinge = (meters(segment.hinge) + vec3(0.0, 0.3, 0.0)) * flip
+    hinge = (meters(segment.hinge) + vec3(0.0, 0.3, 0.0)) * flip + displacement(wrong)
     place = Place { turn: turn(local.turn), at: hinge + axis * (F64(local.along_axis) / 2000.0) }
     body = Place {
       turn: Quat.from_rotation_vector(meters(segment.tilt) * 12.0 * flip * flip.y),
@@ -82,14 +108,18 @@ fn limb_lines(limb: [Segment], side: Int, trunk: Place, mistake: Mistake?) -> Li
       (1.0, "lower='{lower}' upper='{upper}'")
     }
 
-    kind = if wrong == :wider_range and segment.kind == :fixed {
+    kind = if wrong is some(:wider_range | :weaker_motor | :tilted_axis)
+        and segment.kind == :fixed {
       "revolute"
     } else {
       segment.kind.name
     }
 
     (joint_xyz, joint_rpy) = relative(places[parent], place)
-    motion = "<axis xyz='{written(place.turn.inverse().rotate(axis * sign))}'/><limit {range} effort='1000'/>"
+    direction =
+      place.turn.inverse().rotate((if wrong == :tilted_axis { tilted(axis) } else { axis }) * sign)
+    effort = if wrong == :weaker_motor { 900 } else { 1000 }
+    motion = "<axis xyz='{written(direction)}'/><limit {range} effort='{effort}'/>"
 
     (xyz, rpy) = relative(place, body)
     center = relative(place, Place {
@@ -97,7 +127,8 @@ fn limb_lines(limb: [Segment], side: Int, trunk: Place, mistake: Mistake?) -> Li
       at: body.at + if wrong == :shifted_center { 0.015 } else { 0.0 },
     }).0
 
-    matter = inertial(if wrong == :heavier { "1.1" } else { "1" }, "0.011 0.008 0.004", center, rpy)
+    moments = if wrong == :other_inertia { "0.011 0.009 0.004" } else { "0.011 0.008 0.004" }
+    matter = inertial(if wrong == :heavier { "1.1" } else { "1" }, moments, center, rpy)
     box = shape("box size='0.1 0.2 {if wrong == :longer_shape { 0.35 } else { 0.3 }}'", xyz, rpy)
     lines.push(
       link(name, matter + box)
@@ -110,13 +141,26 @@ fn limb_lines(limb: [Segment], side: Int, trunk: Place, mistake: Mistake?) -> Li
   lines
 }
 
+// A trunk that's a ball, or a box that faces forward. Its center of mass may be a little off its
+// middle, and its origin a long way off.
+data Torso { is_box: Bool = false, center: Triple = [0, 0, 0], origin: Triple = [0, 0, 0] }
+
 // The whole robot is also moved and yawed in the world, and the trunk has local axes of its own.
-fn generated(limb: [Segment], trunk_axes: Triple, stance: Triple, mistake: Mistake?) -> List<Text> {
-  trunk = Place { turn: turn(trunk_axes), at: Vector.zero() }
+fn generated(
+  limb: [Segment],
+  trunk_axes: Triple,
+  stance: Triple,
+  mistake: Mistake?,
+  torso: Torso = Torso {},
+) -> List<Text> {
+  trunk = Place { turn: turn(trunk_axes), at: meters(torso.origin) }
   world = Place { turn: turn([0, 0, stance[2]]), at: meters(stance) }
   (xyz, rpy) = relative(world, trunk)
-  ball = inertial("10", "1 1 1") + shape("sphere radius='0.5'")
-  [link("world") + link("trunk", ball) + joint("fixed", "world", "trunk", origin(xyz, rpy))]
+  (middle, facing) = relative(trunk, Place.identity())
+  center = relative(trunk, Place { ..Place.identity(), at: meters(torso.center) * 0.1 }).0
+  form = if torso.is_box { "box size='0.6 0.8 1'" } else { "sphere radius='0.5'" }
+  body = inertial("10", "1 1 1", center) + shape(form, middle, facing)
+  [link("world") + link("trunk", body) + joint("fixed", "world", "trunk", origin(xyz, rpy))]
     + limb_lines(limb, 0, trunk, none)
     + limb_lines(limb, 1, trunk, mistake)
 }
@@ -125,8 +169,9 @@ test "different local axes alone are never a fault" (
   limb: Limb,
   trunk_axes: Triple,
   stance: Triple,
+  torso: Torso,
 ) {
-  expect verdict(generated(limb, trunk_axes, stance, none)) == ""
+  expect verdict(generated(limb, trunk_axes, stance, none, torso)) == ""
 }
 
 test "a real difference is reported in any local axes" (
@@ -134,8 +179,17 @@ test "a real difference is reported in any local axes" (
   trunk_axes: Triple,
   stance: Triple,
   mistake: Mistake,
+  torso: Torso,
 ) {
-  lines = generated(limb, trunk_axes, stance, mistake)
+  // Limbs that mirror about the trunk's origin pass, so that mustn't move out along with a limb.
+  centered = Torso { ..torso, origin: [torso.origin[0], 0, torso.origin[2]] }
+  lines = generated(
+    limb,
+    trunk_axes,
+    stance,
+    mistake,
+    if mistake == :farther_out { centered } else { torso },
+  )
   found = report_on(robot_file(lines)).findings
   expect not found.is_empty() and found.all(finding => finding.check.name.starts_with("mirror_"))
   if limb.size > 1 { expect found.all(finding => finding.line == lines.size) }

@@ -9,7 +9,13 @@ import ./solids
 
 // All of this is in overall coordinates. `body` has the trunk's main shapes, and is empty if those
 // aren't known. Only then is `middle` the center of mass, which is usually a little to one side.
-pub data Trunk { part: Size, frame: Frame, body: List<Solid>, middle: Vector }
+pub data Trunk {
+  part: Size,
+  frame: Frame,
+  body: List<Solid>,
+  middle: Vector,
+  is_placed_in_world: Bool,  // Whether it takes its limbs with it, wherever in a world it's put.
+}
 
 // Returns the directions that may run across the robot: the base's level axes, the trunk's, and the
 // edges of its shapes.
@@ -20,7 +26,8 @@ pub fn Trunk.axes(self) -> List<Vector> {
 }
 
 pub fn find(robot: Robot, resting: Pose, matched: Limbs, pairs: [Pair]) -> Trunk {
-  number = trunk_part(robot, resting, matched, pairs)
+  has_limb = parts_with_limbs(robot, resting, pairs)
+  number = trunk_part(robot, resting, matched, has_limb)
   (part, frame) = (robot.parts[number], resting.frames[number])
   body = main_solids(part).map(solid => solids.placed(solid, frame))
   middle = if body.is_empty() {
@@ -29,12 +36,11 @@ pub fn find(robot: Robot, resting: Pose, matched: Limbs, pairs: [Pair]) -> Trunk
     solids.middle(body)
   }
 
-  Trunk { part: number, frame, body, middle }
+  is_placed_in_world = robot.parts[resting.base].is_world() and has_limb[number]
+  Trunk { part: number, frame, body, middle, is_placed_in_world }
 }
 
-// The base is often only a frame of reference, so this is the first part with a mass or a shape
-// that has limbs below it. If the limbs hang from bare frames, it's the heaviest central part.
-fn trunk_part(robot: Robot, resting: Pose, matched: Limbs, pairs: [Pair]) -> Size {
+fn parts_with_limbs(robot: Robot, resting: Pose, pairs: [Pair]) -> List<Bool> {
   var has_limb = List.filled(robot.parts.size, false)
   for pair in pairs {
     has_limb[pair.left] = true
@@ -45,6 +51,12 @@ fn trunk_part(robot: Robot, resting: Pose, matched: Limbs, pairs: [Pair]) -> Siz
     if has_limb[part] and resting.mounts[part] is some(mount) { has_limb[mount.parent] = true }
   }
 
+  has_limb
+}
+
+// The base is often only a frame of reference, so this is the first part with a mass or a shape
+// that has limbs below it. If the limbs hang from bare frames, it's the heaviest central part.
+fn trunk_part(robot: Robot, resting: Pose, matched: Limbs, has_limb: [Bool]) -> Size {
   central = resting.order.filter(part => {
     matched.is_central(part)
       and not robot.parts[part].is_world()

@@ -97,3 +97,12 @@ test casters {
   "cylinder radius='0.2' length='0.1'", "0", "0 0.15 0.01", "0 -0.15 0"   => "2 mirror_place"
   "mesh filename='chassis.stl'", "0", "0.1 0.15 0", "-0.1 -0.15 0"        => "guess"
 }
+
+test "where a robot is put in the world doesn't excuse a limb" {
+  chassis = link("chassis", chassis_mass("0 0 0") + shape("box size='0.3 0.3 0.1'"))
+  world = link("world") + joint("fixed", "world", "chassis", origin("0 -0.005 0"))
+  expect verdict(wheels("chassis", "0 0.21 0", "0 -0.2 0") + [chassis, world]) == "2 mirror_place"
+
+  // Limbs that are bolted to the world itself owe nothing to what stands between them.
+  expect verdict(wheels("world", "0 0.2 0", "0 -0.2 0") + [chassis, world]) == ""
+}
