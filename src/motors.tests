@@ -1,3 +1,4 @@
+import random
 import extra/space { Quat }
 import ./helpers { cube, inertial, joint, link, origin, report_on, robot_file, verdict }
 
@@ -48,14 +49,16 @@ test "a moving part needs a mass, or something with one that's fixed to it" {
 // One part of a generated robot, which hangs from an earlier one.
 data Piece {
   parent: u8,
-  slides: Bool,
+  kind: Mounting,
   at: [i8; 3],
   rpy: [i8; 3],
   axis: [i8; 3],
   center: [i8; 3],
   mass: u8,
-  rest: i8,
+  limits: [i8; 2],
 }
+
+type Mounting = revolute | prismatic | continuous | fixed | floating
 
 type Pieces = List<Piece> where 1 <= it.size <= 6
 
@@ -63,12 +66,24 @@ fn scaled(steps: [i8; 3]) -> Vector { vec3(F64(steps[0]), F64(steps[1]), F64(ste
 fn Piece.direction(self) -> Vector { scaled(@axis) + 0.005 }
 fn Piece.kilograms(self) -> F64 { 0.1 + F64(@mass) / 50.0 }
 
+fn Piece.lower(self) -> F64 { F64(min(@limits[0], @limits[1])) / 100.0 }
+fn Piece.upper(self) -> F64 { F64(max(@limits[0], @limits[1])) / 100.0 }
+
+fn Piece.rest(self) -> F64 {
+  if @kind is not :revolute | :prismatic { return 0.0 }
+  if @lower() > 0.0 { @lower() } else if @upper() < 0.0 { @upper() } else { 0.0 }
+}
+
 // The plain model: a joint's load is how fast the robot's potential energy changes as it moves.
 fn energy(pieces: [Piece], moved: Int, nudge: F64) -> F64 {
   var places: List<space.Pose<F64>> = [space.Pose<F64>.identity()], total = 0.0
+  var is_carried: List<Bool> = [false]  // A floating part stays where it is as the joint moves.
   for at, piece in pieces {
+    is_carried.push(
+      at == moved or piece.kind != :floating and is_carried[Int(piece.parent) % (at + 1)]
+    )
     axis = piece.direction() / piece.direction().length()
-    travel = axis * (F64(piece.rest) / 100.0 + if at == moved { nudge } else { 0.0 })
+    travel = axis * (piece.rest() + if at == moved { nudge } else { 0.0 })
     rpy = scaled(piece.rpy)
     mounted = places[Int(piece.parent) % (at + 1)].times(space.Pose {
       turn: Quat.from_euler(:zyx, rpy.z, rpy.y, rpy.x),
@@ -76,7 +91,7 @@ fn energy(pieces: [Piece], moved: Int, nudge: F64) -> F64 {
     })
 
     place = mounted.times(
-      if piece.slides {
+      if piece.kind == :prismatic {
         space.Pose { turn: Quat<F64>.identity(), at: travel }
       } else {
         space.Pose { turn: Quat.from_rotation_vector(travel), at: Vector.zero() }
@@ -84,32 +99,41 @@ fn energy(pieces: [Piece], moved: Int, nudge: F64) -> F64 {
     )
 
     places.push(place)
+    if not is_carried[at + 1] { continue }
     total += piece.kilograms() * 9.81 * place.transform_point(scaled(piece.center)).z
   }
 
   total
 }
 
-test "a motor is reported exactly when its load is over its limit" (pieces: Pieces, weak: u8) {
-  var lines: List<Text> = [link("world")], expected = List<Text>()
+test "a motor is reported exactly when its load is over its limit" (
+  pieces: Pieces,
+  weak: u8,
+  seed: u64,
+) {
+  // Each line is paired with whether it has a weak motor.
+  var lines: List<(Text, Bool)> = [(link("world"), false)]
   for at, piece in pieces {
     load = ((energy(pieces, at, 1e-5) - energy(pieces, at, -1e-5)) / 2e-5).abs()
     is_weak = (Int(weak) >> at) % 2 == 1 and load > 0.001
-    (effort, rest) = (if is_weak { load - 0.001 } else { load + 0.001 }, F64(piece.rest) / 100.0)
-    parent = Int(piece.parent) % (at + 1)
+    effort = if is_weak { load - 0.001 } else { load + 0.001 }
     inside = origin(helpers.written(scaled(piece.at)), helpers.written(scaled(piece.rpy)))
-      + "<axis xyz='{helpers.written(piece.direction())}'/><limit lower='{rest}' upper='{rest}' effort='{effort}'/>"
-    lines.push(
-      link(
-        "p{at + 1}",
-        inertial("{piece.kilograms()}", "0.1 0.1 0.1", helpers.written(scaled(piece.center))),
-      )
-    )
-    kind = if piece.slides { "prismatic" } else { "revolute" }
-    lines.push(joint(kind, if parent == 0 { "world" } else { "p{parent}" }, "p{at + 1}", inside))
-    if is_weak { expected.push("{lines.size} weak_motor") }
+      + "<axis xyz='{helpers.written(piece.direction())}'/>"
+      + "<limit lower='{piece.lower()}' upper='{piece.upper()}' effort='{effort}'/>"
+    matter = inertial("{piece.kilograms()}", "0.1 0.1 0.1", helpers.written(scaled(piece.center)))
+    parent = Int(piece.parent) % (at + 1)
+    mount =
+      joint(piece.kind.name, if parent == 0 { "world" } else { "p{parent}" }, "p{at + 1}", inside)
+    lines.push((link("p{at + 1}", matter), false))
+    lines.push((mount, is_weak and piece.kind is not :fixed | :floating))
   }
 
-  found = report_on(robot_file(lines)).findings.map(each => "{each.line} {each.check.name}")
-  expect found.sorted() == expected.sorted()
+  var rng = random.new(seed), expected = List<Text>()
+  rng.shuffle(edit lines)
+  for at, line in lines {
+    if line.1 { expected.push("{at + 1} weak_motor") }
+  }
+
+  report = report_on(robot_file(lines.map(line => line.0)))
+  expect report.findings.map(each => "{each.line} {each.check.name}").sorted() == expected.sorted()
 }

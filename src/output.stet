@@ -5,7 +5,7 @@ import ./findings { Edit, Finding, Note, Report }
 import ./model { Robot }
 import ./urdf { Problem }
 
-// `file` is the name of the model's file, and `source` is its text.
+// `file` is the name of the model's file, and `source` is the text that `robot` was read from.
 pub fn report_lines(file: Str, source: Str, robot: Robot, report: Report) -> List<Text> {
   claim shows(result, file, report)
 
