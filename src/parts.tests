@@ -1,3 +1,5 @@
+import vectors { vec3 }
+import extra/space { Quat }
 import ./helpers { inertial, link, shape, verdict }
 
 // `moments` has ixx, iyy and izz, and may go on with ixy, ixz and iyz.
@@ -121,4 +123,62 @@ test "a plate whose moments were rounded is told so" {
 test "a shape that's too far off is reported at its origin, and not at its size" {
   far = shape("sphere radius='0.1'", "0 0 30").replace("<geometry>", "\n<geometry>")
   expect verdict([link("a", far)]) == "1 oversized"
+}
+
+// The claims begin at the principal moments, so these tests begin at the file. A body is a few
+// balls, and its inertia is added up from theirs in the part's own axes.
+data Ball { at: [i8; 3], radius: u8, density: u8 }
+type Balls = List<Ball> where 1 <= it.size <= 4
+
+fn Ball.center(self) -> Vector { vec3(F64(@at[0]), F64(@at[1]), F64(@at[2])) / 1000.0 }
+fn Ball.meters(self) -> F64 { 0.03 + F64(@radius) / 5000.0 }
+
+// Balls may overlap, so even four in one place have to be lighter than osmium.
+fn Ball.kilograms(self) -> F64 {
+  4.0 / 3.0 * pi * @meters().powi(3) * (500.0 + F64(@density) * 20.0)
+}
+
+// Returns ixx, iyy, izz, ixy, ixz and iyz for masses at these offsets, plus `spin` about each axis.
+fn inertia_of(points: [(F64, Vector)], spin: F64) -> Text {
+  [
+    points.sum(((mass, at)) => mass * (at.y * at.y + at.z * at.z)) + spin,
+    points.sum(((mass, at)) => mass * (at.x * at.x + at.z * at.z)) + spin,
+    points.sum(((mass, at)) => mass * (at.x * at.x + at.y * at.y)) + spin,
+    points.sum(((mass, at)) => -mass * at.x * at.y),
+    points.sum(((mass, at)) => -mass * at.x * at.z),
+    points.sum(((mass, at)) => -mass * at.y * at.z),
+  ]
+    .map(value => "{value}")
+    .join(" ")
+}
+
+test "a body of several solids with its true mass properties passes" (balls: Balls) {
+  mass = balls.sum(ball => ball.kilograms())
+  var center = Vector.zero()
+  for ball in balls { center += ball.center() * (ball.kilograms() / mass) }
+  spin = balls.sum(ball => 0.4 * ball.kilograms() * ball.meters().powi(2))
+  moments = inertia_of(balls.map(ball => (ball.kilograms(), ball.center() - center)), spin)
+  shapes =
+    balls.map(ball => shape("sphere radius='{ball.meters()}'", helpers.written(ball.center())))
+  expect verdict([
+    link("a", inertial("{mass}", moments, helpers.written(center)) + shapes.join("")),
+  ]) == ""
+}
+
+type Spread = Int where -3 <= it <= 20
+
+// Along each of three square directions, a real body's mass has a spread of zero or more, and in at
+// least two of them it has some.
+test "an inertia is impossible just if it takes a negative mass, in any axes" (
+  spreads: [Spread; 3],
+  tilt: [i8; 3],
+  rpy: [i8; 3],
+) {
+  turn = Quat.from_rotation_vector(vec3(F64(tilt[0]), F64(tilt[1]), F64(tilt[2])) / 40.0)
+  directions = [vec3(1.0, 0.0, 0.0), vec3(0.0, 1.0, 0.0), vec3(0.0, 0.0, 1.0)]
+  points = List.filled_by(3, at => (F64(spreads[at]), turn.rotate(directions[at]) * 0.1))
+  angles = rpy.map(step => "{F64(step) / 40.0}").join(" ")
+  is_real = spreads.all(spread => spread >= 0) and spreads.count(spread => spread > 0) >= 2
+  expect verdict([link("a", inertial("1", inertia_of(points, 0.0), rpy: angles))])
+    == if is_real { "" } else { "1 impossible_inertia" }
 }
