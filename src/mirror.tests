@@ -1,3 +1,4 @@
+import ./sketches
 import ./helpers { cube, inertial, joint, link, origin, report_on, robot_file, shape, verdict }
 
 // Lines 2 to 6 are the left leg, and 7 to 11 the right: the hip, the thigh, the knee, the shin and
@@ -120,15 +121,16 @@ test "the correction may be on either side" {
 }
 
 test "a sound part isn't corrected to match an implausible twin" {
+  (sound, light) = each(("left", "right"), ("right", "left"))
   lines = [link("base", cube())]
-    + [("left", "0.1", "1", "0.002"), ("right", "-0.1", "0.001", "2e-6")].map(
+    + [(sound, "0.1", "1", "0.002"), (light, "-0.1", "0.001", "2e-6")].map(
       ((name, y, mass, moment)) => {
         body = inertial(mass, "{moment} {moment} {moment}") + shape("box size='0.1 0.1 0.1'")
         link(name, body) + joint("fixed", "base", name, origin("0 {y} 0"))
       }
     )
 
-  expect verdict(lines) == "3 too_light, 3 mirror_mass"
+  expect verdict(lines) == "3 too_light, {if light == "right" { 3 } else { 2 }} mirror_mass"
     and helpers.suggestions_for(lines).is_empty()
 }
 
@@ -200,4 +202,80 @@ test knob {
   "rpy='0", "rpy='0.3"  => "9 mirror_shape"
   "0.02", "0.03"        => "10 mirror_shape"
   "0.2", "0.01"         => "11 mirror_shape"
+}
+
+// Edits the right leg, and then swaps the legs' names, so the same fault has to be found on the
+// left.
+fn checks_on_each_side(before: Str, after: Str) -> Text {
+  lines = edited(before, after)
+  swapped =
+    lines.map(line => line.replace("left", "@").replace("right", "left").replace("@", "right"))
+  checks = [lines, swapped].map(each => {
+    report_on(robot_file(each)).findings.map(finding => finding.check.name).join(" ")
+  })
+
+  expect checks[0] == checks[1]
+  checks[0]
+}
+
+test checks_on_each_side {
+  "effort='30'", ""                => "mirror_joint"
+  "effort='30'", "effort='30.5'"   => ""
+  "effort='30'", "effort='30.7'"   => "mirror_joint"
+  "xyz='0 1 0'", "xyz='0.016 1 0'" => ""
+  "xyz='0 1 0'", "xyz='0.019 1 0'" => "mirror_axis"
+  "upper='2'", "upper='2.016'"     => ""
+  "upper='2'", "upper='2.019'"     => "mirror_range"
+  "upper='0.1'", "upper='0.1009'"  => ""
+  "upper='0.1'", "upper='0.1011'"  => "mirror_range"
+  "0.05 0 -0.1", "0.0525 0 -0.1"   => ""
+  "0.05 0 -0.1", "0.0527 0 -0.1"   => "mirror_place"
+  "visual>", "sensor>"             => "mirror_shape mirror_shape"
+}
+
+// Returns the verdict on two parts that are fixed to a bolted base. The right one is on line 4.
+fn twins(left: Str, right: Str, right_xyz: Str = "0 -0.2 0", more: Str = "") -> Text {
+  verdict([
+    link("world") + link("base", cube()) + joint("fixed", "world", "base"),
+    more,
+    link("left", left) + joint("fixed", "base", "left", origin("0 0.2 0")),
+    link("right", right) + joint("fixed", "base", "right", origin(right_xyz)),
+  ])
+}
+
+test "collision shapes are compared, even if the visual ones mirror" {
+  (small, large) = (
+    sketches.solid("sphere radius='0.05'", "0 0 0"),
+    sketches.solid("sphere radius='0.06'", "0 0 0"),
+  )
+  expect twins(cube() + small, cube() + large) == "4 mirror_shape"
+}
+
+test "a twin that's only a frame is compared with one that has a mass" {
+  matter = inertial("0.6", "0.001 0.001 0.001")
+  expect twins(matter, "") == "4 mirror_mass" and twins("", matter) == "4 mirror_mass"
+}
+
+test "a part whose frame and mass are moved, but not its shape, is told just what's wrong" {
+  right = inertial("0.6", "0.001 0.001 0.001") + shape("box size='0.1 0.1 0.1'", "-0.02 0 0")
+  expect twins(cube(), right, "0.02 -0.2 0") == "4 mirror_center"
+}
+
+test "bare frames are compared if they carry a mass, by their place if only one does" {
+  lamp = link("lamp", cube()) + joint("fixed", each("left", "right"), "lamp")
+  expect twins("", "", "0 -0.2 0", lamp) == ""
+  expect twins("", "", "0 -0.25 0", lamp) == "4 mirror_place"
+}
+
+test "a range that doesn't mirror names the limit that corresponds on the other side" {
+  lines = [link("base", cube())]
+    + [("left", "0.2", "-1", "0.5"), ("right", "-0.2", "-0.7", "1")].map(
+      ((name, y, lower, upper)) => {
+        limit = "<limit\nlower='{lower}'\nupper='{upper}'/>"
+        link(name, cube()) + joint("revolute", "base", name, origin("0 {y} 0") + limit)
+      }
+    )
+
+  expect verdict(lines) == "6 mirror_range"
+  expect report_on(robot_file(lines)).findings[0].message.contains("(line 4)")
 }

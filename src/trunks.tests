@@ -106,3 +106,18 @@ test "where a robot is put in the world doesn't excuse a limb" {
   // Limbs that are bolted to the world itself owe nothing to what stands between them.
   expect verdict(wheels("world", "0 0.2 0", "0 -0.2 0") + [chassis, world]) == ""
 }
+
+test "the trunk is what carries the limbs, even if a load on it is heavier" {
+  chassis = link("chassis", chassis_mass("0 0 0") + shape("box size='0.3 0.3 0.1'"))
+  crate = link("crate", inertial("9", "0.05 0.05 0.05") + shape("box size='0.2 0.2 0.2'"))
+    + joint("fixed", "chassis", "crate", origin("0 0.005 0.15"))
+  expect verdict(wheels("chassis", "0 0.21 0", "0 -0.2 0") + [chassis, crate]) == "2 mirror_place"
+}
+
+test "a chassis that's drawn askew in its own axes still shows where a limb belongs" {
+  box = shape("box size='0.3 0.2 0.1'", rpy: "0 0 {0.6.atan2(0.8)}")
+  lines = wheels("chassis", "-0.12 0.16 0", "0.16 -0.13 0")
+    .map(line => line.replace("0 1 0", "-0.6 0.8 0"))
+  found = report_on(robot_file(lines + [link("chassis", chassis_mass("0 0 0") + box)])).findings
+  expect found[0].message.ends_with("not (0.12, -0.16, 0)")
+}
