@@ -11,6 +11,7 @@ fn lever(kind: Str, axis: Str, effort: Str) -> Text {
 test lever {
   "revolute", "0 1 0", "2.943"    => ""
   "revolute", "0 1 0", "2.942"    => "3 weak_motor"
+  "revolute", "0 1 0", "2.942999" => "3 weak_motor"
   "continuous", "0 -7 0", "2.942" => "3 weak_motor"
   "revolute", "0 0 1", "0"        => ""
   "revolute", "1 0 0", "0"        => ""

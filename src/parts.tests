@@ -58,6 +58,28 @@ test "shapes are tested even without a mass" {
   expect verdict([link("world", shape("box size='100 100 1'"))]) == ""
 }
 
+test "each limit on a part is where the notes put it" {
+  expect bare("1", "1.81e-4 1.81e-4 1.81e-4") == ""
+  expect bare("1", "1.79e-4 1.79e-4 1.79e-4") == "1 too_compact"
+  ball = shape("sphere radius='0.1'")
+  expect verdict([link("a", inertial("1", "0.0156 0.0156 0.0156") + ball)]) == ""
+  expect verdict([link("a", inertial("1", "0.0157 0.0157 0.0157") + ball)]) == "1 inertia_too_large"
+  expect verdict([link("a", shape("box size='1 5 1'"))]) == ""
+  expect verdict([link("a", shape("box size='1 5.01 1'"))]) == "1 oversized"
+}
+
+test "a shape that's both visual and collision has no more room than one" {
+  form = shape("box size='0.04 0.04 0.4'")
+  both = form + form.replace("visual>", "collision>")
+  expect verdict([link("a", inertial("17", "0.2 0.2 0.004") + both)]) == "1 too_dense"
+}
+
+test "a mesh gets a note, whichever use it has" {
+  mesh = shape("mesh filename='a.stl'").replace("visual", each("visual", "collision"))
+  expect helpers.report_on(helpers.robot_file([link("a", mesh)])).notes[0].message
+    .starts_with("meshes")
+}
+
 test "a solid beside a mesh isn't taken for the whole part" {
   shapes = shape("sphere radius='0.01'", "0 0 0.3") + shape("mesh filename='a.stl'")
   expect verdict([link("a", inertial("1", "0.01 0.01 0.01") + shapes)]) == ""

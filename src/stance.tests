@@ -81,3 +81,23 @@ test "an arm that brushes the ground doesn't carry the base" {
   expect report_on(robot_file(lines)).notes
     .any(note => note.message.contains("no legs were tested"))
 }
+
+test "a floating part hides what the feet carry" {
+  lines = [
+    post("sphere radius='0.1'", "0.1 0 0.9"),
+    link("kite", helpers.cube()),
+    joint("floating", "post", "kite"),
+  ]
+  report = report_on(robot_file(lines))
+  expect report.findings.is_empty()
+  expect report.notes.any(note => note.message.starts_with("standing wasn't tested"))
+}
+
+// A dumbbell that's 0.5 m across, with one end off the ground.
+fn dumbbell(gap: Str) -> Text {
+  ends =
+    collision("sphere radius='0.05'", "-0.2 0 0") + collision("sphere radius='0.05'", "0.2 0 {gap}")
+  verdict([link("a", inertial("1", "0.001 0.04 0.04") + ends)])
+}
+
+expect dumbbell("0.009") == "" and dumbbell("0.011") == "1 tips_over"
