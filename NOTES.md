@@ -40,7 +40,7 @@ Unit corrections
 - A correction also has to break no other test of that part or joint. At most two causes are offered, the likelier first.
 - A correction shows each whole tag, to be typed over the one that starts at that line. It gives the column too if the line has more than one such tag.
 - Lengths, masses and angles are only taken to be in another unit if one of the numbers is at least 1.
-- If one correction clears several findings on a part, a joint or a pair of twins, only the first is printed.
+- If one correction clears several findings on a part, a joint or a pair of twins, only the first is printed. An impossible mass or inertia always is.
 
 Symmetry
 - Positions have to match to 1 mm plus 0.5% of their distance from the middle, angles to 1°, and masses, inertias and efforts to 2%.
