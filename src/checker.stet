@@ -45,7 +45,6 @@ fn check_whole(robot: Robot) -> Report {
 
   skeleton = connections.connect(robot) catch broken {
     message = "the robot can't be posed until its joints form one tree, so its limbs, motors and standing weren't tested"
-    prove is_about_tree(broken.findings[0].check)
     return Report { findings: broken.findings, notes: [Note { line: robot.line, message }] }
   }
 

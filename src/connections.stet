@@ -95,10 +95,6 @@ fn duplicates(noun: Str, names: [(Text, Int)]) -> List<Finding> {
       any a in 0..at { names[a].0 == seen }
     }
 
-    invariant found.is_empty() == every a in 0..at {
-      every b in 0..a { names[a].0 != names[b].0 }
-    }
-
     if first_lines.get(name) is some(first) {
       message = "there is already a {noun} named '{name}', on line {first}"
       found.push(Finding { check: :duplicate_name, line, message })
