@@ -44,7 +44,9 @@ Unit corrections
 
 Symmetry
 - Positions have to match to 1 mm plus 0.5% of their distance from the middle, angles to 1°, and masses, inertias and efforts to 2%.
-- The mirror plane is the upright one that fits the most twins, and passes through the base's origin, the trunk's origin or the middle of the trunk's largest shapes. A world's origin doesn't count if the trunk's origin is in the middle of those shapes. It faces along an axis of the base, the trunk or those shapes, or any other way in which they mirror themselves. The trunk is the first part with a mass or a shape that has limbs below it, or else the heaviest part outside the limbs.
+- The mirror plane is the upright one that fits the most twins, and passes through the base's origin, the trunk's origin or the middle of the trunk's largest shapes. A world's origin doesn't count if the trunk's origin is in the middle of those shapes.
+- The plane faces along an axis of the base, the trunk or those shapes, or any other way in which they mirror themselves.
+- The trunk is the first part with a mass or a shape that has limbs below it, or else the heaviest part outside the limbs.
 - A finding is at the right twin's line and names the left's, though either may be the wrong one.
 - Below a part that's out of place, only masses and motors are compared.
 - A part is reported for having no twin only if its name says "left" or "right" in full. One with just a letter for its side gets a note. Twin frames of reference outside any limb, such as a camera's eyes, aren't compared.

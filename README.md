@@ -48,7 +48,7 @@ Checked on every run:
 Only tested, on generated robots:
 - **Symmetry.** Robots are mirrored exactly and written in random axes, with the trunk's origin and center of mass off its middle, and have to pass. With one of ten kinds of difference planted, they have to fail. Limbs that mirror about the base's or the trunk's origin pass even if the trunk is to one side. If the trunk has no shapes that can be measured, the plane may be a guess that hides a limb, and a note then says so.
 - **Corrections.** The printed tags are typed into the file, however it's laid out, and the finding has to be gone when the whole file is checked again.
-- **Lines.** Each finding has to be at the right attribute of the part or joint that it names, and a value that it quotes has to be on that line. An inertia is reported at its tag.
+- **Lines.** Each finding has to be at the right attribute of the part or joint that it names, and if it repeats a value from the file, that has to be on the line. An inertia is reported at its tag.
 - **Skipped tests.** Five kinds of fault are hidden behind meshes, missing values, misnamed twins, a `world` and a broken tree. Each has to be reported, or a note has to say that its test wasn't run.
 - **Motor loads,** against the change in the robot's potential energy.
 - **Real and impossible bodies,** from the file to the verdict.
