@@ -62,3 +62,30 @@ test "each finding and note is printed in order, with its line and its words" (s
 
   expect examine("a.urdf", file).lines.filter(line => line.starts_with("a.urdf:")) == due
 }
+
+// Returns a robot whose one joint names `child`, beside a part named `part` and a base named
+// `base`.
+fn named(base: [u8], part: [u8], child: [u8]) -> List<u8> {
+  concat([
+    "<robot><link name='",
+    base,
+    "'/><link name='",
+    part,
+    "'/>",
+    "<joint name='j' type='fixed'><parent link='",
+    base,
+    "'/><child link='",
+    child,
+    "'/></joint></robot>",
+  ])
+}
+
+test "names in Latin-1 that differ only in an accent are different names" with scenarios {
+  (grave, acute) = (concat(["pi", [0xe8], "ce"]), concat(["pi", [0xe9], "ce"]))
+  with_tool(() => {
+    write_file("sound.urdf", named(grave, acute, acute))
+    expect run_command("sound.urdf").exit_code == 0
+    write_file("broken.urdf", named("base", grave, acute))
+    expect run_command("broken.urdf").stdout.contains("names 'piéce', but there is no such part")
+  })
+}
