@@ -89,3 +89,19 @@ test "names in Latin-1 that differ only in an accent are different names" with s
     expect run_command("broken.urdf").stdout.contains("names 'piéce', but there is no such part")
   })
 }
+
+// Bytes from 128 up have no meaning in XML's syntax, and may or may not add up to UTF-8.
+test "names match just if their bytes do, whatever the encoding" (
+  first: [u8; 2],
+  second: [u8; 2],
+  has_mark: Bool,
+) with scenarios {
+  [a, b] = [first, second].map(name => name.map(byte => byte | 0x80)) else panic("there are two")
+  mark: Str = if has_mark { "\u{feff}" } else { "" }
+  with_tool(() => {
+    write_file("apart.urdf", concat([mark, named(a, b, b)]))
+    expect run_command("apart.urdf").exit_code == if a != b { 0 } else { 1 }
+    write_file("alike.urdf", concat([mark, named("base", a, b)]))
+    expect run_command("alike.urdf").exit_code == if a == b { 0 } else { 1 }
+  })
+}
