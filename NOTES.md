@@ -18,6 +18,7 @@
 
 ## Other rules
 Reading
+- A file that isn't UTF-8 is read as Latin-1, whatever it declares. UTF-16 is refused.
 - Unknown tags are ignored, but one that's a single typo from a tag that the checker reads is refused, as is an unexpanded xacro macro.
 - A number has to be within ±1e30, except that a limit may be larger to mean "no limit". Tags may nest 200 deep.
 - `<mimic>`, speeds, damping and friction are ignored, so a mimic joint rests like any other.

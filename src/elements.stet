@@ -36,6 +36,13 @@ pub fn Element.with_values(self, values: Map<Int, Text>) -> Element {
   }
 }
 
+// Older editors don't save UTF-8. Latin-1 has a character for each byte, so whatever such a file's
+// real encoding is, its names stay distinct.
+pub fn decoded(file: [u8]) -> Text {
+  if file.utf8() is some(text) { return text }
+  Text.from_latin1(file.strip_prefix("\u{feff}") else file)
+}
+
 const name_ends = ascii_set(" \t\r\n<>/=\"'&!?")
 const spaces = ascii_set(" \t\r\n")
 

@@ -4,6 +4,7 @@
 import cli
 import io
 import ./checker
+import ./elements
 import ./findings { Report }
 import ./model { Robot }
 import ./output
@@ -55,7 +56,7 @@ fn main() -> u8 {
   // What's read is examined, and the outcome is just what's printed and returned.
   claim after io.Reader.read_all(_, _) returned _ { examine returned _ }
   claim before examine(_, source) {
-    any io.Reader.read_all returned contents { source == contents.utf8_lossy() }
+    any io.Reader.read_all returned contents { source == elements.decoded(contents) }
   }
 
   claim every examine returned outcome {
@@ -70,8 +71,7 @@ fn main() -> u8 {
     return io.report(2, "robot-check: {e}")
   }
 
-  // Older editors save comments in other encodings, which shouldn't stop the check.
-  outcome = examine(options.file.text(), contents.utf8_lossy())
+  outcome = examine(options.file.text(), elements.decoded(contents))
   print_lines(outcome.lines)
   outcome.exit_code
 }
