@@ -279,3 +279,22 @@ test "a range that doesn't mirror names the limit that corresponds on the other 
   expect verdict(lines) == "6 mirror_range"
   expect report_on(robot_file(lines)).findings[0].message.contains("(line 4)")
 }
+
+fn block(xyz: Str, size: Str = "0.04 0.04 0.04") -> Text { shape("box size='{size}'", xyz) }
+
+test "a shape is compared even if it's between others, or beside a mesh" {
+  (ends, mesh) = (block("0.1 0 0") + block("-0.1 0 0"), shape("mesh filename='a.stl'"))
+  (left, right) = each(
+    (ends + block("0.05 0 0"), ends + block("-0.05 0 0")),
+    (ends, block("0 0 0", "0.24 0.04 0.04")),
+    (mesh + block("0 0 0"), mesh + block("0 0 0", "0.4 0.4 0.4")),
+  )
+  expect twins(left, right) == "4 mirror_shape"
+}
+
+test "one shape mirrors several that fill the same space" {
+  halves = block("0.02 0 0") + block("-0.02 0 0") + block("0.01 0 0", "0.01 0.01 0.01")
+  expect twins(block("0 0 0", "0.08 0.04 0.04"), halves) == ""
+  rods = ["0.05", "-0.05"].map(z => shape("cylinder radius='0.02' length='0.1'", "0 0 {z}"))
+  expect twins(rods.join(""), shape("cylinder radius='0.02' length='0.2'")) == ""
+}
