@@ -298,3 +298,24 @@ test "one shape mirrors several that fill the same space" {
   rods = ["0.05", "-0.05"].map(z => shape("cylinder radius='0.02' length='0.1'", "0 0 {z}"))
   expect twins(rods.join(""), shape("cylinder radius='0.02' length='0.2'")) == ""
 }
+
+// Returns a shape in each of these cells of a 3 by 3 by 3 grid. `sign` is -1 on the right side.
+fn in_cells(cells: [Cell], form: Str, sign: Int) -> Text {
+  cells.map(at => shape(form, "{at % 3}e-1 {at / 3 % 3 * sign}e-1 {at / 9}e-1")).join("")
+}
+
+type Cell = Int where 0 <= it < 27
+
+test "twins of many shapes mirror just if they fill the same space" (
+  shared: List<Cell>,
+  only_left: Cell,
+  only_right: Cell,
+  is_round: Bool,
+  has_mesh: Bool,
+) {
+  form = if is_round { "sphere radius='0.02'" } else { "box size='0.03 0.04 0.05'" }
+  mesh = if has_mesh { shape("mesh filename='a.stl'") } else { "" }
+  (left, right) = (shared + [only_left], [only_right] + shared.reversed())
+  expect twins(mesh + in_cells(left, form, 1), in_cells(right, form, -1) + mesh)
+    == if Set.of(left) == Set.of(right) { "" } else { "4 mirror_shape" }
+}
