@@ -113,7 +113,7 @@ fn Comparison.is_wholly_moved(self) -> Bool {
     (@left.part.visual, @right.part.visual),
   ] {
     if left.is_known() and right.is_known() {
-      matches.push(@outline_mismatch(left.solids, right.solids) is none)
+      matches.push(@mismatch(left.solids, right.solids) is none)
     }
   }
 
@@ -222,9 +222,12 @@ fn Comparison.different_shapes(self, use: Str, left: Shapes, right: Shapes) -> F
     )
   }
 
-  if not left.is_known() or not right.is_known() { return none }
-  detail =
-    "its {use} shapes are up to {rounded(try @outline_mismatch(left.solids, right.solids))} m out"
+  // A mesh on one side may stand for any solids on the other.
+  if left.has_mesh != right.has_mesh or left.solids.is_empty() or right.solids.is_empty() {
+    return none
+  }
+
+  detail = "its {use} shapes are up to {rounded(try @mismatch(left.solids, right.solids))} m out"
   (left_solids, right_solids) = (@left.placed(left.solids), @right.placed(right.solids))
   (left_line, right_line) =
     @differing_lines(@odd_one(left_solids, right_solids), @odd_one(right_solids, left_solids))
@@ -233,9 +236,7 @@ fn Comparison.different_shapes(self, use: Str, left: Shapes, right: Shapes) -> F
 
 // Returns the first solid that has no mirror image among the `others`, or else just the first.
 fn Comparison.odd_one(self, shapes: [Solid], others: [Solid]) -> Solid {
-  shapes.first_where(solid => not others.any(other => {
-    @plane.mirrors(solid.frame.at, other.frame.at) and @plane.mismatch([solid], [other]) is none
-  })) else shapes[0]
+  shapes.first_where(solid => not @plane.has_image(solid, others)) else shapes[0]
 }
 
 // Returns the lines that say why two solids don't mirror: their places, their sizes, or else the
@@ -258,7 +259,7 @@ fn Comparison.differing_lines(self, left: Solid, right: Solid) -> (Int, Int) {
   (left.lines.rpy, right.lines.rpy)
 }
 
-fn Comparison.outline_mismatch(self, left: [Solid], right: [Solid]) -> F64? {
+fn Comparison.mismatch(self, left: [Solid], right: [Solid]) -> F64? {
   @plane.mismatch(@left.placed(left), @right.placed(right))
 }
 

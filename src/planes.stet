@@ -54,9 +54,43 @@ const directions: List<Vector> = List
   .filled_by(27, at => vec3(F64(at % 3), F64(at / 3 % 3), F64(at / 9)) - 1.0)
   .filter_map(direction => direction.normalize())
 
-// Compares how far the solids extend in each direction, so their order and their own axes don't
-// matter. Returns the greatest difference, if it's out of tolerance.
+// Compares the space that the solids fill, so their order, their own axes and how they divide it up
+// don't matter. Returns a difference that's out of tolerance, if there is one.
 pub fn Plane.mismatch(self, left: [Solid], right: [Solid]) -> F64? {
+  @outline_mismatch(left, right) else @overhang(left, right) else @overhang(right, left)
+}
+
+pub fn Plane.has_image(self, solid: Solid, others: [Solid]) -> Bool {
+  others.any(other => {
+    @mirrors(solid.frame.at, other.frame.at) and @outline_mismatch([solid], [other]) is none
+  })
+}
+
+// Outlines can't show what lies between the outermost solids. So this tries points all through each
+// solid that has no mirror image, and returns how far one is from the `others`.
+fn Plane.overhang(self, shapes: [Solid], others: [Solid]) -> F64? {
+  tolerance = tolerance_at(min(@reach(shapes), @reach(others)))
+  for solid in shapes {
+    if @has_image(solid, others) { continue }
+    images = points_in(solid).map(inside => @reflect(inside))
+    bare = images.filter(image => others.all(other => solids.distance_to(other, image) > tolerance))
+    gaps = bare.filter_map(image => others.map(other => solids.distance_to(other, image)).min())
+    if gaps.max() is some(gap) { return gap }
+  }
+
+  none
+}
+
+// Returns points on the way from a solid's center to its surface, in each direction.
+fn points_in(solid: Solid) -> List<Vector> {
+  directions.flat_map(direction => {
+    surface = solids.farthest_point(solid, solid.frame.transform_vector(direction))
+    List.filled_by(9, step => solid.frame.at.mix(surface, F64(step) / 8.0))
+  })
+}
+
+// Compares how far the solids extend in each direction.
+fn Plane.outline_mismatch(self, left: [Solid], right: [Solid]) -> F64? {
   worst = try directions
     .map(direction => {
       (@extent(left, @reflect_direction(direction)) - @extent(right, direction)).abs()

@@ -58,6 +58,19 @@ pub fn farthest_point_of_all(solids: [Solid], direction: Vector) -> Vector {
     else panic("there's at least one solid")
 }
 
+// Returns how far a point is from the solid, or 0 if it's inside.
+pub fn distance_to(solid: Solid, point: Vector) -> F64 {
+  local = solid.frame.linear.transpose().apply(point - solid.frame.at)
+  excess = match solid.form {
+    :box(size) => local.abs() - size * 0.5
+    :cylinder(radius, length) =>
+      vec3(local.xy().length() - radius, 0.0, local.z.abs() - length * 0.5)
+    :sphere(radius) => vec3(local.length() - radius, 0.0, 0.0)
+  }
+
+  excess.max(Vector.zero()).length()
+}
+
 // Returns how far the solids extend from a point or a line, or a little more. `distance` measures
 // from that point or line.
 pub fn reach(solids: [Solid], distance: fn(Vector) -> F64) -> F64 {
