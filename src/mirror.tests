@@ -319,3 +319,15 @@ test "twins of many shapes mirror just if they fill the same space" (
   expect twins(mesh + in_cells(left, form, 1), in_cells(right, form, -1) + mesh)
     == if Set.of(left) == Set.of(right) { "" } else { "4 mirror_shape" }
 }
+
+// A rod's moment about its length is a small part of its whole inertia.
+fn rods(right_moments: Str) -> Text {
+  twins(inertial("0.2", "0.0015 0.0015 1e-5"), inertial("0.2", right_moments))
+}
+
+test rods {
+  "0.0015 0.0015 1e-5"    => ""
+  "0.0015 0.0015 1e-6"    => "4 mirror_inertia"
+  "0.0015 0.0015 1.01e-5" => ""
+  "0.0015 0.0015 1.03e-5" => "4 mirror_inertia"
+}
