@@ -1,5 +1,9 @@
+import vectors { vec3 }
+import ./quantities
 import ./sketches
-import ./helpers { cube, inertial, joint, link, origin, report_on, robot_file, shape, verdict }
+import ./helpers {
+  cube, inertial, joint, link, origin, report_on, robot_file, shape, verdict, written,
+}
 
 // Lines 2 to 6 are the left leg, and 7 to 11 the right: the hip, the thigh, the knee, the shin and
 // a frame for the toe.
@@ -330,4 +334,46 @@ test rods {
   "0.0015 0.0015 1e-6"    => "4 mirror_inertia"
   "0.0015 0.0015 1.01e-5" => ""
   "0.0015 0.0015 1.03e-5" => "4 mirror_inertia"
+}
+
+type Digits = Int where 3 <= it <= 6
+
+// Returns the moments of a box of 12 kg, whose sides are from 1 cm to 2.56 m.
+fn box_moments(sides: [u8; 3]) -> Vector {
+  squares = (vec3(F64(sides[0]), F64(sides[1]), F64(sides[2])) + 1.0).map(side => side * side / 1e4)
+  vec3(squares.y + squares.z, squares.x + squares.z, squares.x + squares.y)
+}
+
+// The other checks may object to these parts, so only this finding is looked for.
+fn is_inertia_reported(left: Text, right: Text) -> Bool {
+  twins(left, right).contains("mirror_inertia")
+}
+
+// With less than 7%, three moments that are nearly equal could each be within 2% of another.
+test "a wrong moment is reported, whatever the part's proportions" (sides: [u8; 3], is_less: Bool) {
+  due = box_moments(sides)
+  wrong = due
+    + due * each(vec3(1.0, 0.0, 0.0), vec3(0.0, 1.0, 0.0), vec3(0.0, 0.0, 1.0))
+      * if is_less { -0.07 } else { 0.07 }
+  expect is_inertia_reported(inertial("12", written(due)), inertial("12", written(wrong)))
+}
+
+test "the same inertia passes if it's written in other axes and rounded" (
+  sides: [u8; 3],
+  rpy: [i8; 3],
+  digits: Digits,
+) {
+  due = box_moments(sides)
+  angles = vec3(F64(rpy[0]), F64(rpy[1]), F64(rpy[2])) / 40.0
+  turned = geometry.turned_inertia(
+    geometry.Matrix.from_scale(due),
+    geometry.from_roll_pitch_yaw(angles).transpose(),
+  )
+  terms = [turned.x.x, turned.y.y, turned.z.z, turned.x.y, turned.x.z, turned.y.z].map(
+    term => quantities.to_digits(term, digits)
+  )
+  expect not is_inertia_reported(
+    inertial("12", written(due)),
+    inertial("12", terms.join(" "), rpy: written(angles)),
+  )
 }
