@@ -44,7 +44,7 @@ Unit corrections
 - If one correction clears several findings on a part, a joint or a pair of twins, only the first is printed. An impossible mass or inertia always is.
 
 Symmetry
-- Positions have to match to 1 mm plus 0.5% of their distance from the middle, angles to 1°, and masses, inertias and efforts to 2%.
+- Positions have to match to 1 mm plus 0.5% of their distance from the middle, angles to 1°, and masses, inertias and efforts to 2%. So does the least principal moment by itself, give or take 2% of the products of inertia as they were written.
 - Twins' shapes have to fill the same space, however they divide it up. They aren't compared if only one twin has a mesh, or one has nothing but meshes.
 - The mirror plane is the upright one that fits the most twins, and passes through the base's origin, the trunk's origin or the middle of the trunk's largest shapes. A world's origin doesn't count if the trunk's origin is in the middle of those shapes.
 - The plane faces along an axis of the base, the trunk or those shapes, or any other way in which they mirror themselves.

@@ -3,8 +3,9 @@
 import vectors { vec3 }
 import ./findings { Check, Finding, present }
 import ./geometry { Frame, Matrix, Vector }
+import ./inertia
 import ./joints
-import ./model { Joint, Part, Shapes, Solid }
+import ./model { Inertial, Joint, Part, Shapes, Solid }
 import ./parts
 import ./planes { Plane }
 import ./pose
@@ -187,11 +188,14 @@ fn Comparison.different_inertia(self) -> Finding? {
   due = geometry.turned_inertia(left.inertia, @plane.reflection().times(@left.frame.linear))
   actual = geometry.turned_inertia(right.inertia, @right.frame.linear)
   (difference, scale) = (magnitude(due - actual), max(magnitude(due), magnitude(actual)))
-  if difference <= share_tolerance * scale { return none }
+  detail: Text = if difference > share_tolerance * scale {
+    "its inertia differs by {rounded((100.0 * difference / scale).round())}%"
+  } else {
+    try different_least_moment(left, right)
+  }
 
-  detail = "its inertia differs by {rounded((100.0 * difference / scale).round())}%"
   local = geometry.turned_inertia(due, (@right.frame.linear.times(right.axes)).transpose())
-  hint = "the mirror image has ixx={term(local.x.x, scale)} iyy={term(local.y.y, scale)} izz={term(local.z.z, scale)} "
+  hint = "the mirror image has ixx={rounded(local.x.x)} iyy={rounded(local.y.y)} izz={rounded(local.z.z)} "
     + "ixy={term(local.x.y, scale)} ixz={term(local.x.z, scale)} iyz={term(local.y.z, scale)}"
   is_worth_copying = parts.faults(@left.part).is_empty()
   @finding(
@@ -203,9 +207,25 @@ fn Comparison.different_inertia(self) -> Finding? {
   )
 }
 
+// A thin part's least moment is too small to show in its whole inertia. Rounding the products of
+// inertia changes that moment, so they add to the tolerance.
+fn different_least_moment(left: Inertial, right: Inertial) -> Text? {
+  due = inertia.principal_moments(left.inertia).least
+  actual = inertia.principal_moments(right.inertia).least
+  scale = max(due.abs(), actual.abs()) + written_products(left) + written_products(right)
+  rounding = magnitude(left.inertia) * 1e-12
+  if (due - actual).abs() <= share_tolerance * scale + rounding { return none }
+  "its least principal moment is {rounded(actual)} kg·m², not {rounded(due)}"
+}
+
+fn written_products(inertial: Inertial) -> F64 {
+  written = geometry.turned_inertia(inertial.inertia, inertial.axes.transpose())
+  written.x.y.abs() + written.x.z.abs() + written.y.z.abs()
+}
+
 // This is the same in any axes.
-fn magnitude(inertia: Matrix) -> F64 {
-  vec3(inertia.x.length(), inertia.y.length(), inertia.z.length()).length()
+fn magnitude(matrix: Matrix) -> F64 {
+  vec3(matrix.x.length(), matrix.y.length(), matrix.z.length()).length()
 }
 
 fn term(value: F64, scale: F64) -> Text {

@@ -336,6 +336,16 @@ test rods {
   "0.0015 0.0015 1.03e-5" => "4 mirror_inertia"
 }
 
+test "a wire's least moment isn't rounded away in the inertia that's offered for copying" {
+  lines = [link("base", cube())]
+    + [("left", "", "1e-8"), ("right", "-", "1e-7")].map(((name, y, izz)) => {
+      link(name, inertial("0.2", "0.0015 0.0015 {izz}"))
+        + joint("fixed", "base", name, origin("0 {y}0.2 0"))
+    })
+
+  expect report_on(robot_file(lines)).findings[0].hint is some(hint) and hint.contains("izz=1e-8")
+}
+
 type Digits = Int where 3 <= it <= 6
 
 // Returns the moments of a box of 12 kg, whose sides are from 1 cm to 2.56 m.
