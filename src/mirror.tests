@@ -387,3 +387,17 @@ test "the same inertia passes if it's written in other axes and rounded" (
     inertial("12", terms.join(" "), rpy: written(angles)),
   )
 }
+
+test "claws on a body are reported if they don't mirror, as any limbs are" {
+  ball = inertial("0.1", "4e-5 4e-5 4e-5") + shape("sphere radius='0.03'")
+  limb = each("arm", "claw", "gripper")
+  expect verdict([
+    link("base", cube()),
+    link("left_{limb}", ball) + joint("fixed", "base", "left_{limb}", origin("0.2 0.1 0")),
+    link("right_{limb}", ball) + joint("fixed", "base", "right_{limb}", origin("0.1 -0.2 0.05")),
+  ]) == "3 mirror_place"
+}
+
+test "a finger that's too far out is reported, even if its hand is off to one side" {
+  expect gripper("xyz='0.2 0.1 0'", "0.05", "-0.15", "0 -1 0") == "6 mirror_place"
+}
