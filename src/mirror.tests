@@ -401,3 +401,51 @@ test "claws on a body are reported if they don't mirror, as any limbs are" {
 test "a finger that's too far out is reported, even if its hand is off to one side" {
   expect gripper("xyz='0.2 0.1 0'", "0.05", "-0.15", "0 -1 0") == "6 mirror_place"
 }
+
+table Palm | form: Str {
+  box      | "box size='0.08 0.14 0.05'"
+  cylinder | "cylinder radius='0.07' length='0.05'"
+  mesh     | "mesh filename='palm.stl'"
+}
+
+// Where the right finger is in its hand. The left one is at (0, 0.05, 0.1).
+table FingerPlace | xyz: Str {
+  mirrored        | "0 -0.05 0.1"
+  farther_out     | "0 -0.07 0.1"
+  sideways        | "0.03 -0.05 0.1"
+  longer          | "0 -0.05 0.12"
+}
+
+test "wherever a hand is, its fingers pass just if they mirror about it" (
+  hand: [i8; 6],
+  palm: Palm,
+  place: FingerPlace,
+  slides: Bool,
+) {
+  xyz = hand[..3].map(step => "{F64(step) / 500.0}").join(" ")
+  rpy = hand[3..].map(step => "{F64(step) / 40.0}").join(" ")
+  ball = inertial("0.02", "8e-7 8e-7 8e-7") + shape("sphere radius='0.01'")
+  fingers = [("left_finger", "0 0.05 0.1", "0 1 0"), ("right_finger", place.xyz, "0 -1 0")].map(
+    ((name, at, axis)) => {
+      inside = origin(at) + "<axis xyz='{axis}'/><limit upper='0.04'/>"
+      link(name, ball) + joint(if slides { "prismatic" } else { "fixed" }, "hand", name, inside)
+    }
+  )
+
+  report = report_on(
+    robot_file(
+      fingers + [
+        link("base", cube()),
+        link("hand", shape(palm.form)) + joint("fixed", "base", "hand", origin(xyz, rpy)),
+      ]
+    )
+  )
+
+  is_found = report.findings.any(finding => finding.check.name.starts_with("mirror_"))
+  is_guess = report.notes.any(note => note.message.contains("is a guess"))
+  if place == :mirrored {
+    expect report.findings.is_empty() and not is_guess
+  } else {
+    expect is_found or is_guess and palm == :mesh
+  }
+}
