@@ -4,7 +4,7 @@
 - **Which file format?** SPEC.md names none. The checker reads URDF, which ROS, Gazebo, PyBullet and MuJoCo all load.
 - **What is the resting pose?** A URDF file doesn't give one. Each joint rests at zero, or at its nearer limit if zero is out of its range.
 - **What is a motor's load?** The checker takes it to be the weight that hangs from the joint, with the base held still. For a robot on legs it also estimates the load of standing, which is only a warning.
-- **Is a gripper a pair of limbs?** A lone gripper is often off-center or rolled, so its fingers can't mirror in the robot's own plane. They're then compared in the plane halfway between them, which can't show that one is too far out.
+- **Is a gripper a pair of limbs?** A lone gripper is often off-center or rolled, so its fingers can't mirror in the robot's own plane. They're then compared about the part that they hang from, as limbs are about the trunk. If that hand has no shapes that can be measured, they may pass in the plane halfway between them, with a note that it's a guess.
 - **Where is the middle of a trunk that's only a mesh?** If the limbs don't mirror about an origin but do about the trunk's center of mass, then either the origin is to one side or a limb is too far out, and the file can't say which. The same goes for a plane that has to be turned to fit. The robot passes, with a note that the plane is a guess.
 - **Should meshes be read?** SPEC.md speaks of one model file, so they aren't opened. A mesh that's drawn in millimeters goes unnoticed.
 

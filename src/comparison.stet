@@ -39,6 +39,9 @@ pub fn Comparison.faults(self) -> List<Finding> {
   ])
 }
 
+// Whether the twins differ in nothing that another plane could mend.
+pub fn Comparison.is_mirrored(self) -> Bool { @faults().size == @faults_in_kind().size }
+
 // Either side could be the wrong one, so a finding is at the right side's line and names the
 // left's.
 fn Comparison.finding(

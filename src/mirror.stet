@@ -29,29 +29,39 @@ pub fn check(robot: Robot, resting: Pose) -> Report {
   plane = robot_plane(robot, resting, matched, outside_grippers, trunk)
   var message = "left and right were compared in the plane {plane.description()}"
   if outside_grippers.size < matched.pairs.size {
-    message += ", or for a gripper's fingers, between them"
+    message += ", or for a gripper's fingers, about their hand"
   }
 
   report.notes.push(Note { line: robot.line, message })
   if plane.is_guessed(trunk) and not outside_grippers.is_empty() {
-    part = robot.parts[trunk.part]
-    report.notes.push(Note {
-      line: part.line,
-      message: "'{part.name}' has no shapes that show its middle, so that plane is a guess, which could hide a limb that's out of place",
-    })
+    report.notes.push(guess_note(robot.parts[trunk.part], "that plane"))
   }
 
   report.add(check_pairs(robot, resting, matched, plane))
   report
 }
 
-// How to compare a pair. `hand` is where a gripper's fingers hang from, since they may need a plane
+fn guess_note(trunk: Part, plane: Str) -> Note {
+  Note {
+    line: trunk.line,
+    message: "'{trunk.name}' has no shapes that show its middle, so {plane} is a guess, which could hide a limb that's out of place",
+  }
+}
+
+// How to compare a pair. `hand` is what a gripper's fingers hang from, since they may need a plane
 // of their own. Twins are displaced if they hang from a joint that's out of place, and then only
 // that joint is worth reporting.
-data Basis { plane: Plane, hand: Vector? = none, is_displaced: Bool = false }
+data Basis { plane: Plane, hand: Trunk? = none, is_displaced: Bool = false }
 
 fn Basis.plane_for(self, left: Side, right: Side) -> Plane {
-  if @hand is some(hand) { @plane.for_fingers(landmarks(left, right), hand) } else { @plane }
+  hand = @hand else return @plane
+  marks = landmarks(left, right)
+  @plane.for_fingers(marks, hand).min_by(plane => {
+    (
+      not Comparison { left, right, plane }.is_mirrored(),
+      not plane.mirrors(marks.left, marks.right),
+    )
+  }) else panic("a hand has a plane")
 }
 
 fn check_pairs(robot: Robot, resting: Pose, matched: Limbs, plane: Plane) -> Report {
@@ -66,7 +76,10 @@ fn check_pairs(robot: Robot, resting: Pose, matched: Limbs, plane: Plane) -> Rep
     } else if matched.carrier(pair.right) is some(above) {
       bases_below[above]
     } else if matched.is_in_gripper(pair) {
-      Basis { plane, hand: resting.frames[limbs.mount_of(resting, pair.right).parent].at }
+      Basis {
+        plane,
+        hand: trunks.of_part(robot, resting, limbs.mount_of(resting, pair.right).parent),
+      }
     } else {
       Basis { plane }
     }
@@ -74,8 +87,13 @@ fn check_pairs(robot: Robot, resting: Pose, matched: Limbs, plane: Plane) -> Rep
     if basis.is_displaced and misattached is none { unplaced.push(pair.right) }
     (left, right) = (side(robot, resting, pair.left), side(robot, resting, pair.right))
     found = differences(left, right, basis)
+    used = basis.plane_for(left, right)
+    if basis.hand is some(hand) and used != plane and used.is_guessed(hand) {
+      report.notes.push(guess_note(robot.parts[hand.part], "the plane between its fingers"))
+    }
+
     bases_below[pair.left] = Basis {
-      plane: basis.plane_for(left, right),
+      plane: used,
       is_displaced: basis.is_displaced or shows_displacement(found),
     }
 
@@ -177,7 +195,7 @@ fn robot_plane(robot: Robot, resting: Pose, matched: Limbs, pairs: [Pair], trunk
         plane,
       }
 
-      if twins.faults().size > twins.faults_in_kind().size { continue }
+      if not twins.is_mirrored() { continue }
       mirrored += 1
       if plane.fits(marks[at]) { mirrored_across += 1 }
     }

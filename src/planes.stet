@@ -144,20 +144,12 @@ pub fn candidates(pairs: [Landmarks], tops: [Landmarks], trunk: Trunk) -> List<P
   // or the plane could turn to excuse a limb that's too far forward.
   measured = tops.first_items(3)
     .filter_map(pair => (pair.left - pair.right).normalize())
-    .filter(normal => {
-      trunk.body.is_empty()
-        or Plane { through: trunk.middle, normal }.mismatch(trunk.body, trunk.body) is none
-    })
+    .filter(normal => may_face(trunk, normal))
 
   normals = (usual + measured).filter(normal => normal.z.abs() < 0.5)
   var all = List<Plane>()
   for normal in normals {
-    for anchor in anchors(trunk, normal) {
-      // The tolerance grows away from `through`, so that stays by the trunk however far an origin
-      // is.
-      through = trunk.middle + normal * (anchor - trunk.middle).dot(normal)
-      all.push_unique(Plane { through, normal })
-    }
+    for plane in planes_at(trunk, anchors(trunk, normal), normal) { all.push_unique(plane) }
   }
 
   fitting = all.filter(plane => pairs.any(pair => plane.fits(pair)))
@@ -165,6 +157,20 @@ pub fn candidates(pairs: [Landmarks], tops: [Landmarks], trunk: Trunk) -> List<P
 
   // If nothing fits, a plane that faces another way would be a guess that might hide the fault.
   all.filter(plane => plane.normal.dot(normals[0]).abs() > 0.7)
+}
+
+// Whether the trunk mirrors itself in a plane that faces this way, as far as its shapes are known.
+fn may_face(trunk: Trunk, normal: Vector) -> Bool {
+  trunk.body.is_empty()
+    or Plane { through: trunk.middle, normal }.mismatch(trunk.body, trunk.body) is none
+}
+
+// The tolerance grows away from `through`, so that stays by the trunk however far a point is.
+fn planes_at(trunk: Trunk, points: [Vector], normal: Vector) -> List<Plane> {
+  points.map(at => Plane {
+    through: trunk.middle + normal * (at - trunk.middle).dot(normal),
+    normal,
+  })
 }
 
 // A robot may be put anywhere in a world, so the world's origin doesn't count against a trunk whose
@@ -186,19 +192,25 @@ pub fn Plane.is_guessed(self, trunk: Trunk) -> Bool {
   trunk.body.is_empty() and not (is_through_origin and trunk.axes().has(@normal))
 }
 
-// A gripper may be off to one side of the robot, or rolled at the wrist. Then its fingers are
-// mirrored in the plane that's halfway between them.
-pub fn Plane.for_fingers(self, fingers: Landmarks, hand: Vector) -> Plane {
+// Returns the planes that a gripper's fingers may be mirrored in, the likeliest first. A gripper
+// may be off to one side of the robot, or rolled at the wrist, so its hand stands in for the trunk.
+pub fn Plane.for_fingers(self, fingers: Landmarks, hand: Trunk) -> List<Plane> {
   crossing = fingers.left - fingers.right
-  halfway = fingers.left.mix(fingers.right, 0.5)
-  normal = if crossing.length() > length_tolerance {
+  across = if crossing.length() > length_tolerance {
     crossing / crossing.length()
   } else if fingers.axes is some((slide, _)) and fingers.is_sliding {
     slide
   } else {
-    return Plane { through: halfway, normal: @normal }
+    @normal
   }
 
-  is_in_line = @mirrors(hand, hand) and normal.cross(@normal).length() <= angle_tolerance
-  if is_in_line { self } else { Plane { through: halfway, normal } }
+  if @mirrors(hand.frame.at, hand.frame.at) and across.cross(@normal).length() <= angle_tolerance {
+    return [self]
+  }
+
+  axis = hand.axes().max_by(each => each.dot(across).abs()) else panic("x and y are always axes")
+  normals: List<Vector> = if may_face(hand, across) { [axis, across] } else { [axis] }
+  vouched = normals.flat_map(normal => planes_at(hand, [hand.frame.at, hand.middle], normal))
+  if not hand.body.is_empty() { return vouched }
+  vouched + [Plane { through: fingers.left.mix(fingers.right, 0.5), normal: across }]
 }

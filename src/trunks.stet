@@ -28,6 +28,12 @@ pub fn Trunk.axes(self) -> List<Vector> {
 pub fn find(robot: Robot, resting: Pose, matched: Limbs, pairs: [Pair]) -> Trunk {
   has_limb = parts_with_limbs(robot, resting, pairs)
   number = trunk_part(robot, resting, matched, has_limb)
+  is_placed_in_world = robot.parts[resting.base].is_world() and has_limb[number]
+  Trunk { ..of_part(robot, resting, number), is_placed_in_world }
+}
+
+// A hand is the trunk of its fingers.
+pub fn of_part(robot: Robot, resting: Pose, number: Size) -> Trunk {
   (part, frame) = (robot.parts[number], resting.frames[number])
   body = main_solids(part).map(solid => solids.placed(solid, frame))
   middle = if body.is_empty() {
@@ -36,8 +42,7 @@ pub fn find(robot: Robot, resting: Pose, matched: Limbs, pairs: [Pair]) -> Trunk
     solids.middle(body)
   }
 
-  is_placed_in_world = robot.parts[resting.base].is_world() and has_limb[number]
-  Trunk { part: number, frame, body, middle, is_placed_in_world }
+  Trunk { part: number, frame, body, middle, is_placed_in_world: false }
 }
 
 fn parts_with_limbs(robot: Robot, resting: Pose, pairs: [Pair]) -> List<Bool> {
