@@ -234,3 +234,7 @@ test "a limb is never taken for the trunk, even if the base has no mass" {
   )
   expect verdict([link("base")] + wheels) == "3 mirror_place"
 }
+
+test "a missing minus sign is reported in a robot whose axles run along x" {
+  expect cart("0 0 0", "0.2 0 0", "0.2 0 0", "1 0 0") == "3 mirror_place: x = 0"
+}
