@@ -414,6 +414,7 @@ table FingerPlace | xyz: Str {
   farther_out     | "0 -0.07 0.1"
   sideways        | "0.03 -0.05 0.1"
   longer          | "0 -0.05 0.12"
+  copied          | "0 0.05 0.1"
 }
 
 test "wherever a hand is, its fingers pass just if they mirror about it" (

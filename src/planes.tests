@@ -238,3 +238,42 @@ test "a limb is never taken for the trunk, even if the base has no mass" {
 test "a missing minus sign is reported in a robot whose axles run along x" {
   expect cart("0 0 0", "0.2 0 0", "0.2 0 0", "1 0 0") == "3 mirror_place: x = 0"
 }
+
+type Attachment = fixed | continuous
+type Stride = Int where -20 <= it <= 20
+
+// Only the sign that should differ between the sides is left out.
+test "a limb that's a plain copy of its twin is reported, whichever way the robot faces" (
+  quarter_turns: u8,
+  forward: Stride,
+  kind: Attachment,
+  is_mesh: Bool,
+  has_foot: Bool,
+) {
+  facing = geometry.rotation(vec3(0.0, 0.0, 1.0), F64(quarter_turns % 4) * 90.0.to_radians())
+  place = origin(written(facing.apply(vec3(F64(forward) / 100.0, 0.2, -0.1))))
+  axis = "<axis xyz='{written(facing.y)}'/>"
+  body = if is_mesh and kind == :continuous {
+    inertial("0.6", "0.001 0.001 0.001") + shape("mesh filename='a.stl'")
+  } else {
+    cube()
+  }
+
+  lines = [link("base", cube())] + ["left", "right"].map(name => {
+    foot = link("{name}_foot") + joint("fixed", name, "{name}_foot", origin("0 0 -0.1"))
+    link(name, body)
+      + joint(kind.name, "base", name, place + axis)
+      + if has_foot { foot } else { "" }
+  })
+
+  expect verdict(lines) == "3 mirror_place"
+}
+
+test "twins that share a frame aren't copies if their shapes are apart, or can't be seen" {
+  form = each("box size='0.05 0.05 0.05'", "mesh filename='a.stl'")
+  lines = [link("base", cube())] + [("left", ""), ("right", "-")].map(((name, y)) => {
+    link(name, shape(form, "0 {y}0.04 0")) + joint("fixed", "base", name, origin("0.1 0 0"))
+  })
+
+  expect verdict(lines) == ""
+}
