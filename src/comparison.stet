@@ -5,7 +5,7 @@ import ./findings { Check, Finding, present }
 import ./geometry { Frame, Matrix, Vector }
 import ./inertia
 import ./joints
-import ./model { Inertial, Joint, Part, Shapes, Solid }
+import ./model { Form, Inertial, Joint, Part, Shapes, Solid }
 import ./parts
 import ./planes { Plane }
 import ./pose
@@ -19,6 +19,10 @@ pub data Side { part: read Part, joint: read Joint, frame: Frame, has_children: 
 
 pub fn Side.center(self) -> Vector? { @frame.transform_point((try @part.matter()).center) }
 pub fn Side.axis(self) -> Vector? { pose.overall_axis(@joint, @frame) }
+
+pub fn Side.placed_forms(self) -> List<(Form, Frame)> {
+  @placed(@part.solids()).map(solid => (solid.form, solid.frame))
+}
 
 pub data Comparison { left: Side, right: Side, plane: Plane }
 

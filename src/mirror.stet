@@ -212,7 +212,14 @@ fn landmarks(left: Side, right: Side) -> Landmarks {
     (left.frame.at, right.frame.at)
   }
 
-  Landmarks { left: points.0, right: points.1, axes, is_sliding: left.joint.kind == :prismatic }
+  Landmarks {
+    left: points.0,
+    right: points.1,
+    axes,
+    is_sliding: left.joint.kind == :prismatic,
+    has_same_solids: not left.part.solids().is_empty()
+      and left.placed_forms() == right.placed_forms(),
+  }
 }
 
 fn side(robot: Robot, resting: Pose, part: Size) -> Side {

@@ -118,7 +118,26 @@ pub fn Plane.description(self) -> Text {
 }
 
 // A point on each of two twins, and their joints' axes if both have one.
-pub data Landmarks { left: Vector, right: Vector, axes: (Vector, Vector)?, is_sliding: Bool }
+pub data Landmarks {
+  left: Vector,
+  right: Vector,
+  axes: (Vector, Vector)?,
+  is_sliding: Bool,
+  has_same_solids: Bool,  // Whether they have solids, and those are in the very same place.
+}
+
+fn Landmarks.is_apart(self) -> Bool { (@left - @right).length() > length_tolerance }
+
+// Whether one twin looks like a copy of the other, with a minus sign missing in this direction. The
+// sign of that is solids in one place, or wheels on one end of an axle. Sliding jaws may just be
+// shut.
+fn Landmarks.is_copied_along(self, normal: Vector, trunk: Trunk) -> Bool {
+  is_on_axle = @axes is some((axis, _)) and axis.cross(normal).length() <= angle_tolerance
+  not @is_apart()
+    and not @is_sliding
+    and (@has_same_solids or is_on_axle)
+    and not Plane { through: trunk.middle, normal }.mirrors(@left, @right)
+}
 
 // Twins that are in one place say nothing about the plane, since any plane through them would do.
 pub fn Plane.fits(self, pair: Landmarks) -> Bool {
@@ -156,7 +175,15 @@ pub fn candidates(pairs: [Landmarks], tops: [Landmarks], trunk: Trunk) -> List<P
   if not fitting.is_empty() { return fitting }
 
   // If nothing fits, a plane that faces another way would be a guess that might hide the fault.
-  all.filter(plane => plane.normal.dot(normals[0]).abs() > 0.7)
+  // Twins that are all in one place would pass in any plane through them.
+  facing = if pairs.any(pair => pair.is_apart()) {
+    normals[0]
+  } else {
+    normals.first_where(normal => pairs.any(pair => pair.is_copied_along(normal, trunk)))
+      else normals[0]
+  }
+
+  all.filter(plane => plane.normal.dot(facing).abs() > 0.7)
 }
 
 // Whether the trunk mirrors itself in a plane that faces this way, as far as its shapes are known.
@@ -196,12 +223,12 @@ pub fn Plane.is_guessed(self, trunk: Trunk) -> Bool {
 // may be off to one side of the robot, or rolled at the wrist, so its hand stands in for the trunk.
 pub fn Plane.for_fingers(self, fingers: Landmarks, hand: Trunk) -> List<Plane> {
   crossing = fingers.left - fingers.right
-  across = if crossing.length() > length_tolerance {
+  across = if fingers.is_apart() {
     crossing / crossing.length()
   } else if fingers.axes is some((slide, _)) and fingers.is_sliding {
     slide
   } else {
-    @normal
+    hand.axes().first_where(normal => fingers.is_copied_along(normal, hand)) else @normal
   }
 
   if @mirrors(hand.frame.at, hand.frame.at) and across.cross(@normal).length() <= angle_tolerance {
