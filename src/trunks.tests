@@ -121,3 +121,10 @@ test "a chassis that's drawn askew in its own axes still shows where a limb belo
   found = report_on(robot_file(lines + [link("chassis", chassis_mass("0 0 0") + box)])).findings
   expect found[0].message.ends_with("not (0.12, -0.16, 0)")
 }
+
+test "a robot that's bolted on its side to a wall still mirrors" {
+  chassis = link("chassis", chassis_mass("0 0 0") + shape("box size='0.3 0.3 0.1'"))
+  wall = link("world") + joint("fixed", "world", "chassis", origin("0 0 1", "1.5708 0 0"))
+  expect verdict(wheels("chassis", "0 0.2 0", "0 -0.2 0") + [chassis, wall]) == ""
+  expect verdict(wheels("chassis", "0 0.21 0", "0 -0.2 0") + [chassis, wall]) == "2 mirror_place"
+}
