@@ -277,3 +277,38 @@ test "twins that share a frame aren't copies if their shapes are apart, or can't
 
   expect verdict(lines) == ""
 }
+
+test "how a robot is bolted to a world changes nothing about its symmetry" (
+  limb: Limb,
+  trunk_axes: Triple,
+  stance: Triple,
+  torso: Torso,
+  bolted_at: Triple,
+  bolted_turn: Triple,
+  is_misplaced: Bool,
+) {
+  mistake: Mistake? = if is_misplaced { :shifted_center } else { none }
+  free =
+    generated(limb, trunk_axes, stance, mistake, torso).map(line => line.replace("world", "base"))
+  (xyz, rpy) = relative(Place.identity(), Place { turn: turn(bolted_turn), at: meters(bolted_at) })
+  bolted = free + [link("world") + joint("fixed", "world", "base", origin(xyz, rpy))]
+  expect verdict(free).is_empty() != is_misplaced
+  expect verdict(bolted).is_empty() != is_misplaced
+}
+
+test "limbs that mirror about the base's origin still do in a world" (
+  bolted_at: Triple,
+  bolted_turn: Triple,
+) {
+  (xyz, rpy) = relative(Place.identity(), Place { turn: turn(bolted_turn), at: meters(bolted_at) })
+  lines = [("left", "0 0.2 0"), ("right", "0 -0.2 0"), ("crate", "0 0.05 0.1")].map(
+    ((name, at)) => {
+      link(name, cube()) + joint("fixed", "base", name, origin(at))
+    }
+  )
+
+  expect verdict(lines + [link("base")]) == ""
+  expect verdict(
+    lines + [link("base"), link("world"), joint("fixed", "world", "base", origin(xyz, rpy))]
+  ) == ""
+}
