@@ -46,7 +46,7 @@ Unit corrections
 Symmetry
 - Positions have to match to 1 mm plus 0.5% of their distance from the middle, angles to 1°, and masses, inertias and efforts to 2%. So does the least principal moment by itself, give or take 2% of the products of inertia as they were written.
 - Twins' shapes have to fill the same space, however they divide it up. They aren't compared if only one twin has a mesh, or one has nothing but meshes.
-- The mirror plane is the upright one that fits the most twins, and passes through the base's origin, the trunk's origin or the middle of the trunk's largest shapes. A world's origin doesn't count if the trunk's origin is in the middle of those shapes.
+- The mirror plane is the upright one that fits the most twins, and passes through the base's origin, the trunk's origin or the middle of the trunk's largest shapes. In a world, the base is the part that's joined to it, and the plane may be upright for either. A world's origin doesn't count if the trunk's origin is in the middle of those shapes.
 - The plane faces along an axis of the base, the trunk or those shapes, or any other way in which they mirror themselves.
 - If every twin is in the same place as the other, and off the trunk's middle, a minus sign is taken to be missing. That takes the same solids on both sides, or a hinge that points away from the trunk. Twins that slide may just be shut.
 - The trunk is the first part with a mass or a shape that has limbs below it, or else the heaviest part outside the limbs.

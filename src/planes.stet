@@ -165,7 +165,7 @@ pub fn candidates(pairs: [Landmarks], tops: [Landmarks], trunk: Trunk) -> List<P
     .filter_map(pair => (pair.left - pair.right).normalize())
     .filter(normal => may_face(trunk, normal))
 
-  normals = (usual + measured).filter(normal => normal.z.abs() < 0.5)
+  normals = (usual + measured).filter(normal => trunk.is_level(normal))
   var all = List<Plane>()
   for normal in normals {
     for plane in planes_at(trunk, anchors(trunk, normal), normal) { all.push_unique(plane) }
@@ -205,14 +205,14 @@ fn planes_at(trunk: Trunk, points: [Vector], normal: Vector) -> List<Plane> {
 fn anchors(trunk: Trunk, normal: Vector) -> List<Vector> {
   is_agreed = not trunk.body.is_empty()
     and (trunk.frame.at - trunk.middle).dot(normal).abs() <= length_tolerance
-  if trunk.is_placed_in_world and is_agreed { return [trunk.frame.at, trunk.middle] }
-  [Vector.zero(), trunk.frame.at, trunk.middle]
+  own: List<Vector> = [trunk.base.at, trunk.frame.at, trunk.middle]
+  if trunk.is_placed_in_world and is_agreed { own } else { [Vector.zero()] + own }
 }
 
 // Whether nothing vouches for the plane but the limbs that it's meant to test, and a center of
 // mass.
 pub fn Plane.is_guessed(self, trunk: Trunk) -> Bool {
-  is_through_origin = [Vector.zero(), trunk.frame.at].any(origin => {
+  is_through_origin = [Vector.zero(), trunk.base.at, trunk.frame.at].any(origin => {
     (origin - @through).dot(@normal).abs() <= length_tolerance / 2.0
   })
 

@@ -12,17 +12,23 @@ import ./solids
 pub data Trunk {
   part: Size,
   frame: Frame,
+  base: Frame,  // That of the robot's own base, which may be bolted to a world in any pose.
   body: List<Solid>,
   middle: Vector,
   is_placed_in_world: Bool,  // Whether it takes its limbs with it, wherever in a world it's put.
 }
 
-// Returns the directions that may run across the robot: the base's level axes, the trunk's, and the
-// edges of its shapes.
+// Returns the directions that may run across the robot: the overall level axes, the base's, the
+// trunk's, and the edges of its shapes.
 pub fn Trunk.axes(self) -> List<Vector> {
   turn = @frame.linear
-  [vec3(0.0, 1.0, 0.0), vec3(1.0, 0.0, 0.0), turn.y, turn.x, turn.z]
+  [vec3(0.0, 1.0, 0.0), vec3(1.0, 0.0, 0.0), @base.linear.y, @base.linear.x, turn.y, turn.x, turn.z]
     + @body.first_items(3).flat_map(solids.axes)
+}
+
+// Whether a direction is roughly level, either overall or for the robot's own base.
+pub fn Trunk.is_level(self, direction: Vector) -> Bool {
+  direction.z.abs() < 0.5 or direction.dot(@base.linear.z).abs() < 0.5
 }
 
 pub fn find(robot: Robot, resting: Pose, matched: Limbs, pairs: [Pair]) -> Trunk {
@@ -42,7 +48,18 @@ pub fn of_part(robot: Robot, resting: Pose, number: Size) -> Trunk {
     solids.middle(body)
   }
 
-  Trunk { part: number, frame, body, middle, is_placed_in_world: false }
+  base = resting.frames[own_base(robot, resting, number)]
+  Trunk { part: number, frame, base, body, middle, is_placed_in_world: false }
+}
+
+// Returns the topmost part above this one that isn't a world.
+fn own_base(robot: Robot, resting: Pose, number: Size) -> Size {
+  var part = number
+  while resting.mounts[part] is some(mount) and not robot.parts[mount.parent].is_world() {
+    part = mount.parent
+  }
+
+  part
 }
 
 fn parts_with_limbs(robot: Robot, resting: Pose, pairs: [Pair]) -> List<Bool> {
