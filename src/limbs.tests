@@ -47,3 +47,7 @@ test "a base that has a twin isn't compared with it" {
   expect report.findings.is_empty()
   expect report.notes[0].message.starts_with("'left_half' and 'right_half' couldn't be compared")
 }
+
+test "a bare frame that one side's limb hangs from is no fault" {
+  expect faults("base>left_arm base.right_mount right_mount>right_arm") == ""
+}
