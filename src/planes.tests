@@ -312,3 +312,28 @@ test "limbs that mirror about the base's origin still do in a world" (
     lines + [link("base"), link("world"), joint("fixed", "world", "base", origin(xyz, rpy))]
   ) == ""
 }
+
+test "bare frames between the parts of one limb change nothing" (
+  limb: Limb,
+  frame_counts: [u8; 4],
+  is_left: Bool,
+  is_heavier: Bool,
+) {
+  plain = generated(limb, [0, 0, 0], [0, 0, 0], if is_heavier { :heavier } else { none })
+  side = if is_left { "left" } else { "right" }
+  framed = plain.map(line => {
+    var text = line
+    for at, count in frame_counts {
+      for step in 0..Int(count % 3) {
+        (before, some(after)) = text.cut_text("'/><child link='{side}_{at}'/>") else break
+        (start, some(parent)) = before.cut_last('\'') else panic("a joint has a parent")
+        frame = "{side}_{at}_axes_{step}"
+        text = "{start}'{frame}'/><child link='{side}_{at}'/>{after}{link(frame)}{joint("fixed", parent, frame)}"
+      }
+    }
+
+    text
+  })
+
+  expect verdict(framed) == verdict(plain)
+}
