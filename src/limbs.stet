@@ -72,9 +72,7 @@ pub fn Limbs.is_in_gripper(self, pair: Pair) -> Bool {
 // Marks the parts that move, have a mass or a shape, or carry one that does. The others are frames
 // of reference, such as a stereo camera's left and right eyes, which needn't mirror each other.
 fn substantial_parts(robot: Robot, resting: Pose) -> List<Bool> {
-  var marks = robot.parts.map(
-    part => part.matter() is not none or not part.visual.is_empty() or not part.collision.is_empty()
-  )
+  var marks = robot.parts.map(part => not part.is_bare())
   for part in reverse resting.order {
     mount = resting.mounts[part] else continue
     if robot.joints[mount.joint].kind != :fixed { marks[part] = true }
@@ -112,12 +110,28 @@ pub fn Limbs.misattached(self, robot: Robot, resting: Pose, pair: Pair) -> Findi
   }
 }
 
+// Marks the bare, fixed frames that twins hang from. One side may use those just to change its
+// axes.
+fn Limbs.spacers(self, robot: Robot, resting: Pose) -> List<Bool> {
+  var marks = List.filled(robot.parts.size, false)
+  for part in reverse resting.order {
+    parent = (resting.mounts[part] else continue).parent
+    is_fixed = resting.mounts[parent] is some(mount) and robot.joints[mount.joint].kind == :fixed
+    if (@twins[part] is not none or marks[part]) and is_fixed and robot.parts[parent].is_bare() {
+      marks[parent] = true
+    }
+  }
+
+  marks
+}
+
 // Reports the top part of each limb that has no twin, and notes the other parts of limbs that can't
 // be compared.
 pub fn Limbs.unmatched(self, robot: Robot, resting: Pose) -> Report {
   claim findings.are_of_other_kinds(result.findings)
 
   var report = Report {}, is_reported = List.filled(robot.parts.size, false), skipped = List<Size>()
+  is_spacer = @spacers(robot, resting)
   for number in resting.order {
     part = robot.parts[number]
     mount = resting.mounts[number] else {
@@ -128,6 +142,8 @@ pub fn Limbs.unmatched(self, robot: Robot, resting: Pose) -> Report {
     if @twins[number] is not none or not @is_limb[number] { continue }
     if is_reported[mount.parent] {
       is_reported[number] = true
+    } else if is_spacer[number] {
+      continue
     } else if sides.is_plainly_sided(part.name) {
       is_reported[number] = true
       report.findings.push(Finding {

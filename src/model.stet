@@ -24,6 +24,9 @@ pub fn Part.matter(self) -> Inertial? {
   inertial
 }
 
+pub fn Part.has_shapes(self) -> Bool { not @visual.is_empty() or not @collision.is_empty() }
+pub fn Part.is_bare(self) -> Bool { @matter() is none and not @has_shapes() }
+
 pub fn Part.solids(self) -> List<Solid> { @visual.solids + @collision.solids }
 
 // Returns the solids that show how big the part is. There are none if it has no shapes, or if a

@@ -89,9 +89,7 @@ fn physical_faults(part: Part) -> List<Finding> {
 // Says which parts had no solids to be compared with.
 pub fn untested(all: [Part]) -> List<Note> {
   meshes = all.filter(part => part.visual.has_mesh or part.collision.has_mesh)
-  shapeless = all.filter(
-    part => part.matter() is not none and part.visual.is_empty() and part.collision.is_empty()
-  )
+  shapeless = all.filter(part => part.matter() is not none and not part.has_shapes())
   [
     ("meshes aren't opened, so only boxes, cylinders and spheres were tested in", meshes),
     ("there were no shapes to compare with the mass and joints of", shapeless),
