@@ -3,7 +3,9 @@ import random
 import ./elements { Attribute, Element }
 import ./findings { Check }
 import ./sketches { Row }
-import ./helpers { cube, joint, link, report_on, suggestions_in, typed_in }
+import ./helpers {
+  cube, inertial, joint, link, origin, report_on, robot_file, shape, suggestions_in, typed_in,
+}
 
 const walker_bytes: [u8] = embed "../examples/walker.urdf"
 const walker: Text = walker_bytes.utf8_lossy()
@@ -171,4 +173,70 @@ test "that holds for each fault behind each obstacle, and behind none" {
       for obstacle in Obstacle.all { expect_no_silence(u64(seed), fault, [obstacle]) }
     }
   }
+}
+
+// Whether there's a finding of this kind, or a note that has these words and names the part.
+fn is_told(lines: [Text], check: Check, words: Str, part: Str) -> Bool {
+  report = report_on(robot_file(lines))
+  report.findings.any(finding => finding.check == check)
+    or report.notes.any(note => note.message.contains(words) and note.message.contains("'{part}'"))
+}
+
+// The load is on a motor that can't hold up any real part there.
+fn is_load_told(load: Str) -> Bool {
+  lines = [
+    link("base", cube()),
+    link("arm", cube())
+      + joint("revolute", "base", "arm", "<axis xyz='0 1 0'/><limit effort='0.01'/>"),
+    link("load", load) + joint("fixed", "arm", "load", origin("0.3 0 0")),
+  ]
+
+  is_told(lines, :weak_motor, "no mass", "load")
+}
+
+test "a load with a shape and a mass of zero doesn't pass in silence" {
+  expect is_load_told(inertial("0", "0 0 0") + shape("box size='0.3 0.3 0.3'"))
+}
+
+// The camera is 4 m from its mount.
+fn is_gap_told(mount: Str, camera: Str) -> Bool {
+  lines = [
+    link("base", cube()),
+    link("mount", mount) + joint("fixed", "base", "mount"),
+    link("camera", camera) + joint("fixed", "mount", "camera", origin("4 0 0")),
+  ]
+
+  is_told(lines, :far_from_parent, "shapes", "mount")
+    or is_told(lines, :far_from_parent, "meshes", "mount")
+    or is_told(lines, :far_from_parent, "meshes", "camera")
+}
+
+test "a part that's far from a bare frame doesn't pass in silence" {
+  expect is_gap_told("", cube())
+}
+
+test "arms that swing on different joints don't pass in silence" {
+  lines = [
+    link("base", cube()),
+    link("waist", cube()) + joint("continuous", "base", "waist", "<axis xyz='0 0 1'/>"),
+    link("neck", cube()) + joint("continuous", "base", "neck", "<axis xyz='0 1 0'/>"),
+    link("left_arm", cube()) + joint("fixed", "waist", "left_arm", origin("0 0.2 0")),
+    link("right_arm", cube()) + joint("fixed", "neck", "right_arm", origin("0 -0.2 0")),
+  ]
+
+  expect is_told(lines, :mirror_parent, "couldn't be compared", "neck")
+}
+
+// The chassis's box is centered at y = `middle`, and the wheels at y = `axle`.
+fn is_overhang_told(middle: F64, axle: F64) -> Bool {
+  lines = [link("chassis", shape("box size='0.3 0.3 0.1'", "0 {middle} 0"))]
+    + [("left", axle + 0.3), ("right", axle - 0.3)].map(((name, y)) => {
+      link(name, cube()) + joint("fixed", "chassis", name, origin("0 {y} 0"))
+    })
+
+  is_told(lines, :mirror_place, "middle", "chassis")
+}
+
+test "wheels that mirror about a corner of the chassis don't pass in silence" {
+  expect is_overhang_told(0.15, 0.0)
 }
