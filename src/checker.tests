@@ -240,3 +240,75 @@ fn is_overhang_told(middle: F64, axle: F64) -> Bool {
 test "wheels that mirror about a corner of the chassis don't pass in silence" {
   expect is_overhang_told(0.15, 0.0)
 }
+
+type Matter = absent | zeros | real
+type Looks = nothing | solid | mesh | solid_and_mesh
+
+// Every way to describe a part.
+data Makeup { matter: Matter, looks: Looks, is_collision: Bool }
+
+fn Makeup.is_bare(self) -> Bool { @matter != :real and @looks == :nothing }
+
+fn Makeup.written(self) -> Text {
+  matter: Text = match @matter {
+    :absent => ""
+    :zeros => inertial("0", "0 0 0")
+    :real => inertial("0.6", "0.001 0.001 0.001")
+  }
+
+  (solid, mesh) = (shape("box size='0.1 0.1 0.1'"), shape("mesh filename='a.stl'"))
+  shapes: Text = match @looks {
+    :nothing => ""
+    :solid => solid
+    :mesh => mesh
+    :solid_and_mesh => solid + mesh
+  }
+
+  matter + if @is_collision { shapes.replace("visual>", "collision>") } else { shapes }
+}
+
+test "any part but a bare frame is weighed, or a note says that it wasn't" (load: Makeup) {
+  expect is_load_told(load.written()) != load.is_bare()
+}
+
+test "any part's distance from any parent is measured, or a note says that it wasn't" (
+  mount: Makeup,
+  camera: Makeup,
+) {
+  if not camera.is_bare() { expect is_gap_told(mount.written(), camera.written()) }
+}
+
+// Part n hangs from an earlier one, and so do the twins.
+test "a note names just the parts that carry one twin and not the other" (
+  parents: [u8; 5],
+  left: u8,
+  right: u8,
+) {
+  parent_of = List.filled_by(6, at => if at == 0 { 0 } else { Int(parents[at - 1]) % at })
+  var lines: List<Text> = [link("p0", cube())], carried = List.filled(6, 0)
+  for at in 1..6 {
+    lines.push(link("p{at}", cube()) + joint("continuous", "p{parent_of[at]}", "p{at}"))
+  }
+
+  for (name, y, holder) in [("left", "0.2", left), ("right", "-0.2", right)] {
+    var at = Int(holder) % 6
+    lines.push(link(name, cube()) + joint("fixed", "p{at}", name, origin("0 {y} 0")))
+    while at > 0 {
+      carried[at] += 1
+      at = parent_of[at]
+    }
+  }
+
+  for at in 1..6 {
+    expect is_told(lines, :no_twin, "couldn't be compared", "p{at}") == (carried[at] == 1)
+  }
+}
+
+type Offset = Int where -3 <= it <= 3
+
+test "there's a finding or a note just if the limbs are off the trunk's middle" (
+  middle: Offset,
+  axle: Offset,
+) {
+  expect is_overhang_told(F64(middle) / 100.0, F64(axle) / 100.0) == (middle != axle)
+}
