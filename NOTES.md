@@ -31,11 +31,11 @@ The tree
 - A part named `world` is what the robot is bolted to. It may be any size, and the robot may be anywhere in it.
 
 Parts and joints
-- A part with no `<inertial>`, or one that's all zeros, is a frame of reference. It's a fault only if a joint moves it and nothing with a mass is fixed to it.
+- A part with no `<inertial>`, or one that's all zeros, is a frame of reference. It's a fault only if a joint moves it and nothing with a mass is fixed to it. If it has shapes, they weigh nothing, and it gets a note.
 - Density has to be between air's 1.2 kg/m³ and 25,000 kg/m³. No length may be over 5 m, and no angle over a full turn.
 - A center of mass may be outside the shapes by 5% of their span. The inertia may put the mass 25% farther out than they reach, and no nearer in than a 40th of their span.
 - A part is compared with its shapes if either its visual or its collision shapes are all boxes, cylinders and spheres. They're then taken to be the whole part.
-- A part and its joint may be up to three times the larger part's span from its parent's shapes.
+- A part and its joint may be up to three times the larger part's span from its parent's shapes. If the parent has none, only the limit of 5 m applies, and there's a note.
 
 Unit corrections
 - A correction also has to break no other test of that part or joint. At most two causes are offered, the likelier first.
@@ -52,7 +52,7 @@ Symmetry
 - The trunk is the first part with a mass or a shape that has limbs below it, or else the heaviest part outside the limbs.
 - A finding is at the right twin's line and names the left's, though either may be the wrong one.
 - Below a part that's out of place, only masses and motors are compared.
-- A part is reported for having no twin only if its name says "left" or "right" in full. One with just a letter for its side gets a note. A fixed part with no mass or shapes needs no twin if a twin hangs from it. Twin frames of reference outside any limb, such as a camera's eyes, aren't compared.
+- A part is reported for having no twin only if its name says "left" or "right" in full. One with just a letter for its side gets a note, and so does one that carries one twin and not the other. A fixed part with no mass or shapes needs no twin if a twin hangs from it. Twin frames of reference outside any limb, such as a camera's eyes, aren't compared.
 
 Motors and standing
 - Gravity is 9.81 m/s² down the base's z. A joint's end stop isn't counted as holding anything.

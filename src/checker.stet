@@ -35,7 +35,7 @@ pub fn check(robot: Robot) -> Report {
   of_whole = check_whole(robot)
   Report {
     findings: of_parts + check_joints(robot) + of_whole.findings,
-    notes: parts.untested(robot.parts) + of_whole.notes,
+    notes: parts.untested(robot.parts) + joints.untested(robot) + of_whole.notes,
   }
 }
 

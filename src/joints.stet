@@ -1,6 +1,6 @@
 // Tests whether one joint is plausible.
-import ./findings { Finding, present }
-import ./model { Joint, Part }
+import ./findings { Finding, Note, present }
+import ./model { Joint, Part, Robot }
 import ./parts { longest_length }
 import ./quantities { rounded }
 import ./solids
@@ -23,6 +23,19 @@ pub fn faults(joint: Joint, parent: read Part?, child: read Part?) -> List<Findi
     excessive_range(joint),
     far_from_parent(joint, parent, child),
   ])
+}
+
+// Says which frames of reference have parts on them, since `gap` has nothing to measure those from.
+pub fn untested(robot: Robot) -> List<Note> {
+  solid = Set.of(robot.parts.filter(part => not part.is_bare()).map(part => part.name))
+  holders = Set.of(
+    robot.joints.filter(joint => solid.has(joint.child.name)).map(joint => joint.parent.name)
+  )
+  frames =
+    robot.parts.filter(part => part.is_bare() and not part.is_world() and holders.has(part.name))
+  first = frames.first() else return []
+  names = findings.name_list(frames.map(part => part.name))
+  [Note { line: first.line, message: "there were no shapes to compare with the joints of {names}" }]
 }
 
 fn zero_axis(joint: Joint) -> Finding? {

@@ -125,13 +125,32 @@ fn Limbs.spacers(self, robot: Robot, resting: Pose) -> List<Bool> {
   marks
 }
 
+// Marks the parts that carry one twin and not the other. They're in a limb, whatever their names.
+fn Limbs.one_sided_parts(self, resting: Pose) -> List<Bool> {
+  var marks = List.filled(resting.order.size, false), ranks = List.filled(resting.order.size, 0)
+  for rank, part in resting.order { ranks[part] = rank }
+  for pair in @pairs {
+    if @carrier(pair.left) is not none or @carrier(pair.right) is not none { continue }
+
+    // Climbs from both twins until they meet. A part is never above one of a lower rank.
+    var a = pair.left, b = pair.right
+    while a != b {
+      if ranks[a] < ranks[b] { swap(edit a, edit b) }
+      marks[a] = true
+      a = mount_of(resting, a).parent
+    }
+  }
+
+  marks
+}
+
 // Reports the top part of each limb that has no twin, and notes the other parts of limbs that can't
 // be compared.
 pub fn Limbs.unmatched(self, robot: Robot, resting: Pose) -> Report {
   claim findings.are_of_other_kinds(result.findings)
 
   var report = Report {}, is_reported = List.filled(robot.parts.size, false), skipped = List<Size>()
-  is_spacer = @spacers(robot, resting)
+  (is_spacer, is_one_sided) = (@spacers(robot, resting), @one_sided_parts(resting))
   for number in resting.order {
     part = robot.parts[number]
     mount = resting.mounts[number] else {
@@ -152,7 +171,9 @@ pub fn Limbs.unmatched(self, robot: Robot, resting: Pose) -> Report {
         message: "'{part.name}' has no twin on the other side",
         hint: "twins have the same name, apart from left and right",
       })
-    } else if @carrier(number) is not none or sides.may_be_sided(part.name) {
+    } else if @carrier(number) is not none
+        or is_one_sided[number]
+        or sides.may_be_sided(part.name) {
       skipped.push(number)
     }
   }

@@ -45,7 +45,7 @@ test "a base that has a twin isn't compared with it" {
     joint("fixed", "left_half", "right_half"),
   ]))
   expect report.findings.is_empty()
-  expect report.notes[0].message.starts_with("'left_half' and 'right_half' couldn't be compared")
+  expect report.notes[1].message.starts_with("'left_half' and 'right_half' couldn't be compared")
 }
 
 test "a bare frame that one side's limb hangs from is no fault" {

@@ -8,6 +8,7 @@ import ./model { Joint, Part, Robot }
 import ./parts
 import ./planes { Landmarks, Plane }
 import ./pose { Pose }
+import ./quantities { rounded }
 import ./sides { Pair }
 import ./suggestions
 import ./trunks { Trunk }
@@ -33,19 +34,25 @@ pub fn check(robot: Robot, resting: Pose) -> Report {
   }
 
   report.notes.push(Note { line: robot.line, message })
-  if plane.is_guessed(trunk) and not outside_grippers.is_empty() {
-    report.notes.push(guess_note(robot.parts[trunk.part], "that plane"))
+  if not outside_grippers.is_empty() {
+    report.notes.append(doubts(robot.parts[trunk.part], trunk, plane, "that plane"))
   }
 
   report.add(check_pairs(robot, resting, matched, plane))
   report
 }
 
-fn guess_note(trunk: Part, plane: Str) -> Note {
-  Note {
-    line: trunk.line,
-    message: "'{trunk.name}' has no shapes that show its middle, so {plane} is a guess, which could hide a limb that's out of place",
+// Says if the trunk doesn't vouch for the plane, which the message calls `subject`.
+fn doubts(part: Part, trunk: Trunk, plane: Plane, subject: Str) -> List<Note> {
+  reason: Text = if plane.is_guessed(trunk) {
+    "'{part.name}' has no shapes that show its middle, so {subject} is a guess"
+  } else if not trunk.body.is_empty() and not plane.mirrors(trunk.middle, trunk.middle) {
+    "{subject} misses the middle of '{part.name}' by {rounded(plane.distance_to(trunk.middle))} m"
+  } else {
+    return []
   }
+
+  [Note { line: part.line, message: "{reason}, which could hide a limb that's out of place" }]
 }
 
 // How to compare a pair. `hand` is what a gripper's fingers hang from, since they may need a plane
@@ -88,8 +95,8 @@ fn check_pairs(robot: Robot, resting: Pose, matched: Limbs, plane: Plane) -> Rep
     (left, right) = (side(robot, resting, pair.left), side(robot, resting, pair.right))
     found = differences(left, right, basis)
     used = basis.plane_for(left, right)
-    if basis.hand is some(hand) and used != plane and used.is_guessed(hand) {
-      report.notes.push(guess_note(robot.parts[hand.part], "the plane between its fingers"))
+    if basis.hand is some(hand) and used != plane {
+      report.notes.append(doubts(robot.parts[hand.part], hand, used, "the fingers' plane"))
     }
 
     bases_below[pair.left] = Basis {

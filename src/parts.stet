@@ -86,13 +86,16 @@ fn physical_faults(part: Part) -> List<Finding> {
   ])
 }
 
-// Says which parts had no solids to be compared with.
+// Says which parts had no solids to be compared with, or no mass to compare.
 pub fn untested(all: [Part]) -> List<Note> {
   meshes = all.filter(part => part.visual.has_mesh or part.collision.has_mesh)
   shapeless = all.filter(part => part.matter() is not none and not part.has_shapes())
+  weightless =
+    all.filter(part => part.matter() is none and part.has_shapes() and not part.is_world())
   [
     ("meshes aren't opened, so only boxes, cylinders and spheres were tested in", meshes),
     ("there were no shapes to compare with the mass and joints of", shapeless),
+    ("no mass is given, so no weight was counted for the shapes of", weightless),
   ].filter_map(((reason, group)) => {
     Note {
       line: (try group.first()).line,

@@ -23,6 +23,8 @@ pub fn Plane.reflect(self, point: Vector) -> Vector {
   @through + @reflect_direction(point - @through)
 }
 
+pub fn Plane.distance_to(self, point: Vector) -> F64 { (point - @through).dot(@normal).abs() }
+
 pub fn Plane.reflection(self) -> Matrix {
   axes = Matrix.identity()
   Matrix {
@@ -213,7 +215,7 @@ fn anchors(trunk: Trunk, normal: Vector) -> List<Vector> {
 // mass.
 pub fn Plane.is_guessed(self, trunk: Trunk) -> Bool {
   is_through_origin = [Vector.zero(), trunk.base.at, trunk.frame.at].any(origin => {
-    (origin - @through).dot(@normal).abs() <= length_tolerance / 2.0
+    @distance_to(origin) <= length_tolerance / 2.0
   })
 
   trunk.body.is_empty() and not (is_through_origin and trunk.axes().has(@normal))
