@@ -1,6 +1,6 @@
 import random
 import ./sketches
-import ./helpers { inertial, link, shape, suggestions_for, verdict }
+import ./helpers { inertial, joint, link, origin, shape, suggestions_for, verdict }
 
 fn brick(size: Str, mass: Str, moment: Str, center: Str) -> List<Text> {
   [
@@ -91,3 +91,23 @@ test "many of the drawn robots get a suggestion" {
 
 // Two parts are named left_0 here, and both are too dense.
 expect try_drawn(31400) >= 2
+
+// Each side has a cube that's turned by `yaw` degrees. The left one's center of mass is at
+// `center`, and mirrors at (0, 0.01, 0). `factors` multiply the right one's yaw, its place and its
+// size.
+fn cubes(trunk: Str, center: Str, yaw: F64, factors: [F64; 3]) -> List<Text> {
+  (turn, size, moments) = (yaw.to_radians(), 0.1 * factors[2], "0.001 0.001 0.001")
+  [
+    link("base", inertial("3", "0.02 0.02 0.02") + shape(trunk)),
+    link("left", inertial("0.6", moments, center) + shape("box size='0.1 0.1 0.1'")),
+    link("right", inertial("0.6", moments, "0 -0.01 0") + shape("box size='{size} {size} {size}'")),
+    joint("fixed", "base", "left", origin("0 0.2 0", "0 0 {turn}")),
+    joint("fixed", "base", "right", origin("0 {-0.2 * factors[1]} 0", "0 0 {-turn * factors[0]}")),
+  ]
+}
+
+// Once the angle is mended, the centers of mass turn the plane, and the cubes don't mirror in that.
+test "a correction isn't suggested if the mirror plane then moves and the test still fails" {
+  in_degrees = [1.0.to_degrees(), 1.0, 1.0]
+  _ = suggestions_for(cubes("mesh filename='a.stl'", "0 0.015 0", 90.0, in_degrees))
+}
