@@ -111,3 +111,11 @@ test "a correction isn't suggested if the mirror plane then moves and the test s
   in_degrees = [1.0.to_degrees(), 1.0, 1.0]
   _ = suggestions_for(cubes("mesh filename='a.stl'", "0 0.015 0", 90.0, in_degrees))
 }
+
+test "a suggestion clears its finding even where the mirror plane is in doubt" {
+  set_time_limit(120s)
+  trunk = each("mesh filename='a.stl'", "sphere radius='0.15'", "box size='0.3 0.3 0.3'")
+  center = "{each(-0.006, 0.0, 0.006)} {each(0.004, 0.01, 0.016)} 0"
+  factors = each([1.0.to_degrees(), 1.0, 1.0], [1.0, 1000.0, 1.0], [1.0, 1.0, 1000.0])
+  _ = suggestions_for(cubes(trunk, center, each(0.0, 45.0, 90.0, 180.0), factors))
+}
