@@ -38,7 +38,7 @@ Parts and joints
 - A part and its joint may be up to three times the larger part's span from its parent's shapes. If the parent has none, only the limit of 5 m applies, and there's a note.
 
 Unit corrections
-- A correction also has to break no other test of that part or joint. At most two causes are offered, the likelier first.
+- A correction also has to break no other test of that part or joint. One for a pair of twins mustn't move the mirror plane. At most two causes are offered, the likelier first.
 - A correction shows each whole tag, to be typed over the one that starts at that line. It gives the column too if the line has more than one such tag.
 - Lengths, masses and angles are only taken to be in another unit if one of the numbers is at least 1.
 - If one correction clears several findings on a part, a joint or a pair of twins, only the first is printed. An impossible mass or inertia always is.

@@ -42,7 +42,7 @@ Proved, as far as what's printed and the exit code:
 - **The report.** A line is printed for every finding and every note, and the exit code is 0 just if there are no findings, or for `--help`. What those lines say is only tested.
 
 Checked on every run:
-- Before a unit correction is suggested, the failed test is run again with it, on that part, joint or pair of twins. It's proved that no suggestion skips or fails that second run, and that a faulty part, joint or pair keeps at least one finding. Twins are retested in the plane that was found before the correction.
+- Before a unit correction is suggested, the failed test is run again with it, on that part, joint or pair of twins. It's proved that no suggestion skips or fails that second run, and that a faulty part, joint or pair keeps at least one finding. For twins, the mirror plane is found again too, and the correction is dropped if that has moved.
 - A broken tree whose fault can't be named stops the program, and isn't passed.
 
 Only tested, on generated robots:

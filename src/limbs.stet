@@ -69,6 +69,10 @@ pub fn Limbs.is_in_gripper(self, pair: Pair) -> Bool {
   @is_finger[pair.left] and @is_finger[pair.right]
 }
 
+pub fn Limbs.outside_grippers(self) -> List<Pair> {
+  @pairs.filter(pair => not @is_in_gripper(pair))
+}
+
 // Marks the parts that move, have a mass or a shape, or carry one that does. The others are frames
 // of reference, such as a stereo camera's left and right eyes, which needn't mirror each other.
 fn substantial_parts(robot: Robot, resting: Pose) -> List<Bool> {

@@ -25,9 +25,9 @@ pub fn check(robot: Robot, resting: Pose) -> Report {
     return report
   }
 
-  outside_grippers = matched.pairs.filter(pair => not matched.is_in_gripper(pair))
-  trunk = trunks.find(robot, resting, matched, outside_grippers)
-  plane = robot_plane(robot, resting, matched, outside_grippers, trunk)
+  outside_grippers = matched.outside_grippers()
+  trunk = trunks.find(robot, resting, matched)
+  plane = robot_plane(robot, resting, matched, trunk)
   var message = "left and right were compared in the plane {plane.description()}"
   if outside_grippers.size < matched.pairs.size {
     message += ", or for a gripper's fingers, about their hand"
@@ -106,7 +106,7 @@ fn check_pairs(robot: Robot, resting: Pose, matched: Limbs, plane: Plane) -> Rep
 
     bases_below[pair.right] = bases_below[pair.left]
     report.findings.append(
-      present([misattached]) + with_corrections(robot, resting, pair, basis, found)
+      present([misattached]) + with_corrections(robot, resting, matched, plane, pair, basis, found)
     )
   }
 
@@ -128,10 +128,12 @@ fn shows_displacement(found: [Finding]) -> Bool {
 }
 
 // Either twin may be the one in the wrong unit, so corrections are tried on both, and on their
-// joints.
+// joints. A retest only counts if the robot's `plane` would stay where it is.
 fn with_corrections(
   robot: Robot,
   resting: Pose,
+  matched: Limbs,
+  plane: Plane,
   pair: Pair,
   basis: Basis,
   found: [Finding],
@@ -144,9 +146,17 @@ fn with_corrections(
   suggestions.with_corrections(found, sources.flat_map(units.candidates), correction => {
     new_left = corrected(robot, resting, pair.left, correction)
     new_right = corrected(robot, resting, pair.right, correction)
-    differences(new_left.side(), new_right.side(), basis)
+    remaining = differences(new_left.side(), new_right.side(), basis)
       + new_left.new_faults
       + new_right.new_faults
+
+    // Finding the plane takes the whole robot, so it's only done for a correction that helps.
+    helps = remaining.size < found.size
+    if helps and plane_after(robot, resting, matched, pair, correction) != plane {
+      copy found
+    } else {
+      remaining
+    }
   })
 }
 
@@ -184,7 +194,27 @@ fn Corrected.side(self) -> Side {
   Side { part: @part, joint: @joint, frame: @frame, has_children: @has_children }
 }
 
-fn robot_plane(robot: Robot, resting: Pose, matched: Limbs, pairs: [Pair], trunk: Trunk) -> Plane {
+// Returns the robot's plane as it would be found if the correction were typed into the file.
+fn plane_after(
+  robot: Robot,
+  resting: Pose,
+  matched: Limbs,
+  pair: Pair,
+  correction: Correction,
+) -> Plane {
+  var mended = copy robot
+  for part in [pair.left, pair.right] {
+    joint = limbs.mount_of(resting, part).joint
+    mended.parts[part] = units.corrected_part(robot.parts[part], correction)
+    mended.joints[joint] = units.corrected_joint(robot.joints[joint], correction)
+  }
+
+  moved = resting.for_robot(mended)
+  robot_plane(mended, moved, matched, trunks.find(mended, moved, matched))
+}
+
+fn robot_plane(robot: Robot, resting: Pose, matched: Limbs, trunk: Trunk) -> Plane {
+  pairs = matched.outside_grippers()
   marks =
     pairs.map(pair => landmarks(side(robot, resting, pair.left), side(robot, resting, pair.right)))
   var tops = List<Landmarks>()

@@ -26,13 +26,23 @@ pub fn at_rest(robot: Robot, skeleton: Skeleton) -> Pose {
   order = List<Size>
     .filled_by(robot.parts.size, part => part)
     .sorted_by(part => skeleton.tree.depths[part])
+  frames = frames_of(robot, order, mounts)
+  Pose { base: skeleton.tree.base, order, frames, mounts, has_children }
+}
+
+// Returns the pose of a robot that has the same tree, and other numbers.
+pub fn Pose.for_robot(self, robot: Robot) -> Pose {
+  Pose { ..self, frames: frames_of(robot, @order, @mounts) }
+}
+
+fn frames_of(robot: Robot, order: [Size], mounts: [Mount?]) -> List<Frame> {
   var frames = List<Frame>.filled(robot.parts.size, Frame.identity())
   for part in order {
     mount = mounts[part] else continue
     frames[part] = child_frame(frames[mount.parent], robot.joints[mount.joint])
   }
 
-  Pose { base: skeleton.tree.base, order, frames, mounts, has_children }
+  frames
 }
 
 // Returns zero, or the nearer limit if the joint can't reach zero.

@@ -31,8 +31,8 @@ pub fn Trunk.is_level(self, direction: Vector) -> Bool {
   direction.z.abs() < 0.5 or direction.dot(@base.linear.z).abs() < 0.5
 }
 
-pub fn find(robot: Robot, resting: Pose, matched: Limbs, pairs: [Pair]) -> Trunk {
-  has_limb = parts_with_limbs(robot, resting, pairs)
+pub fn find(robot: Robot, resting: Pose, matched: Limbs) -> Trunk {
+  has_limb = parts_with_limbs(robot, resting, matched.outside_grippers())
   number = trunk_part(robot, resting, matched, has_limb)
   is_placed_in_world = robot.parts[resting.base].is_world() and has_limb[number]
   Trunk { ..of_part(robot, resting, number), is_placed_in_world }
