@@ -65,6 +65,15 @@ fn check_parts(robot: Robot) -> List<Finding> {
 fn check_part(part: Part) -> List<Finding> {
   claim parts.reports_impossible_matter(result, part) and parts.are_fair_to(result, part)
 
+  // Each suggestion clears its finding, when the part is read again with it.
+  claim every finding in result {
+    every correction in finding.corrections {
+      every after in parts.faults(units.corrected_part(part, correction)) {
+        after.check != finding.check
+      }
+    }
+  }
+
   found = parts.faults(part)
   if found.is_empty() { return found }
   suggestions.with_corrections(found, units.candidates(part.source), correction => {
@@ -83,6 +92,15 @@ fn check_joints(robot: Robot) -> List<Finding> {
 
 fn check_joint(joint: Joint, parent: read Part?, child: read Part?) -> List<Finding> {
   claim findings.are_of_other_kinds(result)
+
+  // Each suggestion clears its finding, when the joint is read again with it.
+  claim every finding in result {
+    every correction in finding.corrections {
+      every after in joints.faults(units.corrected_joint(joint, correction), parent, child) {
+        after.check != finding.check
+      }
+    }
+  }
 
   found = joints.faults(joint, parent, child)
   if found.is_empty() { return found }
