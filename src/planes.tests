@@ -250,7 +250,7 @@ test "a limb that's a plain copy of its twin is reported, whichever way the robo
   is_mesh: Bool,
   has_foot: Bool,
 ) {
-  facing = geometry.rotation(vec3(0.0, 0.0, 1.0), F64(quarter_turns % 4) * 90.0.to_radians())
+  facing = quarter_turned(quarter_turns)
   place = origin(written(facing.apply(vec3(F64(forward) / 100.0, 0.2, -0.1))))
   axis = "<axis xyz='{written(facing.y)}'/>"
   body = if is_mesh and kind == :continuous {
@@ -336,4 +336,25 @@ test "bare frames between the parts of one limb change nothing" (
   })
 
   expect verdict(framed) == verdict(plain)
+}
+
+// Each door reaches from its hinge to the robot's middle, where their centers of mass meet.
+fn doors(facing: Matrix, kind: Str, hinge: Vector, axis: Vector) -> Text {
+  verdict(
+    [link("base", cube())] + [("left", 1.0), ("right", -1.0)].map(((name, sign)) => {
+      flip = vec3(1.0, sign, 1.0)
+      (at, direction) = (facing.apply(hinge * flip), facing.apply(axis * flip))
+      link(name, cube(written(facing.y * (-hinge.y * sign))))
+        + joint(kind, "base", name, origin(written(at)) + "<axis xyz='{written(direction)}'/>")
+    })
+  )
+}
+
+fn quarter_turned(count: u8) -> Matrix {
+  geometry.rotation(vec3(0.0, 0.0, 1.0), F64(count % 4) * 90.0.to_radians())
+}
+
+test "twins whose centers of mass meet in the middle still mirror" {
+  expect doors(quarter_turned(each(1, 0)), "continuous", vec3(0.1, 0.1, 0.0), vec3(0.0, 0.0, 1.0))
+    == ""
 }
