@@ -358,3 +358,19 @@ test "twins whose centers of mass meet in the middle still mirror" {
   expect doors(quarter_turned(each(1, 0)), "continuous", vec3(0.1, 0.1, 0.0), vec3(0.0, 0.0, 1.0))
     == ""
 }
+
+test "hinged twins that meet in the middle pass, whichever way the robot faces" (
+  quarter_turns: u8,
+  forward: Stride,
+  up: Stride,
+  tilt: Stride,
+  is_axis_level: Bool,
+) {
+  hinge = vec3(F64(forward) / 100.0, 0.1, F64(up) / 100.0)
+  across = F64(tilt) / 20.0
+  axis = if is_axis_level { vec3(1.0, across, 0.0) } else { vec3(0.0, across, 1.0) }
+  expect doors(quarter_turned(quarter_turns), "continuous", hinge, axis) == ""
+
+  // Nothing can show which way is across for parts that are fixed, so then it's y.
+  expect doors(quarter_turned(0), "fixed", hinge, axis) == ""
+}
