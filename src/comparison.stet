@@ -20,6 +20,13 @@ pub data Side { part: read Part, joint: read Joint, frame: Frame, has_children: 
 pub fn Side.center(self) -> Vector? { @frame.transform_point((try @part.matter()).center) }
 pub fn Side.axis(self) -> Vector? { pose.overall_axis(@joint, @frame) }
 
+// Returns the nearest point on the joint's hinge, or the point itself if there's no hinge.
+pub fn Side.hinge_near(self, target: Vector) -> Vector {
+  if @joint.kind == :prismatic { return target }
+  axis = @axis() else return target
+  @frame.at + axis * (target - @frame.at).dot(axis)
+}
+
 pub fn Side.placed_forms(self) -> List<(Form, Frame)> {
   @placed(@part.solids()).map(solid => (solid.form, solid.frame))
 }

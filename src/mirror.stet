@@ -244,7 +244,12 @@ fn robot_plane(robot: Robot, resting: Pose, matched: Limbs, trunk: Trunk) -> Pla
 fn landmarks(left: Side, right: Side) -> Landmarks {
   axes = if left.axis() is some(a) and right.axis() is some(b) { (a, b) } else { none }
   points = if left.center() is some(a) and right.center() is some(b) {
-    (a, b)
+    // Masses that meet in the middle don't show which way is across, but their hinges may.
+    if (a - b).length() > planes.length_tolerance {
+      (a, b)
+    } else {
+      (left.hinge_near(a), right.hinge_near(b))
+    }
   } else {
     (left.frame.at, right.frame.at)
   }
@@ -255,6 +260,7 @@ fn landmarks(left: Side, right: Side) -> Landmarks {
     axes,
     is_sliding: left.joint.kind == :prismatic,
     has_same_solids: not left.part.solids().is_empty()
+      and left.frame == right.frame
       and left.placed_forms() == right.placed_forms(),
   }
 }
