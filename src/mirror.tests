@@ -450,3 +450,15 @@ test "wherever a hand is, its fingers pass just if they mirror about it" (
     expect is_found or is_guess and palm == :mesh
   }
 }
+
+// With no origin in <inertial>, each jaw's center of mass is on the hinge that they share.
+test "jaws on one hinge pass, however their hand is turned" (rpy: [i8; 3]) {
+  jaws = ["left_jaw", "right_jaw"].map(name => {
+    link(name, inertial("0.02", "8e-7 8e-7 8e-7") + shape("mesh filename='{name}.stl'"))
+      + joint("continuous", "hand", name, origin("0.1 0 0") + "<axis xyz='0 0 1'/>")
+  })
+
+  turn = rpy.map(step => "{F64(step) / 40.0}").join(" ")
+  hand = link("hand", cube()) + joint("fixed", "base", "hand", origin("0.2 0.1 0", turn))
+  expect verdict(jaws + [link("base", cube()), hand]) == ""
+}
