@@ -444,11 +444,25 @@ test "wherever a hand is, its fingers pass just if they mirror about it" (
 
   is_found = report.findings.any(finding => finding.check.name.starts_with("mirror_"))
   is_guess = report.notes.any(note => note.message.contains("is a guess"))
+
+  // By chance, they may mirror in the robot's own plane, where no tolerance here is as much as 4
+  // mm.
+  frame = Frame { linear: geometry.from_roll_pitch_yaw(vector_of(rpy)), at: vector_of(xyz) }
+  image = frame.transform_point(vec3(0.0, 0.05, 0.1)) * vec3(1.0, -1.0, 1.0)
   if place == :mirrored {
     expect report.findings.is_empty() and not is_guess
-  } else {
+  } else if (image - frame.transform_point(vector_of(place.xyz))).length() > 0.004 {
     expect is_found or is_guess and palm == :mesh
   }
+}
+
+fn vector_of(xyz: Str) -> Vector {
+  numbers = xyz.words().filter_map(word => word.to_float())
+  vec3(numbers[0], numbers[1], numbers[2])
+}
+
+test "fingers that mirror in the robot's own plane pass, even if their hand is to one side" {
+  expect gripper("xyz='0.2 0.01 0'", "0.05", "-0.07", "0 -1 0") == ""
 }
 
 // With no origin in <inertial>, each jaw's center of mass is on the hinge that they share.

@@ -134,11 +134,17 @@ fn Landmarks.is_apart(self) -> Bool { (@left - @right).length() > length_toleran
 // sign of that is solids in one place, or wheels on one end of an axle. Sliding jaws may just be
 // shut.
 fn Landmarks.is_copied_along(self, normal: Vector, trunk: Trunk) -> Bool {
-  is_on_axle = @axes is some((axis, _)) and axis.cross(normal).length() <= angle_tolerance
+  is_on_axle = @axes is some((axis, _))
+    and axis.cross(normal).length() <= angle_tolerance
+    and @is_off_middle(axis, trunk)
   not @is_apart()
     and not @is_sliding
     and (@has_same_solids or is_on_axle)
-    and not Plane { through: trunk.middle, normal }.mirrors(@left, @right)
+    and @is_off_middle(normal, trunk)
+}
+
+fn Landmarks.is_off_middle(self, normal: Vector, trunk: Trunk) -> Bool {
+  not Plane { through: trunk.middle, normal }.mirrors(@left, @right)
 }
 
 // Twins that are in one place say nothing about the plane, since any plane through them would do.
@@ -214,9 +220,8 @@ fn anchors(trunk: Trunk, normal: Vector) -> List<Vector> {
 // Whether nothing vouches for the plane but the limbs that it's meant to test, and a center of
 // mass.
 pub fn Plane.is_guessed(self, trunk: Trunk) -> Bool {
-  is_through_origin = [Vector.zero(), trunk.base.at, trunk.frame.at].any(origin => {
-    @distance_to(origin) <= length_tolerance / 2.0
-  })
+  is_through_origin =
+    trunk.origins.any(origin => { @distance_to(origin) <= length_tolerance / 2.0 })
 
   trunk.body.is_empty() and not (is_through_origin and trunk.axes().has(@normal))
 }
@@ -224,22 +229,27 @@ pub fn Plane.is_guessed(self, trunk: Trunk) -> Bool {
 // Returns the planes that a gripper's fingers may be mirrored in, the likeliest first. A gripper
 // may be off to one side of the robot, or rolled at the wrist, so its hand stands in for the trunk.
 pub fn Plane.for_fingers(self, fingers: Landmarks, hand: Trunk) -> List<Plane> {
-  crossing = fingers.left - fingers.right
-  across = if fingers.is_apart() {
-    crossing / crossing.length()
-  } else if fingers.axes is some((slide, _)) and fingers.is_sliding {
-    slide
-  } else {
-    hand.axes().first_where(normal => fingers.is_copied_along(normal, hand)) else @normal
-  }
-
+  across = fingers.across(hand) else return @with_hand_planes(fingers, hand, hand.axes())
   if @mirrors(hand.frame.at, hand.frame.at) and across.cross(@normal).length() <= angle_tolerance {
     return [self]
   }
 
   axis = hand.axes().max_by(each => each.dot(across).abs()) else panic("x and y are always axes")
-  normals: List<Vector> = if may_face(hand, across) { [axis, across] } else { [axis] }
-  vouched = normals.flat_map(normal => planes_at(hand, [hand.frame.at, hand.middle], normal))
+  @with_hand_planes(fingers, hand, if may_face(hand, across) { [axis, across] } else { [axis] })
+}
+
+// Returns the direction from one finger to the other, if anything shows it.
+fn Landmarks.across(self, hand: Trunk) -> Vector? {
+  if @is_apart() { return (@left - @right).normalize() }
+  if @axes is some((slide, _)) and @is_sliding { return slide }
+  hand.axes().first_where(normal => @is_copied_along(normal, hand))
+}
+
+// Fingers that mirror in the robot's own plane pass wherever their hand is. If the hand's shapes
+// aren't known, the last resort is a guess, halfway between the fingers.
+fn Plane.with_hand_planes(self, fingers: Landmarks, hand: Trunk, normals: [Vector]) -> List<Plane> {
+  vouched =
+    normals.flat_map(normal => planes_at(hand, [hand.frame.at, hand.middle], normal)) + [self]
   if not hand.body.is_empty() { return vouched }
-  vouched + [Plane { through: fingers.left.mix(fingers.right, 0.5), normal: across }]
+  vouched + normals.map(normal => Plane { through: fingers.left.mix(fingers.right, 0.5), normal })
 }

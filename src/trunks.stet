@@ -13,6 +13,7 @@ pub data Trunk {
   part: Size,
   frame: Frame,
   base: Frame,  // That of the robot's own base, which may be bolted to a world in any pose.
+  origins: List<Vector>,  // Those that a plane may pass through without being a guess.
   body: List<Solid>,
   middle: Vector,
   is_placed_in_world: Bool,  // Whether it takes its limbs with it, wherever in a world it's put.
@@ -35,7 +36,8 @@ pub fn find(robot: Robot, resting: Pose, matched: Limbs) -> Trunk {
   has_limb = parts_with_limbs(robot, resting, matched.outside_grippers())
   number = trunk_part(robot, resting, matched, has_limb)
   is_placed_in_world = robot.parts[resting.base].is_world() and has_limb[number]
-  Trunk { ..of_part(robot, resting, number), is_placed_in_world }
+  own = of_part(robot, resting, number)
+  Trunk { ..own, origins: [Vector.zero(), own.base.at, own.frame.at], is_placed_in_world }
 }
 
 // A hand is the trunk of its fingers.
@@ -49,7 +51,7 @@ pub fn of_part(robot: Robot, resting: Pose, number: Size) -> Trunk {
   }
 
   base = resting.frames[own_base(robot, resting, number)]
-  Trunk { part: number, frame, base, body, middle, is_placed_in_world: false }
+  Trunk { part: number, frame, base, origins: [frame.at], body, middle, is_placed_in_world: false }
 }
 
 // Returns the topmost part above this one that isn't a world.
