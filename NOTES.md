@@ -4,9 +4,13 @@
 - **Which file format?** SPEC.md names none. The checker reads URDF, which ROS, Gazebo, PyBullet and MuJoCo all load.
 - **What is the resting pose?** A URDF file doesn't give one. Each joint rests at zero, or at its nearer limit if zero is out of its range.
 - **What is a motor's load?** The checker takes it to be the weight that hangs from the joint, with the base held still. For a robot on legs it also estimates the load of standing, which is only a warning.
-- **Is a gripper a pair of limbs?** A lone gripper is often off-center or rolled, so its fingers can't mirror in the robot's own plane. They're then compared about the part that they hang from, as limbs are about the trunk. If that hand has no shapes that can be measured, they may pass in the plane halfway between them, with a note that it's a guess.
+- **Is a gripper a pair of limbs?** A lone gripper is often off-center or rolled, so its fingers can't mirror in the robot's own plane. They may then mirror about the part that they hang from, as limbs do about the trunk. If that hand has no shapes that can be measured, they may pass in the plane halfway between them, with a note that it's a guess.
 - **Where is the middle of a trunk that's only a mesh?** If the limbs don't mirror about an origin but do about the trunk's center of mass, then either the origin is to one side or a limb is too far out, and the file can't say which. The same goes for a plane that has to be turned to fit. The robot passes, with a note that the plane is a guess.
-- **Should meshes be read?** SPEC.md speaks of one model file, so they aren't opened. A mesh that's drawn in millimeters goes unnoticed.
+- **Do a mesh's collision shapes show the whole part?** They're taken to, which is how grams are caught in most models. But a real foot whose only collision shapes are four tiny balls is then called too dense, against rule 2. The alternative is a note in place of that error.
+- **Is a part with shapes but no mass a fault?** Exporters write those for mere frames, so it's a note unless a joint moves it. A base with no mass isn't reported either, even if it's free and motors push on it.
+- **Which way does the robot face?** The file doesn't say, so the plane may face any level way. Wheels at (0.1, 0.2) and (-0.1, 0.2) therefore pass, in the plane x = 0, though the minus sign may be on the wrong number. The alternative is to insist on ROS's y, and refuse robots that face along it.
+- **Should a lopsided robot pass?** Limbs that mirror about an origin pass even if the trunk's shapes are to one side of it, with a note. So does a limb with an extra part whose name gives no side. Either could be a warning.
+- **Should meshes be read?** SPEC.md speaks of one model file, so they aren't opened. A mesh that's drawn in millimeters goes unnoticed, and so does a `scale` that only one twin has.
 
 ## Rules that must always hold
 1. A robot is accepted only if every part except the base has exactly one parent, with no loops. A robot that is built that way is never called broken.
@@ -48,7 +52,7 @@ Symmetry
 - Twins' shapes have to fill the same space, however they divide it up. They aren't compared if only one twin has a mesh, or one has nothing but meshes.
 - The mirror plane is the upright one that fits the most twins, and passes through the base's origin, the trunk's origin or the middle of the trunk's largest shapes. In a world, the base is the part that's joined to it, and the plane may be upright for either. A world's origin doesn't count if the trunk's origin is in the middle of those shapes.
 - The plane faces along an axis of the base, the trunk or those shapes, or any other way in which they mirror themselves.
-- If every twin is in the same place as the other, and off the trunk's middle, a minus sign is taken to be missing. That takes the same solids on both sides, or a hinge that points away from the trunk. Twins that slide may just be shut.
+- If no twins are apart, and a pair is off the trunk's middle, a minus sign is taken to be missing. That pair has to have the same solids, or share a hinge that points away from the trunk. Twins that slide may just be shut.
 - The trunk is the first part with a mass or a shape that has limbs below it, or else the heaviest part outside the limbs.
 - A finding is at the right twin's line and names the left's, though either may be the wrong one.
 - Below a part that's out of place, only masses and motors are compared.

@@ -29,28 +29,29 @@ Give `-` to read standard input, such as xacro's output. It exits with 0 if ther
 | Motors | A joint whose `effort` can't hold up what hangs from it |
 | Standing | A robot that tips over, and a leg that can't carry its share. Both are skipped, with a note, if it's fixed to a part named `world` |
 
-Twins are found by name, as in `left_arm`, `LHipYaw`, `leg_l1` or `FL_hip`, and a part whose name gives no side isn't compared with any other. The units that it tries are millimeters, centimeters, inches, grams, degrees and CAD programs' units of inertia. Meshes aren't opened, so only boxes, cylinders and spheres are measured. NOTES.md has the tolerances.
+Twins are found by name, as in `left_arm`, `LHipYaw`, `leg_l1` or `FL_hip`, and a part whose name gives no side isn't compared with any other, though it gets a note if it's in a limb. The units that it tries are millimeters, centimeters, inches, grams, degrees and CAD programs' units of inertia. Meshes aren't opened, so only boxes, cylinders and spheres are measured. NOTES.md has the tolerances.
 
 ## What's proved, and what's tested
 The proofs start from the robot as it was read from the file, and cover every run that doesn't crash. That none crashes is only tested.
 
 Proved, as far as what's printed and the exit code:
 - **The tree.** There's a finding about the tree exactly when it's broken: two parts or two joints share a name, a joint names no part, or the parts aren't one base with exactly one parent for each of the others and no loops. Which fault is named, and at which line, is only tested.
-- **Mass.** Every mass that isn't above zero is reported, at the line that it was read from. The one exception is a part whose mass and inertia are all zeros, which is a frame of reference.
+- **Mass.** Every mass that isn't above zero is reported, at the line that it was read from. The one exception is a part whose mass and inertia are all zeros, which is taken for a frame of reference even if it has shapes.
 - **Inertia.** If the mass is above zero, the inertia is reported unless its principal moments are all positive and none is more than the other two together, give or take a part in a billion and 1e-50 kg·m². Working out those moments is only tested.
 - **No false alarm about those two.** There's no `impossible-mass` or `impossible-inertia` finding if every `<inertial>` has a positive mass and such moments, with the least at least 1e-30 kg·m² and a ten-billionth of the greatest. That a real part also passes the tests of its density and shapes is only tested.
 - **The report.** A line is printed for every finding and every note, and the exit code is 0 just if there are no findings, or for `--help`. What those lines say is only tested.
 
 Checked on every run:
-- Before a unit correction is suggested, the failed test is run again with it, on that part, joint or pair of twins. It's proved that no suggestion skips or fails that second run, and that a faulty part, joint or pair keeps at least one finding. For twins, the mirror plane is found again too, and the correction is dropped if that has moved.
+- Before a unit correction is suggested, the failed test is run again with it, on that part, joint or pair of twins. It's proved that the check of one part or joint offers no correction that fails that second run, and that choosing corrections never drops all of the findings. That twins are given the right second run, and that it matches typing the correction into the file, is only tested. For twins, the mirror plane is found again too, and the correction is dropped if that has moved.
 - A broken tree whose fault can't be named stops the program, and isn't passed.
 
 Only tested, on generated robots:
-- **Symmetry.** Robots are mirrored exactly and written in random axes, with the trunk's origin and center of mass off its middle, and have to pass. With one of ten kinds of difference planted, they have to fail. Limbs that mirror about the base's or the trunk's origin pass even if the trunk is to one side. If the trunk has no shapes that can be measured, the plane may be a guess that hides a limb, and a note then says so.
+- **Symmetry.** Robots are mirrored exactly and written in random axes, with the trunk's origin and center of mass off its middle, and have to pass. With one of ten kinds of difference planted, they have to fail. Other tests draw the pose in which a robot is bolted down, hands and their fingers, parts of many shapes, thin parts and limbs that are plain copies. Limbs that mirror about the base's or the trunk's origin pass even if the trunk is to one side, with a note. If the trunk or a hand has no shapes that can be measured, the plane may be a guess that hides a limb, and a note then says so.
 - **Corrections.** The printed tags are typed into the file, however it's laid out, and the finding has to be gone when the whole file is checked again.
 - **Lines.** Each finding has to be at the right attribute of the part or joint that it names, and if it repeats a value from the file, that has to be on the line. An inertia is reported at its tag.
-- **Skipped tests.** Five kinds of fault are hidden behind meshes, missing values, misnamed twins, a `world` and a broken tree. Each has to be reported, or a note has to say that its test wasn't run.
+- **Skipped tests.** Five kinds of fault are hidden behind meshes, missing values, misnamed twins, a `world` and a broken tree. Each has to be reported, or a note has to say that its test wasn't run. So do a load with no mass, a part that's far from a bare frame, and a part that carries just one twin.
 - **Motor loads,** against the change in the robot's potential energy.
 - **Real and impossible bodies,** from the file to the verdict.
+- **Names** that aren't in UTF-8, which have to stay distinct.
 
-Reading the file, the joint checks, standing and the tolerances are tested by examples. One script runs a robot of 50,000 parts, which takes about two seconds.
+The rest of reading the file, the joint checks, standing and the tolerances are tested by examples. One script runs a robot of 50,000 parts, which takes two or three seconds. Each correction for twins looks at the whole robot again, so 500 faulty pairs take about two seconds as well, and twice as many take four times as long.
