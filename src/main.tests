@@ -105,3 +105,84 @@ test "names match just if their bytes do, whatever the encoding" (
     expect run_command("alike.urdf").exit_code == if a == b { 0 } else { 1 }
   })
 }
+
+// Expects the command to print just these lines about a model on its standard input.
+fn expect_printed(model: Str, exit_code: u8, lines: [Text]) {
+  expect examine("-", model) == Outcome { lines, exit_code }
+}
+
+// A robot of one part, which is drawn as a mesh and collides only at these balls. Its name is on
+// line 2, its mass on line 5 and its inertia on line 6.
+fn meshed(name: Str, center: Str, mass: Str, moments: Str, radius: Str, balls: [Str]) -> Text {
+  """
+    <robot name="{name}">
+    <link name="{name}">
+    <inertial>
+    <origin xyz="{center}"/>
+    <mass value="{mass}"/>
+    <inertia {moments} ixy="0" ixz="0" iyz="0"/>
+    </inertial>
+    <visual><geometry><mesh filename="package://bot/meshes/{name}.stl" scale="1 1 1"/></geometry></visual>
+    {balls.map(xyz => sketches.solid("sphere radius='{radius}'", xyz)).join("\n")}
+    </link>
+    </robot>
+    """
+}
+
+const foot_moments = `ixx="0.0002231" iyy="0.0016161" izz="0.0016685"`
+
+fn foot(mass: Str, moments: Str) -> Text {
+  balls = ["-0.05 0.025 -0.03", "-0.05 -0.025 -0.03", "0.12 0.03 -0.03", "0.12 -0.03 -0.03"]
+  meshed("foot", "0.0265 0 -0.0164", mass, moments, "0.005", balls)
+}
+
+const unopened =
+  "-:2: note: meshes aren't opened, so only boxes, cylinders and spheres were tested in"
+
+const enlarged = "-:2: note: the mesh was taken to be larger than the other shapes of"
+const no_twins = "-:1: note: no parts are named as left and right twins, so symmetry wasn't tested"
+
+test "a real foot with a mesh and four contact balls isn't too dense" {
+  expect_printed(foot("0.608", foot_moments), 0, [
+    "{unopened} 'foot'",
+    "{enlarged} 'foot'",
+    no_twins,
+    "foot (1 part, 0 joints): no faults found",
+  ])
+}
+
+test "a real shin with a mesh and a ball at its tip isn't off its shapes" {
+  moments = `ixx="0.000998" iyy="0.001014" izz="3.2e-05"`
+  expect_printed(meshed("shin", "0 0 -0.107", "0.166", moments, "0.02", ["0 0 -0.2"]), 0, [
+    "{unopened} 'shin'",
+    "{enlarged} 'shin'",
+    no_twins,
+    "shin (1 part, 0 joints): no faults found",
+  ])
+}
+
+test "a foot in grams is still too dense, and is told so by its own shapes" {
+  expect_printed(foot("608", foot_moments), 1, [
+    "-:5: error: 'foot' is denser than any material: 608 kg in 0.000002094 m³ is 290300000 kg/m³ [too-dense]",
+    "  possible cause: grams entered as kilograms. The test passes with",
+    `    line 5: <mass value="0.608"/>`,
+    "{unopened} 'foot'",
+    no_twins,
+    "foot (1 part, 0 joints): 1 error, 0 warnings",
+  ])
+}
+
+test "a foot with a placeholder for its inertia fails that test alone" {
+  expect_printed(foot("0.608", `ixx="1" iyy="1" izz="1"`), 1, [
+    "-:6: error: 'foot' has too much inertia: its mass would have to be 1.282 m from an axis, but its shapes reach only 0.1041 m [inertia-too-large]",
+    "  hint: it may be a placeholder, or have been taken about the joint and not the center of mass",
+    "  possible cause: kg·cm² entered as kg·m². The test passes with",
+    `    line 6: <inertia ixx="0.0001" iyy="0.0001" izz="0.0001" ixy="0" ixz="0" iyz="0"/>`,
+    "  or: g·m² entered as kg·m². The test passes with",
+    `    line 6: <inertia ixx="0.001" iyy="0.001" izz="0.001" ixy="0" ixz="0" iyz="0"/>`,
+    "{unopened} 'foot'",
+    "{enlarged} 'foot'",
+    no_twins,
+    "foot (1 part, 0 joints): 1 error, 0 warnings",
+  ])
+}
