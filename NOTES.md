@@ -6,7 +6,6 @@
 - **What is a motor's load?** The checker takes it to be the weight that hangs from the joint, with the base held still. For a robot on legs it also estimates the load of standing, which is only a warning.
 - **Is a gripper a pair of limbs?** A lone gripper is often off-center or rolled, so its fingers can't mirror in the robot's own plane. They may then mirror about the part that they hang from, as limbs do about the trunk. If that hand has no shapes that can be measured, they may pass in the plane halfway between them, with a note that it's a guess.
 - **Where is the middle of a trunk that's only a mesh?** If the limbs don't mirror about an origin but do about the trunk's center of mass, then either the origin is to one side or a limb is too far out, and the file can't say which. The same goes for a plane that has to be turned to fit. The robot passes, with a note that the plane is a guess.
-- **Do a mesh's collision shapes show the whole part?** They're taken to, which is how grams are caught in most models. But a real foot whose only collision shapes are four tiny balls is then called too dense, against rule 2. The alternative is a note in place of that error.
 - **Is a part with shapes but no mass a fault?** Exporters write those for mere frames, so it's a note unless a joint moves it. A base with no mass isn't reported either, even if it's free and motors push on it.
 - **Which way does the robot face?** The file doesn't say, so the plane may face any level way. Wheels at (0.1, 0.2) and (-0.1, 0.2) therefore pass, in the plane x = 0, though the minus sign may be on the wrong number. The alternative is to insist on ROS's y, and refuse robots that face along it.
 - **Should a lopsided robot pass?** Limbs that mirror about an origin pass even if the trunk's shapes are to one side of it, with a note. So does a limb with an extra part whose name gives no side. Either could be a warning.
@@ -14,7 +13,7 @@
 
 ## Rules that must always hold
 1. A robot is accepted only if every part except the base has exactly one parent, with no loops. A robot that is built that way is never called broken.
-2. A mass or an inertia that no real object could have is always reported, and a solid part with its true mass properties never is.
+2. A mass or an inertia that no real object could have is always reported, mesh or not, and a solid part with its true mass properties never is. If it has a mesh, that holds so long as it lies within the smallest ball about its origin that holds its other shapes.
 3. Different local axes alone are never a fault. Limbs that mirror each other in the robot's overall coordinates pass, and limbs that don't are reported.
 4. A unit correction is suggested only if typing it into the file clears the failed test.
 5. A motor is reported as weak exactly when what hangs from it in the resting pose takes more than its effort limit.
@@ -38,7 +37,8 @@ Parts and joints
 - A part with no `<inertial>`, or one that's all zeros, is a frame of reference. It's a fault only if a joint moves it and nothing with a mass is fixed to it. If it has shapes, they weigh nothing, and it gets a note.
 - Density has to be between air's 1.2 kg/m³ and 25,000 kg/m³. No length may be over 5 m, and no angle over a full turn.
 - A center of mass may be outside the shapes by 5% of their span. The inertia may put the mass 25% farther out than they reach, and no nearer in than a 40th of their span.
-- A part is compared with its shapes if either its visual or its collision shapes are all boxes, cylinders and spheres. They're then taken to be the whole part.
+- A part is compared with its shapes if either its visual or its collision shapes are all boxes, cylinders and spheres. They're then taken to be the whole part, except that a mesh may fill the ball that README.md describes.
+- A finding that the ball doesn't excuse gives the figures of the part's own shapes, and corrections are judged with the ball too. The parts that pass a test only thanks to it share one note, right after the one about meshes.
 - A part and its joint may be up to three times the larger part's span from its parent's shapes. If the parent has none, only the limit of 5 m applies, and there's a note.
 
 Unit corrections

@@ -31,6 +31,8 @@ Give `-` to read standard input, such as xacro's output. It exits with 0 if ther
 
 Twins are found by name, as in `left_arm`, `LHipYaw`, `leg_l1` or `FL_hip`, and a part whose name gives no side isn't compared with any other, though it gets a note if it's in a limb. The units that it tries are millimeters, centimeters, inches, grams, degrees and CAD programs' units of inertia. Meshes aren't opened, so only boxes, cylinders and spheres are measured. NOTES.md has the tolerances.
 
+A part with a mesh often has only a few small solids, where it touches the ground. So take the smallest ball about the part's origin that holds its boxes, cylinders and spheres. The part is too dense, has its center of mass outside its shapes or has too much inertia only if that's so both for those solids and for the ball. A note names the parts that needed the ball. This rule has its limits: a real part whose mesh reaches beyond the ball may still be reported, as when its only solid is a small one at its origin, and a wrong value that would fit the ball gets only the note.
+
 ## What's proved, and what's tested
 The proofs start from the robot as it was read from the file, and cover every run that doesn't crash. That none crashes is only tested.
 
@@ -51,7 +53,7 @@ Only tested, on generated robots:
 - **Lines.** Each finding has to be at the right attribute of the part or joint that it names, and if it repeats a value from the file, that has to be on the line. An inertia is reported at its tag.
 - **Skipped tests.** Five kinds of fault are hidden behind meshes, missing values, misnamed twins, a `world` and a broken tree. Each has to be reported, or a note has to say that its test wasn't run. So do a load with no mass, a part that's far from a bare frame, and a part that carries just one twin.
 - **Motor loads,** against the change in the robot's potential energy.
-- **Real and impossible bodies,** from the file to the verdict.
+- **Real and impossible bodies,** from the file to the verdict. A real body with a mesh that lies within the ball is never too dense, off its shapes or too spread out, and a mesh excuses nothing that the ball would fail.
 - **Names** that aren't in UTF-8, which have to stay distinct.
 
 The rest of reading the file, the joint checks, standing and the tolerances are tested by examples. One script runs a robot of 50,000 parts, which takes two or three seconds. Each correction for twins looks at the whole robot again, so 500 faulty pairs take about two seconds as well, and twice as many take four times as long.

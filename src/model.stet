@@ -25,6 +25,7 @@ pub fn Part.matter(self) -> Inertial? {
 }
 
 pub fn Part.has_shapes(self) -> Bool { not @visual.is_empty() or not @collision.is_empty() }
+pub fn Part.has_mesh(self) -> Bool { @visual.has_mesh or @collision.has_mesh }
 pub fn Part.is_bare(self) -> Bool { @matter() is none and not @has_shapes() }
 
 pub fn Part.solids(self) -> List<Solid> { @visual.solids + @collision.solids }

@@ -3,7 +3,7 @@ import math { pi }
 import ./findings { Finding, Note, is_about_matter, is_about_tree, present }
 import ./geometry { Matrix, Vector }
 import ./inertia { Moments }
-import ./model { Angle, Inertial, Part, Solid }
+import ./model { Angle, Inertial, Part, Shapes, Solid }
 import ./quantities { rounded }
 import ./solids
 
@@ -65,35 +65,72 @@ pub fn faults(part: Part) -> List<Finding> {
 fn physical_faults(part: Part) -> List<Finding> {
   claim reports_impossible_matter(result, part) and are_fair_to(result, part)
 
-  var found = part.solids().filter_map(solid => impossible_shape(part.name, solid))
-  inertial = part.matter()
-    else return if found.is_empty() { present([oversized(part)]) } else { found }
-  if impossible_inertial(part.name, inertial) is some(finding) { found.push(finding) }
-  if not found.is_empty() { return found }
+  impossible = impossible_values(part)
+  if not impossible.is_empty() { return impossible }
 
+  inertial = part.matter() else return present([oversized(part)])
   outline = part.outline()
   if outline.is_empty() {
     return present([too_compact(part.name, inertial), oversized(part)])
   }
 
+  present([too_light(part, inertial)])
+    + unexcused(part, inertial, misfits(part, inertial))
+    + present([
+      too_compact(part.name, inertial) else inertia_too_small(part.name, inertial, outline),
+      oversized(part),
+    ])
+}
+
+fn impossible_values(part: Part) -> List<Finding> {
+  claim reports_impossible_matter(result, part) and are_fair_to(result, part)
+
+  var found = part.solids().filter_map(solid => impossible_shape(part.name, solid))
+  inertial = part.matter() else return found
+  if impossible_inertial(part.name, inertial) is some(finding) { found.push(finding) }
+  found
+}
+
+// Runs the tests that a part fails if its outline leaves too little room for its matter.
+fn misfits(part: Part, inertial: Inertial) -> List<Finding> {
+  claim findings.are_of_other_kinds(result)
+
+  outline = part.outline()
   present([
     too_dense(part, inertial),
-    too_light(part, inertial),
     center_outside(part.name, inertial, outline),
     inertia_too_large(part.name, inertial, outline),
-    too_compact(part.name, inertial) else inertia_too_small(part.name, inertial, outline),
-    oversized(part),
   ])
 }
 
-// Says which parts had no solids to be compared with, or no mass to compare.
+// The solids beside a mesh may be just the points that it collides at. So the mesh is allowed to
+// fill the ball around them, and only the misfits that the ball would have too are kept.
+fn unexcused(part: Part, inertial: Inertial, found: [Finding]) -> List<Finding> {
+  claim if findings.are_of_other_kinds(found) { findings.are_of_other_kinds(result) }
+
+  if found.is_empty() or not part.has_mesh() { return copy found }
+  ball = Shapes { solids: [solids.ball_around(part.solids())] }
+  of_ball = misfits(Part { ..part, visual: ball, collision: ball }, inertial)
+  found.filter(finding => of_ball.any(each => each.check == finding.check))
+}
+
+// Whether the part passes a test only because its mesh is allowed to fill that ball.
+fn is_excused(part: Part) -> Bool {
+  inertial = part.matter() else return false
+  if part.outline().is_empty() or not impossible_values(part).is_empty() { return false }
+  found = misfits(part, inertial)
+  unexcused(part, inertial, found).size < found.size
+}
+
+// Says which parts had no solids to be compared with, too few of them, or no mass to compare.
 pub fn untested(all: [Part]) -> List<Note> {
-  meshes = all.filter(part => part.visual.has_mesh or part.collision.has_mesh)
+  meshes = all.filter(part => part.has_mesh())
   shapeless = all.filter(part => part.matter() is not none and not part.has_shapes())
   weightless =
     all.filter(part => part.matter() is none and part.has_shapes() and not part.is_world())
   [
     ("meshes aren't opened, so only boxes, cylinders and spheres were tested in", meshes),
+    ("the mesh was taken to be larger than the other shapes of", meshes.filter(is_excused)),
     ("there were no shapes to compare with the mass and joints of", shapeless),
     ("no mass is given, so no weight was counted for the shapes of", weightless),
   ].filter_map(((reason, group)) => {
