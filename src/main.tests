@@ -186,3 +186,33 @@ test "a foot with a placeholder for its inertia fails that test alone" {
     "foot (1 part, 0 joints): 1 error, 0 warnings",
   ])
 }
+
+// The walker, without its torso's <inertial>. `more` goes at its end.
+fn weightless_walker(more: Str) -> Text {
+  file = walker.utf8_lossy()
+  after = file.cut_text("</inertial>\n").1 else panic("the torso has an <inertial>")
+  "{file.cut_text("    <inertial>").0}{after}".replace("</robot>", "{more}</robot>")
+}
+
+const unweighed = "-:3: note: no mass is given, so no weight was counted for the shapes of 'torso'"
+const compared = "-:2: note: left and right were compared in the plane y = 0"
+
+test "a free torso with no mass gets a warning" {
+  expect_printed(weightless_walker(""), 1, [
+    "-:3: warning: 'torso' has no mass, but it's free, and joint 'left_hip' pushes on it [massless-mover]",
+    "  hint: give it an <inertial>, or if it's meant to be bolted down, fix it to a part named 'world'",
+    unweighed,
+    compared,
+    "walker (6 parts, 5 joints): 0 errors, 1 warning",
+  ])
+}
+
+test "a torso that's bolted down needs no mass" {
+  world = helpers.link("world") + helpers.joint("fixed", "world", "torso")
+  expect_printed(weightless_walker(world), 0, [
+    unweighed,
+    compared,
+    "-:3: note: standing wasn't tested for 'torso', since what's joined to the world needn't stand",
+    "walker (7 parts, 6 joints): no faults found",
+  ])
+}
