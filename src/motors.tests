@@ -1,6 +1,8 @@
 import random
 import extra/space { Quat }
-import ./helpers { cube, inertial, joint, link, origin, report_on, robot_file, verdict }
+import ./helpers { cube, inertial, joint, link, origin, report_on, robot_file, shape, verdict }
+import ./model { JointKind }
+import ./sketches
 
 // A cube of 0.6 kg, half a meter along x from the joint on line 3. It weighs 5.886 N.
 fn lever(kind: Str, axis: Str, effort: Str) -> Text {
@@ -137,4 +139,83 @@ test "a motor is reported exactly when its load is over its limit" (
 
   report = report_on(robot_file(lines.map(line => line.0)))
   expect report.findings.map(each => "{each.line} {each.check.name}").sorted() == expected.sorted()
+}
+
+// One part of a generated tree, which hangs from an earlier one. Half of the joints are fixed.
+data Member { parent: u8, is_fixed: Bool, kind: JointKind, matter: Matter, looks: Looks }
+type Matter = absent | zeros | real
+type Looks = nothing | solid | mesh
+type Members = List<Member> where 1 <= it.size <= 6
+
+fn Member.mounting(self) -> JointKind {
+  if @is_fixed { :fixed } else { @kind }
+}
+
+fn Member.inside(self) -> Text {
+  matter: Text = match @matter {
+    :absent => ""
+    :zeros => inertial("0", "0 0 0")
+    :real => inertial("0.6", "0.001 0.001 0.001")
+  }
+
+  match @looks {
+    :nothing => matter
+    :solid => matter + sketches.solid("box size='0.1 0.1 0.1'", "0 0 0")
+    :mesh => matter + shape("mesh filename='a.stl'")
+  }
+}
+
+fn parent_of(members: [Member], at: Int) -> Int { Int(members[at].parent) % at }
+
+// Returns the topmost of the parts that this one is fixed to.
+fn body_of(members: [Member], at: Int) -> Int {
+  if at > 0 and members[at].mounting() == :fixed {
+    body_of(members, parent_of(members, at))
+  } else {
+    at
+  }
+}
+
+// Part 0 is the base. The parts come first in the file and then the joints, each in any order.
+fn expect_weightless_bodies_told(members: [Member], base_name: Str, seed: u64) {
+  names = List.filled_by(members.size, at => if at == 0 { Text(base_name) } else { "p{at}" })
+  var rng = random.new(seed), parts = List.filled_by(members.size, at => at)
+  var hung = parts.filter(at => at > 0)
+  rng.shuffle(edit parts)
+  rng.shuffle(edit hung)
+  lines = parts.map(at => link(names[at], members[at].inside())) + hung.map(at => {
+    joint(members[at].mounting().name, names[parent_of(members, at)], names[at], "<limit/>")
+  })
+
+  weightless = parts.filter(body => {
+    body_of(members, body) == body
+      and not parts.any(at => body_of(members, at) == body and members[at].matter == :real)
+  })
+
+  var found = report_on(robot_file(lines)).findings.filter(each => each.check == :massless_mover)
+  if base_name != "world"
+      and weightless.has(0)
+      and parts.find_where(at => body_of(members, at) == 0 and members[at].looks != :nothing)
+        is some(place)
+      and hung.first_where(at => {
+        body_of(members, parent_of(members, at)) == 0
+          and members[at].mounting() is not :fixed | :floating
+      }) is some(pusher) {
+    expect found.first().map(first => "{first.line}: {first.message}")
+      == "{place + 1}: '{names[parts[place]]}' has no mass, but it's free, and joint 'to_p{pusher}' pushes on it"
+    _ = found.remove(0)
+  }
+
+  expect found.map(each => parts[each.line - 1]).sorted()
+    == weightless.filter(body => body > 0).sorted()
+}
+
+test "each body that moves with no mass gets one warning, with a free base's first" (
+  members: Members,
+  seed: u64,
+) {
+  // Few drawn bases would have no mass by chance, so the tree is also tried with none anywhere.
+  for tree in [members, members.map(member => Member { ..member, matter: :absent })] {
+    for base_name in ["p0", "world"] { expect_weightless_bodies_told(tree, base_name, seed) }
+  }
 }
