@@ -6,7 +6,7 @@
 - **What is a motor's load?** The checker takes it to be the weight that hangs from the joint, with the base held still. For a robot on legs it also estimates the load of standing, which is only a warning.
 - **Is a gripper a pair of limbs?** A lone gripper is often off-center or rolled, so its fingers can't mirror in the robot's own plane. They may then mirror about the part that they hang from, as limbs do about the trunk. If that hand has no shapes that can be measured, they may pass in the plane halfway between them, with a note that it's a guess.
 - **Where is the middle of a trunk that's only a mesh?** If the limbs don't mirror about an origin but do about the trunk's center of mass, then either the origin is to one side or a limb is too far out, and the file can't say which. The same goes for a plane that has to be turned to fit. The robot passes, with a note that the plane is a guess.
-- **Is a part with shapes but no mass a fault?** Exporters write those for mere frames, so it's a note unless a joint moves it. A base with no mass isn't reported either, even if it's free and motors push on it.
+- **Is a part with shapes but no mass a fault?** Exporters write those for mere frames, so it's a note unless a joint moves it.
 - **Which way does the robot face?** The file doesn't say, so the plane may face any level way. Wheels at (0.1, 0.2) and (-0.1, 0.2) therefore pass, in the plane x = 0, though the minus sign may be on the wrong number. The alternative is to insist on ROS's y, and refuse robots that face along it.
 - **Should a lopsided robot pass?** Limbs that mirror about an origin pass even if the trunk's shapes are to one side of it, with a note. So does a limb with an extra part whose name gives no side. Either could be a warning.
 - **Should meshes be read?** SPEC.md speaks of one model file, so they aren't opened. A mesh that's drawn in millimeters goes unnoticed, and so does a `scale` that only one twin has.
@@ -34,7 +34,8 @@ The tree
 - A part named `world` is what the robot is bolted to. It may be any size, and the robot may be anywhere in it.
 
 Parts and joints
-- A part with no `<inertial>`, or one that's all zeros, is a frame of reference. It's a fault only if a joint moves it and nothing with a mass is fixed to it. If it has shapes, they weigh nothing, and it gets a note.
+- A part with no `<inertial>`, or one that's all zeros, is a frame of reference. It's a fault only if nothing with a mass is fixed to it, and a joint moves it or it's a free base. If it has shapes, they weigh nothing, and it gets a note.
+- A base other than `world` gets a `massless-mover` warning if neither it nor any part fixed to it has a mass, one of them has shapes, and a joint that's neither fixed nor floating hangs from one of them. The warning names the first of them in the file that has shapes and the first such joint, and comes before the others of its kind.
 - Density has to be between air's 1.2 kg/m³ and 25,000 kg/m³. No length may be over 5 m, and no angle over a full turn.
 - A center of mass may be outside the shapes by 5% of their span. The inertia may put the mass 25% farther out than they reach, and no nearer in than a 40th of their span.
 - A part is compared with its shapes if either its visual or its collision shapes are all boxes, cylinders and spheres. They're then taken to be the whole part, except that a mesh may fill the ball that README.md describes.

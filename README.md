@@ -23,7 +23,7 @@ Give `-` to read standard input, such as xacro's output. It exits with 0 if ther
 | | It reports |
 |-|-|
 | The tree | Duplicate or unknown names, parts with two parents or none, and loops |
-| Parts | A mass, inertia or size that nothing could have. A density, center of mass or inertia that doesn't fit the part's shapes. A moving part with no mass |
+| Parts | A mass, inertia or size that nothing could have. A density, center of mass or inertia that doesn't fit the part's shapes. A moving part with no mass, or a free base that has shapes but no mass for its joints to push on |
 | Joints | A zero axis, reversed or huge limits, angles in degrees, and a part that floats far from its parent |
 | Symmetry | Twins that differ in parent, position, axis, range, motor, mass, inertia or shape, and a limb with no twin |
 | Motors | A joint whose `effort` can't hold up what hangs from it |
@@ -53,6 +53,7 @@ Only tested, on generated robots:
 - **Lines.** Each finding has to be at the right attribute of the part or joint that it names, and if it repeats a value from the file, that has to be on the line. An inertia is reported at its tag.
 - **Skipped tests.** Five kinds of fault are hidden behind meshes, missing values, misnamed twins, a `world` and a broken tree. Each has to be reported, or a note has to say that its test wasn't run. So do a load with no mass, a part that's far from a bare frame, and a part that carries just one twin.
 - **Motor loads,** against the change in the robot's potential energy.
+- **Parts with no mass,** in trees of any joints and in any order in the file. Just the moving ones and a free base are reported.
 - **Real and impossible bodies,** from the file to the verdict. A real body with a mesh that lies within the ball is never too dense, off its shapes or too spread out, and a mesh excuses nothing that the ball would fail.
 - **Names** that aren't in UTF-8, which have to stay distinct.
 

@@ -136,5 +136,36 @@ fn massless_movers(robot: Robot, resting: Pose) -> List<Finding> {
     }
   }
 
+  if not has_mass[resting.base] and pushed_base(robot, resting) is some(finding) {
+    found.push(finding)
+  }
+
   found.reversed()
+}
+
+// Reports a base that's known to have no mass, if it's free and a joint pushes on it. One with no
+// shapes either is only a frame of reference, which stands for the ground.
+fn pushed_base(robot: Robot, resting: Pose) -> Finding? {
+  claim if result is some(finding) { finding.check == :massless_mover }
+
+  if robot.parts[resting.base].is_world() { return none }
+  var body = Set.of([resting.base]), pushers = List<Size>()
+  for part in resting.order {
+    mount = resting.mounts[part] else continue
+    if not body.has(mount.parent) { continue }
+    match robot.joints[mount.joint].kind {
+      :fixed => body.add(part)
+      :floating => {}
+      else => pushers.push(mount.joint)
+    }
+  }
+
+  shaped = robot.parts[try body.keys().filter(part => robot.parts[part].has_shapes()).min()]
+  joint = robot.joints[try pushers.min()]
+  Finding {
+    check: :massless_mover,
+    line: shaped.line,
+    message: "'{shaped.name}' has no mass, but it's free, and joint '{joint.name}' pushes on it",
+    hint: "give it an <inertial>, or if it's meant to be bolted down, fix it to a part named 'world'",
+  }
 }
