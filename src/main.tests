@@ -216,3 +216,25 @@ test "a torso that's bolted down needs no mass" {
     "walker (7 parts, 6 joints): no faults found",
   ])
 }
+
+// The walker, with another way to write the turn of its right hip, which is on line 56.
+fn walker_turned_by(turn: Str) -> Text { walker.utf8_lossy().replace(`rpy="0 0 3.14159"`, turn) }
+
+test "the walker is as sound with its hip's turn written as a quaternion, of any length" {
+  expect_printed(walker_turned_by(each(`quat_xyzw="0 0 1 0"`, `quat_xyzw="0 0 2 0"`)), 0, [
+    compared,
+    "walker (6 parts, 5 joints): no faults found",
+  ])
+}
+
+test "a turn that's written twice, or is no turn at all, is refused" {
+  (turn, message) = each(
+    (`rpy="0 0 3.14159" quat_xyzw="0 0 1 0"`, "<origin> has both rpy and quat_xyzw"),
+    (`quat_xyzw="0 0 0 0"`, `quat_xyzw="0 0 0 0" should be four numbers, not all zero`),
+  )
+
+  expect_printed(walker_turned_by(turn), 2, [
+    "-:56: error: {message}",
+    "The model couldn't be read, so nothing was checked.",
+  ])
+}
