@@ -143,3 +143,16 @@ test "the drawn robots fail every check that one with parts can" {
   for seed in 0..2000 { seen.extend(try_drawn(u64(seed))) }
   expect Check.all.filter(check => not seen.has(check)) == [:no_parts]
 }
+
+test "a turn that's written as a quaternion gets the same findings, at the same lines" (seed: u64) {
+  var rng = random.new(seed)
+  var rows = sketches.sound(edit rng)
+  for edit row in rows {
+    if row.path == "origin rpy" and rng.chance(0.1) {
+      row = row.with_value(List.filled_by(3, _ => "{rng.float() * 6.0 - 3.0}").join(" "))
+    }
+  }
+
+  for _ in 0..rng.below(3) { _ = sketches.slip(edit rng, edit rows) }
+  helpers.expect_same_with_quaternions(sketches.laid_out(edit rng, rows).file, seed)
+}

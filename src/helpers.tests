@@ -1,4 +1,5 @@
 // Builds models for the tests. Each part and each joint takes one line, and the first is line 1.
+import random
 import ./checker
 import ./findings { Check, Correction, Finding, Report }
 import ./geometry { Vector }
@@ -112,4 +113,64 @@ pub fn suggestions_in(file: Str) -> List<Text> {
   }
 
   suggested
+}
+
+// Rewrites some or all of the file's turns as quaternions, of any length and either sign. An angle
+// that's over a full turn is a fault that a quaternion can't have, so it stays.
+fn with_quaternions(file: Str, seed: u64) -> Text {
+  var rng = random.new(seed)
+  (share, pieces) = ([0.5, 1.0][rng.below(2)], file.split_text("rpy='").list())
+  var text: Text = pieces[0]
+  for piece in pieces[1..] {
+    (value, some(rest)) = piece.cut('\'') else panic("a value has a closing quote")
+    angles = value.words().filter_map(word => word.to_float())
+    if angles.any(angle => angle.abs() > 6.3) or not rng.chance(share) {
+      text.add("rpy='{piece}")
+      continue
+    }
+
+    length = [1.0, -1.0, 0.3, -57.3, 1e-200, 1e29][rng.below(6)]
+    text.add("quat_xyzw='{quaternion(angles).map(part => "{part * length}").join(" ")}'{rest}")
+  }
+
+  text
+}
+
+// This is the textbook's formula, which shares nothing with the reader.
+fn quaternion(rpy: [F64]) -> [F64; 4] {
+  [sr, sp, sy] = rpy.map(angle => (angle / 2.0).sin()) else panic("there are three angles")
+  [cr, cp, cy] = rpy.map(angle => (angle / 2.0).cos()) else panic("there are three angles")
+  [
+    sr * cp * cy - cr * sp * sy,
+    cr * sp * cy + sr * cp * sy,
+    cr * cp * sy - sr * sp * cy,
+    cr * cp * cy + sr * sp * sy,
+  ]
+}
+
+fn edits_attribute(report: Report, name: Str) -> Bool {
+  report.findings.any(finding => {
+    finding.corrections.any(correction => correction.edits.any(each => each.attribute.name == name))
+  })
+}
+
+// Returns each finding's line and check, and its hint if that gives the lines of turns.
+fn outline_of(report: Report) -> List<Text> {
+  report.findings.map(each => {
+    hint = each.hint else ""
+    "{each.line} {each.check.name} {if hint.contains("rpy") { hint } else { "" }}"
+  })
+}
+
+pub fn expect_same_with_quaternions(file: Str, seed: u64) {
+  (before, after) = (report_on(file), report_on(with_quaternions(file, seed)))
+  expect not edits_attribute(after, "quat_xyzw")
+  expect after.notes == before.notes
+
+  // A correction for degrees stands in for the later findings that it clears.
+  if edits_attribute(before, "rpy") or edits_attribute(after, "rpy") {
+    expect outline_of(after).first() == outline_of(before).first()
+  } else {
+    expect outline_of(after) == outline_of(before)
+  }
 }

@@ -374,3 +374,31 @@ test "hinged twins that meet in the middle pass, whichever way the robot faces" 
   // Nothing can show which way is across for parts that are fixed, so then it's y.
   expect doors(quarter_turned(0), "fixed", hinge, axis) == ""
 }
+
+test "limbs in any local axes get the same verdict with quaternions" (
+  limb: Limb,
+  trunk_axes: Triple,
+  stance: Triple,
+  mistake: Mistake?,
+  torso: Torso,
+  seed: u64,
+) {
+  file = robot_file(generated(limb, trunk_axes, stance, mistake, torso))
+  helpers.expect_same_with_quaternions(file, seed)
+}
+
+// Each twin has the same turns, and the two ways to write one differ in their last digits.
+test "a limb that's a plain copy of its twin is reported, however their turns are written" (
+  quarter_turns: u8,
+  joint_turn: Triple,
+  shape_turn: Triple,
+  seed: u64,
+) {
+  place = origin(written(quarter_turned(quarter_turns).y * 0.2), written(meters(joint_turn) * 12.0))
+  body = shape("box size='0.1 0.2 0.3'", "0.01 0 0", written(meters(shape_turn) * 12.0))
+  lines = [link("base", cube())]
+    + ["left", "right"].map(name => link(name, body) + joint("fixed", "base", name, place))
+
+  expect verdict(lines) != ""
+  helpers.expect_same_with_quaternions(robot_file(lines), seed)
+}

@@ -71,5 +71,21 @@ test problems {
   "link name", "link id"    => `3: <link> needs name="..."; 4: <link> needs name="..."`
 }
 
+// Returns the problems with another turn in the sample's <origin>, which starts on line 6.
+fn turn_problems(turn: Str) -> Text { problems(`rpy="0 0 1.5707963267948966"`, "\n{turn}") }
+
+test turn_problems {
+  `quat_xyzw=" 0 0 -5e-324 0"`       => "accepted"
+  `quat_xyzw="0 -0 0.0 0"`           => `7: quat_xyzw="0 -0 0.0 0" should be four numbers, not all zero`
+  `quat_xyzw="0 0 1"`                => `7: quat_xyzw="0 0 1" should be four numbers, not all zero`
+  `quat_xyzw="0 0 0 1 0"`            => `7: quat_xyzw="0 0 0 1 0" should be four numbers, not all zero`
+  `quat_xyzw="0 0 nan 1"`            => `7: quat_xyzw="0 0 nan 1" should be four numbers, not all zero`
+  `quat_xyzw=""`                     => `7: quat_xyzw="" should be four numbers, not all zero`
+  `quat_xyzw="0 0 0 1e31"`           => `7: quat_xyzw="0 0 0 1e31" should be between -1e30 and 1e30`
+  `quat_xywz="0 0 0 1"`              => "7: <origin> has no 'quat_xywz': did you mean 'quat_xyzw'?"
+  "rpy='0 0 0'\nquat_xyzw='0 0 0 1'" => "8: <origin> has both rpy and quat_xyzw"
+  "quat_xyzw='0 0 0 1'\nrpy='0 0 0'" => "7: <origin> has both rpy and quat_xyzw"
+}
+
 expect problems("revolute", "hinge").starts_with(`14: type="hinge" should be one of revolute, `)
 expect problems(" 2. ", each("nan", "NaN", "inf", "1e999")).starts_with("7: value=")
