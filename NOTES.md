@@ -18,12 +18,14 @@
 4. A unit correction is suggested only if typing it into the file clears the failed test.
 5. A motor is reported as weak exactly when what hangs from it in the resting pose takes more than its effort limit.
 6. Every finding names the line to look at, and a test that couldn't be run is never passed in silence.
+7. A robot gets the same verdicts whether its turns are written as angles or as quaternions.
 
 ## Other rules
 Reading
 - A file that isn't UTF-8 is read as Latin-1, whatever it declares. UTF-16 is refused.
 - Unknown tags are ignored, but one that's a single typo from a tag that the checker reads is refused, as is an unexpanded xacro macro.
 - A number has to be within ±1e30, except that a limit may be larger to mean "no limit". Tags may nest 200 deep.
+- An `<origin>` may give its turn as `quat_xyzw`, of any length, and that attribute's line then stands wherever `rpy`'s would. It's refused beside an `rpy`, or if it isn't four numbers, or they're all zero. No unit correction applies to it.
 - `<mimic>`, speeds, damping and friction are ignored, so a mimic joint rests like any other.
 - A finding is at the line of the attribute that it speaks of, or of the nearest tag if that was left out. One about an inertia is at the `<inertia>` tag, and one about a whole part or joint is at its name.
 - A test that's skipped gets a note, unless what stops it is an error that's reported on the same part, joint or pair of twins, such as a negative mass or a zero axis.
@@ -53,7 +55,7 @@ Symmetry
 - Twins' shapes have to fill the same space, however they divide it up. They aren't compared if only one twin has a mesh, or one has nothing but meshes.
 - The mirror plane is the upright one that fits the most twins, and passes through the base's origin, the trunk's origin or the middle of the trunk's largest shapes. In a world, the base is the part that's joined to it, and the plane may be upright for either. A world's origin doesn't count if the trunk's origin is in the middle of those shapes.
 - The plane faces along an axis of the base, the trunk or those shapes, or any other way in which they mirror themselves.
-- If no twins are apart, and a pair is off the trunk's middle, a minus sign is taken to be missing. That pair has to have the same solids, or share a hinge that points away from the trunk. Twins that slide may just be shut.
+- If no twins are apart, and a pair is off the trunk's middle, a minus sign is taken to be missing. That pair has to have the same solids and frames, to 0.0001 m or radians, or share a hinge that points away from the trunk. Twins that slide may just be shut.
 - The trunk is the first part with a mass or a shape that has limbs below it, or else the heaviest part outside the limbs.
 - A finding is at the right twin's line and names the left's, though either may be the wrong one.
 - Below a part that's out of place, only masses and motors are compared.

@@ -29,7 +29,7 @@ Give `-` to read standard input, such as xacro's output. It exits with 0 if ther
 | Motors | A joint whose `effort` can't hold up what hangs from it |
 | Standing | A robot that tips over, and a leg that can't carry its share. Both are skipped, with a note, if it's fixed to a part named `world` |
 
-Twins are found by name, as in `left_arm`, `LHipYaw`, `leg_l1` or `FL_hip`, and a part whose name gives no side isn't compared with any other, though it gets a note if it's in a limb. The units that it tries are millimeters, centimeters, inches, grams, degrees and CAD programs' units of inertia. Meshes aren't opened, so only boxes, cylinders and spheres are measured. NOTES.md has the tolerances.
+Twins are found by name, as in `left_arm`, `LHipYaw`, `leg_l1` or `FL_hip`, and a part whose name gives no side isn't compared with any other, though it gets a note if it's in a limb. A turn may be written as `rpy` or as `quat_xyzw`. The units that it tries are millimeters, centimeters, inches, grams, degrees and CAD programs' units of inertia. Meshes aren't opened, so only boxes, cylinders and spheres are measured. NOTES.md has the tolerances.
 
 A part with a mesh often has only a few small solids, where it touches the ground. So take the smallest ball about the part's origin that holds its boxes, cylinders and spheres. The part is too dense, has its center of mass outside its shapes or has too much inertia only if that's so both for those solids and for the ball. A note names the parts that needed the ball. This rule has its limits: a real part whose mesh reaches beyond the ball may still be reported, as when its only solid is a small one at its origin, and a wrong value that would fit the ball gets only the note.
 
@@ -55,6 +55,7 @@ Only tested, on generated robots:
 - **Motor loads,** against the change in the robot's potential energy.
 - **Parts with no mass,** in trees of any joints and in any order in the file. Just the moving ones and a free base are reported.
 - **Real and impossible bodies,** from the file to the verdict. A real body with a mesh that lies within the ball is never too dense, off its shapes or too spread out, and a mesh excuses nothing that the ball would fail.
+- **Quaternions.** Some or all of a robot's turns are rewritten as quaternions, and its findings, lines and notes have to stay the same. The exceptions are that only `rpy` can be over a full turn, or get a correction for degrees, which stands in for the later findings that it clears.
 - **Names** that aren't in UTF-8, which have to stay distinct.
 
 The rest of reading the file, the joint checks, standing and the tolerances are tested by examples. One script runs a robot of 50,000 parts, which takes two or three seconds. Each correction for twins looks at the whole robot again, so 500 faulty pairs take about two seconds as well, and twice as many take four times as long.

@@ -5,7 +5,7 @@ import ./findings { Check, Finding, present }
 import ./geometry { Frame, Matrix, Vector }
 import ./inertia
 import ./joints
-import ./model { Form, Inertial, Joint, Part, Shapes, Solid }
+import ./model { Inertial, Joint, Part, Shapes, Solid }
 import ./parts
 import ./planes { Plane }
 import ./pose
@@ -27,8 +27,17 @@ pub fn Side.hinge_near(self, target: Vector) -> Vector {
   @frame.at + axis * (target - @frame.at).dot(axis)
 }
 
-pub fn Side.placed_forms(self) -> List<(Form, Frame)> {
-  @placed(@part.solids()).map(solid => (solid.form, solid.frame))
+// Whether both have solids, and those and their frames are the same.
+pub fn Side.has_same_solids(self, other: Side) -> Bool {
+  (own, others) = (@placed(@part.solids()), other.placed(other.part.solids()))
+  if own.is_empty() or own.size != others.size { return false }
+  for at, solid in own {
+    if solid.form != others[at].form or not geometry.is_same_frame(solid.frame, others[at].frame) {
+      return false
+    }
+  }
+
+  geometry.is_same_frame(@frame, other.frame)
 }
 
 pub data Comparison { left: Side, right: Side, plane: Plane }
@@ -148,7 +157,7 @@ fn Comparison.different_axis(self) -> Finding? {
 }
 
 fn Comparison.turned_hint(self) -> Text {
-  "if that line is right, check the rpy of the joints on lines {@left.joint.lines.rpy} and {@right.joint.lines.rpy}"
+  "if that line is right, check the rpy of the joints on lines {@left.joint.lines.turn} and {@right.joint.lines.turn}"
 }
 
 // Returns how far a joint can move each way from rest.
@@ -290,7 +299,7 @@ fn Comparison.differing_lines(self, left: Solid, right: Solid) -> (Int, Int) {
     }
   }
 
-  (left.lines.rpy, right.lines.rpy)
+  (left.lines.turn, right.lines.turn)
 }
 
 fn Comparison.mismatch(self, left: [Solid], right: [Solid]) -> F64? {

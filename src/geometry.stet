@@ -1,4 +1,5 @@
 // The vectors, matrices and frames that the checks share.
+import arrays
 import vectors { vec3 }
 import extra/space
 
@@ -15,9 +16,24 @@ pub fn from_roll_pitch_yaw(angles: Vector) -> Matrix {
     .times(rotation(vec3(1.0, 0.0, 0.0), angles.x))
 }
 
+// Returns the rotation for a quaternion's x, y, z and w, at any length, or none if they're all
+// zero.
+pub fn from_quaternion(xyzw: [F64; 4]) -> Matrix? {
+  // The squares of tiny parts would be lost, so the largest is brought to 1 first.
+  largest = try xyzw.map(part => part.abs()).max()
+  if largest == 0.0 { return none }
+  Matrix.from_quat(try space.Quat { parts: arrays.map(xyzw, part => part / largest) }.normalize())
+}
+
 pub fn rotation(unit_axis: Vector, angle: F64) -> Matrix {
   cos_sin = vectors.vec2(angle.cos_full_range(), angle.sin_full_range())
   Matrix.from_axis_cos_sin(unit_axis, cos_sin) else panic("an axis has a length of 1")
+}
+
+// Whether two frames are one, to four decimal places. A turn's digits depend on how it was written.
+pub fn is_same_frame(a: Frame, b: Frame) -> Bool {
+  turn = a.linear - b.linear
+  [a.at - b.at, turn.x, turn.y, turn.z].all(difference => difference.length() < 1e-4)
 }
 
 // Returns the inertia of a body after it's rotated or reflected by `turn`.

@@ -259,9 +259,7 @@ fn landmarks(left: Side, right: Side) -> Landmarks {
     right: points.1,
     axes,
     is_sliding: left.joint.kind == :prismatic,
-    has_same_solids: not left.part.solids().is_empty()
-      and left.frame == right.frame
-      and left.placed_forms() == right.placed_forms(),
+    has_same_solids: left.has_same_solids(right),
   }
 }
 

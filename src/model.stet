@@ -59,8 +59,9 @@ pub fn Shapes.is_known(self) -> Bool { not @solids.is_empty() and not @has_mesh 
 // A solid is centered on its frame, and a cylinder lies along that frame's z.
 pub data Solid { form: Form, frame: Frame, lines: SolidLines }
 
-// `size` is for a box's size or a radius, and `length` for a cylinder's length.
-pub data SolidLines { size: Int, length: Int, xyz: Int, rpy: Int }
+// `size` is for a box's size or a radius, `length` for a cylinder's length, and `turn` for an rpy
+// or a quaternion.
+pub data SolidLines { size: Int, length: Int, xyz: Int, turn: Int }
 
 pub type Form = box(size: Vector) | cylinder(radius: F64, length: F64) | sphere(radius: F64)
 
@@ -93,7 +94,7 @@ pub data Joint {
 pub data JointLines {
   kind: Int,
   xyz: Int,
-  rpy: Int,
+  turn: Int,
   axis: Int,
   lower: Int,
   upper: Int,

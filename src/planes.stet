@@ -125,7 +125,7 @@ pub data Landmarks {
   right: Vector,
   axes: (Vector, Vector)?,
   is_sliding: Bool,
-  has_same_solids: Bool,  // Whether they have solids, and those and their frames are the very same.
+  has_same_solids: Bool,  // Whether they have solids, and those and their frames are the same.
 }
 
 fn Landmarks.is_apart(self) -> Bool { (@left - @right).length() > length_tolerance }

@@ -402,3 +402,19 @@ test "a limb that's a plain copy of its twin is reported, however their turns ar
   expect verdict(lines) != ""
   helpers.expect_same_with_quaternions(robot_file(lines), seed)
 }
+
+// Both parts are turned to face backward, and only the right one's turn is written as a quaternion.
+fn turned_twins(left_xyz: Str, right_xyz: Str) -> Text {
+  verdict([
+    link("base", cube()),
+    link("left", cube()) + joint("fixed", "base", "left", origin(left_xyz, "0 0 3.14159")),
+    link("right", cube())
+      + joint("fixed", "base", "right", "<origin xyz='{right_xyz}' quat_xyzw='0 0 1 0'/>"),
+  ])
+}
+
+test turned_twins {
+  "0.2 0 0", "0.2 0 0"            => "3 mirror_place"
+  "0.2 0 0", "-0.2 0 0"           => ""
+  "0.2 0.0004 0", "0.2 -0.0004 0" => ""
+}

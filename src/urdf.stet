@@ -51,7 +51,7 @@ table optional_names(tag: Str) -> Str {
   "inertial" or "visual" or "collision" => "origin"
   "geometry"                            => "box cylinder sphere"
   "joint"                               => "origin axis limit"
-  "origin"                              => "xyz rpy"
+  "origin"                              => "xyz rpy quat_xyzw"
   "limit"                               => "lower upper effort"
   _                                     => ""
 }
@@ -129,7 +129,7 @@ fn read_shapes(link: Element, tag: Str) -> Shapes {
         size: attribute_line(shape, if form is :box(_) { "size" } else { "radius" }),
         length: attribute_line(shape, "length"),
         xyz: line_of(element, "origin", "xyz"),
-        rpy: line_of(element, "origin", "rpy"),
+        turn: turn_line(element),
       }
 
       shapes.solids.push(Solid { form, frame, lines })
@@ -173,7 +173,7 @@ pub fn read_joint(joint: Element) -> Joint {
     lines: JointLines {
       kind: written_kind.line,
       xyz: line_of(joint, "origin", "xyz"),
-      rpy: line_of(joint, "origin", "rpy"),
+      turn: turn_line(joint),
       axis: line_of(joint, "axis", "xyz"),
       lower: line_of(joint, "limit", "lower"),
       upper: line_of(joint, "limit", "upper"),
@@ -207,8 +207,22 @@ fn read_bound(limit: Element, name: Str, open_direction: F64) -> F64? {
 fn read_origin(element: Element) -> Frame {
   origin = optional_child(element, "origin") else return Frame.identity()
   at = if origin.attribute("xyz") is some(xyz) { vector(xyz) } else { Vector.zero() }
-  angles = if origin.attribute("rpy") is some(rpy) { vector(rpy) } else { Vector.zero() }
-  Frame { linear: geometry.from_roll_pitch_yaw(angles), at }
+  Frame { linear: read_turn(origin), at }
+}
+
+fn read_turn(origin: Element) -> Matrix {
+  rpy = origin.attribute("rpy")
+  quaternion = origin.attribute("quat_xyzw") else return geometry.from_roll_pitch_yaw(
+    if rpy is some(angles) { vector(angles) } else { Vector.zero() }
+  )
+
+  if rpy is not none {
+    fail Problem { line: quaternion.line, message: "<origin> has both rpy and quat_xyzw" }
+  }
+
+  xyzw = numbers(quaternion, 4)
+  geometry.from_quaternion([xyzw[0], xyzw[1], xyzw[2], xyzw[3]])
+    else fail bad_value(quaternion, expected_numbers(4))
 }
 
 fn read_part_angles(link: Element) -> List<Angle> {
@@ -237,7 +251,7 @@ fn numbers(written: Attribute, count: Int) -> List<F64> {
   words = written.value.words().list()
   values = words.filter_map(word => word.to_float())
   if words.size != count or values.size != count {
-    fail bad_value(written, if count == 1 { "a number" } else { "three numbers" })
+    fail bad_value(written, expected_numbers(count))
   }
 
   if not values.all(value => value.abs() <= largest_number) {
@@ -245,6 +259,12 @@ fn numbers(written: Attribute, count: Int) -> List<F64> {
   }
 
   values
+}
+
+table expected_numbers(count: Int) -> Str {
+  1    => "a number"
+  3    => "three numbers"
+  else => "four numbers, not all zero"
 }
 
 fn bad_value(written: Attribute, expected: Str) -> Problem {
@@ -277,6 +297,11 @@ fn optional_child(element: Element, tag: Str) -> read Element? {
 fn line_of(element: Element, tag: Str, name: Str) -> Int {
   holder = element.children.first_where(each => each.tag == tag) else return element.line
   attribute_line(holder, name)
+}
+
+fn turn_line(element: Element) -> Int {
+  origin = element.children.first_where(each => each.tag == "origin") else return element.line
+  origin.attribute("quat_xyzw")?.line else attribute_line(origin, "rpy")
 }
 
 fn attribute_line(element: Element, name: Str) -> Int {
