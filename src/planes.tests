@@ -418,3 +418,22 @@ test turned_twins {
   "0.2 0 0", "-0.2 0 0"           => ""
   "0.2 0.0004 0", "0.2 -0.0004 0" => ""
 }
+
+// The first twins slide, and rest with their centers of mass 0.9 mm apart. The mistake is on
+// line 5.
+test "sliding twins that are shut aren't blamed for another pair's mistake" {
+  local = LocalAxes { turn: [0, 0, 0], is_axis_reversed: false, along_axis: 0 }
+  shut = Segment {
+    parent: 0,
+    kind: :prismatic,
+    hinge: [0, -121, 0],
+    axis: [0, 0, 0],
+    center: [0, -116, 0],
+    tilt: [0, 0, 0],
+    limits: [-119, -119],
+    local: [local, local],
+  }
+
+  limb: List<Segment> = [shut, Segment { ..shut, hinge: [0, -119, 0] }]
+  expect verdict(generated(limb, [0, 35, 24], [0, 0, 0], :higher)) == "5 mirror_place"
+}
