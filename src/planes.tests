@@ -437,3 +437,34 @@ test "sliding twins that are shut aren't blamed for another pair's mistake" {
   limb: List<Segment> = [shut, Segment { ..shut, hinge: [0, -119, 0] }]
   expect verdict(generated(limb, [0, 35, 24], [0, 0, 0], :higher)) == "5 mirror_place"
 }
+
+// The doors slide across the robot, at a slant or straight, and are shut at its middle.
+test "shut sliding twins pass wherever another pair is, whichever way the robot faces" (
+  quarter_turns: u8,
+  slant: [Stride; 2],
+  forward: Stride,
+  stray: [Stride; 2],
+) {
+  facing = quarter_turned(quarter_turns)
+  lines = [link("base", cube())] + [("left", 1.0), ("right", -1.0)].flat_map(((side, y)) => {
+    slide = facing.apply(vec3(F64(slant[0]) / 20.0, y, F64(slant[1]) / 20.0))
+    door = origin(written(facing.x * (F64(forward) / 100.0)))
+      + "<axis xyz='{written(slide)}'/><limit upper='0.1'/>"
+
+    // The right lamp is always too high, and may be too far forward or back.
+    offset = if y > 0.0 {
+      Vector.zero()
+    } else {
+      vec3(F64(stray[0]), 0.0, F64(stray[1].abs() + 1)) / 100.0
+    }
+
+    lamp = origin(written(facing.apply(vec3(0.0, 0.02 * y, 0.0) + offset)))
+    [
+      link("{side}_door", inertial("0.6", "0.001 0.001 0.001"))
+        + joint("prismatic", "base", "{side}_door", door),
+      link("{side}_lamp", cube()) + joint("fixed", "base", "{side}_lamp", lamp),
+    ]
+  })
+
+  expect verdict(lines) == "5 mirror_place"
+}
