@@ -55,7 +55,7 @@ Symmetry
 - Twins' shapes have to fill the same space, however they divide it up. They aren't compared if only one twin has a mesh, or one has nothing but meshes.
 - The mirror plane is the upright one that fits the most twins, and passes through the base's origin, the trunk's origin or the middle of the trunk's largest shapes. In a world, the base is the part that's joined to it, and the plane may be upright for either. A world's origin doesn't count if the trunk's origin is in the middle of those shapes.
 - The plane faces along an axis of the base, the trunk or those shapes, or any other way in which they mirror themselves.
-- If no twins are apart, and a pair is off the trunk's middle, a minus sign is taken to be missing. That pair has to have the same solids and frames, to 0.0001 m or radians, or share a hinge that points away from the trunk. Twins that slide may just be shut.
+- If no twins are apart, and a pair is off the trunk's middle, a minus sign is taken to be missing. That pair has to have the same solids and frames, to 0.0001 m or radians, or share a hinge that points away from the trunk. Twins that slide may just be shut, and if no twins that are apart fit a plane, they may pass in one that they slide across.
 - The trunk is the first part with a mass or a shape that has limbs below it, or else the heaviest part outside the limbs.
 - A finding is at the right twin's line and names the left's, though either may be the wrong one.
 - Below a part that's out of place, only masses and motors are compared.

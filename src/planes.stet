@@ -158,6 +158,16 @@ pub fn Plane.fits(self, pair: Landmarks) -> Bool {
     })
 }
 
+// Whether the twins slide across the plane and mirror in it, which shows it even while they're
+// shut.
+fn Plane.is_slid_across(self, pair: Landmarks) -> Bool {
+  (left, right) = pair.axes else return false
+  pair.is_sliding
+    and left.dot(@normal).abs() > angle_tolerance
+    and @mirrors(pair.left, pair.right)
+    and @skew(left, right) <= angle_tolerance
+}
+
 // Returns the upright planes that mirror some of the landmarks, with the base's own axes and origin
 // first. A plane has to pass through the base's origin, or the trunk's origin or middle, or it
 // could slide sideways to excuse a limb that's too far out.
@@ -184,14 +194,19 @@ pub fn candidates(pairs: [Landmarks], tops: [Landmarks], trunk: Trunk) -> List<P
 
   // If nothing fits, a plane that faces another way would be a guess that might hide the fault.
   // Twins that are all in one place would pass in any plane through them.
-  facing = if pairs.any(pair => pair.is_apart()) {
+  is_any_apart = pairs.any(pair => pair.is_apart())
+  facing = if is_any_apart {
     normals[0]
   } else {
     normals.first_where(normal => pairs.any(pair => pair.is_copied_along(normal, trunk)))
       else normals[0]
   }
 
-  all.filter(plane => plane.normal.dot(facing).abs() > 0.7)
+  // Twins that are apart and fit no plane are at fault, so shut ones may know the way better.
+  all.filter(plane => {
+    plane.normal.dot(facing).abs() > 0.7
+      or is_any_apart and pairs.any(pair => plane.is_slid_across(pair))
+  })
 }
 
 // Whether the trunk mirrors itself in a plane that faces this way, as far as its shapes are known.
