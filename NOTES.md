@@ -1,15 +1,7 @@
 # Notes
 
 ## Open questions
-- **Which file format?** SPEC.md names none. The checker reads URDF, which ROS, Gazebo, PyBullet and MuJoCo all load.
-- **What is the resting pose?** A URDF file doesn't give one. Each joint rests at zero, or at its nearer limit if zero is out of its range.
-- **What is a motor's load?** The checker takes it to be the weight that hangs from the joint, with the base held still. For a robot on legs it also estimates the load of standing, which is only a warning.
-- **Is a gripper a pair of limbs?** A lone gripper is often off-center or rolled, so its fingers can't mirror in the robot's own plane. They may then mirror about the part that they hang from, as limbs do about the trunk. If that hand has no shapes that can be measured, they may pass in the plane halfway between them, with a note that it's a guess.
-- **Where is the middle of a trunk that's only a mesh?** If the limbs don't mirror about an origin but do about the trunk's center of mass, then either the origin is to one side or a limb is too far out, and the file can't say which. The same goes for a plane that has to be turned to fit. The robot passes, with a note that the plane is a guess.
-- **Is a part with shapes but no mass a fault?** Exporters write those for mere frames, so it's a note unless a joint moves it.
-- **Which way does the robot face?** The file doesn't say, so the plane may face any level way. Wheels at (0.1, 0.2) and (-0.1, 0.2) therefore pass, in the plane x = 0, though the minus sign may be on the wrong number. The alternative is to insist on ROS's y, and refuse robots that face along it.
-- **Should a lopsided robot pass?** Limbs that mirror about an origin pass even if the trunk's shapes are to one side of it, with a note. So does a limb with an extra part whose name gives no side. Either could be a warning.
-- **Should meshes be read?** SPEC.md speaks of one model file, so they aren't opened. A mesh that's drawn in millimeters goes unnoticed, and so does a `scale` that only one twin has.
+- **Should meshes be read?** SPEC.md speaks of one model file, and the owner has left them unopened for now. A mesh that's drawn in millimeters goes unnoticed, and so does a `scale` that only one twin has.
 
 ## Rules that must always hold
 1. A robot is accepted only if every part except the base has exactly one parent, with no loops. A robot that is built that way is never called broken.
@@ -22,6 +14,7 @@
 
 ## Other rules
 Reading
+- The model is a URDF file.
 - A file that isn't UTF-8 is read as Latin-1, whatever it declares. UTF-16 is refused.
 - Unknown tags are ignored, but one that's a single typo from a tag that the checker reads is refused, as is an unexpanded xacro macro.
 - A number has to be within ±1e30, except that a limit may be larger to mean "no limit". Tags may nest 200 deep.
@@ -36,7 +29,8 @@ The tree
 - A part named `world` is what the robot is bolted to. It may be any size, and the robot may be anywhere in it.
 
 Parts and joints
-- A part with no `<inertial>`, or one that's all zeros, is a frame of reference. It's a fault only if nothing with a mass is fixed to it, and a joint moves it or it's a free base. If it has shapes, they weigh nothing, and it gets a note.
+- In the resting pose, each joint is at zero, or at its nearer limit if zero is out of its range.
+- A part with no `<inertial>`, or one that's all zeros, is a frame of reference. It's a fault only if nothing with a mass is fixed to it, and a joint moves it or it's a free base. If it has shapes, they weigh nothing, and it gets a note, since exporters write those for mere frames.
 - A base other than `world` gets a `massless-mover` warning if neither it nor any part fixed to it has a mass, one of them has shapes, and a joint that's neither fixed nor floating hangs from one of them. The warning names the first of them in the file that has shapes and the first such joint, and comes before the others of its kind.
 - Density has to be between air's 1.2 kg/m³ and 25,000 kg/m³. No length may be over 5 m, and no angle over a full turn.
 - A center of mass may be outside the shapes by 5% of their span. The inertia may put the mass 25% farther out than they reach, and no nearer in than a 40th of their span.
@@ -54,7 +48,10 @@ Symmetry
 - Positions have to match to 1 mm plus 0.5% of their distance from the middle, angles to 1°, and masses, inertias and efforts to 2%. So does the least principal moment by itself, give or take 2% of the products of inertia as they were written.
 - Twins' shapes have to fill the same space, however they divide it up. They aren't compared if only one twin has a mesh, or one has nothing but meshes.
 - The mirror plane is the upright one that fits the most twins, and passes through the base's origin, the trunk's origin or the middle of the trunk's largest shapes. In a world, the base is the part that's joined to it, and the plane may be upright for either. A world's origin doesn't count if the trunk's origin is in the middle of those shapes.
-- The plane faces along an axis of the base, the trunk or those shapes, or any other way in which they mirror themselves.
+- The plane faces along an axis of the base, the trunk or those shapes, or any other way in which they mirror themselves. No way is taken to be forward, so wheels at (0.1, 0.2) and (-0.1, 0.2) pass, in the plane x = 0.
+- If the trunk is only a mesh, the plane may pass through its center of mass or be turned to fit. The robot then passes, with a note that the plane is a guess.
+- Limbs that mirror about an origin pass even if the trunk's shapes are to one side of it, with a note. So does a limb with an extra part whose name gives no side.
+- A lone gripper's fingers may mirror in the robot's plane, or about the hand that they hang from. If that has no shapes that can be measured, they may pass in the plane halfway between them, with a note that it's a guess.
 - If no twins are apart, and a pair is off the trunk's middle, a minus sign is taken to be missing. That pair has to have the same solids and frames, to 0.0001 m or radians, or share a hinge that points away from the trunk. Twins that slide may just be shut, and if no twins that are apart fit a plane, they may pass in one that they slide across.
 - The trunk is the first part with a mass or a shape that has limbs below it, or else the heaviest part outside the limbs.
 - A finding is at the right twin's line and names the left's, though either may be the wrong one.
@@ -62,6 +59,7 @@ Symmetry
 - A part is reported for having no twin only if its name says "left" or "right" in full. One with just a letter for its side gets a note, and so does one that carries one twin and not the other. A fixed part with no mass or shapes needs no twin if a twin hangs from it. Twin frames of reference outside any limb, such as a camera's eyes, aren't compared.
 
 Motors and standing
+- A motor's load is the weight that hangs from its joint, with the base held still. For a robot on legs, the load of standing is estimated too, and is only a warning.
 - Gravity is 9.81 m/s² down the base's z. A joint's end stop isn't counted as holding anything.
 - An effort of 0 is a motor with no strength. A joint with no effort isn't tested, and nor is a planar joint's axis or motor.
 - A robot that isn't bolted down stands on its lowest collision shapes, and those within 2% of its span above them. Its feet share its weight equally, and its legs aren't tested if the base touches the ground. Of the parts that float in a `world`, only the first is stood up.
