@@ -101,3 +101,14 @@ fn dumbbell(gap: Str) -> Text {
 }
 
 expect dumbbell("0.009") == "" and dumbbell("0.011") == "1 tips_over"
+
+// A disk that lies flat, with its center of mass near its rim.
+fn disk(turn: Str, center: Str) -> Text {
+  body = collision("cylinder radius='0.1' length='0.05'").replace("rpy='0 0 0'", turn)
+  verdict([link("disk", inertial("1", "0.002 0.002 0.002", center) + body)])
+}
+
+test "a disk that's upside down stands or tips alike, however its turn is written" {
+  expect disk("rpy='3.141592653589793 0 0.3927'", "-0.0371 0.0896 0")
+    == disk("quat_xyzw='0.980785 0.195091 0 0'", "-0.0371 0.0896 0")
+}
