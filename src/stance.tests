@@ -112,3 +112,13 @@ test "a disk that's upside down stands or tips alike, however its turn is writte
   expect disk("rpy='3.141592653589793 0 0.3927'", "-0.0371 0.0896 0")
     == disk("quat_xyzw='0.980785 0.195091 0 0'", "-0.0371 0.0896 0")
 }
+
+test "no way to lay a disk flat changes whether it tips" (yaw: i8, bearing: i8) {
+  (half, angle) = (F64(yaw) / 80.0, F64(bearing) / 40.0)
+  center = "{0.097 * angle.cos()} {0.097 * angle.sin()} 0"
+  turns = ["3.141592653589793 0", "0 3.14159", "-3.1416 3.1416"].map(
+    tilt => "rpy='{tilt} {2.0 * half}'"
+  ) + ["quat_xyzw='{half.cos()} {half.sin()} 0 0'", "quat_xyzw='0 0 {half.sin()} {half.cos()}'"]
+
+  for turn in turns { expect disk(turn, center) == disk("rpy='0 0 0'", center) }
+}
