@@ -30,10 +30,12 @@ pub fn rotation(unit_axis: Vector, angle: F64) -> Matrix {
   Matrix.from_axis_cos_sin(unit_axis, cos_sin) else panic("an axis has a length of 1")
 }
 
-// Whether two frames are one, to four decimal places. A turn's digits depend on how it was written.
+// Two ways to write one turn may differ by this many radians, and move a point by as many meters.
+pub const rounding = 1e-4
+
 pub fn is_same_frame(a: Frame, b: Frame) -> Bool {
   turn = a.linear - b.linear
-  [a.at - b.at, turn.x, turn.y, turn.z].all(difference => difference.length() < 1e-4)
+  [a.at - b.at, turn.x, turn.y, turn.z].all(difference => difference.length() < rounding)
 }
 
 // Returns the inertia of a body after it's rotated or reflected by `turn`.

@@ -53,6 +53,12 @@ pub fn farthest_point(solid: Solid, direction: Vector) -> Vector {
   })
 }
 
+// Whether a cylinder's end faces that way, so that rounding alone picks its farthest point.
+pub fn is_end_on(solid: Solid, direction: Vector) -> Bool {
+  solid.form is :cylinder(_, _)
+    and solid.frame.linear.z.cross(direction).length() < geometry.rounding
+}
+
 pub fn farthest_point_of_all(solids: [Solid], direction: Vector) -> Vector {
   solids.map(solid => farthest_point(solid, direction)).max_by(point => point.dot(direction))
     else panic("there's at least one solid")

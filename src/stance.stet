@@ -103,6 +103,7 @@ fn touching(placed: [(Size, Solid)]) -> Feet {
     solids.farthest_point_of_all(all, vec3(0.0, 0.0, -1.0)).z + settling * solids.span(all).abs()
   for (body, solid) in placed {
     for direction in downward {
+      if solids.is_end_on(solid, direction) { continue }  // The other directions find its rim.
       low = solids.farthest_point(solid, direction)
       if low.z <= ceiling { feet.get_or_insert(body, []).push(Vector { ..low, z: 0.0 }) }
     }
