@@ -2,6 +2,8 @@
 
 ## Open questions
 - **Should meshes be read?** SPEC.md speaks of one model file, and the owner has left them unopened for now. A mesh that's drawn in millimeters goes unnoticed, and so does a `scale` that only one twin has.
+- **Should the ball about a meshed part's solids count for its joints too?** It only counts for the three tests that the owner named. So a small part on a shin whose one solid is a ball at its tip may still be called far from its parent.
+- **Should a disk stand on its whole rim?** It stands on eight points, so a center of mass in the outer 8% of its radius may be told that it tips over.
 
 ## Rules that must always hold
 1. A robot is accepted only if every part except the base has exactly one parent, with no loops. A robot that is built that way is never called broken.
