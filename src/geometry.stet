@@ -1,5 +1,4 @@
 // The vectors, matrices and frames that the checks share.
-import arrays
 import vectors { vec3 }
 import extra/space
 
@@ -18,11 +17,16 @@ pub fn from_roll_pitch_yaw(angles: Vector) -> Matrix {
 
 // Returns the rotation for a quaternion's x, y, z and w, at any length, or none if they're all
 // zero.
-pub fn from_quaternion(xyzw: [F64; 4]) -> Matrix? {
+pub fn from_quaternion(xyzw: [F64]) -> Matrix? {
+  require xyzw.size == 4
+
   // The squares of tiny parts would be lost, so the largest is brought to 1 first.
   largest = try xyzw.map(part => part.abs()).max()
   if largest == 0.0 { return none }
-  Matrix.from_quat(try space.Quat { parts: arrays.map(xyzw, part => part / largest) }.normalize())
+  scaled = xyzw.map(part => part / largest)
+  Matrix.from_quat(
+    try space.Quat { parts: [scaled[0], scaled[1], scaled[2], scaled[3]] }.normalize()
+  )
 }
 
 pub fn rotation(unit_axis: Vector, angle: F64) -> Matrix {

@@ -220,8 +220,7 @@ fn read_turn(origin: Element) -> Matrix {
     fail Problem { line: quaternion.line, message: "<origin> has both rpy and quat_xyzw" }
   }
 
-  xyzw = numbers(quaternion, 4)
-  geometry.from_quaternion([xyzw[0], xyzw[1], xyzw[2], xyzw[3]])
+  geometry.from_quaternion(numbers(quaternion, 4))
     else fail bad_value(quaternion, expected_numbers(4))
 }
 
