@@ -1,18 +1,19 @@
 # Notes
 
 ## Open questions
-- **Should meshes be read?** SPEC.md speaks of one model file, and the owner has left them unopened for now. A mesh that's drawn in millimeters goes unnoticed, and so does a `scale` that only one twin has.
-- **Should the ball about a meshed part's solids count for its joints too?** It only counts for the three tests that the owner named. So a small part on a shin whose one solid is a ball at its tip may still be called far from its parent.
-- **Should a disk stand on its whole rim?** It stands on eight points, so a center of mass in the outer 8% of its radius may be told that it tips over.
+- **How thin is a flat mesh?** The ticket gives no figure, and rounding gives a tilted sheet some thickness. It's taken to be about a 50,000th of the mesh's length, as "Meshes" says below.
+- **Is a pointed mesh's span its length?** It's taken to be the span that the other tests use: twice the way from its center to its farthest point. That's a box's diagonal, but one and a half times a thin cone's length, so a cone of 3.4 m is `oversized`.
 
 ## Rules that must always hold
 1. A robot is accepted only if every part except the base has exactly one parent, with no loops. A robot that is built that way is never called broken.
-2. A mass or an inertia that no real object could have is always reported, mesh or not, and a solid part with its true mass properties never is. If it has a mesh, that holds so long as it lies within the smallest ball about its origin that holds its other shapes.
+2. A mass or an inertia that no real object could have is always reported, mesh or not, and a solid part with its true mass properties never is. If it has an unmeasured mesh, that holds so long as it lies within the smallest ball about its origin that holds its other shapes.
 3. Different local axes alone are never a fault. Limbs that mirror each other in the robot's overall coordinates pass, and limbs that don't are reported.
-4. A unit correction is suggested only if typing it into the file clears the failed test.
+4. A unit correction or a `scale` is suggested only if typing it into the file clears the failed test.
 5. A motor is reported as weak exactly when what hangs from it in the resting pose takes more than its effort limit.
 6. Every finding names the line to look at, and a test that couldn't be run is never passed in silence.
 7. A robot gets the same verdicts whether its turns are written as angles or as quaternions.
+8. How a mesh is stored never changes whether a test passes: text or binary, its triangles in any order, and in any axes or unit, so long as `scale` and `<origin>` put it in the same place.
+9. No mesh is read from outside the folder that `--meshes` names, and none at all without it. No mesh file, however damaged, crashes the check or passes in silence.
 
 ## Other rules
 Reading
@@ -25,6 +26,18 @@ Reading
 - A finding is at the line of the attribute that it speaks of, or of the nearest tag if that was left out. One about an inertia is at the `<inertia>` tag, and one about a whole part or joint is at its name.
 - A test that's skipped gets a note, unless what stops it is an error that's reported on the same part, joint or pair of twins, such as a negative mass or a zero axis.
 
+Meshes, with `--meshes DIR`
+- A `filename` is split at `/` and `\`, and its longest ending that's a file in DIR and has no `..` for a name is taken. A link is followed only if it stays in DIR.
+- A `<mesh>` is refused if it has no `filename`, a `scale` that isn't three numbers, or an attribute that's a single typo from `scale`.
+- A mesh of any format that isn't found is a `missing-mesh`. An STL file is a `bad-mesh` if it's unreadable, cut short or malformed, or has no triangles or a point beyond ±1e30. Those come before a part's other findings, once for each filename in it, at that attribute's first line.
+- A binary STL file has to be just as long as its count of triangles says. A text one may have several solids, and keywords in any case. Normals aren't used, and may be `nan`.
+- Missing, bad and flat meshes, other formats and shapes such as `<capsule>` are unmeasured, as every mesh is without the option. One note lists their parts.
+- A mesh is flat if, once it's scaled, it's thinner than about a 50,000th of its length. So a `scale` of 0 makes it flat. If it's drawn far from its file's origin, a millionth of that distance is flat too, up to a thousandth of its length.
+- Any other mesh is a solid: the convex hull of its scaled points. Its center, which `oversized` takes for its offset, is that of the hull's volume. Its size there is its span, at the line of `scale`.
+- A mesh's inertia is tried about its hull's distinct principal axes and across its large flat faces, as a box's is about its edges.
+- A finding about two twins' meshes is at their `<mesh>` tags, whether they differ in shape or in place.
+- A trunk's or a hand's mesh counts as unmeasured when the mirror plane is chosen.
+
 The tree
 - If several parts have no parent, the base is the one that carries the most others, or the first in a tie.
 - Duplicate and unknown names are reported before extra parents, loose parts and loops are looked for.
@@ -36,19 +49,21 @@ Parts and joints
 - A base other than `world` gets a `massless-mover` warning if neither it nor any part fixed to it has a mass, one of them has shapes, and a joint that's neither fixed nor floating hangs from one of them. The warning names the first of them in the file that has shapes and the first such joint, and comes before the others of its kind.
 - Density has to be between air's 1.2 kg/m³ and 25,000 kg/m³. No length may be over 5 m, and no angle over a full turn.
 - A center of mass may be outside the shapes by 5% of their span. The inertia may put the mass 25% farther out than they reach, and no nearer in than a 40th of their span.
-- A part is compared with its shapes if either its visual or its collision shapes are all boxes, cylinders and spheres. They're then taken to be the whole part, except that a mesh may fill the ball that README.md describes.
-- A finding that the ball doesn't excuse gives the figures of the part's own shapes, and corrections are judged with the ball too. The parts that pass a test only thanks to it share one note, right after the one about meshes.
-- A part and its joint may be up to three times the larger part's span from its parent's shapes. If the parent has none, only the limit of 5 m applies, and there's a note.
+- A part is compared with its shapes if either its visual or its collision shapes are all boxes, cylinders, spheres and measured meshes. They're then taken to be the whole part, except that an unmeasured mesh may fill the ball that README.md describes.
+- A finding that the ball doesn't excuse gives the figures of the part's own shapes, and corrections are judged with the ball too. The parts that pass a test only thanks to it, or whose joints do, share one note, right after the one about meshes.
+- A part and its joint may be up to three times the larger part's span from its parent's shapes. If the parent has an unmeasured mesh, they're too far only if they would be with its ball for its shapes too. If the parent has no shapes, only the limit of 5 m applies, and there's a note.
 
 Unit corrections
 - A correction also has to break no other test of that part or joint. One for a pair of twins mustn't move the mirror plane. At most two causes are offered, the likelier first.
 - A correction shows each whole tag, to be typed over the one that starts at that line. It gives the column too if the line has more than one such tag.
 - Lengths, masses and angles are only taken to be in another unit if one of the numbers is at least 1.
+- A measured mesh's `scale` is corrected wherever a box's size would be. The numbers that count are its scaled points' coordinates, and how far those range along each axis. A tag with no `scale` gains one right after `filename`.
+- Last of all, "meters scaled as millimeters" is tried: a thousand times each `scale` of the part's measured meshes whose numbers are all between -1 and 1, exclusive.
 - If one correction clears several findings on a part, a joint or a pair of twins, only the first is printed. An impossible mass or inertia always is.
 
 Symmetry
 - Positions have to match to 1 mm plus 0.5% of their distance from the middle, angles to 1°, and masses, inertias and efforts to 2%. So does the least principal moment by itself, give or take 2% of the products of inertia as they were written.
-- Twins' shapes have to fill the same space, however they divide it up. They aren't compared if only one twin has a mesh, or one has nothing but meshes.
+- Twins' shapes have to fill the same space, however they divide it up. They aren't compared if only one twin has an unmeasured mesh, or one has nothing else.
 - The mirror plane is the upright one that fits the most twins, and passes through the base's origin, the trunk's origin or the middle of the trunk's largest shapes. In a world, the base is the part that's joined to it, and the plane may be upright for either. A world's origin doesn't count if the trunk's origin is in the middle of those shapes.
 - The plane faces along an axis of the base, the trunk or those shapes, or any other way in which they mirror themselves. No way is taken to be forward, so wheels at (0.1, 0.2) and (-0.1, 0.2) pass, in the plane x = 0.
 - If the trunk is only a mesh, the plane may pass through its center of mass or be turned to fit. The robot then passes, with a note that the plane is a guess.
@@ -64,4 +79,4 @@ Motors and standing
 - A motor's load is the weight that hangs from its joint, with the base held still. For a robot on legs, the load of standing is estimated too, and is only a warning.
 - Gravity is 9.81 m/s² down the base's z. A joint's end stop isn't counted as holding anything.
 - An effort of 0 is a motor with no strength. A joint with no effort isn't tested, and nor is a planar joint's axis or motor.
-- A robot that isn't bolted down stands on its lowest collision shapes, and those within 2% of its span above them. A cylinder that stands on its end touches at eight points of its rim. Its feet share its weight equally, and its legs aren't tested if the base touches the ground. Of the parts that float in a `world`, only the first is stood up.
+- A robot that isn't bolted down stands on its lowest collision shapes, and those within 2% of its span above them. A cylinder that stands on its end touches at eight points of its rim, and a mesh at each corner that would be lowest if it rocked by 3° or 4°. Its feet share its weight equally, and its legs aren't tested if the base touches the ground. Of the parts that float in a `world`, only the first is stood up.
