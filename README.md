@@ -31,7 +31,9 @@ Give `-` to read standard input, such as xacro's output. It exits with 0 if ther
 
 Twins are found by name, as in `left_arm`, `LHipYaw`, `leg_l1` or `FL_hip`, and a part whose name gives no side isn't compared with any other, though it gets a note if it's in a limb. A turn may be written as `rpy` or as `quat_xyzw`. The units that it tries are millimeters, centimeters, inches, grams, degrees and CAD programs' units of inertia. Meshes aren't opened, so only boxes, cylinders and spheres are measured. NOTES.md has the tolerances.
 
-A part with a mesh often has only a few small solids, where it touches the ground. So take the smallest ball about the part's origin that holds its boxes, cylinders and spheres. The part is too dense, has its center of mass outside its shapes or has too much inertia only if that's so both for those solids and for the ball. A note names the parts that needed the ball. This rule has its limits: a real part whose mesh reaches beyond the ball may still be reported, as when its only solid is a small one at its origin, and a wrong value that would fit the ball gets only the note.
+A part with a mesh often has only a few small solids, where it touches the ground. So take the smallest ball about the part's origin that holds its boxes, cylinders and spheres. The part is too dense, has its center of mass outside its shapes or has too much inertia only if that's so both for those solids and for the ball, and the same goes for a joint that's far outside its shapes. A note names the parts that needed the ball. This rule has its limits: a real part whose mesh reaches beyond the ball may still be reported, as when its only solid is a small one at its origin, and a wrong value that would fit the ball gets only the note.
+
+A cylinder that stands on its end touches the ground at eight points of its rim. So a center of mass in the outer 8% of its radius may be told that it tips over.
 
 ## What's proved, and what's tested
 The proofs start from the robot as it was read from the file, and cover every run that doesn't crash. That none crashes is only tested.

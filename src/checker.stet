@@ -35,7 +35,9 @@ pub fn check(robot: Robot) -> Report {
   of_whole = check_whole(robot)
   Report {
     findings: of_parts + check_joints(robot) + of_whole.findings,
-    notes: parts.untested(robot.parts) + joints.untested(robot) + of_whole.notes,
+    notes: parts.untested(robot.parts, joints.excused_parents(robot))
+      + joints.untested(robot)
+      + of_whole.notes,
   }
 }
 

@@ -1,6 +1,6 @@
 // Tests whether one joint is plausible.
 import ./findings { Finding, Note, present }
-import ./model { Joint, Part, Robot }
+import ./model { Joint, Part, Robot, Solid }
 import ./parts { longest_length }
 import ./quantities { rounded }
 import ./solids
@@ -36,6 +36,18 @@ pub fn untested(robot: Robot) -> List<Note> {
   first = frames.first() else return []
   names = findings.name_list(frames.map(part => part.name))
   [Note { line: first.line, message: "there were no shapes to compare with the joints of {names}" }]
+}
+
+// Returns the names of the parents that a joint is near enough to only thanks to their ball.
+pub fn excused_parents(robot: Robot) -> Set<Text> {
+  numbers = Map.of_pairs(List.filled_by(robot.parts.size, at => (robot.parts[at].name, at)))
+  Set.of(robot.joints.filter_map(joint => {
+    parent = robot.parts[try numbers.get(joint.parent.name)]
+    if parent.is_world() or not parent.has_mesh() { return none }
+    child = robot.parts[try numbers.get(joint.child.name)]
+    _ = try gap_from(parent.outline(), joint, child)
+    if far_from_parent(joint, parent, child) is none { copy parent.name } else { none }
+  }))
 }
 
 fn zero_axis(joint: Joint) -> Finding? {
@@ -88,10 +100,20 @@ fn far_from_parent(joint: Joint, parent: read Part?, child: read Part?) -> Findi
   Finding { check: :far_from_parent, line: joint.lines.xyz, message }
 }
 
-// Returns how far a child floats from its parent, if that's too far. A child's frame may be
-// anywhere, so long as its matter is close, and a mere frame of reference may be anywhere at all.
+// Returns how far a child floats from its parent, if that's too far. A parent's mesh may fill the
+// ball around its solids.
 fn gap(joint: Joint, parent: Part, child: Part) -> F64? {
-  outline = parent.outline()
+  meters = try gap_from(parent.outline(), joint, child)
+  if parent.has_mesh() {
+    _ = try gap_from([solids.ball_around(parent.solids())], joint, child)
+  }
+
+  meters
+}
+
+// A child's frame may be anywhere, so long as its matter is close, and a mere frame of reference
+// may be anywhere at all.
+fn gap_from(outline: [Solid], joint: Joint, child: Part) -> F64? {
   if outline.is_empty() { return none }
   middle = child.solids().first()?.frame.at else (try child.matter()).center
   margin = widest_gap_per_span * max(solids.span(outline), solids.span(child.solids()))

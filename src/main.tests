@@ -238,3 +238,30 @@ test "a turn that's written twice, or is no turn at all, is refused" {
     "The model couldn't be read, so nothing was checked.",
   ])
 }
+
+test "a small part on a shin with a mesh isn't far from the ball at its tip" {
+  model = """
+    <robot name="leg">
+    <link name="world"/>
+    {helpers.joint("fixed", "world", "shin")}
+    <link name="shin">
+    {helpers.inertial("0.01", "4e-7 4e-7 4e-7", "0 0 -0.3")}
+    {helpers.shape("mesh filename='shin.stl'")}
+    {sketches.solid("sphere radius='0.01'", "0 0 -0.3")}
+    </link>
+    {helpers.joint("fixed", "shin", "imu", helpers.origin("0 0 -0.05"))}
+    <link name="imu">
+    {helpers.inertial("0.01", "4.167e-07 4.167e-07 6.667e-07")}
+    {sketches.solid("box size='0.02 0.02 0.01'", "0 0 0")}
+    </link>
+    </robot>
+    """
+
+  expect_printed(model, 0, [
+    "-:4: note: meshes aren't opened, so only boxes, cylinders and spheres were tested in 'shin'",
+    "-:4: note: the mesh was taken to be larger than the other shapes of 'shin'",
+    no_twins,
+    "-:4: note: standing wasn't tested for 'shin', since what's joined to the world needn't stand",
+    "leg (3 parts, 2 joints): no faults found",
+  ])
+}

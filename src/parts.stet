@@ -123,14 +123,16 @@ fn is_excused(part: Part) -> Bool {
 }
 
 // Says which parts had no solids to be compared with, too few of them, or no mass to compare.
-pub fn untested(all: [Part]) -> List<Note> {
+// `excused_parents` names those whose joints needed the ball.
+pub fn untested(all: [Part], excused_parents: Set<Text> = Set()) -> List<Note> {
   meshes = all.filter(part => part.has_mesh())
+  excused = meshes.filter(part => excused_parents.has(part.name) or is_excused(part))
   shapeless = all.filter(part => part.matter() is not none and not part.has_shapes())
   weightless =
     all.filter(part => part.matter() is none and part.has_shapes() and not part.is_world())
   [
     ("meshes aren't opened, so only boxes, cylinders and spheres were tested in", meshes),
-    ("the mesh was taken to be larger than the other shapes of", meshes.filter(is_excused)),
+    ("the mesh was taken to be larger than the other shapes of", excused),
     ("there were no shapes to compare with the mass and joints of", shapeless),
     ("no mass is given, so no weight was counted for the shapes of", weightless),
   ].filter_map(((reason, group)) => {
