@@ -42,6 +42,17 @@ pub fn is_same_frame(a: Frame, b: Frame) -> Bool {
   [a.at - b.at, turn.x, turn.y, turn.z].all(difference => difference.length() < rounding)
 }
 
+// Returns the lowest and highest corners of the box around the points.
+pub fn bounds(points: [Vector]) -> (Vector, Vector) {
+  var low = points[0], high = points[0]
+  for point in points {
+    low = low.min(point)
+    high = high.max(point)
+  }
+
+  (low, high)
+}
+
 // Returns the inertia of a body after it's rotated or reflected by `turn`.
 pub fn turned_inertia(inertia: Matrix, turn: Matrix) -> Matrix {
   turn.times(inertia).times(turn.transpose())

@@ -1,7 +1,8 @@
 // Draws meshes for the tests, and writes them as STL files. A surface is a list of points, three
 // for each triangle.
+import random { Rng }
 import vectors { vec3 }
-import ./geometry { Vector }
+import ./geometry { Matrix, Vector }
 
 // Returns triangles that have just these points for their corners. Only those are ever measured.
 pub fn through(corners: [Vector]) -> List<Vector> {
@@ -13,6 +14,25 @@ pub fn block(size: Vector, center: Vector = Vector.zero()) -> List<Vector> {
     center + size * (vec3(F64(at % 2), F64(at / 2 % 2), F64(at / 4)) - 0.5)
   }))
 }
+
+// The corners are spread evenly, along a spiral.
+pub fn ball(radius: F64, corners: Int) -> List<Vector> {
+  through(List.filled_by(corners, at => {
+    (z, angle) = ((2.0 * F64(at) + 1.0) / F64(corners) - 1.0, F64(at) * 2.399963229728653)
+    Vector.of(vectors.vec2(angle.cos(), angle.sin()) * (1.0 - z * z).sqrt(), z) * radius
+  }))
+}
+
+// Each part is from -1 to 1.
+pub fn any_vector(edit rng: Rng) -> Vector {
+  vec3(rng.float(), rng.float(), rng.float()) * 2.0 - 1.0
+}
+
+pub fn any_turn(edit rng: Rng) -> Matrix {
+  geometry.from_roll_pitch_yaw(any_vector(edit rng) * 3.0)
+}
+
+pub fn rounded_to_f32(point: Vector) -> Vector { point.to_f32().to_f64() }
 
 pub fn as_text(surface: [Vector]) -> Text {
   facets = surface.chunks(3).map(triangle => {

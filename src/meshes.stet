@@ -1,0 +1,142 @@
+// Measures a mesh as the convex hull of its points. Each measure depends on that solid alone, and
+// not on how its surface is divided up or which axes it's stored in.
+import vectors { vec3 }
+import ./extremes
+import ./geometry { Matrix, Vector }
+import ./inertia
+import ./quickhull { Point, grid_steps }
+
+// A file's hull, which is found once however it's scaled. `center` is that of its volume, and
+// `extent` is how far it ranges along each axis. The rest is about that center, and in units of
+// that extent.
+pub type Hull {
+  center: Vector,
+  extent: Vector,
+  corners: extremes.Tree,
+  volume: F64,
+  spread: Matrix,  // The covariance of the points within it.
+}
+
+// Returns none if the points have no room between them.
+pub fn Hull.of(points: [Vector]) -> Hull? {
+  require not points.is_empty()
+
+  (low, high) = geometry.bounds(points)
+  extent = high - low
+  if extent.x == 0.0 or extent.y == 0.0 or extent.z == 0.0 { return none }
+
+  // Once they're sorted, the order of the triangles has left no trace.
+  on_grid = Set.of(points.map(point => snapped((point - low).over(extent))))
+    .keys()
+    .sorted_by(point => (point.x, point.y, point.z))
+  places = on_grid.map(point => vec3(F64(point.x), F64(point.y), F64(point.z)) / F64(grid_steps))
+  triangles = quickhull.triangles(on_grid)
+  middle = try center_of(cones(places, triangles, places[0]))
+  around = cones(places, triangles, middle)
+  volume = around.sum(cone => cone.volume)
+  Hull {
+    center: low + middle * extent,
+    extent,
+    corners: extremes.Tree.of(
+      Set.of(triangles.flat_map(corners => corners)).keys().map(at => places[at] - middle)
+    ),
+    volume,
+    spread: second_moment(around) / volume,
+  }
+}
+
+fn snapped(share: Vector) -> Point {
+  Point { x: step(share.x), y: step(share.y), z: step(share.z) }
+}
+
+fn step(share: F64) -> quickhull.Step {
+  (share * F64(grid_steps)).round().to_int(0, grid_steps) else panic("a share is from 0 to 1")
+}
+
+// The space between one of a hull's triangles and a point within it. `base` is measured from that
+// point.
+data Cone { tip: Vector, base: [Vector; 3], volume: F64 }
+
+fn cones(places: [Vector], triangles: [quickhull.Triangle], tip: Vector) -> List<Cone> {
+  triangles.map(([a, b, c]) => {
+    base = [places[a] - tip, places[b] - tip, places[c] - tip]
+    Cone { tip, base, volume: base[0].dot(base[1].cross(base[2])).abs() / 6.0 }
+  })
+}
+
+fn Cone.base_sum(self) -> Vector { @base[0] + @base[1] + @base[2] }
+
+fn center_of(all: [Cone]) -> Vector? {
+  volume = all.sum(cone => cone.volume)
+  if volume == 0.0 { return none }
+  var center = Vector.zero()
+  for cone in all {
+    center += (cone.tip + cone.base_sum() / 4.0) * (cone.volume / volume)
+  }
+
+  center
+}
+
+// This is about the cones' tip.
+fn second_moment(all: [Cone]) -> Matrix {
+  var total = Matrix.from_scale(Vector.zero())
+  for cone in all {
+    for at in [cone.base[0], cone.base[1], cone.base[2], cone.base_sum()] {
+      total += Matrix { x: at * at.x, y: at * at.y, z: at * at.z } * (cone.volume / 20.0)
+    }
+  }
+
+  total
+}
+
+// A hull after its `scale`. `center` is in the axes of the file, and the measures are about that
+// point. A part of `size` is negative if the mesh is mirrored along that axis.
+pub type Mesh { hull: Frozen<Hull>, size: Vector, pub readonly center: Vector }
+
+// Returns none for a mesh that's flat.
+pub fn Mesh.of(hull: Frozen<Hull>, scale: Vector) -> Mesh? {
+  mesh = Mesh { hull, size: hull.extent * scale, center: hull.center * scale }
+  if mesh.size.max_abs_component() == 0.0 or mesh.is_flat() { none } else { mesh }
+}
+
+// A file has only six or seven digits, so a flat mesh that's stored at a tilt has some thickness,
+// and more if it's far from the file's origin.
+const flat_per_length = 2e-5
+const flat_per_offset = 1e-6
+const never_flat_per_length = 1e-3
+
+fn Mesh.is_flat(self) -> Bool {
+  // For a box, these are its shortest and longest sides.
+  spreads = inertia.principal_moments(@spread())
+  thickness = (12.0 * max(spreads.least, 0.0)).sqrt() * @size.max_abs_component()
+  length = (12.0 * spreads.greatest).sqrt() * @size.max_abs_component()
+  thickness <= length * flat_per_length
+    or thickness <= min(@center.length() * flat_per_offset, length * never_flat_per_length)
+}
+
+// This is in units of the largest extent, so that no size overflows it.
+fn Mesh.spread(self) -> Matrix {
+  stretch = Matrix.from_scale(@size.map(part => part / @size.max_abs_component()))
+  stretch.times(@hull.spread).times(stretch)
+}
+
+pub fn Mesh.volume(self) -> F64 { @hull.volume * (@size.x * @size.y * @size.z).abs() }
+
+// Returns a corner that lies as far as any in that direction.
+pub fn Mesh.farthest_point(self, direction: Vector) -> Vector {
+  along = direction * @size
+  @size * @hull.corners.best(
+    corner => corner.dot(along),
+    bounds => bounds.middle.dot(along) + bounds.half.dot(along.abs()),
+  )
+}
+
+// Returns how far the mesh extends from a point or a line, which `distance` measures from.
+pub fn Mesh.reach(self, distance: readonly fn(Vector) -> F64) -> F64 {
+  distance(
+    @size * @hull.corners.best(
+      corner => distance(corner * @size),
+      bounds => distance(bounds.middle * @size) + (bounds.half * @size).length(),
+    )
+  )
+}
