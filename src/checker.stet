@@ -61,7 +61,7 @@ fn check_parts(robot: Robot) -> List<Finding> {
   claim judges_matter(result, robot)
   claim every finding in result { not is_about_tree(finding.check) }
 
-  robot.parts.flat_map(part => check_part(part))
+  robot.parts.flat_map(part => parts.mesh_faults(part) + check_part(part))
 }
 
 fn check_part(part: Part) -> List<Finding> {

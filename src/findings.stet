@@ -12,6 +12,8 @@ pub table Check      | severity: Severity {
   no_parent          | :error
   joint_loop         | :error
   no_parts           | :error
+  missing_mesh       | :error
+  bad_mesh           | :error
   impossible_mass    | :error
   impossible_inertia | :error
   impossible_shape   | :error

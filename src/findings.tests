@@ -25,6 +25,7 @@ fn places(check: Check) -> Text {
     :impossible_inertia | :inertia_too_large | :too_compact | :inertia_too_small
       | :mirror_inertia => "inertial/inertia"
     :center_outside | :mirror_center => "inertial/origin xyz"
+    :missing_mesh | :bad_mesh => "geometry/mesh filename"
     :impossible_shape => sizes
     :oversized => "{sizes}|{offsets}|inertial/origin xyz|inertial/inertia"
     :mirror_shape => "{sizes}|{offsets}|{turns}|robot/link name"
@@ -137,11 +138,11 @@ test "each finding's line holds what it speaks of, however the file is laid out"
   _ = try_drawn(seed)
 }
 
-test "the drawn robots fail every check that one with parts can" {
+test "the drawn robots fail every check that one with parts and no mesh files can" {
   set_time_limit(120s)
   var seen = Set<Check>()
   for seed in 0..2000 { seen.extend(try_drawn(u64(seed))) }
-  expect Check.all.filter(check => not seen.has(check)) == [:no_parts]
+  expect Check.all.filter(check => not seen.has(check)) == [:no_parts, :missing_mesh, :bad_mesh]
 }
 
 test "a turn that's written as a quaternion gets the same findings, at the same lines" (seed: u64) {

@@ -1,4 +1,4 @@
-// robot-check FILE
+// robot-check [--meshes DIR] FILE
 //
 // Exits with 0 if there are no findings, 1 if there are, and 2 if the model couldn't be read.
 import cli
@@ -6,7 +6,8 @@ import io
 import ./checker
 import ./elements
 import ./findings { Report }
-import ./model { Robot }
+import ./mesh_folder
+import ./model { Library, Robot }
 import ./output
 import ./urdf
 
@@ -14,9 +15,10 @@ import ./urdf
 // mirror each other and motors that can't hold their loads.
 data Options {
   file: cli.FileOrDash,  // the model, or - for standard input
+  meshes: cli.File?,     // measure the STL meshes, which are in this folder
 }
 
-Options is cli.Cli { file as "FILE" }
+Options is cli.Cli { file as "FILE", meshes as "--meshes DIR" }
 
 data Outcome { lines: List<Text>, exit_code: u8 }
 
@@ -29,11 +31,14 @@ spec fn tells(outcome: Outcome, file: Str, robot: Robot, report: Report) -> Bool
     and outcome.exit_code == if report.findings.is_empty() { 0 } else { 1 }
 }
 
-fn examine(file: Str, source: Str) -> Outcome {
-  claim if urdf.read(source) returns robot { tells(result, file, robot, checker.check(robot)) }
-  claim if urdf.read(source) fails { result.exit_code == 2 }
+fn examine(file: Str, source: Str, library: Library? = none) -> Outcome {
+  claim if urdf.read(source, library) returns robot {
+    tells(result, file, robot, checker.check(robot))
+  }
 
-  robot = urdf.read(source) catch e {
+  claim if urdf.read(source, library) fails { result.exit_code == 2 }
+
+  robot = urdf.read(source, library) catch e {
     return Outcome { lines: output.problem_lines(file, e.problems), exit_code: 2 }
   }
 
@@ -55,7 +60,7 @@ fn print_lines(lines: [Text]) {
 fn main() -> u8 {
   // What's read is examined, and the outcome is just what's printed and returned.
   claim after io.Reader.read_all(_, _) returned _ { examine returned _ }
-  claim before examine(_, source) {
+  claim before examine(_, source, _) {
     any io.Reader.read_all returned contents { source == elements.decoded(contents) }
   }
 
@@ -67,11 +72,19 @@ fn main() -> u8 {
   claim if result == 0 { examine returned _ or cli.read failed _ }
 
   options = cli.read<Options>("robot-check") catch e { return cli.report(e) }
+  if options.meshes is some(folder) {
+    mesh_folder.confirm(folder.path()) catch e { return io.report(2, "robot-check: {e}") }
+  }
+
   contents = io.reader_or_stdin(options.file.path()).read_all() catch e {
     return io.report(2, "robot-check: {e}")
   }
 
-  outcome = examine(options.file.text(), elements.decoded(contents))
+  source = elements.decoded(contents)
+  library =
+    options.meshes.map(folder => { mesh_folder.load(folder.path(), urdf.mesh_filenames(source)) })
+
+  outcome = examine(options.file.text(), source, library)
   print_lines(outcome.lines)
   outcome.exit_code
 }

@@ -1,8 +1,11 @@
 // These tests run the real main on a simulated machine.
+import file_details
 import random
+import vectors { vec3 }
 import server/scenarios { CommandResult, run_command, write_file }
 import ./helpers
 import ./sketches
+import ./surfaces
 
 fn with_tool(scene: fn()) { scenarios.run(main, autostart: false, scene) }
 
@@ -264,4 +267,129 @@ test "a small part on a shin with a mesh isn't far from the ball at its tip" {
     "-:4: note: standing wasn't tested for 'shin', since what's joined to the world needn't stand",
     "leg (3 parts, 2 joints): no faults found",
   ])
+}
+
+// The rest of this file runs the command with --meshes. The model is bot.urdf, and the folder is
+// bot.
+fn run_on(model: Str) -> CommandResult {
+  write_file("bot.urdf", model)
+  run_command("--meshes bot bot.urdf")
+}
+
+const cube_file: Text = surfaces.as_text(surfaces.block(vec3(0.1, 0.1, 0.1)))
+
+// Returns the first line that's printed about a part that's drawn by these <mesh> tags.
+fn first_line_on(tags: [Str]) -> Text {
+  shapes = tags.map(tag => helpers.shape("mesh {tag}")).join("\n")
+  run_on(helpers.robot_file([helpers.link("arm", shapes)])).stdout.lines()[0]
+}
+
+test "--meshes has to name a folder" with scenarios {
+  with_tool(() => {
+    expect run_on(`<robot><link name="a"/></robot>`)
+      == CommandResult { exit_code: 2, stderr: "robot-check: \"bot\": no such file or folder\n" }
+    write_file("bot", "a file")
+    expect run_on(`<robot><link name="a"/></robot>`).exit_code == 2
+  })
+}
+
+test "the longest ending that's a file is taken, and opened if it's an STL file" with scenarios {
+  with_tool(() => {
+    for path in ["leg.stl", "meshes/leg.stl", "bot/meshes/leg.stl"] {
+      write_file("bot/{path}", "damaged")
+      expect first_line_on(["filename='package://bot/meshes/leg.stl'"]).ends_with("[bad-mesh]")
+      write_file("bot/{path}", cube_file)
+      expect first_line_on(["filename='package://bot/meshes/leg.stl'"]).contains("note")
+    }
+
+    write_file("bot/cad/foot.Stl/notes", "that's a folder")
+    write_file("bot/foot.Stl", "damaged")
+    write_file("bot/foot.dae", "damaged")
+    expect first_line_on([`filename='C:\cad\foot.Stl'`]).ends_with("[bad-mesh]")
+    expect first_line_on(["filename='foot.dae'"])
+      == "bot.urdf:1: note: some meshes couldn't be measured in 'arm'"
+    expect first_line_on(["filename='hand.dae'"]).ends_with("[missing-mesh]")
+  })
+}
+
+test "no filename or link leads out of the folder" with scenarios {
+  with_tool(() => {
+    write_file("other/secret.stl", "damaged")
+    write_file("bot/meshes/leg.stl", "damaged")
+    scenarios.main_host().edit_disk(disk => {
+      with Fs, Disk, FileInfo, FileControl = edit disk {
+        file_details.make_symlink("../other", "bot/exit")
+        file_details.make_symlink("../other/secret.stl", "bot/out.stl")
+        file_details.make_symlink("meshes/leg.stl", "bot/in.stl")
+      }
+    })
+
+    expect first_line_on(["filename='in.stl'"]).ends_with("[bad-mesh]")
+    for name in [
+      "../other/secret.stl",
+      `meshes\..\..\other\secret.stl`,
+      "/other/secret.stl",
+      "exit/secret.stl",
+      "out.stl",
+      "meshes",
+      "leg&#0;.stl",
+      "",
+    ] {
+      expect first_line_on(["filename='{name}'"]).ends_with("[missing-mesh]")
+    }
+  })
+}
+
+test "a mesh that can't be read is bad, and isn't touched without the option" with scenarios {
+  with_tool(() => {
+    write_file("bot/a.stl", cube_file)
+    scenarios.main_host().edit_disk(disk => {
+      with Fs, Disk, FileInfo, FileControl = edit disk { file_details.chmod("bot/a.stl", 0) }
+    })
+
+    expect first_line_on(["filename='a.stl'"]).ends_with("[bad-mesh]")
+    expect run_command("bot.urdf").exit_code == 0
+  })
+}
+
+test "each filename is reported once in a part, before its other findings" with scenarios {
+  with_tool(() => {
+    write_file("bot/cut.stl", cube_file[..700])
+    (gone, cut) = ("mesh\nfilename='gone.stl'", "mesh filename='cut.stl'")
+    result = run_on(helpers.robot_file([
+      helpers.link(
+        "a",
+        helpers.inertial("-1", "1 1 1")
+          + sketches.solid(gone, "0 0 0")
+          + helpers.shape(cut)
+          + helpers.shape(gone)
+          + helpers.shape(cut),
+      ),
+      helpers.link("b", helpers.shape(gone)) + helpers.joint("fixed", "a", "b"),
+    ]))
+
+    expect result.exit_code == 1
+      and result.stdout.lines().filter(line => line.contains("error:")) == [
+        `bot.urdf:2: error: 'a' has a mesh that wasn't found: "gone.stl" [missing-mesh]`,
+        `bot.urdf:2: error: 'a' has a mesh that isn't a sound STL file: "cut.stl" [bad-mesh]`,
+        "bot.urdf:1: error: 'a' has a mass of -1 kg, but a real part's is above zero [impossible-mass]",
+        `bot.urdf:5: error: 'b' has a mesh that wasn't found: "gone.stl" [missing-mesh]`,
+      ]
+  })
+}
+
+test "a <mesh> with bad values is refused, but only if meshes are opened" with scenarios {
+  (tag, message) = each(
+    ("scale='1 1 1'", `<mesh> needs filename="..."`),
+    ("filename='a.dae' scale='0.001'", `scale="0.001" should be three numbers`),
+    ("filename='a.stl' scale='1 1 1e31'", `scale="1 1 1e31" should be between -1e30 and 1e30`),
+    ("filename='a.stl' scael='1 1 1'", "<mesh> has no 'scael': did you mean 'scale'?"),
+  )
+
+  with_tool(() => {
+    write_file("bot/a.stl", cube_file)
+    expect first_line_on([tag]) == "bot.urdf:1: error: {message}"
+    expect run_command("--meshes bot bot.urdf").exit_code == 2
+    expect run_command("bot.urdf").exit_code == 0
+  })
 }

@@ -1,16 +1,20 @@
 // A robot as its file describes it, in meters, kilograms and radians. Nothing here has been
 // checked, so a mass may be negative and a joint may name a part that doesn't exist. A line is
 // that of the attribute that gives a value, or of the nearest tag if the attribute was left out.
-import ./elements { Element }
+import ./elements { Attribute, Element }
 import ./geometry { Frame, Matrix, Vector }
+import ./meshes { Hull }
 
 pub data Robot { name: Text, line: Int, parts: List<Part>, joints: List<Joint> }
 
-// `source` is kept so that the part can be read again with a correction.
+// `source` and `library` are kept so that the part can be read again with a correction. If meshes
+// aren't opened, it has no library and no `mesh_tags`.
 pub data Part {
   name: Text,
   line: Int,
   source: Element,
+  library: Library?,
+  mesh_tags: List<MeshTag>,
   inertial: Inertial?,
   visual: Shapes,
   collision: Shapes,
@@ -55,6 +59,14 @@ pub data Shapes { solids: List<Solid> = [], has_mesh: Bool = false }
 
 pub fn Shapes.is_empty(self) -> Bool { @solids.is_empty() and not @has_mesh }
 pub fn Shapes.is_known(self) -> Bool { not @solids.is_empty() and not @has_mesh }
+
+// What was found for each of the model's filenames.
+pub type Library = Frozen<Map<Text, MeshFile>>
+
+// An unmeasured file is in another format, or has no volume at any scale.
+pub type MeshFile = missing | bad | unmeasured | hull(Frozen<Hull>)
+
+pub data MeshTag { filename: Attribute, scale: Vector, file: MeshFile }
 
 // A solid is centered on its frame, and a cylinder lies along that frame's z.
 pub data Solid { form: Form, frame: Frame, lines: SolidLines }

@@ -1,6 +1,6 @@
 // Tests whether one part, taken alone, is physically plausible.
 import math { pi }
-import ./findings { Finding, Note, is_about_matter, is_about_tree, present }
+import ./findings { Check, Finding, Note, is_about_matter, is_about_tree, present }
 import ./geometry { Matrix, Vector }
 import ./inertia { Moments }
 import ./model { Angle, Inertial, Part, Shapes, Solid }
@@ -53,6 +53,27 @@ pub spec fn are_fair_to(found: [Finding], part: Part) -> Bool {
     not is_about_tree(finding.check)
       and if is_about_matter(finding.check) { has_doubtful_matter(part) }
   }
+}
+
+// Reports each filename that's missing or bad, the first time that the part names it.
+pub fn mesh_faults(part: Part) -> List<Finding> {
+  claim every finding in result { finding.check is :missing_mesh | :bad_mesh }
+
+  var found = List<Finding>(), seen = Set<Text>()
+  for tag in part.mesh_tags {
+    (check, problem): (Check, Str) = match tag.file {
+      :missing => (:missing_mesh, "wasn't found")
+      :bad => (:bad_mesh, "isn't a sound STL file")
+      :unmeasured | :hull(_) => continue
+    }
+
+    if seen.has(tag.filename.value) { continue }
+    seen.add(tag.filename.value)
+    message = "'{part.name}' has a mesh that {problem}: \"{tag.filename.value}\""
+    found.push(Finding { check, line: tag.filename.line, message })
+  }
+
+  found
 }
 
 pub fn faults(part: Part) -> List<Finding> {
@@ -130,8 +151,14 @@ pub fn untested(all: [Part], excused_parents: Set<Text> = Set()) -> List<Note> {
   shapeless = all.filter(part => part.matter() is not none and not part.has_shapes())
   weightless =
     all.filter(part => part.matter() is none and part.has_shapes() and not part.is_world())
+  unmeasured = if all.any(part => part.library is not none) {
+    "some meshes couldn't be measured in"
+  } else {
+    "meshes aren't opened, so only boxes, cylinders and spheres were tested in"
+  }
+
   [
-    ("meshes aren't opened, so only boxes, cylinders and spheres were tested in", meshes),
+    (unmeasured, meshes),
     ("the mesh was taken to be larger than the other shapes of", excused),
     ("there were no shapes to compare with the mass and joints of", shapeless),
     ("no mass is given, so no weight was counted for the shapes of", weightless),

@@ -157,7 +157,7 @@ fn correction_for(slip: Slip, fields: [Field]) -> Correction? {
 
 // Returns the part as it would be read if the correction were typed into the file.
 pub fn corrected_part(part: Part, correction: Correction) -> Part {
-  urdf.read_part(edited(part.source, correction)) catch _ {
+  urdf.read_part(edited(part.source, correction), part.library) catch _ {
     panic("a correction only scales numbers down")
   }
 }

@@ -4,8 +4,8 @@ import vectors { vec3 }
 import ./elements { Attribute, Element }
 import ./geometry { Frame, Matrix, Vector }
 import ./model {
-  Angle, Form, Inertial, Joint, JointKind, JointLines, Part, PartName, Range, Robot, Shapes, Solid,
-  SolidLines,
+  Angle, Form, Inertial, Joint, JointKind, JointLines, Library, MeshTag, Part, PartName, Range,
+  Robot, Shapes, Solid, SolidLines,
 }
 import ./typos
 
@@ -15,8 +15,9 @@ pub data Unreadable { problems: List<Problem> }
 // No robot comes near this, and below it none of the checks' products can overflow.
 const largest_number = 1e30
 
-// Fails with the first problem in each part and joint, so that one run shows most of them.
-pub fn read(text: Str) -> Robot {
+// Fails with the first problem in each part and joint, so that one run shows most of them. If
+// meshes are opened, `library` has all of the text's `mesh_filenames`.
+pub fn read(text: Str, library: Library? = none) -> Robot {
   top = elements.parse(text) catch e {
     fail Unreadable { problems: [Problem { line: e.line, message: e.message }] }
   }
@@ -29,18 +30,39 @@ pub fn read(text: Str) -> Robot {
   name = top.attribute("name")?.value else "robot"
   var robot = Robot { name, line: top.line, parts: [], joints: [] }, problems = List<Problem>()
   for element in top.children {
-    add_element(edit robot, element) catch problem { problems.push(problem) }
+    add_element(edit robot, element, library) catch problem { problems.push(problem) }
   }
 
   if not problems.is_empty() { fail Unreadable { problems } }
   robot
 }
 
+// Returns each filename once. It's for `read` to say what's wrong with the text.
+pub fn mesh_filenames(text: Str) -> List<Text> {
+  top = elements.parse(text) catch _ { return [] }
+  var names = Set<Text>()
+  for link in top.children {
+    if link.tag != "link" { continue }
+    for mesh in mesh_elements(link) {
+      if mesh.attribute("filename") is some(filename) { names.add(filename.value) }
+    }
+  }
+
+  names.keys()
+}
+
+fn mesh_elements(link: Element) -> List<Element> {
+  link.children
+    .filter(each => each.tag is "visual" | "collision")
+    .flat_map(each => each.children.filter(holder => holder.tag == "geometry"))
+    .flat_map(holder => holder.children.filter(shape => shape.tag == "mesh"))
+}
+
 const xacro_advice = "expand the file with xacro first"
 
-fn add_element(edit robot: Robot, element: Element) {
+fn add_element(edit robot: Robot, element: Element, library: Library?) {
   refuse_strays(element, "robot")
-  if element.tag == "link" { robot.parts.push(read_part(element)) }
+  if element.tag == "link" { robot.parts.push(read_part(element, library)) }
   if element.tag == "joint" { robot.joints.push(read_joint(element)) }
 }
 
@@ -50,6 +72,7 @@ table optional_names(tag: Str) -> Str {
   "link"                                => "inertial visual collision"
   "inertial" or "visual" or "collision" => "origin"
   "geometry"                            => "box cylinder sphere"
+  "mesh"                                => "scale"
   "joint"                               => "origin axis limit"
   "origin"                              => "xyz rpy quat_xyzw"
   "limit"                               => "lower upper effort"
@@ -81,11 +104,12 @@ fn refuse_typo(name: Str, line: Int, tag: Str) {
   }
 }
 
-pub fn read_part(link: Element) -> Part {
+pub fn read_part(link: Element, library: Library?) -> Part {
   Part {
     name: attribute(link, "name").value,
     line: attribute_line(link, "name"),
     source: link,
+    library,
     inertial: if optional_child(link, "inertial") is some(found) {
       read_inertial(found)
     } else {
@@ -93,6 +117,11 @@ pub fn read_part(link: Element) -> Part {
     },
     visual: read_shapes(link, "visual"),
     collision: read_shapes(link, "collision"),
+    mesh_tags: if library is some(files) {
+      mesh_elements(link).map(mesh => read_mesh_tag(mesh, files))
+    } else {
+      []
+    },
     angles: read_part_angles(link),
   }
 }
@@ -148,6 +177,16 @@ fn read_form(shape: Element) -> Form? {
     "cylinder" => :cylinder(number(shape, "radius"), number(shape, "length"))
     "sphere" => :sphere(number(shape, "radius"))
     else => none
+  }
+}
+
+fn read_mesh_tag(mesh: Element, library: Library) -> MeshTag {
+  for each in mesh.attributes { refuse_typo(each.name, each.line, mesh.tag) }
+  filename = attribute(mesh, "filename")
+  MeshTag {
+    filename,
+    scale: if mesh.attribute("scale") is some(scale) { vector(scale) } else { vec3(1.0, 1.0, 1.0) },
+    file: library.get(filename.value) else panic("every filename was looked for"),
   }
 }
 
