@@ -266,7 +266,9 @@ fn Comparison.different_shapes(self, use: Str, left: Shapes, right: Shapes) -> F
   }
 
   // A mesh on one side may stand for any solids on the other.
-  if left.has_mesh != right.has_mesh or left.solids.is_empty() or right.solids.is_empty() {
+  if left.has_unmeasured_mesh != right.has_unmeasured_mesh
+      or left.solids.is_empty()
+      or right.solids.is_empty() {
     return none
   }
 

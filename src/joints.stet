@@ -43,7 +43,7 @@ pub fn excused_parents(robot: Robot) -> Set<Text> {
   numbers = Map.of_pairs(List.filled_by(robot.parts.size, at => (robot.parts[at].name, at)))
   Set.of(robot.joints.filter_map(joint => {
     parent = robot.parts[try numbers.get(joint.parent.name)]
-    if parent.is_world() or not parent.has_mesh() { return none }
+    if parent.is_world() or not parent.has_unmeasured_mesh() { return none }
     child = robot.parts[try numbers.get(joint.child.name)]
     _ = try gap_from(parent.outline(), joint, child)
     if far_from_parent(joint, parent, child) is none { copy parent.name } else { none }
@@ -104,7 +104,7 @@ fn far_from_parent(joint: Joint, parent: read Part?, child: read Part?) -> Findi
 // ball around its solids.
 fn gap(joint: Joint, parent: Part, child: Part) -> F64? {
   meters = try gap_from(parent.outline(), joint, child)
-  if parent.has_mesh() {
+  if parent.has_unmeasured_mesh() {
     _ = try gap_from([solids.ball_around(parent.solids())], joint, child)
   }
 

@@ -29,7 +29,11 @@ pub fn Part.matter(self) -> Inertial? {
 }
 
 pub fn Part.has_shapes(self) -> Bool { not @visual.is_empty() or not @collision.is_empty() }
-pub fn Part.has_mesh(self) -> Bool { @visual.has_mesh or @collision.has_mesh }
+
+pub fn Part.has_unmeasured_mesh(self) -> Bool {
+  @visual.has_unmeasured_mesh or @collision.has_unmeasured_mesh
+}
+
 pub fn Part.is_bare(self) -> Bool { @matter() is none and not @has_shapes() }
 
 pub fn Part.solids(self) -> List<Solid> { @visual.solids + @collision.solids }
@@ -55,10 +59,10 @@ pub data Inertial {
 }
 
 // A mesh is in a file of its own, so its size isn't known.
-pub data Shapes { solids: List<Solid> = [], has_mesh: Bool = false }
+pub data Shapes { solids: List<Solid> = [], has_unmeasured_mesh: Bool = false }
 
-pub fn Shapes.is_empty(self) -> Bool { @solids.is_empty() and not @has_mesh }
-pub fn Shapes.is_known(self) -> Bool { not @solids.is_empty() and not @has_mesh }
+pub fn Shapes.is_empty(self) -> Bool { @solids.is_empty() and not @has_unmeasured_mesh }
+pub fn Shapes.is_known(self) -> Bool { not @solids.is_empty() and not @has_unmeasured_mesh }
 
 // What was found for each of the model's filenames.
 pub type Library = Frozen<Map<Text, MeshFile>>

@@ -129,7 +129,7 @@ fn misfits(part: Part, inertial: Inertial) -> List<Finding> {
 fn unexcused(part: Part, inertial: Inertial, found: [Finding]) -> List<Finding> {
   claim if findings.are_of_other_kinds(found) { findings.are_of_other_kinds(result) }
 
-  if found.is_empty() or not part.has_mesh() { return copy found }
+  if found.is_empty() or not part.has_unmeasured_mesh() { return copy found }
   ball = Shapes { solids: [solids.ball_around(part.solids())] }
   of_ball = misfits(Part { ..part, visual: ball, collision: ball }, inertial)
   found.filter(finding => of_ball.any(each => each.check == finding.check))
@@ -146,7 +146,7 @@ fn is_excused(part: Part) -> Bool {
 // Says which parts had no solids to be compared with, too few of them, or no mass to compare.
 // `excused_parents` names those whose joints needed the ball.
 pub fn untested(all: [Part], excused_parents: Set<Text> = Set()) -> List<Note> {
-  meshes = all.filter(part => part.has_mesh())
+  meshes = all.filter(part => part.has_unmeasured_mesh())
   excused = meshes.filter(part => excused_parents.has(part.name) or is_excused(part))
   shapeless = all.filter(part => part.matter() is not none and not part.has_shapes())
   weightless =

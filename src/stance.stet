@@ -82,7 +82,7 @@ fn find_feet(robot: Robot, resting: Pose, top: Size) -> Feet {
     }
 
     body = bodies[part] else continue
-    if robot.parts[part].collision.has_mesh { return Map() }
+    if robot.parts[part].collision.has_unmeasured_mesh { return Map() }
     for solid in robot.parts[part].collision.solids {
       placed.push((body, solids.placed(solid, resting.frames[part])))
     }

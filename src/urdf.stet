@@ -163,7 +163,7 @@ fn read_shapes(link: Element, tag: Str) -> Shapes {
 
       shapes.solids.push(Solid { form, frame, lines })
     } else {
-      shapes.has_mesh = true
+      shapes.has_unmeasured_mesh = true
     }
   }
 
