@@ -1,6 +1,7 @@
 // Measures a mesh as the convex hull of its points. Each measure depends on that solid alone, and
 // not on how its surface is divided up or which axes it's stored in.
 import vectors { vec3 }
+import extra/space/shapes
 import ./extremes
 import ./geometry { Matrix, Vector }
 import ./inertia
@@ -14,7 +15,8 @@ pub type Hull {
   extent: Vector,
   corners: extremes.Tree,
   volume: F64,
-  spread: Matrix,  // The covariance of the points within it.
+  spread: Matrix,             // The covariance of the points within it.
+  large_faces: List<Vector>,  // Their normals.
 }
 
 // Returns none if the points have no room between them.
@@ -42,6 +44,7 @@ pub fn Hull.of(points: [Vector]) -> Hull? {
     ),
     volume,
     spread: second_moment(around) / volume,
+    large_faces: large_faces(around, volume),
   }
 }
 
@@ -89,6 +92,37 @@ fn second_moment(all: [Cone]) -> Matrix {
   total
 }
 
+// A face is large if its cones have this share of the volume. Each of a box's has a sixth, however
+// it's scaled.
+const large_face_share = 0.15
+
+// Faces are looked for at even steps through the volume, which a large one can hardly slip between.
+const face_samples = 64.0
+
+fn large_faces(all: [Cone], volume: F64) -> List<Vector> {
+  var found = List<Vector>(), passed = 0.0
+  for cone in all {
+    passed += cone.volume / volume * face_samples
+    if passed < 1.0 { continue }
+    passed -= passed.floor()
+    normal = cone.normal()
+    face = all.filter(other => other.is_level_with(cone.base[0], normal))
+    if face.sum(other => other.volume) < volume * large_face_share { continue }
+
+    // A sliver along the face's edge may face any way.
+    if face.max_by(other => other.volume) is some(largest) { found.push_unique(largest.normal()) }
+  }
+
+  found
+}
+
+fn Cone.normal(self) -> Vector { (@base[1] - @base[0]).cross(@base[2] - @base[0]) }
+
+// Whether the base lies in that plane, to a thousandth of the plane's distance from the tip.
+fn Cone.is_level_with(self, through: Vector, normal: Vector) -> Bool {
+  @base.all(corner => (corner - through).dot(normal).abs() <= through.dot(normal).abs() * 1e-3)
+}
+
 // A hull after its `scale`. `center` is in the axes of the file, and the measures are about that
 // point. A part of `size` is negative if the mesh is mirrored along that axis.
 pub type Mesh { hull: Frozen<Hull>, size: Vector, pub readonly center: Vector }
@@ -114,9 +148,11 @@ fn Mesh.is_flat(self) -> Bool {
     or thickness <= min(@center.length() * flat_per_offset, length * never_flat_per_length)
 }
 
-// This is in units of the largest extent, so that no size overflows it.
+// This and `spread` are in units of the largest extent, so that no size overflows them.
+fn Mesh.shape(self) -> Vector { @size.map(part => part / @size.max_abs_component()) }
+
 fn Mesh.spread(self) -> Matrix {
-  stretch = Matrix.from_scale(@size.map(part => part / @size.max_abs_component()))
+  stretch = Matrix.from_scale(@shape())
   stretch.times(@hull.spread).times(stretch)
 }
 
@@ -139,4 +175,55 @@ pub fn Mesh.reach(self, distance: readonly fn(Vector) -> F64) -> F64 {
       bounds => distance(bounds.middle * @size) + (bounds.half * @size).length(),
     )
   )
+}
+
+// Returns how far a point is from the mesh, or 0 if it's inside. This is the method of Gilbert,
+// Johnson and Keerthi, which unlike `geometry.distance_from_hull` is quick right at the surface.
+pub fn Mesh.distance_to(self, point: Vector) -> F64 {
+  var triangle = [Vector.zero(); 3], nearest = Vector.zero(), gap = 0.0
+  for _ in 0..100 {
+    direction = (point - nearest).normalize() else break
+    corner = @farthest_point(direction)
+    gap = max(gap, (point - corner).dot(direction))
+    before = nearest
+    [a, b, c] = triangle
+    for each in [[a, b, corner], [b, c, corner], [c, a, corner]] {
+      closest = shapes.closest_point_on_triangle(point, each[0], each[1], each[2])
+      if (point - closest).length() < (point - nearest).length() {
+        triangle = each
+        nearest = closest
+      }
+    }
+
+    if nearest == before { break }
+  }
+
+  gap
+}
+
+// Returns the directions that stand for a box's edges: the principal axes, the longest first, and
+// the normals of large faces. Where two spreads are alike, as across a square bar, rounding would
+// choose their axes, so those are left out.
+pub fn Mesh.axes(self) -> List<Vector> {
+  spread = @spread()
+  inertia.Moments { least, middle, greatest } = inertia.principal_moments(spread)
+  (is_long, is_thin) = (greatest > middle * 1.02, middle > least * 1.02)
+  principal = [(greatest, is_long), (middle, is_long and is_thin), (least, is_thin)].filter_map(
+    ((value, is_distinct)) => if is_distinct { axis_of(spread, value) } else { none }
+  )
+
+  var found = List<Vector>()
+  for axis in principal
+      + @hull.large_faces.filter_map(normal => normal.over(@shape()).normalize()) {
+    if found.all(each => each.cross(axis).length() > geometry.rounding) { found.push(axis) }
+  }
+
+  found
+}
+
+// Returns the eigenvector for an eigenvalue that isn't repeated.
+fn axis_of(matrix: Matrix, value: F64) -> Vector? {
+  rest = matrix - Matrix.identity() * value
+  normals = [rest.x.cross(rest.y), rest.y.cross(rest.z), rest.z.cross(rest.x)]
+  (try normals.max_by(normal => normal.length())).normalize()
 }

@@ -62,3 +62,46 @@ test "it's the scaled mesh that's flat or not" {
     expect mesh_of(block(vec3(1.0, 1.0, 1.0)), scale) is none
   }
 }
+
+test "a point's distance from a box's mesh matches the formula" (seed: u64) {
+  var rng = random.new(seed)
+  (turn, half) = (any_turn(edit rng), any_vector(edit rng).abs() + 0.001)
+  mesh = solid_mesh(block(half * 2.0).map(at => turn.apply(at)))
+  for _ in 0..20 {
+    point = half * any_vector(edit rng).map(part => part * 1.5) * [1.0, 1.0, 30.0][rng.below(3)]
+    exact = (point.abs() - half).max(Vector.zero()).length()
+    expect mesh.distance_to(turn.apply(point)).is_near(exact, 1e-5)
+  }
+}
+
+test "a point's distance from a ball's mesh is about that from the ball" (seed: u64) {
+  var rng = random.new(seed)
+  point = any_vector(edit rng)
+  expect solid_mesh(surfaces.ball(0.7, 500))
+    .distance_to(point)
+    .is_near(max(point.length() - 0.7, 0.0), 0.01)
+}
+
+test "a box's mesh has the box's axes, even if it's square or a cube" (seed: u64) {
+  var rng = random.new(seed)
+  sides = List.filled_by(3, _ => [0.05, 0.05, 0.0502, 0.3][rng.below(4)])
+  (size, turn) = (vec3(sides[0], sides[1], sides[2]), any_turn(edit rng))
+  scale = any_vector(edit rng).map(part => part + 0.1.copysign(part))
+
+  // These more points are all on its faces.
+  more = List.filled_by(rng.below(200), _ => {
+    at = any_vector(edit rng)
+    size * at / at.max_abs_component() * 0.5
+  })
+
+  stored = (block(size) + more).map(at => rounded_to_f32(turn.apply(at).over(scale)))
+  found = solid_mesh(stored, scale).axes()
+  expect found.size == 3
+  expect [turn.x, turn.y, turn.z].all(due => found.any(axis => axis.cross(due).length() < 1e-4))
+}
+
+test "a long, round mesh has just its long axis, and a ball has none" {
+  ball = surfaces.ball(1.0, 2000)
+  expect solid_mesh(ball).axes().is_empty()
+  expect solid_mesh(ball, vec3(1.0, -5.0, 1.0)).axes() is [axis] and axis.y.abs() > 0.9999
+}
