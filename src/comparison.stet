@@ -265,7 +265,7 @@ fn Comparison.different_shapes(self, use: Str, left: Shapes, right: Shapes) -> F
     )
   }
 
-  // A mesh on one side may stand for any solids on the other.
+  // An unmeasured mesh on one side may stand for any solids on the other.
   if left.has_unmeasured_mesh != right.has_unmeasured_mesh
       or left.solids.is_empty()
       or right.solids.is_empty() {

@@ -3,7 +3,7 @@ import random
 import ./checker
 import ./findings { Check, Correction, Finding, Report }
 import ./geometry { Vector }
-import ./model { Robot }
+import ./model { Library, Robot }
 import ./output
 import ./urdf
 
@@ -16,13 +16,15 @@ pub fn joint(kind: Str, parent: Str, child: Str, inside: Str = "") -> Text {
   "<joint name='to_{child}' type='{kind}'><parent link='{parent}'/><child link='{child}'/>{inside}</joint>"
 }
 
-pub fn report_on(file: Str) -> Report {
-  checker.check(urdf.read(file) catch e { panic("unreadable: {e.problems[0].message}") })
+pub fn report_on(file: Str, library: Library? = none) -> Report {
+  checker.check(urdf.read(file, library) catch e { panic("unreadable: {e.problems[0].message}") })
 }
 
 // Returns each finding's line and check, as in "2 no_parent, 5 joint_loop".
-pub fn verdict(lines: [Text]) -> Text {
-  report_on(robot_file(lines)).findings.map(each => "{each.line} {each.check.name}").join(", ")
+pub fn verdict(lines: [Text], library: Library? = none) -> Text {
+  report_on(robot_file(lines), library).findings
+    .map(each => "{each.line} {each.check.name}")
+    .join(", ")
 }
 
 // `moments` has ixx, iyy and izz, and may go on with ixy, ixz and iyz.

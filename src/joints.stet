@@ -100,8 +100,8 @@ fn far_from_parent(joint: Joint, parent: read Part?, child: read Part?) -> Findi
   Finding { check: :far_from_parent, line: joint.lines.xyz, message }
 }
 
-// Returns how far a child floats from its parent, if that's too far. A parent's mesh may fill the
-// ball around its solids.
+// Returns how far a child floats from its parent, if that's too far. A parent's unmeasured mesh may
+// fill the ball around its solids.
 fn gap(joint: Joint, parent: Part, child: Part) -> F64? {
   meters = try gap_from(parent.outline(), joint, child)
   if parent.has_unmeasured_mesh() {

@@ -1,3 +1,5 @@
+import ./surfaces
+import ./workshop { Workshop }
 import ./helpers { cube, joint, link, origin, suggestions_for, verdict }
 
 // Two cubes that are 0.1 m across, with the joint on line 3.
@@ -80,4 +82,17 @@ test on_shin {
   "mesh filename='a.stl'", "2.18" => "2.47 m outside the shapes of its parent, 'shin'"
   "mesh filename='a.stl'", "6"    => "6 m from its parent, 'shin'"
   "sphere radius='0.001'", "2.16" => "2.159 m outside the shapes of its parent, 'shin'"
+}
+
+test "a joint is as far from a box's mesh as from the box, however it's stored" (seed: u64) {
+  var made = Workshop.new(seed)
+  (parent, child) = (workshop.any_block(edit made.rng), workshop.any_block(edit made.rng))
+  mount = joint("fixed", "a", "b", origin(helpers.written(surfaces.any_vector(edit made.rng))))
+  as_meshes = [
+    link("a", made.shape(parent.surface())),
+    link("b", made.shape(child.surface())),
+    mount,
+  ]
+  expect verdict(as_meshes, made.library())
+    == verdict([link("a", parent.shape()), link("b", child.shape()), mount])
 }

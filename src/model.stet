@@ -3,7 +3,7 @@
 // that of the attribute that gives a value, or of the nearest tag if the attribute was left out.
 import ./elements { Attribute, Element }
 import ./geometry { Frame, Matrix, Vector }
-import ./meshes { Hull }
+import ./meshes { Hull, Mesh }
 
 pub data Robot { name: Text, line: Int, parts: List<Part>, joints: List<Joint> }
 
@@ -38,8 +38,8 @@ pub fn Part.is_bare(self) -> Bool { @matter() is none and not @has_shapes() }
 
 pub fn Part.solids(self) -> List<Solid> { @visual.solids + @collision.solids }
 
-// Returns the solids that show how big the part is. There are none if it has no shapes, or if a
-// mesh is among both its visual and its collision shapes.
+// Returns the solids that show how big the part is. There are none if it has no shapes, or if an
+// unmeasured mesh is among both its visual and its collision shapes.
 pub fn Part.outline(self) -> List<Solid> {
   if @visual.is_known() or @collision.is_known() { @solids() } else { [] }
 }
@@ -58,11 +58,19 @@ pub data Inertial {
   inertia_line: Int,  // That of the tag, since all six of its values count.
 }
 
-// A mesh is in a file of its own, so its size isn't known.
+// A mesh that's measured is one of the solids. Nothing is known of the others.
 pub data Shapes { solids: List<Solid> = [], has_unmeasured_mesh: Bool = false }
 
 pub fn Shapes.is_empty(self) -> Bool { @solids.is_empty() and not @has_unmeasured_mesh }
 pub fn Shapes.is_known(self) -> Bool { not @solids.is_empty() and not @has_unmeasured_mesh }
+
+// Returns the shapes as they are if meshes aren't opened.
+pub fn Shapes.unopened(self) -> Shapes {
+  Shapes {
+    solids: @solids.filter(solid => not solid.is_mesh()),
+    has_unmeasured_mesh: @has_unmeasured_mesh or @solids.any(solid => solid.is_mesh()),
+  }
+}
 
 // What was found for each of the model's filenames.
 pub type Library = Frozen<Map<Text, MeshFile>>
@@ -72,14 +80,24 @@ pub type MeshFile = missing | bad | unmeasured | hull(Frozen<Hull>)
 
 pub data MeshTag { filename: Attribute, scale: Vector, file: MeshFile }
 
+pub fn MeshTag.measured(self) -> Mesh? {
+  if @file is :hull(hull) { Mesh.of(hull, @scale) } else { none }
+}
+
 // A solid is centered on its frame, and a cylinder lies along that frame's z.
 pub data Solid { form: Form, frame: Frame, lines: SolidLines }
 
-// `size` is for a box's size or a radius, `length` for a cylinder's length, and `turn` for an rpy
-// or a quaternion.
+pub fn Solid.is_mesh(self) -> Bool { @form is :mesh(_) }
+
+// `size` is for a box's size, a radius or a scale, `length` for a cylinder's length, and `turn` for
+// an rpy or a quaternion.
 pub data SolidLines { size: Int, length: Int, xyz: Int, turn: Int }
 
-pub type Form = box(size: Vector) | cylinder(radius: F64, length: F64) | sphere(radius: F64)
+pub type Form =
+  | box(size: Vector)
+  | cylinder(radius: F64, length: F64)
+  | sphere(radius: F64)
+  | mesh(Mesh)
 
 pub table JointKind | has_axis: Bool | has_range: Bool {
   revolute          | true           | true

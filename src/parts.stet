@@ -124,8 +124,8 @@ fn misfits(part: Part, inertial: Inertial) -> List<Finding> {
   ])
 }
 
-// The solids beside a mesh may be just the points that it collides at. So the mesh is allowed to
-// fill the ball around them, and only the misfits that the ball would have too are kept.
+// The solids beside an unmeasured mesh may be just the points that it collides at. So the mesh is
+// allowed to fill the ball around them, and only the misfits that the ball would have too are kept.
 fn unexcused(part: Part, inertial: Inertial, found: [Finding]) -> List<Finding> {
   claim if findings.are_of_other_kinds(found) { findings.are_of_other_kinds(result) }
 
@@ -178,6 +178,7 @@ pub fn over_a_turn(subject: Str, angles: [Angle]) -> Finding? {
 }
 
 fn impossible_shape(name: Str, solid: Solid) -> Finding? {
+  if solid.is_mesh() { return none }  // One with no size is flat, and so isn't a solid.
   size = try solids.dimensions(solid).first_where(size => size.meters <= 0.0)
   message =
     "'{name}' has a shape that measures {rounded(size.meters)} m, but a real size is above zero"
@@ -319,7 +320,7 @@ fn inertia_too_small(name: Str, inertial: Inertial, outline: [Solid]) -> Finding
   }
 }
 
-// This catches millimeters where there's nothing to compare them with, as in a part that's a mesh.
+// This catches millimeters where there's nothing to compare them with, as in an unmeasured mesh.
 fn oversized(part: Part) -> Finding? {
   if part.is_world() { return none }
   var lengths = List<(F64, Int, Str)>()

@@ -2,7 +2,9 @@ import random
 import vectors { vec3 }
 import extra/space { Quat }
 import ./helpers { inertial, link, shape, verdict }
+import ./surfaces
 import ./urdf
+import ./workshop { Block, Workshop }
 
 // `moments` has ixx, iyy and izz, and may go on with ixy, ixz and iyz.
 fn bare(mass: Str, moments: Str) -> Text { verdict([link("a", inertial(mass, moments))]) }
@@ -361,4 +363,105 @@ test "the parts that need the ball share one note, right after the one about mes
     "3: the mesh was taken to be larger than the other shapes of 'c' and 'e'",
     "1: there were no shapes to compare with the mass and joints of 'a'",
   ]
+}
+
+// The rest of this file measures meshes. These mass properties are on either side of each limit for
+// the block.
+fn matter_near(edit rng: random.Rng, block: Block) -> Text {
+  density = [0.9, 1.5, 900.0, 900.0, 24_000.0, 26_000.0][rng.below(6)]
+  mass = block.size.x * block.size.y * block.size.z * density
+  center = block.xyz + surfaces.any_vector(edit rng) * [0.0, 0.0, 0.05, 0.3][rng.below(4)]
+  var squares = [block.size.x, block.size.y, block.size.z].map(side => side * side / 12.0)
+  if rng.chance(0.5) { rng.shuffle(edit squares) }
+  factor = mass * [0.001, 1.0, 1.0, 4.0, 5.5, 7.0][rng.below(6)]
+  moments = squares.map(square => "{(squares.sum() - square) * factor}").join(" ")
+  inertial("{mass}", moments, helpers.written(center), helpers.written(block.rpy))
+}
+
+fn checks_of(inside: Str, made: Workshop) -> List<Check> {
+  robot = urdf.read(helpers.robot_file([link("a", inside)]), made.library()) catch _ {
+    panic("it's readable")
+  }
+
+  faults(robot.parts[0]).map(finding => finding.check)
+}
+
+// Returns the checks that failed.
+fn try_as_meshes(seed: u64) -> List<Check> {
+  var made = Workshop.new(seed)
+  blocks = List.filled_by(1 + made.rng.below(2), _ => workshop.any_block(edit made.rng))
+  rest = matter_near(edit made.rng, blocks[0])
+    + if made.rng.chance(0.2) { colliding(shape("capsule")) } else { "" }
+  due = checks_of(rest + blocks.map(block => block.shape()).join(""), made)
+  as_meshes = blocks.map(block => made.shape(block.surface())).join("")
+  expect checks_of(rest + as_meshes, made) == due
+  due
+}
+
+test "a box's mesh fails just the tests that the box does, however it's stored" (seed: u64) {
+  _ = try_as_meshes(seed)
+}
+
+test "the drawn boxes fail each test of a part's shapes" {
+  var seen = Set<Check>()
+  for seed in 0..300 { seen.extend(try_as_meshes(u64(seed))) }
+  expect seen.has_all(Set.of([
+    :too_light,
+    :too_dense,
+    :center_outside,
+    :inertia_too_large,
+    :inertia_too_small,
+  ]))
+}
+
+test "a mesh of any shape fails the same tests, however it's stored" (seed: u64) {
+  var made = Workshop.new(seed)
+  block = workshop.any_block(edit made.rng)
+  surface = surfaces.through(
+    List.filled_by(30, _ => block.xyz + block.size * surfaces.any_vector(edit made.rng) * 0.6)
+  )
+
+  matter = matter_near(edit made.rng, block)
+  (first, second) = (made.shape(surface), made.shape(surface))
+  expect checks_of(matter + first, made) == checks_of(matter + second, made)
+}
+
+// The body is a few lumps, each at a corner of its mesh.
+test "a real body is never off its mesh or too spread out for it" (seed: u64) {
+  var made = Workshop.new(seed)
+  size = workshop.any_block(edit made.rng).size
+  corners = List.filled_by(12, _ => size * surfaces.any_vector(edit made.rng))
+  lumps = corners[..3 + made.rng.below(9)].map(at => (0.001 + made.rng.float().powi(4), at))
+  mass = lumps.sum(lump => lump.0)
+  var center = Vector.zero()
+  for (kilograms, at) in lumps { center += at * (kilograms / mass) }
+  moments = inertia_of(lumps.map(((kilograms, at)) => (kilograms, at - center)), 1e-12)
+  inside =
+    inertial("{mass}", moments, helpers.written(center)) + made.shape(surfaces.through(corners))
+  expect checks_of(inside, made).all(check => check is not :center_outside | :inertia_too_large)
+}
+
+test "a long, round mesh whose moments are in the wrong order is reported" (seed: u64) {
+  var made = Workshop.new(seed)
+  rod = made.shape(surfaces.ball(1.0, 200).map(at => at * vec3(0.02, 0.02, 0.2)))
+  expect checks_of(inertial("0.5", "0.004 0.004 0.00008") + rod, made) == []
+  expect checks_of(inertial("0.5", "0.00008 0.004 0.004") + rod, made) == [:inertia_too_large]
+}
+
+// Returns the line and the words of a finding about a block's mesh, whose scale is on line 3.
+fn sized(scale: Str, xyz: Str) -> Text {
+  var made = Workshop.new(0)
+  name = made.save(surfaces.block(vec3(2.0, 2.0, 1.0), vec3(10.0, 0.0, 0.0)))
+  mesh = shape("mesh\nfilename='{name}'\nscale='{scale}'", xyz)
+  report = helpers.report_on(helpers.robot_file([link("a", mesh)]), made.library())
+  report.findings.first().map(finding => "{finding.line}: {finding.message}")
+    else report.notes[0].message.first_bytes(11)
+}
+
+test sized {
+  "1 1 1", "-10 0 0"        => "no mass is "
+  "1 1 1", "0 0 0"          => "1: 'a' has a shape that's offset by 10 m"
+  "-2 2 2", "20 0 0"        => "3: 'a' has a shape that measures 6 m"
+  "1e30 1e30 1e30", "0 0 0" => "3: 'a' has a shape that measures 3e+30 m"
+  "1 1 0", "0 0 0"          => "some meshes"
 }

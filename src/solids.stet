@@ -1,4 +1,5 @@
-// Measures boxes, cylinders and spheres. No measure depends on the axes that they're given in.
+// Measures boxes, cylinders, spheres and meshes. No measure depends on the axes that they're given
+// in.
 import math { pi }
 import vectors { vec3 }
 import ./geometry { Frame, Vector }
@@ -20,6 +21,7 @@ pub fn dimensions(solid: Solid) -> List<Dimension> {
       Dimension { meters: length, line: solid.lines.length },
     ]
     :sphere(radius) => [Dimension { meters: radius, line }]
+    :mesh(_) => [Dimension { meters: span([solid]), line }]
   }
 }
 
@@ -28,6 +30,7 @@ pub fn volume(solid: Solid) -> F64 {
     :box(size) => size.x * size.y * size.z
     :cylinder(radius, length) => pi * radius * radius * length
     :sphere(radius) => 4.0 / 3.0 * pi * radius.powi(3)
+    :mesh(mesh) => mesh.volume()
   }
 }
 
@@ -38,6 +41,7 @@ pub fn axes(solid: Solid) -> List<Vector> {
     :box(_) => [turn.x, turn.y, turn.z]
     :cylinder(_, _) => [turn.z]
     :sphere(_) => []
+    :mesh(mesh) => mesh.axes().map(axis => turn.apply(axis))
   }
 }
 
@@ -50,6 +54,7 @@ pub fn farthest_point(solid: Solid, direction: Vector) -> Vector {
       Vector.of(local.xy().normalize_or_zero() * radius, length * 0.5.copysign(local.z))
     }
     :sphere(radius) => local.normalize_or_zero() * radius
+    :mesh(mesh) => mesh.farthest_point(local)
   })
 }
 
@@ -72,6 +77,7 @@ pub fn distance_to(solid: Solid, point: Vector) -> F64 {
     :cylinder(radius, length) =>
       vec3(local.xy().length() - radius, 0.0, local.z.abs() - length * 0.5)
     :sphere(radius) => vec3(local.length() - radius, 0.0, 0.0)
+    :mesh(mesh) => return mesh.distance_to(local)
   }
 
   excess.max(Vector.zero()).length()
@@ -79,13 +85,17 @@ pub fn distance_to(solid: Solid, point: Vector) -> F64 {
 
 // Returns how far the solids extend from a point or a line, or a little more. `distance` measures
 // from that point or line.
-pub fn reach(solids: [Solid], distance: fn(Vector) -> F64) -> F64 {
+pub fn reach(solids: [Solid], distance: readonly fn(Vector) -> F64) -> F64 {
   var farthest = 0.0
   for solid in solids {
     (half, radius) = match solid.form {
       :box(size) => (size * 0.5, 0.0)
       :cylinder(radius, length) => (vec3(0.0, 0.0, length * 0.5), radius)
       :sphere(radius) => (Vector.zero(), radius)
+      :mesh(mesh) => {
+        farthest = max(farthest, mesh.reach(at => distance(solid.frame.transform_point(at))))
+        continue
+      }
     }
 
     for corner in corners {
@@ -113,6 +123,7 @@ fn radius_about_origin(solid: Solid) -> F64 {
     :box(size) => (offset + size * 0.5).length()
     :cylinder(radius, length) => (offset.xy().length() + radius).hypot(offset.z + length * 0.5)
     :sphere(radius) => offset.length() + radius
+    :mesh(_) => reach([solid], point => point.length())
   }
 }
 

@@ -84,7 +84,8 @@ fn trunk_part(robot: Robot, resting: Pose, matched: Limbs, has_limb: [Bool]) -> 
   central = resting.order.filter(part => {
     matched.is_central(part)
       and not robot.parts[part].is_world()
-      and (robot.parts[part].matter() is not none or not robot.parts[part].solids().is_empty())
+      and (robot.parts[part].matter() is not none
+        or not unopened(robot.parts[part]).solids().is_empty())
   })
 
   central.first_where(part => has_limb[part])
@@ -94,7 +95,12 @@ fn trunk_part(robot: Robot, resting: Pose, matched: Limbs, has_limb: [Bool]) -> 
 
 // Returns the largest solids, such as a box or a pair of rails, and not a switch on one side.
 fn main_solids(part: Part) -> List<Solid> {
-  outline = if part.is_world() { [] } else { part.outline() }
+  outline = if part.is_world() { [] } else { unopened(part).outline() }
   largest = outline.map(solids.volume).max() else return []
   outline.filter(solid => solids.volume(solid) >= largest * 0.98)
+}
+
+// A mesh has no say in the plane, since any bracket on one side would move its middle.
+fn unopened(part: Part) -> Part {
+  Part { ..part, visual: part.visual.unopened(), collision: part.collision.unopened() }
 }

@@ -1,3 +1,5 @@
+import ./surfaces
+import ./workshop { Workshop }
 import ./helpers { cube, inertial, joint, link, origin, report_on, robot_file, shape, verdict }
 
 const walker_bytes: [u8] = embed "../examples/walker.urdf"
@@ -127,4 +129,31 @@ test "a robot that's bolted on its side to a wall still mirrors" {
   wall = link("world") + joint("fixed", "world", "chassis", origin("0 0 1", "1.5708 0 0"))
   expect verdict(wheels("chassis", "0 0.2 0", "0 -0.2 0") + [chassis, wall]) == ""
   expect verdict(wheels("chassis", "0 0.21 0", "0 -0.2 0") + [chassis, wall]) == "2 mirror_place"
+}
+
+// The mesh is off to one side. What it's fixed to may have a mass, a solid or neither.
+test "a trunk's or a hand's mesh has no say in the plane" (seed: u64) {
+  var made = Workshop.new(seed)
+  mesh = made.shape(surfaces.block(vec3(0.3, 0.3, 0.1), vec3(0.0, 0.02, 0.0)))
+  solid = shape("box size='0.1 0.1 0.1'").replace("visual>", "collision>")
+  inside = [
+    "",
+    chassis_mass("0 0.005 0"),
+    solid,
+    solid.replace("collision>", "visual>"),
+  ][made.rng.below(4)]
+
+  (suffix, y) = (["", "_finger"][made.rng.below(2)], [0.0, 0.005, 0.02][made.rng.below(3)])
+  file = robot_file(
+    [link("chassis", inside + mesh)] + [("left", y + 0.2), ("right", y - 0.2)].map(((side, at)) => {
+      name = "{side}{suffix}"
+      link(name, cube()) + joint("fixed", "chassis", name, origin("0 {at} 0"))
+    })
+  )
+
+  (opened, unopened) = (report_on(file, made.library()), report_on(file))
+  expect opened.findings.filter(each => each.check.name.starts_with("mirror"))
+    == unopened.findings.filter(each => each.check.name.starts_with("mirror"))
+  expect opened.notes.filter(each => each.message.contains("plane"))
+    == unopened.notes.filter(each => each.message.contains("plane"))
 }

@@ -115,8 +115,8 @@ pub fn read_part(link: Element, library: Library?) -> Part {
     } else {
       none
     },
-    visual: read_shapes(link, "visual"),
-    collision: read_shapes(link, "collision"),
+    visual: read_shapes(link, "visual", library),
+    collision: read_shapes(link, "collision", library),
     mesh_tags: if library is some(files) {
       mesh_elements(link).map(mesh => read_mesh_tag(mesh, files))
     } else {
@@ -144,21 +144,28 @@ fn read_inertial(inertial: Element) -> Inertial {
   }
 }
 
-fn read_shapes(link: Element, tag: Str) -> Shapes {
+fn read_shapes(link: Element, tag: Str, library: Library?) -> Shapes {
   var shapes = Shapes {}
   for element in link.children {
     if element.tag != tag { continue }
-    frame = read_origin(element)
+    origin = read_origin(element)
     holder = child(element, "geometry")
     [shape] = holder.children
       else fail Problem { line: holder.line, message: "<geometry> should hold exactly one shape" }
 
-    if read_form(shape) is some(form) {
+    if read_form(shape, library) is some(form) {
       lines = SolidLines {
-        size: attribute_line(shape, if form is :box(_) { "size" } else { "radius" }),
+        size: attribute_line(shape, size_name(form)),
         length: attribute_line(shape, "length"),
         xyz: line_of(element, "origin", "xyz"),
         turn: turn_line(element),
+      }
+
+      // A mesh may be anywhere in its file, so its <origin> needn't be at its center.
+      frame = if form is :mesh(mesh) {
+        Frame { ..origin, at: origin.transform_point(mesh.center) }
+      } else {
+        origin
       }
 
       shapes.solids.push(Solid { form, frame, lines })
@@ -170,12 +177,19 @@ fn read_shapes(link: Element, tag: Str) -> Shapes {
   shapes
 }
 
-// Returns none for a mesh, and for a shape that only some simulators have.
-fn read_form(shape: Element) -> Form? {
+table size_name(form: Form) -> Str {
+  :box(_)                       => "size"
+  :cylinder(_, _) or :sphere(_) => "radius"
+  :mesh(_)                      => "scale"
+}
+
+// Returns none for a mesh that can't be measured, and for a shape that only some simulators have.
+fn read_form(shape: Element, library: Library?) -> Form? {
   match shape.tag {
     "box" => :box(vector(attribute(shape, "size")))
     "cylinder" => :cylinder(number(shape, "radius"), number(shape, "length"))
     "sphere" => :sphere(number(shape, "radius"))
+    "mesh" => :mesh(try read_mesh_tag(shape, try library).measured())
     else => none
   }
 }
