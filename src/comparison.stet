@@ -31,13 +31,12 @@ pub fn Side.hinge_near(self, target: Vector) -> Vector {
 pub fn Side.has_same_solids(self, other: Side) -> Bool {
   (own, others) = (@placed(@part.solids()), other.placed(other.part.solids()))
   if own.is_empty() or own.size != others.size { return false }
+  if not geometry.is_same_frame(@frame, other.frame) { return false }
   for at, solid in own {
-    if solid.form != others[at].form or not geometry.is_same_frame(solid.frame, others[at].frame) {
-      return false
-    }
+    if not solids.is_copy(solid, others[at]) { return false }
   }
 
-  geometry.is_same_frame(@frame, other.frame)
+  true
 }
 
 pub data Comparison { left: Side, right: Side, plane: Plane }
@@ -285,8 +284,10 @@ fn Comparison.odd_one(self, shapes: [Solid], others: [Solid]) -> Solid {
 }
 
 // Returns the lines that say why two solids don't mirror: their places, their sizes, or else the
-// way that they're turned. A box's sides may be listed in any order.
+// way that they're turned. A box's sides may be listed in any order. What's in a mesh's file can
+// stand for any of those, so two meshes differ at their tags.
 fn Comparison.differing_lines(self, left: Solid, right: Solid) -> (Int, Int) {
+  if left.is_mesh() and right.is_mesh() { return (left.lines.tag, right.lines.tag) }
   if not @plane.mirrors(left.frame.at, right.frame.at) { return (left.lines.xyz, right.lines.xyz) }
   var due = solids.dimensions(left), actual = solids.dimensions(right)
   if due.size != actual.size { return (left.lines.size, right.lines.size) }

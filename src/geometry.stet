@@ -84,6 +84,68 @@ pub fn distance_from_hull(
   if gap > margin { gap } else { none }
 }
 
+// The farthest points of two shapes in one direction.
+data Probe { direction: Vector, inner: Vector, outer: Vector }
+
+// Returns a point of one convex shape that's over `margin` outside another. It finds one if any is
+// out by a hundredth more than that. Each shape is given by its farthest point in any direction.
+// The directions are split into ever smaller patches, until each shows such a point or can't have
+// one.
+pub fn protrusion(
+  margin: F64,
+  inner: readonly fn(Vector) -> Vector,
+  outer: readonly fn(Vector) -> Vector,
+) -> Vector? {
+  var patches = Deque<[Probe; 3]>()
+  for signs in corners {
+    axes = Matrix.from_scale(signs)
+    patches.push_back([
+      probe(axes.x, inner, outer),
+      probe(axes.y, inner, outer),
+      probe(axes.z, inner, outer),
+    ])
+  }
+
+  while patches.pop_front() is some(patch) {
+    for each in patch {
+      if (each.inner - each.outer).dot(each.direction) > margin { return each.inner }
+    }
+
+    if not may_protrude(patch, margin * 1.01) { continue }
+    [a, b, c] = patch
+    ab = probe(a.direction + b.direction, inner, outer)
+    bc = probe(b.direction + c.direction, inner, outer)
+    ca = probe(c.direction + a.direction, inner, outer)
+    for part in [[a, ab, ca], [b, bc, ab], [c, ca, bc], [ab, bc, ca]] { patches.push_back(part) }
+  }
+
+  none
+}
+
+fn probe(
+  toward: Vector,
+  inner: readonly fn(Vector) -> Vector,
+  outer: readonly fn(Vector) -> Vector,
+) -> Probe {
+  direction = toward.normalize_or_zero()
+  Probe { direction, inner: inner(direction), outer: outer(direction) }
+}
+
+// If one point is as far out as the inner shape at each corner of a patch, it is all through it.
+fn may_protrude(patch: [Probe; 3], margin: F64) -> Bool {
+  step = (patch[0].direction + patch[1].direction + patch[2].direction).normalize_or_zero() * margin
+  patch.all(base => patch.any(each => (each.inner - base.outer - step).dot(each.direction) > 0.0))
+}
+
+// Those of a cube that reaches from -1 to 1.
+pub const corners: List<Vector> =
+  List.filled_by(8, at => { vec3(F64(at % 2), F64(at / 2 % 2), F64(at / 4)) * 2.0 - 1.0 })
+
+// Toward the faces, edges and corners of a cube.
+pub const directions: List<Vector> = List
+  .filled_by(27, at => vec3(F64(at % 3), F64(at / 3 % 3), F64(at / 9)) - 1.0)
+  .filter_map(direction => direction.normalize())
+
 test "the roll comes first, and the yaw last" {
   quarter = 90.0.to_radians()
   turn = from_roll_pitch_yaw(vec3(quarter, 0.0, quarter))

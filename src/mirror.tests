@@ -1,6 +1,9 @@
 import vectors { vec3 }
 import ./quantities
+import ./findings { Check }
 import ./sketches
+import ./surfaces { any_vector }
+import ./workshop { Block, Workshop, mirrored }
 import ./helpers {
   cube, inertial, joint, link, origin, report_on, robot_file, shape, verdict, written,
 }
@@ -475,4 +478,103 @@ test "jaws on one hinge pass, however their hand is turned" (rpy: [i8; 3]) {
   turn = rpy.map(step => "{F64(step) / 40.0}").join(" ")
   hand = link("hand", cube()) + joint("fixed", "base", "hand", origin("0.2 0.1 0", turn))
   expect verdict(jaws + [link("base", cube()), hand]) == ""
+}
+
+// The rest of this file compares meshes. The left twin starts on line 2.
+fn meshed_twins(left: Str, right: Str, made: Workshop, right_y: Str = "-0.2") -> List<Finding> {
+  file = robot_file([
+    link("world") + link("base", cube()) + joint("fixed", "world", "base"),
+    link("left", left) + joint("fixed", "base", "left", origin("0 0.2 0")),
+    link("right", right) + joint("fixed", "base", "right", origin("0 {right_y} 0")),
+  ])
+
+  report_on(file, made.library()).findings
+}
+
+fn checks_on(left: Str, right: Str, made: Workshop) -> List<Check> {
+  meshed_twins(left, right, made).map(finding => finding.check)
+}
+
+// The bump is low, and in the middle of a tilted face, so it's seldom the farthest point that way.
+test "meshes mirror just if their hulls do, however each is stored" (seed: u64) {
+  var made = Workshop.new(seed)
+  turn = surfaces.any_turn(edit made.rng)
+  slab = surfaces.block(vec3(0.3, 0.2, 0.05)).map(at => turn.apply(at))
+  (height, due): (F64, List<Check>) = if made.rng.chance(0.5) {
+    (0.001, [])
+  } else {
+    (0.004, [:mirror_shape])
+  }
+
+  bumpy = slab + surfaces.through([turn.z * (0.025 + height)])
+  (left, right) = if made.rng.chance(0.5) { (slab, bumpy) } else { (bumpy, slab) }
+  (left_shape, right_shape) = (made.shape(left), made.shape(mirrored(right)))
+  expect checks_on(left_shape, right_shape, made) == due
+}
+
+test "twins of any meshes pass, in any order and however they're stored" (seed: u64) {
+  var made = Workshop.new(seed)
+  lumps = List.filled_by(1 + made.rng.below(3), _ => {
+    center = any_vector(edit made.rng) * 0.1
+    surfaces.through(List.filled_by(20, _ => center + any_vector(edit made.rng) * 0.05))
+  })
+
+  left = lumps.map(lump => made.shape(lump)).join("")
+  right = lumps.reversed().map(lump => made.shape(mirrored(lump))).join("")
+  expect checks_on(left, right, made) == []
+}
+
+test "a box's mesh mirrors what the box does" (seed: u64) {
+  var made = Workshop.new(seed)
+  left = workshop.any_block(edit made.rng)
+  slip = any_vector(edit made.rng).map(part => 0.03.copysign(part))
+  image = Block {
+    ..left,
+    xyz: left.xyz * vec3(1.0, -1.0, 1.0),
+    rpy: left.rpy * vec3(-1.0, 1.0, -1.0),
+  }
+
+  right = [
+    image,
+    Block { ..image, xyz: image.xyz + slip },
+    Block { ..image, size: image.size + slip.abs() },
+    Block { ..image, rpy: image.rpy + slip * 10.0 },
+  ][made.rng.below(4)]
+
+  due = checks_on(left.shape(), right.shape(), made)
+  (left_mesh, right_mesh) = (made.shape(left.surface()), made.shape(right.surface()))
+  expect checks_on(left_mesh, right_mesh, made) == due
+  expect checks_on(left.shape(), right_mesh, made) == due
+}
+
+test "a mesh mirrors boxes that fill it, but not boxes with a gap between them" (seed: u64) {
+  var made = Workshop.new(seed)
+  bar = made.shape(surfaces.block(vec3(0.12, 0.04, 0.04)))
+  ends = block("0.04 0 0") + block("-0.04 0 0")
+  expect checks_on(bar, ends + block("0 0 0"), made) == []
+  expect checks_on(bar, ends, made) == [:mirror_shape]
+  expect checks_on(bar, shape("capsule"), made) == []
+}
+
+test "meshes that differ are reported at their tags, and others beside them aren't" {
+  var made = Workshop.new(0)
+  name = made.save(surfaces.block(vec3(0.1, 0.1, 0.1)))
+  (scale, xyz) = each(("1 1 1.2", "0 0 0"), ("1 1 1", "0 0 0.02"))
+  [left, right] = [("1 1 1", "0 0 0"), (scale, xyz)].map(((factors, place)) => {
+    shape("mesh filename='{name}'", "0.2 0 0")
+      + "\n"
+      + shape("mesh\nfilename='{name}'\nscale='{factors}'", place).replace("<mesh", "\n<mesh")
+  }) else panic("there are two")
+
+  expect meshed_twins(left, right, made) is [finding]
+    and finding.line == 9
+    and finding.message.contains("(line 4)")
+}
+
+test "twins with one mesh in one place lack a minus sign, however it's stored" (seed: u64) {
+  var made = Workshop.new(seed)
+  cube_surface = surfaces.block(vec3(0.1, 0.1, 0.1))
+  matter = inertial("0.6", "0.001 0.001 0.001")
+  (left, right) = (matter + made.shape(cube_surface), matter + made.shape(cube_surface))
+  expect meshed_twins(left, right, made, "0.2") == meshed_twins(cube(), cube(), made, "0.2")
 }

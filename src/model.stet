@@ -91,7 +91,7 @@ pub fn Solid.is_mesh(self) -> Bool { @form is :mesh(_) }
 
 // `size` is for a box's size, a radius or a scale, `length` for a cylinder's length, and `turn` for
 // an rpy or a quaternion.
-pub data SolidLines { size: Int, length: Int, xyz: Int, turn: Int }
+pub data SolidLines { tag: Int, size: Int, length: Int, xyz: Int, turn: Int }
 
 pub type Form =
   | box(size: Vector)

@@ -1,6 +1,6 @@
 // The plane that a robot's limbs are mirrored in, and how closely they have to match.
 import vectors { vec3 }
-import ./geometry { Matrix, Vector }
+import ./geometry { Matrix, Vector, directions }
 import ./model { Solid }
 import ./quantities { point }
 import ./solids
@@ -51,11 +51,6 @@ pub fn Plane.skew(self, left: Vector, right: Vector) -> F64 {
   mirrored.cross(right).length().atan2(mirrored.dot(right).abs())
 }
 
-// Toward the faces, edges and corners of a cube.
-const directions: List<Vector> = List
-  .filled_by(27, at => vec3(F64(at % 3), F64(at / 3 % 3), F64(at / 9)) - 1.0)
-  .filter_map(direction => direction.normalize())
-
 // Compares the space that the solids fill, so their order, their own axes and how they divide it up
 // don't matter. Returns a difference that's out of tolerance, if there is one.
 pub fn Plane.mismatch(self, left: [Solid], right: [Solid]) -> F64? {
@@ -64,8 +59,27 @@ pub fn Plane.mismatch(self, left: [Solid], right: [Solid]) -> F64? {
 
 pub fn Plane.has_image(self, solid: Solid, others: [Solid]) -> Bool {
   others.any(other => {
-    @mirrors(solid.frame.at, other.frame.at) and @outline_mismatch([solid], [other]) is none
+    @mirrors(solid.frame.at, other.frame.at)
+      and @outline_mismatch([solid], [other]) is none
+      and not @has_bump(solid, other)
   })
+}
+
+fn Plane.has_bump(self, a: Solid, b: Solid) -> Bool {
+  if not a.is_mesh() and not b.is_mesh() { return false }
+  tolerance = tolerance_at(min(@reach([a]), @reach([b])))
+  (@bump(a, b, tolerance) else @bump(b, a, tolerance)) is not none
+}
+
+// A mesh may have a bump or a flat that no fixed set of directions would show. This returns a point
+// of `solid` whose image is outside `other`, if either is a mesh.
+fn Plane.bump(self, solid: Solid, other: Solid, tolerance: F64) -> Vector? {
+  if not solid.is_mesh() and not other.is_mesh() { return none }
+  geometry.protrusion(
+    tolerance,
+    direction => solids.farthest_point(solid, direction),
+    direction => @reflect(solids.farthest_point(other, @reflect_direction(direction))),
+  )
 }
 
 // Outlines can't show what lies between the outermost solids. So this tries points all through each
@@ -74,7 +88,8 @@ fn Plane.overhang(self, shapes: [Solid], others: [Solid]) -> F64? {
   tolerance = tolerance_at(min(@reach(shapes), @reach(others)))
   for solid in shapes {
     if @has_image(solid, others) { continue }
-    images = points_in(solid).map(inside => @reflect(inside))
+    bumps = others.filter_map(other => @bump(solid, other, tolerance))
+    images = (points_in(solid) + bumps).map(inside => @reflect(inside))
     bare = images.filter(image => others.all(other => solids.distance_to(other, image) > tolerance))
     gaps = bare.filter_map(image => others.map(other => solids.distance_to(other, image)).min())
     if gaps.max() is some(gap) { return gap }
@@ -83,10 +98,15 @@ fn Plane.overhang(self, shapes: [Solid], others: [Solid]) -> F64? {
   none
 }
 
+// A mesh's own axes depend on how it's stored, so these stand in. They're unlikely to be square to
+// one of its faces, where rounding would pick the farthest point.
+const oblique: Matrix = geometry.from_roll_pitch_yaw(vec3(0.31, 0.47, 0.73))
+
 // Returns points on the way from a solid's center to its surface, in each direction.
 fn points_in(solid: Solid) -> List<Vector> {
+  turn = if solid.is_mesh() { oblique } else { solid.frame.linear }
   directions.flat_map(direction => {
-    surface = solids.farthest_point(solid, solid.frame.transform_vector(direction))
+    surface = solids.farthest_point(solid, turn.apply(direction))
     List.filled_by(9, step => solid.frame.at.mix(surface, F64(step) / 8.0))
   })
 }

@@ -58,6 +58,19 @@ pub fn farthest_point(solid: Solid, direction: Vector) -> Vector {
   })
 }
 
+// Whether one solid is a copy of the other, in the same place. A mesh's frame depends on how it's
+// stored, so meshes go by their centers and by how far they extend.
+pub fn is_copy(a: Solid, b: Solid) -> Bool {
+  if not a.is_mesh() and not b.is_mesh() {
+    return a.form == b.form and geometry.is_same_frame(a.frame, b.frame)
+  }
+
+  (a.frame.at - b.frame.at).length() < geometry.rounding and geometry.directions.all(direction => {
+    (farthest_point(a, direction) - farthest_point(b, direction)).dot(direction).abs()
+      < geometry.rounding
+  })
+}
+
 // Whether a cylinder's end faces that way, so that rounding alone picks its farthest point.
 pub fn is_end_on(solid: Solid, direction: Vector) -> Bool {
   solid.form is :cylinder(_, _)
@@ -98,16 +111,13 @@ pub fn reach(solids: [Solid], distance: readonly fn(Vector) -> F64) -> F64 {
       }
     }
 
-    for corner in corners {
+    for corner in geometry.corners {
       farthest = max(farthest, distance(solid.frame.transform_point(half * corner)) + radius)
     }
   }
 
   farthest
 }
-
-const corners: List<Vector> =
-  List.filled_by(8, at => { vec3(F64(at % 2), F64(at / 2 % 2), F64(at / 4)) * 2.0 - 1.0 })
 
 // Returns the smallest ball about the origin that holds the solids. It has the outermost one's
 // lines.

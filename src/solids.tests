@@ -2,7 +2,7 @@ import ./model { Form }
 
 fn at(form: Form, x: F64, pitch: F64 = 0.0) -> Solid {
   turn = geometry.from_roll_pitch_yaw(vec3(0.0, pitch, 0.0))
-  lines = model.SolidLines { size: 1, length: 1, xyz: 1, turn: 1 }
+  lines = model.SolidLines { tag: 1, size: 1, length: 1, xyz: 1, turn: 1 }
   Solid { form, frame: geometry.Frame { linear: turn, at: vec3(x, 0.0, 0.0) }, lines }
 }
 

@@ -155,6 +155,7 @@ fn read_shapes(link: Element, tag: Str, library: Library?) -> Shapes {
 
     if read_form(shape, library) is some(form) {
       lines = SolidLines {
+        tag: shape.line,
         size: attribute_line(shape, size_name(form)),
         length: attribute_line(shape, "length"),
         xyz: line_of(element, "origin", "xyz"),

@@ -47,6 +47,9 @@ pub fn Workshop.collision(edit self, surface: [Vector]) -> Text {
   @shape(surface).replace("visual>", "collision>")
 }
 
+// Returns the surface's image in the plane y = 0.
+pub fn mirrored(surface: [Vector]) -> List<Vector> { surface.map(at => Vector { ..at, y: -at.y }) }
+
 // A box that can be written either as itself or as a mesh.
 pub data Block { size: Vector, xyz: Vector = Vector.zero(), rpy: Vector = Vector.zero() }
 
