@@ -95,16 +95,37 @@ fn find_feet(robot: Robot, resting: Pose, top: Size) -> Feet {
 const downward: List<Vector> =
   List.filled_by(9, at => { vec3(F64(at % 3 - 1) * 0.05, F64(at / 3 - 1) * 0.05, -1.0) })
 
+// A mesh's face may have any number of corners, so it's tried all the way round those directions.
+// No step is square to an axis, where a whole edge would tie and rounding would pick the point.
+const steps_per_side = 180
+
+const downward_for_mesh: List<Vector> = List.filled_by(4 * steps_per_side, at => {
+  along = (F64(at % steps_per_side) + 0.5) / F64(steps_per_side) * 2.0 - 1.0
+  (x, y) = [(along, -1.0), (1.0, along), (-along, 1.0), (-1.0, -along)][at / steps_per_side]
+  vec3(x * 0.05, y * 0.05, -1.0)
+})
+
+// Returns the points that a solid may rest on, as it rocks.
+fn low_points(solid: Solid) -> List<Vector> {
+  directions = if solid.is_mesh() { downward_for_mesh[..] } else { downward[..] }
+
+  // The other directions find the rim of a cylinder that's on its end.
+  var points = directions
+    .filter(direction => not solids.is_end_on(solid, direction))
+    .map(direction => solids.farthest_point(solid, direction))
+  points.dedup()
+  points
+}
+
 fn touching(placed: [(Size, Solid)]) -> Feet {
   var feet = Feet()
   if placed.is_empty() { return feet }
   all = placed.map(each => each.1)
-  ceiling =
-    solids.farthest_point_of_all(all, vec3(0.0, 0.0, -1.0)).z + settling * solids.span(all).abs()
+  down = vec3(0.0, 0.0, -1.0)
+  ceiling = solids.farthest_point_of_all(all, down).z + settling * solids.span(all).abs()
   for (body, solid) in placed {
-    for direction in downward {
-      if solids.is_end_on(solid, direction) { continue }  // The other directions find its rim.
-      low = solids.farthest_point(solid, direction)
+    if solid.is_mesh() and solids.farthest_point(solid, down).z > ceiling { continue }
+    for low in low_points(solid) {
       if low.z <= ceiling { feet.get_or_insert(body, []).push(Vector { ..low, z: 0.0 }) }
     }
   }

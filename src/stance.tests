@@ -1,3 +1,5 @@
+import ./surfaces { any_vector }
+import ./workshop { Workshop }
 import ./helpers { inertial, joint, link, origin, report_on, robot_file, shape, verdict }
 
 fn collision(form: Str, xyz: Str = "0 0 0", rpy: Str = "0 0 0") -> Text {
@@ -121,4 +123,40 @@ test "no way to lay a disk flat changes whether it tips" (yaw: i8, bearing: i8) 
   ) + ["quat_xyzw='{half.cos()} {half.sin()} 0 0'", "quat_xyzw='0 0 {half.sin()} {half.cos()}'"]
 
   for turn in turns { expect disk(turn, center) == disk("rpy='0 0 0'", center) }
+}
+
+// Returns whether a part of these shapes tips over, with its center of mass there.
+fn tips(shapes: Str, center: Vector, made: Workshop) -> Bool {
+  matter = inertial("1", "0.001 0.001 0.001", helpers.written(center))
+  report = report_on(robot_file([link("a", matter + shapes)]), made.library())
+  expect not report.notes.any(note => note.message.contains("standing"))
+  report.findings.any(finding => finding.check == :tips_over)
+}
+
+test "a box's mesh stands or tips as the box does, however it's stored" (seed: u64) {
+  var made = Workshop.new(seed)
+  size = workshop.any_block(edit made.rng).size
+  tilt = [0.0, 0.0, 0.02, 0.5][made.rng.below(4)]
+  block = workshop.Block { size, rpy: vec3(tilt, 0.0, made.rng.float() * 6.0) }
+  turn = geometry.from_roll_pitch_yaw(block.rpy)
+  center = turn.apply(size * any_vector(edit made.rng).map(part => (part * 2.0).round() * 0.4))
+  mesh = made.collision(block.surface())
+  expect tips(mesh, center, made)
+    == tips(block.shape().replace("visual>", "collision>"), center, made)
+}
+
+type Sides = Int where 3 <= it <= 60
+
+test "a mesh stands on every corner of its sole" (sides: Sides, seed: u64) {
+  var made = Workshop.new(seed)
+  yaw = made.rng.float() * [0.0, 6.0][made.rng.below(2)]
+  rim = List.filled_by(sides, at => {
+    angle = yaw + F64(at) / F64(sides) * 360.0.to_radians()
+    vec3(angle.cos(), angle.sin(), 0.0) * 0.1
+  })
+
+  // It's wider higher up, where it doesn't touch the ground.
+  foot = made.collision(surfaces.through(rim + rim.map(at => at * 1.5 + vec3(0.0, 0.0, 0.05))))
+  corner = rim[made.rng.below(sides)]
+  expect not tips(foot, corner * 0.995, made) and tips(foot, corner * 1.03, made)
 }
