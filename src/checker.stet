@@ -78,7 +78,7 @@ fn check_part(part: Part) -> List<Finding> {
 
   found = parts.faults(part)
   if found.is_empty() { return found }
-  suggestions.with_corrections(found, units.candidates(part.source), correction => {
+  suggestions.with_corrections(found, units.for_part(part), correction => {
     parts.faults(units.corrected_part(part, correction))
   })
 }
@@ -106,7 +106,7 @@ fn check_joint(joint: Joint, parent: read Part?, child: read Part?) -> List<Find
 
   found = joints.faults(joint, parent, child)
   if found.is_empty() { return found }
-  suggestions.with_corrections(found, units.candidates(joint.source), correction => {
+  suggestions.with_corrections(found, units.for_joint(joint), correction => {
     joints.faults(units.corrected_joint(joint, correction), parent, child)
   })
 }

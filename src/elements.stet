@@ -22,17 +22,26 @@ pub fn Element.attribute(self, name: Str) -> read Attribute? {
   @attributes.first_where(attribute => attribute.name == name)
 }
 
-// Returns a copy in which the attributes at these offsets have new values.
-pub fn Element.with_values(self, values: Map<Int, Text>) -> Element {
+// Returns an attribute that isn't in the file, as if it were just past this one's closing quote.
+pub fn Attribute.followed_by(self, name: Str) -> Attribute {
+  Attribute { name, value: "", line: @line, offset: @end + 1, end: @end + 1 }
+}
+
+// Returns a copy in which the tags that start at these offsets have these attributes, in place of
+// any of the same name.
+pub fn Element.with_attributes(self, changes: Map<Int, List<Attribute>>) -> Element {
+  var attributes = copy @attributes
+  for change in changes.get(@opening.start) else [] {
+    attributes.retain(each => each.name != change.name)
+    attributes.push(change)
+  }
+
   Element {
     tag: @tag,
     line: @line,
     opening: @opening,
-    attributes: @attributes.map(each => Attribute {
-      ..each,
-      value: values.get(each.offset) else each.value,
-    }),
-    children: @children.map(child => child.with_values(values)),
+    attributes,
+    children: @children.map(child => child.with_attributes(changes)),
   }
 }
 

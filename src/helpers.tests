@@ -99,12 +99,12 @@ fn test_of(finding: Finding) -> (Check, Text) {
 // clears its finding when the whole file is checked again.
 pub fn suggestions_for(lines: [Text]) -> List<Text> { suggestions_in(robot_file(lines)) }
 
-pub fn suggestions_in(file: Str) -> List<Text> {
+pub fn suggestions_in(file: Str, library: Library? = none) -> List<Text> {
   var suggested = List<Text>()
-  found = report_on(file).findings
+  found = report_on(file, library).findings
   for finding in found {
     for correction in finding.corrections {
-      remaining = report_on(typed_in(file, correction)).findings
+      remaining = report_on(typed_in(file, correction), library).findings
 
       // Only parts that share a name can fail the same test twice.
       expect remaining.count(each => test_of(each) == test_of(finding))

@@ -7,12 +7,13 @@ import ./geometry { Matrix, Vector }
 import ./inertia
 import ./quickhull { Point, grid_steps }
 
-// A file's hull, which is found once however it's scaled. `center` is that of its volume, and
-// `extent` is how far it ranges along each axis. The rest is about that center, and in units of
-// that extent.
+// A file's hull, which is found once however it's scaled. `center` is that of its volume. Along
+// each axis, `extent` is how far it ranges and `outermost` how far it gets from the file's origin.
+// The rest is about that center, and in units of that extent.
 pub type Hull {
   center: Vector,
   extent: Vector,
+  outermost: Vector,
   corners: extremes.Tree,
   volume: F64,
   spread: Matrix,             // The covariance of the points within it.
@@ -39,6 +40,7 @@ pub fn Hull.of(points: [Vector]) -> Hull? {
   Hull {
     center: low + middle * extent,
     extent,
+    outermost: low.abs().max(high.abs()),
     corners: extremes.Tree.of(
       Set.of(triangles.flat_map(corners => corners)).keys().map(at => places[at] - middle)
     ),
@@ -154,6 +156,12 @@ fn Mesh.shape(self) -> Vector { @size.map(part => part / @size.max_abs_component
 fn Mesh.spread(self) -> Matrix {
   stretch = Matrix.from_scale(@shape())
   stretch.times(@hull.spread).times(stretch)
+}
+
+// Returns the largest of the numbers that a box in its place would be written with: one of its
+// sides, or one of its coordinates.
+pub fn Mesh.largest_number(self) -> F64 {
+  (@size * @hull.outermost.over(@hull.extent).map(share => max(share, 1.0))).max_abs_component()
 }
 
 pub fn Mesh.volume(self) -> F64 { @hull.volume * (@size.x * @size.y * @size.z).abs() }

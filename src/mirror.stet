@@ -142,8 +142,8 @@ fn with_corrections(
 
   if found.is_empty() { return [] }
   (left, right) = (side(robot, resting, pair.left), side(robot, resting, pair.right))
-  sources = [left.part.source, left.joint.source, right.part.source, right.joint.source]
-  suggestions.with_corrections(found, sources.flat_map(units.candidates), correction => {
+  candidates = units.for_twins(left.part, left.joint, right.part, right.joint)
+  suggestions.with_corrections(found, candidates, correction => {
     new_left = corrected(robot, resting, pair.left, correction)
     new_right = corrected(robot, resting, pair.right, correction)
     remaining = differences(new_left.side(), new_right.side(), basis)

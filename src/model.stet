@@ -1,7 +1,7 @@
 // A robot as its file describes it, in meters, kilograms and radians. Nothing here has been
 // checked, so a mass may be negative and a joint may name a part that doesn't exist. A line is
 // that of the attribute that gives a value, or of the nearest tag if the attribute was left out.
-import ./elements { Attribute, Element }
+import ./elements { Attribute, Element, Span }
 import ./geometry { Frame, Matrix, Vector }
 import ./meshes { Hull, Mesh }
 
@@ -78,7 +78,13 @@ pub type Library = Frozen<Map<Text, MeshFile>>
 // An unmeasured file is in another format, or has no volume at any scale.
 pub type MeshFile = missing | bad | unmeasured | hull(Frozen<Hull>)
 
-pub data MeshTag { filename: Attribute, scale: Vector, file: MeshFile }
+pub data MeshTag {
+  opening: Span,
+  filename: Attribute,
+  written_scale: Attribute?,
+  scale: Vector,
+  file: MeshFile,
+}
 
 pub fn MeshTag.measured(self) -> Mesh? {
   if @file is :hull(hull) { Mesh.of(hull, @scale) } else { none }

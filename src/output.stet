@@ -65,12 +65,34 @@ fn place_of(source: Str, tag: Span) -> Text {
 fn retyped(source: Str, tag: Span, edits: [Edit]) -> Text {
   var text = "", at = tag.start
   for change in edits {
-    text.add("{source[at..change.attribute.offset]}{change.value}")
+    text.add(source[at..change.attribute.offset])
+    text.add(
+      if change.is_added { " {change.attribute.name}=\"{change.value}\"" } else { change.value }
+    )
     at = change.attribute.end
   }
 
   text.add(source[at..tag.end])
-  text.words().list().join(" ")
+  if text.starts_with("<mesh") { with_exact_values(text) } else { text.words().list().join(" ") }
+}
+
+// A filename has to be typed just as it is. So this only closes up the space between attributes,
+// and writes a reference for any character in a value that can't be printed.
+fn with_exact_values(tag: Str) -> Text {
+  var text = "", quote: Char? = none
+  for char in tag.chars {
+    if quote is none and char.is_space() {
+      if not text.ends_with(" ") { text.push(' ') }
+    } else if char.is_unsafe_to_print() {
+      text.add("&#{Int(char)};")
+    } else {
+      text.push_char(char)
+    }
+
+    if quote == char { quote = none } else if quote is none and char is '"' | '\'' { quote = char }
+  }
+
+  text
 }
 
 fn summary(robot: Robot, found: [Finding]) -> Text {

@@ -1,5 +1,8 @@
 import random
+import vectors { vec3 }
 import ./sketches
+import ./surfaces
+import ./workshop { Workshop }
 import ./helpers { inertial, joint, link, origin, shape, suggestions_for, verdict }
 
 fn brick(size: Str, mass: Str, moment: Str, center: Str) -> List<Text> {
@@ -119,3 +122,91 @@ test "a suggestion clears its finding even where the mirror plane is in doubt" {
   factors = each([1.0.to_degrees(), 1.0, 1.0], [1.0, 1000.0, 1.0], [1.0, 1.0, 1000.0])
   _ = suggestions_for(cubes(trunk, center, each(0.0, 45.0, 90.0, 180.0), factors))
 }
+
+// The part should be a cube of 0.1 m. Its mesh is `side` across, and has these attributes.
+fn mesh_advice(side: F64, attributes: Str) -> Text {
+  var made = Workshop.new(0)
+  name = made.save(surfaces.block(vec3(side, side, side)))
+  inside = inertial("0.6", "0.001 0.001 0.001") + shape("mesh filename='{name}' {attributes}")
+  helpers.suggestions_in(helpers.robot_file([link("a", inside)]), made.library()).join("; ")
+}
+
+test mesh_advice {
+  100.0, ""                      => "millimeters entered as meters: scale=0.001 0.001 0.001"
+  100.0, "scale='1 -1 1'"        => "millimeters entered as meters: scale=0.001 -0.001 0.001"
+  1.0, "scale='100 100 100'"     => "millimeters entered as meters: scale=0.1 0.1 0.1"
+  1e5, "scale='1e-3 1e-3 1e-3'"  => "millimeters entered as meters: scale=0.000001 0.000001 0.000001"
+  0.1, "scale='.001 -.001 .001'" => "meters scaled as millimeters: scale=1 -1 1"
+  1e-4, "scale='.999 .999 .999'" => "meters scaled as millimeters: scale=999 999 999"
+  1e-4, "scale='.999 -1 .999'"   => ""
+  1e-4, ""                       => ""
+  0.1, "scale='1e-6 1e-6 1e-6'"  => ""
+  100.0, "scale='1 1 0'"         => ""
+}
+
+// Returns the causes that are offered, and how many attributes each of them changes.
+fn causes(lines: [Text], made: Workshop) -> List<Text> {
+  helpers.suggestions_in(helpers.robot_file(lines), made.library())
+    .filter(each => not each.starts_with("meters scaled"))
+    .map(each => "{each.cut(':').0} {each.count("=")}")
+}
+
+test "a scale is corrected wherever a box's size would be" (seed: u64) {
+  var made = Workshop.new(seed)
+  slips = List.filled_by(4, _ => [1.0, 1.0, 39.37, 100.0, 1000.0][made.rng.below(5)])
+  size = vec3(0.04, 0.05, 0.06) * [0.3, 1.0, 3.0][made.rng.below(3)] * slips[0]
+  (xyz, moment) = ("0 0 {0.03 * slips[1]}", 0.0001 * slips[2] * slips[2])
+  rest = inertial("0.1", "{moment} {moment} {moment}", "0 0 {0.03 * slips[3]}")
+    + if made.rng.chance(0.3) { shape("sphere radius='0.02'") } else { "" }
+  unit = [1.0, 0.001, -50.0][made.rng.below(3)]
+  name = made.save(surfaces.block(size / unit))
+  scale: Text = if unit == 1.0 { "" } else { "scale='{unit} {unit} {unit}'" }
+  expect causes([link("a", shape("mesh filename='{name}' {scale}", xyz) + rest)], made)
+    == causes([link("a", shape("box size='{helpers.written(size)}'", xyz) + rest)], made)
+}
+
+// Returns the tag that's printed for a mesh in millimeters, whose file's name starts with `stem`.
+fn printed_tag(stem: Str, tag: Str) -> Text {
+  var made = Workshop.new(0)
+  _ = made.save(surfaces.block(vec3(100.0, 100.0, 100.0)), stem: stem)
+  matter = inertial("0.6", "0.001 0.001 0.001")
+  file = helpers.robot_file([link("a", "{matter}<visual><geometry>{tag}</geometry></visual>")])
+  correction = helpers.report_on(file, made.library()).findings[0].corrections[0]
+  expect helpers.report_on(helpers.typed_in(file, correction), made.library()).findings == []
+  helpers.shown(file, correction)[0].trim_prefix("line 1: ").replace("0.001 0.001 0.001", "mm")
+}
+
+test printed_tag {
+  "", `<mesh filename="0.stl"/>`                    => `<mesh filename="0.stl" scale="mm"/>`
+  "", "<mesh \n filename='0.stl'\n\tid='x'></mesh>" => `<mesh filename='0.stl' scale="mm" id='x'>`
+  "", `<mesh scale='1 1 1' filename="0.stl"/>`      => `<mesh scale='mm' filename="0.stl"/>`
+  "it's  &", `<mesh filename="it's  &amp;0.stl"/>`  => `<mesh filename="it's  &amp;0.stl" scale="mm"/>`
+  "a\tb", "<mesh filename='a\tb0.stl'/>"            => `<mesh filename='a&#9;b0.stl' scale="mm"/>`
+}
+
+// Returns how many scales were suggested. `suggestions_in` does the checking.
+fn try_drawn_meshes(seed: u64) -> Int {
+  var made = Workshop.new(seed)
+  lump = surfaces.block(vec3(0.08, 0.09, 0.1)) + surfaces.through([vec3(0.0, 0.07, 0.0)])
+  var lines: List<Text> = [link("base", helpers.cube())]
+  for (side, y) in [("left", 1.0), ("right", -1.0)] {
+    shapes = ["visual", "collision"].map(use => {
+      name = made.save(lump.map(at => at * [1.0, 1000.0][Int(seed % 2)]))
+      unit = [1.0, 0.001, 0.001, 0.01, 1e-6][made.rng.below(5)]
+      scale: Text = if unit == 1.0 and y > 0.0 { "" } else { " scale='{unit} {unit * y} {unit}'" }
+      shape("mesh filename='{name}'{scale}").replace("visual>", "{use}>")
+    })
+
+    lines.push(link(side, inertial("0.6", "0.0007 0.0008 0.0009") + shapes.join("")))
+    lines.push(joint("fixed", "base", side, origin("0 {0.2 * y} 0")))
+  }
+
+  file = sketches.laid_out(edit made.rng, sketches.rows_of(helpers.robot_file(lines))).file
+  helpers.suggestions_in(file, made.library()).count(each => each.contains("scale="))
+}
+
+test "typing in a scale clears its finding, on a part or on twins, in any layout" (seed: u64) {
+  _ = try_drawn_meshes(seed)
+}
+
+expect List.filled_by(40, seed => try_drawn_meshes(u64(seed))).count(count => count > 0) > 20

@@ -97,9 +97,46 @@ fn cad_slips() -> List<Slip> {
   ]
 }
 
-// Returns the corrections that are worth trying on a part or a joint, no two with the same edits.
-pub fn candidates(source: Element) -> List<Correction> {
-  fields = fields_in(source, "", is_sliding: source.attribute("type")?.value == "prismatic")
+// These three return the corrections that are worth trying, the likeliest first.
+pub fn for_part(part: Part) -> List<Correction> { of_part(part) + enlargement(part) }
+
+pub fn for_joint(joint: Joint) -> List<Correction> {
+  candidates(fields_in(joint.source, "", is_sliding: joint.kind == :prismatic))
+}
+
+pub fn for_twins(
+  left: Part,
+  left_joint: Joint,
+  right: Part,
+  right_joint: Joint,
+) -> List<Correction> {
+  of_part(left)
+    + for_joint(left_joint)
+    + of_part(right)
+    + for_joint(right_joint)
+    + enlargement(left)
+    + enlargement(right)
+}
+
+fn of_part(part: Part) -> List<Correction> {
+  fields = fields_in(part.source, "", is_sliding: false) + scale_fields(part)
+  candidates(fields.sorted_by(field => field.attribute.offset))
+}
+
+// A scale of 0.001 is often copied to a mesh that's already in meters.
+fn enlargement(part: Part) -> List<Correction> {
+  edits = scale_fields(part)
+    .filter(field => field.numbers.all(number => number.abs() < 1.0))
+    .map(field => field.times(1000.0))
+  if edits.is_empty() {
+    []
+  } else {
+    [Correction { cause: "meters scaled as millimeters", edits }]
+  }
+}
+
+// No two of these have the same edits.
+fn candidates(fields: [Field]) -> List<Correction> {
   var found = List<Correction>()
   for slip in slips {
     correction = correction_for(slip, fields) else continue
@@ -109,8 +146,33 @@ pub fn candidates(source: Element) -> List<Correction> {
   found
 }
 
-// An attribute that holds numbers. `largest` is the greatest of their magnitudes.
-data Field { quantity: Quantity, tag: Span, attribute: Attribute, numbers: List<F64>, largest: F64 }
+// An attribute that holds numbers. `largest` is the greatest of their magnitudes, or for a scale,
+// of the lengths that it gives its mesh.
+data Field {
+  quantity: Quantity,
+  tag: Span,
+  attribute: Attribute,
+  numbers: List<F64>,
+  largest: F64,
+  is_left_out: Bool = false,
+}
+
+fn Field.times(self, factor: F64) -> Edit {
+  value = @numbers.map(number => quantities.to_digits(number * factor, 12)).join(" ")
+  Edit { tag: @tag, attribute: @attribute, value, is_added: @is_left_out }
+}
+
+// A measured mesh's scale stands for its size.
+fn scale_fields(part: Part) -> List<Field> {
+  part.mesh_tags.filter_map(tag => Field {
+    quantity: :size,
+    tag: tag.opening,
+    attribute: tag.written_scale else tag.filename.followed_by("scale"),
+    numbers: [tag.scale.x, tag.scale.y, tag.scale.z],
+    largest: (try tag.measured()).largest_number(),
+    is_left_out: tag.written_scale is none,
+  })
+}
 
 fn fields_in(element: Element, parent_tag: Str, is_sliding: Bool) -> List<Field> {
   var fields = List<Field>()
@@ -145,11 +207,7 @@ fn correction_for(slip: Slip, fields: [Field]) -> Correction? {
     (_, factor) = slip.factors.first_where(each => each.0 == field.quantity) else continue
     if not field.largest > slip.above { continue }
     if field.largest >= 1.0 and field.quantity != :inertia { is_likely = true }
-    edits.push(Edit {
-      tag: field.tag,
-      attribute: field.attribute,
-      value: field.numbers.map(number => quantities.to_digits(number * factor, 12)).join(" "),
-    })
+    edits.push(field.times(factor))
   }
 
   if is_likely and not edits.is_empty() { Correction { cause: slip.cause, edits } } else { none }
@@ -158,7 +216,7 @@ fn correction_for(slip: Slip, fields: [Field]) -> Correction? {
 // Returns the part as it would be read if the correction were typed into the file.
 pub fn corrected_part(part: Part, correction: Correction) -> Part {
   urdf.read_part(edited(part.source, correction), part.library) catch _ {
-    panic("a correction only scales numbers down")
+    panic("a correction only scales numbers down, or a fraction up by a thousand")
   }
 }
 
@@ -169,5 +227,11 @@ pub fn corrected_joint(joint: Joint, correction: Correction) -> Joint {
 }
 
 fn edited(source: Element, correction: Correction) -> Element {
-  source.with_values(Map.of(correction.edits, each => (each.attribute.offset, each.value)))
+  var changes = Map<Int, List<Attribute>>()
+  for each in correction.edits {
+    changes.get_or_insert(each.tag.start, [])
+      .push(Attribute { ..each.attribute, value: each.value })
+  }
+
+  source.with_attributes(changes)
 }

@@ -198,9 +198,12 @@ fn read_form(shape: Element, library: Library?) -> Form? {
 fn read_mesh_tag(mesh: Element, library: Library) -> MeshTag {
   for each in mesh.attributes { refuse_typo(each.name, each.line, mesh.tag) }
   filename = attribute(mesh, "filename")
+  written_scale = mesh.attribute("scale")
   MeshTag {
+    opening: mesh.opening,
     filename,
-    scale: if mesh.attribute("scale") is some(scale) { vector(scale) } else { vec3(1.0, 1.0, 1.0) },
+    written_scale,
+    scale: if written_scale is some(scale) { vector(scale) } else { vec3(1.0, 1.0, 1.0) },
     file: library.get(filename.value) else panic("every filename was looked for"),
   }
 }

@@ -14,8 +14,8 @@ pub fn Workshop.new(seed: u64) -> Workshop { Workshop { rng: random.new(seed) } 
 pub fn Workshop.library(self) -> Library { Frozen.of(@files) }
 
 // Saves a surface just as it is, and returns its filename.
-pub fn Workshop.save(edit self, surface: [Vector], is_text: Bool = true) -> Text {
-  name = "{@files.size}.stl"
+pub fn Workshop.save(edit self, surface: [Vector], is_text: Bool = true, stem: Str = "") -> Text {
+  name = "{stem}{@files.size}.stl"
   contents = if is_text {
     surfaces.as_text(surface).into_bytes()
   } else {
