@@ -32,8 +32,11 @@ pub fn Attribute.followed_by(self, name: Str) -> Attribute {
 pub fn Element.with_attributes(self, changes: Map<Int, List<Attribute>>) -> Element {
   var attributes = copy @attributes
   for change in changes.get(@opening.start) else [] {
-    attributes.retain(each => each.name != change.name)
-    attributes.push(change)
+    if attributes.find_where(each => each.name == change.name) is some(at) {
+      attributes[at] = change
+    } else {
+      attributes.push(change)
+    }
   }
 
   Element {

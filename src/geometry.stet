@@ -96,43 +96,42 @@ pub fn protrusion(
   inner: readonly fn(Vector) -> Vector,
   outer: readonly fn(Vector) -> Vector,
 ) -> Vector? {
-  var patches = Deque<[Probe; 3]>()
+  // Patches that are side by side share their probes, which are kept by direction.
+  var probes = Map<[u64; 3], Probe>(), patches = Deque<[Vector; 3]>()
   for signs in corners {
     axes = Matrix.from_scale(signs)
-    patches.push_back([
-      probe(axes.x, inner, outer),
-      probe(axes.y, inner, outer),
-      probe(axes.z, inner, outer),
-    ])
+    patches.push_back([axes.x, axes.y, axes.z])
   }
 
-  while patches.pop_front() is some(patch) {
+  while patches.pop_front() is some([a, b, c]) {
+    patch = [a, b, c].map(direction => {
+      probes.get_or_insert_by([direction.x.bits(), direction.y.bits(), direction.z.bits()], () => {
+        Probe { direction, inner: inner(direction), outer: outer(direction) }
+      })
+    })
+
     for each in patch {
       if (each.inner - each.outer).dot(each.direction) > margin { return each.inner }
     }
 
-    if not may_protrude(patch, margin * 1.01) { continue }
-    [a, b, c] = patch
-    ab = probe(a.direction + b.direction, inner, outer)
-    bc = probe(b.direction + c.direction, inner, outer)
-    ca = probe(c.direction + a.direction, inner, outer)
-    for part in [[a, ab, ca], [b, bc, ab], [c, ca, bc], [ab, bc, ca]] { patches.push_back(part) }
+    if may_protrude(patch, margin * 1.01) {
+      for half in halves(a, b, c) { patches.push_back(half) }
+    }
   }
 
   none
 }
 
-fn probe(
-  toward: Vector,
-  inner: readonly fn(Vector) -> Vector,
-  outer: readonly fn(Vector) -> Vector,
-) -> Probe {
-  direction = toward.normalize_or_zero()
-  Probe { direction, inner: inner(direction), outer: outer(direction) }
+// Cuts a patch at the middle of its longest side.
+fn halves(a: Vector, b: Vector, c: Vector) -> [[Vector; 3]; 2] {
+  [start, end, tip] = [[a, b, c], [b, c, a], [c, a, b]].min_by(each => each[0].dot(each[1]))
+    else panic("there are three sides")
+  middle = (start + end).normalize_or_zero()
+  [[start, middle, tip], [middle, end, tip]]
 }
 
 // If one point is as far out as the inner shape at each corner of a patch, it is all through it.
-fn may_protrude(patch: [Probe; 3], margin: F64) -> Bool {
+fn may_protrude(patch: [Probe], margin: F64) -> Bool {
   step = (patch[0].direction + patch[1].direction + patch[2].direction).normalize_or_zero() * margin
   patch.all(base => patch.any(each => (each.inner - base.outer - step).dot(each.direction) > 0.0))
 }

@@ -9,11 +9,13 @@ import ./quickhull { Point, grid_steps }
 
 // A file's hull, which is found once however it's scaled. `center` is that of its volume. Along
 // each axis, `extent` is how far it ranges and `outermost` how far it gets from the file's origin.
-// The rest is about that center, and in units of that extent.
+// `radius` is how far it gets from its center. The rest is about that center, and in units of that
+// extent.
 pub type Hull {
   center: Vector,
   extent: Vector,
   outermost: Vector,
+  radius: F64,
   corners: extremes.Tree,
   volume: F64,
   spread: Matrix,             // The covariance of the points within it.
@@ -37,13 +39,13 @@ pub fn Hull.of(points: [Vector]) -> Hull? {
   middle = try center_of(cones(places, triangles, places[0]))
   around = cones(places, triangles, middle)
   volume = around.sum(cone => cone.volume)
+  corners = Set.of(triangles.flat_map(triangle => triangle)).keys().map(at => places[at] - middle)
   Hull {
     center: low + middle * extent,
     extent,
     outermost: low.abs().max(high.abs()),
-    corners: extremes.Tree.of(
-      Set.of(triangles.flat_map(corners => corners)).keys().map(at => places[at] - middle)
-    ),
+    radius: try corners.map(corner => (corner * extent).length()).max(),
+    corners: extremes.Tree.of(corners),
     volume,
     spread: second_moment(around) / volume,
     large_faces: large_faces(around, volume),
@@ -98,21 +100,31 @@ fn second_moment(all: [Cone]) -> Matrix {
 // it's scaled.
 const large_face_share = 0.15
 
-// Faces are looked for at even steps through the volume, which a large one can hardly slip between.
-const face_samples = 64.0
+// Cones are sampled at even steps through the volume, so a large face has about 19 of the samples.
+// Only a plane that has a few of them is worth measuring.
+const face_samples = 128.0
+const fewest_samples = 4
 
 fn large_faces(all: [Cone], volume: F64) -> List<Vector> {
-  var found = List<Vector>(), passed = 0.0
+  var samples = List<Cone>(), passed = 0.0
   for cone in all {
     passed += cone.volume / volume * face_samples
-    if passed < 1.0 { continue }
-    passed -= passed.floor()
-    normal = cone.normal()
-    face = all.filter(other => other.is_level_with(cone.base[0], normal))
+    while passed >= 1.0 {
+      samples.push(cone)
+      passed -= 1.0
+    }
+  }
+
+  var found = List<Vector>()
+  while samples.pop() is some(sample) {
+    (through, normal, before) = (sample.base[0], sample.normal(), samples.size)
+    samples.retain(other => not other.is_level_with(through, normal))
+    if 1 + before - samples.size < fewest_samples { continue }
+    face = all.filter(other => other.is_level_with(through, normal))
     if face.sum(other => other.volume) < volume * large_face_share { continue }
 
     // A sliver along the face's edge may face any way.
-    if face.max_by(other => other.volume) is some(largest) { found.push_unique(largest.normal()) }
+    if face.max_by(other => other.volume) is some(largest) { found.push(largest.normal()) }
   }
 
   found
@@ -127,11 +139,11 @@ fn Cone.is_level_with(self, through: Vector, normal: Vector) -> Bool {
 
 // A hull after its `scale`. `center` is in the axes of the file, and the measures are about that
 // point. A part of `size` is negative if the mesh is mirrored along that axis.
-pub type Mesh { hull: Frozen<Hull>, size: Vector, pub readonly center: Vector }
+pub type Mesh { hull: Frozen<Hull>, scale: Vector, size: Vector, pub readonly center: Vector }
 
 // Returns none for a mesh that's flat.
 pub fn Mesh.of(hull: Frozen<Hull>, scale: Vector) -> Mesh? {
-  mesh = Mesh { hull, size: hull.extent * scale, center: hull.center * scale }
+  mesh = Mesh { hull, scale, size: hull.extent * scale, center: hull.center * scale }
   if mesh.size.max_abs_component() == 0.0 or mesh.is_flat() { none } else { mesh }
 }
 
@@ -169,20 +181,33 @@ pub fn Mesh.volume(self) -> F64 { @hull.volume * (@size.x * @size.y * @size.z).a
 // Returns a corner that lies as far as any in that direction.
 pub fn Mesh.farthest_point(self, direction: Vector) -> Vector {
   along = direction * @size
-  @size * @hull.corners.best(
-    corner => corner.dot(along),
-    bounds => bounds.middle.dot(along) + bounds.half.dot(along.abs()),
-  )
+  @size * @hull.corners.best(corner => corner.dot(along), bounds => bounds.extent(along))
 }
 
-// Returns how far the mesh extends from a point or a line, which `distance` measures from.
-pub fn Mesh.reach(self, distance: readonly fn(Vector) -> F64) -> F64 {
-  distance(
-    @size * @hull.corners.best(
-      corner => distance(corner * @size),
-      bounds => distance(bounds.middle * @size) + (bounds.half * @size).length(),
-    )
+// Returns how far the mesh extends from a point.
+pub fn Mesh.reach(self, from: Vector) -> F64 {
+  // This is the usual case, and the slowest to search, since all of a ball's corners nearly tie.
+  factors = @scale.abs()
+  if from == Vector.zero() and factors.x == factors.y == factors.z {
+    return @hull.radius * factors.x
+  }
+
+  corner = @hull.corners.best(
+    each => (each * @size - from).length_squared(),
+    bounds => bounds.squared_reach(from, at => at * @size),
   )
+
+  (corner * @size - from).length()
+}
+
+// Returns how far it extends from a line through that point.
+pub fn Mesh.axial_reach(self, from: Vector, axis: Vector) -> F64 {
+  corner = @hull.corners.best(
+    each => (each * @size - from).cross(axis).length_squared(),
+    bounds => bounds.squared_reach(from.cross(axis), at => (at * @size).cross(axis)),
+  )
+
+  (corner * @size - from).cross(axis).length()
 }
 
 // Returns how far a point is from the mesh, or 0 if it's inside. This is the method of Gilbert,

@@ -32,10 +32,14 @@ test "the farthest point and the reach are those found by trying every point" (s
   expect placed.map(at => at.dot(direction)).max() is some(most)
     and mesh.farthest_point(direction).dot(direction).is_near(most, 1e-8)
   expect placed.map(at => (at - target).cross(direction).length()).max() is some(reach)
-    and mesh.reach(at => (at - target).cross(direction).length()).is_near(reach, 1e-8)
+    and mesh.axial_reach(target, direction).is_near(reach, 1e-8)
+  expect placed.map(at => (at - target).length()).max() is some(distance)
+    and mesh.reach(target).is_near(distance, 1e-8)
 }
 
-test "a fine mesh of a ball has a ball's volume" {
+test "a fine mesh of a ball has a ball's volume and reach" {
+  mirrored = solid_mesh(surfaces.ball(2.0, 3000), vec3(3.0, -3.0, 3.0))
+  expect mirrored.reach(Vector.zero()).is_near(6.0, 0.001)
   expect solid_mesh(surfaces.ball(2.0, 3000)).volume().is_near(4.0 / 3.0 * pi * 8.0, 0.1)
 }
 

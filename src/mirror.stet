@@ -146,9 +146,9 @@ fn with_corrections(
   suggestions.with_corrections(found, candidates, correction => {
     new_left = corrected(robot, resting, pair.left, correction)
     new_right = corrected(robot, resting, pair.right, correction)
+    new_faults = new_left.new_faults + new_right.new_faults
+    if not new_faults.is_empty() { return new_faults }
     remaining = differences(new_left.side(), new_right.side(), basis)
-      + new_left.new_faults
-      + new_right.new_faults
 
     // Finding the plane takes the whole robot, so it's only done for a correction that helps.
     helps = remaining.size < found.size
@@ -182,10 +182,14 @@ fn corrected(robot: Robot, resting: Pose, number: Size, correction: Correction) 
   part = units.corrected_part(before.part, correction)
   joint = units.corrected_joint(before.joint, correction)
   parent = robot.parts[above]
-  old_faults = parts.faults(before.part) + joints.faults(before.joint, parent, before.part)
-  new_faults = (parts.faults(part) + joints.faults(joint, parent, part)).filter(
-    fault => not old_faults.any(each => each.check == fault.check)
-  )
+  var new_faults = List<Finding>()
+  if part.source != before.part.source or joint.source != before.joint.source {
+    old_faults = parts.faults(before.part) + joints.faults(before.joint, parent, before.part)
+    new_faults = (parts.faults(part) + joints.faults(joint, parent, part)).filter(
+      fault => not old_faults.any(each => each.check == fault.check)
+    )
+  }
+
   frame = pose.child_frame(resting.frames[above], joint)
   Corrected { part, joint, frame, has_children: before.has_children, new_faults }
 }
@@ -222,8 +226,11 @@ fn robot_plane(robot: Robot, resting: Pose, matched: Limbs, trunk: Trunk) -> Pla
     if matched.carrier(pair.right) is none { tops.push(marks[at]) }
   }
 
+  candidates = planes.candidates(marks, tops, trunk)
+  if candidates is [only] { return only }
+
   // Landmarks can't tell apart planes that are nearly the same, so the whole comparison decides.
-  planes.candidates(marks, tops, trunk).min_by(plane => {
+  candidates.min_by(plane => {
     var mirrored = 0, mirrored_across = 0
     for at, pair in pairs {
       twins = Comparison {

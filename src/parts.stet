@@ -264,7 +264,7 @@ fn greatest_mass_radius(inertial: Inertial) -> F64 {
 // No mass can be farther from an axis than the part reaches. Trying each shape's own axes finds a
 // long part whose moments are in the wrong order.
 fn inertia_too_large(name: Str, inertial: Inertial, outline: [Solid]) -> Finding? {
-  reach = solids.reach(outline, point => (point - inertial.center).length())
+  reach = solids.reach(outline, inertial.center)
   radius = greatest_mass_radius(inertial)
   if radius > reach * radius_leeway {
     hint = "it may be a placeholder, or have been taken about the joint and not the center of mass"
@@ -272,7 +272,7 @@ fn inertia_too_large(name: Str, inertial: Inertial, outline: [Solid]) -> Finding
   }
 
   for axis in outline.flat_map(solids.axes) {
-    axial_reach = solids.reach(outline, point => (point - inertial.center).cross(axis).length())
+    axial_reach = solids.reach(outline, inertial.center, axis)
     axial_radius = mass_radius(inertial, axis.dot(inertial.inertia.apply(axis)))
     if axial_radius > axial_reach * radius_leeway {
       hint =

@@ -58,17 +58,14 @@ pub fn Plane.mismatch(self, left: [Solid], right: [Solid]) -> F64? {
 }
 
 pub fn Plane.has_image(self, solid: Solid, others: [Solid]) -> Bool {
-  others.any(other => {
-    @mirrors(solid.frame.at, other.frame.at)
-      and @outline_mismatch([solid], [other]) is none
-      and not @has_bump(solid, other)
-  })
+  others.any(other => @fits_image(solid, other) and @fits_image(other, solid))
 }
 
-fn Plane.has_bump(self, a: Solid, b: Solid) -> Bool {
-  if not a.is_mesh() and not b.is_mesh() { return false }
-  tolerance = tolerance_at(min(@reach([a]), @reach([b])))
-  (@bump(a, b, tolerance) else @bump(b, a, tolerance)) is not none
+// Whether the solid is about the same as the other's image, and has no bump that's outside it.
+fn Plane.fits_image(self, solid: Solid, other: Solid) -> Bool {
+  @mirrors(solid.frame.at, other.frame.at)
+    and @outline_mismatch([solid], [other]) is none
+    and @bump(solid, other, tolerance_at(min(@reach([solid]), @reach([other])))) is none
 }
 
 // A mesh may have a bump or a flat that no fixed set of directions would show. This returns a point
@@ -87,7 +84,7 @@ fn Plane.bump(self, solid: Solid, other: Solid, tolerance: F64) -> Vector? {
 fn Plane.overhang(self, shapes: [Solid], others: [Solid]) -> F64? {
   tolerance = tolerance_at(min(@reach(shapes), @reach(others)))
   for solid in shapes {
-    if @has_image(solid, others) { continue }
+    if others.any(other => @fits_image(solid, other)) { continue }
     bumps = others.filter_map(other => @bump(solid, other, tolerance))
     images = (points_in(solid) + bumps).map(inside => @reflect(inside))
     bare = images.filter(image => others.all(other => solids.distance_to(other, image) > tolerance))
@@ -126,9 +123,7 @@ fn Plane.extent(self, shapes: [Solid], direction: Vector) -> F64 {
   (solids.farthest_point_of_all(shapes, direction) - @through).dot(direction)
 }
 
-fn Plane.reach(self, shapes: [Solid]) -> F64 {
-  solids.reach(shapes, corner => (corner - @through).length())
-}
+fn Plane.reach(self, shapes: [Solid]) -> F64 { solids.reach(shapes, @through) }
 
 pub fn Plane.description(self) -> Text {
   axis = @normal.dominant_axis()

@@ -96,9 +96,9 @@ pub fn distance_to(solid: Solid, point: Vector) -> F64 {
   excess.max(Vector.zero()).length()
 }
 
-// Returns how far the solids extend from a point or a line, or a little more. `distance` measures
-// from that point or line.
-pub fn reach(solids: [Solid], distance: readonly fn(Vector) -> F64) -> F64 {
+// Returns how far the solids extend from a point, or a little more. Given an `axis`, it measures
+// from the line through that point.
+pub fn reach(solids: [Solid], from: Vector, axis: Vector? = none) -> F64 {
   var farthest = 0.0
   for solid in solids {
     (half, radius) = match solid.form {
@@ -106,13 +106,24 @@ pub fn reach(solids: [Solid], distance: readonly fn(Vector) -> F64) -> F64 {
       :cylinder(radius, length) => (vec3(0.0, 0.0, length * 0.5), radius)
       :sphere(radius) => (Vector.zero(), radius)
       :mesh(mesh) => {
-        farthest = max(farthest, mesh.reach(at => distance(solid.frame.transform_point(at))))
+        back = solid.frame.linear.transpose()
+        local = back.apply(from - solid.frame.at)
+        farthest = max(
+          farthest,
+          if axis is some(line) {
+            mesh.axial_reach(local, back.apply(line))
+          } else {
+            mesh.reach(local)
+          },
+        )
         continue
       }
     }
 
     for corner in geometry.corners {
-      farthest = max(farthest, distance(solid.frame.transform_point(half * corner)) + radius)
+      offset = solid.frame.transform_point(half * corner) - from
+      distance = if axis is some(line) { offset.cross(line).length() } else { offset.length() }
+      farthest = max(farthest, distance + radius)
     }
   }
 
@@ -133,7 +144,7 @@ fn radius_about_origin(solid: Solid) -> F64 {
     :box(size) => (offset + size * 0.5).length()
     :cylinder(radius, length) => (offset.xy().length() + radius).hypot(offset.z + length * 0.5)
     :sphere(radius) => offset.length() + radius
-    :mesh(_) => reach([solid], point => point.length())
+    :mesh(_) => reach([solid], Vector.zero())
   }
 }
 
@@ -145,10 +156,7 @@ pub fn middle(solids: [Solid]) -> Vector {
 }
 
 // Returns roughly how far it is across the solids, or 0 if there are none.
-pub fn span(solids: [Solid]) -> F64 {
-  center = middle(solids)
-  2.0 * reach(solids, point => (point - center).length())
-}
+pub fn span(solids: [Solid]) -> F64 { 2.0 * reach(solids, middle(solids)) }
 
 // Returns how far a point is from the solids and the space between them, if that's over `margin`.
 pub fn distance_outside(solids: [Solid], point: Vector, margin: F64) -> F64? {

@@ -27,6 +27,6 @@ test "the space between two solids counts as inside" {
 test "a cylinder is measured along its own axis" {
   rod = at(:cylinder(0.1, 2.0), 3.0, pitch: pi / 2.0)
   expect (farthest_point(rod, vec3(1.0, 1.0, 0.0)) - vec3(4.0, 0.1, 0.0)).length() < 1e-12
-  expect reach([rod], point => point.y.hypot(point.z)).is_near(0.1, 1e-12)
+  expect reach([rod], Vector.zero(), vec3(1.0, 0.0, 0.0)).is_near(0.1, 1e-12)
   expect volume(rod).is_near(0.06283, 1e-5)
 }
