@@ -3,7 +3,9 @@ import file_details
 import random
 import vectors { vec3 }
 import server/scenarios { CommandResult, run_command, write_file }
+import ./geometry { Vector }
 import ./helpers
+import ./meshes
 import ./sketches
 import ./surfaces
 
@@ -392,4 +394,279 @@ test "a <mesh> with bad values is refused, but only if meshes are opened" with s
     expect run_command("--meshes bot bot.urdf").exit_code == 2
     expect run_command("bot.urdf").exit_code == 0
   })
+}
+
+// What follows are the owner's examples of robots with meshes. Returns the exit code, and the lines
+// that were printed, without the model's name.
+fn printed_for(lines: [Text]) -> (Int, List<Text>) {
+  result = run_on(lines.join("\n"))
+  (Int(result.exit_code), result.stdout.lines().map(line => Text(line.trim_prefix("bot.urdf:"))))
+}
+
+fn write_block(path: Str, size: Vector, center: Vector = Vector.zero()) {
+  write_file(path, surfaces.as_text(surfaces.block(size, center)))
+}
+
+// The mass is on the part's third line, the inertia on its fourth, and each shape on one after
+// that.
+fn part(name: Str, mass: Str, moments: Str, center: Str, shapes: [Text]) -> Text {
+  matter = helpers.inertial(mass, moments, center)
+    .replace("<mass", "\n<mass")
+    .replace("<inertia ", "\n<inertia ")
+  helpers.link(name, "\n{matter}\n{shapes.join("\n")}\n")
+}
+
+// Its joint comes first, on a line of its own.
+fn bolted(parent: Str, xyz: Str, name: Str, inside: Text) -> Text {
+  "{helpers.joint("fixed", parent, name, helpers.origin(xyz))}\n{inside}"
+}
+
+fn seen(filename: Str, scale: Str = "", rpy: Str = "0 0 0") -> Text {
+  more: Text = if scale.is_empty() { "" } else { " scale=\"{scale}\"" }
+  helpers.shape("mesh filename=\"{filename}\"{more}", rpy: rpy)
+}
+
+fn felt(filename: Str, scale: Str = "", rpy: Str = "0 0 0") -> Text {
+  seen(filename, scale, rpy).replace("visual>", "collision>")
+}
+
+const millimeters = "0.001 0.001 0.001"
+const untwinned = "1: note: no parts are named as left and right twins, so symmetry wasn't tested"
+
+fn unstood(names: Str) -> Text {
+  "4: note: standing wasn't tested for {names}, since what's joined to the world needn't stand"
+}
+
+fn walker_of_meshes(right_scale: Str) -> (Int, List<Text>) {
+  write_block("bot/meshes/torso.stl", vec3(120.0, 250.0, 200.0), vec3(0.0, 125.0, 0.0))
+  write_block("bot/meshes/foot.STL", vec3(140.0, 70.0, 50.0), vec3(20.0, 10.0, -25.0))
+  write_file("bot/torso.stl", "not the one\n")
+  torso = felt("package://bot/meshes/torso.stl", millimeters, "1.5707963267949 0 0")
+  legs = [("left", "", millimeters), ("right", "-", right_scale)].map(((side, sign, scale)) => {
+    motor = "<axis xyz='0 1 0'/><limit lower='-1' upper='1' effort='8'/>"
+    hip = helpers.joint(
+      "revolute",
+      "torso",
+      "{side}_foot",
+      helpers.origin("0 {sign}0.06 0") + motor,
+    )
+    "{hip}\n"
+      + part("{side}_foot", "0.5", "0.0003083 0.0009208 0.001021", "0.02 {sign}0.01 -0.025", [
+        felt("../meshes/foot.STL", scale),
+      ])
+  })
+
+  printed_for(
+    ["<robot name='walker'>", part("torso", "3", "0.02562 0.01922 0.0136", "0 0 0.125", [torso])]
+      + legs
+      + ["</robot>"]
+  )
+}
+
+test "a walker of meshes passes just if one foot's scale mirrors it" with scenarios {
+  with_tool(() => {
+    plane = "1: note: left and right were compared in the plane y = 0"
+    expect walker_of_meshes("0.001 -0.001 0.001")
+      == (0, [plane, "walker (3 parts, 2 joints): no faults found"])
+    expect walker_of_meshes(millimeters)
+      == (
+        1,
+        [
+          "20: error: 'right_foot' doesn't mirror 'left_foot' (line 13): its collision shapes are up to 0.02 m out [mirror-shape]",
+          "  hint: if that line is right, check the rpy of the joints on lines 8 and 15",
+          plane,
+          "walker (3 parts, 2 joints): 1 error, 0 warnings",
+        ],
+      )
+  })
+}
+
+test "a leg in millimeters gets a scale on just the tags that need one" with scenarios {
+  with_tool(() => {
+    leg = surfaces.block(vec3(50.0, 50.0, 200.0), vec3(25.0, 25.0, 100.0))
+    write_file("bot/meshes/leg.stl", surfaces.as_binary(leg))
+    (name, moments, center) =
+      ("package://bot/meshes/leg.stl", "0.001771 0.001771 0.0002083", "0.025 0.025 0.1")
+    light = "is lighter than air: 0.5 kg in 500000 m³ is 0.000001 kg/m³ [too-light]"
+    cause = "  possible cause: millimeters entered as meters. The test passes with"
+    tag = "<mesh filename=\"{name}\" scale=\"{millimeters}\"/>"
+    expect printed_for([
+      "<robot name='stand'>\n<link name='world'/>",
+      bolted("world", "0 0 0", "leg", part("leg", "0.5", moments, center, [
+        seen(name),
+        felt(name, "1 1 1"),
+      ])),
+      bolted("world", "0.5 0 0", "post", part("post", "0.5", moments, center, [
+        seen(name, millimeters),
+        felt(name),
+      ])),
+      "</robot>",
+    ])
+      == (
+        1,
+        [
+          "6: warning: 'leg' {light}",
+          cause,
+          "    line 8: {tag}",
+          "    line 9: {tag}",
+          "14: warning: 'post' {light}",
+          cause,
+          "    line 17: {tag}",
+          untwinned,
+          unstood("'leg' and 'post'"),
+          "stand (3 parts, 2 joints): 0 errors, 2 warnings",
+        ],
+      )
+  })
+}
+
+fn half_kilogram(name: Str, shapes: [Text]) -> Text {
+  part(name, "0.5", "0.0008333 0.0008333 0.0008333", "0 0 0", shapes)
+}
+
+test "a head in meters that's scaled as millimeters is too dense" with scenarios {
+  with_tool(() => {
+    write_file("bot/head.stl", cube_file)
+    expect printed_for([
+      "<robot name='head'>",
+      half_kilogram("head", [felt("head.stl", millimeters)]),
+      "</robot>",
+    ])
+      == (
+        1,
+        [
+          "4: error: 'head' is denser than any material: 0.5 kg in 1e-12 m³ is 500000000000 kg/m³ [too-dense]",
+          "  possible cause: meters scaled as millimeters. The test passes with",
+          `    line 6: <mesh filename="head.stl" scale="1 1 1"/>`,
+          untwinned,
+          "head (1 part, 0 joints): 1 error, 0 warnings",
+        ],
+      )
+  })
+}
+
+test "a mesh counts as its hull, and not as its box or its own volume" with scenarios {
+  with_tool(() => {
+    base = [Vector.zero(), vec3(0.2, 0.0, 0.0), vec3(0.0, 0.2, 0.0)]
+    wedge = surfaces.through(base + base.map(at => at + vec3(0.0, 0.0, 0.1)))
+    ends = [-0.145, 0.145].flat_map(z => surfaces.block(vec3(0.01, 0.01, 0.01), vec3(0.0, 0.0, z)))
+    write_file("bot/wedge.stl", surfaces.as_text(wedge))
+    write_file("bot/dumbbell.stl", surfaces.as_text(ends))
+    write_block("bot/bar.stl", vec3(0.05, 0.05, 0.3))
+    racked = [
+      ("wedge", "0 0 0", "0.9", "0.003 0.003 0.004", "0.2 0.2 0.05"),
+      ("dumbbell", "0.5 0 0", "0.9", "0.006757 0.006757 1.5e-05", "0 0 0"),
+      ("bar", "1 0 0", "0.6", "0.00025 0.004625 0.004625", "0 0 0"),
+    ].map(((name, xyz, mass, moments, center)) => {
+      bolted("world", xyz, name, part(name, mass, moments, center, [felt("{name}.stl")]))
+    })
+
+    expect printed_for(["<robot name='rack'>\n<link name='world'/>", racked.join("\n"), "</robot>"])
+      == (
+        1,
+        [
+          "5: error: 'wedge' has its center of mass 0.1414 m outside its shapes [center-outside]",
+          "  hint: the <origin> in <inertial> should be near those of the shapes",
+          "13: error: 'dumbbell' is denser than any material: 0.9 kg in 0.00003 m³ is 30000 kg/m³ [too-dense]",
+          "21: error: 'bar' has too much inertia: its mass would have to be 0.0878 m from an axis, but its shapes reach only 0.03536 m [inertia-too-large]",
+          "  hint: ixx, iyy and izz may be in the wrong order, or the shape turned without its <inertial>",
+          untwinned,
+          unstood("'wedge', 'dumbbell' and 'bar'"),
+          "rack (4 parts, 3 joints): 3 errors, 0 warnings",
+        ],
+      )
+  })
+}
+
+test "a lamp of meshes tips over" with scenarios {
+  with_tool(() => {
+    write_block("bot/plate.stl", vec3(100.0, 100.0, 20.0), vec3(0.0, 0.0, 10.0))
+    write_file("bot/lamp.stl", cube_file)
+    expect printed_for([
+      "<robot name='lamp'>",
+      part("plate", "1", "0.0008667 0.0008667 0.001667", "0 0 0.01", [
+        felt("plate.stl", millimeters),
+      ]),
+      bolted(
+        "plate",
+        "0.16 0.18 0.1",
+        "lamp",
+        part("lamp", "1", "0.001667 0.001667 0.001667", "0 0 0", [felt("lamp.stl")]),
+      ),
+      "</robot>",
+    ])
+      == (
+        1,
+        [
+          "2: warning: the robot tips over: it rests on 'plate', and its center of mass at (0.08, 0.09, 0.055) overhangs by 0.05 m [tips-over]",
+          "  hint: if it's meant to be bolted down, fix its base to a part named 'world'",
+          untwinned,
+          "lamp (2 parts, 1 joint): 0 errors, 1 warning",
+        ],
+      )
+  })
+}
+
+test "one note lists the parts with a missing, bad, foreign or flat mesh" with scenarios {
+  with_tool(() => {
+    write_file("outside.stl", cube_file)
+    write_file("bot/cube.stl", cube_file)
+    write_file("bot/cut.stl", cube_file[..682])
+    write_file("bot/cover.dae", "<COLLADA/>\n")
+    write_block("bot/flat.stl", vec3(0.1, 0.1, 0.0))
+    fittings: [(Str, List<Text>); 4] = [
+      ("arm", [seen("../outside.stl"), felt("../outside.stl")]),
+      ("hand", [felt("cut.stl")]),
+      ("cover", [seen("cover.dae"), felt("cube.stl")]),
+      ("decal", [seen("flat.stl")]),
+    ]
+
+    expect printed_for([
+      "<robot name='kit'>\n<link name='world'/>",
+      bolted("world", "0 0 0", "base", half_kilogram("base", [felt(`C:\cad\cube.stl`)])),
+      fittings
+        .map(((name, shapes)) => bolted("base", "0 0 0.1", name, half_kilogram(name, shapes)))
+        .join("\n"),
+      "</robot>",
+    ])
+      == (
+        1,
+        [
+          `15: error: 'arm' has a mesh that wasn't found: "../outside.stl" [missing-mesh]`,
+          `23: error: 'hand' has a mesh that isn't a sound STL file: "cut.stl" [bad-mesh]`,
+          "11: note: some meshes couldn't be measured in 'arm', 'hand', 'cover' and 'decal'",
+          untwinned,
+          unstood("'base'"),
+          "kit (6 parts, 5 joints): 2 errors, 0 warnings",
+        ],
+      )
+  })
+}
+
+// Each point may be anywhere from the least to the greatest that a file can hold.
+test "no numbers in a mesh or its scale crash the check, and an unmeasured mesh gets its note" (
+  seed: u64,
+) {
+  var rng = random.new(seed)
+  sizes = [0.0, 5e-324, 1e-160, 1e-30, 0.001, 1.0, 1.0, 1000.0, 1e30]
+  picks = List.filled_by(4, _ => sizes[rng.below(sizes.size)])
+  corners =
+    List.filled_by(4 + rng.below(8), _ => surfaces.any_vector(edit rng) * picks[rng.below(2)])
+  file = mesh_folder.file_of(surfaces.as_text(surfaces.through(corners)))
+  scale = vec3(picks[2], -picks[2], picks[2 + rng.below(2)])
+  shapes = [felt("a.stl", helpers.written(scale), "0.3 0 0")]
+  model = helpers.robot_file(
+    ["left", "right"].map(side => {
+      bolted(
+        "base",
+        "0 {if side == "left" { 0.1 } else { -0.1 }} 0",
+        side,
+        half_kilogram(side, shapes),
+      )
+    }) + [half_kilogram("base", shapes)]
+  )
+
+  lines = examine("-", model, Frozen.of(Map.of_pairs([("a.stl", file)]))).lines
+  is_measured = file is :hull(hull) and meshes.Mesh.of(hull, scale) is not none
+  expect lines.any(line => line.contains("couldn't be measured")) != is_measured
 }
