@@ -27,9 +27,14 @@ pub spec fn judges_matter(found: [Finding], robot: Robot) -> Bool {
     }
 }
 
+pub spec fn judges_meshes(found: [Finding], robot: Robot) -> Bool {
+  every part in robot.parts { parts.reports_lost_meshes(found, part) }
+}
+
 pub fn check(robot: Robot) -> Report {
   claim judges_tree(result.findings, robot)
   claim judges_matter(result.findings, robot)
+  claim judges_meshes(result.findings, robot)
 
   of_parts = check_parts(robot)
   of_whole = check_whole(robot)
@@ -59,6 +64,7 @@ fn check_whole(robot: Robot) -> Report {
 
 fn check_parts(robot: Robot) -> List<Finding> {
   claim judges_matter(result, robot)
+  claim judges_meshes(result, robot)
   claim every finding in result { not is_about_tree(finding.check) }
 
   robot.parts.flat_map(part => parts.mesh_faults(part) + check_part(part))

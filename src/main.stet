@@ -22,11 +22,12 @@ Options is cli.Cli { file as "FILE", meshes as "--meshes DIR" }
 
 data Outcome { lines: List<Text>, exit_code: u8 }
 
-// Whether the outcome shows all of a report that's right about the robot's tree and its masses, and
-// exits with 0 just if that report has no findings.
+// Whether the outcome shows all of a report that's right about the robot's tree, masses and meshes,
+// and exits with 0 just if that report has no findings.
 spec fn tells(outcome: Outcome, file: Str, robot: Robot, report: Report) -> Bool {
   checker.judges_tree(report.findings, robot)
     and checker.judges_matter(report.findings, robot)
+    and checker.judges_meshes(report.findings, robot)
     and output.shows(outcome.lines, file, report)
     and outcome.exit_code == if report.findings.is_empty() { 0 } else { 1 }
 }

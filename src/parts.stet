@@ -55,12 +55,26 @@ pub spec fn are_fair_to(found: [Finding], part: Part) -> Bool {
   }
 }
 
+// Whether the findings have a missing or a bad mesh, if the part does.
+pub spec fn reports_lost_meshes(found: [Finding], part: Part) -> Bool {
+  every tag in part.mesh_tags {
+    if tag.file is :missing | :bad {
+      any finding in found { finding.check is :missing_mesh | :bad_mesh }
+    }
+  }
+}
+
 // Reports each filename that's missing or bad, the first time that the part names it.
 pub fn mesh_faults(part: Part) -> List<Finding> {
+  claim reports_lost_meshes(result, part)
   claim every finding in result { finding.check is :missing_mesh | :bad_mesh }
 
   var found = List<Finding>(), seen = Set<Text>()
-  for tag in part.mesh_tags {
+  for at, tag in part.mesh_tags {
+    invariant if found.is_empty() {
+      seen.is_empty() and every each in part.mesh_tags[..at] { each.file is not :missing | :bad }
+    }
+
     (check, problem): (Check, Str) = match tag.file {
       :missing => (:missing_mesh, "wasn't found")
       :bad => (:bad_mesh, "isn't a sound STL file")
