@@ -27,7 +27,7 @@ Reading
 - A test that's skipped gets a note, unless what stops it is an error that's reported on the same part, joint or pair of twins, such as a negative mass or a zero axis.
 
 Meshes, with `--meshes DIR`
-- A `filename` is split at `/` and `\`, and its longest ending that's a file in DIR and has no `..` for a name is taken. A link is followed only if it stays in DIR.
+- A `filename` is split at `/` and `\`, and its longest ending that's a file in DIR and has no `..` for a name is taken. A link is followed only if it stays in DIR. One that leaves isn't a file there, and gets a line on standard error too.
 - A `<mesh>` is refused if it has no `filename`, a `scale` that isn't three numbers, or an attribute that's a single typo from `scale`.
 - A mesh of any format that isn't found is a `missing-mesh`. An STL file is a `bad-mesh` if it's unreadable, cut short or malformed, or has no triangles or a point beyond ±1e30. Those come before a part's other findings, once for each filename in it, at that attribute's first line.
 - A binary STL file has to be just as long as its count of triangles says. A text one may have several solids, and keywords in any case. Normals aren't used, and may be `nan`.

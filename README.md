@@ -5,6 +5,7 @@
     stet build -o tmp/robot-check
     tmp/robot-check examples/walker.urdf     # a sound robot
     tmp/robot-check examples/wobbler.urdf    # the same one, with four mistakes
+    tmp/robot-check --meshes bot bot.urdf    # measure its meshes too, which are in the folder bot
 
 ```
 examples/wobbler.urdf:6: warning: 'torso' is lighter than air: 3 kg in 6000000 m³ is 5e-7 kg/m³ [too-light]
@@ -17,21 +18,26 @@ examples/wobbler.urdf:58: error: 'right_leg' doesn't mirror 'left_leg' (line 20)
 wobbler (6 parts, 5 joints): 4 errors, 1 warning
 ```
 
-Give `-` to read standard input, such as xacro's output. It exits with 0 if there are no findings, 1 if there's an error or a warning, and 2 if the model couldn't be read. A `note` isn't a finding: it says what was assumed, or what couldn't be tested.
+Give `-` to read standard input, such as xacro's output. It exits with 0 if there are no findings, 1 if there's an error or a warning, and 2 if the model couldn't be read or `--meshes` names no folder. A `note` isn't a finding: it says what was assumed, or what couldn't be tested.
 
 ## What it checks
 | | It reports |
 |-|-|
 | The tree | Duplicate or unknown names, parts with two parents or none, and loops |
 | Parts | A mass, inertia or size that nothing could have. A density, center of mass or inertia that doesn't fit the part's shapes. A moving part with no mass, or a free base that has shapes but no mass for its joints to push on |
+| Meshes | With `--meshes`, one that's missing or isn't a sound STL file. The others are tested as shapes |
 | Joints | A zero axis, reversed or huge limits, angles in degrees, and a part that floats far from its parent |
 | Symmetry | Twins that differ in parent, position, axis, range, motor, mass, inertia or shape, and a limb with no twin |
 | Motors | A joint whose `effort` can't hold up what hangs from it |
 | Standing | A robot that tips over, and a leg that can't carry its share. Both are skipped, with a note, if it's fixed to a part named `world` |
 
-Twins are found by name, as in `left_arm`, `LHipYaw`, `leg_l1` or `FL_hip`, and a part whose name gives no side isn't compared with any other, though it gets a note if it's in a limb. A turn may be written as `rpy` or as `quat_xyzw`. The units that it tries are millimeters, centimeters, inches, grams, degrees and CAD programs' units of inertia. Meshes aren't opened, so only boxes, cylinders and spheres are measured. NOTES.md has the tolerances.
+Twins are found by name, as in `left_arm`, `LHipYaw`, `leg_l1` or `FL_hip`, and a part whose name gives no side isn't compared with any other, though it gets a note if it's in a limb. A turn may be written as `rpy` or as `quat_xyzw`. The units that it tries are millimeters, centimeters, inches, grams, degrees and CAD programs' units of inertia. NOTES.md has the tolerances.
 
-A part with a mesh often has only a few small solids, where it touches the ground. So take the smallest ball about the part's origin that holds its boxes, cylinders and spheres. The part is too dense, has its center of mass outside its shapes or has too much inertia only if that's so both for those solids and for the ball, and the same goes for a joint that's far outside its shapes. A note names the parts that needed the ball. This rule has its limits: a real part whose mesh reaches beyond the ball may still be reported, as when its only solid is a small one at its origin, and a wrong value that would fit the ball gets only the note.
+Without `--meshes DIR`, no mesh is opened, and only boxes, cylinders and spheres are measured. With it, each `filename` is looked for in DIR by its longest ending, so `package://bot/meshes/leg.stl` may be `bot/meshes/leg.stl`, `meshes/leg.stl` or `leg.stl`. STL files are measured, in text or binary, and tested as boxes are. A `scale` is suggested for one that's in the wrong unit. Other formats and flat meshes stay unmeasured, and a note names their parts.
+
+A mesh counts as one solid, the convex hull of its points, so its hollows are filled. That has its limits: a tube or a bracket that's too heavy for its own material may pass, a very light frame may be called lighter than air, and twins that differ only in a hole or a dent aren't told apart by their shapes.
+
+A part with an unmeasured mesh often has only a few small solids, where it touches the ground. So take the smallest ball about the part's origin that holds its boxes, cylinders, spheres and measured meshes. The part is too dense, has its center of mass outside its shapes or has too much inertia only if that's so both for those solids and for the ball, and the same goes for a joint that's far outside its shapes. A note names the parts that needed the ball. This rule has its limits: a real part whose mesh reaches beyond the ball may still be reported, as when its only solid is a small one at its origin, and a wrong value that would fit the ball gets only the note.
 
 A cylinder that stands on its end touches the ground at eight points of its rim. So a center of mass in the outer 8% of its radius may be told that it tips over.
 
@@ -43,6 +49,7 @@ Proved, as far as what's printed and the exit code:
 - **Mass.** Every mass that isn't above zero is reported, at the line that it was read from. The one exception is a part whose mass and inertia are all zeros, which is taken for a frame of reference even if it has shapes.
 - **Inertia.** If the mass is above zero, the inertia is reported unless its principal moments are all positive and none is more than the other two together, give or take a part in a billion and 1e-50 kg·m². Working out those moments is only tested.
 - **No false alarm about those two.** There's no `impossible-mass` or `impossible-inertia` finding if every `<inertial>` has a positive mass and such moments, with the least at least 1e-30 kg·m² and a ten-billionth of the greatest. That a real part also passes the tests of its density and shapes is only tested.
+- **Lost meshes.** If any part's mesh was found to be missing or bad, the report has a `missing-mesh` or `bad-mesh` error. Finding that out, and that each one is named at its line, is only tested.
 - **The report.** A line is printed for every finding and every note, and the exit code is 0 just if there are no findings, or for `--help`. What those lines say is only tested.
 
 Checked on every run:
@@ -50,14 +57,17 @@ Checked on every run:
 - A broken tree whose fault can't be named stops the program, and isn't passed.
 
 Only tested, on generated robots:
-- **Symmetry.** Robots are mirrored exactly and written in random axes, with the trunk's origin and center of mass off its middle, and have to pass. With one of ten kinds of difference planted, they have to fail. Other tests draw the pose in which a robot is bolted down, hands and their fingers, parts of many shapes, thin parts and limbs that are plain copies. Limbs that mirror about the base's or the trunk's origin pass even if the trunk is to one side, with a note. If the trunk or a hand has no shapes that can be measured, the plane may be a guess that hides a limb, and a note then says so.
+- **Symmetry.** Robots are mirrored exactly and written in random axes, with the trunk's origin and center of mass off its middle, and have to pass. With one of ten kinds of difference planted, they have to fail. Other tests draw the pose in which a robot is bolted down, hands and their fingers, parts of many shapes, thin parts and limbs that are plain copies. Limbs that mirror about the base's or the trunk's origin pass even if the trunk is to one side, with a note. If the trunk or a hand has no shapes that can be measured, or only meshes, the plane may be a guess that hides a limb, and a note then says so.
 - **Corrections.** The printed tags are typed into the file, however it's laid out, and the finding has to be gone when the whole file is checked again.
 - **Lines.** Each finding has to be at the right attribute of the part or joint that it names, and if it repeats a value from the file, that has to be on the line. An inertia is reported at its tag.
 - **Skipped tests.** Five kinds of fault are hidden behind meshes, missing values, misnamed twins, a `world` and a broken tree. Each has to be reported, or a note has to say that its test wasn't run. So do a load with no mass, a part that's far from a bare frame, and a part that carries just one twin.
 - **Motor loads,** against the change in the robot's potential energy.
 - **Parts with no mass,** in trees of any joints and in any order in the file. Just the moving ones and a free base are reported.
-- **Real and impossible bodies,** from the file to the verdict. A real body with a mesh that lies within the ball is never too dense, off its shapes or too spread out, and a mesh excuses nothing that the ball would fail.
+- **Real and impossible bodies,** from the file to the verdict. A real body with an unmeasured mesh that lies within the ball is never too dense, off its shapes or too spread out, and a mesh excuses nothing that the ball would fail.
 - **Quaternions.** Some or all of a robot's turns are rewritten as quaternions, and its findings, lines and notes have to stay the same. The exceptions are that only `rpy` can be over a full turn, or get a correction for degrees, which stands in for the later findings that it clears.
+- **Meshes.** They're stored as text or binary, shuffled, and in random axes, origins and units. A box's mesh has to get the box's verdicts, as a part, a parent, a twin and a foot, and other shapes the same verdicts however they're stored. Each suggested `scale` is typed in. Hulls are checked point by point, and files are cut short and damaged. That no mesh is read from outside DIR is tested with `..`, absolute paths and links.
 - **Names** that aren't in UTF-8, which have to stay distinct.
 
 The rest of reading the file, the joint checks, standing and the tolerances are tested by examples. One script runs a robot of 50,000 parts, which takes two or three seconds. Each correction for twins looks at the whole robot again, so 500 faulty pairs take about two seconds as well, and twice as many take four times as long.
+
+Another script runs thirty meshes of 50,000 triangles, all of whose points are on their hulls. That takes one or two seconds on four cores, in meters or millimeters. It takes about eight if they're fifteen pairs of balls in millimeters, and every pair also differs in mass.
