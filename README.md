@@ -65,9 +65,9 @@ Only tested, on generated robots:
 - **Parts with no mass,** in trees of any joints and in any order in the file. Just the moving ones and a free base are reported.
 - **Real and impossible bodies,** from the file to the verdict. A real body with an unmeasured mesh that lies within the ball is never too dense, off its shapes or too spread out, and a mesh excuses nothing that the ball would fail.
 - **Quaternions.** Some or all of a robot's turns are rewritten as quaternions, and its findings, lines and notes have to stay the same. The exceptions are that only `rpy` can be over a full turn, or get a correction for degrees, which stands in for the later findings that it clears.
-- **Meshes.** They're stored as text or binary, shuffled, and in random axes, origins and units. A box's mesh has to get the box's verdicts, as a part, a parent, a twin and a foot, and other shapes the same verdicts however they're stored. Each suggested `scale` is typed in. Hulls are checked point by point, and files are cut short and damaged. That no mesh is read from outside DIR is tested with `..`, absolute paths and links.
+- **Meshes.** They're stored as text or binary, shuffled, and in random axes, origins and units. Apart from `oversized`, a box's mesh has to get the box's verdicts, as a part, a parent, a twin and a foot, and other shapes the same verdicts however they're stored. Each suggested `scale` is typed in. Hulls are checked point by point, and files are cut short and damaged. That no mesh is read from outside DIR is tested with `..`, absolute paths and links.
 - **Names** that aren't in UTF-8, which have to stay distinct.
 
 The rest of reading the file, the joint checks, standing and the tolerances are tested by examples. One script runs a robot of 50,000 parts, which takes two or three seconds. Each correction for twins looks at the whole robot again, so 500 faulty pairs take about two seconds as well, and twice as many take four times as long.
 
-Another script runs thirty meshes of 50,000 triangles, all of whose points are on their hulls. That takes one or two seconds on four cores, in meters or millimeters. It takes about eight if they're fifteen pairs of balls in millimeters, and every pair also differs in mass.
+Another script runs thirty meshes of 50,000 triangles, all of whose points are on their hulls. That takes one or two seconds on four cores, in meters or millimeters. Each file is read whole, so it has to fit in memory. It takes about eight if they're fifteen pairs of balls in millimeters, and every pair also differs in mass.

@@ -161,8 +161,19 @@ test "a scale is corrected wherever a box's size would be" (seed: u64) {
   unit = [1.0, 0.001, -50.0][made.rng.below(3)]
   name = made.save(surfaces.block(size / unit))
   scale: Text = if unit == 1.0 { "" } else { "scale='{unit} {unit} {unit}'" }
-  expect causes([link("a", shape("mesh filename='{name}' {scale}", xyz) + rest)], made)
+  for_mesh = causes([link("a", shape("mesh filename='{name}' {scale}", xyz) + rest)], made)
+
+  // A mesh is oversized by its span and a box by its side, so between those the tests differ.
+  if [1.0, 0.01, 0.0254].any(factor => size.z * factor <= 5.0 < size.length() * factor) { return }
+  expect for_mesh
     == causes([link("a", shape("box size='{helpers.written(size)}'", xyz) + rest)], made)
+}
+
+test "a mesh is oversized by its span, even if a box with its sides isn't" {
+  var made = Workshop.new(0)
+  name = made.save(surfaces.block(vec3(3.0, 3.8, 4.6)))
+  expect verdict([link("a", shape("box size='3 3.8 4.6'"))]) == ""
+  expect verdict([link("a", shape("mesh filename='{name}'"))], made.library()) == "1 oversized"
 }
 
 // Returns the tag that's printed for a mesh in millimeters, whose file's name starts with `stem`.
