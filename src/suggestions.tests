@@ -147,7 +147,6 @@ test mesh_advice {
 // Returns the causes that are offered, and how many attributes each of them changes.
 fn causes(lines: [Text], made: Workshop) -> List<Text> {
   helpers.suggestions_in(helpers.robot_file(lines), made.library())
-    .filter(each => not each.starts_with("meters scaled"))
     .map(each => "{each.cut(':').0} {each.count("=")}")
 }
 
@@ -158,10 +157,13 @@ test "a scale is corrected wherever a box's size would be" (seed: u64) {
   (xyz, moment) = ("0 0 {0.03 * slips[1]}", 0.0001 * slips[2] * slips[2])
   rest = inertial("0.1", "{moment} {moment} {moment}", "0 0 {0.03 * slips[3]}")
     + if made.rng.chance(0.3) { shape("sphere radius='0.02'") } else { "" }
-  unit = [1.0, 0.001, -50.0][made.rng.below(3)]
-  name = made.save(surfaces.block(size / unit))
-  scale: Text = if unit == 1.0 { "" } else { "scale='{unit} {unit} {unit}'" }
+  (unit, z_unit) = [(1.0, 1.0), (0.001, 0.001), (0.001, 1.0), (-50.0, -50.0)][made.rng.below(4)]
+  name = made.save(surfaces.block(size.over(vec3(unit, unit, z_unit))))
+  scale: Text = if unit == 1.0 { "" } else { "scale='{unit} {unit} {z_unit}'" }
   for_mesh = causes([link("a", shape("mesh filename='{name}' {scale}", xyz) + rest)], made)
+
+  // A box has no such cause, and it takes the others' place if it clears more findings.
+  if z_unit == 0.001 and for_mesh.any(cause => cause.starts_with("meters scaled")) { return }
 
   // A mesh is oversized by its span and a box by its side, so between those the tests differ.
   if [1.0, 0.01, 0.0254].any(factor => size.z * factor <= 5.0 < size.length() * factor) { return }
