@@ -1,12 +1,11 @@
 # Notes
 
 ## Open questions
-- **How thin is a flat mesh?** The ticket gives no figure, and rounding gives a tilted sheet some thickness. It's taken to be about a 50,000th of the mesh's length, as "Meshes" says below.
-- **Is a pointed mesh's span its length?** It's taken to be the span that the other tests use: twice the way from its center to its farthest point. That's a box's diagonal, but one and a half times a thin cone's length, so a cone of 3.4 m is `oversized`.
+- **May a placeholder have an impossible mass or inertia?** The ticket leaves out the findings about a placeholder's mass and inertia, but doesn't name rule 2, which says that those two are always reported. So `impossible-mass` and `impossible-inertia` stay, and a placeholder with a mass of 0 and some inertia, or with a gram and no inertia, still exits with 1. Token values that are merely `too-dense` or `too-compact` are left out, as the ticket's camera is both.
 
 ## Rules that must always hold
 1. A robot is accepted only if every part except the base has exactly one parent, with no loops. A robot that is built that way is never called broken.
-2. A mass or an inertia that no real object could have is always reported, mesh or not, and a solid part with its true mass properties never is. If it has an unmeasured mesh, that holds so long as it lies within the smallest ball about its origin that holds its other shapes.
+2. A mass or an inertia that no real object could have is always reported, mesh or not, placeholder or not, and a solid part with its true mass properties never is. If it has an unmeasured mesh, that holds so long as it lies within the smallest ball about its origin that holds its other shapes.
 3. Different local axes alone are never a fault. Limbs that mirror each other in the robot's overall coordinates pass, and limbs that don't are reported.
 4. A unit correction or a `scale` is suggested only if typing it into the file clears the failed test.
 5. A motor is reported as weak exactly when what hangs from it in the resting pose takes more than its effort limit.
@@ -14,6 +13,8 @@
 7. A robot gets the same verdicts whether its turns are written as angles or as quaternions.
 8. How a mesh is stored never changes whether a test passes: text or binary, its triangles in any order, and in any axes or unit, so long as `scale` and `<origin>` put it in the same place.
 9. No mesh is read from outside the folder that `--meshes` names, and none at all without it. No mesh file, however damaged, crashes the check or passes in silence.
+10. Naming a placeholder never adds a finding, and changes none about another part or any joint.
+11. No finding is left out for a placeholder without being counted in a note.
 
 ## Other rules
 Reading
@@ -24,7 +25,7 @@ Reading
 - An `<origin>` may give its turn as `quat_xyzw`, of any length, and that attribute's line then stands wherever `rpy`'s would. It's refused beside an `rpy`, or if it isn't four numbers, or they're all zero. No unit correction applies to it.
 - `<mimic>`, speeds, damping and friction are ignored, so a mimic joint rests like any other.
 - A finding is at the line of the attribute that it speaks of, or of the nearest tag if that was left out. One about an inertia is at the `<inertia>` tag, and one about a whole part or joint is at its name.
-- A test that's skipped gets a note, unless what stops it is an error that's reported on the same part, joint or pair of twins, such as a negative mass or a zero axis.
+- A test that's skipped gets a note, unless what stops it is an error that's reported on the same part, joint or pair of twins, such as a negative mass or a zero axis, or one that's counted in a placeholder's note.
 
 Meshes, with `--meshes DIR`
 - A `filename` is split at `/` and `\`, and its longest ending that's a file in DIR and has no `..` for a name is taken. A link is followed only if it stays in DIR. One that leaves isn't a file there, and gets a line on standard error too.
@@ -33,7 +34,7 @@ Meshes, with `--meshes DIR`
 - A binary STL file has to be just as long as its count of triangles says. A text one may have several solids, and keywords in any case. Normals aren't used, and may be `nan`.
 - Missing, bad and flat meshes, other formats and shapes such as `<capsule>` are unmeasured, as every mesh is without the option. One note lists their parts.
 - A mesh is flat if, once it's scaled, it's thinner than about a 50,000th of its length. So a `scale` of 0 makes it flat. If it's drawn far from its file's origin, a millionth of that distance is flat too, up to a thousandth of its length.
-- Any other mesh is a solid: the convex hull of its scaled points. Its center, which `oversized` takes for its offset, is that of the hull's volume. Its size there is its span, at the line of `scale`.
+- Any other mesh is a solid: the convex hull of its scaled points. Its center, which `oversized` takes for its offset, is that of the hull's volume. Its size there is its span, at the line of `scale`. That's twice the way from its center to its farthest point, so a thin cone of 3.4 m is `oversized`.
 - A mesh's inertia is tried about its hull's distinct principal axes and across its large flat faces, as a box's is about its edges.
 - A finding about two twins' meshes is at their `<mesh>` tags, whether they differ in shape or in place.
 - A trunk's or a hand's mesh counts as unmeasured when the mirror plane is chosen.
@@ -52,6 +53,12 @@ Parts and joints
 - A part is compared with its shapes if either its visual or its collision shapes are all boxes, cylinders, spheres and measured meshes. They're then taken to be the whole part, except that an unmeasured mesh may fill the ball that README.md describes.
 - A finding that the ball doesn't excuse gives the figures of the part's own shapes, and corrections are judged with the ball too. The parts that pass a test only thanks to it, or whose joints do, share one note, right after the one about meshes.
 - A part and its joint may be up to three times the larger part's span from its parent's shapes. If the parent has an unmeasured mesh, they're too far only if they would be with its ball for its shapes too. If the parent has no shapes, only the limit of 5 m applies, and there's a note.
+
+Placeholders, with `--placeholder NAME`
+- A placeholder loses its `impossible-shape`, `too-dense`, `too-light`, `center-outside`, `inertia-too-large`, `inertia-too-small`, `too-compact` and `oversized` findings, and an `over-a-turn` in its own shapes or `<inertial>`. Every other finding stays, with its hints and corrections, and so does every note.
+- Its note is at the line of its name, and counts the findings that would have been printed, so several that one correction clears are one. These notes come before the others, in the file's order.
+- If several parts have that name, each is a placeholder and gets its own note.
+- Each NAME that's no part's gets one line on standard error. If the model can't be read, only that is reported.
 
 Unit corrections
 - A correction also has to break no other test of that part or joint. One for a pair of twins mustn't move the mirror plane. At most two causes are offered, the likelier first.
