@@ -6,6 +6,7 @@ import ./mirror
 import ./model { Joint, Part, Robot }
 import ./motors
 import ./parts
+import ./placeholders
 import ./pose
 import ./stance
 import ./suggestions
@@ -31,16 +32,17 @@ pub spec fn judges_meshes(found: [Finding], robot: Robot) -> Bool {
   every part in robot.parts { parts.reports_lost_meshes(found, part) }
 }
 
-pub fn check(robot: Robot) -> Report {
+pub fn check(robot: Robot, placeholder_names: Set<Text> = Set()) -> Report {
   claim judges_tree(result.findings, robot)
   claim judges_matter(result.findings, robot)
   claim judges_meshes(result.findings, robot)
 
-  of_parts = check_parts(robot)
+  of_parts = check_parts(robot, placeholder_names)
   of_whole = check_whole(robot)
   Report {
-    findings: of_parts + check_joints(robot) + of_whole.findings,
-    notes: parts.untested(robot.parts, joints.excused_parents(robot))
+    findings: of_parts.findings + check_joints(robot) + of_whole.findings,
+    notes: of_parts.notes
+      + parts.untested(robot.parts, joints.excused_parents(robot))
       + joints.untested(robot)
       + of_whole.notes,
   }
@@ -62,12 +64,22 @@ fn check_whole(robot: Robot) -> Report {
   report
 }
 
-fn check_parts(robot: Robot) -> List<Finding> {
-  claim judges_matter(result, robot)
-  claim judges_meshes(result, robot)
-  claim every finding in result { not is_about_tree(finding.check) }
+fn check_parts(robot: Robot, placeholder_names: Set<Text>) -> Report {
+  claim judges_matter(result.findings, robot)
+  claim judges_meshes(result.findings, robot)
+  claim every finding in result.findings { not is_about_tree(finding.check) }
 
-  robot.parts.flat_map(part => parts.mesh_faults(part) + check_part(part))
+  var report = Report {}
+  for part in robot.parts {
+    report.findings.append(parts.mesh_faults(part))
+    if placeholder_names.has(part.name) {
+      report.add(placeholders.leave_out(part, check_part(part)))
+    } else {
+      report.findings.append(check_part(part))
+    }
+  }
+
+  report
 }
 
 fn check_part(part: Part) -> List<Finding> {

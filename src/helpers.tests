@@ -16,8 +16,9 @@ pub fn joint(kind: Str, parent: Str, child: Str, inside: Str = "") -> Text {
   "<joint name='to_{child}' type='{kind}'><parent link='{parent}'/><child link='{child}'/>{inside}</joint>"
 }
 
-pub fn report_on(file: Str, library: Library? = none) -> Report {
-  checker.check(urdf.read(file, library) catch e { panic("unreadable: {e.problems[0].message}") })
+pub fn report_on(file: Str, library: Library? = none, placeholders: [Text] = []) -> Report {
+  robot = urdf.read(file, library) catch e { panic("unreadable: {e.problems[0].message}") }
+  checker.check(robot, Set.of(copy placeholders))
 }
 
 // Returns each finding's line and check, as in "2 no_parent, 5 joint_loop".

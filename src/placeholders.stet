@@ -1,0 +1,14 @@
+// Leaves out the findings about a part that's known to have token values, and says how many.
+import ./findings { Finding, Note, Report }
+import ./model { Part }
+
+// `found` has the findings about the part's own values. A mass or an inertia that nothing could
+// have is no token value, and is always reported.
+pub fn leave_out(part: Part, found: [Finding]) -> Report {
+  kept = found.filter(finding => finding.check is :impossible_mass | :impossible_inertia)
+  Report { findings: kept, notes: [note(part, found.size - kept.size)] }
+}
+
+fn note(part: Part, count: Int) -> Note {
+  Note { line: part.line, message: "findings left out for the placeholder '{part.name}': {count}" }
+}
