@@ -6,6 +6,7 @@
     tmp/robot-check examples/walker.urdf     # a sound robot
     tmp/robot-check examples/wobbler.urdf    # the same one, with four mistakes
     tmp/robot-check --meshes bot bot.urdf    # measure its meshes too, which are in the folder bot
+    tmp/robot-check --placeholder imu bot.urdf    # accept the token values of the part imu
 
 ```
 examples/wobbler.urdf:6: warning: 'torso' is lighter than air: 3 kg in 6000000 m³ is 5e-7 kg/m³ [too-light]
@@ -18,7 +19,13 @@ examples/wobbler.urdf:58: error: 'right_leg' doesn't mirror 'left_leg' (line 20)
 wobbler (6 parts, 5 joints): 4 errors, 1 warning
 ```
 
-Give `-` to read standard input, such as xacro's output. It exits with 0 if there are no findings, 1 if there's an error or a warning, and 2 if the model couldn't be read or `--meshes` names no folder. A `note` isn't a finding: it says what was assumed, or what couldn't be tested.
+Give `-` to read standard input, such as xacro's output. It exits with 0 if there are no findings, 1 if there's an error or a warning, and 2 if the model couldn't be read, `--meshes` names no folder or `--placeholder` names no part. A `note` isn't a finding: it says what was assumed, or what couldn't be tested.
+
+Sensors and casters are often given token values, such as a gram in a 1 mm box. `--placeholder NAME` leaves out the findings about that part's own mass, center of mass, inertia and shapes, so they don't count in the summary or the exit code. Give it once for each such part, with the part's exact name. A note says how many were left out:
+
+    bot.urdf:18: note: findings left out for the placeholder 'imu': 2
+
+A placeholder keeps its weight and its place, so the findings about the tree, its mesh files, its joints, its twin, motors and standing all stay. It still needs a mass if it moves or is a free base. `impossible-mass` and `impossible-inertia` stay too: even a token mass has to be above zero, and a token inertia one that some body could have.
 
 ## What it checks
 | | It reports |

@@ -1,14 +1,17 @@
-// robot-check [--meshes DIR] FILE
+// robot-check [--meshes DIR] [--placeholder NAME]... FILE
 //
-// Exits with 0 if there are no findings, 1 if there are, and 2 if the model couldn't be read.
+// Exits with 0 if there are no findings, 1 if there are, and 2 if the model couldn't be read or a
+// placeholder is none of its parts.
 import cli
 import io
+import system
 import ./checker
 import ./elements
 import ./findings { Report }
 import ./mesh_folder
 import ./model { Library, Robot }
 import ./output
+import ./placeholders
 import ./urdf
 
 // Checks a robot's URDF model for impossible mass properties, broken joint trees, limbs that don't
@@ -16,11 +19,16 @@ import ./urdf
 data Options {
   file: cli.FileOrDash,  // the model, or - for standard input
   meshes: cli.File?,     // measure the STL meshes, which are in this folder
+  // leave out the findings about this part's token mass, inertia and shapes
+  placeholders: List<Text>,
 }
 
-Options is cli.Cli { file as "FILE", meshes as "--meshes DIR" }
+Options is cli.Cli {
+  file as "FILE", meshes as "--meshes DIR", placeholders as "--placeholder NAME"
+}
 
-data Outcome { lines: List<Text>, exit_code: u8 }
+// `lines` are for standard output, and `complaints` for standard error.
+data Outcome { lines: List<Text>, complaints: List<Text> = [], exit_code: u8 }
 
 // Whether the outcome shows all of a report that's right about the robot's tree, masses and meshes,
 // and exits with 0 just if that report has no findings.
@@ -32,9 +40,18 @@ spec fn tells(outcome: Outcome, file: Str, robot: Robot, report: Report) -> Bool
     and outcome.exit_code == if report.findings.is_empty() { 0 } else { 1 }
 }
 
-fn examine(file: Str, source: Str, library: Library? = none) -> Outcome {
+fn examine(
+  file: Str,
+  source: Str,
+  library: Library? = none,
+  placeholder_names: Set<Text> = Set(),
+) -> Outcome {
   claim if urdf.read(source, library) returns robot {
-    tells(result, file, robot, checker.check(robot))
+    if placeholders.are_parts_of(robot, placeholder_names) {
+      tells(result, file, robot, checker.check(robot, placeholder_names))
+    } else {
+      result.exit_code == 2 and result.lines.is_empty() and not result.complaints.is_empty()
+    }
   }
 
   claim if urdf.read(source, library) fails { result.exit_code == 2 }
@@ -43,7 +60,11 @@ fn examine(file: Str, source: Str, library: Library? = none) -> Outcome {
     return Outcome { lines: output.problem_lines(file, e.problems), exit_code: 2 }
   }
 
-  report = checker.check(robot)
+  complaints = placeholders.unknown(robot, placeholder_names)
+    .map(name => "the placeholder '{name}' isn't a part of {file}")
+  if not complaints.is_empty() { return Outcome { lines: [], complaints, exit_code: 2 } }
+
+  report = checker.check(robot, placeholder_names)
   Outcome {
     lines: output.report_lines(file, source, robot, report),
     exit_code: if report.findings.is_empty() { 0 } else { 1 },
@@ -61,7 +82,7 @@ fn print_lines(lines: [Text]) {
 fn main() -> u8 {
   // What's read is examined, and the outcome is just what's printed and returned.
   claim after io.Reader.read_all(_, _) returned _ { examine returned _ }
-  claim before examine(_, source, _) {
+  claim before examine(_, source, _, _) {
     any io.Reader.read_all returned contents { source == elements.decoded(contents) }
   }
 
@@ -85,7 +106,8 @@ fn main() -> u8 {
   library =
     options.meshes.map(folder => { mesh_folder.load(folder.path(), urdf.mesh_filenames(source)) })
 
-  outcome = examine(options.file.text(), source, library)
+  outcome = examine(options.file.text(), source, library, Set.of(options.placeholders))
+  for complaint in outcome.complaints { Log.line("robot-check: {system.unquoted_line(complaint)}") }
   print_lines(outcome.lines)
   outcome.exit_code
 }

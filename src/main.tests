@@ -670,3 +670,194 @@ test "no numbers in a mesh or its scale crash the check, and an unmeasured mesh 
   is_measured = file is :hull(hull) and meshes.Mesh.of(hull, scale) is not none
   expect lines.any(line => line.contains("couldn't be measured")) != is_measured
 }
+
+// What follows are the owner's examples of placeholders. A part's name is on its first line of 11,
+// and `more` comes before its <collision>.
+fn weighed(
+  name: Str,
+  center: Str,
+  mass: Str,
+  moments: [Str; 3],
+  form: Str,
+  more: Str = "",
+) -> Text {
+  """
+    <link name="{name}">
+    <inertial>
+    <origin xyz="{center}"/>
+    <mass value="{mass}"/>
+    <inertia ixx="{moments[0]}" iyy="{moments[1]}" izz="{moments[2]}" ixy="0" ixz="0" iyz="0"/>
+    </inertial>
+    {more}<collision>
+    <origin xyz="{center}" rpy="0 0 0"/>
+    <geometry><{form}/></geometry>
+    </collision>
+    </link>
+    """
+}
+
+// It takes five lines, and any that are in `more`.
+fn mount(name: Str, kind: Str, parent: Str, child: Str, xyz: Str, more: Str = "") -> Text {
+  """
+    <joint name="{name}" type="{kind}">
+    <parent link="{parent}"/>
+    <child link="{child}"/>
+    <origin xyz="{xyz}" rpy="0 0 0"/>
+    {more}</joint>
+    """
+}
+
+fn fitting(name: Str, xyz: Str, mass: Str, moment: Str, form: Str, more: Str = "") -> Text {
+  mount("{name}_mount", "fixed", "chassis", name, xyz)
+    + "\n"
+    + weighed(name, "0 0 0", mass, [moment; 3], form, more)
+}
+
+fn cart(fittings: [Text]) -> Text {
+  chassis = weighed(
+    "chassis",
+    "0 0 0.05",
+    "2",
+    ["0.008333", "0.01667", "0.02167"],
+    `box size="0.3 0.2 0.1"`,
+  )
+  "<robot name=\"cart\">\n{chassis}\n{fittings.join("\n")}\n</robot>\n"
+}
+
+const imu: Text = fitting("imu", "0 0 0.1", "0.001", "0.0001", `box size="0.001 0.001 0.001"`)
+const caster: Text = fitting("caster", "-0.1 0 0.01", "0.005", "0.001", `sphere radius="0.01"`)
+
+fn left_out(line: Int, name: Str, count: Int) -> Text {
+  "{line}: note: findings left out for the placeholder '{name}': {count}"
+}
+
+// Expects just these lines. Those that start with a line number have the model's name before it.
+fn expect_report(options: Str, model: Str, exit_code: u8, lines: [Text]) {
+  write_file("bot.urdf", model)
+  stdout = lines.map(line => "{if line[0].is_digit() { "bot.urdf:" } else { "" }}{line}\n").join("")
+  expect run_command("{options} bot.urdf") == CommandResult { exit_code, stdout }
+}
+
+test "a cart whose only faults are a placeholder's exits with 0" with scenarios {
+  with_tool(() => {
+    expect_report("--placeholder imu", cart([imu]), 0, [
+      left_out(18, "imu", 2),
+      untwinned,
+      "cart (2 parts, 1 joint): no faults found",
+    ])
+  })
+}
+
+test "a part that isn't named as a placeholder keeps its finding and its advice" with scenarios {
+  with_tool(() => {
+    expect_report("--placeholder imu", cart([caster, imu]), 1, [
+      "22: error: 'caster' has too much inertia: its mass would have to be 0.4472 m from an axis, but its shapes reach only 0.01 m [inertia-too-large]",
+      "  hint: it may be a placeholder, or have been taken about the joint and not the center of mass",
+      "  possible cause: kg·cm² entered as kg·m². The test passes with",
+      `    line 22: <inertia ixx="1e-7" iyy="1e-7" izz="1e-7" ixy="0" ixz="0" iyz="0"/>`,
+      left_out(34, "imu", 2),
+      untwinned,
+      "cart (3 parts, 2 joints): 1 error, 0 warnings",
+    ])
+  })
+}
+
+test "each placeholder gets one note, in the file's order, even if it's sound" with scenarios {
+  options = "--placeholder imu --placeholder caster --placeholder chassis --placeholder imu"
+  with_tool(() => {
+    expect_report(options, cart([caster, imu]), 0, [
+      left_out(2, "chassis", 0),
+      left_out(18, "caster", 1),
+      left_out(34, "imu", 2),
+      untwinned,
+      "cart (3 parts, 2 joints): no faults found",
+    ])
+  })
+}
+
+test "a placeholder still weighs on its motor" with scenarios {
+  motor = "<axis xyz='0 1 0'/>\n<limit lower='-1' upper='1' effort='0.3' velocity='10'/>\n"
+  mast = [
+    "<robot name='mast'>\n<link name='world'>\n</link>",
+    mount("bolt", "fixed", "world", "post", "0 0 0"),
+    weighed("post", "0 0 0.2", "2", ["0.02833", "0.02833", "0.003333"], "box size='0.1 0.1 0.4'"),
+    mount("tilt", "revolute", "post", "camera", "0 0 0.4", motor),
+    weighed("camera", "0.05 0 0", "1", ["1e-05"; 3], "box size='0.01 0.01 0.01'"),
+    "</robot>",
+  ].join("\n")
+
+  with_tool(() => {
+    expect_report("--placeholder camera", mast, 1, [
+      "25: error: joint 'tilt' can't hold up its load of 1 kg: that takes 0.4905 N·m, and its effort limit is 0.3 [weak-motor]",
+      "  hint: the heaviest part that it carries is 'camera' (line 27), at 1 kg",
+      left_out(27, "camera", 1),
+      untwinned,
+      "9: note: standing wasn't tested for 'post', since what's joined to the world needn't stand",
+      "mast (3 parts, 2 joints): 1 error, 0 warnings",
+    ])
+  })
+}
+
+test "twins that are placeholders still have to mirror each other" with scenarios {
+  sonars = [("left", "0.08"), ("right", "-0.05")].map(((side, y)) => {
+    fitting("{side}_sonar", "0.15 {y} 0.05", "0.01", "0.001", "box size='0.02 0.02 0.02'")
+  })
+
+  with_tool(() => {
+    expect_report("--placeholder left_sonar --placeholder right_sonar", cart(sonars), 1, [
+      "32: error: 'right_sonar' doesn't mirror 'left_sonar' (line 16): its joint is at (0.15, -0.05, 0.05), not (0.15, -0.08, 0.05) [mirror-place]",
+      left_out(18, "left_sonar", 1),
+      left_out(34, "right_sonar", 1),
+      "1: note: left and right were compared in the plane y = 0",
+      "cart (3 parts, 2 joints): 1 error, 0 warnings",
+    ])
+  })
+}
+
+test "a placeholder's mesh still has to be there, and sound" with scenarios {
+  name = "package://bot/meshes/lidar.stl"
+  lidar = fitting(
+    "lidar",
+    "0 0 0.12",
+    "1e-05",
+    "1e-08",
+    "cylinder radius='0.05' length='0.04'",
+    seen(name, "1 1 1") + "\n",
+  )
+  (file, problem, check) = each(
+    ("README.txt", "wasn't found", "missing-mesh"),
+    ("lidar.stl", "isn't a sound STL file", "bad-mesh"),
+  )
+
+  with_tool(() => {
+    write_file("bot/meshes/{file}", "The meshes go here.\n")
+    expect_report("--meshes bot --placeholder lidar", cart([lidar]), 1, [
+      "24: error: 'lidar' has a mesh that {problem}: \"{name}\" [{check}]",
+      left_out(18, "lidar", 1),
+      "18: note: some meshes couldn't be measured in 'lidar'",
+      untwinned,
+      "cart (2 parts, 1 joint): 1 error, 0 warnings",
+    ])
+  })
+}
+
+test "a placeholder has to be a part's exact name" with scenarios {
+  with_tool(() => {
+    write_file("bot.urdf", cart([caster, imu]))
+    expect run_command("--placeholder imu --placeholder caster_mount bot.urdf") == CommandResult {
+      exit_code: 2,
+      stderr: "robot-check: the placeholder 'caster_mount' isn't a part of bot.urdf\n",
+    }
+
+    expect run_command("--placeholder IMU --placeholder im --placeholder IMU bot.urdf")
+      == CommandResult {
+        exit_code: 2,
+        stderr: "robot-check: the placeholder 'IMU' isn't a part of bot.urdf\n"
+          + "robot-check: the placeholder 'im' isn't a part of bot.urdf\n",
+      }
+
+    expect run_command("--placeholder imu -", input: "<robot>")
+      == run_command("-", input: "<robot>")
+    expect run_command("--help").stdout.contains("--placeholder NAME")
+  })
+}

@@ -24,11 +24,21 @@ two_arms() {
     }'
 }
 
+# Any arguments after the summary are options.
 expect_summary() {
-  summary=$("$PROGRAM" - | tail -n 1)
-  [ "$summary" = "$1" ] || { echo "expected '$1', but got '$summary'"; exit 1; }
+  expected=$1
+  shift
+  summary=$("$PROGRAM" "$@" - | tail -n 1)
+  [ "$summary" = "$expected" ] || { echo "expected '$expected', but got '$summary'"; exit 1; }
 }
 
 two_arms 25000 0.1 right | expect_summary 'big (50,001 parts, 50,000 joints): no faults found'
 two_arms 500 100 right | expect_summary 'big (1,001 parts, 1,000 joints): 500 errors, 500 warnings'
 two_arms 2000 0.1 rihgt | expect_summary 'big (4,001 parts, 4,000 joints): 1,999 errors, 0 warnings'
+
+# As placeholders, the right arm's parts are no longer too light, but still don't mirror the left's.
+right_arm() { seq -f '--placeholder=right%g' 0 $(($1 - 1)); }
+two_arms 500 100 right |
+  expect_summary 'big (1,001 parts, 1,000 joints): 500 errors, 0 warnings' $(right_arm 500)
+two_arms 25000 0.1 right |
+  expect_summary 'big (50,001 parts, 50,000 joints): no faults found' $(right_arm 25000)
