@@ -57,6 +57,7 @@ Proved, as far as what's printed and the exit code:
 - **Inertia.** If the mass is above zero, the inertia is reported unless its principal moments are all positive and none is more than the other two together, give or take a part in a billion and 1e-50 kg·m². Working out those moments is only tested.
 - **No false alarm about those two.** There's no `impossible-mass` or `impossible-inertia` finding if every `<inertial>` has a positive mass and such moments, with the least at least 1e-30 kg·m² and a ten-billionth of the greatest. That a real part also passes the tests of its density and shapes is only tested.
 - **Lost meshes.** If any part's mesh was found to be missing or bad, the report has a `missing-mesh` or `bad-mesh` error. Finding that out, and that each one is named at its line, is only tested.
+- **Placeholders.** Naming them adds no finding and changes none. The only findings that go are from the tests of a placeholder by itself, and never an impossible mass or inertia, so all of the above holds with placeholders too. Each gets a note with the number that it lost, and those numbers add up to all that went. A name that's no part's gets no report, and an exit code of 2. That the names are those on the command line, and the notes' words, lines and order, are only tested.
 - **The report.** A line is printed for every finding and every note, and the exit code is 0 just if there are no findings, or for `--help`. What those lines say is only tested.
 
 Checked on every run:
@@ -73,8 +74,9 @@ Only tested, on generated robots:
 - **Real and impossible bodies,** from the file to the verdict. A real body with an unmeasured mesh that lies within the ball is never too dense, off its shapes or too spread out, and a mesh excuses nothing that the ball would fail.
 - **Quaternions.** Some or all of a robot's turns are rewritten as quaternions, and its findings, lines and notes have to stay the same. The exceptions are that only `rpy` can be over a full turn, or get a correction for degrees, which stands in for the later findings that it clears.
 - **Meshes.** They're stored as text or binary, shuffled, and in random axes, origins and units. Apart from `oversized`, a box's mesh has to get the box's verdicts, as a part, a parent, a twin and a foot, and other shapes the same verdicts however they're stored. Each suggested `scale` is typed in. Hulls are checked point by point, and files are cut short and damaged. That no mesh is read from outside DIR is tested with `..`, absolute paths and links.
+- **Placeholders.** Any of a faulty robot's parts are named, and the whole report has to be the one without them, less their own findings, and with their notes first.
 - **Names** that aren't in UTF-8, which have to stay distinct.
 
-The rest of reading the file, the joint checks, standing and the tolerances are tested by examples. One script runs a robot of 50,000 parts, which takes two or three seconds. Each correction for twins looks at the whole robot again, so 500 faulty pairs take about two seconds as well, and twice as many take four times as long.
+The rest of reading the file, the joint checks, standing and the tolerances are tested by examples. One script runs a robot of 50,000 parts, which takes two or three seconds, with or without 25,000 placeholders. Each correction for twins looks at the whole robot again, so 500 faulty pairs take about two seconds as well, and twice as many take four times as long.
 
 Another script runs thirty meshes of 50,000 triangles, all of whose points are on their hulls. That takes one or two seconds on four cores, in meters or millimeters. Each file is read whole, so it has to fit in memory. It takes about eight if they're fifteen pairs of balls in millimeters, and every pair also differs in mass.

@@ -32,10 +32,37 @@ pub spec fn judges_meshes(found: [Finding], robot: Robot) -> Bool {
   every part in robot.parts { parts.reports_lost_meshes(found, part) }
 }
 
+// How many findings a part loses if it's a placeholder.
+spec fn lost_by(part: Part) -> Int {
+  check_part(part).count(finding => not is_about_matter(finding.check))
+}
+
+// The findings about a part that are printed, if these are the placeholders' names.
+spec fn kept_by(part: Part, names: Set<Text>) -> [Finding] {
+  parts.mesh_faults(part)
+    + if names.has(part.name) {
+      check_part(part).filter(finding => is_about_matter(finding.check))
+    } else {
+      check_part(part)
+    }
+}
+
+// Whether each placeholder has a note with the number of findings that it loses.
+spec fn counts_losses(notes: [Note], all: [Part], names: Set<Text>) -> Bool {
+  every part in all {
+    if names.has(part.name) { notes.has(placeholders.note(part, lost_by(part))) }
+  }
+}
+
 pub fn check(robot: Robot, placeholder_names: Set<Text> = Set()) -> Report {
   claim judges_tree(result.findings, robot)
   claim judges_matter(result.findings, robot)
   claim judges_meshes(result.findings, robot)
+  claim result.findings
+    == robot.parts.flat_map(part => kept_by(part, placeholder_names))
+      + check_joints(robot)
+      + check_whole(robot).findings
+  claim counts_losses(result.notes, robot.parts, placeholder_names)
 
   of_parts = check_parts(robot, placeholder_names)
   of_whole = check_whole(robot)
@@ -46,6 +73,48 @@ pub fn check(robot: Robot, placeholder_names: Set<Text> = Set()) -> Report {
       + joints.untested(robot)
       + of_whole.notes,
   }
+}
+
+// Whether `after` has no finding that `before` lacks, and lacks only those about placeholders' own
+// values, as many as they lose.
+spec fn loses_only(before: [Finding], after: [Finding], all: [Part], names: Set<Text>) -> Bool {
+  (every finding in after { before.has(finding) })
+    and (every finding in before {
+      after.has(finding)
+        or any part in all { names.has(part.name) and check_part(part).has(finding) }
+    })
+    and before.size - after.size
+      == all.sum(part => if names.has(part.name) { lost_by(part) } else { 0 })
+}
+
+pub proof fn placeholders_lose_only_what_is_counted(
+  robot: Robot,
+  names: Set<Text>,
+  no_names: Set<Text>,
+) {
+  require no_names.is_empty()
+
+  claim if check(robot, no_names) returns plain {
+    if check(robot, names) returns report {
+      loses_only(plain.findings, report.findings, robot.parts, names)
+        and counts_losses(report.notes, robot.parts, names)
+    }
+  }
+
+  parts_lose_only(robot.parts, names, no_names)
+}
+
+proof fn parts_lose_only(all: [Part], names: Set<Text>, no_names: Set<Text>) {
+  require no_names.is_empty()
+
+  claim loses_only(
+    all.flat_map(part => kept_by(part, no_names)),
+    all.flat_map(part => kept_by(part, names)),
+    all,
+    names,
+  )
+
+  if not all.is_empty() { parts_lose_only(all[..all.size - 1], names, no_names) }
 }
 
 fn check_whole(robot: Robot) -> Report {
@@ -68,9 +137,15 @@ fn check_parts(robot: Robot, placeholder_names: Set<Text>) -> Report {
   claim judges_matter(result.findings, robot)
   claim judges_meshes(result.findings, robot)
   claim every finding in result.findings { not is_about_tree(finding.check) }
+  claim result.findings == robot.parts.flat_map(part => kept_by(part, placeholder_names))
+  claim counts_losses(result.notes, robot.parts, placeholder_names)
 
   var report = Report {}
-  for part in robot.parts {
+  for at, part in robot.parts {
+    invariant report.findings
+      == robot.parts[..at].flat_map(each => kept_by(each, placeholder_names))
+    invariant counts_losses(report.notes, robot.parts[..at], placeholder_names)
+
     report.findings.append(parts.mesh_faults(part))
     if placeholder_names.has(part.name) {
       report.add(placeholders.leave_out(part, check_part(part)))

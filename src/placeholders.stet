@@ -23,6 +23,6 @@ pub fn leave_out(part: Part, found: [Finding]) -> Report {
   Report { findings: kept, notes: [note(part, found.size - kept.size)] }
 }
 
-fn note(part: Part, count: Int) -> Note {
+pub fn note(part: Part, count: Int) -> Note {
   Note { line: part.line, message: "findings left out for the placeholder '{part.name}': {count}" }
 }
