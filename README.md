@@ -51,17 +51,20 @@ A cylinder that stands on its end touches the ground at eight points of its rim.
 ## What's proved, and what's tested
 The proofs start from the robot as it was read from the file, and cover every run that doesn't crash. That none crashes is only tested.
 
-Proved, as far as what's printed and the exit code:
+It's proved that every finding and every note gets a printed line. The words and numbers on those lines, their order, and that nothing else is printed are only tested.
+
+These are proved too:
 - **The tree.** There's a finding about the tree exactly when it's broken: two parts or two joints share a name, a joint names no part, or the parts aren't one base with exactly one parent for each of the others and no loops. Which fault is named, and at which line, is only tested.
 - **Mass.** Every mass that isn't above zero is reported, at the line that it was read from. The one exception is a part whose mass and inertia are all zeros, which is taken for a frame of reference even if it has shapes.
 - **Inertia.** If the mass is above zero, the inertia is reported unless its principal moments are all positive and none is more than the other two together, give or take a part in a billion and 1e-50 kg·m². Working out those moments is only tested.
-- **No false alarm about those two.** There's no `impossible-mass` or `impossible-inertia` finding if every `<inertial>` has a positive mass and such moments, with the least at least 1e-30 kg·m² and a ten-billionth of the greatest. That a real part also passes the tests of its density and shapes is only tested.
+- **No false alarm about those two.** There's no `impossible-mass` or `impossible-inertia` finding if every `<inertial>` has a positive mass and such moments, and no moment is below 1e-30 kg·m² or a ten-billionth of the greatest. That a real part also passes the tests of its density and shapes is only tested.
 - **Lost meshes.** If any part's mesh was found to be missing or bad, the report has a `missing-mesh` or `bad-mesh` error. Finding that out, and that each one is named at its line, is only tested.
-- **Placeholders.** Naming them adds no finding and changes none. The only findings that go are from the tests of a placeholder by itself, and never an impossible mass or inertia, so all of the above holds with placeholders too. Each gets a note with the number that it lost, and those numbers add up to all that went. A name that's no part's gets no report, and an exit code of 2. That the names are those on the command line, and the notes' words, lines and order, are only tested.
-- **The report.** A line is printed for every finding and every note, and the exit code is 0 just if there are no findings, or for `--help`. What those lines say is only tested.
+- **Placeholders.** Naming them adds no finding and changes none. Only findings about a placeholder's own values are left out, and all of the rules above still hold. Each placeholder gets a note, and every finding that's left out is counted for one of those notes. If a name isn't that of a part, there's no report, and the exit code is 2. That the names are those on the command line is only tested.
+- **Findings with one cause.** Several findings that one correction clears may be printed as one, but that never leaves a faulty part or joint with none.
+- **The exit code.** A model that's checked exits with 0 if it has no findings, and with 1 if it has any. One that can't be read as URDF exits with 2. The proofs don't cover the exit code for `--help` or a mistyped option.
 
 Checked on every run:
-- Before a unit correction is suggested, the failed test is run again with it, on that part, joint or pair of twins. It's proved that the check of one part or joint offers no correction that fails that second run, and that choosing corrections never drops all of the findings. That twins are given the right second run, and that it matches typing the correction into the file, is only tested. For twins, the mirror plane is found again too, and the correction is dropped if that has moved.
+- Before a unit correction is suggested, the failed test is run again with it, on that part, joint or pair of twins. For a part or a joint, it's proved that a correction is offered only if it passes that second run. For twins that's only tested, and a correction is also dropped if it would move the mirror plane. That the second run matches typing the correction into the file is only tested.
 - A broken tree whose fault can't be named stops the program, and isn't passed.
 
 Only tested, on generated robots:
