@@ -1,7 +1,7 @@
 # Notes
 
 ## Open questions
-- **May a placeholder have an impossible mass or inertia?** The ticket leaves out the findings about a placeholder's mass and inertia, but doesn't name rule 2, which says that those two are always reported. So `impossible-mass` and `impossible-inertia` stay, and a placeholder with a mass of 0 and some inertia, or with a gram and no inertia, still exits with 1. Token values that are merely `too-dense` or `too-compact` are left out, as the ticket's camera is both.
+None.
 
 ## Rules that must always hold
 1. A robot is accepted only if every part except the base has exactly one parent, with no loops. A robot that is built that way is never called broken.
