@@ -861,3 +861,51 @@ test "a placeholder has to be a part's exact name" with scenarios {
     expect run_command("--help").stdout.contains("--placeholder NAME")
   })
 }
+
+// What follows are the owner's examples of verdicts that are easy to get wrong.
+fn needle(line: Int, name: Str, moment: Str) -> Text {
+  "{line}: error: '{name}' has too little inertia about one axis: with a least moment of {moment} kg·m², its 0.6 kg would be denser than any material [too-compact]"
+}
+
+fn walker_with_izz(izz: Str) -> Text { walker.utf8_lossy().replace(`izz="0.00025"`, "izz='{izz}'") }
+
+test "legs that would be needles are too compact" {
+  expect_printed(walker_with_izz("0.00000025"), 1, [
+    "-:{needle(26, "left_leg", "2.5e-7")}",
+    "-:{needle(64, "right_leg", "2.5e-7")}",
+    compared,
+    "walker (6 parts, 5 joints): 2 errors, 0 warnings",
+  ])
+
+  expect examine("-", walker_with_izz("0.000007004")).exit_code == 1
+  expect examine("-", walker_with_izz("0.000007007")).exit_code == 0
+}
+
+test "a needle is told from a rod and a plate, and a placeholder may be one" with scenarios {
+  racked = [
+    ("over", "0.6", "0.004625 0.004625 7.1e-06"),
+    ("under", "0.6", "0.004625 6.9e-06 0.004625"),
+    ("plate", "0.5", "0.001 0.002 0.003"),
+    ("probe", "0.6", "2.5e-07 0.004625 0.004625"),
+  ].map(
+    ((name, mass, moments)) => bolted(
+      "world",
+      "0 0 0",
+      name,
+      part(name, mass, moments, "0 0 0", []),
+    )
+  )
+
+  model = "<robot name='rack'>\n<link name='world'/>\n{racked.join("\n")}\n</robot>"
+  names = "'over', 'under', 'plate' and 'probe'"
+  with_tool(() => {
+    expect_report("--placeholder probe", model, 1, [
+      needle(14, "under", "0.0000069"),
+      left_out(25, "probe", 1),
+      "4: note: there were no shapes to compare with the mass and joints of {names}",
+      untwinned,
+      unstood(names),
+      "rack (5 parts, 4 joints): 1 error, 0 warnings",
+    ])
+  })
+}
