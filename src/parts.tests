@@ -209,6 +209,54 @@ test "an inertia is impossible just if it takes a negative mass, in any axes" (
     == if is_real { "" } else { "1 impossible_inertia" }
 }
 
+// Returns the <inertial> of a body that's turned any way. Along each of its own axes, `spreads` has
+// the mean square of its matter's distance from its center.
+fn spread_out(mass: F64, spreads: Vector, edit rng: random.Rng) -> Text {
+  turn = surfaces.any_turn(edit rng)
+  points = [(mass * spreads.x, turn.x), (mass * spreads.y, turn.y), (mass * spreads.z, turn.z)]
+  inertial("{mass}", inertia_of(points, 0.0), rpy: helpers.written(surfaces.any_vector(edit rng)))
+}
+
+// From a millimeter to a meter.
+fn any_length(edit rng: random.Rng) -> F64 { 1000.0.pow(-rng.float()) }
+
+// Of all bodies with one mass and one spread along an axis, a spheroid has the least moment about
+// it.
+test "a needle is too compact just if it's denser than any material, whatever its shapes" (
+  seed: u64,
+) {
+  var rng = random.new(seed)
+  [radius, reach] = [any_length(edit rng), any_length(edit rng)].sorted_by(length => length)
+    else panic("there are two")
+  density = [20.0, 22_590.0, 24_990.0, 25_010.0, 700_000.0][rng.below(5)]
+  matter = spread_out(
+    density * 4.0 / 3.0 * pi * radius * radius * reach,
+    vec3(radius * radius, radius * radius, reach * reach) / 5.0,
+    edit rng,
+  )
+
+  for shapes in ["", any_mesh, shape("box size='0.1 0.1 0.1'"), shape("sphere radius='0'")] {
+    expect faults(part_with(matter + shapes)).count(finding => finding.check == :too_compact)
+      == if density > 25_000.0 { 1 } else { 0 }
+  }
+}
+
+test "a real bar, foil, wire, tube or dumbbell is never too compact" (seed: u64) {
+  var rng = random.new(seed)
+  (a, b, c) = (any_length(edit rng), any_length(edit rng), any_length(edit rng))
+  (bore, foil) = (a * rng.float(), c / 1e4)
+  across_tube = (a * a + bore * bore) / 4.0
+  for (volume, spreads) in [
+    (a * b * c, vec3(a * a, b * b, c * c) / 12.0),
+    (a * b * foil, vec3(a * a, b * b, foil * foil) / 12.0),
+    (pi * a * a * b, vec3(a * a / 4.0, a * a / 4.0, b * b / 12.0)),
+    (pi * (a * a - bore * bore) * b, vec3(across_tube, across_tube, b * b / 12.0)),
+    (8.0 / 3.0 * pi * a.powi(3), vec3(a * a, a * a, a * a + 5.0 * (a + b).powi(2)) / 5.0),
+  ] {
+    expect faults(part_with(spread_out(25_000.0 * volume, spreads, edit rng))) == []
+  }
+}
+
 // The rest of this file draws parts that have a mesh, and a few small solids to collide with.
 data Contact { kind: Kind, sizes: [u8; 3], at: [i8; 3], rpy: [i8; 3] }
 type Contacts = List<Contact> where 1 <= it.size <= 4
