@@ -31,7 +31,7 @@ A placeholder keeps its weight and its place, so the findings about the tree, it
 | | It reports |
 |-|-|
 | The tree | Duplicate or unknown names, parts with two parents or none, and loops |
-| Parts | A mass, inertia or size that nothing could have. A density, center of mass or inertia that doesn't fit the part's shapes. A moving part with no mass, or a free base that has shapes but no mass for its joints to push on |
+| Parts | A mass, inertia or size that nothing could have, such as too little inertia about one axis for the densest material. A density, center of mass or inertia that doesn't fit the part's shapes. A moving part with no mass, or a free base that has shapes but no mass for its joints to push on |
 | Meshes | With `--meshes`, one that's missing or isn't a sound STL file. The others are tested as shapes |
 | Joints | A zero axis, reversed or huge limits, angles in degrees, and a part that floats far from its parent |
 | Symmetry | Twins that differ in parent, position, axis, range, motor, mass, inertia or shape, and a limb with no twin |
@@ -74,7 +74,7 @@ Only tested, on generated robots:
 - **Skipped tests.** Five kinds of fault are hidden behind meshes, missing values, misnamed twins, a `world` and a broken tree. Each has to be reported, or a note has to say that its test wasn't run. So do a load with no mass, a part that's far from a bare frame, and a part that carries just one twin.
 - **Motor loads,** against the change in the robot's potential energy.
 - **Parts with no mass,** in trees of any joints and in any order in the file. Just the moving ones and a free base are reported.
-- **Real and impossible bodies,** from the file to the verdict. A real body with an unmeasured mesh that lies within the ball is never too dense, off its shapes or too spread out, and a mesh excuses nothing that the ball would fail.
+- **Real and impossible bodies,** from the file to the verdict. A needle is `too-compact` just if it's denser than any material, in any axes, and real bars, foils, wires, tubes and dumbbells never are. A real body with an unmeasured mesh that lies within the ball is never too dense, off its shapes or too spread out, and a mesh excuses nothing that the ball would fail.
 - **Quaternions.** Some or all of a robot's turns are rewritten as quaternions, and its findings, lines and notes have to stay the same. The exceptions are that only `rpy` can be over a full turn, or get a correction for degrees, which stands in for the later findings that it clears.
 - **Meshes.** They're stored as text or binary, shuffled, and in random axes, origins and units. Apart from `oversized`, a box's mesh has to get the box's verdicts, as a part, a parent, a twin and a foot, and other shapes the same verdicts however they're stored. Each suggested `scale` is typed in. Hulls are checked point by point, and files are cut short and damaged. That no mesh is read from outside DIR is tested with `..`, absolute paths and links.
 - **Placeholders.** Any of a faulty robot's parts are named, and the whole report has to be the one without them, less their own findings, and with their notes first.

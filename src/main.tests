@@ -568,11 +568,12 @@ test "a mesh counts as its hull, and not as its box or its own volume" with scen
           "5: error: 'wedge' has its center of mass 0.1414 m outside its shapes [center-outside]",
           "  hint: the <origin> in <inertial> should be near those of the shapes",
           "13: error: 'dumbbell' is denser than any material: 0.9 kg in 0.00003 m³ is 30000 kg/m³ [too-dense]",
+          "14: error: 'dumbbell' has too little inertia about one axis: with a least moment of 0.000015 kg·m², its 0.9 kg would be denser than any material [too-compact]",
           "21: error: 'bar' has too much inertia: its mass would have to be 0.0878 m from an axis, but its shapes reach only 0.03536 m [inertia-too-large]",
           "  hint: ixx, iyy and izz may be in the wrong order, or the shape turned without its <inertial>",
           untwinned,
           unstood("'wedge', 'dumbbell' and 'bar'"),
-          "rack (4 parts, 3 joints): 3 errors, 0 warnings",
+          "rack (4 parts, 3 joints): 4 errors, 0 warnings",
         ],
       )
   })
@@ -877,8 +878,9 @@ test "legs that would be needles are too compact" {
     "walker (6 parts, 5 joints): 2 errors, 0 warnings",
   ])
 
+  // A larger izz leaves a little less spread along the leg, which takes the limit to 0.00000700702.
   expect examine("-", walker_with_izz("0.000007004")).exit_code == 1
-  expect examine("-", walker_with_izz("0.000007007")).exit_code == 0
+  expect examine("-", walker_with_izz("0.000007008")).exit_code == 0
 }
 
 test "a needle is told from a rod and a plate, and a placeholder may be one" with scenarios {

@@ -341,12 +341,12 @@ test rods {
 
 test "a wire's least moment isn't rounded away in the inertia that's offered for copying" {
   lines = [link("base", cube())]
-    + [("left", "", "1e-8"), ("right", "-", "1e-7")].map(((name, y, izz)) => {
-      link(name, inertial("0.2", "0.0015 0.0015 {izz}"))
+    + [("left", "", "1e-10"), ("right", "-", "1e-9")].map(((name, y, izz)) => {
+      link(name, inertial("0.002", "1.5e-5 1.5e-5 {izz}"))
         + joint("fixed", "base", name, origin("0 {y}0.2 0"))
     })
 
-  expect report_on(robot_file(lines)).findings[0].hint is some(hint) and hint.contains("izz=1e-8")
+  expect report_on(robot_file(lines)).findings[0].hint is some(hint) and hint.contains("izz=1e-10")
 }
 
 type Digits = Int where 3 <= it <= 6

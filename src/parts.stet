@@ -122,7 +122,12 @@ fn impossible_values(part: Part) -> List<Finding> {
 
   var found = part.solids().filter_map(solid => impossible_shape(part.name, solid))
   inertial = part.matter() else return found
-  if impossible_inertial(part.name, inertial) is some(finding) { found.push(finding) }
+  if impossible_inertial(part.name, inertial) is some(finding) {
+    found.push(finding)
+  } else if not found.is_empty() and too_compact(part.name, inertial) is some(finding) {
+    found.push(finding)  // It needs no shapes, so an impossible one doesn't hide it.
+  }
+
   found
 }
 
@@ -308,9 +313,13 @@ fn beyond_reach(name: Str, inertial: Inertial, radius: F64, reach: F64, hint: St
   }
 }
 
+fn too_compact(name: Str, inertial: Inertial) -> Finding? {
+  tighter_than_ball(name, inertial) else thinner_than_needle(name, inertial)
+}
+
 // Nothing of the same mass has less inertia than a ball of the densest material, whatever its
 // shape.
-fn too_compact(name: Str, inertial: Inertial) -> Finding? {
+fn tighter_than_ball(name: Str, inertial: Inertial) -> Finding? {
   ball_radius = (inertial.mass / highest_density / (4.0 / 3.0 * pi)).cbrt()
   least = 0.4 * inertial.mass * ball_radius * ball_radius
   average = (inertial.inertia.x.x + inertial.inertia.y.y + inertial.inertia.z.z) / 3.0
@@ -320,6 +329,23 @@ fn too_compact(name: Str, inertial: Inertial) -> Finding? {
     line: inertial.inertia_line,
     message: "'{name}' has too little inertia for {rounded(inertial.mass)} kg: its moments average "
       + "{rounded(average)} kg·m², and even a ball of the densest material has {rounded(least)}",
+  }
+}
+
+// Nothing whose mass is spread as far along an axis has less inertia about it than a spheroid of
+// the densest material. Only the least moment is tried, since a plate has no spread along the axis
+// of its greatest.
+fn thinner_than_needle(name: Str, inertial: Inertial) -> Finding? {
+  Moments { least, middle, greatest } = inertia.principal_moments(inertial.inertia)
+  spread = (middle + greatest - least) / (2.0 * inertial.mass)  // The mean square along that axis.
+  half_length = (5.0 * spread).sqrt()
+  radius_squared = inertial.mass / highest_density / (4.0 / 3.0 * pi * half_length)
+  if least >= 0.4 * inertial.mass * radius_squared { return none }
+  Finding {
+    check: :too_compact,
+    line: inertial.inertia_line,
+    message: "'{name}' has too little inertia about one axis: with a least moment of {rounded(least)} kg·m², "
+      + "its {rounded(inertial.mass)} kg would be denser than any material",
   }
 }
 
