@@ -911,3 +911,22 @@ test "a needle is told from a rod and a plate, and a placeholder may be one" wit
     ])
   })
 }
+
+test "a hopper whose leg has no collision shape is told that its legs weren't tested" {
+  hip = helpers.origin("0.15 0 0") + "<axis xyz='0 1 0'/><limit effort='1'/>"
+  model = """
+    <robot name="hopper">
+    <link name="body">{helpers.inertial("5", "0.03 0.03 0.03")}
+    {sketches.solid("box size='0.2 0.2 0.2'", "0 0 0")}</link>
+    {helpers.joint("continuous", "body", "leg", hip)}
+    <link name="leg">{helpers.inertial("0.1", "4e-5 4e-5 4e-5", "-0.15 0 -0.2")}
+    {helpers.shape("box size='0.05 0.05 0.05'", "-0.15 0 -0.2")}</link>
+    </robot>
+    """
+
+  expect_printed(model, 0, [
+    no_twins,
+    "-:2: note: 'body' touches the ground itself, so no legs were tested for carrying it",
+    "hopper (2 parts, 1 joint): no faults found",
+  ])
+}
