@@ -84,6 +84,50 @@ test "an arm that brushes the ground doesn't carry the base" {
     .any(note => note.message.contains("no legs were tested"))
 }
 
+// Where a part's shape is. Only one that collides, and is low, can touch the ground.
+type Sole = missing | visual | high | low
+
+// Each part hangs from an earlier one. Its shape is well ahead of its joint, which has no strength.
+data Member { parent: u8, moves: Bool, sole: Sole }
+type Members = List<Member> where it.size <= 4
+
+fn Sole.written(self) -> Text {
+  match self {
+    :missing => ""
+    :visual => shape("sphere radius='0.1'", "0.3 0 -0.5")
+    :high => collision("sphere radius='0.1'", "0.3 0 0")
+    :low => collision("sphere radius='0.1'", "0.3 0 -0.5")
+  }
+}
+
+test "a robot with a joint that moves has its legs tested, or is told that they weren't" (
+  members: Members,
+  is_base_low: Bool,
+  is_afloat: Bool,
+) {
+  matter = inertial("1", "0.004 0.004 0.004")
+  base = if is_base_low { Sole.low } else { Sole.high }
+  var lines: List<Text> = [link("p0", matter + base.written())]
+  for at, member in members {
+    (parent, name) = ("p{Int(member.parent) % (at + 1)}", "p{at + 1}")
+    kind = if member.moves { "continuous" } else { "fixed" }
+    lines.push(link(name, matter + member.sole.written()))
+    lines.push(joint(kind, parent, name, "<axis xyz='0 1 0'/><limit effort='0'/>"))
+  }
+
+  // What holds it in a world, and whatever else is there, is no part of the robot.
+  if is_afloat {
+    lines.push(link("world") + joint("floating", "world", "p0"))
+    lines.push(link("door", matter) + joint("continuous", "world", "door"))
+  }
+
+  report = report_on(robot_file(lines))
+  is_tested = report.findings.any(finding => finding.check == :weak_leg)
+  is_told = report.notes.any(note => note.message.contains("no legs were tested"))
+  expect (is_tested or is_told) == members.any(member => member.moves)
+  expect not (is_tested and is_told)
+}
+
 test "a floating part hides what the feet carry" {
   lines = [
     post("sphere radius='0.1'", "0.1 0 0.9"),
