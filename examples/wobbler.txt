@@ -9,4 +9,5 @@ wobbler.urdf:82: error: 'right_foot' doesn't mirror 'left_foot' (line 44): its i
 wobbler.urdf:95: error: joint 'neck' can't hold up its load of 0.5 kg: that takes 0.1962 N·m, and its effort limit is 0.1 [weak-motor]
   hint: the heaviest part that it carries is 'head' (line 97), at 0.5 kg
 wobbler.urdf:2: note: left and right were compared in the plane y = 0
+wobbler.urdf:3: note: 'torso' touches the ground itself, so no legs were tested for carrying it
 wobbler (6 parts, 5 joints): 4 errors, 1 warning

@@ -52,7 +52,8 @@ fn stand(robot: Robot, resting: Pose, top: Size) -> Report {
   claim findings.are_of_other_kinds(result.findings)
 
   carried = motors.loads(robot, resting)
-  feet = find_feet(robot, resting, top)
+  bodies = bodies_below(robot, resting, top)
+  feet = find_feet(robot, resting, top, bodies)
   if feet.is_empty() or not carried[top].mass > 0.0 {
     message = "standing wasn't tested, since that needs a mass and collision shapes, with no meshes or floating parts"
     return Report { notes: [Note { line: robot.line, message }] }
@@ -61,7 +62,7 @@ fn stand(robot: Robot, resting: Pose, top: Size) -> Report {
   var report = Report { findings: findings.present([tips_over(robot, top, carried[top], feet)]) }
   if not feet.has(top) {
     report.findings.append(weak_legs(robot, resting, carried, carried[top].mass, feet))
-  } else if feet.size > 1 {
+  } else if bodies.any(body => body is not none and body != top) {
     base = robot.parts[top]
     message = "'{base.name}' touches the ground itself, so no legs were tested for carrying it"
     report.notes.push(Note { line: base.line, message })
@@ -70,18 +71,26 @@ fn stand(robot: Robot, resting: Pose, top: Size) -> Report {
   report
 }
 
-// Finds no feet if it can't tell what touches the ground.
-fn find_feet(robot: Robot, resting: Pose, top: Size) -> Feet {
-  var bodies = List<Size?>.filled(robot.parts.size, none), placed = List<(Size, Solid)>()
+// Gives each of the robot's parts the topmost one that it's fixed to. The rest of a world has none.
+fn bodies_below(robot: Robot, resting: Pose, top: Size) -> List<Size?> {
+  var bodies = List<Size?>.filled(robot.parts.size, none)
   bodies[top] = top
   for part in resting.order {
     if resting.mounts[part] is some(mount) and bodies[mount.parent] is some(above) {
-      kind = robot.joints[mount.joint].kind
-      if kind == :floating { return Map() }
-      bodies[part] = if kind == :fixed { above } else { part }
+      bodies[part] = if robot.joints[mount.joint].kind == :fixed { above } else { part }
     }
+  }
 
+  bodies
+}
+
+// Finds no feet if it can't tell what touches the ground.
+fn find_feet(robot: Robot, resting: Pose, top: Size, bodies: [Size?]) -> Feet {
+  var placed = List<(Size, Solid)>()
+  for part in resting.order {
     body = bodies[part] else continue
+    floats = resting.mounts[part] is some(mount) and robot.joints[mount.joint].kind == :floating
+    if floats and part != top { return Map() }
     if robot.parts[part].collision.has_unmeasured_mesh { return Map() }
     for solid in robot.parts[part].collision.solids {
       placed.push((body, solids.placed(solid, resting.frames[part])))
