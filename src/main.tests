@@ -930,3 +930,57 @@ test "a hopper whose leg has no collision shape is told that its legs weren't te
     "hopper (2 parts, 1 joint): no faults found",
   ])
 }
+
+// An arm whose links are lettered after its axes. Each joint and its link take 18 lines.
+fn lettered_arm(prefix: Str, y: Str) -> Text {
+  links = [
+    ("s", "2.0", "0.002733", "0.002133"),
+    ("l", "1.75", "0.002392", "0.001867"),
+    ("u", "1.5", "0.00205", "0.0016"),
+    ("r", "1.25", "0.001708", "0.001333"),
+    ("b", "1.0", "0.001367", "0.001067"),
+    ("t", "0.75", "0.001025", "0.0008"),
+  ]
+
+  motor = "<axis xyz='0 1 0'/>\n<limit lower='-1' upper='1' effort='50'/>\n"
+  var text = "", parent = "base", xyz = "0 {y} 0.1"
+  for at, (letter, mass, across, along) in links {
+    name = "{prefix}link_{letter}"
+    text.add(mount("{prefix}joint_{at + 1}", "revolute", parent, name, xyz, motor) + "\n")
+    text.add(weighed(name, "0 0 0.05", mass, [across, across, along], "box size='0.08 0.08 0.1'"))
+    text.add("\n")
+    parent = name
+    xyz = "0 0 0.1"
+  }
+
+  text
+}
+
+fn on_bench(name: Str, arms: Str) -> Text {
+  base = weighed("base", "0 0 0.05", "20", ["0.6167", "0.1667", "0.75"], "box size='0.3 0.6 0.1'")
+  bolt = mount("bolt", "fixed", "world", "base", "0 0 0")
+  "<robot name='{name}'>\n<link name='world'>\n</link>\n{bolt}\n{base}\n{arms}</robot>"
+}
+
+const benched =
+  "-:9: note: standing wasn't tested for 'base', since what's joined to the world needn't stand"
+
+test "an arm's links that are lettered l and r aren't twins" {
+  expect_printed(on_bench("arm", lettered_arm("", "0")), 0, [
+    "-:45: note: 'link_l' and 'link_r' couldn't be compared with a part on the other side",
+    no_twins,
+    benched,
+    "arm (8 parts, 7 joints): no faults found",
+  ])
+}
+
+test "two lettered arms are compared link by link" {
+  (left, right) = (lettered_arm("arm_left_", "0.2"), lettered_arm("arm_right_", "-0.2"))
+  expect examine("-", on_bench("arms", left + right)).exit_code == 0
+  expect_printed(on_bench("arms", left + right.replace("1.25", "0.9")), 1, [
+    "-:192: error: 'arm_right_link_r' doesn't mirror 'arm_left_link_r' (line 84): its mass is 0.9 kg, not 1.25 [mirror-mass]",
+    "-:1: note: left and right were compared in the plane y = 0",
+    benched,
+    "arms (14 parts, 13 joints): 1 error, 0 warnings",
+  ])
+}
