@@ -1,4 +1,5 @@
-import ./helpers { cube, joint, link, report_on, robot_file, verdict }
+import random
+import ./helpers { cube, inertial, joint, link, origin, report_on, robot_file, verdict }
 
 // The base is on line 1. "a>b" adds a cube b that turns on a, and "a.b" a frame b that's fixed to
 // a. Each takes one line.
@@ -50,4 +51,74 @@ test "a base that has a twin isn't compared with it" {
 
 test "a bare frame that one side's limb hangs from is no fault" {
   expect faults("base>left_arm base.right_mount right_mount>right_arm") == ""
+}
+
+// Returns the verdict on one arm or two, whose links have these labels. The right arm may be cut
+// short, or have a link that's too heavy, and the file is in any order.
+fn arms_verdict(labels: [Str], seed: u64) -> Text {
+  var rng = random.new(seed)
+  style = ["arm_@_link_#", "#_@", "@Joint-#"][rng.below(3)]
+  sides = [["left", "right"], ["l", "r"]][rng.below(2)]
+  (cut, heavy) = (rng.below(10), rng.below(10))
+  var lines: List<Text> = [link("base", cube())]
+  for side in 0..rng.between(1, 2) {
+    var parent = "base"
+    for at, label in if side == 1 { labels.first_items(cut) } else { labels } {
+      name = style.replace("@", sides[side]).replace("#", label)
+      mass = 1 + at + if side == 1 and at == heavy { 9 } else { 0 }
+      place = if at == 0 { ["0 0.2 0", "0 -0.2 0"][side] } else { "0 0 0.1" }
+      lines.push(
+        link(name, inertial("{mass}", "0.1 0.1 0.1"))
+          + joint("continuous", parent, name, origin(place))
+      )
+      parent = name
+    }
+  }
+
+  rng.shuffle(edit lines)
+  verdict(lines)
+}
+
+test "arms get the same verdicts whether their links are lettered or numbered" (seed: u64) {
+  var rng = random.new(seed)
+  var letters: List<Str> = ["s", each("l", "L"), "u", "r", "b", "t"]
+  rng.shuffle(edit letters)
+  expect arms_verdict(letters, seed) == arms_verdict(["1", "2", "3", "4", "5", "6"], seed)
+}
+
+table Naming | left: Str  | right: Str  | is_lone: Bool {
+  letter     | "link_l"   | "link_r"    | true
+  capital    | "LHip"     | "RHip"      | true
+  word       | "left_leg" | "right_leg" | false
+  front      | "FL_hip"   | "FR_hip"    | false
+  joined     | "lleg"     | "rleg"      | false
+}
+
+// Part n hangs from an earlier one. The two that are named differ in mass.
+test "a lone letter is a side just if neither part is above the other, and a word always is" (
+  parents: [u8; 5],
+  places: [u8; 2],
+  naming: Naming,
+) {
+  parent_of = List.filled_by(6, at => if at == 0 { 0 } else { Int(parents[at - 1]) % at })
+  left = Int(places[0]) % 6
+  right = (left + 1 + Int(places[1]) % 5) % 6
+  var names = List.filled_by(6, at => "p{at}")
+  names[left] = naming.left
+  names[right] = naming.right
+  report = report_on(robot_file(List.filled_by(6, at => {
+    link(names[at], inertial(if at == left { "2" } else { "1" }, "0.1 0.1 0.1"))
+      + if at == 0 { "" } else { joint("continuous", names[parent_of[at]], names[at]) }
+  })))
+
+  var above = max(left, right)
+  while above > min(left, right) { above = parent_of[above] }
+  if above == 0 and min(left, right) == 0 or above == min(left, right) and naming.is_lone {
+    expect report.findings == []
+    expect report.notes.any(note => {
+      [naming.left, naming.right, "couldn't be compared"].all(words => note.message.contains(words))
+    })
+  } else {
+    expect report.findings.any(finding => finding.check == :mirror_mass)
+  }
 }
