@@ -81,6 +81,7 @@ Symmetry
 - The trunk is the first part with a mass or a shape that has limbs below it, or else the heaviest part outside the limbs.
 - A finding is at the right twin's line and names the left's, though either may be the wrong one.
 - Below a part that's out of place, only masses and motors are compared.
+- The l or r of a name such as `lleg` or `FL_hip` isn't a lone letter, and is a side wherever the part is. Twins never differ in a letter that isn't a side for one of them.
 - A part is reported for having no twin only if its name says "left" or "right" in full. One with just a letter for its side gets a note, and so does one that carries one twin and not the other. A fixed part with no mass or shapes needs no twin if a twin hangs from it. Twin frames of reference outside any limb, such as a camera's eyes, aren't compared.
 
 Motors and standing

@@ -40,6 +40,8 @@ A placeholder keeps its weight and its place, so the findings about the tree, it
 
 Twins are found by name, as in `left_arm`, `LHipYaw`, `leg_l1` or `FL_hip`, and a part whose name gives no side isn't compared with any other, though it gets a note if it's in a limb. A turn may be written as `rpy` or as `quat_xyzw`. The units that it tries are millimeters, centimeters, inches, grams, degrees and CAD programs' units of inertia. NOTES.md has the tolerances.
 
+An arm's links may be lettered after its axes, as in `link_s`, `link_l`, `link_u` and `link_r`. So a lone l or r isn't a side if swapping just that letter names a part above or below this one in its own chain. Such parts may still be twinned by another word, as `arm_left_link_l` and `arm_right_link_l` are. If they aren't, a note says that they couldn't be compared. A full "left" or "right" is always a side. This rule has its limits: an `r_leg` that's hung from `l_leg` by mistake gets only that note, and a `link_l` and a `link_r` on different branches are still taken for twins.
+
 Without `--meshes DIR`, no mesh is opened, and only boxes, cylinders and spheres are measured. With it, each `filename` is looked for in DIR by its longest ending, so `package://bot/meshes/leg.stl` may be `bot/meshes/leg.stl`, `meshes/leg.stl` or `leg.stl`. STL files are measured, in text or binary, and tested as boxes are. A `scale` is suggested for one that's in the wrong unit. Other formats and flat meshes stay unmeasured, and a note names their parts.
 
 A mesh counts as one solid, the convex hull of its points, so its hollows are filled. That has its limits: a tube or a bracket that's too heavy for its own material may pass, a very light frame may be called lighter than air, and twins that differ only in a hole or a dent aren't told apart by their shapes.
@@ -68,7 +70,7 @@ Checked on every run:
 - A broken tree whose fault can't be named stops the program, and isn't passed.
 
 Only tested, on generated robots:
-- **Symmetry.** Robots are mirrored exactly and written in random axes, with the trunk's origin and center of mass off its middle, and have to pass. With one of ten kinds of difference planted, they have to fail. Other tests draw the pose in which a robot is bolted down, hands and their fingers, parts of many shapes, thin parts and limbs that are plain copies. Limbs that mirror about the base's or the trunk's origin pass even if the trunk is to one side, with a note. If the trunk or a hand has no shapes that can be measured, or only meshes, the plane may be a guess that hides a limb, and a note then says so.
+- **Symmetry.** Robots are mirrored exactly and written in random axes, with the trunk's origin and center of mass off its middle, and have to pass. With one of ten kinds of difference planted, they have to fail. Other tests draw the pose in which a robot is bolted down, hands and their fingers, parts of many shapes, thin parts and limbs that are plain copies. Lettered arms have to get the verdicts of numbered ones. Limbs that mirror about the base's or the trunk's origin pass even if the trunk is to one side, with a note. If the trunk or a hand has no shapes that can be measured, or only meshes, the plane may be a guess that hides a limb, and a note then says so.
 - **Corrections.** The printed tags are typed into the file, however it's laid out, and the finding has to be gone when the whole file is checked again.
 - **Lines.** Each finding has to be at the right attribute of the part or joint that it names, and if it repeats a value from the file, that has to be on the line. An inertia is reported at its tag.
 - **Skipped tests.** Five kinds of fault are hidden behind meshes, missing values, misnamed twins, a `world` and a broken tree. Each has to be reported, or a note has to say that its test wasn't run. So do a load with no mass, a part that's far from a bare frame, and a part that carries just one twin. A robot with a joint that moves has its legs tested or gets a note, whichever of its parts have collision shapes.

@@ -15,11 +15,14 @@ pub type Limbs {
   anchors: List<Anchor>,
   is_limb: List<Bool>,
   is_finger: List<Bool>,
+  labels: List<sides.Labels>,
 }
 
 pub fn find(robot: Robot, resting: Pose) -> Limbs {
+  (names, branches) = (robot.parts.map(part => part.name), resting.branches())
+  labels = sides.labels_in(names, (a, b) => branches[a].overlaps(branches[b]))
   var twins = List<Size?>.filled(robot.parts.size, none), pair_at = Map<Size, Pair>()
-  for pair in sides.pair_up(robot.parts.map(part => part.name)) {
+  for pair in sides.pair_up(names, labels) {
     twins[pair.left] = pair.right
     twins[pair.right] = pair.left
     pair_at[pair.left] = pair
@@ -49,7 +52,7 @@ pub fn find(robot: Robot, resting: Pose) -> Limbs {
   }
 
   is_finger = finger_parts(robot, resting, twins)
-  Limbs { pairs, twins, anchors, is_limb, is_finger }
+  Limbs { pairs, twins, anchors, is_limb, is_finger, labels }
 }
 
 // Marks the fingers of a lone gripper, and what hangs from them. If there's a gripper on each side,
@@ -157,16 +160,15 @@ pub fn Limbs.unmatched(self, robot: Robot, resting: Pose) -> Report {
   (is_spacer, is_one_sided) = (@spacers(robot, resting), @one_sided_parts(resting))
   for number in resting.order {
     part = robot.parts[number]
-    mount = resting.mounts[number] else {
-      if @twins[number] is some(twin) { skipped.extend([number, twin]) }
-      continue
-    }
-
-    if @twins[number] is not none or not @is_limb[number] { continue }
-    if is_reported[mount.parent] {
+    if @twins[number] is some(twin) {
+      if number == resting.base { skipped.extend([number, twin]) }
+    } else if @is_limb[number]
+        and resting.mounts[number] is some(mount)
+        and is_reported[mount.parent] {
       is_reported[number] = true
-    } else if is_spacer[number] {
-      continue
+    } else if number == resting.base or not @is_limb[number] or is_spacer[number] {
+      // Such a part needs no twin, but one that only seems to have one gets the note.
+      if not @labels[number].is_empty() { skipped.push(number) }
     } else if sides.is_plainly_sided(part.name) {
       is_reported[number] = true
       report.findings.push(Finding {

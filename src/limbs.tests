@@ -49,6 +49,11 @@ test "a base that has a twin isn't compared with it" {
   expect report.notes[1].message.starts_with("'left_half' and 'right_half' couldn't be compared")
 }
 
+test "bare frames that are lettered l and r in one chain get the note too" {
+  expect notes("base.link_l link_l.link_r")
+    .has("'link_l' and 'link_r' couldn't be compared with a part on the other side")
+}
+
 test "a bare frame that one side's limb hangs from is no fault" {
   expect faults("base>left_arm base.right_mount right_mount>right_arm") == ""
 }

@@ -45,6 +45,31 @@ fn frames_of(robot: Robot, order: [Size], mounts: [Mount?]) -> List<Frame> {
   frames
 }
 
+// The parts are ranked so that each comes just before all those below it. These are the ranks of
+// one part and of those below it.
+pub data Branch { start: Int, size: Int }
+
+// Returns the branch that each part is the top of.
+pub fn Pose.branches(self) -> List<Branch> {
+  var found = List.filled(@order.size, Branch { start: 0, size: 1 })
+  for part in reverse @order {
+    parent = (@mounts[part] else continue).parent
+    found[part].start = found[parent].size  // For now, this counts from the parent's start.
+    found[parent].size += found[part].size
+  }
+
+  for part in @order {
+    if @mounts[part] is some(mount) { found[part].start += found[mount.parent].start }
+  }
+
+  found
+}
+
+// Branches overlap just if one's top is above the other's.
+pub fn Branch.overlaps(self, other: Branch) -> Bool {
+  @start < other.start + other.size and other.start < @start + @size
+}
+
 // Returns zero, or the nearer limit if the joint can't reach zero.
 pub fn rest_position(joint: Joint) -> F64 {
   if joint.range is some(range) and range.lower <= range.upper {

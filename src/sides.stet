@@ -26,14 +26,45 @@ const limb_words: List<Str> = [
 // Parts are given by their numbers.
 pub data Pair { left: Size, right: Size }
 
-// No part is in more than one pair.
-pub fn pair_up(names: [Text]) -> List<Pair> {
+// The places among a name's words of each lone l or r that's only a label, and not a side.
+pub type Labels = List<Size>
+
+// An arm's links may be lettered after its axes. So a lone letter is a label if swapping it names a
+// part that's above or below this one.
+pub fn labels_in(names: [Text], is_in_one_chain: fn(Size, Size) -> Bool) -> List<Labels> {
+  var lettered = Map<List<Text>, List<Size>>()
+  for part, name in names {
+    words = words_of(name)
+    if words.has("l") or words.has("r") { lettered.get_or_insert(words, []).push(part) }
+  }
+
+  var labels = List.filled(names.size, Labels())
+  for words, parts in lettered {
+    for at, word in words {
+      if word is not "l" | "r" { continue }
+      others = lettered.get(with_word(words, at, swapped(word))) else continue
+      for part in parts {
+        if others.any(other => is_in_one_chain(part, other)) {
+          labels[part].push(words[..at].flat_map(split_off_side).size)
+        }
+      }
+    }
+  }
+
+  labels
+}
+
+// No part is in more than one pair, and twins never differ in a letter that's a label for either.
+pub fn pair_up(names: [Text], labels: [Labels]) -> List<Pair> {
   spelled = names.map(name => words_of(name).flat_map(split_off_side))
   var unpaired = Map<List<Text>, Size>(), pairs = List<Pair>()
   for number, words in spelled { _ = unpaired.get_or_insert(words, number) }
   for left, words in spelled {
     if unpaired.get(words) != left { continue }
-    twin = twin_spellings(words).first_where(spelling => unpaired.has(spelling)) else continue
+    twin = twin_spellings(words, labels[left]).first_where(spelling => {
+      unpaired.get(spelling) is some(right) and labels[right].all(at => spelling[at] == words[at])
+    }) else continue
+
     pairs.push(Pair { left, right: unpaired[twin] })
     _ = unpaired.swap_remove(words)
     _ = unpaired.swap_remove(twin)
@@ -61,16 +92,24 @@ pub fn is_finger(name: Str) -> Bool {
 
 // A mirror swaps every side in a name, as in "left_hand_right_finger". Failing that, just one word
 // may be a side, as in "l_wrist_r", where r is for roll.
-fn twin_spellings(words: [Text]) -> List<List<Text>> {
+fn twin_spellings(words: [Text], labels: Labels) -> List<List<Text>> {
   var spellings = List<List<Text>>()
   for at, word in words {
     right = right_for(word) else continue
-    spellings.push(words[..at] + [Text(right)] + words[at + 1..])
+    if not labels.has(at) { spellings.push(with_word(words, at, right)) }
   }
 
   if spellings.is_empty() { return spellings }
-  [words.map(word => Text(right_for(word) else left_for(word) else word))] + spellings
+  var mirrored = words.map(word => Text(swapped(word)))
+  for at in labels { mirrored[at] = words[at] }
+  [mirrored] + spellings
 }
+
+fn with_word(words: [Text], at: Size, word: Str) -> List<Text> {
+  words[..at] + [Text(word)] + words[at + 1..]
+}
+
+fn swapped(word: Str) -> Str { right_for(word) else left_for(word) else word }
 
 fn right_for(word: Str) -> Str? { side_words.first_where(each => each.0 == word)?.1 }
 fn left_for(word: Str) -> Str? { side_words.first_where(each => each.1 == word)?.0 }

@@ -1,6 +1,9 @@
+// No part is above another.
+fn pairs_among(names: [Text]) -> List<Pair> { pair_up(names, labels_in(names, (_, _) => false)) }
+
 fn paired(names: Str) -> Text {
   list = names.words().map(name => Text(name))
-  pair_up(list).map(pair => "{list[pair.left]}={list[pair.right]}").join(" ")
+  pairs_among(list).map(pair => "{list[pair.left]}={list[pair.right]}").join(" ")
 }
 
 test paired {
@@ -20,7 +23,7 @@ test paired {
 expect is_plainly_sided("armLeft") and not is_plainly_sided(each("upright", "leftover", "wrist_r"))
 
 test "any names can be paired, and none is used twice" (names: List<Text>) {
-  used = pair_up(names.flat_map(name => ["l_{name}", "{name}", "r_{name}"]))
+  used = pairs_among(names.flat_map(name => ["l_{name}", "{name}", "r_{name}"]))
     .flat_map(pair => [pair.left, pair.right])
   expect Set.of(used).size == used.size
 }
