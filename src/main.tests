@@ -984,3 +984,28 @@ test "two lettered arms are compared link by link" {
     "arms (14 parts, 13 joints): 1 error, 0 warnings",
   ])
 }
+
+fn expect_overhang(name: Str, inside: Text, center: Str, meters: Str) {
+  expect_printed("<robot name='{name}'>{helpers.link(name, inside)}</robot>", 1, [
+    "-:1: warning: the robot tips over: it rests on '{name}', and its center of mass at {center} overhangs by {meters} m [tips-over]",
+    "  hint: if it's meant to be bolted down, fix its base to a part named 'world'",
+    no_twins,
+    "{name} (1 part, 0 joints): 0 errors, 1 warning",
+  ])
+}
+
+test "a cart tips forward as it does backward" {
+  (x, meters) = each(("-0.305", "0.005"), ("0.305", "0.005"), ("0.306", "0.006"))
+  inside = helpers.inertial("10", "0.5 0.5 0.5", "{x} 0 0.3")
+    + sketches.solid("box size='0.6 1 0.1'", "0 0 0")
+    + sketches.solid("box size='1 0.3 0.3'", "0 0 0.3")
+  expect_overhang("cart", inside, "({x}, 0, 0.3)", meters)
+}
+
+test "a stool's overhang is measured from the line between its feet" {
+  inside = helpers.inertial("4", "0.03 0.03 0.03", "0.1175 0 0.2")
+    + sketches.solid("box size='0.14 0.07 0.02'", "0.02 0.06 0.01")
+    + sketches.solid("box size='0.14 0.07 0.02'", "0.02 -0.06 0.01")
+    + sketches.solid("box size='0.3 0.2 0.2'", "0.05 0 0.2")
+  expect_overhang("stool", inside, "(0.1175, 0, 0.2)", "0.0275")
+}
