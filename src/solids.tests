@@ -1,4 +1,6 @@
+import random
 import ./model { Form }
+import ./surfaces
 
 fn at(form: Form, x: F64, pitch: F64 = 0.0) -> Solid {
   turn = geometry.from_roll_pitch_yaw(vec3(0.0, pitch, 0.0))
@@ -10,10 +12,22 @@ test "a point's distance from a box matches the formula" (x: i8, y: i8, z: i8) {
   point = vec3(F64(x), F64(y), F64(z))
   exact = (point.abs() - vec3(10.0, 20.0, 40.0)).max(Vector.zero()).length()
   found = distance_outside([at(:box(vec3(20.0, 40.0, 80.0)), 0.0)], point, 4.5)
-  if exact <= 4.5 { expect found is none }
-  if exact >= 5.0 {
-    expect found is some(gap) and exact * 0.95 <= gap <= exact + 1e-9
-  }
+  expect if exact <= 4.5 { found is none } else { found is some(gap) and gap.is_near(exact, 1e-7) }
+}
+
+// Straight out from a solid's farthest point in any direction, that point is the nearest.
+test "a point's distance from any solids is exact" (seed: u64) {
+  var rng = random.new(seed)
+  all = List.filled_by(rng.between(1, 3), _ => {
+    size = surfaces.any_vector(edit rng).abs() + 0.001
+    forms: [Form; 3] = [:box(size), :cylinder(size.x, size.y), :sphere(size.x)]
+    at(forms[rng.below(3)], rng.float(), rng.float() * 6.0)
+  })
+
+  direction = surfaces.any_vector(edit rng).normalize_or_zero()
+  meters = [0.002, 0.05, 3.0][rng.below(3)]
+  point = farthest_point_of_all(all, direction) + direction * meters
+  expect distance_outside(all, point, 0.001) is some(gap) and gap.is_near(meters, meters * 1e-5)
 }
 
 test "the space between two solids counts as inside" {

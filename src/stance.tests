@@ -1,3 +1,4 @@
+import random
 import ./surfaces { any_vector }
 import ./workshop { Workshop }
 import ./helpers { inertial, joint, link, origin, report_on, robot_file, shape, verdict }
@@ -25,6 +26,51 @@ test balance {
   "cylinder radius='0.1' length='0.1'", "0.09 0.09 0.9" => "1 tips_over"
   "sphere radius='0.1'", "0 0 0.9"                      => ""
   "sphere radius='0.1'", "0.02 0 0.9"                   => "1 tips_over"
+}
+
+// Returns the overhang that's printed for a part on these feet.
+fn overhang(feet: Str, center: Vector) -> F64? {
+  matter = inertial("1", "0.001 0.001 0.001", helpers.written(center))
+  found = report_on(robot_file([link("a", matter + feet)])).findings
+  words = (try found.first_where(finding => finding.check == :tips_over)).message.words().list()
+  words[words.size - 2].to_float()
+}
+
+// A line through two of the points is an edge if none is to its right. This tries them all, and
+// returns the edges' ends.
+fn edges_around(points: [Vector]) -> List<(Vector, Vector)> {
+  points.flat_map(a => {
+    points
+      .filter(b => a != b and points.all(other => (b - a).cross(other - a).z > -1e-12))
+      .map(b => (a, b))
+  })
+}
+
+test "an overhang is reported just if it's over 1 mm, and is right to four digits, all the way round" (
+  seed: u64,
+) {
+  var rng = random.new(seed)
+  var feet = "", corners = List<Vector>()
+  scale = [0.1, 0.6, 4.0][rng.below(3)]
+  for _ in 0..rng.between(1, 4) {
+    size = vec3(0.01 + rng.float(), 0.01 + rng.float(), 0.1) * scale
+    at = any_vector(edit rng) * vec3(scale, scale, 0.0)
+    rpy = vec3(0.0, 0.0, rng.float() * [0.0, 6.0][rng.below(2)])
+    feet.add(
+      collision("box size='{helpers.written(size)}'", helpers.written(at), helpers.written(rpy))
+    )
+    for signs in geometry.corners[..4] {
+      corners.push(at + geometry.from_roll_pitch_yaw(rpy).apply(size * signs * vec3(0.5, 0.5, 0.0)))
+    }
+  }
+
+  // Straight out from a point of an edge, that point is the nearest.
+  for (a, b) in edges_around(corners) {
+    outward = (b - a).cross(vec3(0.0, 0.0, 1.0)).normalize_or_zero()
+    start = a.mix(b, [0.0, 0.5, rng.float()][rng.below(3)])
+    meters = [-0.0005, 0.0, 0.001, 0.001001, 0.004999, 0.0275, 1.234][rng.below(7)]
+    expect overhang(feet, start + outward * meters) == if meters > 0.001 { meters } else { none }
+  }
 }
 
 test "a robot that's bolted to the world can't tip over, but one that floats in it can" {
