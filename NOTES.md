@@ -1,7 +1,7 @@
 # Notes
 
 ## Open questions
-None.
+- **Should a wheel's overhang be measured from right below its axle?** The ticket wants any overhang of over 1 mm reported, and doesn't say from where. It's measured from the points that the robot touches as it rocks, which are as they were. So a cart on wheels of 0.1 m radius may lean 5 mm past an axle before the millimeter starts to count.
 
 ## Rules that must always hold
 1. A robot is accepted only if every part except the base has exactly one parent, with no loops. A robot that is built that way is never called broken.
@@ -88,4 +88,4 @@ Motors and standing
 - A motor's load is the weight that hangs from its joint, with the base held still. For a robot on legs, the load of standing is estimated too, and is only a warning.
 - Gravity is 9.81 m/s² down the base's z. A joint's end stop isn't counted as holding anything.
 - An effort of 0 is a motor with no strength. A joint with no effort isn't tested, and nor is a planar joint's axis or motor.
-- A robot that isn't bolted down stands on its lowest collision shapes, and those within 2% of its span above them. A cylinder that stands on its end touches at eight points of its rim, and a mesh at each corner that would be lowest if it rocked by 3° or 4°. Its feet share its weight equally. Its legs aren't tested if the base, or a part that's fixed to it, touches the ground, and there's then a note if any of its joints isn't fixed. The joint that it floats by in a `world` isn't one of its own. Of the parts that float in a `world`, only the first is stood up.
+- A robot that isn't bolted down stands on its lowest collision shapes, and those within 2% of its span above them. A cylinder that stands on its end touches at eight points of its rim, and any other shape at each point that would be lowest if it rocked by 3° or 4°. For a wheel or a ball, that's about 5% of its radius each way. It tips over if its center of mass is over 1 mm outside the outline of the points where it touches, in any direction. Its feet share its weight equally. Its legs aren't tested if the base, or a part that's fixed to it, touches the ground, and there's then a note if any of its joints isn't fixed. The joint that it floats by in a `world` isn't one of its own. Of the parts that float in a `world`, only the first is stood up.

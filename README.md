@@ -75,6 +75,7 @@ Only tested, on generated robots:
 - **Lines.** Each finding has to be at the right attribute of the part or joint that it names, and if it repeats a value from the file, that has to be on the line. An inertia is reported at its tag.
 - **Skipped tests.** Five kinds of fault are hidden behind meshes, missing values, misnamed twins, a `world` and a broken tree. Each has to be reported, or a note has to say that its test wasn't run. So do a load with no mass, a part that's far from a bare frame, and a part that carries just one twin. A robot with a joint that moves has its legs tested or gets a note, whichever of its parts have collision shapes.
 - **Motor loads,** against the change in the robot's potential energy.
+- **Tipping,** across every edge of a footprint of boxes. An overhang of over 1 mm has to be reported, and be right to the digits printed.
 - **Parts with no mass,** in trees of any joints and in any order in the file. Just the moving ones and a free base are reported.
 - **Real and impossible bodies,** from the file to the verdict. A needle is `too-compact` just if it's denser than any material, in any axes, and real bars, foils, wires, tubes and dumbbells never are. A real body with an unmeasured mesh that lies within the ball is never too dense, off its shapes or too spread out, and a mesh excuses nothing that the ball would fail.
 - **Quaternions.** Some or all of a robot's turns are rewritten as quaternions, and its findings, lines and notes have to stay the same. The exceptions are that only `rpy` can be over a full turn, or get a correction for degrees, which stands in for the later findings that it clears.
@@ -82,6 +83,6 @@ Only tested, on generated robots:
 - **Placeholders.** Any of a faulty robot's parts are named, and the whole report has to be the one without them, less their own findings, and with their notes first.
 - **Names** that aren't in UTF-8, which have to stay distinct.
 
-The rest of reading the file, the joint checks, standing and the tolerances are tested by examples. One script runs a robot of 50,000 parts, which takes two or three seconds, with or without 25,000 placeholders. Each correction for twins looks at the whole robot again, so 500 faulty pairs take about two seconds as well, and twice as many take four times as long.
+The rest of reading the file, the joint checks, the load of standing and the tolerances are tested by examples. One script runs a robot of 50,000 parts, which takes two or three seconds, with or without 25,000 placeholders. Each correction for twins looks at the whole robot again, so 500 faulty pairs take about two seconds as well, and twice as many take four times as long.
 
 Another script runs thirty meshes of 50,000 triangles, all of whose points are on their hulls. That takes one or two seconds on four cores, in meters or millimeters. Each file is read whole, so it has to fit in memory. It takes about eight if they're fifteen pairs of balls in millimeters, and every pair also differs in mass.

@@ -1,6 +1,7 @@
 // The vectors, matrices and frames that the checks share.
 import vectors { vec3 }
 import extra/space
+import extra/space/shapes
 
 pub type Vector = vectors.Vec3<F64>
 pub type Matrix = space.Mat3<F64>
@@ -59,26 +60,34 @@ pub fn turned_inertia(inertia: Matrix, turn: Matrix) -> Matrix {
 }
 
 // Returns how far `point` is outside a convex shape, if that's over `margin`. The shape is given by
-// a point `inside` it, and by its `farthest` point in each direction. This is Gilbert's method. It
-// only answers with a gap that it has seen, so a point that's inside is never called outside.
+// a point `inside` it, and by its `farthest` point in each direction. This is the method of
+// Gilbert, Johnson and Keerthi. It only answers with a gap that it has seen, so a point that's
+// inside is never called outside.
 pub fn distance_from_hull(
   point: Vector,
   inside: Vector,
   margin: F64,
   farthest: fn(Vector) -> Vector,
 ) -> F64? {
-  var nearest = inside, gap = 0.0
-  for _ in 0..2000 {
+  var triangle = [inside; 3], nearest = inside, gap = 0.0
+  for _ in 0..200 {
     distance = (point - nearest).length()
-    if distance <= margin or distance <= gap * 1.0001 { break }
+    if distance <= margin { break }
 
     direction = (point - nearest) / distance
     corner = farthest(direction)
     gap = max(gap, (point - corner).dot(direction))
-    stride = corner - nearest
-    share = (point - nearest).dot(stride) / stride.length_squared()
-    if not share > 0.0 { break }
-    nearest += stride * min(share, 1.0)
+    before = nearest
+    [a, b, c] = triangle
+    for each in [[a, b, corner], [b, c, corner], [c, a, corner]] {
+      closest = shapes.closest_point_on_triangle(point, each[0], each[1], each[2])
+      if (point - closest).length() < (point - nearest).length() {
+        triangle = each
+        nearest = closest
+      }
+    }
+
+    if nearest == before { break }
   }
 
   if gap > margin { gap } else { none }

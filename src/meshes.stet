@@ -1,7 +1,6 @@
 // Measures a mesh as the convex hull of its points. Each measure depends on that solid alone, and
 // not on how its surface is divided up or which axes it's stored in.
 import vectors { vec3 }
-import extra/space/shapes
 import ./extremes
 import ./geometry { Matrix, Vector }
 import ./inertia
@@ -210,28 +209,9 @@ pub fn Mesh.axial_reach(self, from: Vector, axis: Vector) -> F64 {
   (corner * @size - from).cross(axis).length()
 }
 
-// Returns how far a point is from the mesh, or 0 if it's inside. This is the method of Gilbert,
-// Johnson and Keerthi, which unlike `geometry.distance_from_hull` is quick right at the surface.
+// Returns how far a point is from the mesh, or 0 if it's inside.
 pub fn Mesh.distance_to(self, point: Vector) -> F64 {
-  var triangle = [Vector.zero(); 3], nearest = Vector.zero(), gap = 0.0
-  for _ in 0..100 {
-    direction = (point - nearest).normalize() else break
-    corner = @farthest_point(direction)
-    gap = max(gap, (point - corner).dot(direction))
-    before = nearest
-    [a, b, c] = triangle
-    for each in [[a, b, corner], [b, c, corner], [c, a, corner]] {
-      closest = shapes.closest_point_on_triangle(point, each[0], each[1], each[2])
-      if (point - closest).length() < (point - nearest).length() {
-        triangle = each
-        nearest = closest
-      }
-    }
-
-    if nearest == before { break }
-  }
-
-  gap
+  geometry.distance_from_hull(point, Vector.zero(), 0.0, toward => @farthest_point(toward)) else 0.0
 }
 
 // Returns the directions that stand for a box's edges: the principal axes, the longest first, and

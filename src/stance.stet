@@ -13,6 +13,9 @@ import ./solids
 // it. It's a share of the robot's span.
 const settling = 0.02
 
+// Rounding mustn't decide whether an overhang of just the tolerance is over it.
+const greatest_overhang = planes.length_tolerance + 1e-12
+
 // Has the points where each foot touches the ground. A foot is any set of parts that are fixed
 // together, and is keyed by the topmost of them.
 type Feet = Map<Size, List<Vector>>
@@ -104,6 +107,11 @@ fn find_feet(robot: Robot, resting: Pose, top: Size, bodies: [Size?]) -> Feet {
 const downward: List<Vector> =
   List.filled_by(9, at => { vec3(F64(at % 3 - 1) * 0.05, F64(at / 3 - 1) * 0.05, -1.0) })
 
+// For a cylinder that's on its end. Steeper directions would magnify the rounding in its turn, and
+// move the points round its rim.
+const toward_rim: List<Vector> =
+  downward.filter(each => each.x != 0.0 or each.y != 0.0).map(each => Vector { ..each, z: -0.05 })
+
 // A mesh's face may have any number of corners, so it's tried all the way round those directions.
 // No step is square to an axis, where a whole edge would tie and rounding would pick the point.
 const steps_per_side = 180
@@ -116,9 +124,15 @@ const downward_for_mesh: List<Vector> = List.filled_by(4 * steps_per_side, at =>
 
 // Returns the points that a solid may rest on, as it rocks.
 fn low_points(solid: Solid) -> List<Vector> {
-  directions = if solid.is_mesh() { downward_for_mesh[..] } else { downward[..] }
+  directions = if solid.is_mesh() {
+    downward_for_mesh[..]
+  } else if solids.is_end_on(solid, vec3(0.0, 0.0, -1.0)) {
+    toward_rim[..]
+  } else {
+    downward[..]
+  }
 
-  // The other directions find the rim of a cylinder that's on its end.
+  // The other directions find the rim of a cylinder that's tilted onto one of them.
   var points = directions
     .filter(direction => not solids.is_end_on(solid, direction))
     .map(direction => solids.farthest_point(solid, direction))
@@ -148,7 +162,7 @@ fn tips_over(robot: Robot, top: Size, whole: Load, feet: Feet) -> Finding? {
   gap = try geometry.distance_from_hull(
     Vector { ..center, z: 0.0 },
     support[0],
-    planes.length_tolerance,
+    greatest_overhang,
     direction => {
       support.max_by(each => each.dot(direction)) else panic("a foot has a point")
     },

@@ -205,7 +205,7 @@ test "a disk that's upside down stands or tips alike, however its turn is writte
     == disk("quat_xyzw='0.980785 0.195091 0 0'", "-0.0371 0.0896 0")
 }
 
-test "no way to lay a disk flat changes whether it tips" (yaw: i8, bearing: i8) {
+fn expect_alike_when_flat(yaw: i8, bearing: i8) {
   (half, angle) = (F64(yaw) / 80.0, F64(bearing) / 40.0)
   center = "{0.097 * angle.cos()} {0.097 * angle.sin()} 0"
   turns = ["3.141592653589793 0", "0 3.14159", "-3.1416 3.1416"].map(
@@ -213,6 +213,14 @@ test "no way to lay a disk flat changes whether it tips" (yaw: i8, bearing: i8) 
   ) + ["quat_xyzw='{half.cos()} {half.sin()} 0 0'", "quat_xyzw='0 0 {half.sin()} {half.cos()}'"]
 
   for turn in turns { expect disk(turn, center) == disk("rpy='0 0 0'", center) }
+}
+
+test "no way to lay a disk flat changes whether it tips" (yaw: i8, bearing: i8) {
+  expect_alike_when_flat(yaw, bearing)
+}
+
+test "that holds at every bearing, though one is within 3 µm of the limit" {
+  for bearing in -128..=127 { expect_alike_when_flat(44, i8(bearing)) }
 }
 
 // Returns whether a part of these shapes tips over, with its center of mass there.
