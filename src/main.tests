@@ -1009,3 +1009,18 @@ test "a stool's overhang is measured from the line between its feet" {
     + sketches.solid("box size='0.3 0.2 0.2'", "0.05 0 0.2")
   expect_overhang("stool", inside, "(0.1175, 0, 0.2)", "0.0275")
 }
+
+// The walker, with its right foot built from boxes. The last of the `toes` fills the notch.
+fn walker_with_toes(count: Int) -> Text {
+  toes = [("0.025", "0.02"), ("-0.025", "0.02"), ("0", "0.03")].first_items(count)
+    .map(((y, width)) => sketches.solid("box size='0.04 {width} 0.02'", "-0.07 {y} -0.01"))
+  whole = `<origin xyz="-0.02 0 -0.01"/>` + "\n      " + `<geometry><box size="0.14 0.07 0.02"/>`
+  heel = `<origin xyz="0 0 -0.01"/><geometry><box size="0.1 0.07 0.02"/>`
+  walker.utf8_lossy().replace("<collision>\n      {whole}", "{toes.join("")}<collision>{heel}")
+}
+
+test "a foot of several boxes mirrors a whole one, unless they leave a notch" {
+  expect_printed(walker_with_toes(3), 0, [compared, "walker (6 parts, 5 joints): no faults found"])
+  expect helpers.report_on(walker_with_toes(2)).findings is [finding]
+    and finding.check == :mirror_shape
+}

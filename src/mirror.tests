@@ -306,6 +306,22 @@ test "one shape mirrors several that fill the same space" {
   expect twins(rods.join(""), shape("cylinder radius='0.02' length='0.2'")) == ""
 }
 
+test "a boom doesn't mirror one with a gap in it, or a row of slats" {
+  right = each(
+    block("0 -0.2 0", "0.04 0.4 0.04") + block("0 -0.625 0", "0.04 0.35 0.04"),
+    List
+      .filled_by(17, at => block("0 -{0.005 + F64(at) * 0.79 / 16.0} 0", "0.04 0.01 0.04"))
+      .join(""),
+  )
+  expect twins(block("0 0.4 0", "0.04 0.8 0.04"), right) == "4 mirror_shape"
+}
+
+// The two reach equally far toward each face, edge and corner of a cube.
+test "a square bar doesn't mirror one that's turned an eighth of the way round" {
+  bar = shape("box size='0.1 0.1 0.3'", rpy: "0 0 0.3927")
+  expect twins(bar, bar) == "4 mirror_shape"
+}
+
 // Returns a shape in each of these cells of a 3 by 3 by 3 grid. `sign` is -1 on the right side.
 fn in_cells(cells: [Cell], form: Str, sign: Int) -> Text {
   cells.map(at => shape(form, "{at % 3}e-1 {at / 3 % 3 * sign}e-1 {at / 9}e-1")).join("")
