@@ -1,3 +1,4 @@
+import random { Rng }
 import vectors { vec3 }
 import ./quantities
 import ./findings { Check }
@@ -593,4 +594,141 @@ test "twins with one mesh in one place lack a minus sign, however it's stored" (
   matter = inertial("0.6", "0.001 0.001 0.001")
   (left, right) = (matter + made.shape(cube_surface), matter + made.shape(cube_surface))
   expect meshed_twins(left, right, made, "0.2") == meshed_twins(cube(), cube(), made, "0.2")
+}
+
+// The space between two corners, in its part's turned axes.
+data Cuboid { low: Vector, high: Vector }
+
+const unit_axes: List<Vector> = [vec3(1.0, 0.0, 0.0), vec3(0.0, 1.0, 0.0), vec3(0.0, 0.0, 1.0)]
+
+fn Cuboid.split(self, axis: Int, at: F64) -> (Cuboid, Cuboid) {
+  along = unit_axes[axis]
+  (
+    Cuboid { ..self, high: @high + along * (at - @high.dot(along)) },
+    Cuboid { ..self, low: @low + along * (at - @low.dot(along)) },
+  )
+}
+
+// No piece is thin enough for its mesh to count as flat.
+fn cut_up(take cuboids: List<Cuboid>, edit rng: Rng) -> List<Cuboid> {
+  for _ in 0..rng.below(6) {
+    (at, axis) = (rng.below(cuboids.size), rng.below(3))
+    if (cuboids[at].high - cuboids[at].low).component(axis) < 0.002 { continue }
+    whole = cuboids.swap_remove(at)
+    (a, b) = whole.split(axis, whole.low.mix(whole.high, 0.2 + 0.6 * rng.float()).component(axis))
+    cuboids.extend([a, b])
+  }
+
+  cuboids
+}
+
+// Returns what's left around a hole that's twice `depth` across. It may be closed, or go right
+// through along one axis or two.
+fn Cuboid.around_hole(self, depth: F64, edit rng: Rng) -> List<Cuboid> {
+  var axes = [0, 1, 2], rest = self, walls = List<Cuboid>()
+  rng.shuffle(edit axes)
+  for axis in axes[..rng.between(1, 3)] {
+    room = (rest.high - rest.low).component(axis) - 2.0 * depth
+    start = rest.low.component(axis) + room * (0.1 + 0.8 * rng.float())
+    (before, remainder) = rest.split(axis, start)
+    (hole, after) = remainder.split(axis, start + 2.0 * depth)
+    walls.extend([before, after])
+    rest = hole
+  }
+
+  walls
+}
+
+// Writes all of them as meshes, or any share. `sign` is -1 on the right side.
+fn written_out(
+  cuboids: [Cuboid],
+  rpy: Vector,
+  sign: F64,
+  as_meshes: Bool,
+  edit made: Workshop,
+) -> Text {
+  mesh_share = if as_meshes { 1.0 } else { [0.0, 0.5][made.rng.below(2)] }
+  var text = ""
+  for each in cuboids {
+    xyz = geometry.from_roll_pitch_yaw(rpy).apply(each.low.mix(each.high, 0.5))
+    piece = Block {
+      size: each.high - each.low,
+      xyz: xyz * vec3(1.0, sign, 1.0),
+      rpy: rpy * vec3(sign, 1.0, sign),
+    }
+
+    text.add(if made.rng.chance(mesh_share) { made.shape(piece.surface()) } else { piece.shape() })
+  }
+
+  text
+}
+
+// Expects what's due if the farthest that any point is out is `depth`.
+fn expect_out_by(found: [Finding], depth: F64, tolerance: F64) {
+  if depth <= tolerance { expect found == [] }
+  if depth > 2.0 * tolerance { expect not found.is_empty() }
+  for finding in found {
+    words = finding.message.words().list()
+    expect finding.check == :mirror_shape
+    expect words[words.size - 3].to_float() is some(figure)
+      and tolerance * 0.999 < figure < depth * 1.001
+  }
+}
+
+const depths_per_tolerance = [0.001, 0.95, 1.3, 1.7, 2.02, 4.0]
+
+test "a hole in one twin is reported if it's over twice the tolerance, however both are cut up" (
+  seed: u64,
+) {
+  var made = Workshop.new(seed)
+  half = any_vector(edit made.rng).abs() * 0.3 + 0.03
+  rpy = any_vector(edit made.rng) * [0.0, 3.0][made.rng.below(2)]
+  turn = geometry.from_roll_pitch_yaw(rpy)
+  reach = geometry.corners.map(signs => (turn.apply(half * signs) + vec3(0.0, 0.2, 0.0)).length())
+  tolerance = 0.001 + 0.005 * (reach.max() else panic("there are corners"))
+  depth = tolerance * depths_per_tolerance[made.rng.below(6)]
+
+  whole = Cuboid { low: -half, high: half }
+  var twins_cuboids = [
+    cut_up([whole], edit made.rng),
+    cut_up(whole.around_hole(depth, edit made.rng), edit made.rng),
+  ]
+  made.rng.shuffle(edit twins_cuboids)
+
+  // Whatever the verdict is, it's the same if the meshes are stored in another way.
+  var verdicts = List<Bool>()
+  (as_meshes, sides) = (made.rng.chance(0.3), [(twins_cuboids[0], 1.0), (twins_cuboids[1], -1.0)])
+  for _ in 0..if as_meshes { 2 } else { 1 } {
+    var shapes = List<Text>()
+    for (cuboids, sign) in sides {
+      shapes.push(written_out(cuboids, rpy, sign, as_meshes, edit made))
+    }
+
+    found = meshed_twins(shapes[0], shapes[1], made)
+    expect_out_by(found, depth, tolerance)
+    verdicts.push(found.is_empty())
+  }
+
+  expect verdicts.first() == verdicts.last()
+}
+
+// The rod lies along z. Its pieces overlap, except at the one gap.
+test "so is a gap anywhere in a round rod" (seed: u64) {
+  var rng = random.new(seed)
+  (radius, half) = (0.002 + 0.1 * rng.float(), 0.2 + 0.3 * rng.float())
+  tolerance = 0.001 + 0.005 * (half.hypot(0.2) + radius)
+  depth = tolerance * depths_per_tolerance[rng.below(6)]
+  (gap, joint_at) = ((rng.float() - 0.5) * half, (rng.float() - 0.5) * half)
+  [left, right] = [
+    [(-half, joint_at + 0.01), (joint_at, half)],
+    [(-half, gap - depth), (gap + depth, half)],
+  ].map(pieces => {
+    pieces
+      .map(((start, end)) => {
+        shape("cylinder radius='{radius}' length='{end - start}'", "0 0 {(start + end) / 2.0}")
+      })
+      .join("")
+  }) else panic("there are two")
+
+  expect_out_by(meshed_twins(left, right, Workshop.new(seed)), depth, tolerance)
 }
