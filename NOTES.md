@@ -6,7 +6,7 @@
 ## Rules that must always hold
 1. A robot is accepted only if every part except the base has exactly one parent, with no loops. A robot that is built that way is never called broken.
 2. A mass or an inertia that no real object could have is always reported, mesh or not, placeholder or not, and a solid part with its true mass properties never is. If it has an unmeasured mesh, that holds so long as it lies within the smallest ball about its origin that holds its other shapes. An inertia that's too small about any axis for the densest material is always reported too, except in a placeholder, and a real part's never is.
-3. Different local axes alone are never a fault. Limbs that mirror each other in the robot's overall coordinates pass, and limbs that don't are reported.
+3. Different local axes alone are never a fault. Limbs that mirror each other in the robot's overall coordinates pass, and limbs that don't are reported. Twins that fill the same space pass, and twins that don't are reported, however their shapes are cut up.
 4. A unit correction or a `scale` is suggested only if typing it into the file clears the failed test.
 5. A motor is reported as weak exactly when what hangs from it in the resting pose takes more than its effort limit.
 6. Every finding names the line to look at, and a test that couldn't be run is never passed in silence.
@@ -71,7 +71,7 @@ Unit corrections
 
 Symmetry
 - Positions have to match to 1 mm plus 0.5% of their distance from the middle, angles to 1°, and masses, inertias and efforts to 2%. So does the least principal moment by itself, give or take 2% of the products of inertia as they were written.
-- Twins' shapes have to fill the same space, however they divide it up. They aren't compared if only one twin has an unmeasured mesh, or one has nothing else.
+- Twins' shapes are reported if any point of one is over twice the tolerance from the other's mirror image, and pass if none is over the tolerance. That's the tolerance at their farthest point from the middle, on the side where that's nearer. The figure is over the tolerance, and some point is at least that far out, though others may be farther. They aren't compared if only one twin has an unmeasured mesh, or one has nothing else.
 - The mirror plane is the upright one that fits the most twins, and passes through the base's origin, the trunk's origin or the middle of the trunk's largest shapes. In a world, the base is the part that's joined to it, and the plane may be upright for either. A world's origin doesn't count if the trunk's origin is in the middle of those shapes.
 - The plane faces along an axis of the base, the trunk or those shapes, or any other way in which they mirror themselves. No way is taken to be forward, so wheels at (0.1, 0.2) and (-0.1, 0.2) pass, in the plane x = 0.
 - If the trunk is only a mesh, the plane may pass through its center of mass or be turned to fit. The robot then passes, with a note that the plane is a guess.

@@ -71,6 +71,7 @@ Checked on every run:
 
 Only tested, on generated robots:
 - **Symmetry.** Robots are mirrored exactly and written in random axes, with the trunk's origin and center of mass off its middle, and have to pass. With one of ten kinds of difference planted, they have to fail. Other tests draw the pose in which a robot is bolted down, hands and their fingers, parts of many shapes, thin parts and limbs that are plain copies. Lettered arms have to get the verdicts of numbered ones. Limbs that mirror about the base's or the trunk's origin pass even if the trunk is to one side, with a note. If the trunk or a hand has no shapes that can be measured, or only meshes, the plane may be a guess that hides a limb, and a note then says so.
+- **Twins' shapes.** Blocks and rods are cut into different pieces on each side, and one side is given a hole of a known depth. It has to pass within the tolerance, and be reported with a true figure beyond twice that. The search for such a point is also checked against points that are drawn at random, in shapes of every kind.
 - **Corrections.** The printed tags are typed into the file, however it's laid out, and the finding has to be gone when the whole file is checked again.
 - **Lines.** Each finding has to be at the right attribute of the part or joint that it names, and if it repeats a value from the file, that has to be on the line. An inertia is reported at its tag.
 - **Skipped tests.** Five kinds of fault are hidden behind meshes, missing values, misnamed twins, a `world` and a broken tree. Each has to be reported, or a note has to say that its test wasn't run. So do a load with no mass, a part that's far from a bare frame, and a part that carries just one twin. A robot with a joint that moves has its legs tested or gets a note, whichever of its parts have collision shapes.

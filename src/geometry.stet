@@ -59,24 +59,28 @@ pub fn turned_inertia(inertia: Matrix, turn: Matrix) -> Matrix {
   turn.times(inertia).times(turn.transpose())
 }
 
-// Returns how far `point` is outside a convex shape, if that's over `margin`. The shape is given by
-// a point `inside` it, and by its `farthest` point in each direction. This is the method of
-// Gilbert, Johnson and Keerthi. It only answers with a gap that it has seen, so a point that's
-// inside is never called outside.
-pub fn distance_from_hull(
+// Returns the shortest way from a convex shape to `point`, if that's longer than `margin`. The
+// shape is given by a point `inside` it, and by its `farthest` point in each direction. This is the
+// method of Gilbert, Johnson and Keerthi. It only answers with a gap that it has seen, so a point
+// that's inside is never called outside.
+pub fn offset_from_hull(
   point: Vector,
   inside: Vector,
   margin: F64,
   farthest: fn(Vector) -> Vector,
-) -> F64? {
-  var triangle = [inside; 3], nearest = inside, gap = 0.0
+) -> Vector? {
+  var triangle = [inside; 3], nearest = inside, gap = 0.0, offset = Vector.zero()
   for _ in 0..200 {
     distance = (point - nearest).length()
     if distance <= margin { break }
 
     direction = (point - nearest) / distance
     corner = farthest(direction)
-    gap = max(gap, (point - corner).dot(direction))
+    if (point - corner).dot(direction) > gap {
+      gap = (point - corner).dot(direction)
+      offset = direction * gap
+    }
+
     before = nearest
     [a, b, c] = triangle
     for each in [[a, b, corner], [b, c, corner], [c, a, corner]] {
@@ -90,7 +94,7 @@ pub fn distance_from_hull(
     if nearest == before { break }
   }
 
-  if gap > margin { gap } else { none }
+  if gap > margin { offset } else { none }
 }
 
 // The farthest points of two shapes in one direction.

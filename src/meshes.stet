@@ -209,9 +209,9 @@ pub fn Mesh.axial_reach(self, from: Vector, axis: Vector) -> F64 {
   (corner * @size - from).cross(axis).length()
 }
 
-// Returns how far a point is from the mesh, or 0 if it's inside.
-pub fn Mesh.distance_to(self, point: Vector) -> F64 {
-  geometry.distance_from_hull(point, Vector.zero(), 0.0, toward => @farthest_point(toward)) else 0.0
+// Returns the shortest way from the mesh to a point, if that's longer than `margin`.
+pub fn Mesh.offset_to(self, point: Vector, margin: F64) -> Vector? {
+  geometry.offset_from_hull(point, Vector.zero(), margin, toward => @farthest_point(toward))
 }
 
 // Returns the directions that stand for a box's edges: the principal axes, the longest first, and

@@ -67,6 +67,8 @@ test "it's the scaled mesh that's flat or not" {
   }
 }
 
+fn Mesh.distance_to(self, point: Vector) -> F64 { @offset_to(point, 0.0)?.length() else 0.0 }
+
 test "a point's distance from a box's mesh matches the formula" (seed: u64) {
   var rng = random.new(seed)
   (turn, half) = (any_turn(edit rng), any_vector(edit rng).abs() + 0.001)

@@ -317,6 +317,19 @@ test "a boom doesn't mirror one with a gap in it, or a row of slats" {
   expect twins(block("0 0.4 0", "0.04 0.8 0.04"), right) == "4 mirror_shape"
 }
 
+test "twins that are cut up are still compared if they're absurdly far from the origin" {
+  width = each("0.04", "0.015")
+  pieces = block("0 0.04 0", "0.04 {width} 0.04") + block("0 -0.01 0", "0.04 0.06 0.04")
+  lines = [
+    link("world") + link("base", cube()) + joint("fixed", "world", "base", origin("1e12 0 1e12")),
+    link("left", block("0 -0.01 0", "0.04 0.1 0.04"))
+      + joint("fixed", "base", "left", origin("0 0.2 0")),
+    link("right", pieces) + joint("fixed", "base", "right", origin("0 -0.2 0")),
+  ]
+
+  expect verdict(lines) == if width == "0.04" { "" } else { "3 mirror_shape" }
+}
+
 // The two reach equally far toward each face, edge and corner of a cube.
 test "a square bar doesn't mirror one that's turned an eighth of the way round" {
   bar = shape("box size='0.1 0.1 0.3'", rpy: "0 0 0.3927")

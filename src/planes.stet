@@ -1,6 +1,7 @@
 // The plane that a robot's limbs are mirrored in, and how closely they have to match.
 import vectors { vec3 }
-import ./geometry { Matrix, Vector, directions }
+import ./coverage
+import ./geometry { Frame, Matrix, Vector, directions }
 import ./model { Solid }
 import ./quantities { point }
 import ./solids
@@ -14,6 +15,9 @@ pub const angle_tolerance = 0.0175  // One degree.
 
 // Angles are often rounded, as in 3.14, which moves a far part more than a near one.
 const drift_per_meter = 0.005
+
+// A point that's out by twice the tolerance has to be found, so the search is for a little less.
+const searched_tolerances = 1.5
 
 pub fn Plane.reflect_direction(self, direction: Vector) -> Vector {
   direction - @normal * (2.0 * direction.dot(@normal))
@@ -54,7 +58,14 @@ pub fn Plane.skew(self, left: Vector, right: Vector) -> F64 {
 // Compares the space that the solids fill, so their order, their own axes and how they divide it up
 // don't matter. Returns a difference that's out of tolerance, if there is one.
 pub fn Plane.mismatch(self, left: [Solid], right: [Solid]) -> F64? {
-  @outline_mismatch(left, right) else @overhang(left, right) else @overhang(right, left)
+  if @outline_mismatch(left, right) is some(meters) { return meters }
+
+  // Far from the origin, rounding could swamp the tolerance, and a search would never end.
+  (plane, shift) =
+    (Plane { ..self, through: Vector.zero() }, Frame { ..Frame.identity(), at: -@through })
+  (a, b) =
+    (left.map(each => solids.placed(each, shift)), right.map(each => solids.placed(each, shift)))
+  plane.overhang(a, b) else plane.overhang(b, a)
 }
 
 pub fn Plane.has_image(self, solid: Solid, others: [Solid]) -> Bool {
@@ -63,15 +74,20 @@ pub fn Plane.has_image(self, solid: Solid, others: [Solid]) -> Bool {
 
 // Whether the solid is about the same as the other's image, and has no bump that's outside it.
 fn Plane.fits_image(self, solid: Solid, other: Solid) -> Bool {
-  @mirrors(solid.frame.at, other.frame.at)
-    and @outline_mismatch([solid], [other]) is none
-    and @bump(solid, other, tolerance_at(min(@reach([solid]), @reach([other])))) is none
+  if not @mirrors(solid.frame.at, other.frame.at) { return false }
+  tolerance = tolerance_at(min(@reach([solid]), @reach([other])))
+  @outline_mismatch([solid], [other]) is none
+    and (solids.is_plainly_within(@image(solid), other, tolerance)
+      or @bump(solid, other, tolerance) is none)
 }
 
-// A mesh may have a bump or a flat that no fixed set of directions would show. This returns a point
-// of `solid` whose image is outside `other`, if either is a mesh.
+fn Plane.image(self, solid: Solid) -> Solid {
+  solids.placed(solid, Frame { linear: @reflection(), at: @reflect(Vector.zero()) })
+}
+
+// A solid may have a corner, a bump or a flat that no fixed set of directions would show. This
+// returns a point of `solid` whose image is outside `other`.
 fn Plane.bump(self, solid: Solid, other: Solid, tolerance: F64) -> Vector? {
-  if not solid.is_mesh() and not other.is_mesh() { return none }
   geometry.protrusion(
     tolerance,
     direction => solids.farthest_point(solid, direction),
@@ -79,17 +95,26 @@ fn Plane.bump(self, solid: Solid, other: Solid, tolerance: F64) -> Vector? {
   )
 }
 
-// Outlines can't show what lies between the outermost solids. So this tries points all through each
-// solid that has no mirror image, and returns how far one is from the `others`.
+// Outlines can't show what lies between the outermost solids. So this looks all through each solid
+// that has no mirror image, and returns how far some point of it is from the `others`. A sample of
+// points comes first, since the worst of those shows the size of a fault better than the search's
+// first find does.
 fn Plane.overhang(self, shapes: [Solid], others: [Solid]) -> F64? {
   tolerance = tolerance_at(min(@reach(shapes), @reach(others)))
   for solid in shapes {
     if others.any(other => @fits_image(solid, other)) { continue }
-    bumps = others.filter_map(other => @bump(solid, other, tolerance))
+    bumps = others
+      .filter(other => solid.is_mesh() or other.is_mesh())
+      .filter_map(other => @bump(solid, other, tolerance))
     images = (points_in(solid) + bumps).map(inside => @reflect(inside))
-    bare = images.filter(image => others.all(other => solids.distance_to(other, image) > tolerance))
-    gaps = bare.filter_map(image => others.map(other => solids.distance_to(other, image)).min())
-    if gaps.max() is some(gap) { return gap }
+    bare = images.filter(image => {
+      others.all(other => solids.offset_from(other, image, tolerance) is not none)
+    })
+
+    if bare.map(image => solids.distance_to(others, image)).max() is some(gap) { return gap }
+    if coverage.bare_point(@image(solid), others, tolerance * searched_tolerances) is some(image) {
+      return solids.distance_to(others, image)
+    }
   }
 
   none

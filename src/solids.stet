@@ -82,18 +82,51 @@ pub fn farthest_point_of_all(solids: [Solid], direction: Vector) -> Vector {
     else panic("there's at least one solid")
 }
 
-// Returns how far a point is from the solid, or 0 if it's inside.
-pub fn distance_to(solid: Solid, point: Vector) -> F64 {
+// Returns the shortest way from the solid to a point, if that's longer than `margin`. Most callers
+// only ask whether it is, and inlining spares them the rest.
+pub inline fn offset_from(solid: Solid, point: Vector, margin: F64 = 0.0) -> Vector? {
   local = solid.frame.linear.transpose().apply(point - solid.frame.at)
-  excess = match solid.form {
-    :box(size) => local.abs() - size * 0.5
-    :cylinder(radius, length) =>
-      vec3(local.xy().length() - radius, 0.0, local.z.abs() - length * 0.5)
-    :sphere(radius) => vec3(local.length() - radius, 0.0, 0.0)
-    :mesh(mesh) => return mesh.distance_to(local)
+  offset = match solid.form {
+    :box(size) =>
+      (local.abs() - size * 0.5).max(Vector.zero()) * local.map(part => 1.0.copysign(part))
+    :cylinder(radius, length) => {
+      across = beyond(Vector { ..local, z: 0.0 }, radius)
+      across + beyond(vec3(0.0, 0.0, local.z), length * 0.5)
+    }
+    :sphere(radius) => beyond(local, radius)
+    :mesh(mesh) => try mesh.offset_to(local, margin)
   }
 
-  excess.max(Vector.zero()).length()
+  if offset.length() > margin { solid.frame.linear.apply(offset) } else { none }
+}
+
+// Returns what's left of a vector once it's been followed for that length.
+fn beyond(vector: Vector, length: F64) -> Vector {
+  vector.normalize_or_zero() * max(vector.length() - length, 0.0)
+}
+
+// Returns how far a point is from the nearest of the solids, or 0 if it's inside one.
+pub fn distance_to(solids: [Solid], point: Vector) -> F64 {
+  solids.map(solid => offset_from(solid, point)?.length() else 0.0).min()
+    else panic("there's at least one solid")
+}
+
+// Whether a quick test shows that no point of one solid is over `margin` outside another.
+pub fn is_plainly_within(inner: Solid, outer: Solid, margin: F64) -> Bool {
+  shift = (inner.frame.at - outer.frame.at).length()
+  match (inner.form, outer.form) {
+    (:box(size), :box(_)) => geometry.corners.all(corner => {
+      offset_from(outer, inner.frame.transform_point(size * corner * 0.5), margin) is none
+    })
+    (:sphere(radius), :sphere(outer_radius)) => shift + radius - outer_radius <= margin
+    (:cylinder(radius, length), :cylinder(outer_radius, outer_length)) => {
+      (axis, outer_axis) = (inner.frame.linear.z, outer.frame.linear.z)
+      tilt = min((axis - outer_axis).length(), (axis + outer_axis).length())
+      growth = max(radius - outer_radius, 0.0).hypot(max(length - outer_length, 0.0) * 0.5)
+      shift + tilt * radius.hypot(length * 0.5) + growth <= margin
+    }
+    else => false
+  }
 }
 
 // Returns how far the solids extend from a point, or a little more. Given an `axis`, it measures
@@ -160,7 +193,9 @@ pub fn span(solids: [Solid]) -> F64 { 2.0 * reach(solids, middle(solids)) }
 
 // Returns how far a point is from the solids and the space between them, if that's over `margin`.
 pub fn distance_outside(solids: [Solid], point: Vector, margin: F64) -> F64? {
-  geometry.distance_from_hull(point, solids[0].frame.at, margin, direction => {
-    farthest_point_of_all(solids, direction)
-  })
+  geometry
+    .offset_from_hull(point, solids[0].frame.at, margin, direction => {
+      farthest_point_of_all(solids, direction)
+    })
+    ?.length()
 }

@@ -159,7 +159,7 @@ fn touching(placed: [(Size, Solid)]) -> Feet {
 fn tips_over(robot: Robot, top: Size, whole: Load, feet: Feet) -> Finding? {
   center = whole.moment / whole.mass
   support = feet.values().flat_map(points => points)
-  gap = try geometry.distance_from_hull(
+  gap = try geometry.offset_from_hull(
     Vector { ..center, z: 0.0 },
     support[0],
     greatest_overhang,
@@ -172,7 +172,7 @@ fn tips_over(robot: Robot, top: Size, whole: Load, feet: Feet) -> Finding? {
   Finding {
     check: :tips_over,
     line: robot.parts[top].line,
-    message: "the robot tips over: it rests on {names}, and its center of mass at {point(center)} overhangs by {rounded(gap)} m",
+    message: "the robot tips over: it rests on {names}, and its center of mass at {point(center)} overhangs by {rounded(gap.length())} m",
     hint: "if it's meant to be bolted down, fix its base to a part named 'world'",
   }
 }

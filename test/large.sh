@@ -42,3 +42,28 @@ two_arms 500 100 right |
   expect_summary 'big (1,001 parts, 1,000 joints): 500 errors, 0 warnings' $(right_arm 500)
 two_arms 25000 0.1 right |
   expect_summary 'big (50,001 parts, 50,000 joints): no faults found' $(right_arm 25000)
+
+# Writes twins that are both a cube, cut into $1 and $2 boxes each way. The right one lacks box $3.
+cut_cubes() {
+  awk -v left="$1" -v right="$2" -v missing="$3" '
+    function cube(name, y, count, lacks,   i, side) {
+      side = 0.6 / count
+      printf "<link name=\"%s\">", name
+      for (i = 0; i < count ^ 3; i++) if (i != lacks) {
+        printf "<visual><origin xyz=\"%f %f %f\"/>", (i % count + 0.5) * side,
+          (int(i / count) % count + 0.5) * side - 0.3, (int(i / count ^ 2) + 0.5) * side
+        printf "<geometry><box size=\"%f %f %f\"/></geometry></visual>\n", side, side, side
+      }
+      printf "</link><joint name=\"to_%s\" type=\"fixed\"><parent link=\"base\"/>", name
+      printf "<child link=\"%s\"/><origin xyz=\"0 %s 0\"/></joint>\n", name, y
+    }
+    BEGIN {
+      print "<robot name=\"cubes\"><link name=\"base\"/>"
+      cube("left", 0.3, left, -1)
+      cube("right", -0.3, right, missing)
+      print "</robot>"
+    }'
+}
+
+cut_cubes 9 10 -1 | expect_summary 'cubes (3 parts, 2 joints): no faults found'
+cut_cubes 1 15 2026 | expect_summary 'cubes (3 parts, 2 joints): 1 error, 0 warnings'
