@@ -49,7 +49,7 @@ Parts and joints
 - A part with no `<inertial>`, or one that's all zeros, is a frame of reference. It's a fault only if nothing with a mass is fixed to it, and a joint moves it or it's a free base. If it has shapes, they weigh nothing, and it gets a note, since exporters write those for mere frames.
 - A base other than `world` gets a `massless-mover` warning if neither it nor any part fixed to it has a mass, one of them has shapes, and a joint that's neither fixed nor floating hangs from one of them. The warning names the first of them in the file that has shapes and the first such joint, and comes before the others of its kind.
 - Density has to be between air's 1.2 kg/m³ and 25,000 kg/m³. No length may be over 5 m, and no angle over a full turn.
-- A part is `too-compact` if its moments average less than those of a ball of 25,000 kg/m³, or else if its least principal moment is less than that of a spheroid of that density, whose mass is spread as far along that axis. A plate may be as flat as it likes. An `impossible-shape` doesn't stop this test.
+- A part is `too-compact` if its moments average less than those of a ball of 25,000 kg/m³, or else if its least principal moment is less than that of a spheroid of that density, whose mass is spread as far along that axis. A plate may be as flat as it likes. An `impossible-shape` doesn't stop this test. Like any other finding, it's printed as part of an earlier one if that one's correction clears both.
 - A center of mass may be outside the shapes by 5% of their span. The inertia may put the mass 25% farther out than they reach, and no nearer in than a 40th of their span.
 - A part is compared with its shapes if either its visual or its collision shapes are all boxes, cylinders, spheres and measured meshes. They're then taken to be the whole part, except that an unmeasured mesh may fill the ball that README.md describes.
 - A finding that the ball doesn't excuse gives the figures of the part's own shapes, and corrections are judged with the ball too. The parts that pass a test only thanks to it, or whose joints do, share one note, right after the one about meshes.

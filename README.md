@@ -48,7 +48,7 @@ A mesh counts as one solid, the convex hull of its points, so its hollows are fi
 
 A part with an unmeasured mesh often has only a few small solids, where it touches the ground. So take the smallest ball about the part's origin that holds its boxes, cylinders, spheres and measured meshes. The part is too dense, has its center of mass outside its shapes or has too much inertia only if that's so both for those solids and for the ball, and the same goes for a joint that's far outside its shapes. A note names the parts that needed the ball. This rule has its limits: a real part whose mesh reaches beyond the ball may still be reported, as when its only solid is a small one at its origin, and a wrong value that would fit the ball gets only the note.
 
-A cylinder that stands on its end touches the ground at eight points of its rim. So a center of mass in the outer 8% of its radius may be told that it tips over.
+An overhang is measured from the points that touch the ground. A cylinder that stands on its end touches at eight points of its rim, so a center of mass in the outer 8% of its radius may be told that it tips over. A wheel or a ball is taken to rock by about 5% of its radius, and its overhang is that much less.
 
 ## What's proved, and what's tested
 The proofs start from the robot as it was read from the file, and cover every run that doesn't crash. That none crashes is only tested.
@@ -84,6 +84,6 @@ Only tested, on generated robots:
 - **Placeholders.** Any of a faulty robot's parts are named, and the whole report has to be the one without them, less their own findings, and with their notes first.
 - **Names** that aren't in UTF-8, which have to stay distinct.
 
-The rest of reading the file, the joint checks, the load of standing and the tolerances are tested by examples. One script runs a robot of 50,000 parts, which takes two or three seconds, with or without 25,000 placeholders. Each correction for twins looks at the whole robot again, so 500 faulty pairs take about two seconds as well, and twice as many take four times as long.
+The rest of reading the file, the joint checks, the load of standing and the tolerances are tested by examples. One script runs a robot of 50,000 parts, which takes two or three seconds, with or without 25,000 placeholders. Each correction for twins looks at the whole robot again, so 500 faulty pairs take about two seconds as well, and twice as many take four times as long. It also compares twins that are cut into 729 and 1,000 boxes, in about two seconds. That time grows with the product of the two counts.
 
 Another script runs thirty meshes of 50,000 triangles, all of whose points are on their hulls. That takes one or two seconds on four cores, in meters or millimeters. Each file is read whole, so it has to fit in memory. It takes about eight if they're fifteen pairs of balls in millimeters, and every pair also differs in mass.
