@@ -154,8 +154,13 @@ fn expect_no_silence(seed: u64, fault: Fault, obstacles: [Obstacle]) {
   expect is_found or is_excused
   expect report.notes.all(note => rows[note.line - 1].path is "robot" | "link name" | "joint name")
 
-  // Excusing everything won't do.
-  if obstacles.is_empty() { expect is_found and report.notes.size == 1 }
+  // Excusing everything won't do. But if only the neck moves, the feet are fixed to the base.
+  if obstacles.is_empty() {
+    has_rigid_legs = rows.count(row => row.path == "joint type" and row.value() != "fixed") == 1
+    on_ground = report.notes.count(note => note.message.contains("no legs were tested"))
+    expect on_ground == if has_rigid_legs { 1 } else { 0 }
+    expect is_found and report.notes.size == 1 + on_ground
+  }
 }
 
 test "a fault is reported, or a note says that its test wasn't run" (
