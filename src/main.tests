@@ -11,6 +11,29 @@ import ./surfaces
 
 fn with_tool(scene: fn()) { scenarios.run(main, autostart: false, scene) }
 
+// Saves the model as bot.urdf, and checks it. This has to be called inside `with_tool`.
+fn run_on(options: Str, model: Str) -> CommandResult {
+  write_file("bot.urdf", model)
+  run_command("{options} bot.urdf")
+}
+
+// Expects just these lines. Those that start with a line number have the model's name before it.
+fn expect_report(options: Str, model: Str, exit_code: u8, lines: [Text]) {
+  stdout = lines.map(line => "{if line[0].is_digit() { "bot.urdf:" } else { "" }}{line}\n").join("")
+  expect run_on(options, model) == CommandResult { exit_code, stdout }
+}
+
+// Most reports have some of these three notes.
+const no_twins = "1: note: no parts are named as left and right twins, so symmetry wasn't tested"
+
+fn compared(line: Int) -> Text {
+  "{line}: note: left and right were compared in the plane y = 0"
+}
+
+fn unstood(line: Int, names: Str) -> Text {
+  "{line}: note: standing wasn't tested for {names}, since what's joined to the world needn't stand"
+}
+
 test "a file that can't be read exits with 2" with scenarios {
   with_tool(() => {
     expect run_command("x")
@@ -111,11 +134,6 @@ test "names match just if their bytes do, whatever the encoding" (
   })
 }
 
-// Expects the command to print just these lines about a model on its standard input.
-fn expect_printed(model: Str, exit_code: u8, lines: [Text]) {
-  expect examine("-", model) == Outcome { lines, exit_code }
-}
-
 // A robot of one part, which is drawn as a mesh and collides only at these balls. Its name is on
 // line 2, its mass on line 5 and its inertia on line 6.
 fn meshed(name: Str, center: Str, mass: Str, moments: Str, radius: Str, balls: [Str]) -> Text {
@@ -142,54 +160,61 @@ fn foot(mass: Str, moments: Str) -> Text {
 }
 
 const unopened =
-  "-:2: note: meshes aren't opened, so only boxes, cylinders and spheres were tested in"
+  "2: note: meshes aren't opened, so only boxes, cylinders and spheres were tested in"
 
-const enlarged = "-:2: note: the mesh was taken to be larger than the other shapes of"
-const no_twins = "-:1: note: no parts are named as left and right twins, so symmetry wasn't tested"
+const enlarged = "2: note: the mesh was taken to be larger than the other shapes of"
 
-test "a real foot with a mesh and four contact balls isn't too dense" {
-  expect_printed(foot("0.608", foot_moments), 0, [
-    "{unopened} 'foot'",
-    "{enlarged} 'foot'",
-    no_twins,
-    "foot (1 part, 0 joints): no faults found",
-  ])
+test "a real foot with a mesh and four contact balls isn't too dense" with scenarios {
+  with_tool(() => {
+    expect_report("", foot("0.608", foot_moments), 0, [
+      "{unopened} 'foot'",
+      "{enlarged} 'foot'",
+      no_twins,
+      "foot (1 part, 0 joints): no faults found",
+    ])
+  })
 }
 
-test "a real shin with a mesh and a ball at its tip isn't off its shapes" {
+test "a real shin with a mesh and a ball at its tip isn't off its shapes" with scenarios {
   moments = `ixx="0.000998" iyy="0.001014" izz="3.2e-05"`
-  expect_printed(meshed("shin", "0 0 -0.107", "0.166", moments, "0.02", ["0 0 -0.2"]), 0, [
-    "{unopened} 'shin'",
-    "{enlarged} 'shin'",
-    no_twins,
-    "shin (1 part, 0 joints): no faults found",
-  ])
+  with_tool(() => {
+    expect_report("", meshed("shin", "0 0 -0.107", "0.166", moments, "0.02", ["0 0 -0.2"]), 0, [
+      "{unopened} 'shin'",
+      "{enlarged} 'shin'",
+      no_twins,
+      "shin (1 part, 0 joints): no faults found",
+    ])
+  })
 }
 
-test "a foot in grams is still too dense, and is told so by its own shapes" {
-  expect_printed(foot("608", foot_moments), 1, [
-    "-:5: error: 'foot' is denser than any material: 608 kg in 0.000002094 m³ is 290300000 kg/m³ [too-dense]",
-    "  possible cause: grams entered as kilograms. The test passes with",
-    `    line 5: <mass value="0.608"/>`,
-    "{unopened} 'foot'",
-    no_twins,
-    "foot (1 part, 0 joints): 1 error, 0 warnings",
-  ])
+test "a foot in grams is still too dense, and is told so by its own shapes" with scenarios {
+  with_tool(() => {
+    expect_report("", foot("608", foot_moments), 1, [
+      "5: error: 'foot' is denser than any material: 608 kg in 0.000002094 m³ is 290300000 kg/m³ [too-dense]",
+      "  possible cause: grams entered as kilograms. The test passes with",
+      `    line 5: <mass value="0.608"/>`,
+      "{unopened} 'foot'",
+      no_twins,
+      "foot (1 part, 0 joints): 1 error, 0 warnings",
+    ])
+  })
 }
 
-test "a foot with a placeholder for its inertia fails that test alone" {
-  expect_printed(foot("0.608", `ixx="1" iyy="1" izz="1"`), 1, [
-    "-:6: error: 'foot' has too much inertia: its mass would have to be 1.282 m from an axis, but its shapes reach only 0.1041 m [inertia-too-large]",
-    "  hint: it may be a placeholder, or have been taken about the joint and not the center of mass",
-    "  possible cause: kg·cm² entered as kg·m². The test passes with",
-    `    line 6: <inertia ixx="0.0001" iyy="0.0001" izz="0.0001" ixy="0" ixz="0" iyz="0"/>`,
-    "  or: g·m² entered as kg·m². The test passes with",
-    `    line 6: <inertia ixx="0.001" iyy="0.001" izz="0.001" ixy="0" ixz="0" iyz="0"/>`,
-    "{unopened} 'foot'",
-    "{enlarged} 'foot'",
-    no_twins,
-    "foot (1 part, 0 joints): 1 error, 0 warnings",
-  ])
+test "a foot with a placeholder for its inertia fails that test alone" with scenarios {
+  with_tool(() => {
+    expect_report("", foot("0.608", `ixx="1" iyy="1" izz="1"`), 1, [
+      "6: error: 'foot' has too much inertia: its mass would have to be 1.282 m from an axis, but its shapes reach only 0.1041 m [inertia-too-large]",
+      "  hint: it may be a placeholder, or have been taken about the joint and not the center of mass",
+      "  possible cause: kg·cm² entered as kg·m². The test passes with",
+      `    line 6: <inertia ixx="0.0001" iyy="0.0001" izz="0.0001" ixy="0" ixz="0" iyz="0"/>`,
+      "  or: g·m² entered as kg·m². The test passes with",
+      `    line 6: <inertia ixx="0.001" iyy="0.001" izz="0.001" ixy="0" ixz="0" iyz="0"/>`,
+      "{unopened} 'foot'",
+      "{enlarged} 'foot'",
+      no_twins,
+      "foot (1 part, 0 joints): 1 error, 0 warnings",
+    ])
+  })
 }
 
 // The walker, without its torso's <inertial>. `more` goes at its end.
@@ -199,52 +224,60 @@ fn weightless_walker(more: Str) -> Text {
   "{file.cut_text("    <inertial>").0}{after}".replace("</robot>", "{more}</robot>")
 }
 
-const unweighed = "-:3: note: no mass is given, so no weight was counted for the shapes of 'torso'"
-const compared = "-:2: note: left and right were compared in the plane y = 0"
+const unweighed = "3: note: no mass is given, so no weight was counted for the shapes of 'torso'"
 
-test "a free torso with no mass gets a warning" {
-  expect_printed(weightless_walker(""), 1, [
-    "-:3: warning: 'torso' has no mass, but it's free, and joint 'left_hip' pushes on it [massless-mover]",
-    "  hint: give it an <inertial>, or if it's meant to be bolted down, fix it to a part named 'world'",
-    unweighed,
-    compared,
-    "walker (6 parts, 5 joints): 0 errors, 1 warning",
-  ])
+test "a free torso with no mass gets a warning" with scenarios {
+  with_tool(() => {
+    expect_report("", weightless_walker(""), 1, [
+      "3: warning: 'torso' has no mass, but it's free, and joint 'left_hip' pushes on it [massless-mover]",
+      "  hint: give it an <inertial>, or if it's meant to be bolted down, fix it to a part named 'world'",
+      unweighed,
+      compared(2),
+      "walker (6 parts, 5 joints): 0 errors, 1 warning",
+    ])
+  })
 }
 
-test "a torso that's bolted down needs no mass" {
+test "a torso that's bolted down needs no mass" with scenarios {
   world = helpers.link("world") + helpers.joint("fixed", "world", "torso")
-  expect_printed(weightless_walker(world), 0, [
-    unweighed,
-    compared,
-    "-:3: note: standing wasn't tested for 'torso', since what's joined to the world needn't stand",
-    "walker (7 parts, 6 joints): no faults found",
-  ])
+  with_tool(() => {
+    expect_report("", weightless_walker(world), 0, [
+      unweighed,
+      compared(2),
+      unstood(3, "'torso'"),
+      "walker (7 parts, 6 joints): no faults found",
+    ])
+  })
 }
 
 // The walker, with another way to write the turn of its right hip, which is on line 56.
 fn walker_turned_by(turn: Str) -> Text { walker.utf8_lossy().replace(`rpy="0 0 3.14159"`, turn) }
 
-test "the walker is as sound with its hip's turn written as a quaternion, of any length" {
-  expect_printed(walker_turned_by(each(`quat_xyzw="0 0 1 0"`, `quat_xyzw="0 0 2 0"`)), 0, [
-    compared,
-    "walker (6 parts, 5 joints): no faults found",
-  ])
+test "the walker is as sound with its hip's turn written as a quaternion, of any length"
+    with scenarios {
+  with_tool(() => {
+    expect_report("", walker_turned_by(each(`quat_xyzw="0 0 1 0"`, `quat_xyzw="0 0 2 0"`)), 0, [
+      compared(2),
+      "walker (6 parts, 5 joints): no faults found",
+    ])
+  })
 }
 
-test "a turn that's written twice, or is no turn at all, is refused" {
+test "a turn that's written twice, or is no turn at all, is refused" with scenarios {
   (turn, message) = each(
     (`rpy="0 0 3.14159" quat_xyzw="0 0 1 0"`, "<origin> has both rpy and quat_xyzw"),
     (`quat_xyzw="0 0 0 0"`, `quat_xyzw="0 0 0 0" should be four numbers, not all zero`),
   )
 
-  expect_printed(walker_turned_by(turn), 2, [
-    "-:56: error: {message}",
-    "The model couldn't be read, so nothing was checked.",
-  ])
+  with_tool(() => {
+    expect_report("", walker_turned_by(turn), 2, [
+      "56: error: {message}",
+      "The model couldn't be read, so nothing was checked.",
+    ])
+  })
 }
 
-test "a small part on a shin with a mesh isn't far from the ball at its tip" {
+test "a small part on a shin with a mesh isn't far from the ball at its tip" with scenarios {
   model = """
     <robot name="leg">
     <link name="world"/>
@@ -262,36 +295,32 @@ test "a small part on a shin with a mesh isn't far from the ball at its tip" {
     </robot>
     """
 
-  expect_printed(model, 0, [
-    "-:4: note: meshes aren't opened, so only boxes, cylinders and spheres were tested in 'shin'",
-    "-:4: note: the mesh was taken to be larger than the other shapes of 'shin'",
-    no_twins,
-    "-:4: note: standing wasn't tested for 'shin', since what's joined to the world needn't stand",
-    "leg (3 parts, 2 joints): no faults found",
-  ])
+  with_tool(() => {
+    expect_report("", model, 0, [
+      "4: note: meshes aren't opened, so only boxes, cylinders and spheres were tested in 'shin'",
+      "4: note: the mesh was taken to be larger than the other shapes of 'shin'",
+      no_twins,
+      unstood(4, "'shin'"),
+      "leg (3 parts, 2 joints): no faults found",
+    ])
+  })
 }
 
-// The rest of this file runs the command with --meshes. The model is bot.urdf, and the folder is
-// bot.
-fn run_on(model: Str) -> CommandResult {
-  write_file("bot.urdf", model)
-  run_command("--meshes bot bot.urdf")
-}
-
+const with_meshes = "--meshes bot"
 const cube_file: Text = surfaces.as_text(surfaces.block(vec3(0.1, 0.1, 0.1)))
 
 // Returns the first line that's printed about a part that's drawn by these <mesh> tags.
 fn first_line_on(tags: [Str]) -> Text {
   shapes = tags.map(tag => helpers.shape("mesh {tag}")).join("\n")
-  run_on(helpers.robot_file([helpers.link("arm", shapes)])).stdout.lines()[0]
+  run_on(with_meshes, helpers.robot_file([helpers.link("arm", shapes)])).stdout.lines()[0]
 }
 
 test "--meshes has to name a folder" with scenarios {
   with_tool(() => {
-    expect run_on(`<robot><link name="a"/></robot>`)
+    expect run_on(with_meshes, `<robot><link name="a"/></robot>`)
       == CommandResult { exit_code: 2, stderr: "robot-check: \"bot\": no such file or folder\n" }
     write_file("bot", "a file")
-    expect run_on(`<robot><link name="a"/></robot>`).exit_code == 2
+    expect run_on(with_meshes, `<robot><link name="a"/></robot>`).exit_code == 2
   })
 }
 
@@ -358,7 +387,7 @@ test "each filename is reported once in a part, before its other findings" with 
   with_tool(() => {
     write_file("bot/cut.stl", cube_file[..700])
     (gone, cut) = ("mesh\nfilename='gone.stl'", "mesh filename='cut.stl'")
-    result = run_on(helpers.robot_file([
+    model = helpers.robot_file([
       helpers.link(
         "a",
         helpers.inertial("-1", "1 1 1")
@@ -368,8 +397,9 @@ test "each filename is reported once in a part, before its other findings" with 
           + helpers.shape(cut),
       ),
       helpers.link("b", helpers.shape(gone)) + helpers.joint("fixed", "a", "b"),
-    ]))
+    ])
 
+    result = run_on(with_meshes, model)
     expect result.exit_code == 1
       and result.stdout.lines().filter(line => line.contains("error:")) == [
         `bot.urdf:2: error: 'a' has a mesh that wasn't found: "gone.stl" [missing-mesh]`,
@@ -394,13 +424,6 @@ test "a <mesh> with bad values is refused, but only if meshes are opened" with s
     expect run_command("--meshes bot bot.urdf").exit_code == 2
     expect run_command("bot.urdf").exit_code == 0
   })
-}
-
-// What follows are the owner's examples of robots with meshes. Returns the exit code, and the lines
-// that were printed, without the model's name.
-fn printed_for(lines: [Text]) -> (Int, List<Text>) {
-  result = run_on(lines.join("\n"))
-  (Int(result.exit_code), result.stdout.lines().map(line => Text(line.trim_prefix("bot.urdf:"))))
 }
 
 fn write_block(path: Str, size: Vector, center: Vector = Vector.zero()) {
@@ -431,13 +454,8 @@ fn felt(filename: Str, scale: Str = "", rpy: Str = "0 0 0") -> Text {
 }
 
 const millimeters = "0.001 0.001 0.001"
-const untwinned = "1: note: no parts are named as left and right twins, so symmetry wasn't tested"
 
-fn unstood(names: Str) -> Text {
-  "4: note: standing wasn't tested for {names}, since what's joined to the world needn't stand"
-}
-
-fn walker_of_meshes(right_scale: Str) -> (Int, List<Text>) {
+fn walker_of_meshes(right_scale: Str) -> Text {
   write_block("bot/meshes/torso.stl", vec3(120.0, 250.0, 200.0), vec3(0.0, 125.0, 0.0))
   write_block("bot/meshes/foot.STL", vec3(140.0, 70.0, 50.0), vec3(20.0, 10.0, -25.0))
   write_file("bot/torso.stl", "not the one\n")
@@ -456,28 +474,22 @@ fn walker_of_meshes(right_scale: Str) -> (Int, List<Text>) {
       ])
   })
 
-  printed_for(
-    ["<robot name='walker'>", part("torso", "3", "0.02562 0.01922 0.0136", "0 0 0.125", [torso])]
-      + legs
-      + ["</robot>"]
-  )
+  body = part("torso", "3", "0.02562 0.01922 0.0136", "0 0 0.125", [torso])
+  "<robot name='walker'>\n{body}\n{legs.join("\n")}\n</robot>"
 }
 
 test "a walker of meshes passes just if one foot's scale mirrors it" with scenarios {
   with_tool(() => {
-    plane = "1: note: left and right were compared in the plane y = 0"
-    expect walker_of_meshes("0.001 -0.001 0.001")
-      == (0, [plane, "walker (3 parts, 2 joints): no faults found"])
-    expect walker_of_meshes(millimeters)
-      == (
-        1,
-        [
-          "20: error: 'right_foot' doesn't mirror 'left_foot' (line 13): its collision shapes are up to 0.02 m out [mirror-shape]",
-          "  hint: if that line is right, check the rpy of the joints on lines 8 and 15",
-          plane,
-          "walker (3 parts, 2 joints): 1 error, 0 warnings",
-        ],
-      )
+    expect_report(with_meshes, walker_of_meshes("0.001 -0.001 0.001"), 0, [
+      compared(1),
+      "walker (3 parts, 2 joints): no faults found",
+    ])
+    expect_report(with_meshes, walker_of_meshes(millimeters), 1, [
+      "20: error: 'right_foot' doesn't mirror 'left_foot' (line 13): its collision shapes are up to 0.02 m out [mirror-shape]",
+      "  hint: if that line is right, check the rpy of the joints on lines 8 and 15",
+      compared(1),
+      "walker (3 parts, 2 joints): 1 error, 0 warnings",
+    ])
   })
 }
 
@@ -490,7 +502,7 @@ test "a leg in millimeters gets a scale on just the tags that need one" with sce
     light = "is lighter than air: 0.5 kg in 500000 m³ is 0.000001 kg/m³ [too-light]"
     cause = "  possible cause: millimeters entered as meters. The test passes with"
     tag = "<mesh filename=\"{name}\" scale=\"{millimeters}\"/>"
-    expect printed_for([
+    model = [
       "<robot name='stand'>\n<link name='world'/>",
       bolted("world", "0 0 0", "leg", part("leg", "0.5", moments, center, [
         seen(name),
@@ -501,22 +513,20 @@ test "a leg in millimeters gets a scale on just the tags that need one" with sce
         felt(name),
       ])),
       "</robot>",
+    ].join("\n")
+
+    expect_report(with_meshes, model, 1, [
+      "6: warning: 'leg' {light}",
+      cause,
+      "    line 8: {tag}",
+      "    line 9: {tag}",
+      "14: warning: 'post' {light}",
+      cause,
+      "    line 17: {tag}",
+      no_twins,
+      unstood(4, "'leg' and 'post'"),
+      "stand (3 parts, 2 joints): 0 errors, 2 warnings",
     ])
-      == (
-        1,
-        [
-          "6: warning: 'leg' {light}",
-          cause,
-          "    line 8: {tag}",
-          "    line 9: {tag}",
-          "14: warning: 'post' {light}",
-          cause,
-          "    line 17: {tag}",
-          untwinned,
-          unstood("'leg' and 'post'"),
-          "stand (3 parts, 2 joints): 0 errors, 2 warnings",
-        ],
-      )
   })
 }
 
@@ -527,21 +537,19 @@ fn half_kilogram(name: Str, shapes: [Text]) -> Text {
 test "a head in meters that's scaled as millimeters is too dense" with scenarios {
   with_tool(() => {
     write_file("bot/head.stl", cube_file)
-    expect printed_for([
+    model = [
       "<robot name='head'>",
       half_kilogram("head", [felt("head.stl", millimeters)]),
       "</robot>",
+    ].join("\n")
+
+    expect_report(with_meshes, model, 1, [
+      "4: error: 'head' is denser than any material: 0.5 kg in 1e-12 m³ is 500000000000 kg/m³ [too-dense]",
+      "  possible cause: meters scaled as millimeters. The test passes with",
+      `    line 6: <mesh filename="head.stl" scale="1 1 1"/>`,
+      no_twins,
+      "head (1 part, 0 joints): 1 error, 0 warnings",
     ])
-      == (
-        1,
-        [
-          "4: error: 'head' is denser than any material: 0.5 kg in 1e-12 m³ is 500000000000 kg/m³ [too-dense]",
-          "  possible cause: meters scaled as millimeters. The test passes with",
-          `    line 6: <mesh filename="head.stl" scale="1 1 1"/>`,
-          untwinned,
-          "head (1 part, 0 joints): 1 error, 0 warnings",
-        ],
-      )
   })
 }
 
@@ -561,21 +569,19 @@ test "a mesh counts as its hull, and not as its box or its own volume" with scen
       bolted("world", xyz, name, part(name, mass, moments, center, [felt("{name}.stl")]))
     })
 
-    expect printed_for(["<robot name='rack'>\n<link name='world'/>", racked.join("\n"), "</robot>"])
-      == (
-        1,
-        [
-          "5: error: 'wedge' has its center of mass 0.1414 m outside its shapes [center-outside]",
-          "  hint: the <origin> in <inertial> should be near those of the shapes",
-          "13: error: 'dumbbell' is denser than any material: 0.9 kg in 0.00003 m³ is 30000 kg/m³ [too-dense]",
-          "14: error: 'dumbbell' has too little inertia about one axis: with a least moment of 0.000015 kg·m², its 0.9 kg would be denser than any material [too-compact]",
-          "21: error: 'bar' has too much inertia: its mass would have to be 0.0878 m from an axis, but its shapes reach only 0.03536 m [inertia-too-large]",
-          "  hint: ixx, iyy and izz may be in the wrong order, or the shape turned without its <inertial>",
-          untwinned,
-          unstood("'wedge', 'dumbbell' and 'bar'"),
-          "rack (4 parts, 3 joints): 4 errors, 0 warnings",
-        ],
-      )
+    model = ["<robot name='rack'>\n<link name='world'/>", racked.join("\n"), "</robot>"].join("\n")
+
+    expect_report(with_meshes, model, 1, [
+      "5: error: 'wedge' has its center of mass 0.1414 m outside its shapes [center-outside]",
+      "  hint: the <origin> in <inertial> should be near those of the shapes",
+      "13: error: 'dumbbell' is denser than any material: 0.9 kg in 0.00003 m³ is 30000 kg/m³ [too-dense]",
+      "14: error: 'dumbbell' has too little inertia about one axis: with a least moment of 0.000015 kg·m², its 0.9 kg would be denser than any material [too-compact]",
+      "21: error: 'bar' has too much inertia: its mass would have to be 0.0878 m from an axis, but its shapes reach only 0.03536 m [inertia-too-large]",
+      "  hint: ixx, iyy and izz may be in the wrong order, or the shape turned without its <inertial>",
+      no_twins,
+      unstood(4, "'wedge', 'dumbbell' and 'bar'"),
+      "rack (4 parts, 3 joints): 4 errors, 0 warnings",
+    ])
   })
 }
 
@@ -583,7 +589,7 @@ test "a lamp of meshes tips over" with scenarios {
   with_tool(() => {
     write_block("bot/plate.stl", vec3(100.0, 100.0, 20.0), vec3(0.0, 0.0, 10.0))
     write_file("bot/lamp.stl", cube_file)
-    expect printed_for([
+    model = [
       "<robot name='lamp'>",
       part("plate", "1", "0.0008667 0.0008667 0.001667", "0 0 0.01", [
         felt("plate.stl", millimeters),
@@ -595,16 +601,14 @@ test "a lamp of meshes tips over" with scenarios {
         part("lamp", "1", "0.001667 0.001667 0.001667", "0 0 0", [felt("lamp.stl")]),
       ),
       "</robot>",
+    ].join("\n")
+
+    expect_report(with_meshes, model, 1, [
+      "2: warning: the robot tips over: it rests on 'plate', and its center of mass at (0.08, 0.09, 0.055) overhangs by 0.05 m [tips-over]",
+      "  hint: if it's meant to be bolted down, fix its base to a part named 'world'",
+      no_twins,
+      "lamp (2 parts, 1 joint): 0 errors, 1 warning",
     ])
-      == (
-        1,
-        [
-          "2: warning: the robot tips over: it rests on 'plate', and its center of mass at (0.08, 0.09, 0.055) overhangs by 0.05 m [tips-over]",
-          "  hint: if it's meant to be bolted down, fix its base to a part named 'world'",
-          untwinned,
-          "lamp (2 parts, 1 joint): 0 errors, 1 warning",
-        ],
-      )
   })
 }
 
@@ -622,25 +626,23 @@ test "one note lists the parts with a missing, bad, foreign or flat mesh" with s
       ("decal", [seen("flat.stl")]),
     ]
 
-    expect printed_for([
+    model = [
       "<robot name='kit'>\n<link name='world'/>",
       bolted("world", "0 0 0", "base", half_kilogram("base", [felt(`C:\cad\cube.stl`)])),
       fittings
         .map(((name, shapes)) => bolted("base", "0 0 0.1", name, half_kilogram(name, shapes)))
         .join("\n"),
       "</robot>",
+    ].join("\n")
+
+    expect_report(with_meshes, model, 1, [
+      `15: error: 'arm' has a mesh that wasn't found: "../outside.stl" [missing-mesh]`,
+      `23: error: 'hand' has a mesh that isn't a sound STL file: "cut.stl" [bad-mesh]`,
+      "11: note: some meshes couldn't be measured in 'arm', 'hand', 'cover' and 'decal'",
+      no_twins,
+      unstood(4, "'base'"),
+      "kit (6 parts, 5 joints): 2 errors, 0 warnings",
     ])
-      == (
-        1,
-        [
-          `15: error: 'arm' has a mesh that wasn't found: "../outside.stl" [missing-mesh]`,
-          `23: error: 'hand' has a mesh that isn't a sound STL file: "cut.stl" [bad-mesh]`,
-          "11: note: some meshes couldn't be measured in 'arm', 'hand', 'cover' and 'decal'",
-          untwinned,
-          unstood("'base'"),
-          "kit (6 parts, 5 joints): 2 errors, 0 warnings",
-        ],
-      )
   })
 }
 
@@ -732,18 +734,11 @@ fn left_out(line: Int, name: Str, count: Int) -> Text {
   "{line}: note: findings left out for the placeholder '{name}': {count}"
 }
 
-// Expects just these lines. Those that start with a line number have the model's name before it.
-fn expect_report(options: Str, model: Str, exit_code: u8, lines: [Text]) {
-  write_file("bot.urdf", model)
-  stdout = lines.map(line => "{if line[0].is_digit() { "bot.urdf:" } else { "" }}{line}\n").join("")
-  expect run_command("{options} bot.urdf") == CommandResult { exit_code, stdout }
-}
-
 test "a cart whose only faults are a placeholder's exits with 0" with scenarios {
   with_tool(() => {
     expect_report("--placeholder imu", cart([imu]), 0, [
       left_out(18, "imu", 2),
-      untwinned,
+      no_twins,
       "cart (2 parts, 1 joint): no faults found",
     ])
   })
@@ -757,7 +752,7 @@ test "a part that isn't named as a placeholder keeps its finding and its advice"
       "  possible cause: kg·cm² entered as kg·m². The test passes with",
       `    line 22: <inertia ixx="1e-7" iyy="1e-7" izz="1e-7" ixy="0" ixz="0" iyz="0"/>`,
       left_out(34, "imu", 2),
-      untwinned,
+      no_twins,
       "cart (3 parts, 2 joints): 1 error, 0 warnings",
     ])
   })
@@ -770,7 +765,7 @@ test "each placeholder gets one note, in the file's order, even if it's sound" w
       left_out(2, "chassis", 0),
       left_out(18, "caster", 1),
       left_out(34, "imu", 2),
-      untwinned,
+      no_twins,
       "cart (3 parts, 2 joints): no faults found",
     ])
   })
@@ -792,8 +787,8 @@ test "a placeholder still weighs on its motor" with scenarios {
       "25: error: joint 'tilt' can't hold up its load of 1 kg: that takes 0.4905 N·m, and its effort limit is 0.3 [weak-motor]",
       "  hint: the heaviest part that it carries is 'camera' (line 27), at 1 kg",
       left_out(27, "camera", 1),
-      untwinned,
-      "9: note: standing wasn't tested for 'post', since what's joined to the world needn't stand",
+      no_twins,
+      unstood(9, "'post'"),
       "mast (3 parts, 2 joints): 1 error, 0 warnings",
     ])
   })
@@ -809,7 +804,7 @@ test "twins that are placeholders still have to mirror each other" with scenario
       "32: error: 'right_sonar' doesn't mirror 'left_sonar' (line 16): its joint is at (0.15, -0.05, 0.05), not (0.15, -0.08, 0.05) [mirror-place]",
       left_out(18, "left_sonar", 1),
       left_out(34, "right_sonar", 1),
-      "1: note: left and right were compared in the plane y = 0",
+      compared(1),
       "cart (3 parts, 2 joints): 1 error, 0 warnings",
     ])
   })
@@ -836,7 +831,7 @@ test "a placeholder's mesh still has to be there, and sound" with scenarios {
       "24: error: 'lidar' has a mesh that {problem}: \"{name}\" [{check}]",
       left_out(18, "lidar", 1),
       "18: note: some meshes couldn't be measured in 'lidar'",
-      untwinned,
+      no_twins,
       "cart (2 parts, 1 joint): 1 error, 0 warnings",
     ])
   })
@@ -870,17 +865,20 @@ fn needle(line: Int, name: Str, moment: Str) -> Text {
 
 fn walker_with_izz(izz: Str) -> Text { walker.utf8_lossy().replace(`izz="0.00025"`, "izz='{izz}'") }
 
-test "legs that would be needles are too compact" {
-  expect_printed(walker_with_izz("0.00000025"), 1, [
-    "-:{needle(26, "left_leg", "2.5e-7")}",
-    "-:{needle(64, "right_leg", "2.5e-7")}",
-    compared,
-    "walker (6 parts, 5 joints): 2 errors, 0 warnings",
-  ])
+test "legs that would be needles are too compact" with scenarios {
+  with_tool(() => {
+    expect_report("", walker_with_izz("0.00000025"), 1, [
+      needle(26, "left_leg", "2.5e-7"),
+      needle(64, "right_leg", "2.5e-7"),
+      compared(2),
+      "walker (6 parts, 5 joints): 2 errors, 0 warnings",
+    ])
 
-  // A larger izz leaves a little less spread along the leg, which takes the limit to 0.00000700702.
-  expect examine("-", walker_with_izz("0.000007004")).exit_code == 1
-  expect examine("-", walker_with_izz("0.000007008")).exit_code == 0
+    // A larger izz leaves a little less spread along the leg, which takes the limit to
+    // 0.00000700702.
+    expect run_on("", walker_with_izz("0.000007004")).exit_code == 1
+    expect run_on("", walker_with_izz("0.000007008")).exit_code == 0
+  })
 }
 
 test "a needle is told from a rod and a plate, and a placeholder may be one" with scenarios {
@@ -905,14 +903,15 @@ test "a needle is told from a rod and a plate, and a placeholder may be one" wit
       needle(14, "under", "0.0000069"),
       left_out(25, "probe", 1),
       "4: note: there were no shapes to compare with the mass and joints of {names}",
-      untwinned,
-      unstood(names),
+      no_twins,
+      unstood(4, names),
       "rack (5 parts, 4 joints): 1 error, 0 warnings",
     ])
   })
 }
 
-test "a hopper whose leg has no collision shape is told that its legs weren't tested" {
+test "a hopper whose leg has no collision shape is told that its legs weren't tested"
+    with scenarios {
   hip = helpers.origin("0.15 0 0") + "<axis xyz='0 1 0'/><limit effort='1'/>"
   model = """
     <robot name="hopper">
@@ -924,11 +923,13 @@ test "a hopper whose leg has no collision shape is told that its legs weren't te
     </robot>
     """
 
-  expect_printed(model, 0, [
-    no_twins,
-    "-:2: note: 'body' touches the ground itself, so no legs were tested for carrying it",
-    "hopper (2 parts, 1 joint): no faults found",
-  ])
+  with_tool(() => {
+    expect_report("", model, 0, [
+      no_twins,
+      "2: note: 'body' touches the ground itself, so no legs were tested for carrying it",
+      "hopper (2 parts, 1 joint): no faults found",
+    ])
+  })
 }
 
 // An arm whose links are lettered after its axes. Each joint and its link take 18 lines.
@@ -962,39 +963,42 @@ fn on_bench(name: Str, arms: Str) -> Text {
   "<robot name='{name}'>\n<link name='world'>\n</link>\n{bolt}\n{base}\n{arms}</robot>"
 }
 
-const benched =
-  "-:9: note: standing wasn't tested for 'base', since what's joined to the world needn't stand"
-
-test "an arm's links that are lettered l and r aren't twins" {
-  expect_printed(on_bench("arm", lettered_arm("", "0")), 0, [
-    "-:45: note: 'link_l' and 'link_r' couldn't be compared with a part on the other side",
-    no_twins,
-    benched,
-    "arm (8 parts, 7 joints): no faults found",
-  ])
+test "an arm's links that are lettered l and r aren't twins" with scenarios {
+  with_tool(() => {
+    expect_report("", on_bench("arm", lettered_arm("", "0")), 0, [
+      "45: note: 'link_l' and 'link_r' couldn't be compared with a part on the other side",
+      no_twins,
+      unstood(9, "'base'"),
+      "arm (8 parts, 7 joints): no faults found",
+    ])
+  })
 }
 
-test "two lettered arms are compared link by link" {
+test "two lettered arms are compared link by link" with scenarios {
   (left, right) = (lettered_arm("arm_left_", "0.2"), lettered_arm("arm_right_", "-0.2"))
-  expect examine("-", on_bench("arms", left + right)).exit_code == 0
-  expect_printed(on_bench("arms", left + right.replace("1.25", "0.9")), 1, [
-    "-:192: error: 'arm_right_link_r' doesn't mirror 'arm_left_link_r' (line 84): its mass is 0.9 kg, not 1.25 [mirror-mass]",
-    "-:1: note: left and right were compared in the plane y = 0",
-    benched,
-    "arms (14 parts, 13 joints): 1 error, 0 warnings",
-  ])
+  with_tool(() => {
+    expect run_on("", on_bench("arms", left + right)).exit_code == 0
+    expect_report("", on_bench("arms", left + right.replace("1.25", "0.9")), 1, [
+      "192: error: 'arm_right_link_r' doesn't mirror 'arm_left_link_r' (line 84): its mass is 0.9 kg, not 1.25 [mirror-mass]",
+      compared(1),
+      unstood(9, "'base'"),
+      "arms (14 parts, 13 joints): 1 error, 0 warnings",
+    ])
+  })
 }
 
 fn expect_overhang(name: Str, inside: Text, center: Str, meters: Str) {
-  expect_printed("<robot name='{name}'>{helpers.link(name, inside)}</robot>", 1, [
-    "-:1: warning: the robot tips over: it rests on '{name}', and its center of mass at {center} overhangs by {meters} m [tips-over]",
-    "  hint: if it's meant to be bolted down, fix its base to a part named 'world'",
-    no_twins,
-    "{name} (1 part, 0 joints): 0 errors, 1 warning",
-  ])
+  with_tool(() => {
+    expect_report("", "<robot name='{name}'>{helpers.link(name, inside)}</robot>", 1, [
+      "1: warning: the robot tips over: it rests on '{name}', and its center of mass at {center} overhangs by {meters} m [tips-over]",
+      "  hint: if it's meant to be bolted down, fix its base to a part named 'world'",
+      no_twins,
+      "{name} (1 part, 0 joints): 0 errors, 1 warning",
+    ])
+  })
 }
 
-test "a cart tips forward as it does backward" {
+test "a cart tips forward as it does backward" with scenarios {
   (x, meters) = each(("-0.305", "0.005"), ("0.305", "0.005"), ("0.306", "0.006"))
   inside = helpers.inertial("10", "0.5 0.5 0.5", "{x} 0 0.3")
     + sketches.solid("box size='0.6 1 0.1'", "0 0 0")
@@ -1002,7 +1006,7 @@ test "a cart tips forward as it does backward" {
   expect_overhang("cart", inside, "({x}, 0, 0.3)", meters)
 }
 
-test "a stool's overhang is measured from the line between its feet" {
+test "a stool's overhang is measured from the line between its feet" with scenarios {
   inside = helpers.inertial("4", "0.03 0.03 0.03", "0.1175 0 0.2")
     + sketches.solid("box size='0.14 0.07 0.02'", "0.02 0.06 0.01")
     + sketches.solid("box size='0.14 0.07 0.02'", "0.02 -0.06 0.01")
@@ -1019,8 +1023,13 @@ fn walker_with_toes(count: Int) -> Text {
   walker.utf8_lossy().replace("<collision>\n      {whole}", "{toes.join("")}<collision>{heel}")
 }
 
-test "a foot of several boxes mirrors a whole one, unless they leave a notch" {
-  expect_printed(walker_with_toes(3), 0, [compared, "walker (6 parts, 5 joints): no faults found"])
-  expect helpers.report_on(walker_with_toes(2)).findings is [finding]
-    and finding.check == :mirror_shape
+test "a foot of several boxes mirrors a whole one, unless they leave a notch" with scenarios {
+  with_tool(() => {
+    expect_report("", walker_with_toes(3), 0, [
+      compared(2),
+      "walker (6 parts, 5 joints): no faults found",
+    ])
+    expect helpers.report_on(walker_with_toes(2)).findings is [finding]
+      and finding.check == :mirror_shape
+  })
 }
