@@ -5,10 +5,8 @@ import ./findings { Check }
 import ./sketches { Row }
 import ./helpers {
   cube, inertial, joint, link, origin, report_on, robot_file, shape, suggestions_in, typed_in,
+  walker,
 }
-
-const walker_bytes: [u8] = embed "../examples/walker.urdf"
-const walker: Text = walker_bytes.utf8_lossy()
 
 // Returns the attributes with one of these names, apart from axes and those that are all zeros.
 fn attributes_named(names: Str, element: Element) -> List<Attribute> {
@@ -269,7 +267,7 @@ fn Makeup.written(self) -> Text {
     :solid_and_mesh => solid + mesh
   }
 
-  matter + if @is_collision { shapes.replace("visual>", "collision>") } else { shapes }
+  matter + if @is_collision { helpers.as_collision(shapes) } else { shapes }
 }
 
 test "any part but a bare frame is weighed, or a note says that it wasn't" (load: Makeup) {

@@ -7,6 +7,9 @@ import ./model { Library, Robot }
 import ./output
 import ./urdf
 
+const walker_bytes: [u8] = embed "../examples/walker.urdf"
+pub const walker: Text = walker_bytes.utf8_lossy()
+
 pub fn robot_file(lines: [Text]) -> Text { "<robot>{lines.join("\n")}</robot>" }
 
 pub fn link(name: Str, inside: Str = "") -> Text { "<link name='{name}'>{inside}</link>" }
@@ -48,6 +51,13 @@ pub fn origin(xyz: Str, rpy: Str = "0 0 0") -> Text { "<origin xyz='{xyz}' rpy='
 pub fn shape(form: Str, xyz: Str = "0 0 0", rpy: Str = "0 0 0") -> Text {
   "<visual>{origin(xyz, rpy)}<geometry><{form}/></geometry></visual>"
 }
+
+pub fn collision(form: Str, xyz: Str = "0 0 0", rpy: Str = "0 0 0") -> Text {
+  as_collision(shape(form, xyz, rpy))
+}
+
+// For visual shapes that have already been written.
+pub fn as_collision(shapes: Str) -> Text { shapes.replace("visual>", "collision>") }
 
 // The inside of a sound part: a cube of 0.6 kg that's 0.1 m across.
 pub fn cube(xyz: Str = "0 0 0") -> Text {

@@ -62,7 +62,7 @@ test spread {
 // The shin's one solid is a ball at its tip, so its own ball has a radius of 0.31 m. A cube hangs
 // from it at height `z`. Returns the findings, and the note about that ball.
 fn on_shin(drawn: Str, z: Str) -> Text {
-  tip = helpers.shape("sphere radius='0.01'", "0 0 -0.3").replace("visual>", "collision>")
+  tip = helpers.collision("sphere radius='0.01'", "0 0 -0.3")
   report = helpers.report_on(helpers.robot_file([
     link("shin", helpers.shape(drawn) + tip),
     link("imu", cube()),

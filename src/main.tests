@@ -4,7 +4,7 @@ import random
 import vectors { vec3 }
 import server/scenarios { CommandResult, run_command, write_file }
 import ./geometry { Vector }
-import ./helpers
+import ./helpers { collision, walker }
 import ./meshes
 import ./sketches
 import ./surfaces
@@ -63,7 +63,6 @@ test "a sound model exits with 0, and one with a finding with 1" with scenarios 
   })
 }
 
-const walker: [u8] = embed "../examples/walker.urdf"
 const wobbler: [u8] = embed "../examples/wobbler.urdf"
 const wobbler_report: [u8] = embed "../examples/wobbler.txt"
 
@@ -146,7 +145,7 @@ fn meshed(name: Str, center: Str, mass: Str, moments: Str, radius: Str, balls: [
     <inertia {moments} ixy="0" ixz="0" iyz="0"/>
     </inertial>
     <visual><geometry><mesh filename="package://bot/meshes/{name}.stl" scale="1 1 1"/></geometry></visual>
-    {balls.map(xyz => sketches.solid("sphere radius='{radius}'", xyz)).join("\n")}
+    {balls.map(xyz => collision("sphere radius='{radius}'", xyz)).join("\n")}
     </link>
     </robot>
     """
@@ -219,9 +218,8 @@ test "a foot with a placeholder for its inertia fails that test alone" with scen
 
 // The walker, without its torso's <inertial>. `more` goes at its end.
 fn weightless_walker(more: Str) -> Text {
-  file = walker.utf8_lossy()
-  after = file.cut_text("</inertial>\n").1 else panic("the torso has an <inertial>")
-  "{file.cut_text("    <inertial>").0}{after}".replace("</robot>", "{more}</robot>")
+  after = walker.cut_text("</inertial>\n").1 else panic("the torso has an <inertial>")
+  "{walker.cut_text("    <inertial>").0}{after}".replace("</robot>", "{more}</robot>")
 }
 
 const unweighed = "3: note: no mass is given, so no weight was counted for the shapes of 'torso'"
@@ -251,7 +249,7 @@ test "a torso that's bolted down needs no mass" with scenarios {
 }
 
 // The walker, with another way to write the turn of its right hip, which is on line 56.
-fn walker_turned_by(turn: Str) -> Text { walker.utf8_lossy().replace(`rpy="0 0 3.14159"`, turn) }
+fn walker_turned_by(turn: Str) -> Text { walker.replace(`rpy="0 0 3.14159"`, turn) }
 
 test "the walker is as sound with its hip's turn written as a quaternion, of any length"
     with scenarios {
@@ -285,12 +283,12 @@ test "a small part on a shin with a mesh isn't far from the ball at its tip" wit
     <link name="shin">
     {helpers.inertial("0.01", "4e-7 4e-7 4e-7", "0 0 -0.3")}
     {helpers.shape("mesh filename='shin.stl'")}
-    {sketches.solid("sphere radius='0.01'", "0 0 -0.3")}
+    {collision("sphere radius='0.01'", "0 0 -0.3")}
     </link>
     {helpers.joint("fixed", "shin", "imu", helpers.origin("0 0 -0.05"))}
     <link name="imu">
     {helpers.inertial("0.01", "4.167e-07 4.167e-07 6.667e-07")}
-    {sketches.solid("box size='0.02 0.02 0.01'", "0 0 0")}
+    {collision("box size='0.02 0.02 0.01'")}
     </link>
     </robot>
     """
@@ -391,7 +389,7 @@ test "each filename is reported once in a part, before its other findings" with 
       helpers.link(
         "a",
         helpers.inertial("-1", "1 1 1")
-          + sketches.solid(gone, "0 0 0")
+          + collision(gone)
           + helpers.shape(cut)
           + helpers.shape(gone)
           + helpers.shape(cut),
@@ -450,7 +448,7 @@ fn seen(filename: Str, scale: Str = "", rpy: Str = "0 0 0") -> Text {
 }
 
 fn felt(filename: Str, scale: Str = "", rpy: Str = "0 0 0") -> Text {
-  seen(filename, scale, rpy).replace("visual>", "collision>")
+  helpers.as_collision(seen(filename, scale, rpy))
 }
 
 const millimeters = "0.001 0.001 0.001"
@@ -863,7 +861,7 @@ fn needle(line: Int, name: Str, moment: Str) -> Text {
   "{line}: error: '{name}' has too little inertia about one axis: with a least moment of {moment} kg·m², its 0.6 kg would be denser than any material [too-compact]"
 }
 
-fn walker_with_izz(izz: Str) -> Text { walker.utf8_lossy().replace(`izz="0.00025"`, "izz='{izz}'") }
+fn walker_with_izz(izz: Str) -> Text { walker.replace(`izz="0.00025"`, "izz='{izz}'") }
 
 test "legs that would be needles are too compact" with scenarios {
   with_tool(() => {
@@ -916,7 +914,7 @@ test "a hopper whose leg has no collision shape is told that its legs weren't te
   model = """
     <robot name="hopper">
     <link name="body">{helpers.inertial("5", "0.03 0.03 0.03")}
-    {sketches.solid("box size='0.2 0.2 0.2'", "0 0 0")}</link>
+    {collision("box size='0.2 0.2 0.2'")}</link>
     {helpers.joint("continuous", "body", "leg", hip)}
     <link name="leg">{helpers.inertial("0.1", "4e-5 4e-5 4e-5", "-0.15 0 -0.2")}
     {helpers.shape("box size='0.05 0.05 0.05'", "-0.15 0 -0.2")}</link>
@@ -1001,26 +999,26 @@ fn expect_overhang(name: Str, inside: Text, center: Str, meters: Str) {
 test "a cart tips forward as it does backward" with scenarios {
   (x, meters) = each(("-0.305", "0.005"), ("0.305", "0.005"), ("0.306", "0.006"))
   inside = helpers.inertial("10", "0.5 0.5 0.5", "{x} 0 0.3")
-    + sketches.solid("box size='0.6 1 0.1'", "0 0 0")
-    + sketches.solid("box size='1 0.3 0.3'", "0 0 0.3")
+    + collision("box size='0.6 1 0.1'")
+    + collision("box size='1 0.3 0.3'", "0 0 0.3")
   expect_overhang("cart", inside, "({x}, 0, 0.3)", meters)
 }
 
 test "a stool's overhang is measured from the line between its feet" with scenarios {
   inside = helpers.inertial("4", "0.03 0.03 0.03", "0.1175 0 0.2")
-    + sketches.solid("box size='0.14 0.07 0.02'", "0.02 0.06 0.01")
-    + sketches.solid("box size='0.14 0.07 0.02'", "0.02 -0.06 0.01")
-    + sketches.solid("box size='0.3 0.2 0.2'", "0.05 0 0.2")
+    + collision("box size='0.14 0.07 0.02'", "0.02 0.06 0.01")
+    + collision("box size='0.14 0.07 0.02'", "0.02 -0.06 0.01")
+    + collision("box size='0.3 0.2 0.2'", "0.05 0 0.2")
   expect_overhang("stool", inside, "(0.1175, 0, 0.2)", "0.0275")
 }
 
 // The walker, with its right foot built from boxes. The last of the `toes` fills the notch.
 fn walker_with_toes(count: Int) -> Text {
   toes = [("0.025", "0.02"), ("-0.025", "0.02"), ("0", "0.03")].first_items(count)
-    .map(((y, width)) => sketches.solid("box size='0.04 {width} 0.02'", "-0.07 {y} -0.01"))
+    .map(((y, width)) => collision("box size='0.04 {width} 0.02'", "-0.07 {y} -0.01"))
   whole = `<origin xyz="-0.02 0 -0.01"/>` + "\n      " + `<geometry><box size="0.14 0.07 0.02"/>`
   heel = `<origin xyz="0 0 -0.01"/><geometry><box size="0.1 0.07 0.02"/>`
-  walker.utf8_lossy().replace("<collision>\n      {whole}", "{toes.join("")}<collision>{heel}")
+  walker.replace("<collision>\n      {whole}", "{toes.join("")}<collision>{heel}")
 }
 
 test "a foot of several boxes mirrors a whole one, unless they leave a notch" with scenarios {

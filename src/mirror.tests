@@ -2,11 +2,10 @@ import random { Rng }
 import vectors { vec3 }
 import ./quantities
 import ./findings { Check }
-import ./sketches
 import ./surfaces { any_vector }
 import ./workshop { Block, Workshop, mirrored }
 import ./helpers {
-  cube, inertial, joint, link, origin, report_on, robot_file, shape, verdict, written,
+  collision, cube, inertial, joint, link, origin, report_on, robot_file, shape, verdict, written,
 }
 
 // Lines 2 to 6 are the left leg, and 7 to 11 the right: the hip, the thigh, the knee, the shin and
@@ -252,10 +251,7 @@ fn twins(left: Str, right: Str, right_xyz: Str = "0 -0.2 0", more: Str = "") -> 
 }
 
 test "collision shapes are compared, even if the visual ones mirror" {
-  (small, large) = (
-    sketches.solid("sphere radius='0.05'", "0 0 0"),
-    sketches.solid("sphere radius='0.06'", "0 0 0"),
-  )
+  (small, large) = (collision("sphere radius='0.05'"), collision("sphere radius='0.06'"))
   expect twins(cube() + small, cube() + large) == "4 mirror_shape"
 }
 

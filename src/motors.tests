@@ -1,8 +1,9 @@
 import random
 import extra/space { Quat }
-import ./helpers { cube, inertial, joint, link, origin, report_on, robot_file, shape, verdict }
+import ./helpers {
+  collision, cube, inertial, joint, link, origin, report_on, robot_file, shape, verdict,
+}
 import ./model { JointKind }
-import ./sketches
 
 // A cube of 0.6 kg, half a meter along x from the joint on line 3. It weighs 5.886 N.
 fn lever(kind: Str, axis: Str, effort: Str) -> Text {
@@ -160,7 +161,7 @@ fn Member.inside(self) -> Text {
 
   match @looks {
     :nothing => matter
-    :solid => matter + sketches.solid("box size='0.1 0.1 0.1'", "0 0 0")
+    :solid => matter + collision("box size='0.1 0.1 0.1'")
     :mesh => matter + shape("mesh filename='a.stl'")
   }
 }

@@ -1,7 +1,7 @@
 import random
 import vectors { vec3 }
 import extra/space { Quat }
-import ./helpers { inertial, link, shape, verdict }
+import ./helpers { as_collision, collision, inertial, link, shape, verdict }
 import ./surfaces
 import ./urdf
 import ./workshop { Block, Workshop }
@@ -74,12 +74,12 @@ test "each limit on a part is where the notes put it" {
 
 test "a shape that's both visual and collision has no more room than one" {
   form = shape("box size='0.04 0.04 0.4'")
-  both = form + form.replace("visual>", "collision>")
+  both = form + as_collision(form)
   expect verdict([link("a", inertial("17", "0.2 0.2 0.004") + both)]) == "1 too_dense"
 }
 
 test "a mesh gets a note, whichever use it has" {
-  mesh = shape("mesh filename='a.stl'").replace("visual", each("visual", "collision"))
+  mesh = each(any_mesh, as_collision(any_mesh))
   expect helpers.report_on(helpers.robot_file([link("a", mesh)])).notes[0].message
     .starts_with("meshes")
 }
@@ -310,15 +310,13 @@ fn Meshed.radius(self) -> F64 {
 
 const any_mesh: Text = shape("mesh filename='a.stl'")
 
-fn colliding(shapes: Str) -> Text { shapes.replace("visual>", "collision>") }
-
 // `drawn` is the mesh, or nothing.
 fn Meshed.shapes(self, drawn: Str) -> Text {
   all = @contacts.map(contact => contact.written())
   match @use {
-    :collision => all.join("") + colliding(drawn)
-    :beside_solid if all.size > 1 => all[0] + drawn + colliding(all[1..].join(""))
-    else => drawn + colliding(all.join(""))
+    :collision => all.join("") + as_collision(drawn)
+    :beside_solid if all.size > 1 => all[0] + drawn + as_collision(all[1..].join(""))
+    else => drawn + as_collision(all.join(""))
   }
 }
 
@@ -388,7 +386,7 @@ test "a mesh only excuses what the ball would pass, and then there's a note" (
 
 // The disk's rim is 0.05 m from the origin, and a ball of that radius holds 13.09 kg at the most.
 test "the ball is no larger than it has to be" {
-  disk = colliding(shape("cylinder radius='0.04' length='0.002'", "0 0 0.029"))
+  disk = collision("cylinder radius='0.04' length='0.002'", "0 0 0.029")
   checks = ["13.08", "13.1"].map(mass => {
     faults(part_with(inertial(mass, "0.014 0.014 0.014") + any_mesh + disk)).map(each => each.check)
   })
@@ -400,10 +398,10 @@ test "the parts that need the ball share one note, right after the one about mes
   (matter, tip) = (inertial("1", "0.01 0.01 0.01"), shape("sphere radius='0.01'", "0 0 0.2"))
   robot = urdf.read(helpers.robot_file([
     link("a", matter),
-    link("b", helpers.cube() + colliding(any_mesh)),
-    link("c", matter + tip + colliding(any_mesh)),
+    link("b", helpers.cube() + as_collision(any_mesh)),
+    link("c", matter + tip + as_collision(any_mesh)),
     link("d", matter + tip),
-    link("e", matter + any_mesh + colliding(tip)),
+    link("e", matter + any_mesh + as_collision(tip)),
   ]))
 
   expect untested(robot.parts).map(note => "{note.line}: {note.message}") == [
@@ -439,7 +437,7 @@ fn try_as_meshes(seed: u64) -> List<Check> {
   var made = Workshop.new(seed)
   blocks = List.filled_by(1 + made.rng.below(2), _ => workshop.any_block(edit made.rng))
   rest = matter_near(edit made.rng, blocks[0])
-    + if made.rng.chance(0.2) { colliding(shape("capsule")) } else { "" }
+    + if made.rng.chance(0.2) { collision("capsule") } else { "" }
   due = checks_of(rest + blocks.map(block => block.shape()).join(""), made)
   as_meshes = blocks.map(block => made.shape(block.surface())).join("")
   expect checks_of(rest + as_meshes, made) == due

@@ -1,7 +1,7 @@
 // Draws robots with mistakes in them, for the tests of whole reports. A file is kept as rows, with
 // one tag or attribute in each, so a test knows what's on a line without asking the reader.
 import random { Rng }
-import ./helpers { inertial, joint, link, origin, robot_file, shape }
+import ./helpers { collision, inertial, joint, link, origin, robot_file, shape }
 
 // `path` is as in "origin xyz", or just the tag's name if the row isn't an attribute. `within` is
 // the enclosing tag, and `element` counts the parts and joints.
@@ -17,8 +17,8 @@ pub fn pick(edit rng: Rng, choices: Str) -> Text {
 
 // Returns a sound robot, with a head and two legs.
 pub fn sound(edit rng: Rng) -> List<Row> {
-  torso =
-    inertial("3", "0.026 0.019 0.014", "0 0.003 0.1") + solid("box size='0.12 0.2 0.25'", "0 0 0.1")
+  torso = inertial("3", "0.026 0.019 0.014", "0 0.003 0.1")
+    + collision("box size='0.12 0.2 0.25'", "0 0 0.1")
   var lines: List<Text> = [
     link("torso", torso),
     link("head", body(edit rng, "0.02 0 0.01")),
@@ -28,7 +28,7 @@ pub fn sound(edit rng: Rng) -> List<Row> {
   count = rng.between(1, 3)
   for at in 0..count {
     inside = body(edit rng, "0.01 @0.01 -0.02")
-      + if at == count - 1 { solid("box size='0.16 0.08 0.02'", "0.01 0 -0.08") } else { "" }
+      + if at == count - 1 { collision("box size='0.16 0.08 0.02'", "0.01 0 -0.08") } else { "" }
     kind = pick(edit rng, "revolute|revolute|continuous|prismatic|fixed")
     axis = if kind == "prismatic" { motor.replace("0 1 0", "0 0 1") } else { Text(motor) }
     for (side, sign) in [("left", ""), ("right", "-")] {
@@ -51,14 +51,12 @@ pub fn sound(edit rng: Rng) -> List<Row> {
 
 const motor = "<axis xyz='0 1 0'/><limit lower='-0.3' upper='0.5' effort='60'/>"
 
-pub fn solid(form: Str, xyz: Str) -> Text { shape(form, xyz).replace("visual>", "collision>") }
-
 fn body(edit rng: Rng, xyz: Str) -> Text {
   form = pick(
     edit rng,
     "box size='0.08 0.09 0.1'|cylinder radius='0.05' length='0.1'|sphere radius='0.05'",
   )
-  inertial("0.6", "0.0007 0.0008 0.0009", xyz) + solid(form, xyz) + shape(form, xyz)
+  inertial("0.6", "0.0007 0.0008 0.0009", xyz) + collision(form, xyz) + shape(form, xyz)
 }
 
 pub fn rows_of(file: Str) -> List<Row> {

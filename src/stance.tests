@@ -1,11 +1,7 @@
 import random
 import ./surfaces { any_vector }
 import ./workshop { Workshop }
-import ./helpers { inertial, joint, link, origin, report_on, robot_file, shape, verdict }
-
-fn collision(form: Str, xyz: Str = "0 0 0", rpy: Str = "0 0 0") -> Text {
-  shape(form, xyz, rpy).replace("visual>", "collision>")
-}
+import ./helpers { collision, inertial, joint, link, origin, report_on, robot_file, shape, verdict }
 
 // A post that's 1 m tall, on a plate of the given shape.
 fn post(plate: Str, center: Str) -> Text {
@@ -239,8 +235,7 @@ test "a box's mesh stands or tips as the box does, however it's stored" (seed: u
   turn = geometry.from_roll_pitch_yaw(block.rpy)
   center = turn.apply(size * any_vector(edit made.rng).map(part => (part * 2.0).round() * 0.4))
   mesh = made.collision(block.surface())
-  expect tips(mesh, center, made)
-    == tips(block.shape().replace("visual>", "collision>"), center, made)
+  expect tips(mesh, center, made) == tips(helpers.as_collision(block.shape()), center, made)
 }
 
 type Sides = Int where 3 <= it <= 60

@@ -203,11 +203,12 @@ fn try_drawn_meshes(seed: u64) -> Int {
   lump = surfaces.block(vec3(0.08, 0.09, 0.1)) + surfaces.through([vec3(0.0, 0.07, 0.0)])
   var lines: List<Text> = [link("base", helpers.cube())]
   for (side, y) in [("left", 1.0), ("right", -1.0)] {
-    shapes = ["visual", "collision"].map(use => {
+    shapes = [false, true].map(is_collision => {
       name = made.save(lump.map(at => at * [1.0, 1000.0][Int(seed % 2)]))
       unit = [1.0, 0.001, 0.001, 0.01, 1e-6][made.rng.below(5)]
       scale: Text = if unit == 1.0 and y > 0.0 { "" } else { " scale='{unit} {unit * y} {unit}'" }
-      shape("mesh filename='{name}'{scale}").replace("visual>", "{use}>")
+      form = "mesh filename='{name}'{scale}"
+      if is_collision { helpers.collision(form) } else { shape(form) }
     })
 
     lines.push(link(side, inertial("0.6", "0.0007 0.0008 0.0009") + shapes.join("")))

@@ -1,11 +1,11 @@
 import ./surfaces
 import ./workshop { Workshop }
-import ./helpers { cube, inertial, joint, link, origin, report_on, robot_file, shape, verdict }
-
-const walker_bytes: [u8] = embed "../examples/walker.urdf"
+import ./helpers {
+  collision, cube, inertial, joint, link, origin, report_on, robot_file, shape, verdict,
+}
 
 test "a center of mass that's off the middle doesn't excuse a leg that's too far out" {
-  file = walker_bytes.utf8_lossy()
+  file = helpers.walker
     .replace("0 0.06 0", "0 0.07 0")
     .replace("0 0 0.125\"/>\n      <mass", "0 0.005 0.125\"/>\n      <mass")
   expect file.contains("0.005")
@@ -135,13 +135,8 @@ test "a robot that's bolted on its side to a wall still mirrors" {
 test "a trunk's or a hand's mesh has no say in the plane" (seed: u64) {
   var made = Workshop.new(seed)
   mesh = made.shape(surfaces.block(vec3(0.3, 0.3, 0.1), vec3(0.0, 0.02, 0.0)))
-  solid = shape("box size='0.1 0.1 0.1'").replace("visual>", "collision>")
-  inside = [
-    "",
-    chassis_mass("0 0.005 0"),
-    solid,
-    solid.replace("collision>", "visual>"),
-  ][made.rng.below(4)]
+  form = "box size='0.1 0.1 0.1'"
+  inside = ["", chassis_mass("0 0.005 0"), collision(form), shape(form)][made.rng.below(4)]
 
   (suffix, y) = (["", "_finger"][made.rng.below(2)], [0.0, 0.005, 0.02][made.rng.below(3)])
   file = robot_file(

@@ -44,7 +44,7 @@ pub fn Workshop.shape(edit self, surface: [Vector]) -> Text {
 }
 
 pub fn Workshop.collision(edit self, surface: [Vector]) -> Text {
-  @shape(surface).replace("visual>", "collision>")
+  helpers.as_collision(@shape(surface))
 }
 
 // Returns the surface's image in the plane y = 0.
