@@ -1,4 +1,4 @@
-// Builds models for the tests. Each part and each joint takes one line, and the first is line 1.
+// Builds models for the tests. A part or a joint takes one line, unless it says otherwise.
 import random
 import ./checker
 import ./findings { Check, Correction, Finding, Report }
@@ -10,13 +10,30 @@ import ./urdf
 const walker_bytes: [u8] = embed "../examples/walker.urdf"
 pub const walker: Text = walker_bytes.utf8_lossy()
 
+// The first of the lines is line 1.
 pub fn robot_file(lines: [Text]) -> Text { "<robot>{lines.join("\n")}</robot>" }
+
+// The first of the lines is line 2, below the robot's name.
+pub fn named_robot(name: Str, lines: [Text]) -> Text {
+  "<robot name='{name}'>\n{lines.join("\n")}\n</robot>\n"
+}
 
 pub fn link(name: Str, inside: Str = "") -> Text { "<link name='{name}'>{inside}</link>" }
 
+// Its name, center, mass and inertia take a line each, and so do each shape and its closing tag.
+pub fn multiline_link(name: Str, mass: Str, moments: Str, center: Str, shapes: [Text]) -> Text {
+  matter =
+    inertial(mass, moments, center).replace("<mass", "\n<mass").replace("<inertia ", "\n<inertia ")
+  link(name, "\n{matter}\n{shapes.join("\n")}\n")
+}
+
 // The joint is named after its child.
 pub fn joint(kind: Str, parent: Str, child: Str, inside: Str = "") -> Text {
-  "<joint name='to_{child}' type='{kind}'><parent link='{parent}'/><child link='{child}'/>{inside}</joint>"
+  named_joint("to_{child}", kind, parent, child, inside)
+}
+
+pub fn named_joint(name: Str, kind: Str, parent: Str, child: Str, inside: Str = "") -> Text {
+  "<joint name='{name}' type='{kind}'><parent link='{parent}'/><child link='{child}'/>{inside}</joint>"
 }
 
 pub fn report_on(file: Str, library: Library? = none, placeholders: [Text] = []) -> Report {
@@ -58,6 +75,11 @@ pub fn collision(form: Str, xyz: Str = "0 0 0", rpy: Str = "0 0 0") -> Text {
 
 // For visual shapes that have already been written.
 pub fn as_collision(shapes: Str) -> Text { shapes.replace("visual>", "collision>") }
+
+// Returns the form of a mesh, for `shape` or `collision`.
+pub fn mesh(filename: Str, scale: Str = "") -> Text {
+  "mesh filename=\"{filename}\"" + if scale.is_empty() { "" } else { " scale=\"{scale}\"" }
+}
 
 // The inside of a sound part: a cube of 0.6 kg that's 0.1 m across.
 pub fn cube(xyz: Str = "0 0 0") -> Text {

@@ -4,7 +4,10 @@ import random
 import vectors { vec3 }
 import server/scenarios { CommandResult, run_command, write_file }
 import ./geometry { Vector }
-import ./helpers { collision, walker }
+import ./helpers {
+  collision, inertial, joint, link, mesh, multiline_link, named_robot, origin, robot_file, shape,
+  walker,
+}
 import ./meshes
 import ./sketches
 import ./surfaces
@@ -133,25 +136,14 @@ test "names match just if their bytes do, whatever the encoding" (
   })
 }
 
-// A robot of one part, which is drawn as a mesh and collides only at these balls. Its name is on
-// line 2, its mass on line 5 and its inertia on line 6.
+// A robot of one part, which is drawn as a mesh and collides only at these balls.
 fn meshed(name: Str, center: Str, mass: Str, moments: Str, radius: Str, balls: [Str]) -> Text {
-  """
-    <robot name="{name}">
-    <link name="{name}">
-    <inertial>
-    <origin xyz="{center}"/>
-    <mass value="{mass}"/>
-    <inertia {moments} ixy="0" ixz="0" iyz="0"/>
-    </inertial>
-    <visual><geometry><mesh filename="package://bot/meshes/{name}.stl" scale="1 1 1"/></geometry></visual>
-    {balls.map(xyz => collision("sphere radius='{radius}'", xyz)).join("\n")}
-    </link>
-    </robot>
-    """
+  shapes = [shape(mesh("package://bot/meshes/{name}.stl", "1 1 1"))]
+    + balls.map(xyz => collision("sphere radius='{radius}'", xyz))
+  named_robot(name, [multiline_link(name, mass, moments, center, shapes)])
 }
 
-const foot_moments = `ixx="0.0002231" iyy="0.0016161" izz="0.0016685"`
+const foot_moments = "0.0002231 0.0016161 0.0016685"
 
 fn foot(mass: Str, moments: Str) -> Text {
   balls = ["-0.05 0.025 -0.03", "-0.05 -0.025 -0.03", "0.12 0.03 -0.03", "0.12 -0.03 -0.03"]
@@ -175,7 +167,7 @@ test "a real foot with a mesh and four contact balls isn't too dense" with scena
 }
 
 test "a real shin with a mesh and a ball at its tip isn't off its shapes" with scenarios {
-  moments = `ixx="0.000998" iyy="0.001014" izz="3.2e-05"`
+  moments = "0.000998 0.001014 3.2e-05"
   with_tool(() => {
     expect_report("", meshed("shin", "0 0 -0.107", "0.166", moments, "0.02", ["0 0 -0.2"]), 0, [
       "{unopened} 'shin'",
@@ -189,9 +181,9 @@ test "a real shin with a mesh and a ball at its tip isn't off its shapes" with s
 test "a foot in grams is still too dense, and is told so by its own shapes" with scenarios {
   with_tool(() => {
     expect_report("", foot("608", foot_moments), 1, [
-      "5: error: 'foot' is denser than any material: 608 kg in 0.000002094 m³ is 290300000 kg/m³ [too-dense]",
+      "4: error: 'foot' is denser than any material: 608 kg in 0.000002094 m³ is 290300000 kg/m³ [too-dense]",
       "  possible cause: grams entered as kilograms. The test passes with",
-      `    line 5: <mass value="0.608"/>`,
+      "    line 4: <mass value='0.608'/>",
       "{unopened} 'foot'",
       no_twins,
       "foot (1 part, 0 joints): 1 error, 0 warnings",
@@ -201,13 +193,13 @@ test "a foot in grams is still too dense, and is told so by its own shapes" with
 
 test "a foot with a placeholder for its inertia fails that test alone" with scenarios {
   with_tool(() => {
-    expect_report("", foot("0.608", `ixx="1" iyy="1" izz="1"`), 1, [
-      "6: error: 'foot' has too much inertia: its mass would have to be 1.282 m from an axis, but its shapes reach only 0.1041 m [inertia-too-large]",
+    expect_report("", foot("0.608", "1 1 1"), 1, [
+      "5: error: 'foot' has too much inertia: its mass would have to be 1.282 m from an axis, but its shapes reach only 0.1041 m [inertia-too-large]",
       "  hint: it may be a placeholder, or have been taken about the joint and not the center of mass",
       "  possible cause: kg·cm² entered as kg·m². The test passes with",
-      `    line 6: <inertia ixx="0.0001" iyy="0.0001" izz="0.0001" ixy="0" ixz="0" iyz="0"/>`,
+      "    line 5: <inertia ixx='0.0001' iyy='0.0001' izz='0.0001' ixy='0' ixz='0' iyz='0'/>",
       "  or: g·m² entered as kg·m². The test passes with",
-      `    line 6: <inertia ixx="0.001" iyy="0.001" izz="0.001" ixy="0" ixz="0" iyz="0"/>`,
+      "    line 5: <inertia ixx='0.001' iyy='0.001' izz='0.001' ixy='0' ixz='0' iyz='0'/>",
       "{unopened} 'foot'",
       "{enlarged} 'foot'",
       no_twins,
@@ -237,7 +229,7 @@ test "a free torso with no mass gets a warning" with scenarios {
 }
 
 test "a torso that's bolted down needs no mass" with scenarios {
-  world = helpers.link("world") + helpers.joint("fixed", "world", "torso")
+  world = link("world") + joint("fixed", "world", "torso")
   with_tool(() => {
     expect_report("", weightless_walker(world), 0, [
       unweighed,
@@ -279,15 +271,15 @@ test "a small part on a shin with a mesh isn't far from the ball at its tip" wit
   model = """
     <robot name="leg">
     <link name="world"/>
-    {helpers.joint("fixed", "world", "shin")}
+    {joint("fixed", "world", "shin")}
     <link name="shin">
-    {helpers.inertial("0.01", "4e-7 4e-7 4e-7", "0 0 -0.3")}
-    {helpers.shape("mesh filename='shin.stl'")}
+    {inertial("0.01", "4e-7 4e-7 4e-7", "0 0 -0.3")}
+    {shape("mesh filename='shin.stl'")}
     {collision("sphere radius='0.01'", "0 0 -0.3")}
     </link>
-    {helpers.joint("fixed", "shin", "imu", helpers.origin("0 0 -0.05"))}
+    {joint("fixed", "shin", "imu", origin("0 0 -0.05"))}
     <link name="imu">
-    {helpers.inertial("0.01", "4.167e-07 4.167e-07 6.667e-07")}
+    {inertial("0.01", "4.167e-07 4.167e-07 6.667e-07")}
     {collision("box size='0.02 0.02 0.01'")}
     </link>
     </robot>
@@ -309,8 +301,8 @@ const cube_file: Text = surfaces.as_text(surfaces.block(vec3(0.1, 0.1, 0.1)))
 
 // Returns the first line that's printed about a part that's drawn by these <mesh> tags.
 fn first_line_on(tags: [Str]) -> Text {
-  shapes = tags.map(tag => helpers.shape("mesh {tag}")).join("\n")
-  run_on(with_meshes, helpers.robot_file([helpers.link("arm", shapes)])).stdout.lines()[0]
+  shapes = tags.map(tag => shape("mesh {tag}")).join("\n")
+  run_on(with_meshes, robot_file([link("arm", shapes)])).stdout.lines()[0]
 }
 
 test "--meshes has to name a folder" with scenarios {
@@ -385,16 +377,9 @@ test "each filename is reported once in a part, before its other findings" with 
   with_tool(() => {
     write_file("bot/cut.stl", cube_file[..700])
     (gone, cut) = ("mesh\nfilename='gone.stl'", "mesh filename='cut.stl'")
-    model = helpers.robot_file([
-      helpers.link(
-        "a",
-        helpers.inertial("-1", "1 1 1")
-          + collision(gone)
-          + helpers.shape(cut)
-          + helpers.shape(gone)
-          + helpers.shape(cut),
-      ),
-      helpers.link("b", helpers.shape(gone)) + helpers.joint("fixed", "a", "b"),
+    model = robot_file([
+      link("a", inertial("-1", "1 1 1") + collision(gone) + shape(cut) + shape(gone) + shape(cut)),
+      link("b", shape(gone)) + joint("fixed", "a", "b"),
     ])
 
     result = run_on(with_meshes, model)
@@ -428,52 +413,28 @@ fn write_block(path: Str, size: Vector, center: Vector = Vector.zero()) {
   write_file(path, surfaces.as_text(surfaces.block(size, center)))
 }
 
-// The mass is on the part's third line, the inertia on its fourth, and each shape on one after
-// that.
-fn part(name: Str, mass: Str, moments: Str, center: Str, shapes: [Text]) -> Text {
-  matter = helpers.inertial(mass, moments, center)
-    .replace("<mass", "\n<mass")
-    .replace("<inertia ", "\n<inertia ")
-  helpers.link(name, "\n{matter}\n{shapes.join("\n")}\n")
-}
-
-// Its joint comes first, on a line of its own.
-fn bolted(parent: Str, xyz: Str, name: Str, inside: Text) -> Text {
-  "{helpers.joint("fixed", parent, name, helpers.origin(xyz))}\n{inside}"
-}
-
-fn seen(filename: Str, scale: Str = "", rpy: Str = "0 0 0") -> Text {
-  more: Text = if scale.is_empty() { "" } else { " scale=\"{scale}\"" }
-  helpers.shape("mesh filename=\"{filename}\"{more}", rpy: rpy)
-}
-
-fn felt(filename: Str, scale: Str = "", rpy: Str = "0 0 0") -> Text {
-  helpers.as_collision(seen(filename, scale, rpy))
-}
-
 const millimeters = "0.001 0.001 0.001"
 
 fn walker_of_meshes(right_scale: Str) -> Text {
   write_block("bot/meshes/torso.stl", vec3(120.0, 250.0, 200.0), vec3(0.0, 125.0, 0.0))
   write_block("bot/meshes/foot.STL", vec3(140.0, 70.0, 50.0), vec3(20.0, 10.0, -25.0))
   write_file("bot/torso.stl", "not the one\n")
-  torso = felt("package://bot/meshes/torso.stl", millimeters, "1.5707963267949 0 0")
+  torso = collision(mesh("package://bot/meshes/torso.stl", millimeters), rpy: "1.5707963267949 0 0")
   legs = [("left", "", millimeters), ("right", "-", right_scale)].map(((side, sign, scale)) => {
     motor = "<axis xyz='0 1 0'/><limit lower='-1' upper='1' effort='8'/>"
-    hip = helpers.joint(
-      "revolute",
-      "torso",
-      "{side}_foot",
-      helpers.origin("0 {sign}0.06 0") + motor,
-    )
+    hip = joint("revolute", "torso", "{side}_foot", origin("0 {sign}0.06 0") + motor)
     "{hip}\n"
-      + part("{side}_foot", "0.5", "0.0003083 0.0009208 0.001021", "0.02 {sign}0.01 -0.025", [
-        felt("../meshes/foot.STL", scale),
-      ])
+      + multiline_link(
+        "{side}_foot",
+        "0.5",
+        "0.0003083 0.0009208 0.001021",
+        "0.02 {sign}0.01 -0.025",
+        [collision(mesh("../meshes/foot.STL", scale))],
+      )
   })
 
-  body = part("torso", "3", "0.02562 0.01922 0.0136", "0 0 0.125", [torso])
-  "<robot name='walker'>\n{body}\n{legs.join("\n")}\n</robot>"
+  body = multiline_link("torso", "3", "0.02562 0.01922 0.0136", "0 0 0.125", [torso])
+  named_robot("walker", [body] + legs)
 }
 
 test "a walker of meshes passes just if one foot's scale mirrors it" with scenarios {
@@ -500,18 +461,19 @@ test "a leg in millimeters gets a scale on just the tags that need one" with sce
     light = "is lighter than air: 0.5 kg in 500000 m³ is 0.000001 kg/m³ [too-light]"
     cause = "  possible cause: millimeters entered as meters. The test passes with"
     tag = "<mesh filename=\"{name}\" scale=\"{millimeters}\"/>"
-    model = [
-      "<robot name='stand'>\n<link name='world'/>",
-      bolted("world", "0 0 0", "leg", part("leg", "0.5", moments, center, [
-        seen(name),
-        felt(name, "1 1 1"),
-      ])),
-      bolted("world", "0.5 0 0", "post", part("post", "0.5", moments, center, [
-        seen(name, millimeters),
-        felt(name),
-      ])),
-      "</robot>",
-    ].join("\n")
+    model = named_robot("stand", [
+      link("world"),
+      joint("fixed", "world", "leg"),
+      multiline_link("leg", "0.5", moments, center, [
+        shape(mesh(name)),
+        collision(mesh(name, "1 1 1")),
+      ]),
+      joint("fixed", "world", "post", origin("0.5 0 0")),
+      multiline_link("post", "0.5", moments, center, [
+        shape(mesh(name, millimeters)),
+        collision(mesh(name)),
+      ]),
+    ])
 
     expect_report(with_meshes, model, 1, [
       "6: warning: 'leg' {light}",
@@ -529,17 +491,13 @@ test "a leg in millimeters gets a scale on just the tags that need one" with sce
 }
 
 fn half_kilogram(name: Str, shapes: [Text]) -> Text {
-  part(name, "0.5", "0.0008333 0.0008333 0.0008333", "0 0 0", shapes)
+  multiline_link(name, "0.5", "0.0008333 0.0008333 0.0008333", "0 0 0", shapes)
 }
 
 test "a head in meters that's scaled as millimeters is too dense" with scenarios {
   with_tool(() => {
     write_file("bot/head.stl", cube_file)
-    model = [
-      "<robot name='head'>",
-      half_kilogram("head", [felt("head.stl", millimeters)]),
-      "</robot>",
-    ].join("\n")
+    model = named_robot("head", [half_kilogram("head", [collision(mesh("head.stl", millimeters))])])
 
     expect_report(with_meshes, model, 1, [
       "4: error: 'head' is denser than any material: 0.5 kg in 1e-12 m³ is 500000000000 kg/m³ [too-dense]",
@@ -563,11 +521,12 @@ test "a mesh counts as its hull, and not as its box or its own volume" with scen
       ("wedge", "0 0 0", "0.9", "0.003 0.003 0.004", "0.2 0.2 0.05"),
       ("dumbbell", "0.5 0 0", "0.9", "0.006757 0.006757 1.5e-05", "0 0 0"),
       ("bar", "1 0 0", "0.6", "0.00025 0.004625 0.004625", "0 0 0"),
-    ].map(((name, xyz, mass, moments, center)) => {
-      bolted("world", xyz, name, part(name, mass, moments, center, [felt("{name}.stl")]))
-    })
+    ].flat_map(((name, xyz, mass, moments, center)) => [
+      joint("fixed", "world", name, origin(xyz)),
+      multiline_link(name, mass, moments, center, [collision(mesh("{name}.stl"))]),
+    ])
 
-    model = ["<robot name='rack'>\n<link name='world'/>", racked.join("\n"), "</robot>"].join("\n")
+    model = named_robot("rack", [link("world")] + racked)
 
     expect_report(with_meshes, model, 1, [
       "5: error: 'wedge' has its center of mass 0.1414 m outside its shapes [center-outside]",
@@ -587,19 +546,15 @@ test "a lamp of meshes tips over" with scenarios {
   with_tool(() => {
     write_block("bot/plate.stl", vec3(100.0, 100.0, 20.0), vec3(0.0, 0.0, 10.0))
     write_file("bot/lamp.stl", cube_file)
-    model = [
-      "<robot name='lamp'>",
-      part("plate", "1", "0.0008667 0.0008667 0.001667", "0 0 0.01", [
-        felt("plate.stl", millimeters),
+    model = named_robot("lamp", [
+      multiline_link("plate", "1", "0.0008667 0.0008667 0.001667", "0 0 0.01", [
+        collision(mesh("plate.stl", millimeters)),
       ]),
-      bolted(
-        "plate",
-        "0.16 0.18 0.1",
-        "lamp",
-        part("lamp", "1", "0.001667 0.001667 0.001667", "0 0 0", [felt("lamp.stl")]),
-      ),
-      "</robot>",
-    ].join("\n")
+      joint("fixed", "plate", "lamp", origin("0.16 0.18 0.1")),
+      multiline_link("lamp", "1", "0.001667 0.001667 0.001667", "0 0 0", [
+        collision(mesh("lamp.stl")),
+      ]),
+    ])
 
     expect_report(with_meshes, model, 1, [
       "2: warning: the robot tips over: it rests on 'plate', and its center of mass at (0.08, 0.09, 0.055) overhangs by 0.05 m [tips-over]",
@@ -618,20 +573,19 @@ test "one note lists the parts with a missing, bad, foreign or flat mesh" with s
     write_file("bot/cover.dae", "<COLLADA/>\n")
     write_block("bot/flat.stl", vec3(0.1, 0.1, 0.0))
     fittings: [(Str, List<Text>); 4] = [
-      ("arm", [seen("../outside.stl"), felt("../outside.stl")]),
-      ("hand", [felt("cut.stl")]),
-      ("cover", [seen("cover.dae"), felt("cube.stl")]),
-      ("decal", [seen("flat.stl")]),
+      ("arm", [shape(mesh("../outside.stl")), collision(mesh("../outside.stl"))]),
+      ("hand", [collision(mesh("cut.stl"))]),
+      ("cover", [shape(mesh("cover.dae")), collision(mesh("cube.stl"))]),
+      ("decal", [shape(mesh("flat.stl"))]),
     ]
 
-    model = [
-      "<robot name='kit'>\n<link name='world'/>",
-      bolted("world", "0 0 0", "base", half_kilogram("base", [felt(`C:\cad\cube.stl`)])),
-      fittings
-        .map(((name, shapes)) => bolted("base", "0 0 0.1", name, half_kilogram(name, shapes)))
-        .join("\n"),
-      "</robot>",
-    ].join("\n")
+    base = half_kilogram("base", [collision(mesh(`C:\cad\cube.stl`))])
+    fitted = fittings.flat_map(((name, shapes)) => [
+      joint("fixed", "base", name, origin("0 0 0.1")),
+      half_kilogram(name, shapes),
+    ])
+
+    model = named_robot("kit", [link("world"), joint("fixed", "world", "base"), base] + fitted)
 
     expect_report(with_meshes, model, 1, [
       `15: error: 'arm' has a mesh that wasn't found: "../outside.stl" [missing-mesh]`,
@@ -655,15 +609,10 @@ test "no numbers in a mesh or its scale crash the check, and an unmeasured mesh 
     List.filled_by(4 + rng.below(8), _ => surfaces.any_vector(edit rng) * picks[rng.below(2)])
   file = mesh_folder.file_of(surfaces.as_text(surfaces.through(corners)))
   scale = vec3(picks[2], -picks[2], picks[2 + rng.below(2)])
-  shapes = [felt("a.stl", helpers.written(scale), "0.3 0 0")]
-  model = helpers.robot_file(
-    ["left", "right"].map(side => {
-      bolted(
-        "base",
-        "0 {if side == "left" { 0.1 } else { -0.1 }} 0",
-        side,
-        half_kilogram(side, shapes),
-      )
+  shapes = [collision(mesh("a.stl", helpers.written(scale)), rpy: "0.3 0 0")]
+  model = robot_file(
+    [("left", "0.1"), ("right", "-0.1")].map(((side, y)) => {
+      joint("fixed", "base", side, origin("0 {y} 0")) + half_kilogram(side, shapes)
     }) + [half_kilogram("base", shapes)]
   )
 
@@ -672,57 +621,19 @@ test "no numbers in a mesh or its scale crash the check, and an unmeasured mesh 
   expect lines.any(line => line.contains("couldn't be measured")) != is_measured
 }
 
-// What follows are the owner's examples of placeholders. A part's name is on its first line of 11,
-// and `more` comes before its <collision>.
-fn weighed(
-  name: Str,
-  center: Str,
-  mass: Str,
-  moments: [Str; 3],
-  form: Str,
-  more: Str = "",
-) -> Text {
-  """
-    <link name="{name}">
-    <inertial>
-    <origin xyz="{center}"/>
-    <mass value="{mass}"/>
-    <inertia ixx="{moments[0]}" iyy="{moments[1]}" izz="{moments[2]}" ixy="0" ixz="0" iyz="0"/>
-    </inertial>
-    {more}<collision>
-    <origin xyz="{center}" rpy="0 0 0"/>
-    <geometry><{form}/></geometry>
-    </collision>
-    </link>
-    """
-}
-
-// It takes five lines, and any that are in `more`.
-fn mount(name: Str, kind: Str, parent: Str, child: Str, xyz: Str, more: Str = "") -> Text {
-  """
-    <joint name="{name}" type="{kind}">
-    <parent link="{parent}"/>
-    <child link="{child}"/>
-    <origin xyz="{xyz}" rpy="0 0 0"/>
-    {more}</joint>
-    """
-}
-
-fn fitting(name: Str, xyz: Str, mass: Str, moment: Str, form: Str, more: Str = "") -> Text {
-  mount("{name}_mount", "fixed", "chassis", name, xyz)
+// Returns a part that's fixed to the cart, after its joint. `drawn` comes before its collision
+// shape.
+fn fitting(name: Str, xyz: Str, mass: Str, moment: Str, form: Str, drawn: [Text] = []) -> Text {
+  moments = "{moment} {moment} {moment}"
+  joint("fixed", "chassis", name, "\n{origin(xyz)}")
     + "\n"
-    + weighed(name, "0 0 0", mass, [moment; 3], form, more)
+    + multiline_link(name, mass, moments, "0 0 0", drawn + [collision(form)])
 }
 
 fn cart(fittings: [Text]) -> Text {
-  chassis = weighed(
-    "chassis",
-    "0 0 0.05",
-    "2",
-    ["0.008333", "0.01667", "0.02167"],
-    `box size="0.3 0.2 0.1"`,
-  )
-  "<robot name=\"cart\">\n{chassis}\n{fittings.join("\n")}\n</robot>\n"
+  box = collision("box size='0.3 0.2 0.1'", "0 0 0.05")
+  chassis = multiline_link("chassis", "2", "0.008333 0.01667 0.02167", "0 0 0.05", [box])
+  named_robot("cart", [chassis] + fittings)
 }
 
 const imu: Text = fitting("imu", "0 0 0.1", "0.001", "0.0001", `box size="0.001 0.001 0.001"`)
@@ -735,7 +646,7 @@ fn left_out(line: Int, name: Str, count: Int) -> Text {
 test "a cart whose only faults are a placeholder's exits with 0" with scenarios {
   with_tool(() => {
     expect_report("--placeholder imu", cart([imu]), 0, [
-      left_out(18, "imu", 2),
+      left_out(10, "imu", 2),
       no_twins,
       "cart (2 parts, 1 joint): no faults found",
     ])
@@ -745,11 +656,11 @@ test "a cart whose only faults are a placeholder's exits with 0" with scenarios 
 test "a part that isn't named as a placeholder keeps its finding and its advice" with scenarios {
   with_tool(() => {
     expect_report("--placeholder imu", cart([caster, imu]), 1, [
-      "22: error: 'caster' has too much inertia: its mass would have to be 0.4472 m from an axis, but its shapes reach only 0.01 m [inertia-too-large]",
+      "13: error: 'caster' has too much inertia: its mass would have to be 0.4472 m from an axis, but its shapes reach only 0.01 m [inertia-too-large]",
       "  hint: it may be a placeholder, or have been taken about the joint and not the center of mass",
       "  possible cause: kg·cm² entered as kg·m². The test passes with",
-      `    line 22: <inertia ixx="1e-7" iyy="1e-7" izz="1e-7" ixy="0" ixz="0" iyz="0"/>`,
-      left_out(34, "imu", 2),
+      "    line 13: <inertia ixx='1e-7' iyy='1e-7' izz='1e-7' ixy='0' ixz='0' iyz='0'/>",
+      left_out(18, "imu", 2),
       no_twins,
       "cart (3 parts, 2 joints): 1 error, 0 warnings",
     ])
@@ -761,8 +672,8 @@ test "each placeholder gets one note, in the file's order, even if it's sound" w
   with_tool(() => {
     expect_report(options, cart([caster, imu]), 0, [
       left_out(2, "chassis", 0),
-      left_out(18, "caster", 1),
-      left_out(34, "imu", 2),
+      left_out(10, "caster", 1),
+      left_out(18, "imu", 2),
       no_twins,
       "cart (3 parts, 2 joints): no faults found",
     ])
@@ -770,23 +681,26 @@ test "each placeholder gets one note, in the file's order, even if it's sound" w
 }
 
 test "a placeholder still weighs on its motor" with scenarios {
-  motor = "<axis xyz='0 1 0'/>\n<limit lower='-1' upper='1' effort='0.3' velocity='10'/>\n"
-  mast = [
-    "<robot name='mast'>\n<link name='world'>\n</link>",
-    mount("bolt", "fixed", "world", "post", "0 0 0"),
-    weighed("post", "0 0 0.2", "2", ["0.02833", "0.02833", "0.003333"], "box size='0.1 0.1 0.4'"),
-    mount("tilt", "revolute", "post", "camera", "0 0 0.4", motor),
-    weighed("camera", "0.05 0 0", "1", ["1e-05"; 3], "box size='0.01 0.01 0.01'"),
-    "</robot>",
-  ].join("\n")
+  motor = "<axis xyz='0 1 0'/>\n<limit lower='-1' upper='1' effort='0.3' velocity='10'/>"
+  mast = named_robot("mast", [
+    link("world"),
+    joint("fixed", "world", "post"),
+    multiline_link("post", "2", "0.02833 0.02833 0.003333", "0 0 0.2", [
+      collision("box size='0.1 0.1 0.4'", "0 0 0.2"),
+    ]),
+    helpers.named_joint("tilt", "revolute", "post", "camera", origin("0 0 0.4") + motor),
+    multiline_link("camera", "1", "1e-05 1e-05 1e-05", "0.05 0 0", [
+      collision("box size='0.01 0.01 0.01'", "0.05 0 0"),
+    ]),
+  ])
 
   with_tool(() => {
     expect_report("--placeholder camera", mast, 1, [
-      "25: error: joint 'tilt' can't hold up its load of 1 kg: that takes 0.4905 N·m, and its effort limit is 0.3 [weak-motor]",
-      "  hint: the heaviest part that it carries is 'camera' (line 27), at 1 kg",
-      left_out(27, "camera", 1),
+      "11: error: joint 'tilt' can't hold up its load of 1 kg: that takes 0.4905 N·m, and its effort limit is 0.3 [weak-motor]",
+      "  hint: the heaviest part that it carries is 'camera' (line 12), at 1 kg",
+      left_out(12, "camera", 1),
       no_twins,
-      unstood(9, "'post'"),
+      unstood(4, "'post'"),
       "mast (3 parts, 2 joints): 1 error, 0 warnings",
     ])
   })
@@ -799,9 +713,9 @@ test "twins that are placeholders still have to mirror each other" with scenario
 
   with_tool(() => {
     expect_report("--placeholder left_sonar --placeholder right_sonar", cart(sonars), 1, [
-      "32: error: 'right_sonar' doesn't mirror 'left_sonar' (line 16): its joint is at (0.15, -0.05, 0.05), not (0.15, -0.08, 0.05) [mirror-place]",
-      left_out(18, "left_sonar", 1),
-      left_out(34, "right_sonar", 1),
+      "17: error: 'right_sonar' doesn't mirror 'left_sonar' (line 9): its joint is at (0.15, -0.05, 0.05), not (0.15, -0.08, 0.05) [mirror-place]",
+      left_out(10, "left_sonar", 1),
+      left_out(18, "right_sonar", 1),
       compared(1),
       "cart (3 parts, 2 joints): 1 error, 0 warnings",
     ])
@@ -810,14 +724,9 @@ test "twins that are placeholders still have to mirror each other" with scenario
 
 test "a placeholder's mesh still has to be there, and sound" with scenarios {
   name = "package://bot/meshes/lidar.stl"
-  lidar = fitting(
-    "lidar",
-    "0 0 0.12",
-    "1e-05",
-    "1e-08",
-    "cylinder radius='0.05' length='0.04'",
-    seen(name, "1 1 1") + "\n",
-  )
+  lidar = fitting("lidar", "0 0 0.12", "1e-05", "1e-08", "cylinder radius='0.05' length='0.04'", [
+    shape(mesh(name, "1 1 1")),
+  ])
   (file, problem, check) = each(
     ("README.txt", "wasn't found", "missing-mesh"),
     ("lidar.stl", "isn't a sound STL file", "bad-mesh"),
@@ -826,9 +735,9 @@ test "a placeholder's mesh still has to be there, and sound" with scenarios {
   with_tool(() => {
     write_file("bot/meshes/{file}", "The meshes go here.\n")
     expect_report("--meshes bot --placeholder lidar", cart([lidar]), 1, [
-      "24: error: 'lidar' has a mesh that {problem}: \"{name}\" [{check}]",
-      left_out(18, "lidar", 1),
-      "18: note: some meshes couldn't be measured in 'lidar'",
+      "14: error: 'lidar' has a mesh that {problem}: \"{name}\" [{check}]",
+      left_out(10, "lidar", 1),
+      "10: note: some meshes couldn't be measured in 'lidar'",
       no_twins,
       "cart (2 parts, 1 joint): 1 error, 0 warnings",
     ])
@@ -885,16 +794,12 @@ test "a needle is told from a rod and a plate, and a placeholder may be one" wit
     ("under", "0.6", "0.004625 6.9e-06 0.004625"),
     ("plate", "0.5", "0.001 0.002 0.003"),
     ("probe", "0.6", "2.5e-07 0.004625 0.004625"),
-  ].map(
-    ((name, mass, moments)) => bolted(
-      "world",
-      "0 0 0",
-      name,
-      part(name, mass, moments, "0 0 0", []),
-    )
-  )
+  ].flat_map(((name, mass, moments)) => [
+    joint("fixed", "world", name),
+    multiline_link(name, mass, moments, "0 0 0", []),
+  ])
 
-  model = "<robot name='rack'>\n<link name='world'/>\n{racked.join("\n")}\n</robot>"
+  model = named_robot("rack", [link("world")] + racked)
   names = "'over', 'under', 'plate' and 'probe'"
   with_tool(() => {
     expect_report("--placeholder probe", model, 1, [
@@ -910,14 +815,14 @@ test "a needle is told from a rod and a plate, and a placeholder may be one" wit
 
 test "a hopper whose leg has no collision shape is told that its legs weren't tested"
     with scenarios {
-  hip = helpers.origin("0.15 0 0") + "<axis xyz='0 1 0'/><limit effort='1'/>"
+  hip = origin("0.15 0 0") + "<axis xyz='0 1 0'/><limit effort='1'/>"
   model = """
     <robot name="hopper">
-    <link name="body">{helpers.inertial("5", "0.03 0.03 0.03")}
+    <link name="body">{inertial("5", "0.03 0.03 0.03")}
     {collision("box size='0.2 0.2 0.2'")}</link>
-    {helpers.joint("continuous", "body", "leg", hip)}
-    <link name="leg">{helpers.inertial("0.1", "4e-5 4e-5 4e-5", "-0.15 0 -0.2")}
-    {helpers.shape("box size='0.05 0.05 0.05'", "-0.15 0 -0.2")}</link>
+    {joint("continuous", "body", "leg", hip)}
+    <link name="leg">{inertial("0.1", "4e-5 4e-5 4e-5", "-0.15 0 -0.2")}
+    {shape("box size='0.05 0.05 0.05'", "-0.15 0 -0.2")}</link>
     </robot>
     """
 
@@ -930,7 +835,7 @@ test "a hopper whose leg has no collision shape is told that its legs weren't te
   })
 }
 
-// An arm whose links are lettered after its axes. Each joint and its link take 18 lines.
+// An arm whose links are lettered after its axes. Each joint and its link take seven lines.
 fn lettered_arm(prefix: Str, y: Str) -> Text {
   links = [
     ("s", "2.0", "0.002733", "0.002133"),
@@ -941,32 +846,34 @@ fn lettered_arm(prefix: Str, y: Str) -> Text {
     ("t", "0.75", "0.001025", "0.0008"),
   ]
 
-  motor = "<axis xyz='0 1 0'/>\n<limit lower='-1' upper='1' effort='50'/>\n"
-  var text = "", parent = "base", xyz = "0 {y} 0.1"
+  motor = "<axis xyz='0 1 0'/><limit lower='-1' upper='1' effort='50'/>"
+  box = collision("box size='0.08 0.08 0.1'", "0 0 0.05")
+  var lines = List<Text>(), parent = "base", xyz = "0 {y} 0.1"
   for at, (letter, mass, across, along) in links {
     name = "{prefix}link_{letter}"
-    text.add(mount("{prefix}joint_{at + 1}", "revolute", parent, name, xyz, motor) + "\n")
-    text.add(weighed(name, "0 0 0.05", mass, [across, across, along], "box size='0.08 0.08 0.1'"))
-    text.add("\n")
+    lines.push(
+      helpers.named_joint("{prefix}joint_{at + 1}", "revolute", parent, name, origin(xyz) + motor)
+    )
+    lines.push(multiline_link(name, mass, "{across} {across} {along}", "0 0 0.05", [box]))
     parent = name
     xyz = "0 0 0.1"
   }
 
-  text
+  lines.join("\n")
 }
 
-fn on_bench(name: Str, arms: Str) -> Text {
-  base = weighed("base", "0 0 0.05", "20", ["0.6167", "0.1667", "0.75"], "box size='0.3 0.6 0.1'")
-  bolt = mount("bolt", "fixed", "world", "base", "0 0 0")
-  "<robot name='{name}'>\n<link name='world'>\n</link>\n{bolt}\n{base}\n{arms}</robot>"
+fn on_bench(name: Str, arms: [Text]) -> Text {
+  box = collision("box size='0.3 0.6 0.1'", "0 0 0.05")
+  base = multiline_link("base", "20", "0.6167 0.1667 0.75", "0 0 0.05", [box])
+  named_robot(name, [link("world"), joint("fixed", "world", "base"), base] + arms)
 }
 
 test "an arm's links that are lettered l and r aren't twins" with scenarios {
   with_tool(() => {
-    expect_report("", on_bench("arm", lettered_arm("", "0")), 0, [
-      "45: note: 'link_l' and 'link_r' couldn't be compared with a part on the other side",
+    expect_report("", on_bench("arm", [lettered_arm("", "0")]), 0, [
+      "18: note: 'link_l' and 'link_r' couldn't be compared with a part on the other side",
       no_twins,
-      unstood(9, "'base'"),
+      unstood(4, "'base'"),
       "arm (8 parts, 7 joints): no faults found",
     ])
   })
@@ -975,11 +882,11 @@ test "an arm's links that are lettered l and r aren't twins" with scenarios {
 test "two lettered arms are compared link by link" with scenarios {
   (left, right) = (lettered_arm("arm_left_", "0.2"), lettered_arm("arm_right_", "-0.2"))
   with_tool(() => {
-    expect run_on("", on_bench("arms", left + right)).exit_code == 0
-    expect_report("", on_bench("arms", left + right.replace("1.25", "0.9")), 1, [
-      "192: error: 'arm_right_link_r' doesn't mirror 'arm_left_link_r' (line 84): its mass is 0.9 kg, not 1.25 [mirror-mass]",
+    expect run_on("", on_bench("arms", [left, right])).exit_code == 0
+    expect_report("", on_bench("arms", [left, right.replace("1.25", "0.9")]), 1, [
+      "76: error: 'arm_right_link_r' doesn't mirror 'arm_left_link_r' (line 34): its mass is 0.9 kg, not 1.25 [mirror-mass]",
       compared(1),
-      unstood(9, "'base'"),
+      unstood(4, "'base'"),
       "arms (14 parts, 13 joints): 1 error, 0 warnings",
     ])
   })
@@ -987,7 +894,7 @@ test "two lettered arms are compared link by link" with scenarios {
 
 fn expect_overhang(name: Str, inside: Text, center: Str, meters: Str) {
   with_tool(() => {
-    expect_report("", "<robot name='{name}'>{helpers.link(name, inside)}</robot>", 1, [
+    expect_report("", "<robot name='{name}'>{link(name, inside)}</robot>", 1, [
       "1: warning: the robot tips over: it rests on '{name}', and its center of mass at {center} overhangs by {meters} m [tips-over]",
       "  hint: if it's meant to be bolted down, fix its base to a part named 'world'",
       no_twins,
@@ -998,14 +905,14 @@ fn expect_overhang(name: Str, inside: Text, center: Str, meters: Str) {
 
 test "a cart tips forward as it does backward" with scenarios {
   (x, meters) = each(("-0.305", "0.005"), ("0.305", "0.005"), ("0.306", "0.006"))
-  inside = helpers.inertial("10", "0.5 0.5 0.5", "{x} 0 0.3")
+  inside = inertial("10", "0.5 0.5 0.5", "{x} 0 0.3")
     + collision("box size='0.6 1 0.1'")
     + collision("box size='1 0.3 0.3'", "0 0 0.3")
   expect_overhang("cart", inside, "({x}, 0, 0.3)", meters)
 }
 
 test "a stool's overhang is measured from the line between its feet" with scenarios {
-  inside = helpers.inertial("4", "0.03 0.03 0.03", "0.1175 0 0.2")
+  inside = inertial("4", "0.03 0.03 0.03", "0.1175 0 0.2")
     + collision("box size='0.14 0.07 0.02'", "0.02 0.06 0.01")
     + collision("box size='0.14 0.07 0.02'", "0.02 -0.06 0.01")
     + collision("box size='0.3 0.2 0.2'", "0.05 0 0.2")
