@@ -1,3 +1,6 @@
+import server/scenarios { run_command, write_file }
+import ./main { with_tool }
+
 test "elements and attributes keep their own lines" {
   top = parse("""
     <?xml version="1.0"?>
@@ -42,3 +45,46 @@ test complaint {
 expect complaint("<a>".repeat(1000)) == "1: the tags are nested too deeply"
 expect unescape("&lt;&gt;&quot;&apos;") == "<>\"'"
 expect unescape(each("&nope;", "&#xD800;", "&#99999999999;")) is none
+
+// Returns a robot whose one joint names `child`, beside a part named `part` and a base named
+// `base`.
+fn named(base: [u8], part: [u8], child: [u8]) -> List<u8> {
+  concat([
+    "<robot><link name='",
+    base,
+    "'/><link name='",
+    part,
+    "'/>",
+    "<joint name='j' type='fixed'><parent link='",
+    base,
+    "'/><child link='",
+    child,
+    "'/></joint></robot>",
+  ])
+}
+
+test "names in Latin-1 that differ only in an accent are different names" with scenarios {
+  (grave, acute) = (concat(["pi", [0xe8], "ce"]), concat(["pi", [0xe9], "ce"]))
+  with_tool(() => {
+    write_file("sound.urdf", named(grave, acute, acute))
+    expect run_command("sound.urdf").exit_code == 0
+    write_file("broken.urdf", named("base", grave, acute))
+    expect run_command("broken.urdf").stdout.contains("names 'piéce', but there is no such part")
+  })
+}
+
+// Bytes from 128 up have no meaning in XML's syntax, and may or may not add up to UTF-8.
+test "names match just if their bytes do, whatever the encoding" (
+  first: [u8; 2],
+  second: [u8; 2],
+  has_mark: Bool,
+) with scenarios {
+  [a, b] = [first, second].map(name => name.map(byte => byte | 0x80)) else panic("there are two")
+  mark: Str = if has_mark { "\u{feff}" } else { "" }
+  with_tool(() => {
+    write_file("apart.urdf", concat([mark, named(a, b, b)]))
+    expect run_command("apart.urdf").exit_code == if a != b { 0 } else { 1 }
+    write_file("alike.urdf", concat([mark, named("base", a, b)]))
+    expect run_command("alike.urdf").exit_code == if a == b { 0 } else { 1 }
+  })
+}

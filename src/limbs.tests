@@ -1,5 +1,10 @@
 import random
-import ./helpers { cube, inertial, joint, link, origin, report_on, robot_file, verdict }
+import server/scenarios
+import ./helpers {
+  collision, cube, inertial, joint, link, multiline_link, named_robot, origin, report_on,
+  robot_file, verdict,
+}
+import ./main { compared, expect_report, no_twins, run_on, unstood, with_tool }
 
 // The base is on line 1. "a>b" adds a cube b that turns on a, and "a.b" a frame b that's fixed to
 // a. Each takes one line.
@@ -126,4 +131,61 @@ test "a lone letter is a side just if neither part is above the other, and a wor
   } else {
     expect report.findings.any(finding => finding.check == :mirror_mass)
   }
+}
+
+// An arm whose links are lettered after its axes. Each joint and its link take seven lines.
+fn lettered_arm(prefix: Str, y: Str) -> Text {
+  links = [
+    ("s", "2.0", "0.002733", "0.002133"),
+    ("l", "1.75", "0.002392", "0.001867"),
+    ("u", "1.5", "0.00205", "0.0016"),
+    ("r", "1.25", "0.001708", "0.001333"),
+    ("b", "1.0", "0.001367", "0.001067"),
+    ("t", "0.75", "0.001025", "0.0008"),
+  ]
+
+  motor = "<axis xyz='0 1 0'/><limit lower='-1' upper='1' effort='50'/>"
+  box = collision("box size='0.08 0.08 0.1'", "0 0 0.05")
+  var lines = List<Text>(), parent = "base", xyz = "0 {y} 0.1"
+  for at, (letter, mass, across, along) in links {
+    name = "{prefix}link_{letter}"
+    lines.push(
+      helpers.named_joint("{prefix}joint_{at + 1}", "revolute", parent, name, origin(xyz) + motor)
+    )
+    lines.push(multiline_link(name, mass, "{across} {across} {along}", "0 0 0.05", [box]))
+    parent = name
+    xyz = "0 0 0.1"
+  }
+
+  lines.join("\n")
+}
+
+fn on_bench(name: Str, arms: [Text]) -> Text {
+  box = collision("box size='0.3 0.6 0.1'", "0 0 0.05")
+  base = multiline_link("base", "20", "0.6167 0.1667 0.75", "0 0 0.05", [box])
+  named_robot(name, [link("world"), joint("fixed", "world", "base"), base] + arms)
+}
+
+test "an arm's links that are lettered l and r aren't twins" with scenarios {
+  with_tool(() => {
+    expect_report("", on_bench("arm", [lettered_arm("", "0")]), 0, [
+      "18: note: 'link_l' and 'link_r' couldn't be compared with a part on the other side",
+      no_twins,
+      unstood(4, "'base'"),
+      "arm (8 parts, 7 joints): no faults found",
+    ])
+  })
+}
+
+test "two lettered arms are compared link by link" with scenarios {
+  (left, right) = (lettered_arm("arm_left_", "0.2"), lettered_arm("arm_right_", "-0.2"))
+  with_tool(() => {
+    expect run_on("", on_bench("arms", [left, right])).exit_code == 0
+    expect_report("", on_bench("arms", [left, right.replace("1.25", "0.9")]), 1, [
+      "76: error: 'arm_right_link_r' doesn't mirror 'arm_left_link_r' (line 34): its mass is 0.9 kg, not 1.25 [mirror-mass]",
+      compared(1),
+      unstood(4, "'base'"),
+      "arms (14 parts, 13 joints): 1 error, 0 warnings",
+    ])
+  })
 }

@@ -1,11 +1,14 @@
 import random { Rng }
 import vectors { vec3 }
+import server/scenarios
+import ./main { compared, expect_report, with_tool }
 import ./quantities
 import ./findings { Check }
 import ./surfaces { any_vector }
 import ./workshop { Block, Workshop, mirrored }
 import ./helpers {
-  collision, cube, inertial, joint, link, origin, report_on, robot_file, shape, verdict, written,
+  collision, cube, inertial, joint, link, origin, report_on, robot_file, shape, verdict, walker,
+  written,
 }
 
 // Lines 2 to 6 are the left leg, and 7 to 11 the right: the hip, the thigh, the knee, the shin and
@@ -301,6 +304,26 @@ test "one shape mirrors several that fill the same space" {
   expect twins(block("0 0 0", "0.08 0.04 0.04"), halves) == ""
   rods = ["0.05", "-0.05"].map(z => shape("cylinder radius='0.02' length='0.1'", "0 0 {z}"))
   expect twins(rods.join(""), shape("cylinder radius='0.02' length='0.2'")) == ""
+}
+
+// The walker, with its right foot built from boxes. The last of the `toes` fills the notch.
+fn walker_with_toes(count: Int) -> Text {
+  toes = [("0.025", "0.02"), ("-0.025", "0.02"), ("0", "0.03")].first_items(count)
+    .map(((y, width)) => collision("box size='0.04 {width} 0.02'", "-0.07 {y} -0.01"))
+  whole = `<origin xyz="-0.02 0 -0.01"/>` + "\n      " + `<geometry><box size="0.14 0.07 0.02"/>`
+  heel = `<origin xyz="0 0 -0.01"/><geometry><box size="0.1 0.07 0.02"/>`
+  walker.replace("<collision>\n      {whole}", "{toes.join("")}<collision>{heel}")
+}
+
+test "a foot of several boxes mirrors a whole one, unless they leave a notch" with scenarios {
+  with_tool(() => {
+    expect_report("", walker_with_toes(3), 0, [
+      compared(2),
+      "walker (6 parts, 5 joints): no faults found",
+    ])
+    expect helpers.report_on(walker_with_toes(2)).findings is [finding]
+      and finding.check == :mirror_shape
+  })
 }
 
 test "a boom doesn't mirror one with a gap in it, or a row of slats" {

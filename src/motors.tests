@@ -1,8 +1,10 @@
 import random
 import extra/space { Quat }
+import server/scenarios
 import ./helpers {
-  collision, cube, inertial, joint, link, origin, report_on, robot_file, shape, verdict,
+  collision, cube, inertial, joint, link, origin, report_on, robot_file, shape, verdict, walker,
 }
+import ./main { compared, expect_report, unstood, with_tool }
 import ./model { JointKind }
 
 // A cube of 0.6 kg, half a meter along x from the joint on line 3. It weighs 5.886 N.
@@ -219,4 +221,36 @@ test "each body that moves with no mass gets one warning, with a free base's fir
   for tree in [members, members.map(member => Member { ..member, matter: :absent })] {
     for base_name in ["p0", "world"] { expect_weightless_bodies_told(tree, base_name, seed) }
   }
+}
+
+// The walker, without its torso's <inertial>. `more` goes at its end.
+fn weightless_walker(more: Str) -> Text {
+  after = walker.cut_text("</inertial>\n").1 else panic("the torso has an <inertial>")
+  "{walker.cut_text("    <inertial>").0}{after}".replace("</robot>", "{more}</robot>")
+}
+
+const unweighed = "3: note: no mass is given, so no weight was counted for the shapes of 'torso'"
+
+test "a free torso with no mass gets a warning" with scenarios {
+  with_tool(() => {
+    expect_report("", weightless_walker(""), 1, [
+      "3: warning: 'torso' has no mass, but it's free, and joint 'left_hip' pushes on it [massless-mover]",
+      "  hint: give it an <inertial>, or if it's meant to be bolted down, fix it to a part named 'world'",
+      unweighed,
+      compared(2),
+      "walker (6 parts, 5 joints): 0 errors, 1 warning",
+    ])
+  })
+}
+
+test "a torso that's bolted down needs no mass" with scenarios {
+  world = link("world") + joint("fixed", "world", "torso")
+  with_tool(() => {
+    expect_report("", weightless_walker(world), 0, [
+      unweighed,
+      compared(2),
+      unstood(3, "'torso'"),
+      "walker (7 parts, 6 joints): no faults found",
+    ])
+  })
 }

@@ -1,7 +1,12 @@
 import random
 import vectors { vec3 }
 import extra/space { Quat }
-import ./helpers { as_collision, collision, inertial, link, shape, verdict }
+import server/scenarios
+import ./helpers {
+  as_collision, collision, inertial, joint, link, multiline_link, named_robot, shape, verdict,
+  walker,
+}
+import ./main { compared, expect_report, no_twins, run_on, unstood, with_tool }
 import ./surfaces
 import ./urdf
 import ./workshop { Block, Workshop }
@@ -255,6 +260,53 @@ test "a real bar, foil, wire, tube or dumbbell is never too compact" (seed: u64)
   ] {
     expect faults(part_with(spread_out(25_000.0 * volume, spreads, edit rng))) == []
   }
+}
+
+fn needle(line: Int, name: Str, moment: Str) -> Text {
+  "{line}: error: '{name}' has too little inertia about one axis: with a least moment of {moment} kg·m², its 0.6 kg would be denser than any material [too-compact]"
+}
+
+fn walker_with_izz(izz: Str) -> Text { walker.replace(`izz="0.00025"`, "izz='{izz}'") }
+
+test "legs that would be needles are too compact" with scenarios {
+  with_tool(() => {
+    expect_report("", walker_with_izz("0.00000025"), 1, [
+      needle(26, "left_leg", "2.5e-7"),
+      needle(64, "right_leg", "2.5e-7"),
+      compared(2),
+      "walker (6 parts, 5 joints): 2 errors, 0 warnings",
+    ])
+
+    // A larger izz leaves a little less spread along the leg, which takes the limit to
+    // 0.00000700702.
+    expect run_on("", walker_with_izz("0.000007004")).exit_code == 1
+    expect run_on("", walker_with_izz("0.000007008")).exit_code == 0
+  })
+}
+
+test "a needle is told from a rod and a plate, and a placeholder may be one" with scenarios {
+  racked = [
+    ("over", "0.6", "0.004625 0.004625 7.1e-06"),
+    ("under", "0.6", "0.004625 6.9e-06 0.004625"),
+    ("plate", "0.5", "0.001 0.002 0.003"),
+    ("probe", "0.6", "2.5e-07 0.004625 0.004625"),
+  ].flat_map(((name, mass, moments)) => [
+    joint("fixed", "world", name),
+    multiline_link(name, mass, moments, "0 0 0", []),
+  ])
+
+  model = named_robot("rack", [link("world")] + racked)
+  names = "'over', 'under', 'plate' and 'probe'"
+  with_tool(() => {
+    expect_report("--placeholder probe", model, 1, [
+      needle(14, "under", "0.0000069"),
+      "25: note: findings left out for the placeholder 'probe': 1",
+      "4: note: there were no shapes to compare with the mass and joints of {names}",
+      no_twins,
+      unstood(4, names),
+      "rack (5 parts, 4 joints): 1 error, 0 warnings",
+    ])
+  })
 }
 
 // The rest of this file draws parts that have a mesh, and a few small solids to collide with.

@@ -1,6 +1,11 @@
 import random
+import server/scenarios { CommandResult, run_command, write_file }
 import ./findings { Check }
-import ./helpers { cube, inertial, joint, link, origin, report_on, robot_file, shape }
+import ./helpers {
+  collision, cube, inertial, joint, link, mesh, multiline_link, named_robot, origin, report_on,
+  robot_file, shape,
+}
+import ./main { compared, expect_report, no_twins, unstood, with_tool }
 import ./sketches { Row }
 
 // Returns the checks that fail if 'imu' is a placeholder, and the count in each of its notes.
@@ -109,4 +114,148 @@ test "the drawn placeholders lose every kind of finding that they may" {
   var seen = Set<Check>()
   for seed in 0..1500 { seen.extend(try_drawn(u64(seed))) }
   expect seen == Set.of(own_checks)
+}
+
+// Returns a part that's fixed to the cart, after its joint. `drawn` comes before its collision
+// shape.
+fn fitting(name: Str, xyz: Str, mass: Str, moment: Str, form: Str, drawn: [Text] = []) -> Text {
+  moments = "{moment} {moment} {moment}"
+  joint("fixed", "chassis", name, "\n{origin(xyz)}")
+    + "\n"
+    + multiline_link(name, mass, moments, "0 0 0", drawn + [collision(form)])
+}
+
+fn cart(fittings: [Text]) -> Text {
+  box = collision("box size='0.3 0.2 0.1'", "0 0 0.05")
+  chassis = multiline_link("chassis", "2", "0.008333 0.01667 0.02167", "0 0 0.05", [box])
+  named_robot("cart", [chassis] + fittings)
+}
+
+const imu: Text = fitting("imu", "0 0 0.1", "0.001", "0.0001", `box size="0.001 0.001 0.001"`)
+const caster: Text = fitting("caster", "-0.1 0 0.01", "0.005", "0.001", `sphere radius="0.01"`)
+
+fn count_note(line: Int, name: Str, count: Int) -> Text {
+  "{line}: note: findings left out for the placeholder '{name}': {count}"
+}
+
+test "a cart whose only faults are a placeholder's exits with 0" with scenarios {
+  with_tool(() => {
+    expect_report("--placeholder imu", cart([imu]), 0, [
+      count_note(10, "imu", 2),
+      no_twins,
+      "cart (2 parts, 1 joint): no faults found",
+    ])
+  })
+}
+
+test "a part that isn't named as a placeholder keeps its finding and its advice" with scenarios {
+  with_tool(() => {
+    expect_report("--placeholder imu", cart([caster, imu]), 1, [
+      "13: error: 'caster' has too much inertia: its mass would have to be 0.4472 m from an axis, but its shapes reach only 0.01 m [inertia-too-large]",
+      "  hint: it may be a placeholder, or have been taken about the joint and not the center of mass",
+      "  possible cause: kg·cm² entered as kg·m². The test passes with",
+      "    line 13: <inertia ixx='1e-7' iyy='1e-7' izz='1e-7' ixy='0' ixz='0' iyz='0'/>",
+      count_note(18, "imu", 2),
+      no_twins,
+      "cart (3 parts, 2 joints): 1 error, 0 warnings",
+    ])
+  })
+}
+
+test "each placeholder gets one note, in the file's order, even if it's sound" with scenarios {
+  options = "--placeholder imu --placeholder caster --placeholder chassis --placeholder imu"
+  with_tool(() => {
+    expect_report(options, cart([caster, imu]), 0, [
+      count_note(2, "chassis", 0),
+      count_note(10, "caster", 1),
+      count_note(18, "imu", 2),
+      no_twins,
+      "cart (3 parts, 2 joints): no faults found",
+    ])
+  })
+}
+
+test "a placeholder still weighs on its motor" with scenarios {
+  motor = "<axis xyz='0 1 0'/>\n<limit lower='-1' upper='1' effort='0.3' velocity='10'/>"
+  mast = named_robot("mast", [
+    link("world"),
+    joint("fixed", "world", "post"),
+    multiline_link("post", "2", "0.02833 0.02833 0.003333", "0 0 0.2", [
+      collision("box size='0.1 0.1 0.4'", "0 0 0.2"),
+    ]),
+    helpers.named_joint("tilt", "revolute", "post", "camera", origin("0 0 0.4") + motor),
+    multiline_link("camera", "1", "1e-05 1e-05 1e-05", "0.05 0 0", [
+      collision("box size='0.01 0.01 0.01'", "0.05 0 0"),
+    ]),
+  ])
+
+  with_tool(() => {
+    expect_report("--placeholder camera", mast, 1, [
+      "11: error: joint 'tilt' can't hold up its load of 1 kg: that takes 0.4905 N·m, and its effort limit is 0.3 [weak-motor]",
+      "  hint: the heaviest part that it carries is 'camera' (line 12), at 1 kg",
+      count_note(12, "camera", 1),
+      no_twins,
+      unstood(4, "'post'"),
+      "mast (3 parts, 2 joints): 1 error, 0 warnings",
+    ])
+  })
+}
+
+test "twins that are placeholders still have to mirror each other" with scenarios {
+  sonars = [("left", "0.08"), ("right", "-0.05")].map(((side, y)) => {
+    fitting("{side}_sonar", "0.15 {y} 0.05", "0.01", "0.001", "box size='0.02 0.02 0.02'")
+  })
+
+  with_tool(() => {
+    expect_report("--placeholder left_sonar --placeholder right_sonar", cart(sonars), 1, [
+      "17: error: 'right_sonar' doesn't mirror 'left_sonar' (line 9): its joint is at (0.15, -0.05, 0.05), not (0.15, -0.08, 0.05) [mirror-place]",
+      count_note(10, "left_sonar", 1),
+      count_note(18, "right_sonar", 1),
+      compared(1),
+      "cart (3 parts, 2 joints): 1 error, 0 warnings",
+    ])
+  })
+}
+
+test "a placeholder's mesh still has to be there, and sound" with scenarios {
+  name = "package://bot/meshes/lidar.stl"
+  lidar = fitting("lidar", "0 0 0.12", "1e-05", "1e-08", "cylinder radius='0.05' length='0.04'", [
+    shape(mesh(name, "1 1 1")),
+  ])
+  (file, problem, check) = each(
+    ("README.txt", "wasn't found", "missing-mesh"),
+    ("lidar.stl", "isn't a sound STL file", "bad-mesh"),
+  )
+
+  with_tool(() => {
+    write_file("bot/meshes/{file}", "The meshes go here.\n")
+    expect_report("--meshes bot --placeholder lidar", cart([lidar]), 1, [
+      "14: error: 'lidar' has a mesh that {problem}: \"{name}\" [{check}]",
+      count_note(10, "lidar", 1),
+      "10: note: some meshes couldn't be measured in 'lidar'",
+      no_twins,
+      "cart (2 parts, 1 joint): 1 error, 0 warnings",
+    ])
+  })
+}
+
+test "a placeholder has to be a part's exact name" with scenarios {
+  with_tool(() => {
+    write_file("bot.urdf", cart([caster, imu]))
+    expect run_command("--placeholder imu --placeholder caster_mount bot.urdf") == CommandResult {
+      exit_code: 2,
+      stderr: "robot-check: the placeholder 'caster_mount' isn't a part of bot.urdf\n",
+    }
+
+    expect run_command("--placeholder IMU --placeholder im --placeholder IMU bot.urdf")
+      == CommandResult {
+        exit_code: 2,
+        stderr: "robot-check: the placeholder 'IMU' isn't a part of bot.urdf\n"
+          + "robot-check: the placeholder 'im' isn't a part of bot.urdf\n",
+      }
+
+    expect run_command("--placeholder imu -", input: "<robot>")
+      == run_command("-", input: "<robot>")
+    expect run_command("--help").stdout.contains("--placeholder NAME")
+  })
 }

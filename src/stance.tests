@@ -1,4 +1,6 @@
 import random
+import server/scenarios
+import ./main { expect_report, no_twins, with_tool }
 import ./surfaces { any_vector }
 import ./workshop { Workshop }
 import ./helpers { collision, inertial, joint, link, origin, report_on, robot_file, shape, verdict }
@@ -69,6 +71,33 @@ test "an overhang is reported just if it's over 1 mm, and is right to four digit
   }
 }
 
+fn expect_overhang(name: Str, inside: Text, center: Str, meters: Str) {
+  with_tool(() => {
+    expect_report("", "<robot name='{name}'>{link(name, inside)}</robot>", 1, [
+      "1: warning: the robot tips over: it rests on '{name}', and its center of mass at {center} overhangs by {meters} m [tips-over]",
+      "  hint: if it's meant to be bolted down, fix its base to a part named 'world'",
+      no_twins,
+      "{name} (1 part, 0 joints): 0 errors, 1 warning",
+    ])
+  })
+}
+
+test "a cart tips forward as it does backward" with scenarios {
+  (x, meters) = each(("-0.305", "0.005"), ("0.305", "0.005"), ("0.306", "0.006"))
+  inside = inertial("10", "0.5 0.5 0.5", "{x} 0 0.3")
+    + collision("box size='0.6 1 0.1'")
+    + collision("box size='1 0.3 0.3'", "0 0 0.3")
+  expect_overhang("cart", inside, "({x}, 0, 0.3)", meters)
+}
+
+test "a stool's overhang is measured from the line between its feet" with scenarios {
+  inside = inertial("4", "0.03 0.03 0.03", "0.1175 0 0.2")
+    + collision("box size='0.14 0.07 0.02'", "0.02 0.06 0.01")
+    + collision("box size='0.14 0.07 0.02'", "0.02 -0.06 0.01")
+    + collision("box size='0.3 0.2 0.2'", "0.05 0 0.2")
+  expect_overhang("stool", inside, "(0.1175, 0, 0.2)", "0.0275")
+}
+
 test "a robot that's bolted to the world can't tip over, but one that floats in it can" {
   parts = [
     link("world", collision("box size='9 9 1'", "0 0 -1")),
@@ -124,6 +153,28 @@ test "an arm that brushes the ground doesn't carry the base" {
   expect verdict(lines) == ""
   expect report_on(robot_file(lines)).notes
     .any(note => note.message.contains("no legs were tested"))
+}
+
+test "a hopper whose leg has no collision shape is told that its legs weren't tested"
+    with scenarios {
+  hip = origin("0.15 0 0") + "<axis xyz='0 1 0'/><limit effort='1'/>"
+  model = """
+    <robot name="hopper">
+    <link name="body">{inertial("5", "0.03 0.03 0.03")}
+    {collision("box size='0.2 0.2 0.2'")}</link>
+    {joint("continuous", "body", "leg", hip)}
+    <link name="leg">{inertial("0.1", "4e-5 4e-5 4e-5", "-0.15 0 -0.2")}
+    {shape("box size='0.05 0.05 0.05'", "-0.15 0 -0.2")}</link>
+    </robot>
+    """
+
+  with_tool(() => {
+    expect_report("", model, 0, [
+      no_twins,
+      "2: note: 'body' touches the ground itself, so no legs were tested for carrying it",
+      "hopper (2 parts, 1 joint): no faults found",
+    ])
+  })
 }
 
 // Where a part's shape is. Only one that collides, and is low, can touch the ground.

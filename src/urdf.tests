@@ -1,3 +1,7 @@
+import server/scenarios
+import ./helpers { walker }
+import ./main { compared, expect_report, with_tool }
+
 const sample = """
   <robot name="sample">
     <material name="red"/>
@@ -89,3 +93,30 @@ test turn_problems {
 
 expect problems("revolute", "hinge").starts_with(`14: type="hinge" should be one of revolute, `)
 expect problems(" 2. ", each("nan", "NaN", "inf", "1e999")).starts_with("7: value=")
+
+// The walker, with another way to write the turn of its right hip, which is on line 56.
+fn walker_turned_by(turn: Str) -> Text { walker.replace(`rpy="0 0 3.14159"`, turn) }
+
+test "the walker is as sound with its hip's turn written as a quaternion, of any length"
+    with scenarios {
+  with_tool(() => {
+    expect_report("", walker_turned_by(each(`quat_xyzw="0 0 1 0"`, `quat_xyzw="0 0 2 0"`)), 0, [
+      compared(2),
+      "walker (6 parts, 5 joints): no faults found",
+    ])
+  })
+}
+
+test "a turn that's written twice, or is no turn at all, is refused" with scenarios {
+  (turn, message) = each(
+    (`rpy="0 0 3.14159" quat_xyzw="0 0 1 0"`, "<origin> has both rpy and quat_xyzw"),
+    (`quat_xyzw="0 0 0 0"`, `quat_xyzw="0 0 0 0" should be four numbers, not all zero`),
+  )
+
+  with_tool(() => {
+    expect_report("", walker_turned_by(turn), 2, [
+      "56: error: {message}",
+      "The model couldn't be read, so nothing was checked.",
+    ])
+  })
+}
