@@ -27,6 +27,11 @@ pub fn multiline_link(name: Str, mass: Str, moments: Str, center: Str, shapes: [
   link(name, "\n{matter}\n{shapes.join("\n")}\n")
 }
 
+// It has the inertia of a cube that's 0.1 m across.
+pub fn half_kilogram(name: Str, shapes: [Text]) -> Text {
+  multiline_link(name, "0.5", "0.0008333 0.0008333 0.0008333", "0 0 0", shapes)
+}
+
 // The joint is named after its child.
 pub fn joint(kind: Str, parent: Str, child: Str, inside: Str = "") -> Text {
   named_joint("to_{child}", kind, parent, child, inside)
@@ -75,6 +80,8 @@ pub fn collision(form: Str, xyz: Str = "0 0 0", rpy: Str = "0 0 0") -> Text {
 
 // For visual shapes that have already been written.
 pub fn as_collision(shapes: Str) -> Text { shapes.replace("visual>", "collision>") }
+
+pub const millimeters = "0.001 0.001 0.001"  // As a mesh's scale.
 
 // Returns the form of a mesh, for `shape` or `collision`.
 pub fn mesh(filename: Str, scale: Str = "") -> Text {

@@ -1,5 +1,8 @@
 import math { pi }
 import random
+import server/scenarios { write_file }
+import ./helpers { collision, joint, link, multiline_link, named_robot, origin }
+import ./main { expect_report, no_twins, unstood, with_tool, write_block }
 import ./surfaces { any_turn, any_vector, block, rounded_to_f32 }
 
 fn mesh_of(points: [Vector], scale: Vector = vec3(1.0, 1.0, 1.0)) -> Mesh? {
@@ -110,4 +113,37 @@ test "a long, round mesh has just its long axis, and a ball has none" {
   ball = surfaces.ball(1.0, 2000)
   expect solid_mesh(ball).axes().is_empty()
   expect solid_mesh(ball, vec3(1.0, -5.0, 1.0)).axes() is [axis] and axis.y.abs() > 0.9999
+}
+
+test "a mesh counts as its hull, and not as its box or its own volume" with scenarios {
+  with_tool(() => {
+    base = [Vector.zero(), vec3(0.2, 0.0, 0.0), vec3(0.0, 0.2, 0.0)]
+    wedge = surfaces.through(base + base.map(at => at + vec3(0.0, 0.0, 0.1)))
+    ends = [-0.145, 0.145].flat_map(z => block(vec3(0.01, 0.01, 0.01), vec3(0.0, 0.0, z)))
+    write_file("bot/wedge.stl", surfaces.as_text(wedge))
+    write_file("bot/dumbbell.stl", surfaces.as_text(ends))
+    write_block("bot/bar.stl", vec3(0.05, 0.05, 0.3))
+    racked = [
+      ("wedge", "0 0 0", "0.9", "0.003 0.003 0.004", "0.2 0.2 0.05"),
+      ("dumbbell", "0.5 0 0", "0.9", "0.006757 0.006757 1.5e-05", "0 0 0"),
+      ("bar", "1 0 0", "0.6", "0.00025 0.004625 0.004625", "0 0 0"),
+    ].flat_map(((name, xyz, mass, moments, center)) => [
+      joint("fixed", "world", name, origin(xyz)),
+      multiline_link(name, mass, moments, center, [collision(helpers.mesh("{name}.stl"))]),
+    ])
+
+    model = named_robot("rack", [link("world")] + racked)
+
+    expect_report("--meshes bot", model, 1, [
+      "5: error: 'wedge' has its center of mass 0.1414 m outside its shapes [center-outside]",
+      "  hint: the <origin> in <inertial> should be near those of the shapes",
+      "13: error: 'dumbbell' is denser than any material: 0.9 kg in 0.00003 m³ is 30000 kg/m³ [too-dense]",
+      "14: error: 'dumbbell' has too little inertia about one axis: with a least moment of 0.000015 kg·m², its 0.9 kg would be denser than any material [too-compact]",
+      "21: error: 'bar' has too much inertia: its mass would have to be 0.0878 m from an axis, but its shapes reach only 0.03536 m [inertia-too-large]",
+      "  hint: ixx, iyy and izz may be in the wrong order, or the shape turned without its <inertial>",
+      no_twins,
+      unstood(4, "'wedge', 'dumbbell' and 'bar'"),
+      "rack (4 parts, 3 joints): 4 errors, 0 warnings",
+    ])
+  })
 }

@@ -1,14 +1,14 @@
 import random { Rng }
 import vectors { vec3 }
-import server/scenarios
-import ./main { compared, expect_report, with_tool }
+import server/scenarios { write_file }
+import ./main { compared, expect_report, with_tool, write_block }
 import ./quantities
 import ./findings { Check }
 import ./surfaces { any_vector }
 import ./workshop { Block, Workshop, mirrored }
 import ./helpers {
-  collision, cube, inertial, joint, link, origin, report_on, robot_file, shape, verdict, walker,
-  written,
+  collision, cube, inertial, joint, link, mesh, millimeters, multiline_link, named_robot, origin,
+  report_on, robot_file, shape, verdict, walker, written,
 }
 
 // Lines 2 to 6 are the left leg, and 7 to 11 the right: the hip, the thigh, the knee, the shin and
@@ -538,6 +538,43 @@ fn meshed_twins(left: Str, right: Str, made: Workshop, right_y: Str = "-0.2") ->
   ])
 
   report_on(file, made.library()).findings
+}
+
+fn walker_of_meshes(right_scale: Str) -> Text {
+  write_block("bot/meshes/torso.stl", vec3(120.0, 250.0, 200.0), vec3(0.0, 125.0, 0.0))
+  write_block("bot/meshes/foot.STL", vec3(140.0, 70.0, 50.0), vec3(20.0, 10.0, -25.0))
+  write_file("bot/torso.stl", "not the one\n")
+  torso = collision(mesh("package://bot/meshes/torso.stl", millimeters), rpy: "1.5707963267949 0 0")
+  legs = [("left", "", millimeters), ("right", "-", right_scale)].map(((side, sign, scale)) => {
+    motor = "<axis xyz='0 1 0'/><limit lower='-1' upper='1' effort='8'/>"
+    hip = joint("revolute", "torso", "{side}_foot", origin("0 {sign}0.06 0") + motor)
+    "{hip}\n"
+      + multiline_link(
+        "{side}_foot",
+        "0.5",
+        "0.0003083 0.0009208 0.001021",
+        "0.02 {sign}0.01 -0.025",
+        [collision(mesh("../meshes/foot.STL", scale))],
+      )
+  })
+
+  body = multiline_link("torso", "3", "0.02562 0.01922 0.0136", "0 0 0.125", [torso])
+  named_robot("walker", [body] + legs)
+}
+
+test "a walker of meshes passes just if one foot's scale mirrors it" with scenarios {
+  with_tool(() => {
+    expect_report("--meshes bot", walker_of_meshes("0.001 -0.001 0.001"), 0, [
+      compared(1),
+      "walker (3 parts, 2 joints): no faults found",
+    ])
+    expect_report("--meshes bot", walker_of_meshes(millimeters), 1, [
+      "20: error: 'right_foot' doesn't mirror 'left_foot' (line 13): its collision shapes are up to 0.02 m out [mirror-shape]",
+      "  hint: if that line is right, check the rpy of the joints on lines 8 and 15",
+      compared(1),
+      "walker (3 parts, 2 joints): 1 error, 0 warnings",
+    ])
+  })
 }
 
 fn checks_on(left: Str, right: Str, made: Workshop) -> List<Check> {

@@ -1,9 +1,12 @@
 import random
-import server/scenarios
-import ./main { expect_report, no_twins, with_tool }
+import server/scenarios { write_file }
+import ./main { expect_report, no_twins, with_tool, write_block }
 import ./surfaces { any_vector }
 import ./workshop { Workshop }
-import ./helpers { collision, inertial, joint, link, origin, report_on, robot_file, shape, verdict }
+import ./helpers {
+  collision, inertial, joint, link, millimeters, multiline_link, named_robot, origin, report_on,
+  robot_file, shape, verdict,
+}
 
 // A post that's 1 m tall, on a plate of the given shape.
 fn post(plate: Str, center: Str) -> Text {
@@ -303,4 +306,27 @@ test "a mesh stands on every corner of its sole" (sides: Sides, seed: u64) {
   foot = made.collision(surfaces.through(rim + rim.map(at => at * 1.5 + vec3(0.0, 0.0, 0.05))))
   corner = rim[made.rng.below(sides)]
   expect not tips(foot, corner * 0.995, made) and tips(foot, corner * 1.03, made)
+}
+
+test "a lamp of meshes tips over" with scenarios {
+  with_tool(() => {
+    write_block("bot/plate.stl", vec3(100.0, 100.0, 20.0), vec3(0.0, 0.0, 10.0))
+    write_file("bot/lamp.stl", surfaces.cube_file)
+    model = named_robot("lamp", [
+      multiline_link("plate", "1", "0.0008667 0.0008667 0.001667", "0 0 0.01", [
+        collision(helpers.mesh("plate.stl", millimeters)),
+      ]),
+      joint("fixed", "plate", "lamp", origin("0.16 0.18 0.1")),
+      multiline_link("lamp", "1", "0.001667 0.001667 0.001667", "0 0 0", [
+        collision(helpers.mesh("lamp.stl")),
+      ]),
+    ])
+
+    expect_report("--meshes bot", model, 1, [
+      "2: warning: the robot tips over: it rests on 'plate', and its center of mass at (0.08, 0.09, 0.055) overhangs by 0.05 m [tips-over]",
+      "  hint: if it's meant to be bolted down, fix its base to a part named 'world'",
+      no_twins,
+      "lamp (2 parts, 1 joint): 0 errors, 1 warning",
+    ])
+  })
 }

@@ -1,9 +1,14 @@
 import random
 import vectors { vec3 }
+import server/scenarios { write_file }
+import ./main { expect_report, no_twins, unstood, with_tool }
 import ./sketches
 import ./surfaces
 import ./workshop { Workshop }
-import ./helpers { inertial, joint, link, origin, shape, suggestions_for, verdict }
+import ./helpers {
+  collision, half_kilogram, inertial, joint, link, mesh, millimeters, multiline_link, named_robot,
+  origin, shape, suggestions_for, verdict,
+}
 
 fn brick(size: Str, mass: Str, moment: Str, center: Str) -> List<Text> {
   [
@@ -208,7 +213,7 @@ fn try_drawn_meshes(seed: u64) -> Int {
       unit = [1.0, 0.001, 0.001, 0.01, 1e-6][made.rng.below(5)]
       scale: Text = if unit == 1.0 and y > 0.0 { "" } else { " scale='{unit} {unit * y} {unit}'" }
       form = "mesh filename='{name}'{scale}"
-      if is_collision { helpers.collision(form) } else { shape(form) }
+      if is_collision { collision(form) } else { shape(form) }
     })
 
     lines.push(link(side, inertial("0.6", "0.0007 0.0008 0.0009") + shapes.join("")))
@@ -224,3 +229,56 @@ test "typing in a scale clears its finding, on a part or on twins, in any layout
 }
 
 expect List.filled_by(40, seed => try_drawn_meshes(u64(seed))).count(count => count > 0) > 20
+
+test "a leg in millimeters gets a scale on just the tags that need one" with scenarios {
+  with_tool(() => {
+    leg = surfaces.block(vec3(50.0, 50.0, 200.0), vec3(25.0, 25.0, 100.0))
+    write_file("bot/meshes/leg.stl", surfaces.as_binary(leg))
+    (name, moments, center) =
+      ("package://bot/meshes/leg.stl", "0.001771 0.001771 0.0002083", "0.025 0.025 0.1")
+    light = "is lighter than air: 0.5 kg in 500000 m³ is 0.000001 kg/m³ [too-light]"
+    cause = "  possible cause: millimeters entered as meters. The test passes with"
+    tag = "<mesh filename=\"{name}\" scale=\"{millimeters}\"/>"
+    model = named_robot("stand", [
+      link("world"),
+      joint("fixed", "world", "leg"),
+      multiline_link("leg", "0.5", moments, center, [
+        shape(mesh(name)),
+        collision(mesh(name, "1 1 1")),
+      ]),
+      joint("fixed", "world", "post", origin("0.5 0 0")),
+      multiline_link("post", "0.5", moments, center, [
+        shape(mesh(name, millimeters)),
+        collision(mesh(name)),
+      ]),
+    ])
+
+    expect_report("--meshes bot", model, 1, [
+      "6: warning: 'leg' {light}",
+      cause,
+      "    line 8: {tag}",
+      "    line 9: {tag}",
+      "14: warning: 'post' {light}",
+      cause,
+      "    line 17: {tag}",
+      no_twins,
+      unstood(4, "'leg' and 'post'"),
+      "stand (3 parts, 2 joints): 0 errors, 2 warnings",
+    ])
+  })
+}
+
+test "a head in meters that's scaled as millimeters is too dense" with scenarios {
+  with_tool(() => {
+    write_file("bot/head.stl", surfaces.cube_file)
+    model = named_robot("head", [half_kilogram("head", [collision(mesh("head.stl", millimeters))])])
+
+    expect_report("--meshes bot", model, 1, [
+      "4: error: 'head' is denser than any material: 0.5 kg in 1e-12 m³ is 500000000000 kg/m³ [too-dense]",
+      "  possible cause: meters scaled as millimeters. The test passes with",
+      `    line 6: <mesh filename="head.stl" scale="1 1 1"/>`,
+      no_twins,
+      "head (1 part, 0 joints): 1 error, 0 warnings",
+    ])
+  })
+}

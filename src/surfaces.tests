@@ -43,6 +43,9 @@ pub fn as_text(surface: [Vector]) -> Text {
   "solid part\n{facets.join("")}endsolid part\n"
 }
 
+// A cube that's 0.1 m across.
+pub const cube_file: Text = as_text(block(vec3(0.1, 0.1, 0.1)))
+
 // It begins as a text file does.
 pub fn as_binary(surface: [Vector]) -> List<u8> {
   var file = copy "solid part".pad_end(80).bytes
