@@ -1,4 +1,6 @@
-import ./helpers { link, report_on, robot_file, verdict }
+import server/scenarios
+import ./helpers { link, named_joint, named_robot, report_on, robot_file, verdict }
+import ./main { expect_report, with_tool }
 
 // Parts a, b, c and d are on lines 1 to 4, and a joint such as "a>b" is on each line after them.
 fn model(joints: Str) -> List<Text> {
@@ -41,6 +43,33 @@ test "a misspelled part gets a hint, and the tests that were left out get a note
     report_on(robot_file([link("base"), link("shin"), helpers.joint("fixed", "base", "Shn")]))
   expect report.findings[0].hint == "did you mean 'shin', on line 2?"
   expect report.notes[0].message.contains("weren't tested")
+}
+
+test "an extra parent, a loose part and a loop are each explained" with scenarios {
+  links = "base arm hand spare crank rod".words().map(name => link(name))
+  file = named_robot(
+    "tangle",
+    links + [
+      named_joint("shoulder", "fixed", "base", "arm"),
+      named_joint("wrist", "fixed", "arm", "hand"),
+      named_joint("strap", "fixed", "base", "hand"),
+      named_joint("pin", "fixed", "crank", "rod"),
+      named_joint("eye", "fixed", "rod", "crank"),
+    ],
+  )
+
+  with_tool(() => {
+    expect_report("", file, 1, [
+      "10: error: 'hand' has more than one parent: joint 'strap' hangs it from 'base', and joint 'wrist' (line 9) from 'arm' [many-parents]",
+      "  hint: a copied joint may still name its old child, or a parent and a child may be swapped",
+      "5: error: 'spare' has no parent, so nothing joins it to the base, 'base' [no-parent]",
+      "  hint: every part except the base has to be the <child> of one joint",
+      "12: error: 'crank' hangs from itself, through 'pin' and 'eye' [joint-loop]",
+      "  hint: URDF can't describe a closed linkage, so one joint of a loop has to go",
+      "1: note: the robot can't be posed until its joints form one tree, so its limbs, motors and standing weren't tested",
+      "tangle (6 parts, 5 joints): 3 errors, 0 warnings",
+    ])
+  })
 }
 
 type Name = a | b | c | d

@@ -93,6 +93,11 @@ pub fn cube(xyz: Str = "0 0 0") -> Text {
   inertial("0.6", "0.001 0.001 0.001", xyz) + shape("box size='0.1 0.1 0.1'", xyz)
 }
 
+// Returns a world on line 2, a base that's bolted to it on line 3, and then the lines.
+pub fn bolted_robot(name: Str, base: Str, lines: [Text]) -> Text {
+  named_robot(name, [link("world") + joint("fixed", "world", "base"), link("base", base)] + lines)
+}
+
 // Returns the lines that the user is shown below a correction's cause.
 pub fn shown(file: Str, correction: Correction) -> List<Text> {
   finding = Finding { check: :oversized, line: 1, message: "", corrections: [correction] }

@@ -1,6 +1,10 @@
+import server/scenarios
+import ./main { expect_report, no_twins, unstood, with_tool }
 import ./surfaces
 import ./workshop { Workshop }
-import ./helpers { cube, joint, link, origin, suggestions_for, verdict }
+import ./helpers {
+  as_collision, bolted_robot, cube, joint, link, named_joint, origin, suggestions_for, verdict,
+}
 
 // Two cubes that are 0.1 m across, with the joint on line 3.
 fn pair(kind: Str, inside: Str) -> List<Text> {
@@ -27,6 +31,54 @@ test outcome {
   "fixed", "<origin xyz='0 0 0.7'/>"                    => "3 far_from_parent"
   "fixed", "<origin xyz='0 0 120'/>"                    => "3 far_from_parent; millimeters entered as meters: xyz=0 0 0.12"
   "fixed", "<origin xyz='0 0 4000'/>"                   => "3 far_from_parent"
+}
+
+test "each fault of a joint is explained" with scenarios {
+  (body, axis) = (as_collision(cube()), `<axis xyz="0 0 1"/>`)
+  links = "a b c d e f".words().map(name => link(name, body))
+  file = bolted_robot(
+    "rig",
+    body,
+    links + [
+      named_joint("dead", "continuous", "base", "a", `<axis xyz="0 0 0"/>`),
+      named_joint(
+        "crossed",
+        "revolute",
+        "base",
+        "b",
+        axis + `<limit lower="1" upper="-1" effort="5"/>`,
+      ),
+      named_joint("tilted", "fixed", "base", "c", `<origin xyz="0 0 0" rpy="0 0 90"/>`),
+      named_joint(
+        "swing",
+        "revolute",
+        "base",
+        "d",
+        axis + `<limit lower="-45" upper="45" effort="5"/>`,
+      ),
+      named_joint("mast", "fixed", "base", "e", origin("0 0 0.7")),
+      named_joint("puck", "planar", "base", "f"),
+    ],
+  )
+
+  with_tool(() => {
+    expect_report("", file, 1, [
+      "10: error: joint 'dead' has an axis of zero length, so it has no direction to move in [zero-axis]",
+      "11: error: joint 'crossed' has a lower limit of 1, which is above its upper limit of -1 [impossible-limit]",
+      "12: warning: joint 'tilted' has an angle of 90 radians, which is more than a full turn [over-a-turn]",
+      "  possible cause: degrees entered as radians. The test passes with",
+      `    line 12: <origin xyz="0 0 0" rpy="0 0 1.57079632679"/>`,
+      "13: warning: joint 'swing' can turn 45 radians, which is more than a full turn [excessive-range]",
+      "  possible cause: degrees entered as radians. The test passes with",
+      `    line 13: <limit lower="-0.785398163397" upper="0.785398163397" effort="5"/>`,
+      "14: warning: joint 'mast' puts 'e' 0.65 m outside the shapes of its parent, 'base' [far-from-parent]",
+      no_twins,
+      "10: note: no motor was tested at 'dead', where no effort limit is given",
+      "15: note: no axis, limit or motor was tested at 'puck', where the joint is planar",
+      unstood(3, "'base'"),
+      "rig (8 parts, 7 joints): 2 errors, 3 warnings",
+    ])
+  })
 }
 
 test "a frame of reference, a far frame for a near part and a place in the world are all fine" {

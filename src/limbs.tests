@@ -44,6 +44,34 @@ test "what couldn't be compared gets a note" {
     .any(note => note.starts_with("'tool' couldn't be compared"))
 }
 
+test "a limb with no twin, and a foot that hangs from the wrong leg, are explained" with scenarios {
+  body = helpers.as_collision(cube())
+  lines = [
+    ("left_leg", "base", "0 0.1 -0.1"),
+    ("right_leg", "base", "0 -0.1 -0.1"),
+    ("left_foot", "left_leg", "0 0 -0.1"),
+    ("right_foot", "left_leg", "0 0 -0.1"),
+    ("left_toe", "left_foot", "0.1 0 0"),
+    ("right_toe", "right_foot", "0.1 0 0"),
+    ("left_wing", "base", "0 0.1 0.1"),
+  ].map(((name, parent, xyz)) => link(name, body) + joint("fixed", parent, name, origin(xyz)))
+
+  file = helpers.bolted_robot("copied", body, lines)
+
+  with_tool(() => {
+    expect_report("", file, 1, [
+      "10: warning: 'left_wing' has no twin on the other side [no-twin]",
+      "  hint: twins have the same name, apart from left and right",
+      "7: error: 'right_foot' hangs from 'left_leg', which doesn't match 'left_foot' hanging from 'left_leg' (line 6) [mirror-parent]",
+      "  hint: a copied joint may still name a parent on the other side",
+      compared(1),
+      "9: note: only masses and motors were compared for 'right_toe', below a part that's out of place",
+      unstood(3, "'base'"),
+      "copied (9 parts, 8 joints): 1 error, 1 warning",
+    ])
+  })
+}
+
 test "a base that has a twin isn't compared with it" {
   report = report_on(robot_file([
     link("left_half"),

@@ -1,14 +1,14 @@
 import random { Rng }
 import vectors { vec3 }
 import server/scenarios { write_file }
-import ./main { compared, expect_report, with_tool, write_block }
+import ./main { compared, expect_report, unstood, with_tool, write_block }
 import ./quantities
 import ./findings { Check }
 import ./surfaces { any_vector }
 import ./workshop { Block, Workshop, mirrored }
 import ./helpers {
-  collision, cube, inertial, joint, link, mesh, millimeters, multiline_link, named_robot, origin,
-  report_on, robot_file, shape, verdict, walker, written,
+  as_collision, bolted_robot, collision, cube, inertial, joint, link, mesh, millimeters,
+  multiline_link, named_robot, origin, report_on, robot_file, shape, verdict, walker, written,
 }
 
 // Lines 2 to 6 are the left leg, and 7 to 11 the right: the hip, the thigh, the knee, the shin and
@@ -71,6 +71,42 @@ test faults {
   "0.06 0.08 0.2", "0.08 0.06 0.2"                        => "8 mirror_shape"
   "box size='0.06 0.08 0.2'", "mesh filename='thigh.stl'" => ""
   "visual>", "collision>"                                 => "8 mirror_shape, 10 mirror_shape, 1 tips_over"
+}
+
+test "each way that twins can differ is explained" with scenarios {
+  // Each pair is at its own x, and has one edit to its right twin.
+  lines = [
+    ("a", "0.2", "0 0 0", "effort='5'", "effort='4'"),
+    ("b", "0.1", "0 0 0", "xyz='0 1 0'", "xyz='0.6 0.8 0'"),
+    ("c", "0", "0 0 0", "upper='1'", "upper='1.2'"),
+    ("d", "-0.1", "0 0.02 0", "0 -0.02 0", "0 0.02 0"),
+    ("e", "-0.2", "0 0 0", "izz='0.001'", "izz='0.0014'"),
+  ].flat_map(((pair, x, center, before, after)) => {
+    motor = "<axis xyz='0 1 0'/><limit lower='-0.5' upper='1' effort='5'/>"
+    body = inertial("0.6", "0.001 0.001 0.001", center) + collision("box size='0.1 0.1 0.1'")
+    left = link("left_{pair}", body)
+      + joint("revolute", "base", "left_{pair}", origin("{x} 0.2 0") + motor)
+    right = left.replace("left", "right").replace(" 0.2 0", " -0.2 0").replace(" 0.02", " -0.02")
+    [left, right.replace(before, after)]
+  })
+
+  file = bolted_robot("crab", as_collision(cube()), lines)
+
+  with_tool(() => {
+    expect_report("", file, 1, [
+      "5: error: 'right_a' doesn't mirror 'left_a' (line 4): its effort limit is 4, not 5 [mirror-joint]",
+      "7: error: 'right_b' doesn't mirror 'left_b' (line 6): its joint's axis is (0.6, 0.8, 0), which is 36.87° from (0, -1, 0) [mirror-axis]",
+      "  hint: if that line is right, check the rpy of the joints on lines 6 and 7",
+      "9: error: 'right_c' doesn't mirror 'left_c' (line 8): from rest, its joint moves -0.5 to 1.2, not -0.5 to 1 [mirror-range]",
+      "11: error: 'right_d' doesn't mirror 'left_d' (line 10): its center of mass is at (-0.1, -0.18, 0), not (-0.1, -0.22, 0) [mirror-center]",
+      "  hint: if that line is right, check the rpy of the joints on lines 10 and 11",
+      "13: error: 'right_e' doesn't mirror 'left_e' (line 12): its inertia differs by 20% [mirror-inertia]",
+      "  hint: the mirror image has ixx=0.001 iyy=0.001 izz=0.001 ixy=0 ixz=0 iyz=0",
+      compared(1),
+      unstood(3, "'base'"),
+      "crab (12 parts, 11 joints): 5 errors, 0 warnings",
+    ])
+  })
 }
 
 test "below a misplaced joint, masses are still compared, and a note says what wasn't" {
@@ -175,6 +211,33 @@ test gripper {
   "xyz='0 0 0.2' rpy='0.7 0 1.57'", "0", "0", "0 -1 0"        => ""
   "xyz='0 0 0.2' rpy='0.7 0 1.57'", "0.05", "-0.05", "0 1 0"  => "6 mirror_range"
   "xyz='0.2 0 0'", "0.05", "-0.06", "0 -1 0"                  => "6 mirror_place"
+}
+
+test "a report says which plane is a guess, and that fingers have their own" with scenarios {
+  body = as_collision(cube())
+  base = inertial("3", "0.01 0.01 0.01", "0 0.005 0") + shape(mesh("base.stl"))
+  lines = [
+    ("left_wheel", body, "base", "0 0.21 0"),
+    ("right_wheel", body, "base", "0 -0.2 0"),
+    ("hand", body, "base", "0.2 0.1 0.1"),
+    ("left_finger", body, "hand", "0.1 0.05 0"),
+    ("right_finger", body.replace("0.6", "0.7"), "hand", "0.1 -0.05 0"),
+  ].map(
+    ((name, inside, parent, xyz)) => link(name, inside) + joint("fixed", parent, name, origin(xyz))
+  )
+
+  file = bolted_robot("fetcher", base, lines)
+
+  with_tool(() => {
+    expect_report("", file, 1, [
+      "8: error: 'right_finger' doesn't mirror 'left_finger' (line 7): its mass is 0.7 kg, not 0.6 [mirror-mass]",
+      "3: note: meshes aren't opened, so only boxes, cylinders and spheres were tested in 'base'",
+      "1: note: left and right were compared in the plane y = 0.005, or for a gripper's fingers, about their hand",
+      "3: note: 'base' has no shapes that show its middle, so that plane is a guess, which could hide a limb that's out of place",
+      unstood(3, "'base'"),
+      "fetcher (7 parts, 6 joints): 1 error, 0 warnings",
+    ])
+  })
 }
 
 test "a limb that's turned the wrong way is reported at its top part only" {

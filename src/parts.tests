@@ -34,6 +34,38 @@ test "parts are tested even if the tree is broken" {
     == "2 impossible_mass, 2 no_parent"
 }
 
+test "each fault of a part is explained, before the names that break the tree" with scenarios {
+  file = named_robot("bin", [
+    link("base", inertial("-2", "0.01 0.01 0.01")),
+    link("plate", inertial("1", "0.01 0.01 0.03")),
+    link("bead", inertial("0.6", "1e-6 1e-6 1e-6") + collision("sphere radius='0'")),
+    link("rod", inertial("0.1", "9e-6 9e-6 9e-6") + collision("box size='0.04 0.04 0.4'")),
+    link("pole", collision("box size='0.1 0.1 0.1'", "0 0 6000")),
+    link("rod"),
+    helpers.named_joint("weld", "fixed", "base", "plaet"),
+  ])
+
+  with_tool(() => {
+    expect_report("", file, 1, [
+      "2: error: 'base' has a mass of -2 kg, but a real part's is above zero [impossible-mass]",
+      "  hint: if it's only a frame of reference, leave out its <inertial>",
+      "3: error: 'plate' has principal moments of 0.01, 0.01 and 0.03 kg·m², but none can be more than the other two together [impossible-inertia]",
+      "  hint: look for a slipped decimal point in one of them",
+      "4: error: 'bead' has a shape that measures 0 m, but a real size is above zero [impossible-shape]",
+      "4: error: 'bead' has too little inertia for 0.6 kg: its moments average 0.000001 kg·m², and even a ball of the densest material has 0.00007685 [too-compact]",
+      "5: warning: 'rod' is 0.404 m across, but turns as if its mass were only 0.009487 m from its center [inertia-too-small]",
+      "6: warning: 'pole' has a shape that's offset by 6000 m [oversized]",
+      "7: error: there is already a part named 'rod', on line 5 [duplicate-name]",
+      "8: error: joint 'weld' names 'plaet', but there is no such part [unknown-part]",
+      "  hint: did you mean 'plate', on line 3?",
+      "2: note: there were no shapes to compare with the mass and joints of 'base' and 'plate'",
+      "6: note: no mass is given, so no weight was counted for the shapes of 'pole'",
+      "1: note: the robot can't be posed until its joints form one tree, so its limbs, motors and standing weren't tested",
+      "bin (6 parts, 1 joint): 6 errors, 2 warnings",
+    ])
+  })
+}
+
 test "a part with no shapes is still held to what matter can do" {
   expect bare("1", "1e-6 1e-6 1e-6") == "1 too_compact"
   expect bare("1", "2e-4 2e-4 2e-4") == ""

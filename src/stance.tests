@@ -1,6 +1,6 @@
 import random
 import server/scenarios { write_file }
-import ./main { expect_report, no_twins, with_tool, write_block }
+import ./main { compared, expect_report, no_twins, with_tool, write_block }
 import ./surfaces { any_vector }
 import ./workshop { Workshop }
 import ./helpers {
@@ -101,6 +101,21 @@ test "a stool's overhang is measured from the line between its feet" with scenar
   expect_overhang("stool", inside, "(0.1175, 0, 0.2)", "0.0275")
 }
 
+test "a wheel's overhang is measured from where it rocks to" with scenarios {
+  wheel = collision("cylinder radius='0.1' length='0.2'", rpy: "1.5707963267949 0 0")
+  file =
+    named_robot("roller", [link("roller", inertial("2", "0.01 0.01 0.01", "0.02 0 0") + wheel)])
+
+  with_tool(() => {
+    expect_report("", file, 1, [
+      "2: warning: the robot tips over: it rests on 'roller', and its center of mass at (0.02, 0, 0) overhangs by 0.01501 m [tips-over]",
+      "  hint: if it's meant to be bolted down, fix its base to a part named 'world'",
+      no_twins,
+      "roller (1 part, 0 joints): 0 errors, 1 warning",
+    ])
+  })
+}
+
 test "a robot that's bolted to the world can't tip over, but one that floats in it can" {
   parts = [
     link("world", collision("box size='9 9 1'", "0 0 -1")),
@@ -145,6 +160,31 @@ test crouch {
   "0.2", "4.91"  => ""
   "0.2", "4.9"   => "2 weak_leg, 3 weak_leg"
   "0.5", "0"     => ""
+}
+
+test "a knee that's too weak to stand on is told what it would take" with scenarios {
+  body = inertial("9", "0.1 0.1 0.1") + collision("box size='0.3 0.3 0.2'")
+  leg = inertial("0.5", "0.002 0.002 0.002")
+    + collision("sphere radius='0.03'")
+    + collision("box size='0.2 0.05 0.02'", "-0.2 0 -0.2")
+  motor = "<axis xyz='0 1 0'/><limit lower='-1' upper='1' effort='4.9'/>"
+  legs = [("left", "0.1"), ("right", "-0.1")].map(((side, y)) => {
+    (name, knee) = ("{side}_leg", origin("0.2 {y} -0.2") + motor)
+    link(name, leg) + helpers.named_joint("{side}_knee", "revolute", "body", name, knee)
+  })
+
+  file = named_robot("croucher", [link("body", body)] + legs)
+
+  with_tool(() => {
+    expect_report("", file, 1, [
+      "3: warning: joint 'left_knee' can't hold the robot up on 2 feet: that takes 4.905 N·m, and its effort limit is 4.9 [weak-leg]",
+      "  hint: the whole robot has a mass of 10 kg",
+      "4: warning: joint 'right_knee' can't hold the robot up on 2 feet: that takes 4.905 N·m, and its effort limit is 4.9 [weak-leg]",
+      "  hint: the whole robot has a mass of 10 kg",
+      compared(1),
+      "croucher (3 parts, 2 joints): 0 errors, 2 warnings",
+    ])
+  })
 }
 
 test "an arm that brushes the ground doesn't carry the base" {
