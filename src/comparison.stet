@@ -5,6 +5,7 @@ import ./findings { Check, Finding, present }
 import ./geometry { Frame, Matrix, Vector }
 import ./inertia
 import ./joints
+import ./likeness
 import ./model { Inertial, Joint, Part, Shapes, Solid }
 import ./parts
 import ./planes { Plane }
@@ -280,7 +281,7 @@ fn Comparison.different_shapes(self, use: Str, left: Shapes, right: Shapes) -> F
 
 // Returns the first solid that has no mirror image among the `others`, or else just the first.
 fn Comparison.odd_one(self, shapes: [Solid], others: [Solid]) -> Solid {
-  shapes.first_where(solid => not @plane.has_image(solid, others)) else shapes[0]
+  shapes.first_where(solid => not likeness.has_image(@plane, solid, others)) else shapes[0]
 }
 
 // Returns the lines that say why two solids don't mirror: their places, their sizes, or else the
@@ -306,7 +307,7 @@ fn Comparison.differing_lines(self, left: Solid, right: Solid) -> (Int, Int) {
 }
 
 fn Comparison.mismatch(self, left: [Solid], right: [Solid]) -> F64? {
-  @plane.mismatch(@left.placed(left), @right.placed(right))
+  likeness.mismatch(@plane, @left.placed(left), @right.placed(right))
 }
 
 fn Side.placed(self, shapes: [Solid]) -> List<Solid> {

@@ -1,10 +1,7 @@
 // The plane that a robot's limbs are mirrored in, and how closely they have to match.
-import vectors { vec3 }
-import ./coverage
-import ./geometry { Frame, Matrix, Vector, directions }
-import ./model { Solid }
+import ./geometry { Matrix, Vector }
+import ./likeness
 import ./quantities { point }
-import ./solids
 import ./trunks { Trunk }
 
 // `normal` has a length of 1.
@@ -15,9 +12,6 @@ pub const angle_tolerance = 0.0175  // One degree.
 
 // Angles are often rounded, as in 3.14, which moves a far part more than a near one.
 const drift_per_meter = 0.005
-
-// A point that's out by twice the tolerance has to be found, so the search is for a little less.
-const searched_tolerances = 1.5
 
 pub fn Plane.reflect_direction(self, direction: Vector) -> Vector {
   direction - @normal * (2.0 * direction.dot(@normal))
@@ -43,7 +37,8 @@ pub fn Plane.tolerance(self, left: Vector, right: Vector) -> F64 {
   tolerance_at(min((left - @through).length(), (right - @through).length()))
 }
 
-fn tolerance_at(distance: F64) -> F64 { length_tolerance + drift_per_meter * distance }
+// Returns the tolerance at that distance from a plane's `through`.
+pub fn tolerance_at(distance: F64) -> F64 { length_tolerance + drift_per_meter * distance }
 
 pub fn Plane.mirrors(self, left: Vector, right: Vector) -> Bool {
   (@reflect(left) - right).length() <= @tolerance(left, right)
@@ -54,101 +49,6 @@ pub fn Plane.skew(self, left: Vector, right: Vector) -> F64 {
   mirrored = @reflect_direction(left)
   mirrored.cross(right).length().atan2(mirrored.dot(right).abs())
 }
-
-// Compares the space that the solids fill, so their order, their own axes and how they divide it up
-// don't matter. Returns a difference that's out of tolerance, if there is one.
-pub fn Plane.mismatch(self, left: [Solid], right: [Solid]) -> F64? {
-  if @outline_mismatch(left, right) is some(meters) { return meters }
-
-  // Far from the origin, rounding could swamp the tolerance, and a search would never end.
-  (plane, shift) =
-    (Plane { ..self, through: Vector.zero() }, Frame { ..Frame.identity(), at: -@through })
-  (a, b) =
-    (left.map(each => solids.placed(each, shift)), right.map(each => solids.placed(each, shift)))
-  plane.overhang(a, b) else plane.overhang(b, a)
-}
-
-pub fn Plane.has_image(self, solid: Solid, others: [Solid]) -> Bool {
-  others.any(other => @fits_image(solid, other) and @fits_image(other, solid))
-}
-
-// Whether the solid is about the same as the other's image, and has no bump that's outside it.
-fn Plane.fits_image(self, solid: Solid, other: Solid) -> Bool {
-  if not @mirrors(solid.frame.at, other.frame.at) { return false }
-  tolerance = tolerance_at(min(@reach([solid]), @reach([other])))
-  @outline_mismatch([solid], [other]) is none
-    and (solids.is_plainly_within(@image(solid), other, tolerance)
-      or @bump(solid, other, tolerance) is none)
-}
-
-fn Plane.image(self, solid: Solid) -> Solid {
-  solids.placed(solid, Frame { linear: @reflection(), at: @reflect(Vector.zero()) })
-}
-
-// A solid may have a corner, a bump or a flat that no fixed set of directions would show. This
-// returns a point of `solid` whose image is outside `other`.
-fn Plane.bump(self, solid: Solid, other: Solid, tolerance: F64) -> Vector? {
-  geometry.protrusion(
-    tolerance,
-    direction => solids.farthest_point(solid, direction),
-    direction => @reflect(solids.farthest_point(other, @reflect_direction(direction))),
-  )
-}
-
-// Outlines can't show what lies between the outermost solids. So this looks all through each solid
-// that has no mirror image, and returns how far some point of it is from the `others`. A sample of
-// points comes first, since the worst of those shows the size of a fault better than the search's
-// first find does.
-fn Plane.overhang(self, shapes: [Solid], others: [Solid]) -> F64? {
-  tolerance = tolerance_at(min(@reach(shapes), @reach(others)))
-  for solid in shapes {
-    if others.any(other => @fits_image(solid, other)) { continue }
-    bumps = others
-      .filter(other => solid.is_mesh() or other.is_mesh())
-      .filter_map(other => @bump(solid, other, tolerance))
-    images = (points_in(solid) + bumps).map(inside => @reflect(inside))
-    bare = images.filter(image => {
-      others.all(other => solids.offset_from(other, image, tolerance) is not none)
-    })
-
-    if bare.map(image => solids.distance_to(others, image)).max() is some(gap) { return gap }
-    if coverage.bare_point(@image(solid), others, tolerance * searched_tolerances) is some(image) {
-      return solids.distance_to(others, image)
-    }
-  }
-
-  none
-}
-
-// A mesh's own axes depend on how it's stored, so these stand in. They're unlikely to be square to
-// one of its faces, where rounding would pick the farthest point.
-const oblique: Matrix = geometry.from_roll_pitch_yaw(vec3(0.31, 0.47, 0.73))
-
-// Returns points on the way from a solid's center to its surface, in each direction.
-fn points_in(solid: Solid) -> List<Vector> {
-  turn = if solid.is_mesh() { oblique } else { solid.frame.linear }
-  directions.flat_map(direction => {
-    surface = solids.farthest_point(solid, turn.apply(direction))
-    List.filled_by(9, step => solid.frame.at.mix(surface, F64(step) / 8.0))
-  })
-}
-
-// Compares how far the solids extend in each direction.
-fn Plane.outline_mismatch(self, left: [Solid], right: [Solid]) -> F64? {
-  worst = try directions
-    .map(direction => {
-      (@extent(left, @reflect_direction(direction)) - @extent(right, direction)).abs()
-    })
-    .max()
-
-  if worst > tolerance_at(min(@reach(left), @reach(right))) { worst } else { none }
-}
-
-fn Plane.extent(self, shapes: [Solid], direction: Vector) -> F64 {
-  (solids.farthest_point_of_all(shapes, direction) - @through).dot(direction)
-}
-
-fn Plane.reach(self, shapes: [Solid]) -> F64 { solids.reach(shapes, @through) }
 
 pub fn Plane.description(self) -> Text {
   axis = @normal.dominant_axis()
@@ -252,7 +152,7 @@ pub fn candidates(pairs: [Landmarks], tops: [Landmarks], trunk: Trunk) -> List<P
 // Whether the trunk mirrors itself in a plane that faces this way, as far as its shapes are known.
 fn may_face(trunk: Trunk, normal: Vector) -> Bool {
   trunk.body.is_empty()
-    or Plane { through: trunk.middle, normal }.mismatch(trunk.body, trunk.body) is none
+    or likeness.mismatch(Plane { through: trunk.middle, normal }, trunk.body, trunk.body) is none
 }
 
 // The tolerance grows away from `through`, so that stays by the trunk however far a point is.

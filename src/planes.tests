@@ -1,3 +1,4 @@
+import vectors { vec3 }
 import extra/space { Quat }
 import ./helpers {
   cube, inertial, joint, link, origin, report_on, robot_file, shape, verdict, written,
