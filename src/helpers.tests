@@ -98,6 +98,17 @@ pub fn bolted_robot(name: Str, base: Str, lines: [Text]) -> Text {
   named_robot(name, [link("world") + joint("fixed", "world", "base"), link("base", base)] + lines)
 }
 
+// Returns the lines of two parts that are fixed to a bolted base. The left one starts on line 3,
+// and the right one on the line after it ends.
+pub fn twins(left: Str, right: Str, right_xyz: Str = "0 -0.2 0", more: Str = "") -> List<Text> {
+  [
+    link("world") + link("base", cube()) + joint("fixed", "world", "base"),
+    more,
+    link("left", left) + joint("fixed", "base", "left", origin("0 0.2 0")),
+    link("right", right) + joint("fixed", "base", "right", origin(right_xyz)),
+  ]
+}
+
 // Returns the lines that the user is shown below a correction's cause.
 pub fn shown(file: Str, correction: Correction) -> List<Text> {
   finding = Finding { check: :oversized, line: 1, message: "", corrections: [correction] }
