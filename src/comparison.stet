@@ -6,10 +6,11 @@ import ./geometry { Frame, Matrix, Vector }
 import ./inertia
 import ./joints
 import ./likeness
-import ./model { Inertial, Joint, Part, Shapes, Solid }
+import ./limbs
+import ./model { Inertial, Joint, Part, Robot, Shapes, Solid }
 import ./parts
 import ./planes { Plane }
-import ./pose
+import ./pose { Pose }
 import ./quantities { point, rounded }
 import ./solids
 
@@ -17,6 +18,15 @@ import ./solids
 const share_tolerance = 0.02
 
 pub data Side { part: read Part, joint: read Joint, frame: Frame, has_children: Bool }
+
+pub fn Side.of(robot: Robot, resting: Pose, part: Size) -> Side {
+  Side {
+    part: robot.parts[part],
+    joint: robot.joints[limbs.mount_of(resting, part).joint],
+    frame: resting.frames[part],
+    has_children: resting.has_children[part],
+  }
+}
 
 pub fn Side.center(self) -> Vector? { @frame.transform_point((try @part.matter()).center) }
 pub fn Side.axis(self) -> Vector? { pose.overall_axis(@joint, @frame) }

@@ -1,12 +1,13 @@
 // Tests whether the left and right limbs mirror each other.
 import ./comparison { Comparison, Side }
 import ./findings { Correction, Finding, Note, Report, present }
-import ./geometry { Frame, Vector }
+import ./geometry { Frame }
 import ./joints
 import ./limbs { Limbs }
 import ./model { Joint, Part, Robot }
 import ./parts
-import ./planes { Landmarks, Plane }
+import ./plane_choice
+import ./planes { Plane }
 import ./pose { Pose }
 import ./quantities { rounded }
 import ./sides { Pair }
@@ -27,7 +28,7 @@ pub fn check(robot: Robot, resting: Pose) -> Report {
 
   outside_grippers = matched.outside_grippers()
   trunk = trunks.find(robot, resting, matched)
-  plane = robot_plane(robot, resting, matched, trunk)
+  plane = plane_choice.for_robot(robot, resting, matched, trunk)
   var message = "left and right were compared in the plane {plane.description()}"
   if outside_grippers.size < matched.pairs.size {
     message += ", or for a gripper's fingers, about their hand"
@@ -44,7 +45,7 @@ pub fn check(robot: Robot, resting: Pose) -> Report {
 
 // Says if the trunk doesn't vouch for the plane, which the message calls `subject`.
 fn doubts(part: Part, trunk: Trunk, plane: Plane, subject: Str) -> List<Note> {
-  reason: Text = if plane.is_guessed(trunk) {
+  reason: Text = if plane_choice.is_guessed(plane, trunk) {
     "'{part.name}' has no shapes that show its middle, so {subject} is a guess"
   } else if not trunk.body.is_empty() and not plane.mirrors(trunk.middle, trunk.middle) {
     "{subject} misses the middle of '{part.name}' by {rounded(plane.distance_to(trunk.middle))} m"
@@ -62,13 +63,7 @@ data Basis { plane: Plane, hand: Trunk? = none, is_displaced: Bool = false }
 
 fn Basis.plane_for(self, left: Side, right: Side) -> Plane {
   hand = @hand else return @plane
-  marks = landmarks(left, right)
-  @plane.for_fingers(marks, hand).min_by(plane => {
-    (
-      not Comparison { left, right, plane }.is_mirrored(),
-      not plane.mirrors(marks.left, marks.right),
-    )
-  }) else panic("a hand has a plane")
+  plane_choice.for_fingers(@plane, hand, left, right)
 }
 
 fn check_pairs(robot: Robot, resting: Pose, matched: Limbs, plane: Plane) -> Report {
@@ -92,7 +87,7 @@ fn check_pairs(robot: Robot, resting: Pose, matched: Limbs, plane: Plane) -> Rep
     }
 
     if basis.is_displaced and misattached is none { unplaced.push(pair.right) }
-    (left, right) = (side(robot, resting, pair.left), side(robot, resting, pair.right))
+    (left, right) = (Side.of(robot, resting, pair.left), Side.of(robot, resting, pair.right))
     found = differences(left, right, basis)
     used = basis.plane_for(left, right)
     if basis.hand is some(hand) and used != plane {
@@ -141,7 +136,7 @@ fn with_corrections(
   claim if findings.are_of_other_kinds(found) { findings.are_of_other_kinds(result) }
 
   if found.is_empty() { return [] }
-  (left, right) = (side(robot, resting, pair.left), side(robot, resting, pair.right))
+  (left, right) = (Side.of(robot, resting, pair.left), Side.of(robot, resting, pair.right))
   candidates = units.for_twins(left.part, left.joint, right.part, right.joint)
   suggestions.with_corrections(found, candidates, correction => {
     new_left = corrected(robot, resting, pair.left, correction)
@@ -178,7 +173,7 @@ data Corrected {
 }
 
 fn corrected(robot: Robot, resting: Pose, number: Size, correction: Correction) -> Corrected {
-  (before, above) = (side(robot, resting, number), limbs.mount_of(resting, number).parent)
+  (before, above) = (Side.of(robot, resting, number), limbs.mount_of(resting, number).parent)
   part = units.corrected_part(before.part, correction)
   joint = units.corrected_joint(before.joint, correction)
   parent = robot.parts[above]
@@ -214,67 +209,5 @@ fn plane_after(
   }
 
   moved = resting.for_robot(mended)
-  robot_plane(mended, moved, matched, trunks.find(mended, moved, matched))
-}
-
-fn robot_plane(robot: Robot, resting: Pose, matched: Limbs, trunk: Trunk) -> Plane {
-  pairs = matched.outside_grippers()
-  marks =
-    pairs.map(pair => landmarks(side(robot, resting, pair.left), side(robot, resting, pair.right)))
-  var tops = List<Landmarks>()
-  for at, pair in pairs {
-    if matched.carrier(pair.right) is none { tops.push(marks[at]) }
-  }
-
-  candidates = planes.candidates(marks, tops, trunk)
-  if candidates is [only] { return only }
-
-  // Landmarks can't tell apart planes that are nearly the same, so the whole comparison decides.
-  candidates.min_by(plane => {
-    var mirrored = 0, mirrored_across = 0
-    for at, pair in pairs {
-      twins = Comparison {
-        left: side(robot, resting, pair.left),
-        right: side(robot, resting, pair.right),
-        plane,
-      }
-
-      if not twins.is_mirrored() { continue }
-      mirrored += 1
-      if plane.fits(marks[at]) { mirrored_across += 1 }
-    }
-
-    (-mirrored_across, -mirrored)
-  }) else panic("x and y are always upright")
-}
-
-fn landmarks(left: Side, right: Side) -> Landmarks {
-  axes = if left.axis() is some(a) and right.axis() is some(b) { (a, b) } else { none }
-  points = if left.center() is some(a) and right.center() is some(b) {
-    // Masses that meet in the middle don't show which way is across, but their hinges may.
-    if (a - b).length() > planes.length_tolerance {
-      (a, b)
-    } else {
-      (left.hinge_near(a), right.hinge_near(b))
-    }
-  } else {
-    (left.frame.at, right.frame.at)
-  }
-
-  Landmarks {
-    left: points.0,
-    right: points.1,
-    axes,
-    is_sliding: left.joint.kind == :prismatic,
-    has_same_solids: left.has_same_solids(right),
-  }
-}
-
-fn side(robot: Robot, resting: Pose, part: Size) -> Side {
-  Side {
-    part: robot.parts[part],
-    joint: robot.joints[limbs.mount_of(resting, part).joint],
-    frame: resting.frames[part],
-    has_children: resting.has_children[part],
-  }
+  plane_choice.for_robot(mended, moved, matched, trunks.find(mended, moved, matched))
 }

@@ -1,5 +1,6 @@
 import vectors { vec3 }
 import server/scenarios
+import ./geometry { Vector }
 import ./main { compared, expect_report, unstood, with_tool }
 import ./quantities
 import ./surfaces

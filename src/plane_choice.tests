@@ -1,5 +1,6 @@
 import vectors { vec3 }
 import extra/space { Quat }
+import ./geometry { Matrix }
 import ./helpers {
   cube, inertial, joint, link, origin, report_on, robot_file, shape, verdict, written,
 }
