@@ -4,7 +4,6 @@ import ./findings { Finding, Note, Report }
 import ./geometry { Vector }
 import ./model { Robot, Solid }
 import ./motors { Load }
-import ./planes
 import ./pose { Pose }
 import ./quantities { point, rounded }
 import ./solids
@@ -13,8 +12,8 @@ import ./solids
 // it. It's a share of the robot's span.
 const settling = 0.02
 
-// Rounding mustn't decide whether an overhang of just the tolerance is over it.
-const greatest_overhang = planes.length_tolerance + 1e-12
+// A millimeter. Rounding mustn't decide whether an overhang of just that much is over it.
+const greatest_overhang = 0.001 + 1e-12
 
 // Has the points where each foot touches the ground. A foot is any set of parts that are fixed
 // together, and is keyed by the topmost of them.
