@@ -100,35 +100,23 @@ pub fn faults(part: Part) -> List<Finding> {
 fn physical_faults(part: Part) -> List<Finding> {
   claim reports_impossible_matter(result, part) and are_fair_to(result, part)
 
-  impossible = impossible_values(part)
-  if not impossible.is_empty() { return impossible }
-
-  inertial = part.matter() else return present([oversized(part)])
-  outline = part.outline()
-  if outline.is_empty() {
-    return present([too_compact(part.name, inertial), oversized(part)])
-  }
-
-  present([too_light(part, inertial)])
-    + unexcused(part, inertial, misfits(part, inertial))
-    + present([
-      too_compact(part.name, inertial) else inertia_too_small(part.name, inertial, outline),
-      oversized(part),
-    ])
+  bad_shapes = impossible_shapes(part)
+  if impossible_matter(part) is some(finding) { return bad_shapes + [finding] }
+  if not bad_shapes.is_empty() { return bad_shapes + matter_faults(part, []) }
+  matter_faults(part, part.outline()) + present([oversized(part)])
 }
 
-fn impossible_values(part: Part) -> List<Finding> {
-  claim reports_impossible_matter(result, part) and are_fair_to(result, part)
+// Tests a mass and an inertia that are possible. With no `outline` to compare them with, they're
+// only held to what the densest material could do.
+fn matter_faults(part: Part, outline: [Solid]) -> List<Finding> {
+  claim findings.are_of_other_kinds(result)
 
-  var found = part.solids().filter_map(solid => impossible_shape(part.name, solid))
-  inertial = part.matter() else return found
-  if impossible_inertial(part.name, inertial) is some(finding) {
-    found.push(finding)
-  } else if not found.is_empty() and too_compact(part.name, inertial) is some(finding) {
-    found.push(finding)  // It needs no shapes, so an impossible one doesn't hide it.
-  }
-
-  found
+  inertial = part.matter() else return []
+  compact = too_compact(part.name, inertial)
+  if outline.is_empty() { return present([compact]) }
+  present([too_light(part, inertial)])
+    + unexcused(part, inertial, misfits(part, inertial))
+    + present([compact else inertia_too_small(part.name, inertial, outline)])
 }
 
 // Runs the tests that a part fails if its outline leaves too little room for its matter.
@@ -157,7 +145,8 @@ fn unexcused(part: Part, inertial: Inertial, found: [Finding]) -> List<Finding> 
 // Whether the part passes a test only because its mesh is allowed to fill that ball.
 fn is_excused(part: Part) -> Bool {
   inertial = part.matter() else return false
-  if part.outline().is_empty() or not impossible_values(part).is_empty() { return false }
+  if part.outline().is_empty() or not impossible_shapes(part).is_empty() { return false }
+  if impossible_matter(part) is not none { return false }
   found = misfits(part, inertial)
   unexcused(part, inertial, found).size < found.size
 }
@@ -196,6 +185,10 @@ pub fn over_a_turn(subject: Str, angles: [Angle]) -> Finding? {
   Finding { check: :over_a_turn, line: angle.line, message }
 }
 
+fn impossible_shapes(part: Part) -> List<Finding> {
+  part.solids().filter_map(solid => impossible_shape(part.name, solid))
+}
+
 fn impossible_shape(name: Str, solid: Solid) -> Finding? {
   if solid.is_mesh() { return none }  // One with no size is flat, and so isn't a solid.
   size = try solids.dimensions(solid).first_where(size => size.meters <= 0.0)
@@ -204,7 +197,8 @@ fn impossible_shape(name: Str, solid: Solid) -> Finding? {
   Finding { check: :impossible_shape, line: size.line, message }
 }
 
-fn impossible_inertial(name: Str, inertial: Inertial) -> Finding? {
+fn impossible_matter(part: Part) -> Finding? {
+  (name, inertial) = (part.name, try part.matter())
   moments = inertia.principal_moments(inertial.inertia)
   match try inertia.impossibility(inertial.mass, moments) {
     :mass_not_positive => Finding {
