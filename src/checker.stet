@@ -11,6 +11,7 @@ import ./pose
 import ./stance
 import ./suggestions
 import ./units
+import ./untested
 
 // Whether the findings call the tree broken exactly when it is.
 pub spec fn judges_tree(found: [Finding], robot: Robot) -> Bool {
@@ -68,10 +69,7 @@ pub fn check(robot: Robot, placeholder_names: Set<Text> = Set()) -> Report {
   of_whole = check_whole(robot)
   Report {
     findings: of_parts.findings + check_joints(robot) + of_whole.findings,
-    notes: of_parts.notes
-      + parts.untested(robot.parts, joints.excused_parents(robot))
-      + joints.untested(robot)
-      + of_whole.notes,
+    notes: of_parts.notes + untested.notes(robot) + of_whole.notes,
   }
 }
 

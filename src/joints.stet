@@ -1,6 +1,7 @@
 // Tests whether one joint is plausible.
-import ./findings { Finding, Note, present }
-import ./model { Joint, Part, Robot, Solid }
+import ./ball { Verdict }
+import ./findings { Finding, present }
+import ./model { Joint, Part, Solid }
 import ./parts { longest_length }
 import ./quantities { rounded }
 import ./solids
@@ -21,33 +22,7 @@ pub fn faults(joint: Joint, parent: read Part?, child: read Part?) -> List<Findi
     impossible_limit(joint),
     parts.over_a_turn("joint '{joint.name}'", joint.angles),
     excessive_range(joint),
-    far_from_parent(joint, parent, child),
-  ])
-}
-
-// Says which frames of reference have parts on them, since `gap` has nothing to measure those from.
-pub fn untested(robot: Robot) -> List<Note> {
-  solid = Set.of(robot.parts.filter(part => not part.is_bare()).map(part => part.name))
-  holders = Set.of(
-    robot.joints.filter(joint => solid.has(joint.child.name)).map(joint => joint.parent.name)
-  )
-  frames =
-    robot.parts.filter(part => part.is_bare() and not part.is_world() and holders.has(part.name))
-  first = frames.first() else return []
-  names = findings.name_list(frames.map(part => part.name))
-  [Note { line: first.line, message: "there were no shapes to compare with the joints of {names}" }]
-}
-
-// Returns the names of the parents that a joint is near enough to only thanks to their ball.
-pub fn excused_parents(robot: Robot) -> Set<Text> {
-  numbers = Map.of_pairs(List.filled_by(robot.parts.size, at => (robot.parts[at].name, at)))
-  Set.of(robot.joints.filter_map(joint => {
-    parent = robot.parts[try numbers.get(joint.parent.name)]
-    if parent.is_world() or not parent.has_unmeasured_mesh() { return none }
-    child = robot.parts[try numbers.get(joint.child.name)]
-    _ = try gap_from(parent.outline(), joint, child)
-    if far_from_parent(joint, parent, child) is none { copy parent.name } else { none }
-  }))
+  ]) + placement(joint, parent, child).findings
 }
 
 fn zero_axis(joint: Joint) -> Finding? {
@@ -85,38 +60,36 @@ fn excessive_range(joint: Joint) -> Finding? {
   Finding { check: :excessive_range, line, message: "joint '{joint.name}' can {travel}" }
 }
 
-// A robot may be put anywhere in the world.
-fn far_from_parent(joint: Joint, parent: read Part?, child: read Part?) -> Finding? {
-  if parent is some(part) and part.is_world() { return none }
+// Tests whether the joint puts its child far from its parent. A robot may be put anywhere in the
+// world.
+pub fn placement(joint: Joint, parent: read Part?, child: read Part?) -> Verdict {
+  claim findings.are_of_other_kinds(result.findings)
+
+  if parent is some(part) and part.is_world() { return Verdict {} }
   offset = joint.origin.at.length()
-  place = if offset > longest_length {
-    "{rounded(offset)} m from"
-  } else {
-    "{rounded(try gap(joint, try parent, try child))} m outside the shapes of"
+  if offset > longest_length {
+    return Verdict { findings: [far_from_parent(joint, "{rounded(offset)} m from")] }
   }
 
-  message =
-    "joint '{joint.name}' puts '{joint.child.name}' {place} its parent, '{joint.parent.name}'"
-  Finding { check: :far_from_parent, line: joint.lines.xyz, message }
+  (some(above), some(below)) = (parent, child) else return Verdict {}
+  ball.excuse(above, present([adrift(joint, above.outline(), below)]), sphere => {
+    present([adrift(joint, [sphere], below)])
+  })
 }
 
-// Returns how far a child floats from its parent, if that's too far. A parent's unmeasured mesh may
-// fill the ball around its solids.
-fn gap(joint: Joint, parent: Part, child: Part) -> F64? {
-  meters = try gap_from(parent.outline(), joint, child)
-  if parent.has_unmeasured_mesh() {
-    _ = try gap_from([solids.ball_around(parent.solids())], joint, child)
-  }
-
-  meters
-}
-
-// A child's frame may be anywhere, so long as its matter is close, and a mere frame of reference
-// may be anywhere at all.
-fn gap_from(outline: [Solid], joint: Joint, child: Part) -> F64? {
+// A child's frame may be anywhere, so long as its matter is close to its parent's `outline`, and a
+// mere frame of reference may be anywhere at all.
+fn adrift(joint: Joint, outline: [Solid], child: Part) -> Finding? {
   if outline.is_empty() { return none }
   middle = child.solids().first()?.frame.at else (try child.matter()).center
   margin = widest_gap_per_span * max(solids.span(outline), solids.span(child.solids()))
   _ = try solids.distance_outside(outline, joint.origin.transform_point(middle), margin)
-  solids.distance_outside(outline, joint.origin.at, margin)
+  gap = try solids.distance_outside(outline, joint.origin.at, margin)
+  far_from_parent(joint, "{rounded(gap)} m outside the shapes of")
+}
+
+fn far_from_parent(joint: Joint, place: Str) -> Finding {
+  message =
+    "joint '{joint.name}' puts '{joint.child.name}' {place} its parent, '{joint.parent.name}'"
+  Finding { check: :far_from_parent, line: joint.lines.xyz, message }
 }

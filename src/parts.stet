@@ -1,9 +1,10 @@
 // Tests whether one part, taken alone, is physically plausible.
 import math { pi }
-import ./findings { Check, Finding, Note, is_about_matter, is_about_tree, present }
+import ./ball { Verdict }
+import ./findings { Check, Finding, is_about_matter, is_about_tree, present }
 import ./geometry { Matrix, Vector }
 import ./inertia { Moments }
-import ./model { Angle, Inertial, Part, Shapes, Solid }
+import ./model { Angle, Inertial, Part, Solid }
 import ./quantities { rounded }
 import ./solids
 
@@ -93,89 +94,56 @@ pub fn mesh_faults(part: Part) -> List<Finding> {
 pub fn faults(part: Part) -> List<Finding> {
   claim reports_impossible_matter(result, part) and are_fair_to(result, part)
 
-  present([over_a_turn("'{part.name}'", part.angles)]) + physical_faults(part)
+  present([over_a_turn("'{part.name}'", part.angles)]) + physical_faults(part).findings
 }
 
 // Values that are impossible by themselves aren't compared with the others.
-fn physical_faults(part: Part) -> List<Finding> {
-  claim reports_impossible_matter(result, part) and are_fair_to(result, part)
+pub fn physical_faults(part: Part) -> Verdict {
+  claim reports_impossible_matter(result.findings, part) and are_fair_to(result.findings, part)
 
   bad_shapes = impossible_shapes(part)
-  if impossible_matter(part) is some(finding) { return bad_shapes + [finding] }
-  if not bad_shapes.is_empty() { return bad_shapes + matter_faults(part, []) }
-  matter_faults(part, part.outline()) + present([oversized(part)])
+  if impossible_matter(part) is some(finding) {
+    return Verdict { findings: bad_shapes + [finding] }
+  }
+
+  if not bad_shapes.is_empty() {
+    return Verdict { findings: bad_shapes + matter_faults(part, []).findings }
+  }
+
+  of_matter = matter_faults(part, part.outline())
+  Verdict { ..of_matter, findings: of_matter.findings + present([oversized(part)]) }
 }
 
 // Tests a mass and an inertia that are possible. With no `outline` to compare them with, they're
 // only held to what the densest material could do.
-fn matter_faults(part: Part, outline: [Solid]) -> List<Finding> {
-  claim findings.are_of_other_kinds(result)
+fn matter_faults(part: Part, outline: [Solid]) -> Verdict {
+  claim findings.are_of_other_kinds(result.findings)
 
-  inertial = part.matter() else return []
+  inertial = part.matter() else return Verdict {}
   compact = too_compact(part.name, inertial)
-  if outline.is_empty() { return present([compact]) }
-  present([too_light(part, inertial)])
-    + unexcused(part, inertial, misfits(part, inertial))
-    + present([compact else inertia_too_small(part.name, inertial, outline)])
+  if outline.is_empty() { return Verdict { findings: present([compact]) } }
+
+  of_room = ball.excuse(part, misfits(part.name, inertial, outline, most_volume(part)), sphere => {
+    misfits(part.name, inertial, [sphere], solids.volume(sphere))
+  })
+
+  Verdict {
+    ..of_room,
+    findings: present([too_light(part, inertial)])
+      + of_room.findings
+      + present([compact else inertia_too_small(part.name, inertial, outline)]),
+  }
 }
 
 // Runs the tests that a part fails if its outline leaves too little room for its matter.
-fn misfits(part: Part, inertial: Inertial) -> List<Finding> {
+fn misfits(name: Str, inertial: Inertial, outline: [Solid], volume: F64) -> List<Finding> {
   claim findings.are_of_other_kinds(result)
 
-  outline = part.outline()
   present([
-    too_dense(part, inertial),
-    center_outside(part.name, inertial, outline),
-    inertia_too_large(part.name, inertial, outline),
+    too_dense(name, inertial, volume),
+    center_outside(name, inertial, outline),
+    inertia_too_large(name, inertial, outline),
   ])
-}
-
-// The solids beside an unmeasured mesh may be just the points that it collides at. So the mesh is
-// allowed to fill the ball around them, and only the misfits that the ball would have too are kept.
-fn unexcused(part: Part, inertial: Inertial, found: [Finding]) -> List<Finding> {
-  claim if findings.are_of_other_kinds(found) { findings.are_of_other_kinds(result) }
-
-  if found.is_empty() or not part.has_unmeasured_mesh() { return copy found }
-  ball = Shapes { solids: [solids.ball_around(part.solids())] }
-  of_ball = misfits(Part { ..part, visual: ball, collision: ball }, inertial)
-  found.filter(finding => of_ball.any(each => each.check == finding.check))
-}
-
-// Whether the part passes a test only because its mesh is allowed to fill that ball.
-fn is_excused(part: Part) -> Bool {
-  inertial = part.matter() else return false
-  if part.outline().is_empty() or not impossible_shapes(part).is_empty() { return false }
-  if impossible_matter(part) is not none { return false }
-  found = misfits(part, inertial)
-  unexcused(part, inertial, found).size < found.size
-}
-
-// Says which parts had no solids to be compared with, too few of them, or no mass to compare.
-// `excused_parents` names those whose joints needed the ball.
-pub fn untested(all: [Part], excused_parents: Set<Text> = Set()) -> List<Note> {
-  meshes = all.filter(part => part.has_unmeasured_mesh())
-  excused = meshes.filter(part => excused_parents.has(part.name) or is_excused(part))
-  shapeless = all.filter(part => part.matter() is not none and not part.has_shapes())
-  weightless =
-    all.filter(part => part.matter() is none and part.has_shapes() and not part.is_world())
-  unmeasured = if all.any(part => part.library is not none) {
-    "some meshes couldn't be measured in"
-  } else {
-    "meshes aren't opened, so only boxes, cylinders and spheres were tested in"
-  }
-
-  [
-    (unmeasured, meshes),
-    ("the mesh was taken to be larger than the other shapes of", excused),
-    ("there were no shapes to compare with the mass and joints of", shapeless),
-    ("no mass is given, so no weight was counted for the shapes of", weightless),
-  ].filter_map(((reason, group)) => {
-    Note {
-      line: (try group.first()).line,
-      message: "{reason} {findings.name_list(group.map(part => part.name))}",
-    }
-  })
 }
 
 pub fn over_a_turn(subject: Str, angles: [Angle]) -> Finding? {
@@ -230,14 +198,18 @@ fn listed(moments: Moments) -> Text {
   "{rounded(moments.least)}, {rounded(moments.middle)} and {rounded(moments.greatest)} kg·m²"
 }
 
-// Shapes may overlap, so this takes the most room that they could have, and `too_light` the least.
-fn too_dense(part: Part, inertial: Inertial) -> Finding? {
-  volume = max(part.visual.solids.sum(solids.volume), part.collision.solids.sum(solids.volume))
+// Shapes may overlap, so `too_dense` takes the most room that they could have, and `too_light` the
+// least.
+fn most_volume(part: Part) -> F64 {
+  max(part.visual.solids.sum(solids.volume), part.collision.solids.sum(solids.volume))
+}
+
+fn too_dense(name: Str, inertial: Inertial, volume: F64) -> Finding? {
   if inertial.mass <= highest_density * volume { return none }
   Finding {
     check: :too_dense,
     line: inertial.mass_line,
-    message: "'{part.name}' is denser than any material: {density(inertial.mass, volume)}",
+    message: "'{name}' is denser than any material: {density(inertial.mass, volume)}",
   }
 }
 

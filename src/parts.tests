@@ -2,12 +2,15 @@ import random
 import vectors { vec3 }
 import extra/space { Quat }
 import server/scenarios
+import ./findings { Note }
 import ./helpers {
   as_collision, collision, inertial, joint, link, multiline_link, named_robot, shape, verdict,
   walker,
 }
 import ./main { compared, expect_report, no_twins, run_on, unstood, with_tool }
+import ./model { Robot }
 import ./surfaces
+import ./untested
 import ./urdf
 import ./workshop { Block, Workshop }
 
@@ -435,6 +438,10 @@ fn part_with(inside: Str) -> Part {
   urdf.read(helpers.robot_file([link("a", inside)])).parts[0] catch _ { panic("it's readable") }
 }
 
+fn notes_on(part: Part) -> List<Note> {
+  untested.notes(Robot { name: "", line: 1, parts: [part], joints: [] })
+}
+
 // Returns mass properties that are on either side of each limit for a ball, or impossible.
 fn any_matter(seed: u64, radius: F64) -> Text {
   var rng = random.new(seed)
@@ -460,9 +467,9 @@ test "a mesh only excuses what the ball would pass, and then there's a note" (
   })
 
   expect faults(with_mesh) == due
-  expect untested([with_mesh]).any(note => note.message.contains("larger"))
+  expect notes_on(with_mesh).any(note => note.message.contains("larger"))
     == (due != faults(without))
-  expect untested([without]) == []
+  expect notes_on(without) == []
 
   // This types in each correction, and checks that it clears its finding.
   _ = helpers.suggestions_for([link("a", matter + part.shapes(any_mesh))])
@@ -488,7 +495,7 @@ test "the parts that need the ball share one note, right after the one about mes
     link("e", matter + any_mesh + as_collision(tip)),
   ]))
 
-  expect untested(robot.parts).map(note => "{note.line}: {note.message}") == [
+  expect untested.notes(robot).map(note => "{note.line}: {note.message}") == [
     "2: meshes aren't opened, so only boxes, cylinders and spheres were tested in 'b', 'c' and 'e'",
     "3: the mesh was taken to be larger than the other shapes of 'c' and 'e'",
     "1: there were no shapes to compare with the mass and joints of 'a'",

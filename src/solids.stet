@@ -163,24 +163,6 @@ pub fn reach(solids: [Solid], from: Vector, axis: Vector? = none) -> F64 {
   farthest
 }
 
-// Returns the smallest ball about the origin that holds the solids. It has the outermost one's
-// lines.
-pub fn ball_around(solids: [Solid]) -> Solid {
-  outermost = solids.max_by(radius_about_origin) else panic("there's at least one solid")
-  Solid { ..outermost, form: :sphere(radius_about_origin(outermost)), frame: Frame.identity() }
-}
-
-// Unlike `reach`, this is exact for a cylinder.
-fn radius_about_origin(solid: Solid) -> F64 {
-  offset = solid.frame.linear.transpose().apply(solid.frame.at).abs()
-  match solid.form {
-    :box(size) => (offset + size * 0.5).length()
-    :cylinder(radius, length) => (offset.xy().length() + radius).hypot(offset.z + length * 0.5)
-    :sphere(radius) => offset.length() + radius
-    :mesh(_) => reach([solid], Vector.zero())
-  }
-}
-
 // Returns the average of the solids' centers.
 pub fn middle(solids: [Solid]) -> Vector {
   var average = Vector.zero()
