@@ -111,31 +111,6 @@ test spread {
   "-1", "1", "-5" => "6 impossible_limit"
 }
 
-// The shin's one solid is a ball at its tip, so its own ball has a radius of 0.31 m. A cube hangs
-// from it at height `z`. Returns the findings, and the note about that ball.
-fn on_shin(drawn: Str, z: Str) -> Text {
-  tip = helpers.collision("sphere radius='0.01'", "0 0 -0.3")
-  report = helpers.report_on(helpers.robot_file([
-    link("shin", helpers.shape(drawn) + tip),
-    link("imu", cube()),
-    joint("fixed", "shin", "imu", origin("0 0 {z}")),
-  ]))
-
-  (
-    report.findings.map(each => each.message.trim_prefix("joint 'to_imu' puts 'imu' "))
-      + report.notes.map(each => each.message[..]).filter(each => each.contains("larger"))
-  ).join("; ")
-}
-
-test on_shin {
-  "mesh filename='a.stl'", "0.2"  => ""
-  "mesh filename='a.stl'", "0.3"  => "the mesh was taken to be larger than the other shapes of 'shin'"
-  "mesh filename='a.stl'", "2.16" => "the mesh was taken to be larger than the other shapes of 'shin'"
-  "mesh filename='a.stl'", "2.18" => "2.47 m outside the shapes of its parent, 'shin'"
-  "mesh filename='a.stl'", "6"    => "6 m from its parent, 'shin'"
-  "sphere radius='0.001'", "2.16" => "2.159 m outside the shapes of its parent, 'shin'"
-}
-
 test "a joint is as far from a box's mesh as from the box, however it's stored" (seed: u64) {
   var made = Workshop.new(seed)
   (parent, child) = (workshop.any_block(edit made.rng), workshop.any_block(edit made.rng))

@@ -8,11 +8,15 @@ import ./helpers {
   walker,
 }
 import ./main { compared, expect_report, no_twins, run_on, unstood, with_tool }
-import ./model { Robot }
 import ./surfaces
-import ./untested
 import ./urdf
 import ./workshop { Block, Workshop }
+
+pub const any_mesh: Text = shape("mesh filename='a.stl'")
+
+pub fn part_with(inside: Str) -> Part {
+  urdf.read(helpers.robot_file([link("a", inside)])).parts[0] catch _ { panic("it's readable") }
+}
 
 // `moments` has ixx, iyy and izz, and may go on with ixy, ixz and iyz.
 fn bare(mass: Str, moments: Str) -> Text { verdict([link("a", inertial(mass, moments))]) }
@@ -129,7 +133,7 @@ test "a solid beside a mesh isn't taken for the whole part" {
   expect verdict([link("a", inertial("1", "0.01 0.01 0.01") + shapes)]) == ""
 }
 
-type Kind = box | cylinder | sphere
+pub type Kind = box | cylinder | sphere
 
 test "a uniform solid with its true mass properties passes, however it's placed" (
   kind: Kind,
@@ -193,10 +197,10 @@ test "a shape that's too far off is reported at its origin, and not at its size"
 
 // The claims begin at the principal moments, so these tests begin at the file. A body is a few
 // balls, and its inertia is added up from theirs in the part's own axes.
-data Ball { at: [i8; 3], radius: u8, density: u8 }
+pub data Ball { at: [i8; 3], radius: u8, density: u8 }
 type Balls = List<Ball> where 1 <= it.size <= 4
 
-fn Ball.center(self) -> Vector { vec3(F64(@at[0]), F64(@at[1]), F64(@at[2])) / 1000.0 }
+pub fn Ball.center(self) -> Vector { vec3(F64(@at[0]), F64(@at[1]), F64(@at[2])) / 1000.0 }
 fn Ball.meters(self) -> F64 { 0.03 + F64(@radius) / 5000.0 }
 
 // Balls may overlap, so even four in one place have to be lighter than osmium.
@@ -205,7 +209,7 @@ fn Ball.kilograms(self) -> F64 {
 }
 
 // Returns ixx, iyy, izz, ixy, ixz and iyz for masses at these offsets, plus `spin` about each axis.
-fn inertia_of(points: [(F64, Vector)], spin: F64) -> Text {
+pub fn inertia_of(points: [(F64, Vector)], spin: F64) -> Text {
   [
     points.sum(((mass, at)) => mass * (at.y * at.y + at.z * at.z)) + spin,
     points.sum(((mass, at)) => mass * (at.x * at.x + at.z * at.z)) + spin,
@@ -344,166 +348,7 @@ test "a needle is told from a rod and a plate, and a placeholder may be one" wit
   })
 }
 
-// The rest of this file draws parts that have a mesh, and a few small solids to collide with.
-data Contact { kind: Kind, sizes: [u8; 3], at: [i8; 3], rpy: [i8; 3] }
-type Contacts = List<Contact> where 1 <= it.size <= 4
-
-fn vector_of(steps: [i8; 3]) -> Vector { vec3(F64(steps[0]), F64(steps[1]), F64(steps[2])) }
-
-fn Contact.meters(self) -> Vector {
-  vec3(F64(@sizes[0]), F64(@sizes[1]), F64(@sizes[2])) / 10000.0 + 0.002
-}
-
-fn Contact.written(self) -> Text {
-  form: Text = match @kind {
-    :box => "box size='{helpers.written(@meters() * 2.0)}'"
-    :cylinder => "cylinder radius='{@meters().x}' length='{@meters().z * 2.0}'"
-    :sphere => "sphere radius='{@meters().x}'"
-  }
-
-  shape(form, helpers.written(vector_of(@at) / 1000.0), helpers.written(vector_of(@rpy) / 40.0))
-}
-
-// Returns how far the solid gets from the part's origin, by trying its corners or points all around
-// its rims.
-fn Contact.farthest(self) -> F64 {
-  (half, center, rpy) = (@meters(), vector_of(@at) / 1000.0, vector_of(@rpy) / 40.0)
-  points = match @kind {
-    :box => List.filled_by(4, at => half * vec3(F64(at % 2 * 2 - 1), F64(at / 2 * 2 - 1), 1.0))
-    :cylinder => List.filled_by(3600, at => {
-      Vector.of(space.direction_from_degrees(F64(at) / 10.0) * half.x, half.z)
-    })
-    :sphere => return center.length() + half.x
-  }
-
-  turn = Quat.from_euler(:zyx, rpy.z, rpy.y, rpy.x)
-  points
-      .map(
-        point => max((center + turn.rotate(point)).length(), (center - turn.rotate(point)).length())
-      )
-      .max()
-    else panic("there are points")
-}
-
-// In the last of these, the first solid is drawn beside the mesh, if there's another to collide
-// with.
-type MeshUse = visual | collision | beside_solid
-
-data Meshed { contacts: Contacts, use: MeshUse }
-
-fn Meshed.radius(self) -> F64 {
-  @contacts.map(contact => contact.farthest()).max() else panic("there's a solid")
-}
-
-const any_mesh: Text = shape("mesh filename='a.stl'")
-
-// `drawn` is the mesh, or nothing.
-fn Meshed.shapes(self, drawn: Str) -> Text {
-  all = @contacts.map(contact => contact.written())
-  match @use {
-    :collision => all.join("") + as_collision(drawn)
-    :beside_solid if all.size > 1 => all[0] + drawn + as_collision(all[1..].join(""))
-    else => drawn + as_collision(all.join(""))
-  }
-}
-
-fn is_about_room(finding: Finding) -> Bool {
-  finding.check is :too_dense | :center_outside | :inertia_too_large
-}
-
-// The body is two lumps as dense as osmium. Each may fill the ball, or be a speck at its very edge.
-test "a real body within the ball about its solids is never too dense, off them or too spread out" (
-  part: Meshed,
-  lumps: [Ball; 2],
-) {
-  radius = part.radius()
-  sizes = lumps.map(lump => radius * (F64(lump.radius) + 1.0) / 256.0)
-  places = List.filled_by(2, at => lumps[at].center().normalize_or_zero() * (radius - sizes[at]))
-
-  // Lumps that overlap share their matter.
-  is_apart = (places[0] - places[1]).length() >= sizes[0] + sizes[1]
-  first_share = F64(lumps[0].density) / 255.0
-  shares = if is_apart { [1.0, 1.0] } else { [1.0 - first_share, first_share] }
-  masses = List.filled_by(2, at => 22_590.0 * shares[at] * 4.0 / 3.0 * pi * sizes[at].powi(3))
-
-  mass = masses.sum()
-  center = (places[0] * masses[0] + places[1] * masses[1]) / mass
-  spin = 0.4 * (masses[0] * sizes[0].powi(2) + masses[1] * sizes[1].powi(2))
-  moments = inertia_of(List.filled_by(2, at => (masses[at], places[at] - center)), spin)
-  inside = inertial("{mass}", moments, helpers.written(center)) + part.shapes(any_mesh)
-  expect faults(part_with(inside)).filter(is_about_room) == []
-}
-
-fn part_with(inside: Str) -> Part {
-  urdf.read(helpers.robot_file([link("a", inside)])).parts[0] catch _ { panic("it's readable") }
-}
-
-fn notes_on(part: Part) -> List<Note> {
-  untested.notes(Robot { name: "", line: 1, parts: [part], joints: [] })
-}
-
-// Returns mass properties that are on either side of each limit for a ball, or impossible.
-fn any_matter(seed: u64, radius: F64) -> Text {
-  var rng = random.new(seed)
-  mass = 4.0 / 3.0 * pi * radius.powi(3) * [-1.0, 5.0, 500.0, 24_000.0, 26_000.0, 1e6][rng.below(6)]
-  center = (vec3(rng.float(), rng.float(), rng.float()) * 2.0 - 1.0) * radius
-  moment = mass * (radius * 3.0 * rng.float()).powi(2)
-  moments = "{moment} {moment} {moment * [0.01, 1.0, 1.0, 3.0][rng.below(4)]}"
-  inertial("{mass}", moments, helpers.written(center))
-    .replace("<mass", "\n<mass")
-    .replace("<inertia ", "\n<inertia ")
-}
-
-test "a mesh only excuses what the ball would pass, and then there's a note" (
-  part: Meshed,
-  seed: u64,
-) {
-  matter = any_matter(seed, part.radius())
-  (with_mesh, without) =
-    (part_with(matter + part.shapes(any_mesh)), part_with(matter + part.shapes("")))
-  of_ball = faults(part_with(matter + shape("sphere radius='{part.radius()}'")))
-  due = faults(without).filter(finding => {
-    not is_about_room(finding) or of_ball.any(each => each.check == finding.check)
-  })
-
-  expect faults(with_mesh) == due
-  expect notes_on(with_mesh).any(note => note.message.contains("larger"))
-    == (due != faults(without))
-  expect notes_on(without) == []
-
-  // This types in each correction, and checks that it clears its finding.
-  _ = helpers.suggestions_for([link("a", matter + part.shapes(any_mesh))])
-}
-
-// The disk's rim is 0.05 m from the origin, and a ball of that radius holds 13.09 kg at the most.
-test "the ball is no larger than it has to be" {
-  disk = collision("cylinder radius='0.04' length='0.002'", "0 0 0.029")
-  checks = ["13.08", "13.1"].map(mass => {
-    faults(part_with(inertial(mass, "0.014 0.014 0.014") + any_mesh + disk)).map(each => each.check)
-  })
-
-  expect checks == [[], [:too_dense]]
-}
-
-test "the parts that need the ball share one note, right after the one about meshes" {
-  (matter, tip) = (inertial("1", "0.01 0.01 0.01"), shape("sphere radius='0.01'", "0 0 0.2"))
-  robot = urdf.read(helpers.robot_file([
-    link("a", matter),
-    link("b", helpers.cube() + as_collision(any_mesh)),
-    link("c", matter + tip + as_collision(any_mesh)),
-    link("d", matter + tip),
-    link("e", matter + any_mesh + as_collision(tip)),
-  ]))
-
-  expect untested.notes(robot).map(note => "{note.line}: {note.message}") == [
-    "2: meshes aren't opened, so only boxes, cylinders and spheres were tested in 'b', 'c' and 'e'",
-    "3: the mesh was taken to be larger than the other shapes of 'c' and 'e'",
-    "1: there were no shapes to compare with the mass and joints of 'a'",
-  ]
-}
-
-// The rest of this file measures meshes. These mass properties are on either side of each limit for
-// the block.
+// Returns mass properties that are on either side of each limit for the block.
 fn matter_near(edit rng: random.Rng, block: Block) -> Text {
   density = [0.9, 1.5, 900.0, 900.0, 24_000.0, 26_000.0][rng.below(6)]
   mass = block.size.x * block.size.y * block.size.z * density
