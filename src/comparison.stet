@@ -22,7 +22,7 @@ pub data Side { part: read Part, joint: read Joint, frame: Frame, has_children: 
 pub fn Side.of(robot: Robot, resting: Pose, part: Size) -> Side {
   Side {
     part: robot.parts[part],
-    joint: robot.joints[limbs.mount_of(resting, part).joint],
+    joint: limbs.mount_of(resting, part).joint_in(robot),
     frame: resting.frames[part],
     has_children: resting.has_children[part],
   }

@@ -37,7 +37,7 @@ pub fn find(robot: Robot, resting: Pose) -> Limbs {
     anchors[part] = if twins[parent] is not none {
       Anchor { part: parent }
     } else {
-      moves = resting.mounts[parent] is some(mount) and robot.joints[mount.joint].kind != :fixed
+      moves = resting.mounts[parent] is some(mount) and mount.kind != :fixed
       Anchor {
         ..anchors[parent],
         moving_joints: anchors[parent].moving_joints + if moves { 1 } else { 0 },
@@ -82,7 +82,7 @@ fn substantial_parts(robot: Robot, resting: Pose) -> List<Bool> {
   var marks = robot.parts.map(part => not part.is_bare())
   for part in reverse resting.order {
     mount = resting.mounts[part] else continue
-    if robot.joints[mount.joint].kind != :fixed { marks[part] = true }
+    if mount.kind != :fixed { marks[part] = true }
     if marks[part] { marks[mount.parent] = true }
   }
 
@@ -106,8 +106,8 @@ pub fn Limbs.misattached(self, robot: Robot, resting: Pose, pair: Pair) -> Findi
   counterpart = if left.part is some(above) { @twins[above] } else { none }
   if counterpart == right.part and left.moving_joints == right.moving_joints { return none }
 
-  left_joint = robot.joints[mount_of(resting, pair.left).joint]
-  right_joint = robot.joints[mount_of(resting, pair.right).joint]
+  left_joint = mount_of(resting, pair.left).joint_in(robot)
+  right_joint = mount_of(resting, pair.right).joint_in(robot)
   Finding {
     check: :mirror_parent,
     line: right_joint.parent.line,
@@ -123,7 +123,7 @@ fn Limbs.spacers(self, robot: Robot, resting: Pose) -> List<Bool> {
   var marks = List.filled(robot.parts.size, false)
   for part in reverse resting.order {
     parent = (resting.mounts[part] else continue).parent
-    is_fixed = resting.mounts[parent] is some(mount) and robot.joints[mount.joint].kind == :fixed
+    is_fixed = resting.mounts[parent]?.kind == :fixed
     if (@twins[part] is not none or marks[part]) and is_fixed and robot.parts[parent].is_bare() {
       marks[parent] = true
     }

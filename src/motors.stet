@@ -26,7 +26,7 @@ pub fn loads(robot: Robot, resting: Pose) -> List<Load> {
 
   for part in reverse resting.order {
     mount = resting.mounts[part] else continue
-    if robot.joints[mount.joint].kind == :floating { continue }  // It passes on no weight.
+    if mount.kind == :floating { continue }  // It passes on no weight.
     found[mount.parent] = combined(found[mount.parent], found[part])
   }
 
@@ -44,7 +44,7 @@ pub data Motor { joint: read Joint, child: Size, at: Vector, axis: Vector, effor
 pub fn all(robot: Robot, resting: Pose) -> List<Motor> {
   var found = List<Motor>()
   for child in resting.order {
-    joint = robot.joints[(resting.mounts[child] else continue).joint]
+    joint = (resting.mounts[child] else continue).joint_in(robot)
     axis = pose.overall_axis(joint, resting.frames[child]) else continue
     effort = joint.effort else continue
     if effort >= 0.0 {
@@ -123,7 +123,7 @@ fn massless_movers(robot: Robot, resting: Pose) -> List<Finding> {
   var has_mass = robot.parts.map(part => part.matter() is not none), found = List<Finding>()
   for part in reverse resting.order {
     mount = resting.mounts[part] else continue
-    joint = robot.joints[mount.joint]
+    joint = mount.joint_in(robot)
     if joint.kind == :fixed {
       if has_mass[part] { has_mass[mount.parent] = true }
     } else if not has_mass[part] {
@@ -153,7 +153,7 @@ fn pushed_base(robot: Robot, resting: Pose) -> Finding? {
   for part in resting.order {
     mount = resting.mounts[part] else continue
     if not body.has(mount.parent) { continue }
-    match robot.joints[mount.joint].kind {
+    match mount.kind {
       :fixed => body.add(part)
       :floating => {}
       else => pushers.push(mount.joint)

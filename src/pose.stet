@@ -1,10 +1,12 @@
 // Places every part in the resting pose, in the robot's overall coordinates. Those are the base's.
 import ./connections { Skeleton }
 import ./geometry { Frame, Vector }
-import ./model { Joint, Robot }
+import ./model { Joint, JointKind, Robot }
 
 // The joint that a part hangs from, and the part on its other side.
-pub data Mount { joint: Size, parent: Size }
+pub data Mount { joint: Size, kind: JointKind, parent: Size }
+
+pub fn Mount.joint_in(self, robot: Robot) -> read Joint { robot.joints[@joint] }
 
 // In `order`, parents come before their children. The other lists are indexed by part.
 pub data Pose {
@@ -19,7 +21,7 @@ pub fn at_rest(robot: Robot, skeleton: Skeleton) -> Pose {
   var mounts = List<Mount?>.filled(robot.parts.size, none)
   var has_children = List.filled(robot.parts.size, false)
   for joint, edge in skeleton.edges {
-    mounts[edge.child] = Mount { joint, parent: edge.parent }
+    mounts[edge.child] = Mount { joint, kind: robot.joints[joint].kind, parent: edge.parent }
     has_children[edge.parent] = true
   }
 
@@ -39,7 +41,7 @@ fn frames_of(robot: Robot, order: [Size], mounts: [Mount?]) -> List<Frame> {
   var frames = List<Frame>.filled(robot.parts.size, Frame.identity())
   for part in order {
     mount = mounts[part] else continue
-    frames[part] = child_frame(frames[mount.parent], robot.joints[mount.joint])
+    frames[part] = child_frame(frames[mount.parent], mount.joint_in(robot))
   }
 
   frames

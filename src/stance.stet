@@ -26,10 +26,7 @@ pub fn check(robot: Robot, resting: Pose) -> Report {
 
   // Only a part that floats in the world has to stand, and only the first such part is tried.
   mounted = resting.order.filter(part => resting.mounts[part]?.parent == resting.base)
-  free = mounted.first_where(part => {
-    resting.mounts[part] is some(mount) and robot.joints[mount.joint].kind == :floating
-  })
-
+  free = mounted.first_where(part => resting.mounts[part]?.kind == :floating)
   var report = if free is some(top) { stand(robot, resting, top) } else { Report {} }
   others = mounted.filter(part => part != free)
   if others.first() is some(first) {
@@ -79,7 +76,7 @@ fn bodies_below(robot: Robot, resting: Pose, top: Size) -> List<Size?> {
   bodies[top] = top
   for part in resting.order {
     if resting.mounts[part] is some(mount) and bodies[mount.parent] is some(above) {
-      bodies[part] = if robot.joints[mount.joint].kind == :fixed { above } else { part }
+      bodies[part] = if mount.kind == :fixed { above } else { part }
     }
   }
 
@@ -91,8 +88,7 @@ fn find_feet(robot: Robot, resting: Pose, top: Size, bodies: [Size?]) -> Feet {
   var placed = List<(Size, Solid)>()
   for part in resting.order {
     body = bodies[part] else continue
-    floats = resting.mounts[part] is some(mount) and robot.joints[mount.joint].kind == :floating
-    if floats and part != top { return Map() }
+    if resting.mounts[part]?.kind == :floating and part != top { return Map() }
     if robot.parts[part].collision.has_unmeasured_mesh { return Map() }
     for solid in robot.parts[part].collision.solids {
       placed.push((body, solids.placed(solid, resting.frames[part])))
