@@ -116,31 +116,25 @@ pub fn check(robot: Robot, resting: Pose) -> Report {
   report
 }
 
-// A simulator treats parts that are fixed together as one body, and divides by that body's mass.
+// A simulator divides by the mass of each body that moves.
 fn massless_movers(robot: Robot, resting: Pose) -> List<Finding> {
   claim findings.are_of_other_kinds(result)
 
-  var has_mass = robot.parts.map(part => part.matter() is not none), found = List<Finding>()
-  for part in reverse resting.order {
-    mount = resting.mounts[part] else continue
-    joint = mount.joint_in(robot)
-    if joint.kind == :fixed {
-      if has_mass[part] { has_mass[mount.parent] = true }
-    } else if not has_mass[part] {
-      found.push(Finding {
-        check: :massless_mover,
-        line: robot.parts[part].line,
-        message: "'{robot.parts[part].name}' has no mass, but joint '{joint.name}' moves it",
-        hint: "a simulator may drop it or fling it away, so give it an <inertial>",
-      })
+  var has_mass = List.filled(robot.parts.size, false)
+  for part, body in resting.bodies {
+    if robot.parts[part].matter() is not none { has_mass[body] = true }
+  }
+
+  resting.order.filter_map(top => {
+    if resting.bodies[top] != top or has_mass[top] { return none }
+    mount = resting.mounts[top] else return pushed_base(robot, resting)
+    Finding {
+      check: :massless_mover,
+      line: robot.parts[top].line,
+      message: "'{robot.parts[top].name}' has no mass, but joint '{mount.joint_in(robot).name}' moves it",
+      hint: "a simulator may drop it or fling it away, so give it an <inertial>",
     }
-  }
-
-  if not has_mass[resting.base] and pushed_base(robot, resting) is some(finding) {
-    found.push(finding)
-  }
-
-  found.reversed()
+  })
 }
 
 // Reports a base that's known to have no mass, if it's free and a joint pushes on it. One with no
@@ -149,18 +143,14 @@ fn pushed_base(robot: Robot, resting: Pose) -> Finding? {
   claim if result is some(finding) { finding.check == :massless_mover }
 
   if robot.parts[resting.base].is_world() { return none }
-  var body = Set.of([resting.base]), pushers = List<Size>()
-  for part in resting.order {
-    mount = resting.mounts[part] else continue
-    if not body.has(mount.parent) { continue }
-    match mount.kind {
-      :fixed => body.add(part)
-      :floating => {}
-      else => pushers.push(mount.joint)
-    }
-  }
+  body = resting.order.filter(part => resting.bodies[part] == resting.base)
+  pushers = resting.mounts.filter_map(each => {
+    mount = try each
+    is_on_base = resting.bodies[mount.parent] == resting.base
+    if is_on_base and mount.kind is not :fixed | :floating { mount.joint } else { none }
+  })
 
-  shaped = robot.parts[try body.keys().filter(part => robot.parts[part].has_shapes()).min()]
+  shaped = robot.parts[try body.filter(part => robot.parts[part].has_shapes()).min()]
   joint = robot.joints[try pushers.min()]
   Finding {
     check: :massless_mover,

@@ -8,13 +8,16 @@ pub data Mount { joint: Size, kind: JointKind, parent: Size }
 
 pub fn Mount.joint_in(self, robot: Robot) -> read Joint { robot.joints[@joint] }
 
-// In `order`, parents come before their children. The other lists are indexed by part.
+// In `order`, parents come before their children. The other lists are indexed by part. A simulator
+// treats parts that are fixed together as one body, and `bodies` has the topmost part of each
+// one's.
 pub data Pose {
   base: Size,
   order: List<Size>,
   frames: List<Frame>,
   mounts: List<Mount?>,
   has_children: List<Bool>,
+  bodies: List<Size>,
 }
 
 pub fn at_rest(robot: Robot, skeleton: Skeleton) -> Pose {
@@ -29,7 +32,17 @@ pub fn at_rest(robot: Robot, skeleton: Skeleton) -> Pose {
     .filled_by(robot.parts.size, part => part)
     .sorted_by(part => skeleton.tree.depths[part])
   frames = frames_of(robot, order, mounts)
-  Pose { base: skeleton.tree.base, order, frames, mounts, has_children }
+  bodies = bodies_of(order, mounts)
+  Pose { base: skeleton.tree.base, order, frames, mounts, has_children, bodies }
+}
+
+fn bodies_of(order: [Size], mounts: [Mount?]) -> List<Size> {
+  var bodies = List<Size>.filled_by(order.size, part => part)
+  for part in order {
+    if mounts[part] is some(mount) and mount.kind == :fixed { bodies[part] = bodies[mount.parent] }
+  }
+
+  bodies
 }
 
 // Returns the pose of a robot that has the same tree, and other numbers.
@@ -65,6 +78,12 @@ pub fn Pose.branches(self) -> List<Branch> {
   }
 
   found
+}
+
+// Returns a part and all those below it, in `order`.
+pub fn Pose.parts_from(self, top: Size) -> List<Size> {
+  all = @branches()
+  @order.filter(part => all[top].start <= all[part].start < all[top].start + all[top].size)
 }
 
 // Branches overlap just if one's top is above the other's.

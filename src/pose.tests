@@ -24,3 +24,20 @@ test tip {
   "revolute", "<axis xyz='0 0 0'/><limit lower='1' upper='2'/>"      => vec3(1.0, 0.0, 0.0)
   "revolute", "<axis xyz='0 0 1'/><limit lower='2' upper='1'/>"      => vec3(1.0, 0.0, 0.0)
 }
+
+// The parts are numbered from 0, as they're listed.
+test "parts that are fixed together are one body, which their topmost part stands for" {
+  robot = urdf.read(robot_file([
+    link("tip") + joint("fixed", "hand", "tip"),
+    link("hand") + joint("fixed", "arm", "hand"),
+    link("arm") + joint("continuous", "plate", "arm"),
+    link("kite") + joint("floating", "base", "kite"),
+    link("plate") + joint("fixed", "base", "plate"),
+    link("base"),
+  ]))
+
+  resting = at_rest(robot, connections.connect(robot))
+  expect resting.bodies == [2, 2, 2, 3, 5, 5]
+  expect resting.parts_from(4) == [4, 2, 1, 0] and resting.parts_from(3) == [3]
+  expect resting.parts_from(5) == resting.order
+}

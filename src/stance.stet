@@ -15,8 +15,7 @@ const settling = 0.02
 // A millimeter. Rounding mustn't decide whether an overhang of just that much is over it.
 const greatest_overhang = 0.001 + 1e-12
 
-// Has the points where each foot touches the ground. A foot is any set of parts that are fixed
-// together, and is keyed by the topmost of them.
+// Has the points where each foot touches the ground. A foot is one of the pose's `bodies`.
 type Feet = Map<Size, List<Vector>>
 
 pub fn check(robot: Robot, resting: Pose) -> Report {
@@ -46,13 +45,13 @@ pub fn check(robot: Robot, resting: Pose) -> Report {
   report
 }
 
-// `top` is the topmost part of the robot itself.
+// `top` is the topmost part of the robot itself. The rest of a world is no part of it.
 fn stand(robot: Robot, resting: Pose, top: Size) -> Report {
   claim findings.are_of_other_kinds(result.findings)
 
   carried = motors.loads(robot, resting)
-  bodies = bodies_below(robot, resting, top)
-  feet = find_feet(robot, resting, top, bodies)
+  own_parts = resting.parts_from(top)
+  feet = find_feet(robot, resting, top, own_parts)
   if feet.is_empty() or not carried[top].mass > 0.0 {
     message = "standing wasn't tested, since that needs a mass and collision shapes, with no meshes or floating parts"
     return Report { notes: [Note { line: robot.line, message }] }
@@ -61,7 +60,7 @@ fn stand(robot: Robot, resting: Pose, top: Size) -> Report {
   var report = Report { findings: findings.present([tips_over(robot, top, carried[top], feet)]) }
   if not feet.has(top) {
     report.findings.append(weak_legs(robot, resting, carried, carried[top].mass, feet))
-  } else if bodies.any(body => body is not none and body != top) {
+  } else if own_parts.any(part => resting.bodies[part] != top) {
     base = robot.parts[top]
     message = "'{base.name}' touches the ground itself, so no legs were tested for carrying it"
     report.notes.push(Note { line: base.line, message })
@@ -70,28 +69,14 @@ fn stand(robot: Robot, resting: Pose, top: Size) -> Report {
   report
 }
 
-// Gives each of the robot's parts the topmost one that it's fixed to. The rest of a world has none.
-fn bodies_below(robot: Robot, resting: Pose, top: Size) -> List<Size?> {
-  var bodies = List<Size?>.filled(robot.parts.size, none)
-  bodies[top] = top
-  for part in resting.order {
-    if resting.mounts[part] is some(mount) and bodies[mount.parent] is some(above) {
-      bodies[part] = if mount.kind == :fixed { above } else { part }
-    }
-  }
-
-  bodies
-}
-
 // Finds no feet if it can't tell what touches the ground.
-fn find_feet(robot: Robot, resting: Pose, top: Size, bodies: [Size?]) -> Feet {
+fn find_feet(robot: Robot, resting: Pose, top: Size, own_parts: [Size]) -> Feet {
   var placed = List<(Size, Solid)>()
-  for part in resting.order {
-    body = bodies[part] else continue
+  for part in own_parts {
     if resting.mounts[part]?.kind == :floating and part != top { return Map() }
     if robot.parts[part].collision.has_unmeasured_mesh { return Map() }
     for solid in robot.parts[part].collision.solids {
-      placed.push((body, solids.placed(solid, resting.frames[part])))
+      placed.push((resting.bodies[part], solids.placed(solid, resting.frames[part])))
     }
   }
 
