@@ -1,5 +1,6 @@
 // What the checks report.
 import ./elements { Attribute, Span }
+import ./model { Mention }
 
 // An error is something impossible, a limb that doesn't mirror its twin or a motor that gives way.
 // A warning could be right, but is much likelier to be a mistake.
@@ -86,6 +87,13 @@ pub fn Report.add(edit self, other: Report) {
 
 // Returns the findings of the tests that failed.
 pub fn present(outcomes: [Finding?]) -> List<Finding> { outcomes.filter_map(outcome => outcome) }
+
+// Returns one note that lists these names, at the first one's line, or no note if there are none.
+// `sentence` puts the list into words.
+pub fn note_on(named: [Mention], sentence: fn(Text) -> Text) -> List<Note> {
+  first = named.first() else return []
+  [Note { line: first.line, message: sentence(name_list(named.map(each => each.name))) }]
+}
 
 // Returns names as in "'a', 'b' and 'c'". A long list is cut short.
 pub fn name_list(names: [Text]) -> Text {

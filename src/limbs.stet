@@ -1,5 +1,5 @@
 // Matches the left and right limbs in the joint tree, before any of their numbers are compared.
-import ./findings { Finding, Note, Report }
+import ./findings { Finding, Report, note_on }
 import ./model { Robot }
 import ./pose { Mount, Pose }
 import ./sides { Pair }
@@ -184,13 +184,9 @@ pub fn Limbs.unmatched(self, robot: Robot, resting: Pose) -> Report {
     }
   }
 
-  if skipped.first() is some(first) {
-    names = findings.name_list(skipped.map(number => robot.parts[number].name))
-    report.notes.push(Note {
-      line: robot.parts[first].line,
-      message: "{names} couldn't be compared with a part on the other side",
-    })
-  }
+  report.notes = note_on(skipped.map(number => robot.parts[number].mention()), names => {
+    "{names} couldn't be compared with a part on the other side"
+  })
 
   report
 }

@@ -1,10 +1,10 @@
 // Tests whether the left and right limbs mirror each other.
 import ./comparison { Comparison, Side }
-import ./findings { Correction, Finding, Note, Report, present }
+import ./findings { Correction, Finding, Note, Report, note_on, present }
 import ./geometry { Frame }
 import ./joints
 import ./limbs { Limbs }
-import ./model { Joint, Part, Robot }
+import ./model { Joint, Mention, Part, Robot }
 import ./parts
 import ./plane_choice
 import ./planes { Plane }
@@ -69,7 +69,7 @@ fn Basis.plane_for(self, left: Side, right: Side) -> Plane {
 fn check_pairs(robot: Robot, resting: Pose, matched: Limbs, plane: Plane) -> Report {
   claim findings.are_of_other_kinds(result.findings)
 
-  var report = Report {}, unplaced = List<Size>()
+  var report = Report {}, unplaced = List<Mention>()
   var bases_below = List.filled(robot.parts.size, Basis { plane })
   for pair in matched.pairs {
     misattached = matched.misattached(robot, resting, pair)
@@ -86,7 +86,10 @@ fn check_pairs(robot: Robot, resting: Pose, matched: Limbs, plane: Plane) -> Rep
       Basis { plane }
     }
 
-    if basis.is_displaced and misattached is none { unplaced.push(pair.right) }
+    if basis.is_displaced and misattached is none {
+      unplaced.push(robot.parts[pair.right].mention())
+    }
+
     (left, right) = (Side.of(robot, resting, pair.left), Side.of(robot, resting, pair.right))
     found = differences(left, right, basis)
     used = basis.plane_for(left, right)
@@ -105,11 +108,9 @@ fn check_pairs(robot: Robot, resting: Pose, matched: Limbs, plane: Plane) -> Rep
     )
   }
 
-  if unplaced.first() is some(first) {
-    names = findings.name_list(unplaced.map(part => robot.parts[part].name))
-    message = "only masses and motors were compared for {names}, below a part that's out of place"
-    report.notes.push(Note { line: robot.parts[first].line, message })
-  }
+  report.notes.append(note_on(unplaced, names => {
+    "only masses and motors were compared for {names}, below a part that's out of place"
+  }))
 
   report
 }

@@ -121,8 +121,8 @@ pub data Joint {
   line: Int,
   source: Element,
   kind: JointKind,
-  parent: PartName,
-  child: PartName,
+  parent: Mention,
+  child: Mention,
   origin: Frame,
   angles: List<Angle>,
   axis: Vector,
@@ -144,5 +144,19 @@ pub data JointLines {
 // A roll, a pitch or a yaw, as it was written.
 pub data Angle { radians: F64, line: Int }
 
-pub data PartName { name: Text, line: Int }
 pub data Range { lower: F64, upper: F64 }
+
+// The name of a part or a joint, and a line where it's written.
+pub data Mention { name: Text, line: Int }
+
+pub fn Part.mention(self) -> Mention { Mention { name: @name, line: @line } }
+
+pub fn Robot.parts_where(self, is_wanted: fn(Part) -> Bool) -> List<Mention> {
+  @parts.filter_map(part => if is_wanted(part) { part.mention() } else { none })
+}
+
+pub fn Robot.joints_where(self, is_wanted: fn(Joint) -> Bool) -> List<Mention> {
+  @joints.filter_map(joint => {
+    if is_wanted(joint) { Mention { name: joint.name, line: joint.line } } else { none }
+  })
+}

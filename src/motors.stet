@@ -1,6 +1,6 @@
 // Tests whether each motor can hold up what hangs from it, with the base held still.
 import vectors { vec3 }
-import ./findings { Finding, Note, Report }
+import ./findings { Finding, Note, Report, note_on }
 import ./geometry { Vector }
 import ./model { Joint, Robot }
 import ./pose { Pose }
@@ -75,7 +75,7 @@ pub fn Motor.shortfall(self, strain: F64) -> Text {
 pub fn check(robot: Robot, resting: Pose) -> Report {
   claim findings.are_of_other_kinds(result.findings)
 
-  var report = Report { findings: massless_movers(robot, resting) }
+  var report = Report { findings: massless_movers(robot, resting), notes: untested_joints(robot) }
   carried = loads(robot, resting)
   for motor in all(robot, resting) {
     load = carried[motor.child]
@@ -95,25 +95,16 @@ pub fn check(robot: Robot, resting: Pose) -> Report {
     })
   }
 
-  unrated = robot.joints.filter(joint => joint.kind.has_axis and joint.effort is none)
-  if unrated.first() is some(first) {
-    names = findings.name_list(unrated.map(joint => joint.name))
-    report.notes.push(Note {
-      line: first.line,
-      message: "no motor was tested at {names}, where no effort limit is given",
-    })
-  }
-
-  planar = robot.joints.filter(joint => joint.kind == :planar)
-  if planar.first() is some(first) {
-    names = findings.name_list(planar.map(joint => joint.name))
-    report.notes.push(Note {
-      line: first.line,
-      message: "no axis, limit or motor was tested at {names}, where the joint is planar",
-    })
-  }
-
   report
+}
+
+fn untested_joints(robot: Robot) -> List<Note> {
+  unrated = robot.joints_where(joint => joint.kind.has_axis and joint.effort is none)
+  planar = robot.joints_where(joint => joint.kind == :planar)
+  note_on(unrated, names => "no motor was tested at {names}, where no effort limit is given")
+    + note_on(planar, names => {
+      "no axis, limit or motor was tested at {names}, where the joint is planar"
+    })
 }
 
 // A simulator divides by the mass of each body that moves.

@@ -1,6 +1,6 @@
 // Stands the robot on level ground, to test whether it stays up and its legs can carry it.
 import vectors { vec3 }
-import ./findings { Finding, Note, Report }
+import ./findings { Finding, Note, Report, note_on }
 import ./geometry { Vector }
 import ./model { Robot, Solid }
 import ./motors { Load }
@@ -27,21 +27,16 @@ pub fn check(robot: Robot, resting: Pose) -> Report {
   mounted = resting.order.filter(part => resting.mounts[part]?.parent == resting.base)
   free = mounted.first_where(part => resting.mounts[part]?.kind == :floating)
   var report = if free is some(top) { stand(robot, resting, top) } else { Report {} }
-  others = mounted.filter(part => part != free)
-  if others.first() is some(first) {
-    names = findings.name_list(others.map(part => robot.parts[part].name))
-    reason = if free is none {
-      "what's joined to the world needn't stand"
-    } else {
-      "only one part that floats in the world is stood up"
-    }
-
-    report.notes.push(Note {
-      line: robot.parts[first].line,
-      message: "standing wasn't tested for {names}, since {reason}",
-    })
+  others = mounted.filter(part => part != free).map(part => robot.parts[part].mention())
+  reason = if free is none {
+    "what's joined to the world needn't stand"
+  } else {
+    "only one part that floats in the world is stood up"
   }
 
+  report.notes.append(
+    note_on(others, names => "standing wasn't tested for {names}, since {reason}")
+  )
   report
 }
 

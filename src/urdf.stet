@@ -4,7 +4,7 @@ import vectors { vec3 }
 import ./elements { Attribute, Element }
 import ./geometry { Frame, Matrix, Vector }
 import ./model {
-  Angle, Form, Inertial, Joint, JointKind, JointLines, Library, MeshTag, Part, PartName, Range,
+  Angle, Form, Inertial, Joint, JointKind, JointLines, Library, Mention, MeshTag, Part, Range,
   Robot, Shapes, Solid, SolidLines,
 }
 import ./typos
@@ -220,8 +220,8 @@ pub fn read_joint(joint: Element) -> Joint {
     line: attribute_line(joint, "name"),
     source: joint,
     kind,
-    parent: read_part_name(child(joint, "parent")),
-    child: read_part_name(child(joint, "child")),
+    parent: read_mention(child(joint, "parent")),
+    child: read_mention(child(joint, "child")),
     origin: read_origin(joint),
     angles: read_angles(joint),
     axis: if axis is some(found) { vector(attribute(found, "xyz")) } else { vec3(1.0, 0.0, 0.0) },
@@ -239,9 +239,9 @@ pub fn read_joint(joint: Element) -> Joint {
   }
 }
 
-fn read_part_name(element: Element) -> PartName {
+fn read_mention(element: Element) -> Mention {
   link = attribute(element, "link")
-  PartName { name: link.value, line: link.line }
+  Mention { name: link.value, line: link.line }
 }
 
 fn read_range(limit: Element) -> Range {

@@ -41,7 +41,7 @@ test "a joint gets URDF's defaults, and may be unlimited" {
   [joint] = read(sample).joints else panic("a transmission's joint isn't one")
   expect joint.axis == vec3(1.0, 0.0, 0.0) and joint.origin == Frame.identity()
   expect joint.range == Range { lower: -1e30, upper: 0.0 } and joint.effort == 5.0
-  expect joint.child == PartName { name: "arm", line: 16 }
+  expect joint.child == Mention { name: "arm", line: 16 }
 }
 
 // Returns the problems in the sample after an edit.
