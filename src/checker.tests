@@ -2,6 +2,7 @@
 import random
 import ./elements { Attribute, Element }
 import ./findings { Check }
+import ./makeups { Makeup }
 import ./sketches { Row }
 import ./helpers {
   cube, inertial, joint, link, origin, report_on, robot_file, shape, suggestions_in, typed_in,
@@ -242,32 +243,6 @@ fn is_overhang_told(middle: F64, axle: F64) -> Bool {
 
 test "wheels that mirror about a corner of the chassis don't pass in silence" {
   expect is_overhang_told(0.15, 0.0)
-}
-
-type Matter = absent | zeros | real
-type Looks = nothing | solid | mesh | solid_and_mesh
-
-// Every way to describe a part.
-data Makeup { matter: Matter, looks: Looks, is_collision: Bool }
-
-fn Makeup.is_bare(self) -> Bool { @matter != :real and @looks == :nothing }
-
-fn Makeup.written(self) -> Text {
-  matter: Text = match @matter {
-    :absent => ""
-    :zeros => inertial("0", "0 0 0")
-    :real => inertial("0.6", "0.001 0.001 0.001")
-  }
-
-  (solid, mesh) = (shape("box size='0.1 0.1 0.1'"), shape("mesh filename='a.stl'"))
-  shapes: Text = match @looks {
-    :nothing => ""
-    :solid => solid
-    :mesh => mesh
-    :solid_and_mesh => solid + mesh
-  }
-
-  matter + if @is_collision { helpers.as_collision(shapes) } else { shapes }
 }
 
 test "any part but a bare frame is weighed, or a note says that it wasn't" (load: Makeup) {

@@ -107,10 +107,7 @@ fn expect_fitting_line(rows: [Row], finding: Finding) {
 // Returns the checks that failed.
 fn try_drawn(seed: u64) -> List<Check> {
   var rng = random.new(seed)
-  var rows = sketches.sound(edit rng)
-  is_reshaped = rng.chance(0.3)
-  if is_reshaped { rows = sketches.reshaped(edit rng, rows) }
-  slipped = List.filled(rng.between(1, 3), 0).map(_ => sketches.slip(edit rng, edit rows))
+  sketches.Faulty { rows, is_reshaped, slipped } = sketches.faulty(edit rng, most_slips: 3)
   found = report_on(sketches.file_of(rows)).findings
   for finding in found {
     expect_fitting_line(rows, finding)

@@ -1,10 +1,9 @@
 import random
 import extra/space { Quat }
 import server/scenarios
-import ./helpers {
-  collision, cube, inertial, joint, link, origin, report_on, robot_file, shape, verdict, walker,
-}
+import ./helpers { cube, inertial, joint, link, origin, report_on, robot_file, verdict, walker }
 import ./main { compared, expect_report, unstood, with_tool }
+import ./makeups { Makeup }
 import ./model { JointKind }
 
 // A cube of 0.6 kg, half a meter along x from the joint on line 3. It weighs 5.886 N.
@@ -145,27 +144,11 @@ test "a motor is reported exactly when its load is over its limit" (
 }
 
 // One part of a generated tree, which hangs from an earlier one. Half of the joints are fixed.
-data Member { parent: u8, is_fixed: Bool, kind: JointKind, matter: Matter, looks: Looks }
-type Matter = absent | zeros | real
-type Looks = nothing | solid | mesh
+data Member { parent: u8, is_fixed: Bool, kind: JointKind, makeup: Makeup }
 type Members = List<Member> where 1 <= it.size <= 6
 
 fn Member.mounting(self) -> JointKind {
   if @is_fixed { :fixed } else { @kind }
-}
-
-fn Member.inside(self) -> Text {
-  matter: Text = match @matter {
-    :absent => ""
-    :zeros => inertial("0", "0 0 0")
-    :real => inertial("0.6", "0.001 0.001 0.001")
-  }
-
-  match @looks {
-    :nothing => matter
-    :solid => matter + collision("box size='0.1 0.1 0.1'")
-    :mesh => matter + shape("mesh filename='a.stl'")
-  }
 }
 
 fn parent_of(members: [Member], at: Int) -> Int { Int(members[at].parent) % at }
@@ -186,19 +169,19 @@ fn expect_weightless_bodies_told(members: [Member], base_name: Str, seed: u64) {
   var hung = parts.filter(at => at > 0)
   rng.shuffle(edit parts)
   rng.shuffle(edit hung)
-  lines = parts.map(at => link(names[at], members[at].inside())) + hung.map(at => {
+  lines = parts.map(at => link(names[at], members[at].makeup.written())) + hung.map(at => {
     joint(members[at].mounting().name, names[parent_of(members, at)], names[at], "<limit/>")
   })
 
   weightless = parts.filter(body => {
     body_of(members, body) == body
-      and not parts.any(at => body_of(members, at) == body and members[at].matter == :real)
+      and not parts.any(at => body_of(members, at) == body and members[at].makeup.matter == :real)
   })
 
   var found = report_on(robot_file(lines)).findings.filter(each => each.check == :massless_mover)
   if base_name != "world"
       and weightless.has(0)
-      and parts.find_where(at => body_of(members, at) == 0 and members[at].looks != :nothing)
+      and parts.find_where(at => body_of(members, at) == 0 and members[at].makeup.looks != :nothing)
         is some(place)
       and hung.first_where(at => {
         body_of(members, parent_of(members, at)) == 0
@@ -218,7 +201,9 @@ test "each body that moves with no mass gets one warning, with a free base's fir
   seed: u64,
 ) {
   // Few drawn bases would have no mass by chance, so the tree is also tried with none anywhere.
-  for tree in [members, members.map(member => Member { ..member, matter: :absent })] {
+  massless =
+    members.map(member => Member { ..member, makeup: Makeup { ..member.makeup, matter: :absent } })
+  for tree in [members, massless] {
     for base_name in ["p0", "world"] { expect_weightless_bodies_told(tree, base_name, seed) }
   }
 }

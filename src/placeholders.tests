@@ -80,9 +80,7 @@ const own_checks: List<Check> = [
 // the part that its line is in. Returns the checks that were left out.
 fn try_drawn(seed: u64) -> List<Check> {
   var rng = random.new(seed)
-  var rows = sketches.sound(edit rng)
-  if rng.chance(0.3) { rows = sketches.reshaped(edit rng, rows) }
-  for _ in 0..rng.between(1, 8) { _ = sketches.slip(edit rng, edit rows) }
+  rows = sketches.faulty(edit rng, most_slips: 8).rows
   all = rows.filter(row => row.path == "link name").map(row => Text(row.value()))
   names = List.filled_by(rng.below(8), _ => copy all[rng.below(all.size)])
 

@@ -83,8 +83,20 @@ pub fn rows_of(file: Str) -> List<Row> {
   rows
 }
 
+// `slipped` has the number of each row that was changed.
+pub data Faulty { rows: List<Row>, is_reshaped: Bool, slipped: List<Int> }
+
+// Returns a robot that has at least one slip, and may have been reshaped before that.
+pub fn faulty(edit rng: Rng, most_slips: Int) -> Faulty {
+  var rows = sound(edit rng)
+  is_reshaped = rng.chance(0.3)
+  if is_reshaped { rows = reshaped(edit rng, rows) }
+  slipped = List.filled_by(rng.between(1, most_slips), _ => slip(edit rng, edit rows))
+  Faulty { rows, is_reshaped, slipped }
+}
+
 // Takes away a part's mass, its shapes or its twin, or makes it a mesh.
-pub fn reshaped(edit rng: Rng, rows: [Row]) -> List<Row> {
+fn reshaped(edit rng: Rng, rows: [Row]) -> List<Row> {
   names = rows.filter(row => row.path == "link name")
   part = names[rng.below(names.size)]
   match rng.below(4) {

@@ -82,9 +82,7 @@ test "whatever is wrong, each suggestion clears its finding" (
 // Returns how many suggestions there were. `suggestions_in` does the checking.
 fn try_drawn(seed: u64) -> Int {
   var rng = random.new(seed)
-  var rows = sketches.sound(edit rng)
-  if rng.chance(0.3) { rows = sketches.reshaped(edit rng, rows) }
-  for _ in 0..rng.between(1, 5) { _ = sketches.slip(edit rng, edit rows) }
+  rows = sketches.faulty(edit rng, most_slips: 5).rows
   helpers.suggestions_in(sketches.laid_out(edit rng, rows).file).size
 }
 
