@@ -1,7 +1,7 @@
-// The solids beside an unmeasured mesh may be just the points that a part collides at. So where a
-// test finds too little room in them, the mesh is allowed to fill the smallest ball about the
-// part's origin that holds them. parts.stet and joints.stet have those tests, and untested.stet the
-// note.
+// The solids beside an unmeasured shape, which is usually a mesh, may be just the points that a
+// part collides at. So where a test finds too little room in them, that shape is allowed to fill
+// the smallest ball about the part's origin that holds them. parts.stet and joints.stet have those
+// tests, and untested.stet the note.
 import ./findings { Finding }
 import ./geometry { Frame, Vector }
 import ./model { Part, Solid }
@@ -19,7 +19,7 @@ pub fn excuse(
 ) -> Verdict {
   claim if findings.are_of_other_kinds(old found) { findings.are_of_other_kinds(result.findings) }
 
-  if found.is_empty() or not part.has_unmeasured_mesh() { return Verdict { findings: found } }
+  if found.is_empty() or not part.has_unmeasured_shape() { return Verdict { findings: found } }
   of_ball = retest(around(part.solids()))
   kept = found.filter(finding => of_ball.any(each => each.check == finding.check))
   Verdict { findings: kept, needed_ball: kept.size < found.size }

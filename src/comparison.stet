@@ -275,8 +275,8 @@ fn Comparison.different_shapes(self, use: Str, left: Shapes, right: Shapes) -> F
     )
   }
 
-  // An unmeasured mesh on one side may stand for any solids on the other.
-  if left.has_unmeasured_mesh != right.has_unmeasured_mesh
+  // An unmeasured shape on one side may stand for any solids on the other.
+  if left.has_unmeasured_shape != right.has_unmeasured_shape
       or left.solids.is_empty()
       or right.solids.is_empty() {
     return none

@@ -2,21 +2,25 @@
 // attributes, so the text between tags is dropped.
 import scan
 
-// The value is written from `offset` to `end` in the file. `offset` identifies the attribute.
-pub data Attribute { name: Text, value: Text, line: Int, offset: Int, end: Int }
+// The value is written from `offset` to `end` in the file. `offset` identifies the attribute. If it
+// `is_left_out` of the file, that's where it would go.
+pub data Attribute {
+  name: Text,
+  value: Text,
+  line: Int,
+  offset: Int,
+  end: Int,
+  is_left_out: Bool = false,
+}
 
 // Where an opening tag is written, from its < to just past its >.
 pub data Span { line: Int, start: Int, end: Int }
 
-pub data Element {
-  tag: Text,
-  line: Int,
-  opening: Span,
-  attributes: List<Attribute>,
-  children: List<Element>,
-}
+pub data Element { tag: Text, opening: Span, attributes: List<Attribute>, children: List<Element> }
 
 pub data SyntaxError { line: Int, message: Text }
+
+pub fn Element.line(self) -> Int { @opening.line }
 
 pub fn Element.attribute(self, name: Str) -> read Attribute? {
   @attributes.first_where(attribute => attribute.name == name)
@@ -24,7 +28,7 @@ pub fn Element.attribute(self, name: Str) -> read Attribute? {
 
 // Returns an attribute that isn't in the file, as if it were just past this one's closing quote.
 pub fn Attribute.followed_by(self, name: Str) -> Attribute {
-  Attribute { name, value: "", line: @line, offset: @end + 1, end: @end + 1 }
+  Attribute { name, value: "", line: @line, offset: @end + 1, end: @end + 1, is_left_out: true }
 }
 
 // Returns a copy in which the tags that start at these offsets have these attributes, in place of
@@ -41,7 +45,6 @@ pub fn Element.with_attributes(self, changes: Map<Int, List<Attribute>>) -> Elem
 
   Element {
     tag: @tag,
-    line: @line,
     opening: @opening,
     attributes,
     children: @children.map(child => child.with_attributes(changes)),
@@ -115,7 +118,7 @@ fn Parser.element(edit self) -> Element {
 
   opening = Span { line, start, end: @input.offset() }
   var children = List<Element>()
-  if is_empty { return Element { tag, line, opening, attributes, children } }
+  if is_empty { return Element { tag, opening, attributes, children } }
   loop {
     _ = @input.eat_until('<')
     if @skip_remark() or @skip_section("<![CDATA[", "]]>") { continue }
@@ -131,7 +134,7 @@ fn Parser.element(edit self) -> Element {
     fail @error("expected </{tag}>, to close the tag on line {line}")
   }
 
-  Element { tag, line, opening, attributes, children }
+  Element { tag, opening, attributes, children }
 }
 
 fn Parser.attributes(edit self, tag: Str, tag_line: Int) -> List<Attribute> {

@@ -13,14 +13,14 @@ test "elements and attributes keep their own lines" {
     </robot>
     <!-- the end -->
     """)
-  expect top.tag == "robot" and top.line == 3
+  expect top.tag == "robot" and top.line() == 3
   expect top.attribute("name")?.value == "R&D AB"
-  expect top.children.map(child => child.line) == [6]
+  expect top.children.map(child => child.line()) == [6]
   expect top.children[0].attributes.map(attribute => attribute.line) == [6, 7]
 }
 
 test "a byte-order mark and Windows line ends are accepted" {
-  expect parse("\u{feff}<a>\r\n<b/>\r\n</a>\r\n").children[0].line == 2
+  expect parse("\u{feff}<a>\r\n<b/>\r\n</a>\r\n").children[0].line() == 2
 }
 
 fn complaint(text: Str) -> Text {

@@ -71,9 +71,8 @@ pub data Finding {
 
 pub data Correction { cause: Text, edits: List<Edit> }
 
-// A new value for an attribute of the tag that's written at `tag`. If the attribute `is_added`, its
-// offset is where it goes.
-pub data Edit { tag: Span, attribute: Attribute, value: Text, is_added: Bool = false }
+// A new value for an attribute of the tag that's written at `tag`.
+pub data Edit { tag: Span, attribute: Attribute, value: Text }
 
 // Says what couldn't be tested, or what a test assumed. It isn't a fault.
 pub data Note { line: Int, message: Text }

@@ -30,8 +30,8 @@ pub fn Part.matter(self) -> Inertial? {
 
 pub fn Part.has_shapes(self) -> Bool { not @visual.is_empty() or not @collision.is_empty() }
 
-pub fn Part.has_unmeasured_mesh(self) -> Bool {
-  @visual.has_unmeasured_mesh or @collision.has_unmeasured_mesh
+pub fn Part.has_unmeasured_shape(self) -> Bool {
+  @visual.has_unmeasured_shape or @collision.has_unmeasured_shape
 }
 
 pub fn Part.is_bare(self) -> Bool { @matter() is none and not @has_shapes() }
@@ -39,7 +39,7 @@ pub fn Part.is_bare(self) -> Bool { @matter() is none and not @has_shapes() }
 pub fn Part.solids(self) -> List<Solid> { @visual.solids + @collision.solids }
 
 // Returns the solids that show how big the part is. There are none if it has no shapes, or if an
-// unmeasured mesh is among both its visual and its collision shapes.
+// unmeasured one is among both its visual and its collision shapes.
 pub fn Part.outline(self) -> List<Solid> {
   if @visual.is_known() or @collision.is_known() { @solids() } else { [] }
 }
@@ -58,17 +58,18 @@ pub data Inertial {
   inertia_line: Int,  // That of the tag, since all six of its values count.
 }
 
-// A mesh that's measured is one of the solids. Nothing is known of the others.
-pub data Shapes { solids: List<Solid> = [], has_unmeasured_mesh: Bool = false }
+// A mesh that's measured is one of the solids. Nothing is known of other meshes, or of shapes that
+// only some simulators have, such as a capsule.
+pub data Shapes { solids: List<Solid> = [], has_unmeasured_shape: Bool = false }
 
-pub fn Shapes.is_empty(self) -> Bool { @solids.is_empty() and not @has_unmeasured_mesh }
-pub fn Shapes.is_known(self) -> Bool { not @solids.is_empty() and not @has_unmeasured_mesh }
+pub fn Shapes.is_empty(self) -> Bool { @solids.is_empty() and not @has_unmeasured_shape }
+pub fn Shapes.is_known(self) -> Bool { not @solids.is_empty() and not @has_unmeasured_shape }
 
 // Returns the shapes as they are if meshes aren't opened.
 pub fn Shapes.unopened(self) -> Shapes {
   Shapes {
     solids: @solids.filter(solid => not solid.is_mesh()),
-    has_unmeasured_mesh: @has_unmeasured_mesh or @solids.any(solid => solid.is_mesh()),
+    has_unmeasured_shape: @has_unmeasured_shape or @solids.any(solid => solid.is_mesh()),
   }
 }
 

@@ -67,7 +67,11 @@ fn retyped(source: Str, tag: Span, edits: [Edit]) -> Text {
   for change in edits {
     text.add(source[at..change.attribute.offset])
     text.add(
-      if change.is_added { " {change.attribute.name}=\"{change.value}\"" } else { change.value }
+      if change.attribute.is_left_out {
+        " {change.attribute.name}=\"{change.value}\""
+      } else {
+        change.value
+      }
     )
     at = change.attribute.end
   }

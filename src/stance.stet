@@ -69,7 +69,7 @@ fn find_feet(robot: Robot, resting: Pose, top: Size, own_parts: [Size]) -> Feet 
   var placed = List<(Size, Solid)>()
   for part in own_parts {
     if resting.mounts[part]?.kind == :floating and part != top { return Map() }
-    if robot.parts[part].collision.has_unmeasured_mesh { return Map() }
+    if robot.parts[part].collision.has_unmeasured_shape { return Map() }
     for solid in robot.parts[part].collision.solids {
       placed.push((resting.bodies[part], solids.placed(solid, resting.frames[part])))
     }

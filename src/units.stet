@@ -98,7 +98,7 @@ fn cad_slips() -> List<Slip> {
 }
 
 // These three return the corrections that are worth trying, the likeliest first.
-pub fn for_part(part: Part) -> List<Correction> { of_part(part) + enlargement(part) }
+pub fn for_part(part: Part) -> List<Correction> { slip_corrections(part) + enlargement(part) }
 
 pub fn for_joint(joint: Joint) -> List<Correction> {
   candidates(fields_in(joint.source, "", is_sliding: joint.kind == :prismatic))
@@ -110,15 +110,16 @@ pub fn for_twins(
   right: Part,
   right_joint: Joint,
 ) -> List<Correction> {
-  of_part(left)
+  slip_corrections(left)
     + for_joint(left_joint)
-    + of_part(right)
+    + slip_corrections(right)
     + for_joint(right_joint)
     + enlargement(left)
     + enlargement(right)
 }
 
-fn of_part(part: Part) -> List<Correction> {
+// Tries each of the `slips` on the part. An `enlargement` is none of those, and always comes last.
+fn slip_corrections(part: Part) -> List<Correction> {
   fields = fields_in(part.source, "", is_sliding: false) + scale_fields(part)
   candidates(fields.sorted_by(field => field.attribute.offset))
 }
@@ -148,18 +149,11 @@ fn candidates(fields: [Field]) -> List<Correction> {
 
 // An attribute that holds numbers. `largest` is the greatest of their magnitudes, or for a scale,
 // of the lengths that it gives its mesh.
-data Field {
-  quantity: Quantity,
-  tag: Span,
-  attribute: Attribute,
-  numbers: List<F64>,
-  largest: F64,
-  is_left_out: Bool = false,
-}
+data Field { quantity: Quantity, tag: Span, attribute: Attribute, numbers: List<F64>, largest: F64 }
 
 fn Field.times(self, factor: F64) -> Edit {
   value = @numbers.map(number => quantities.to_digits(number * factor, 12)).join(" ")
-  Edit { tag: @tag, attribute: @attribute, value, is_added: @is_left_out }
+  Edit { tag: @tag, attribute: @attribute, value }
 }
 
 // A measured mesh's scale stands for its size.
@@ -170,7 +164,6 @@ fn scale_fields(part: Part) -> List<Field> {
     attribute: tag.written_scale else tag.filename.followed_by("scale"),
     numbers: [tag.scale.x, tag.scale.y, tag.scale.z],
     largest: (try tag.measured()).largest_number(),
-    is_left_out: tag.written_scale is none,
   })
 }
 
@@ -230,7 +223,7 @@ fn edited(source: Element, correction: Correction) -> Element {
   var changes = Map<Int, List<Attribute>>()
   for each in correction.edits {
     changes.get_or_insert(each.tag.start, [])
-      .push(Attribute { ..each.attribute, value: each.value })
+      .push(Attribute { ..each.attribute, value: each.value, is_left_out: false })
   }
 
   source.with_attributes(changes)

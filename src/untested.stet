@@ -5,7 +5,7 @@ import ./model { Mention, Robot }
 import ./parts
 
 pub fn notes(robot: Robot) -> List<Note> {
-  meshes = robot.parts_where(part => part.has_unmeasured_mesh())
+  meshes = robot.parts_where(part => part.has_unmeasured_shape())
   shapeless = robot.parts_where(part => part.matter() is not none and not part.has_shapes())
   weightless =
     robot.parts_where(part => part.matter() is none and part.has_shapes() and not part.is_world())
@@ -29,13 +29,13 @@ fn needing_ball(robot: Robot) -> List<Mention> {
   numbers = Map.of_pairs(List.filled_by(robot.parts.size, at => (robot.parts[at].name, at)))
   parents = Set.of(robot.joints.filter_map(joint => {
     parent = robot.parts[try numbers.get(joint.parent.name)]
-    if not parent.has_unmeasured_mesh() { return none }
+    if not parent.has_unmeasured_shape() { return none }
     child = robot.parts[try numbers.get(joint.child.name)]
     if joints.placement(joint, parent, child).needed_ball { copy parent.name } else { none }
   }))
 
   robot.parts_where(part => {
-    part.has_unmeasured_mesh()
+    part.has_unmeasured_shape()
       and (parents.has(part.name) or parts.physical_faults(part).needed_ball)
   })
 }

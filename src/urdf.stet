@@ -24,11 +24,11 @@ pub fn read(text: Str, library: Library? = none) -> Robot {
 
   if top.tag != "robot" {
     message = "expected a URDF file, which starts with <robot> and not <{top.tag}>"
-    fail Unreadable { problems: [Problem { line: top.line, message }] }
+    fail Unreadable { problems: [Problem { line: top.line(), message }] }
   }
 
   name = top.attribute("name")?.value else "robot"
-  var robot = Robot { name, line: top.line, parts: [], joints: [] }, problems = List<Problem>()
+  var robot = Robot { name, line: top.line(), parts: [], joints: [] }, problems = List<Problem>()
   for element in top.children {
     add_element(edit robot, element, library) catch problem { problems.push(problem) }
   }
@@ -84,10 +84,10 @@ table optional_names(tag: Str) -> Str {
 // might stand for anything.
 fn refuse_strays(element: Element, parent_tag: Str) {
   if element.tag.starts_with("xacro:") {
-    fail Problem { line: element.line, message: "<{element.tag}> is a macro: {xacro_advice}" }
+    fail Problem { line: element.line(), message: "<{element.tag}> is a macro: {xacro_advice}" }
   }
 
-  refuse_typo(element.tag, element.line, parent_tag)
+  refuse_typo(element.tag, element.line(), parent_tag)
   if not optional_names(parent_tag).words().has(element.tag) and element.tag != "geometry" {
     return
   }
@@ -140,7 +140,7 @@ fn read_inertial(inertial: Element) -> Inertial {
     axes: origin.linear,
     mass_line: attribute_line(mass, "value"),
     center_line: line_of(inertial, "origin", "xyz"),
-    inertia_line: inertia.line,
+    inertia_line: inertia.line(),
   }
 }
 
@@ -151,11 +151,11 @@ fn read_shapes(link: Element, tag: Str, library: Library?) -> Shapes {
     origin = read_origin(element)
     holder = child(element, "geometry")
     [shape] = holder.children
-      else fail Problem { line: holder.line, message: "<geometry> should hold exactly one shape" }
+      else fail Problem { line: holder.line(), message: "<geometry> should hold exactly one shape" }
 
     if read_form(shape, library) is some(form) {
       lines = SolidLines {
-        tag: shape.line,
+        tag: shape.line(),
         size: attribute_line(shape, size_name(form)),
         length: attribute_line(shape, "length"),
         xyz: line_of(element, "origin", "xyz"),
@@ -171,7 +171,7 @@ fn read_shapes(link: Element, tag: Str, library: Library?) -> Shapes {
 
       shapes.solids.push(Solid { form, frame, lines })
     } else {
-      shapes.has_unmeasured_mesh = true
+      shapes.has_unmeasured_shape = true
     }
   }
 
@@ -332,18 +332,18 @@ fn bad_value(written: Attribute, expected: Str) -> Problem {
 
 fn attribute(element: Element, name: Str) -> read Attribute {
   element.attribute(name)
-    else fail Problem { line: element.line, message: "<{element.tag}> needs {name}=\"...\"" }
+    else fail Problem { line: element.line(), message: "<{element.tag}> needs {name}=\"...\"" }
 }
 
 fn child(element: Element, tag: Str) -> read Element {
   optional_child(element, tag)
-    else fail Problem { line: element.line, message: "<{element.tag}> needs <{tag}>" }
+    else fail Problem { line: element.line(), message: "<{element.tag}> needs <{tag}>" }
 }
 
 fn optional_child(element: Element, tag: Str) -> read Element? {
   at = try element.children.find_where(each => each.tag == tag)
   if element.children[at + 1..].first_where(each => each.tag == tag) is some(second) {
-    fail Problem { line: second.line, message: "<{element.tag}> has a second <{tag}>" }
+    fail Problem { line: second.line(), message: "<{element.tag}> has a second <{tag}>" }
   }
 
   element.children[at]
@@ -351,15 +351,15 @@ fn optional_child(element: Element, tag: Str) -> read Element? {
 
 // Returns the line of a child's attribute, or of the nearest tag if it was left out.
 fn line_of(element: Element, tag: Str, name: Str) -> Int {
-  holder = element.children.first_where(each => each.tag == tag) else return element.line
+  holder = element.children.first_where(each => each.tag == tag) else return element.line()
   attribute_line(holder, name)
 }
 
 fn turn_line(element: Element) -> Int {
-  origin = element.children.first_where(each => each.tag == "origin") else return element.line
+  origin = element.children.first_where(each => each.tag == "origin") else return element.line()
   origin.attribute("quat_xyzw")?.line else attribute_line(origin, "rpy")
 }
 
 fn attribute_line(element: Element, name: Str) -> Int {
-  element.attribute(name)?.line else element.line
+  element.attribute(name)?.line else element.line()
 }

@@ -32,7 +32,7 @@ test "a part's values are read, and its inertia is turned into the part's axes" 
   expect (inertial.center_line, inertial.mass_line, inertial.inertia_line) == (6, 7, 8)
   expect (inertial.inertia.x - vec3(2.0, 0.0, 0.0)).length() < 1e-12
   expect (inertial.inertia.y - vec3(0.0, 1.0, 0.25)).length() < 1e-12
-  expect arm.visual.has_unmeasured_mesh and not arm.collision.has_unmeasured_mesh
+  expect arm.visual.has_unmeasured_shape and not arm.collision.has_unmeasured_shape
   expect arm.collision.solids.map(solid => solid.form)
     == [:box(vec3(1.0, 2.0, 3.0)), :cylinder(1.0, 2.0)]
 }
