@@ -98,7 +98,8 @@ fn bump(plane: Plane, solid: Solid, other: Solid, tolerance: F64) -> Vector? {
 }
 
 // Returns how far the worst of the sampled points' images is from the `others`, if any is too far.
-fn sampled_gap(plane: Plane, solid: Solid, others: [Solid], tolerance: F64) -> F64? {
+// This is where twins of many pieces spend their time, and it's a little quicker inlined.
+inline fn sampled_gap(plane: Plane, solid: Solid, others: [Solid], tolerance: F64) -> F64? {
   bumps = others
     .filter(other => solid.is_mesh() or other.is_mesh())
     .filter_map(other => bump(plane, solid, other, tolerance))
