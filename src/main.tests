@@ -82,6 +82,21 @@ test "the examples" with scenarios {
   })
 }
 
+const readme: [u8] = embed "../README.md"
+const example_files = embed "../examples/"
+
+test "each command in README.md prints what it shows" with scenarios {
+  examples = readme.utf8_lossy().split_text("```\n$ tmp/robot-check ").map(each => Text(each))
+  expect examples.size > 1
+  with_tool(() => {
+    for (name, contents) in example_files { write_file("examples/{name}", contents) }
+    for example in examples[1..] {
+      (arguments, shown) = example.cut_text("```").0.cut('\n')
+      expect run_command(arguments).stdout == shown
+    }
+  })
+}
+
 // The claims only say that some line stands for each finding and note.
 test "each finding and note is printed in order, with its line and its words" (seed: u64) {
   var rng = random.new(seed)
