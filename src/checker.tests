@@ -60,7 +60,7 @@ table Factor  | times: F64 {
   huge        | 1e29
 }
 
-// The rest of this file hides a fault in a drawn robot, behind things that stop tests from running.
+// Something that stops a test from running, and so could hide a fault in a drawn robot.
 type Obstacle =
   | mesh
   | no_shapes

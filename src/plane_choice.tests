@@ -26,8 +26,8 @@ test cart {
   "0 0 0", "0 0 0.2", "0 0 -0.2", "0 0 1"      => "3 mirror_place: y = 0"
 }
 
-// The rest of this file generates robots in overall coordinates, mirrors them by negating y, and
-// then writes every part in local axes of its own.
+// These robots are generated in overall coordinates and mirrored by negating y. Then every part is
+// written in local axes of its own.
 type Triple = [i8; 3]
 type Place = space.Pose<F64>
 
